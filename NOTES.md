@@ -1,0 +1,30 @@
+# Notes
+
+## Open questions
+- **Where does the day end?** SPEC.md says "a full day" and no more. Here the day is the timetable
+  that was given: every departure in it counts, and a time after midnight is written as 24:10 or
+  25:30. Nothing repeats on the next day. A caller who wants journeys that wait overnight adds the
+  next morning's trains, and leaves their departures off the poster.
+- **Which of two equally good journeys is listed?** If two leave together, arrive together and need
+  as many changes, each could drop the other. Exactly one is kept, and the timetable alone decides
+  which.
+- **Can a passenger walk between stations?** SPEC.md gives only a transfer time for each station, so
+  no. Two stations that count as one place have to be given as one.
+
+## What must always hold
+1. No worthwhile journey is missing: one is dropped only when a listed one leaves no earlier,
+   arrives no later and needs no more changes.
+2. No listed journey is beaten by another, and none is listed twice.
+3. Every listed journey can be made: its trains run at the times shown, and every change allows the
+   station's transfer time.
+4. The lists, down to their trains, are identical however the day is divided, and on any number of
+   threads.
+5. A timetable that makes no sense is refused with the reason, and never turned into a poster.
+
+## Other rules
+- A change that takes exactly the transfer time is allowed. Staying aboard, boarding the first train
+  and leaving the last one need no transfer time.
+- There's no limit on the number of changes, or on how long a passenger waits for one.
+- The list from a station to itself is empty, even on a circular line.
+- Trains may overtake each other, call at a station twice, and share a name. One with fewer than two
+  calls is accepted, and carries nobody.
