@@ -1,0 +1,75 @@
+// What a caller says about a railway, and the checks that it has to pass.
+
+// Seconds since the midnight that starts the day. It runs on past 24:00, so 00:10 on the next
+// morning is 24:10. The limit of 31 years lets a time and a transfer time add up within 32 bits.
+pub type Time = Int where 0 <= it <= 1_000_000_000
+
+// A length of time.
+pub type Seconds = Int where 0 <= it <= 1_000_000_000
+
+// The transfer time is the least that a passenger needs between leaving one train and the departure
+// of another.
+pub data Station { name: Text, transfer_time: Seconds }
+
+// A train's stop at a station. Nobody gets off at a call with no arrival, and nobody boards at one
+// with no departure. Neither has a default, since leaving one out by mistake would lose journeys.
+pub data Call { station: Text, arrives: Time?, departs: Time? }
+
+// One run of a train, with its calls in order.
+pub data Train { name: Text, calls: List<Call> }
+
+// Why a timetable was refused.
+pub type TimetableError = repeated_station(Text) | unknown_station(BadCall) | runs_backward(BadCall)
+
+pub data BadCall { train: Text, station: Text }
+
+TimetableError is Shown {
+  fn text(self) -> Text {
+    match self {
+      :repeated_station(name) => "there are two stations named {name}"
+      :unknown_station(call) => "train {call.train} calls at {call.station}, which isn't a station"
+      :runs_backward(call) => "train {call.train} goes back in time at {call.station}"
+    }
+  }
+}
+
+pub fn Call.new(station: Str, arrives: Time?, departs: Time?) -> Call {
+  Call { station, arrives, departs }
+}
+
+// Returns each station's position in the list, by its name.
+internal fn number_stations(stations: [Station]) -> Map<Text, u32> fails TimetableError {
+  var numbers = Map<Text, u32>()
+  for number, station in stations {
+    if numbers.has(station.name) { fail :repeated_station(station.name) }
+    numbers[station.name] = u32(number)
+  }
+
+  numbers
+}
+
+// Checks a train, and returns the number of the station at each of its calls.
+internal fn check_train(train: Train, numbers: Map<Text, u32>) -> List<u32> fails TimetableError {
+  if first_backward_call(train.calls) is some(at) {
+    fail :runs_backward(BadCall { train: train.name, station: train.calls[at].station })
+  }
+
+  train.calls.map(call => {
+    numbers.get(call.station)
+      else fail TimetableError.unknown_station(BadCall { train: train.name, station: call.station })
+  })
+}
+
+// Returns the position of the first call with a time that's earlier than one before it. Equal times
+// are fine, as a timetable in whole minutes has them between close stations.
+fn first_backward_call(calls: [Call]) -> Int? {
+  var latest = 0
+  for at, call in calls {
+    arrives = call.arrives else latest
+    departs = call.departs else arrives
+    if not latest <= arrives <= departs { return at }
+    latest = departs
+  }
+
+  none
+}
