@@ -1,0 +1,8 @@
+type Group = u32 where it < 4
+
+test "each group has its own items, in their order" (pairs: List<(Group, u8)>) {
+  groups = Groups<u8>.of(4, pairs.map(((group, item)) => (u32(group), item)))
+  for group in 0..4 {
+    expect groups.get(group) == pairs.filter(pair => pair.0 == group).map(pair => pair.1)
+  }
+}

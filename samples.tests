@@ -1,0 +1,46 @@
+// Timetables for the tests.
+import random
+import ./timetable { Call, Station, Time, Train }
+
+pub data Railway { stations: List<Station>, trains: List<Train> }
+
+// Makes a station of each letter, all with the same transfer time.
+pub fn stations(letters: Str, transfer_time: Int = 0) -> List<Station> {
+  letters.char_list().map(letter => Station { name: "{letter}", transfer_time })
+}
+
+// Makes a train that leaves each station as soon as it arrives.
+pub fn train(name: Str, calls: [(Str, Time)]) -> Train {
+  Train { name, calls: calls.map(((station, time)) => Call(station, time, time)) }
+}
+
+// Makes a railway that's full of awkward cases. Times are small, so many of them tie. Lines double
+// back on themselves, trains overtake, and some calls have no arrival or no departure.
+pub fn tangle(seed: u64, station_count: Int, line_count: Int) -> Railway {
+  var rng = random.new(seed), trains = List<Train>()
+  stations =
+    List.filled_by(station_count, n => Station { name: "s{n}", transfer_time: rng.below(4) })
+  day = rng.between(4, 40)
+  for _ in 0..line_count {
+    line = List.filled_by(rng.between(2, 5), _ => rng.below(station_count))
+    slowest = rng.between(1, 5)
+    for _ in 0..rng.between(1, 4) {
+      var time = rng.below(day), calls = List<Call>()
+      for station in line {
+        arrives = time
+        departs = arrives + Int(rng.chance(0.3))
+        time = departs + rng.below(slowest)
+        calls.push(Call("s{station}", usually(edit rng, arrives), usually(edit rng, departs)))
+      }
+
+      trains.push(Train { name: "t{trains.size}", calls })
+    }
+  }
+
+  rng.shuffle(edit trains)
+  Railway { stations, trains }
+}
+
+fn usually(edit rng: random.Rng, time: Time) -> Time? {
+  if rng.chance(0.95) { time } else { none }
+}
