@@ -24,6 +24,12 @@ pub data Route {
 // A position along a route.
 pub data Stop { route: u32, position: u32 }
 
+// One train leaving one stop.
+pub data Departure { time: i32, stop: Stop, trip: u32 }
+
+// A departure in four bytes, as its position in a Network's list of them.
+pub type DepartureId = u32
+
 pub type Network {
   pub readonly station_numbers: Map<Text, u32>,
   pub readonly transfer_times: List<i32>,
@@ -146,5 +152,21 @@ pub inline fn Network.arrivals_of(self, route: Route, trip: Int) -> [i32] {
 
 // Returns when each trip leaves one stop, from earliest to latest.
 pub inline fn Network.departures_at(self, route: Route, position: Int) -> [i32] {
-  @departures[Int(route.first_time) + position * route.trip_count..][..route.trip_count]
+  @departures[route.departure_id(position, 0)..][..route.trip_count]
+}
+
+pub inline fn Route.departure_id(self, position: Int, trip: Int) -> DepartureId {
+  u32(Int(@first_time) + position * @trip_count + trip)
+}
+
+// Returns the day's departures from a station, latest first.
+pub fn Network.departures_from(self, station: u32) -> List<Departure> {
+  var found = List<Departure>()
+  for stop in @boarding_stops_at(station) {
+    for trip, time in @departures_at(@routes[stop.route], stop.position) {
+      found.push(Departure { time, stop, trip: u32(trip) })
+    }
+  }
+
+  found.sorted_by(departure => -departure.time)
 }

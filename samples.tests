@@ -4,6 +4,10 @@ import ./timetable { Call, Station, Time, Train }
 
 pub data Railway { stations: List<Station>, trains: List<Train> }
 
+pub fn Railway.transfer_time(self, name: Str) -> Int {
+  @stations.first_where(station => station.name == name)?.transfer_time else panic("no {name}")
+}
+
 // Makes a station of each letter, all with the same transfer time.
 pub fn stations(letters: Str, transfer_time: Int = 0) -> List<Station> {
   letters.char_list().map(letter => Station { name: "{letter}", transfer_time })

@@ -1,0 +1,61 @@
+// SPEC.md's rule in its own words: try every journey, and drop those that another beats. It shares
+// no code with the search.
+import ./samples { Railway }
+
+pub data Outcome { departs: Int, arrives: Int, changes: Int }
+
+// A passenger who has just got off a train.
+data Passenger { station: Text, departed: Int, arrived: Int }
+
+// Returns the worthwhile journeys to each station that has any, by departure and then by arrival.
+pub fn worthwhile(railway: Railway, origin: Str) -> Map<Text, List<Outcome>> {
+  var all = Map<Text, List<Outcome>>(), seen = Set<Passenger>(), changes = 0
+  var passengers = rides(railway, origin, 0)
+  while not passengers.is_empty() {
+    var onward = List<Passenger>()
+    for passenger in passengers {
+      // Someone who's been in just this position before got there with no more changes.
+      if seen.has(passenger) { continue }
+      seen.add(passenger)
+
+      outcome = Outcome { departs: passenger.departed, arrives: passenger.arrived, changes }
+      if passenger.station != origin { all.get_or_insert(passenger.station, []).push(outcome) }
+      ready = passenger.arrived + railway.transfer_time(passenger.station)
+      for ride in rides(railway, passenger.station, ready) {
+        onward.push(Passenger { ..ride, departed: passenger.departed })
+      }
+    }
+
+    passengers = onward
+    changes += 1
+  }
+
+  Map.of_pairs(all.map((station, outcomes) => (station, unbeaten(outcomes))))
+}
+
+// Returns every way to take one train from a station, at a given time or later.
+fn rides(railway: Railway, station: Str, ready: Int) -> List<Passenger> {
+  var found = List<Passenger>()
+  for train in railway.trains {
+    for at, call in train.calls {
+      departed = call.departs else continue
+      if call.station != station or departed < ready { continue }
+      for later in train.calls[at + 1..] {
+        arrived = later.arrives else continue
+        found.push(Passenger { station: later.station, departed, arrived })
+      }
+    }
+  }
+
+  found
+}
+
+fn unbeaten(outcomes: [Outcome]) -> List<Outcome> {
+  outcomes
+    .filter(one => not outcomes.any(other => other != one and is_as_good(other, one)))
+    .sorted_by(outcome => (outcome.departs, outcome.arrives))
+}
+
+fn is_as_good(a: Outcome, b: Outcome) -> Bool {
+  a.departs >= b.departs and a.arrives <= b.arrives and a.changes <= b.changes
+}

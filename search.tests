@@ -1,0 +1,63 @@
+import ./model { Outcome }
+import ./samples { Railway, stations, tangle, train }
+
+// Searches the whole day from the first station as one window.
+fn outcomes(railway: Railway, destination: Int) -> List<Outcome> {
+  network = Network.new(railway.stations, railway.trains)
+  departures = network.departures_from(0)
+  found = search_window(network, 0, departures.chunks_by(departure => departure.time))
+  found.get(destination)
+    .reversed()
+    .map(label => outcome(label.departs, label.arrives, label.changes))
+}
+
+fn outcome(departs: Int, arrives: Int, changes: Int) -> Outcome {
+  Outcome { departs, arrives, changes }
+}
+
+test "a change needs the transfer time, and not a second more" {
+  trains = [
+    train("in", [("A", 0), ("B", 100)]),
+    train("just missed", [("B", 159), ("C", 200)]),
+    train("just caught", [("B", 160), ("C", 201)]),
+    train("next", [("B", 161), ("C", 202)]),
+  ]
+
+  expect outcomes(Railway { stations: stations("ABC", 60), trains }, 2) == [outcome(0, 201, 1)]
+}
+
+test "staying aboard needs no transfer time" {
+  trains = [train("through", [("A", 0), ("B", 10), ("C", 20)])]
+  expect outcomes(Railway { stations: stations("ABC", 60), trains }, 2) == [outcome(0, 20, 0)]
+}
+
+test "a slow direct train is kept, though a later journey with a change arrives first" {
+  trains = [
+    train("slow", [("A", 0), ("C", 100)]),
+    train("first", [("A", 10), ("B", 20)]),
+    train("second", [("B", 30), ("C", 40)]),
+  ]
+
+  expect outcomes(Railway { stations: stations("ABC"), trains }, 2)
+    == [outcome(0, 100, 0), outcome(10, 40, 1)]
+}
+
+test "an overtaken train is dropped" {
+  trains = [train("slow", [("A", 0), ("B", 50)]), train("fast", [("A", 10), ("B", 50)])]
+  expect outcomes(Railway { stations: stations("AB"), trains }, 1) == [outcome(10, 50, 0)]
+}
+
+test "the largest times don't overflow" {
+  last = 1_000_000_000
+  trains = [train("in", [("A", 0), ("B", last)]), train("out", [("B", last), ("C", last)])]
+  expect outcomes(Railway { stations: stations("ABC", 0), trains }, 2) == [outcome(0, last, 1)]
+  expect outcomes(Railway { stations: stations("ABC", last), trains }, 2).is_empty()
+}
+
+test "it finds what trying every journey finds" (seed: u64) {
+  railway = tangle(seed, 7, 10)
+  expected = model.worthwhile(railway, "s0")
+  for number, station in railway.stations {
+    expect outcomes(railway, number) == (expected.get(station.name) else [])
+  }
+}
