@@ -22,13 +22,20 @@ pub type BadCall = timetable.BadCall
 pub type Division = windows.Division
 pub type WindowCount = windows.WindowCount
 
-pub type Timetable { network: Network }
+pub type Timetable { network: Network, station_names: List<Text>, train_names: List<Text> }
 
 // The worthwhile journeys from one station to all the others.
 pub type Poster { timetable: read Timetable, labels: List<List<Label>> }
 
 // What a poster says about a journey.
 pub data Summary { departs: Time, arrives: Time, changes: Size }
+
+// A journey with its trains, of which there's one more than there are changes.
+pub data Journey { departs: Time, arrives: Time, changes: Size, legs: List<Leg> }
+
+// A ride on one train. The index is that train's position in the list that the Timetable was built
+// from, which tells apart trains that share a name.
+pub data Leg { train: Str, train_index: Size, from: Str, departs: Time, to: Str, arrives: Time }
 
 pub data NoSuchStation { name: Text }
 
@@ -37,7 +44,11 @@ NoSuchStation is Shown {
 }
 
 pub fn Timetable.new(stations: [Station], trains: [Train]) -> Timetable fails TimetableError {
-  Timetable { network: Network.new(stations, trains) }
+  Timetable {
+    network: Network.new(stations, trains),
+    station_names: stations.map(station => station.name),
+    train_names: trains.map(train => train.name),
+  }
 }
 
 // Searches the whole day from one station. The windows are shared among the machine's threads.
@@ -68,4 +79,46 @@ pub fn Poster.summaries_to(self, destination: Str) -> List<Summary> fails NoSuch
   @labels[@timetable.station_number(destination)].map(label => {
     Summary { departs: label.departs, arrives: label.arrives, changes: label.changes }
   })
+}
+
+// Lists the same journeys as summaries_to, with the trains to take.
+pub fn Poster.journeys_to(self, destination: Str) -> List<Journey> fails NoSuchStation {
+  from self
+
+  station = @timetable.station_number(destination)
+  @labels[station].map(label => {
+    legs = @legs(station, label)
+    Journey { departs: label.departs, arrives: label.arrives, changes: label.changes, legs }
+  })
+}
+
+// Traces a journey back from its destination, a train at a time.
+fn Poster.legs(self, destination: u32, last: Label) -> List<Leg> {
+  from self
+
+  var legs = List<Leg>(), station = destination, label = last
+  loop {
+    boarding = @timetable.network.boarding(label.last_boarding)
+    legs.push(Leg {
+      train: @timetable.train_names[boarding.train],
+      train_index: boarding.train,
+      from: @timetable.station_names[boarding.station],
+      departs: boarding.time,
+      to: @timetable.station_names[station],
+      arrives: label.arrives,
+    })
+
+    if label.changes == 0 { break }
+    station = boarding.station
+    label = find_label(@labels[station], label.departs, label.changes - 1)
+      else panic("whatever beat the start of a listed journey would have beaten all of it")
+  }
+
+  legs.reverse()
+  legs
+}
+
+fn find_label(labels: [Label], departs: i32, changes: u32) -> Label? {
+  first = labels.partition_point(label => label.departs < departs)
+  labels[first..].first_where(label => label.departs == departs and label.changes == changes)
 }

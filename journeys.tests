@@ -1,5 +1,5 @@
 import ./model { Outcome }
-import ./samples { stations, tangle, train }
+import ./samples { Railway, stations, tangle, train }
 
 // The times in a tangle are small, so these cuts often fall on a departure.
 type Cut = Int where 0 <= it <= 50
@@ -64,4 +64,83 @@ test "the lists are identical however the day is divided" (seed: u64, cuts: List
   for count in [2, 3, 7, 1000] {
     expect railway.poster("s0", :evenly(count)).labels == whole.labels
   }
+}
+
+test "a journey names its trains and where to change" {
+  railway = Timetable(stations("ABCD", 5), [
+    train("branch", [("C", 25), ("D", 40)]),
+    train("main", [("A", 0), ("B", 10), ("C", 20)]),
+  ])
+
+  legs: List<Leg> = [
+    Leg { train: "main", train_index: 1, from: "A", departs: 0, to: "C", arrives: 20 },
+    Leg { train: "branch", train_index: 0, from: "C", departs: 25, to: "D", arrives: 40 },
+  ]
+
+  poster = railway.poster("A")
+  expect poster.journeys_to("D") == [Journey { departs: 0, arrives: 40, changes: 1, legs }]
+  expect poster.journeys_to("E") fails NoSuchStation { name: "E" }
+}
+
+test "nobody is sent past a junction to come back through it" {
+  railway = Timetable(stations("AJXB", 5), [
+    train("out", [("A", 0), ("J", 10), ("X", 20)]),
+    train("back", [("X", 30), ("J", 40), ("B", 50)]),
+  ])
+
+  poster = railway.poster("A")
+  expect poster.journeys_to("B")[0].legs.map(leg => leg.to) == ["J", "B"]
+}
+
+test "a journey can have hundreds of changes" {
+  count = 300
+  railway = Timetable(
+    List.filled_by(count + 1, n => Station { name: "{n}", transfer_time: 1 }),
+    List.filled_by(count, n => train("hop", [("{n}", 2 * n), ("{n + 1}", 2 * n + 1)])),
+  )
+
+  poster = railway.poster("0")
+  expect poster.summaries_to("300") == [Summary { departs: 0, arrives: 599, changes: 299 }]
+  expect poster.journeys_to("300")[0].legs.map(leg => leg.train_index)
+    == List.filled_by(count, n => n)
+}
+
+test "every listed journey can be made" (seed: u64, cuts: List<Cut>) {
+  sample = tangle(seed, 15, 40)
+  railway = Timetable(sample.stations, sample.trains)
+  poster = railway.poster("s0", :at(cuts.map(cut => Time(cut))))
+  for station in sample.stations {
+    journeys = poster.journeys_to(station.name)
+    expect journeys.all(journey => can_be_made(sample, "s0", station.name, journey))
+    expect poster.summaries_to(station.name) == journeys.map(journey => {
+      Summary { departs: journey.departs, arrives: journey.arrives, changes: journey.changes }
+    })
+  }
+}
+
+// Follows a journey through the caller's own timetable, as a passenger would.
+fn can_be_made(railway: Railway, origin: Str, destination: Str, journey: Journey) -> Bool {
+  var at = origin, ready = Int(journey.departs)
+  for leg in journey.legs {
+    if leg.from != at or leg.departs < ready or not runs(railway.trains[leg.train_index], leg) {
+      return false
+    }
+
+    at = leg.to
+    ready = leg.arrives + railway.transfer_time(at)
+  }
+
+  at == destination
+    and journey.legs.size == journey.changes + 1
+    and journey.legs[0].departs == journey.departs
+    and journey.legs[journey.changes].arrives == journey.arrives
+}
+
+fn runs(train: Train, leg: Leg) -> Bool {
+  boarded = train.calls.find_where(call => call.station == leg.from and call.departs == leg.departs)
+    else return false
+  train.name == leg.train
+    and train.calls[boarded + 1..].any(
+      call => call.station == leg.to and call.arrives == leg.arrives
+    )
 }

@@ -30,6 +30,9 @@ pub data Departure { time: i32, stop: Stop, trip: u32 }
 // A departure in four bytes, as its position in a Network's list of them.
 pub type DepartureId = u32
 
+// What a DepartureId stands for. The train is its position in the caller's list.
+pub data Boarding { train: u32, station: u32, time: i32 }
+
 pub type Network {
   pub readonly station_numbers: Map<Text, u32>,
   pub readonly transfer_times: List<i32>,
@@ -169,4 +172,14 @@ pub fn Network.departures_from(self, station: u32) -> List<Departure> {
   }
 
   found.sorted_by(departure => -departure.time)
+}
+
+pub fn Network.boarding(self, id: DepartureId) -> Boarding {
+  route = @routes[@routes.partition_point(route => route.first_time <= id) - 1]
+  offset = id - route.first_time
+  Boarding {
+    train: @trip_trains[route.first_trip + offset % route.trip_count],
+    station: @stations_of(route)[offset / route.trip_count],
+    time: @departures[id],
+  }
 }

@@ -30,7 +30,10 @@ test "every train is in one route, with its own calls" (seed: u64) {
       expect network.stations_of(route).map(n => "s{n}") == calls.map(call => call.station)
       for position, call in calls {
         expect network.arrivals_of(route, trip)[position] == (call.arrives else no_arrival)
-        expect network.departures_at(route, position)[trip] == (call.departs else no_departure)
+        time = network.departures_at(route, position)[trip]
+        expect time == (call.departs else no_departure)
+        expect network.boarding(route.departure_id(position, trip))
+          == Boarding { train, station: network.stations_of(route)[position], time }
       }
     }
   }
