@@ -1,0 +1,44 @@
+// Checks posters for a national railway. Unlike the other tests, this one runs on real threads.
+import journeys { Division, Poster, Timetable }
+import parallel
+import /bench/country { Country, station_name }
+import /bench/plain
+
+// A poster takes a small fraction of this, so only a real slowdown fails, and not a busy machine.
+const time_limit = 5s
+
+const divisions: List<Division> = [
+  :evenly(1),
+  :evenly(3),
+  :evenly(1000),
+  :at([17 * 3600, 8 * 3600, 12 * 3600 + 30]),
+]
+
+fn check(is_true: Bool, rule: Str) {
+  if not is_true { panic("this isn't so: {rule}") }
+}
+
+fn are_identical(railway: Country, a: Poster, b: Poster) -> Bool {
+  railway.stations.all(station => a.journeys_to(station.name) == b.journeys_to(station.name))
+}
+
+fn main() {
+  railway = Country(91, 1)
+  hub = station_name(45, 45)
+
+  start = Clock.monotonic()
+  timetable = Timetable(railway.stations, railway.trains)
+  poster = timetable.poster(hub)
+  check(Clock.monotonic() - start < time_limit, "a poster takes seconds at most")
+
+  listed = railway.stations.map(station => poster.summaries_to(station.name))
+  check(listed.count(summaries => summaries.is_empty()) == 1, "every other station is reached")
+  check(listed == plain.summaries_from(railway, hub), "the plain search finds the same journeys")
+
+  // These run at the same time, and share the timetable.
+  agreed = parallel.map(divisions, division => {
+    are_identical(railway, poster, timetable.poster(hub, division))
+  })
+
+  check(not agreed.has(false), "the lists are identical however the day is divided")
+}
