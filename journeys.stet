@@ -57,7 +57,7 @@ pub fn Timetable.poster(self, origin: Str, division: Division = :evenly(8)) -> P
   from self
 
   station = @station_number(origin)
-  departures = @network.departures_from(station)
+  departures = @network.departures_from(station).reversed()
 
   // Trains that leave together stay in one window, since they compete on equal terms.
   by_time = departures.chunks_by(departure => departure.time)
@@ -98,12 +98,13 @@ fn Poster.legs(self, destination: u32, last: Label) -> List<Leg> {
 
   var legs = List<Leg>(), station = destination, label = last
   loop {
-    boarding = @timetable.network.boarding(label.last_boarding)
+    boarding = @timetable.network.stops[label.last_boarding]
+    train = @timetable.network.train_of(label.last_boarding)
     legs.push(Leg {
-      train: @timetable.train_names[boarding.train],
-      train_index: boarding.train,
+      train: @timetable.train_names[train],
+      train_index: train,
       from: @timetable.station_names[boarding.station],
-      departs: boarding.time,
+      departs: boarding.departs,
       to: @timetable.station_names[station],
       arrives: label.arrives,
     })
