@@ -104,7 +104,7 @@ fn Poster.legs(self, destination: u32, last: Label) -> List<Leg> {
       train: @timetable.train_names[train],
       train_index: train,
       from: @timetable.station_names[boarding.station],
-      departs: boarding.departs,
+      departs: @timetable.network.departure_time(boarding),
       to: @timetable.station_names[station],
       arrives: label.arrives,
     })

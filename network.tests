@@ -13,9 +13,7 @@ test "a station's departures are in order of time, and leave out trains that end
   expect network.departures_from(1) == [Departure { time: 0, stop: 5 }]
 }
 
-test "every train has its own calls, and is among the departures wherever it can be boarded" (
-  seed: u64,
-) {
+test "every call has its own arrival, departure and connections" (seed: u64) {
   railway = tangle(seed, 4, 6)
   network = Network.new(railway.stations, railway.trains)
   var id: StopId = 0
@@ -25,9 +23,19 @@ test "every train has its own calls, and is among the departures wherever it can
       is_last = at == train.calls.size - 1
       expect network.train_of(id) == number and "s{stop.station}" == call.station
       expect stop.arrives == (call.arrives else no_arrival)
-      expect stop.departs == if is_last { end_of_line } else { call.departs else no_departure }
-      expect network.departures_from(stop.station).has(Departure { time: stop.departs, stop: id })
-        == (call.departs is not none and not is_last)
+      departures = network.departures_from(stop.station)
+      if not is_last and call.departs is some(time) {
+        expect departures[stop.departure] == Departure { time: i32(time), stop: id }
+      } else {
+        expect stop.departure == if is_last { end_of_line } else { no_departure }
+        expect departures.all(departure => departure.stop != id)
+      }
+
+      if call.arrives is some(time) {
+        ready = time + railway.transfer_time(call.station)
+        expect departures[stop.first_connection..] == departures.filter(each => each.time >= ready)
+      }
+
       id += 1
     }
   }

@@ -11,16 +11,19 @@
 // the trains that are listed would depend on where the window ends.
 import bitset { BitSet }
 import ./groups { Groups }
-import ./network { Departure, Network, Stop, StopId, end_of_line, no_arrival }
+import ./network { Departure, Network, Slot, Stop, StopId, end_of_line, no_arrival }
 
 // A journey to some station. Only its last train is stored, since the rest of it is the journey
 // with the same departure and one change fewer to the station where that train is boarded.
 pub data Label { departs: i32, arrives: i32, changes: u32, last_boarding: StopId }
 
-data Arrival { station: u32, time: i32 }
+data Arrival { station: u32, time: i32, first_connection: Slot }
 
-// Nobody is ready for a real departure at this time, but every ride ends by it.
-const not_ready = end_of_line
+// The ride that brought a passenger to a station.
+data Ride { boarding: StopId, first_connection: Slot }
+
+// This catches no real departure, but still ends a ride at its train's last call.
+const no_connection = end_of_line
 
 const prefetch_distance = 8
 
@@ -28,11 +31,11 @@ type Search {
   origin: u32,
   // For each station, the arrival that this round has to beat.
   earliest: List<i32>,
-  // The stations where it has, and for each, where the train that did it was boarded.
+  // The stations where it has, and the ride that did it for each.
   improved: BitSet = BitSet.new(),
-  boardings: List<StopId>,
-  // For each station, the first time that a passenger from an earlier round can board.
-  ready: List<i32>,
+  rides: List<Ride>,
+  // For each station, the first departure that a passenger from an earlier round can catch.
+  first_caught: List<Slot>,
   // The trains that this round rides.
   to_board: List<StopId> = [],
   // For each number of changes, the arrivals that later departures made with it, newest first. A
@@ -49,8 +52,8 @@ pub fn search_window(network: Network, origin: u32, window: [[Departure]]) -> Gr
   var search = Search {
     origin,
     earliest: List.filled(stations, no_arrival),
-    boardings: List.filled(stations, 0),
-    ready: List.filled(stations, not_ready),
+    rides: List.filled(stations, Ride { boarding: 0, first_connection: no_connection }),
+    first_caught: List.filled(stations, no_connection),
   }
 
   for departures in window { search.leave_by(network, departures) }
@@ -60,7 +63,7 @@ pub fn search_window(network: Network, origin: u32, window: [[Departure]]) -> Gr
 // Finds the journeys that begin with one of these departures, which are all at the same time.
 fn Search.leave_by(edit self, network: Network, departures: [Departure]) {
   @earliest.fill(no_arrival)
-  @ready.fill(not_ready)
+  @first_caught.fill(no_connection)
 
   // Coming back to the origin is never better than leaving it later.
   @earliest[@origin] = 0
@@ -99,11 +102,11 @@ fn Search.ride(edit self, stops: [Stop]) {
     for stop in stops[boarding + 1..] {
       if stop.arrives < @earliest[stop.station] {
         @earliest[stop.station] = stop.arrives
-        @boardings[stop.station] = boarding
+        @rides[stop.station] = Ride { boarding, first_connection: stop.first_connection }
         @improved.add(stop.station)
       }
 
-      if @ready[stop.station] <= stop.departs { break }
+      if @first_caught[stop.station] <= stop.departure { break }
     }
   }
 
@@ -113,22 +116,19 @@ fn Search.ride(edit self, stops: [Stop]) {
 // Makes journeys of the round's improvements, and finds the trains that they newly catch.
 fn Search.alight(edit self, network: Network, departs: i32, changes: Int) {
   edit known = @known[changes]
-  for arrival in known {
-    @ready[arrival.station] = arrival.time + network.transfer_times[arrival.station]
-  }
+  for arrival in known { @first_caught[arrival.station] = arrival.first_connection }
 
   var fresh = List<Arrival>()
   for station in @improved.iter() {
     arrives = @earliest[station]
-    last_boarding = @boardings[station]
-    @found.push((u32(station), Label { departs, arrives, changes: u32(changes), last_boarding }))
-    fresh.push(Arrival { station: u32(station), time: arrives })
+    Ride { boarding, first_connection } = @rides[station]
+    label = Label { departs, arrives, changes: u32(changes), last_boarding: boarding }
+    @found.push((u32(station), label))
+    fresh.push(Arrival { station: u32(station), time: arrives, first_connection })
 
-    ready = arrives + network.transfer_times[station]
-    was_ready = replace(edit @ready[station], ready)
-    onward = network.departures_from(station)
-    for departure in onward[onward.partition_point(departure => departure.time < ready)..] {
-      if departure.time >= was_ready { break }
+    already_caught = replace(edit @first_caught[station], first_connection)
+    for departure in network.departures_from(station)
+        .first_items(already_caught)[first_connection..] {
       @to_board.push(departure.stop)
     }
   }
