@@ -1,5 +1,6 @@
 // Times the package on a made-up national railway.
 import journeys { Timetable }
+import parallel
 import ./country { Country, station_name }
 
 const side = 91
@@ -32,8 +33,17 @@ fn main() {
   time_poster(railway, timetable, "a hub", station_name(45, 45))
   time_poster(railway, timetable, "a village", station_name(20, 70))
 
-  sample = List.filled_by(100, n => railway.stations[n * railway.stations.size / 100].name)
-  sample_start = Clock.monotonic()
-  for origin in sample { _ = timetable.poster(origin) }
-  Console.print("{sample.size} posters in a row: {(Clock.monotonic() - sample_start).ms()} ms")
+  time_all_posters(railway, timetable)
+}
+
+// With so many posters to make, threads are better spent on whole stations than on windows.
+fn time_all_posters(railway: Country, timetable: Timetable) {
+  start = Clock.monotonic()
+  counts = parallel.map(railway.stations, origin => {
+    poster = timetable.poster(origin.name, :evenly(1))
+    railway.stations.sum(station => poster.summaries_to(station.name).size)
+  })
+
+  elapsed = Clock.monotonic() - start
+  Console.print("every station's poster, with {counts.sum()} journeys: {elapsed.seconds()} s")
 }
