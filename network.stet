@@ -74,6 +74,13 @@ fn set_slots(edit stops: [Stop], stations: [Station], departures: Groups<Departu
 // Returns the position of the first departure that an arrival connects with, or the number of
 // departures if it's too late for them all.
 fn first_connection(departures: [Departure], arrives: i32, transfer_time: Seconds) -> Size {
+  // Every change allows the transfer time, and none that allows it is ruled out.
+  claim if departures.is_sorted_by(departure => departure.time) {
+    every slot, departure in departures {
+      (slot >= result) == (departure.time - arrives >= transfer_time)
+    }
+  }
+
   ready = Int(arrives) + transfer_time
   departures.partition_point(departure => departure.time < ready)
 }

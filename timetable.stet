@@ -63,8 +63,18 @@ internal fn check_train(train: Train, numbers: Map<Text, u32>) -> List<u32> fail
 // Returns the position of the first call with a time that's earlier than one before it. Equal times
 // are fine, as a timetable in whole minutes has them between close stations.
 fn first_backward_call(calls: [Call]) -> Int? {
-  var latest = 0
+  claim (result is none) == runs_forward(calls)
+
+  var latest: Time = 0
   for at, call in calls {
+    invariant runs_forward(calls[..at])
+    invariant every done in calls[..at] {
+      in_order(done.arrives, latest) and in_order(done.departs, latest)
+    }
+
+    invariant latest == 0
+      or any done in calls[..at] { done.arrives == latest or done.departs == latest }
+
     arrives = call.arrives else latest
     departs = call.departs else arrives
     if not latest <= arrives <= departs { return at }
@@ -72,4 +82,21 @@ fn first_backward_call(calls: [Call]) -> Int? {
   }
 
   none
+}
+
+spec fn runs_forward(calls: [Call]) -> Bool {
+  every i, call in calls {
+    in_order(call.arrives, call.departs) and every j in 0..i { is_over_before(calls[j], call) }
+  }
+}
+
+spec fn is_over_before(a: Call, b: Call) -> Bool {
+  in_order(a.arrives, b.arrives)
+    and in_order(a.arrives, b.departs)
+    and in_order(a.departs, b.arrives)
+    and in_order(a.departs, b.departs)
+}
+
+spec fn in_order(a: Time?, b: Time?) -> Bool {
+  if a is some(first) and b is some(second) { first <= second } else { true }
 }

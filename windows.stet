@@ -14,6 +14,10 @@ pub type Division =
 // Given the day's departure times, latest first, returns where each window begins in that list, and
 // then where the last one ends. No window is empty.
 internal fn bounds(times: [Int], division: Division) -> List<Int> {
+  // So every departure time is in exactly one window.
+  claim result.size >= 1 and result[0] == 0 and result[result.size - 1] == times.size
+  claim every i in 1..result.size { result[i - 1] < result[i] }
+
   cuts = match division {
     :evenly(wanted) => even_cuts(times.size, min(wanted, times.size))
     :at(starts) => starts.map(start => times.partition_point(time => time >= start)).sorted()
