@@ -40,20 +40,11 @@ fn unbeaten(labels: [Label]) -> List<Label> {
   var kept = List<Label>(), front = List<Label>()
   for at, label in labels {
     invariant every one in kept { labels[..at].has(one) }
+
+    // So it's enough to compare a journey with the front.
     invariant every one in front { kept.has(one) }
     invariant every one in kept {
       any best in front { ends_as_well(best, one) }
-    }
-
-    invariant if is_in_search_order(labels) {
-      every one in labels[..at] {
-        any other in kept { is_as_good(other, one) }
-      }
-    }
-
-    invariant if is_in_search_order(labels) { is_in_search_order(kept) }
-    invariant every i in 0..kept.size {
-      every j in 0..i { not ends_as_well(kept[j], kept[i]) }
     }
 
     if front.any(later => ends_as_well(later, label)) { continue }

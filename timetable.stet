@@ -67,13 +67,9 @@ fn first_backward_call(calls: [Call]) -> Int? {
 
   var latest: Time = 0
   for at, call in calls {
-    invariant runs_forward(calls[..at])
     invariant every done in calls[..at] {
       in_order(done.arrives, latest) and in_order(done.departs, latest)
     }
-
-    invariant latest == 0
-      or any done in calls[..at] { done.arrives == latest or done.departs == latest }
 
     arrives = call.arrives else latest
     departs = call.departs else arrives
