@@ -127,10 +127,8 @@ fn Search.alight(edit self, network: Network, departs: i32, changes: Int) {
     fresh.push(Arrival { station: u32(station), time: arrives, first_connection })
 
     already_caught = replace(edit @first_caught[station], first_connection)
-    for departure in network.departures_from(station)
-        .first_items(already_caught)[first_connection..] {
-      @to_board.push(departure.stop)
-    }
+    newly_caught = network.departures_from(station).first_items(already_caught)[first_connection..]
+    for departure in newly_caught { @to_board.push(departure.stop) }
   }
 
   @improved.clear()
