@@ -47,6 +47,22 @@ test "an overtaken train is dropped" {
   expect outcomes(Railway { stations: stations("AB"), trains }, 1) == [outcome(10, 50, 0)]
 }
 
+test "an arrival is remembered for all earlier departures, even if it gains only a second" {
+  trains = [
+    train("first feeder", [("A", 0), ("B", 5)]),
+    train("second feeder", [("A", 10), ("B", 15)]),
+    train("last feeder", [("A", 20), ("B", 25), ("C", 41)]),
+    train("direct", [("A", 0), ("C", 41)]),
+    train("also direct", [("A", 10), ("C", 41)]),
+    train("first onward", [("B", 6), ("C", 40)]),
+    train("second onward", [("B", 16), ("C", 40)]),
+    train("last onward", [("B", 30), ("C", 40)]),
+  ]
+
+  expect outcomes(Railway { stations: stations("ABC"), trains }, 2)
+    == [outcome(20, 40, 1), outcome(20, 41, 0)]
+}
+
 test "the largest times don't overflow" {
   last = 1_000_000_000
   trains = [train("in", [("A", 0), ("B", last)]), train("out", [("B", last), ("C", last)])]
