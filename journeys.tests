@@ -1,3 +1,4 @@
+import /bench/reference { Reference }
 import ./model { Outcome }
 import ./samples { Railway, stations, tangle, train }
 
@@ -60,10 +61,30 @@ test "the lists are identical however the day is divided" (seed: u64, cuts: List
   sample = tangle(seed, 15, 40)
   railway = Timetable(sample.stations, sample.trains)
   whole = railway.poster("s0", :evenly(1))
-  expect railway.poster("s0", :at(cuts.map(cut => Time(cut)))).labels == whole.labels
-  for count in [2, 3, 7, 1000] {
-    expect railway.poster("s0", :evenly(count)).labels == whole.labels
+  divisions: List<Division> = [
+    :at(cuts.map(cut => Time(cut))),
+    :evenly(2),
+    :evenly(3),
+    :evenly(7),
+    :evenly(1000),
+  ]
+  for division in divisions {
+    divided = railway.poster("s0", division)
+    for station in sample.stations {
+      expect divided.journeys_to(station.name) == whole.journeys_to(station.name)
+    }
   }
+}
+
+fn lists_what_reference_does(sample: Railway, origin: Int, division: Division) -> Bool {
+  railway = Timetable(sample.stations, sample.trains)
+  poster = railway.poster(sample.stations[origin].name, division)
+  untuned = Reference(sample.stations, sample.trains)
+  sample.stations.map(station => poster.journeys_to(station.name)) == untuned.journeys_from(origin)
+}
+
+test "it lists the same trains as the untuned search" (seed: u64, division: Division) {
+  expect lists_what_reference_does(tangle(seed, 15, 40), 0, division)
 }
 
 test "a journey names its trains and where to change" {

@@ -3,6 +3,7 @@ import journeys { Division, Poster, Timetable }
 import parallel
 import /bench/country { Country, station_name }
 import /bench/plain
+import /bench/reference { Reference }
 
 // A poster takes a small fraction of this, so only a real slowdown fails, and not a busy machine.
 const time_limit = 5s
@@ -41,4 +42,14 @@ fn main() {
   })
 
   check(not agreed.has(false), "the lists are identical however the day is divided")
+
+  // A hub, a village and a corner of the country.
+  untuned = Reference(railway.stations, railway.trains)
+  unchanged = parallel.map([45 * 91 + 45, 20 * 91 + 70, 90], origin => {
+    tuned = timetable.poster(railway.stations[origin].name)
+    railway.stations.map(station => tuned.journeys_to(station.name))
+      == untuned.journeys_from(origin)
+  })
+
+  check(not unchanged.has(false), "the untuned search lists the same trains")
 }
