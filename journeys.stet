@@ -6,7 +6,7 @@
 pub module
 
 import parallel
-import ./network { Network }
+import ./network { Departure, Network }
 import ./search { Label }
 import ./stitch
 import ./timetable
@@ -57,7 +57,7 @@ pub fn Timetable.poster(self, origin: Str, division: Division = :evenly(8)) -> P
   from self
 
   station = @station_number(origin)
-  departures = @network.departures_from(station).reversed()
+  departures = @network.leaving(station)
 
   // Trains that leave together stay in one window, since they compete on equal terms.
   by_time = departures.chunks_by(departure => departure.time)
@@ -98,19 +98,18 @@ fn Poster.legs(self, destination: u32, last: Label) -> List<Leg> {
 
   var legs = List<Leg>(), station = destination, label = last
   loop {
-    boarding = @timetable.network.stops[label.last_boarding]
-    train = @timetable.network.train_of(label.last_boarding)
+    Departure { time, train } = @timetable.network.departures[label.boarding]
     legs.push(Leg {
       train: @timetable.train_names[train],
       train_index: train,
-      from: @timetable.station_names[boarding.station],
-      departs: @timetable.network.departure_time(boarding),
+      from: @timetable.station_names[label.boarded_at],
+      departs: time,
       to: @timetable.station_names[station],
       arrives: label.arrives,
     })
 
     if label.changes == 0 { break }
-    station = boarding.station
+    station = label.boarded_at
     label = find_label(@labels[station], label.departs, label.changes - 1)
       else panic("whatever beat the start of a listed journey would have beaten all of it")
   }

@@ -1,103 +1,114 @@
-// A timetable, laid out for searching: each train's calls in a row, and each station's departures
-// in order of time.
+// A timetable, laid out for searching: each station's slots in a row, and in each slot, where its
+// train goes next.
+import parallel
+import ./calls { CallTime, Calls, Times, no_time }
 import ./groups { Groups }
-import ./timetable { Seconds, Station, TimetableError, Train }
+import ./slots { Slot, Visit, no_slot }
+import ./timetable { Station, TimetableError, Train }
 
-// A position in a Network's list of stops.
-pub type StopId = u32
+// A position among the slots of all the stations.
+pub type SlotId = u32
 
-// A position among one station's departures, which are in order of time.
-pub type Slot = i32
+// A train's run to its next call: the station, and the slots in which it arrives and leaves again.
+pub data Hop { to: u32, arrival: Slot, onward: Slot }
 
-// These stand for a call's missing times, so that a search needs no test for them: such an arrival
-// is never an improvement, and nobody is in time for such a departure.
-pub const no_arrival: i32 = i32.max_value()
-pub const no_departure: Slot = -1
+// The time is no_time if the slot has no train that can be boarded.
+pub data Departure { time: CallTime, train: u32 }
 
-// This takes the place of the departure at a train's last call, and is after every real one.
-pub const end_of_line: Slot = i32.max_value()
-
-// One call of one train. A passenger who gets off here can catch the departure at first_connection
-// and all that follow it. That's worked out once, so a search never looks at a transfer time.
-pub data Stop { station: u32, arrives: i32, departure: Slot, first_connection: Slot }
-
-pub data Departure { time: i32, stop: StopId }
-
+// The last three lists have an item for each slot. They're apart because a search only needs hops.
 pub type Network {
   pub readonly station_numbers: Map<Text, u32>,
-  pub readonly stops: List<Stop>,
-  // Where each train begins in the list of stops.
-  first_stops: List<StopId>,
-  departures: Groups<Departure>,
+  // Where each station's slots begin, and then where the last one's end.
+  pub readonly first_slots: List<SlotId>,
+  pub readonly hops: List<Hop>,
+  pub readonly arrival_times: List<CallTime>,
+  pub readonly departures: List<Departure>,
 }
 
 pub fn Network.new(stations: [Station], trains: [Train]) -> Network fails TimetableError {
   station_numbers = timetable.number_stations(stations)
-  var stops = List<Stop>(), first_stops = List<StopId>(), leaving = List<(u32, Departure)>()
-  for train in trains {
-    called_at = timetable.check_train(train, station_numbers)
-    first_stops.push(u32(stops.size))
-    for at, call in train.calls {
-      is_last = at == train.calls.size - 1
-      if not is_last and call.departs is some(time) {
-        leaving.push((called_at[at], Departure { time: i32(time), stop: u32(stops.size) }))
-      }
+  var all = Calls(trains, station_numbers)
+  var visits = Groups.of(stations.size, all.stations.take(), call => {
+    Visit { call: u32(call), arrival: 0, departure: 0 }
+  })
 
-      stops.push(Stop {
-        station: called_at[at],
-        arrives: i32(call.arrives else no_arrival),
-        departure: if is_last { end_of_line } else { no_departure },
-        first_connection: end_of_line,
-      })
+  bounds = groups.starts_of(
+    parallel.map_parts(edit visits.items, visits.starts, (station, edit own) => {
+      slots.number_slots(
+        edit own,
+        own.map(visit => all.times[visit.call]),
+        stations[station].transfer_time,
+      )
+    })
+  )
+
+  (arrival_times, departures) = times_by_slot(visits, all.times.take(), bounds)
+  hops = hops_by_slot(visits, hops_by_call(visits), bounds)
+  first_slots = bounds.map(bound => u32(bound))
+  Network { station_numbers, first_slots, hops, arrival_times, departures }
+}
+
+fn times_by_slot(
+  visits: Groups<Visit>,
+  times: [Times],
+  bounds: [Int],
+) -> (List<CallTime>, List<Departure>) {
+  var arrival_times = List<CallTime>.filled(bounds[visits.count()], 0)
+  parallel.parts(edit arrival_times, bounds, (station, edit own) => {
+    for visit in visits.get(station) {
+      if visit.arrival != no_slot { own[visit.arrival] = times[visit.call].arrives }
+    }
+  })
+
+  var departures = List.filled(arrival_times.size, Departure { time: 0, train: 0 })
+  parallel.parts(edit departures, bounds, (station, edit own) => {
+    own.fill(Departure { time: no_time, train: 0 })
+    for visit in visits.get(station) {
+      Times { departs, train, .. } = times[visit.call]
+      if visit.departure != no_slot { own[visit.departure] = Departure { time: departs, train } }
+    }
+  })
+
+  (arrival_times, departures)
+}
+
+// Returns the hop that leads to each call.
+fn hops_by_call(visits: Groups<Visit>) -> List<Hop> {
+  var hops = List.filled(visits.items.size, Hop { to: 0, arrival: 0, onward: 0 })
+  for station in 0..visits.count() {
+    for visit in visits.get(station) {
+      hops[visit.call] = Hop { to: u32(station), arrival: visit.arrival, onward: visit.departure }
     }
   }
 
-  leaving.sort_by_int(((_, departure)) => departure.time)
-  departures = Groups.of(stations.size, leaving)
-  set_slots(edit stops, stations, departures)
-  Network { station_numbers, stops, first_stops, departures }
+  hops
 }
 
-// Fills in each stop's own departure and its first connection.
-fn set_slots(edit stops: [Stop], stations: [Station], departures: Groups<Departure>) {
-  for station in 0..stations.size {
-    for slot, departure in departures.get(station) { stops[departure.stop].departure = i32(slot) }
-  }
+fn hops_by_slot(visits: Groups<Visit>, by_call: [Hop], bounds: [Int]) -> List<Hop> {
+  var hops = List.filled(bounds[visits.count()], Hop { to: 0, arrival: 0, onward: 0 })
+  parallel.parts(edit hops, bounds, (station, edit own) => {
+    own.fill(Hop { to: u32(station), arrival: no_slot, onward: no_slot })
+    for visit in visits.get(station) {
+      if visit.departure != no_slot { own[visit.departure] = by_call[visit.call + 1] }
+    }
+  })
 
-  for edit stop in stops {
-    transfer_time = stations[stop.station].transfer_time
-    slot = first_connection(departures.get(stop.station), stop.arrives, transfer_time)
-    stop.first_connection = i32(slot)
-  }
+  hops
 }
 
-// Returns the position of the first departure that an arrival connects with, or the number of
-// departures if it's too late for them all.
-fn first_connection(departures: [Departure], arrives: i32, transfer_time: Seconds) -> Size {
-  // Every change allows the transfer time, and none that allows it is ruled out.
-  claim if departures.is_sorted_by(departure => departure.time) {
-    every slot, departure in departures {
-      (slot >= result) == (departure.time - arrives >= transfer_time)
+pub fn Network.station_count(self) -> Size { @first_slots.size - 1 }
+
+// A train that can be boarded.
+pub data Leaving { slot: Slot, time: CallTime }
+
+// Returns the day's departures from a station, latest first.
+pub fn Network.leaving(self, station: Int) -> List<Leaving> {
+  var found = List<Leaving>()
+  for slot, departure in reverse @departures[@first_slots[station]..@first_slots[station + 1]] {
+    if departure.time != no_time {
+      found.push(Leaving { slot: u32(slot), time: departure.time })
     }
   }
 
-  ready = Int(arrives) + transfer_time
-  departures.partition_point(departure => departure.time < ready)
-}
-
-pub fn Network.station_count(self) -> Size { @station_numbers.size }
-
-// Returns the day's departures from a station, earliest first.
-pub inline fn Network.departures_from(self, station: Int) -> [Departure] {
-  @departures.get(station)
-}
-
-// Returns when a train leaves a stop where it can be boarded.
-pub fn Network.departure_time(self, stop: Stop) -> i32 {
-  @departures_from(stop.station)[stop.departure].time
-}
-
-// Returns the train that makes a stop, as its position in the caller's list.
-pub fn Network.train_of(self, stop: StopId) -> Size {
-  @first_stops.partition_point(first => first <= stop) - 1
+  found
 }

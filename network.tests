@@ -1,6 +1,6 @@
-import ./samples { stations, tangle, train }
+import ./samples { Railway, stations, tangle, train }
 
-test "a station's departures are in order of time, and leave out trains that end there" {
+test "a station's departures are latest first, and leave out trains that end there" {
   network = Network.new(stations("AB"), [
     train("late", [("A", 30), ("B", 50)]),
     train("canceled", []),
@@ -9,39 +9,50 @@ test "a station's departures are in order of time, and leave out trains that end
     train("returning", [("B", 0), ("A", 20)]),
   ])
 
-  expect network.departures_from(0).map(each => network.train_of(each.stop)) == [3, 0]
-  expect network.departures_from(1) == [Departure { time: 0, stop: 5 }]
+  expect network.leaving(0).map(each => network.departures[each.slot].train) == [0, 3]
+  expect network.leaving(1) == [Leaving { slot: 0, time: 0 }]
 }
 
 test "every call has its own arrival, departure and connections" (seed: u64) {
   railway = tangle(seed, 4, 6)
   network = Network.new(railway.stations, railway.trains)
-  var id: StopId = 0
-  for number, train in railway.trains {
-    for at, call in train.calls {
-      stop = network.stops[id]
-      is_last = at == train.calls.size - 1
-      expect network.train_of(id) == number and "s{stop.station}" == call.station
-      expect stop.arrives == (call.arrives else no_arrival)
-      departures = network.departures_from(stop.station)
-      if not is_last and call.departs is some(time) {
-        expect departures[stop.departure] == Departure { time: i32(time), stop: id }
-      } else {
-        expect stop.departure == if is_last { end_of_line } else { no_departure }
-        expect departures.all(departure => departure.stop != id)
+  for station in 0..4 {
+    var boardings = List<(Int, Int, Int)>()
+    for number, train in railway.trains {
+      for at, call in train.calls[..train.calls.size - 1] {
+        if call.station == "s{station}" and call.departs is some(time) {
+          boardings.push((time, number, at))
+        }
       }
+    }
 
-      if call.arrives is some(time) {
-        ready = time + railway.transfer_time(call.station)
-        expect departures[stop.first_connection..] == departures.filter(each => each.time >= ready)
-      }
-
-      id += 1
+    leaving = network.leaving(station).reversed()
+    expect leaving.size == boardings.size
+    for position, (time, number, at) in boardings.sorted() {
+      expect leaving[position].time == time
+      follow(network, railway, network.first_slots[station] + leaving[position].slot, number, at)
     }
   }
+}
 
-  expect id == network.stops.size
-  for station in 0..4 {
-    expect network.departures_from(station).is_sorted_by(each => each.time)
+// Compares the hops from a slot with the rest of a train's calls.
+fn follow(network: Network, railway: Railway, first: SlotId, number: Int, boarded: Int) {
+  called = railway.trains[number].calls
+  var id = first
+  for at in boarded + 1..called.size {
+    departs = i32(called[at - 1].departs else no_time)
+    expect network.departures[id] == Departure { time: departs, train: u32(number) }
+    hop = network.hops[id]
+    expect "s{hop.to}" == called[at].station
+    if called[at].arrives is some(time) {
+      expect network.arrival_times[network.first_slots[hop.to] + hop.arrival] == time
+      ready = time + railway.transfer_time(called[at].station)
+      expect network.leaving(hop.to).all(next => (next.slot >= hop.arrival) == (next.time >= ready))
+    } else {
+      expect hop.arrival == no_slot
+    }
+
+    expect (hop.onward == no_slot) == (at == called.size - 1)
+    if hop.onward != no_slot { id = network.first_slots[hop.to] + hop.onward }
   }
 }

@@ -11,33 +11,30 @@
 // the trains that are listed would depend on where the window ends.
 import bitset { BitSet }
 import ./groups { Groups }
-import ./network { Departure, Network, Slot, Stop, StopId, end_of_line, no_arrival }
+import ./network { Leaving, Network, SlotId }
+import ./slots { Slot, no_slot }
 
 // A journey to some station. Only its last train is stored, since the rest of it is the journey
 // with the same departure and one change fewer to the station where that train is boarded.
-pub data Label { departs: i32, arrives: i32, changes: u32, last_boarding: StopId }
+pub data Label { departs: i32, arrives: i32, changes: u32, boarded_at: u32, boarding: SlotId }
 
-data Arrival { station: u32, time: i32, first_connection: Slot }
+data Arrival { station: u32, slot: Slot }
 
-// The ride that brought a passenger to a station.
-data Ride { boarding: StopId, first_connection: Slot }
-
-// This catches no real departure, but still ends a ride at its train's last call.
-const no_connection = end_of_line
+data Boarding { station: u32, slot: SlotId }
 
 const prefetch_distance = 8
 
 type Search {
   origin: u32,
   // For each station, the arrival that this round has to beat.
-  earliest: List<i32>,
+  earliest: List<Slot>,
   // The stations where it has, and the ride that did it for each.
   improved: BitSet = BitSet.new(),
-  rides: List<Ride>,
+  rides: List<Boarding>,
   // For each station, the first departure that a passenger from an earlier round can catch.
   first_caught: List<Slot>,
   // The trains that this round rides.
-  to_board: List<StopId> = [],
+  to_board: List<Boarding> = [],
   // For each number of changes, the arrivals that later departures made with it, newest first. A
   // table by station would be quadratic on a network that needs many changes.
   known: List<List<Arrival>> = [],
@@ -47,47 +44,51 @@ type Search {
 // Returns, for each station, the journeys to it that no other in this window beats. They're listed
 // latest first, and then by fewest changes. Each item of the window is all the departures from the
 // origin at one time, and the latest has to be first.
-pub fn search_window(network: Network, origin: u32, window: [[Departure]]) -> Groups<Label> {
+pub fn search_window(network: Network, origin: u32, window: [[Leaving]]) -> Groups<Label> {
   stations = network.station_count()
   var search = Search {
     origin,
-    earliest: List.filled(stations, no_arrival),
-    rides: List.filled(stations, Ride { boarding: 0, first_connection: no_connection }),
-    first_caught: List.filled(stations, no_connection),
+    earliest: List.filled(stations, no_slot),
+    rides: List.filled(stations, Boarding { station: 0, slot: 0 }),
+    first_caught: List.filled(stations, no_slot),
   }
 
   for departures in window { search.leave_by(network, departures) }
-  Groups.of(stations, search.found)
+  Groups.of(stations, search.found.map(pair => pair.0), at => search.found[at].1)
 }
 
 // Finds the journeys that begin with one of these departures, which are all at the same time.
-fn Search.leave_by(edit self, network: Network, departures: [Departure]) {
-  @earliest.fill(no_arrival)
-  @first_caught.fill(no_connection)
+fn Search.leave_by(edit self, network: Network, departures: [Leaving]) {
+  @earliest.fill(no_slot)
+  @first_caught.fill(no_slot)
 
   // Coming back to the origin is never better than leaving it later.
   @earliest[@origin] = 0
 
-  @to_board = departures.map(departure => departure.stop)
+  @to_board = departures.map(departure => Boarding {
+    station: @origin,
+    slot: network.first_slots[@origin] + departure.slot,
+  })
+
   var changes = 0
   while not @to_board.is_empty() {
     if changes == @known.size { @known.push([]) }
     recall(edit @known[changes], edit @earliest)
-    @ride(network.stops)
+    @ride(network)
     @alight(network, departures[0].time, changes)
     changes += 1
   }
 }
 
 // Lowers the times to beat to those of known arrivals, and forgets any that have since been beaten.
-fn recall(edit known: List<Arrival>, edit earliest: [i32]) {
+fn recall(edit known: List<Arrival>, edit earliest: [Slot]) {
   var kept = 0
   for at in 0..known.size {
     arrival = known[at]
     to_beat = earliest[arrival.station]
-    earliest[arrival.station] = min(to_beat, arrival.time)
+    earliest[arrival.station] = min(to_beat, arrival.slot)
     known[kept] = arrival
-    kept += Int(arrival.time < to_beat)
+    kept += Int(arrival.slot < to_beat)
   }
 
   known.truncate(kept)
@@ -96,17 +97,19 @@ fn recall(edit known: List<Arrival>, edit earliest: [i32]) {
 // Rides each of the round's trains, as far as the next stop where it could be boarded. From there
 // it either has been ridden or is about to be. So a train is boarded as late as it can be, and
 // nobody is sent past a junction only to come back through it.
-fn Search.ride(edit self, stops: [Stop]) {
+fn Search.ride(edit self, network: Network) {
   for at, boarding in @to_board {
-    if @to_board.get(at + prefetch_distance) is some(later) { stops.prefetch(later + 1) }
-    for stop in stops[boarding + 1..] {
-      if stop.arrives < @earliest[stop.station] {
-        @earliest[stop.station] = stop.arrives
-        @rides[stop.station] = Ride { boarding, first_connection: stop.first_connection }
-        @improved.add(stop.station)
+    if @to_board.get(at + prefetch_distance) is some(later) { network.hops.prefetch(later.slot) }
+    var hop = network.hops[boarding.slot]
+    loop {
+      if hop.arrival < @earliest[hop.to] {
+        @earliest[hop.to] = hop.arrival
+        @rides[hop.to] = boarding
+        @improved.add(hop.to)
       }
 
-      if @first_caught[stop.station] <= stop.departure { break }
+      if @first_caught[hop.to] <= hop.onward { break }
+      hop = network.hops[network.first_slots[hop.to] + hop.onward]
     }
   }
 
@@ -116,19 +119,23 @@ fn Search.ride(edit self, stops: [Stop]) {
 // Makes journeys of the round's improvements, and finds the trains that they newly catch.
 fn Search.alight(edit self, network: Network, departs: i32, changes: Int) {
   edit known = @known[changes]
-  for arrival in known { @first_caught[arrival.station] = arrival.first_connection }
+  for arrival in known { @first_caught[arrival.station] = arrival.slot }
 
   var fresh = List<Arrival>()
   for station in @improved.iter() {
-    arrives = @earliest[station]
-    Ride { boarding, first_connection } = @rides[station]
-    label = Label { departs, arrives, changes: u32(changes), last_boarding: boarding }
-    @found.push((u32(station), label))
-    fresh.push(Arrival { station: u32(station), time: arrives, first_connection })
+    slot = @earliest[station]
+    first = Int(network.first_slots[station])
+    arrives = network.arrival_times[first + slot]
+    Boarding { station: boarded_at, slot: boarding } = @rides[station]
+    @found.push(
+      (u32(station), Label { departs, arrives, changes: u32(changes), boarded_at, boarding })
+    )
+    fresh.push(Arrival { station: u32(station), slot })
 
-    already_caught = replace(edit @first_caught[station], first_connection)
-    newly_caught = network.departures_from(station).first_items(already_caught)[first_connection..]
-    for departure in newly_caught { @to_board.push(departure.stop) }
+    already_caught = replace(edit @first_caught[station], slot)
+    for id in first + slot..min(first + already_caught, network.first_slots[station + 1]) {
+      @to_board.push(Boarding { station: u32(station), slot: u32(id) })
+    }
   }
 
   @improved.clear()

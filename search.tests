@@ -4,7 +4,7 @@ import ./samples { Railway, stations, tangle, train }
 // Searches the whole day from the first station as one window.
 fn outcomes(railway: Railway, destination: Int) -> List<Outcome> {
   network = Network.new(railway.stations, railway.trains)
-  departures = network.departures_from(0).reversed()
+  departures = network.leaving(0)
   found = search_window(network, 0, departures.chunks_by(departure => departure.time))
   found.get(destination)
     .reversed()

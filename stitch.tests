@@ -1,10 +1,10 @@
 fn label(departs: i32, arrives: i32, changes: u32) -> Label {
-  Label { departs, arrives, changes, last_boarding: 0 }
+  Label { departs, arrives, changes, boarded_at: 0, boarding: 0 }
 }
 
 // Each list is one window's journeys to the only station.
 fn stitched(windows: [List<Label>]) -> List<Label> {
-  stitch(windows.map(labels => Groups.of(1, labels.map(each => (u32(0), each)))), 1)[0]
+  stitch(windows.map(labels => Groups.of(1, labels.map(_ => u32(0)), at => labels[at])), 1)[0]
 }
 
 test "a journey is dropped if a later window does as well" {
