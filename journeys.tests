@@ -1,3 +1,4 @@
+import /bench/country { Country }
 import /bench/reference { Reference }
 import ./model { Outcome }
 import ./samples { Railway, stations, tangle, train }
@@ -85,6 +86,15 @@ fn lists_what_reference_does(sample: Railway, origin: Int, division: Division) -
 
 test "it lists the same trains as the untuned search" (seed: u64, division: Division) {
   expect lists_what_reference_does(tangle(seed, 15, 40), 0, division)
+}
+
+test "it does so where a few stations have many trains" (seed: u64, division: Division) {
+  expect lists_what_reference_does(tangle(seed, 6, 80), 0, division)
+}
+
+test "it does so on lines with regular trains" (seed: u8, origin: u8, division: Division) {
+  Country { stations: places, trains } = Country(4, seed)
+  expect lists_what_reference_does(Railway { stations: places, trains }, origin % 16, division)
 }
 
 test "a journey names its trains and where to change" {

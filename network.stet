@@ -2,7 +2,9 @@
 // train goes next.
 import parallel
 import ./calls { CallTime, Calls, Times, no_time }
+import ./connections { Connections }
 import ./groups { Groups }
+import ./outrun
 import ./slots { Slot, Visit, no_slot }
 import ./timetable { Station, TimetableError, Train }
 
@@ -10,17 +12,21 @@ import ./timetable { Station, TimetableError, Train }
 pub type SlotId = u32
 
 // A train's run to its next call: the station, and the slots in which it arrives and leaves again.
-pub data Hop { to: u32, arrival: Slot, onward: Slot }
+// The connections are those of an arrival in the slot that the train leaves from. They're here to
+// share a cache line with the hops that they point to.
+pub data Hop { to: u32, arrival: Slot, onward: Slot, connections: Connections = 0 }
 
 // The time is no_time if the slot has no train that can be boarded.
 pub data Departure { time: CallTime, train: u32 }
 
-// The last three lists have an item for each slot. They're apart because a search only needs hops.
+// The last four lists have an item for each slot. They're apart because a search mostly reads hops.
 pub type Network {
   pub readonly station_numbers: Map<Text, u32>,
   // Where each station's slots begin, and then where the last one's end.
   pub readonly first_slots: List<SlotId>,
   pub readonly hops: List<Hop>,
+  // The first slot from which each train is worth waiting for, or no_slot if there's no train.
+  pub readonly waiting_from: List<Slot>,
   pub readonly arrival_times: List<CallTime>,
   pub readonly departures: List<Departure>,
 }
@@ -43,9 +49,15 @@ pub fn Network.new(stations: [Station], trains: [Train]) -> Network fails Timeta
   )
 
   (arrival_times, departures) = times_by_slot(visits, all.times.take(), bounds)
-  hops = hops_by_slot(visits, hops_by_call(visits), bounds)
+  by_call = hops_by_call(visits)
+  waiting_from = waiting_by_slot(
+    visits,
+    outrun.worth_waiting_from(by_call, all.train_starts, stations.size),
+    bounds,
+  )
+  hops = hops_by_slot(visits, by_call, waiting_from, bounds)
   first_slots = bounds.map(bound => u32(bound))
-  Network { station_numbers, first_slots, hops, arrival_times, departures }
+  Network { station_numbers, first_slots, hops, waiting_from, arrival_times, departures }
 }
 
 fn times_by_slot(
@@ -84,13 +96,32 @@ fn hops_by_call(visits: Groups<Visit>) -> List<Hop> {
   hops
 }
 
-fn hops_by_slot(visits: Groups<Visit>, by_call: [Hop], bounds: [Int]) -> List<Hop> {
+fn waiting_by_slot(visits: Groups<Visit>, by_call: [Slot], bounds: [Int]) -> List<Slot> {
+  var waiting_from = List.filled(bounds[visits.count()], u32(0))
+  parallel.parts(edit waiting_from, bounds, (station, edit own) => {
+    own.fill(no_slot)
+    for visit in visits.get(station) {
+      if visit.departure != no_slot { own[visit.departure] = by_call[visit.call] }
+    }
+  })
+
+  waiting_from
+}
+
+fn hops_by_slot(
+  visits: Groups<Visit>,
+  by_call: [Hop],
+  waiting_from: [Slot],
+  bounds: [Int],
+) -> List<Hop> {
   var hops = List.filled(bounds[visits.count()], Hop { to: 0, arrival: 0, onward: 0 })
   parallel.parts(edit hops, bounds, (station, edit own) => {
-    own.fill(Hop { to: u32(station), arrival: no_slot, onward: no_slot })
     for visit in visits.get(station) {
       if visit.departure != no_slot { own[visit.departure] = by_call[visit.call + 1] }
     }
+
+    waiting = waiting_from[bounds[station]..bounds[station + 1]]
+    connections.connect(edit own, waiting, visits.get(station), by_call)
   })
 
   hops

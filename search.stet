@@ -10,6 +10,7 @@
 // they're boarded, and then of time. That order mustn't depend on what later departures found, or
 // the trains that are listed would depend on where the window ends.
 import bitset { BitSet }
+import ./connections { far_connections }
 import ./groups { Groups }
 import ./network { Leaving, Network, SlotId }
 import ./slots { Slot, no_slot }
@@ -133,8 +134,24 @@ fn Search.alight(edit self, network: Network, departs: i32, changes: Int) {
     fresh.push(Arrival { station: u32(station), slot })
 
     already_caught = replace(edit @first_caught[station], slot)
-    for id in first + slot..min(first + already_caught, network.first_slots[station + 1]) {
-      @to_board.push(Boarding { station: u32(station), slot: u32(id) })
+    worthwhile = network.hops[first + slot].connections
+    end = min(first + already_caught, network.first_slots[station + 1])
+    if worthwhile >= far_connections {
+      for id in first + slot..end {
+        if network.waiting_from[id] <= slot {
+          @to_board.push(Boarding { station: u32(station), slot: u32(id) })
+        }
+      }
+    } else {
+      var left = worthwhile
+      while left != 0 {
+        id = first + slot + left.trailing_zeros()
+        if id < end {
+          @to_board.push(Boarding { station: u32(station), slot: u32(id) })
+        }
+
+        left &= left - 1
+      }
     }
   }
 
