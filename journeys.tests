@@ -1,7 +1,7 @@
 import /bench/country { Country }
 import /bench/reference { Reference }
 import ./model { Outcome }
-import ./samples { Railway, stations, tangle, train }
+import ./samples { Railway, ladder, stations, tangle, train }
 
 // The times in a tangle are small, so these cuts often fall on a departure.
 type Cut = Int where 0 <= it <= 50
@@ -95,6 +95,10 @@ test "it does so where a few stations have many trains" (seed: u64, division: Di
 test "it does so on lines with regular trains" (seed: u8, origin: u8, division: Division) {
   Country { stations: places, trains } = Country(4, seed)
   expect lists_what_reference_does(Railway { stations: places, trains }, origin % 16, division)
+}
+
+test "it does so for journeys with dozens of changes" (seed: u64, division: Division) {
+  expect lists_what_reference_does(ladder(seed, 50), 0, division)
 }
 
 test "a journey names its trains and where to change" {

@@ -45,6 +45,23 @@ pub fn tangle(seed: u64, station_count: Int, line_count: Int) -> Railway {
   Railway { stations, trains }
 }
 
+// Makes a long line of short trains, so that journeys need dozens of changes.
+pub fn ladder(seed: u64, station_count: Int) -> Railway {
+  var rng = random.new(seed), trains = List<Train>()
+  for first in 0..station_count - 2 {
+    for _ in 0..6 {
+      departs = 4 * first + rng.below(24)
+      last = first + 1 + Int(rng.chance(0.1))
+      trains.push(train("shuttle", [("s{first}", departs), ("s{last}", departs + rng.below(3))]))
+    }
+  }
+
+  Railway {
+    stations: List.filled_by(station_count, n => Station { name: "s{n}", transfer_time: 1 }),
+    trains,
+  }
+}
+
 fn usually(edit rng: random.Rng, time: Time) -> Time? {
   if rng.chance(0.95) { time } else { none }
 }

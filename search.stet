@@ -12,14 +12,13 @@
 import bitset { BitSet }
 import ./connections { far_connections }
 import ./groups { Groups }
+import ./known { Arrival, Known }
 import ./network { Leaving, Network, SlotId }
 import ./slots { Slot, no_slot }
 
 // A journey to some station. Only its last train is stored, since the rest of it is the journey
 // with the same departure and one change fewer to the station where that train is boarded.
 pub data Label { departs: i32, arrives: i32, changes: u32, boarded_at: u32, boarding: SlotId }
-
-data Arrival { station: u32, slot: Slot }
 
 data Boarding { station: u32, slot: SlotId }
 
@@ -32,13 +31,9 @@ type Search {
   // The stations where it has, and the ride that did it for each.
   improved: BitSet = BitSet.new(),
   rides: List<Boarding>,
-  // For each station, the first departure that a passenger from an earlier round can catch.
-  first_caught: List<Slot>,
   // The trains that this round rides.
   to_board: List<Boarding> = [],
-  // For each number of changes, the arrivals that later departures made with it, newest first. A
-  // table by station would be quadratic on a network that needs many changes.
-  known: List<List<Arrival>> = [],
+  known: Known,
   found: List<(u32, Label)> = [],
 }
 
@@ -47,11 +42,12 @@ type Search {
 // origin at one time, and the latest has to be first.
 pub fn search_window(network: Network, origin: u32, window: [[Leaving]]) -> Groups<Label> {
   stations = network.station_count()
+  start = window.last()?.last()?.slot else 0
   var search = Search {
     origin,
     earliest: List.filled(stations, no_slot),
     rides: List.filled(stations, Boarding { station: 0, slot: 0 }),
-    first_caught: List.filled(stations, no_slot),
+    known: Known(stations, Arrival { station: origin, slot: start }),
   }
 
   for departures in window { search.leave_by(network, departures) }
@@ -60,12 +56,6 @@ pub fn search_window(network: Network, origin: u32, window: [[Leaving]]) -> Grou
 
 // Finds the journeys that begin with one of these departures, which are all at the same time.
 fn Search.leave_by(edit self, network: Network, departures: [Leaving]) {
-  @earliest.fill(no_slot)
-  @first_caught.fill(no_slot)
-
-  // Coming back to the origin is never better than leaving it later.
-  @earliest[@origin] = 0
-
   @to_board = departures.map(departure => Boarding {
     station: @origin,
     slot: network.first_slots[@origin] + departure.slot,
@@ -73,32 +63,19 @@ fn Search.leave_by(edit self, network: Network, departures: [Leaving]) {
 
   var changes = 0
   while not @to_board.is_empty() {
-    if changes == @known.size { @known.push([]) }
-    recall(edit @known[changes], edit @earliest)
+    @known.begin_round(changes)
+    @earliest.copy_from(@known.earliest())
     @ride(network)
     @alight(network, departures[0].time, changes)
     changes += 1
   }
 }
 
-// Lowers the times to beat to those of known arrivals, and forgets any that have since been beaten.
-fn recall(edit known: List<Arrival>, edit earliest: [Slot]) {
-  var kept = 0
-  for at in 0..known.size {
-    arrival = known[at]
-    to_beat = earliest[arrival.station]
-    earliest[arrival.station] = min(to_beat, arrival.slot)
-    known[kept] = arrival
-    kept += Int(arrival.slot < to_beat)
-  }
-
-  known.truncate(kept)
-}
-
 // Rides each of the round's trains, as far as the next stop where it could be boarded. From there
 // it either has been ridden or is about to be. So a train is boarded as late as it can be, and
 // nobody is sent past a junction only to come back through it.
 fn Search.ride(edit self, network: Network) {
+  first_caught = @known.first_caught()
   for at, boarding in @to_board {
     if @to_board.get(at + prefetch_distance) is some(later) { network.hops.prefetch(later.slot) }
     var hop = network.hops[boarding.slot]
@@ -109,7 +86,7 @@ fn Search.ride(edit self, network: Network) {
         @improved.add(hop.to)
       }
 
-      if @first_caught[hop.to] <= hop.onward { break }
+      if first_caught[hop.to] <= hop.onward { break }
       hop = network.hops[network.first_slots[hop.to] + hop.onward]
     }
   }
@@ -119,9 +96,6 @@ fn Search.ride(edit self, network: Network) {
 
 // Makes journeys of the round's improvements, and finds the trains that they newly catch.
 fn Search.alight(edit self, network: Network, departs: i32, changes: Int) {
-  edit known = @known[changes]
-  for arrival in known { @first_caught[arrival.station] = arrival.slot }
-
   var fresh = List<Arrival>()
   for station in @improved.iter() {
     slot = @earliest[station]
@@ -133,7 +107,7 @@ fn Search.alight(edit self, network: Network, departs: i32, changes: Int) {
     )
     fresh.push(Arrival { station: u32(station), slot })
 
-    already_caught = replace(edit @first_caught[station], slot)
+    already_caught = @known.earliest()[station]
     worthwhile = network.hops[first + slot].connections
     end = min(first + already_caught, network.first_slots[station + 1])
     if worthwhile >= far_connections {
@@ -156,5 +130,5 @@ fn Search.alight(edit self, network: Network, departs: i32, changes: Int) {
   }
 
   @improved.clear()
-  known.replace_range(0, 0, fresh)
+  @known.improve(fresh, arrival => arrival)
 }
