@@ -7,9 +7,10 @@ pub module
 
 import parallel
 import ./network { Departure, Network }
-import ./search { Label }
-import ./stitch
+import ./search
+import ./stitch { Listing }
 import ./timetable
+import ./tracing
 import ./windows
 
 pub type Time = timetable.Time
@@ -25,7 +26,7 @@ pub type WindowCount = windows.WindowCount
 pub type Timetable { network: Network, station_names: List<Text>, train_names: List<Text> }
 
 // The worthwhile journeys from one station to all the others.
-pub type Poster { timetable: read Timetable, labels: List<List<Label>> }
+pub type Poster { timetable: read Timetable, origin: u32, listing: Listing }
 
 // What a poster says about a journey.
 pub data Summary { departs: Time, arrives: Time, changes: Size }
@@ -66,7 +67,7 @@ pub fn Timetable.poster(self, origin: Str, division: Division = :evenly(8)) -> P
     search.search_window(@network, station, by_time[bounds[window]..bounds[window + 1]])
   })
 
-  Poster { timetable: self, labels: stitch.stitch(found, @network.station_count()) }
+  Poster { timetable: self, origin: station, listing: stitch.stitch(@network, found) }
 }
 
 fn Timetable.station_number(self, name: Str) -> u32 fails NoSuchStation {
@@ -76,8 +77,9 @@ fn Timetable.station_number(self, name: Str) -> u32 fails NoSuchStation {
 // Lists the journeys to a station, by departure and then by arrival. It's empty if no train or
 // series of trains goes there, or if it's the origin.
 pub fn Poster.summaries_to(self, destination: Str) -> List<Summary> fails NoSuchStation {
-  @labels[@timetable.station_number(destination)].map(label => {
-    Summary { departs: label.departs, arrives: label.arrives, changes: label.changes }
+  @listing.labels(@timetable.station_number(destination)).map(label => {
+    round = @listing.rounds[label.round]
+    Summary { departs: round.departs, arrives: label.arrives, changes: round.changes }
   })
 }
 
@@ -86,39 +88,32 @@ pub fn Poster.journeys_to(self, destination: Str) -> List<Journey> fails NoSuchS
   from self
 
   station = @timetable.station_number(destination)
-  @labels[station].map(label => {
-    legs = @legs(station, label)
-    Journey { departs: label.departs, arrives: label.arrives, changes: label.changes, legs }
-  })
-}
+  network = @timetable.network
+  labels = @listing.labels(station)
+  traced = tracing.trace_back(network, @listing.rounds, @origin, labels)
+  var rest = traced[..]
+  labels.map(label => {
+    round = @listing.rounds[label.round]
+    own = rest[..Int(round.changes) + 1]
+    rest = rest[own.size..]
+    legs = List.filled_by(own.size, at => {
+      Departure { time, train } = network.departures[own[at].departure]
+      (to, arrives) = if own.get(at + 1) is some(next) {
+        (next.station, i32(network.arrival_times[next.arrival]))
+      } else {
+        (station, i32(label.arrives))
+      }
 
-// Traces a journey back from its destination, a train at a time.
-fn Poster.legs(self, destination: u32, last: Label) -> List<Leg> {
-  from self
-
-  var legs = List<Leg>(), station = destination, label = last
-  loop {
-    Departure { time, train } = @timetable.network.departures[label.boarding]
-    legs.push(Leg {
-      train: @timetable.train_names[train],
-      train_index: train,
-      from: @timetable.station_names[label.boarded_at],
-      departs: time,
-      to: @timetable.station_names[station],
-      arrives: label.arrives,
+      Leg {
+        train: @timetable.train_names[train],
+        train_index: train,
+        from: @timetable.station_names[own[at].station],
+        departs: time,
+        to: @timetable.station_names[to],
+        arrives,
+      }
     })
 
-    if label.changes == 0 { break }
-    station = label.boarded_at
-    label = find_label(@labels[station], label.departs, label.changes - 1)
-      else panic("whatever beat the start of a listed journey would have beaten all of it")
-  }
-
-  legs.reverse()
-  legs
-}
-
-fn find_label(labels: [Label], departs: i32, changes: u32) -> Label? {
-  first = labels.partition_point(label => label.departs < departs)
-  labels[first..].first_where(label => label.departs == departs and label.changes == changes)
+    Journey { departs: round.departs, arrives: label.arrives, changes: round.changes, legs }
+  })
 }

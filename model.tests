@@ -50,7 +50,7 @@ fn rides(railway: Railway, station: Str, ready: Int) -> List<Passenger> {
   found
 }
 
-fn unbeaten(outcomes: [Outcome]) -> List<Outcome> {
+pub fn unbeaten(outcomes: [Outcome]) -> List<Outcome> {
   outcomes
     .filter(one => not outcomes.any(other => other != one and is_as_good(other, one)))
     .sorted_by(outcome => (outcome.departs, outcome.arrives))

@@ -6,21 +6,22 @@
 // didn't, since the others have been ridden already. So an earlier departure only costs as much as
 // it gains.
 //
+// The window's latest departure may also wait at the origin for any later train. Stitching removes
+// the journeys that do, but meanwhile they spare the earlier departures from finding what the rest
+// of the day beats.
+//
 // Ties go to the first train that's ridden, and trains are ridden in order of the station where
 // they're boarded, and then of time. That order mustn't depend on what later departures found, or
 // the trains that are listed would depend on where the window ends.
 import bitset { BitSet }
 import ./connections { far_connections }
-import ./groups { Groups }
 import ./known { Arrival, Known }
 import ./network { Leaving, Network, SlotId }
+import ./rounds { Boarding, Found, Round }
 import ./slots { Slot, no_slot }
 
-// A journey to some station. Only its last train is stored, since the rest of it is the journey
-// with the same departure and one change fewer to the station where that train is boarded.
-pub data Label { departs: i32, arrives: i32, changes: u32, boarded_at: u32, boarding: SlotId }
-
-data Boarding { station: u32, slot: SlotId }
+// What a window found: its rounds, latest first and then by fewest changes, and its best arrivals.
+pub data Window { rounds: List<Round>, known: Known }
 
 const prefetch_distance = 8
 
@@ -32,41 +33,48 @@ type Search {
   improved: BitSet = BitSet.new(),
   rides: List<Boarding>,
   // The trains that this round rides.
-  to_board: List<Boarding> = [],
+  to_board: List<(SlotId, Boarding)> = [],
   known: Known,
-  found: List<(u32, Label)> = [],
+  rounds: List<Round> = [],
 }
 
-// Returns, for each station, the journeys to it that no other in this window beats. They're listed
-// latest first, and then by fewest changes. Each item of the window is all the departures from the
-// origin at one time, and the latest has to be first.
-pub fn search_window(network: Network, origin: u32, window: [[Leaving]]) -> Groups<Label> {
+// Finds the journeys that no other in this window beats. Each item of the window is all the
+// departures from the origin at one time, and the latest has to be first.
+pub fn search_window(network: Network, origin: u32, window: [[Leaving]]) -> Window {
   stations = network.station_count()
   start = window.last()?.last()?.slot else 0
   var search = Search {
     origin,
     earliest: List.filled(stations, no_slot),
-    rides: List.filled(stations, Boarding { station: 0, slot: 0 }),
+    rides: List.filled(stations, Boarding { after: 0, slot: 0 }),
     known: Known(stations, Arrival { station: origin, slot: start }),
   }
 
-  for departures in window { search.leave_by(network, departures) }
-  Groups.of(stations, search.found.map(pair => pair.0), at => search.found[at].1)
+  var end = network.first_slots[origin + 1] - network.first_slots[origin]
+  for together in window {
+    first = together[together.size - 1]
+    search.leave_by(network, first, end)
+    end = first.slot
+  }
+
+  Window { rounds: take search.rounds, known: take search.known }
 }
 
-// Finds the journeys that begin with one of these departures, which are all at the same time.
-fn Search.leave_by(edit self, network: Network, departures: [Leaving]) {
-  @to_board = departures.map(departure => Boarding {
-    station: @origin,
-    slot: network.first_slots[@origin] + departure.slot,
-  })
+// Finds the journeys that begin with this departure, or a later one whose slot is before the end.
+fn Search.leave_by(edit self, network: Network, first: Leaving, end: Slot) {
+  for slot in reverse Int(first.slot)..Int(end) {
+    id = network.first_slots[@origin] + u32(slot)
+    if network.waiting_from[id] <= first.slot {
+      @to_board.push((id, Boarding { after: 0, slot: u32(slot) }))
+    }
+  }
 
   var changes = 0
   while not @to_board.is_empty() {
     @known.begin_round(changes)
     @earliest.copy_from(@known.earliest())
     @ride(network)
-    @alight(network, departures[0].time, changes)
+    @alight(network, first.time, changes)
     changes += 1
   }
 }
@@ -76,9 +84,9 @@ fn Search.leave_by(edit self, network: Network, departures: [Leaving]) {
 // nobody is sent past a junction only to come back through it.
 fn Search.ride(edit self, network: Network) {
   first_caught = @known.first_caught()
-  for at, boarding in @to_board {
-    if @to_board.get(at + prefetch_distance) is some(later) { network.hops.prefetch(later.slot) }
-    var hop = network.hops[boarding.slot]
+  for at, (id, boarding) in @to_board {
+    if @to_board.get(at + prefetch_distance) is some(later) { network.hops.prefetch(later.0) }
+    var hop = network.hops[id]
     loop {
       if hop.arrival < @earliest[hop.to] {
         @earliest[hop.to] = hop.arrival
@@ -96,16 +104,12 @@ fn Search.ride(edit self, network: Network) {
 
 // Makes journeys of the round's improvements, and finds the trains that they newly catch.
 fn Search.alight(edit self, network: Network, departs: i32, changes: Int) {
-  var fresh = List<Arrival>()
+  var found = List<Found>()
   for station in @improved.iter() {
     slot = @earliest[station]
     first = Int(network.first_slots[station])
-    arrives = network.arrival_times[first + slot]
-    Boarding { station: boarded_at, slot: boarding } = @rides[station]
-    @found.push(
-      (u32(station), Label { departs, arrives, changes: u32(changes), boarded_at, boarding })
-    )
-    fresh.push(Arrival { station: u32(station), slot })
+    after = u32(found.size)
+    found.push(Found { station: u32(station), arrival: slot, boarding: @rides[station] })
 
     already_caught = @known.earliest()[station]
     worthwhile = network.hops[first + slot].connections
@@ -113,7 +117,7 @@ fn Search.alight(edit self, network: Network, departs: i32, changes: Int) {
     if worthwhile >= far_connections {
       for id in first + slot..end {
         if network.waiting_from[id] <= slot {
-          @to_board.push(Boarding { station: u32(station), slot: u32(id) })
+          @to_board.push((u32(id), Boarding { after, slot: u32(id - first) }))
         }
       }
     } else {
@@ -121,7 +125,7 @@ fn Search.alight(edit self, network: Network, departs: i32, changes: Int) {
       while left != 0 {
         id = first + slot + left.trailing_zeros()
         if id < end {
-          @to_board.push(Boarding { station: u32(station), slot: u32(id) })
+          @to_board.push((u32(id), Boarding { after, slot: u32(id - first) }))
         }
 
         left &= left - 1
@@ -130,5 +134,6 @@ fn Search.alight(edit self, network: Network, departs: i32, changes: Int) {
   }
 
   @improved.clear()
-  @known.improve(fresh, arrival => arrival)
+  @known.improve(found, one => Arrival { station: one.station, slot: one.arrival })
+  @rounds.push(Round { departs, changes: u32(changes), found })
 }

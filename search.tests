@@ -5,10 +5,12 @@ import ./samples { Railway, stations, tangle, train }
 fn outcomes(railway: Railway, destination: Int) -> List<Outcome> {
   network = Network.new(railway.stations, railway.trains)
   departures = network.leaving(0)
-  found = search_window(network, 0, departures.chunks_by(departure => departure.time))
-  found.get(destination)
-    .reversed()
-    .map(label => outcome(label.departs, label.arrives, label.changes))
+  window = search_window(network, 0, departures.chunks_by(departure => departure.time))
+  window.rounds.reversed().filter_map(round => {
+    found = try round.found.first_where(one => one.station == destination)
+    arrives = network.arrival_times[network.first_slots[destination] + found.arrival]
+    outcome(round.departs, arrives, round.changes)
+  })
 }
 
 fn outcome(departs: Int, arrives: Int, changes: Int) -> Outcome {

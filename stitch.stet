@@ -1,74 +1,94 @@
 // Joins the windows' journeys into one list for each destination.
 import parallel
-import ./groups { Groups }
-import ./search { Label }
+import ./known { Known }
+import ./network { Network }
+import ./rounds { Boarding, Found, Round, ShortTime }
+import ./search { Window }
+import ./slots { no_slot }
 
-// Takes what each window found, latest window first. Returns each station's journeys that no later
-// window beats, by departure and then by arrival.
-pub fn stitch(windows: [Groups<Label>], station_count: Size) -> List<List<Label>> {
-  parallel.filled_by(station_count, station => {
-    var labels = List<Label>()
-    for window in windows { labels.extend(window.get(station)) }
-    var kept = unbeaten(labels)
-    kept.reverse()
-    kept
+// A listed journey. Its round has its departure and its number of changes.
+pub data Label { arrives: ShortTime, round: u32, boarding: Boarding }
+
+// A thread lists this many destinations at a time, whose journeys then fit in its cache.
+const block_size = 256
+
+// The journeys to the block's nth station are labels[starts[n]..starts[n + 1]].
+type Block { starts: List<Size>, labels: List<Label> }
+
+pub type Listing { pub readonly rounds: List<Round>, blocks: List<Block> }
+
+// Returns a station's journeys, by departure and then by arrival.
+pub fn Listing.labels(self, station: Size) -> [Label] {
+  block = @blocks[station / block_size]
+  block.labels[block.starts[station % block_size]..block.starts[station % block_size + 1]]
+}
+
+// Takes what each window found, latest window first, and lists what no later window beats.
+pub fn stitch(network: Network, take windows: List<Window>) -> Listing {
+  var by_window = List<List<Round>>(), known = List<Known>()
+  for window in take windows {
+    by_window.push(take window.rounds)
+    known.push(take window.known)
+  }
+
+  edit earlier = by_window.last_items(max(by_window.size - 1, 0))
+  parallel.each_index(earlier.size, at => mark_beaten(edit earlier[at], edit known[at]))
+
+  var rounds = List<Round>()
+  for own in take by_window { rounds.append(own) }
+  blocks = parallel.filled_by(network.station_count().ceil_div(block_size), block => {
+    list_block(network, rounds, block * block_size)
   })
+
+  Listing { rounds, blocks }
 }
 
-// Drops each journey that another beats. They have to be latest first, and then by fewest changes,
-// so that a journey can only be beaten by one that's before it.
-fn unbeaten(labels: [Label]) -> List<Label> {
-  // A journey is only dropped for one that's kept, and nothing is made up.
-  claim if is_in_search_order(labels) {
-    every label in labels {
-      any other in result { is_as_good(other, label) }
+// Takes away the arrival of each journey in a window that the next later one beats.
+//
+// A window's latest departure may wait for any later train. So the later window's arrivals stand
+// for the whole rest of the day, and in this window, earlier departures have already had to beat
+// them.
+fn mark_beaten(edit rounds: [Round], edit later: Known) {
+  for changes, edit round in rounds {
+    if round.changes != changes { break }
+    later.begin_round(changes)
+    to_beat = later.earliest()
+    for edit found in round.found {
+      found.arrival = if found.arrival < to_beat[found.station] { found.arrival } else { no_slot }
+    }
+  }
+}
+
+// Lists the journeys to the block of stations that begins with this one.
+fn list_block(network: Network, rounds: [Round], first: Size) -> Block {
+  count = min(block_size, network.station_count() - first)
+  pieces = rounds.map(round => within(round.found, first, first + count))
+  var starts = List<Size>.filled(count + 1, 0)
+  for piece in pieces {
+    for found in piece {
+      starts[found.station - first] += Int(found.arrival != no_slot)
     }
   }
 
-  claim every label in result { labels.has(label) }
+  for at in 0..count { starts[at + 1] += starts[at] }
 
-  // No journey that's kept is as good as another, so none is there twice either.
-  claim if is_in_search_order(labels) {
-    every i in 0..result.size {
-      every j in 0..i {
-        not is_as_good(result[i], result[j]) and not is_as_good(result[j], result[i])
-      }
+  // Each number is now where a list ends. The rounds are latest first, so they fill it from the
+  // back.
+  blank = Label { arrives: 0, round: 0, boarding: Boarding { after: 0, slot: 0 } }
+  var labels = List.filled(starts[count], blank)
+  for round, piece in pieces {
+    for Found { station, arrival, boarding } in piece {
+      if arrival == no_slot { continue }
+      arrives = network.arrival_times[network.first_slots[station] + arrival]
+      starts[station - first] -= 1
+      labels[starts[station - first]] = Label { arrives, round: u32(round), boarding }
     }
   }
 
-  // The front has the best trade-offs so far between arrival and changes, which are only a few.
-  var kept = List<Label>(), front = List<Label>()
-  for at, label in labels {
-    invariant every one in kept { labels[..at].has(one) }
-
-    // So it's enough to compare a journey with the front.
-    invariant every one in front { kept.has(one) }
-    invariant every one in kept {
-      any best in front { ends_as_well(best, one) }
-    }
-
-    if front.any(later => ends_as_well(later, label)) { continue }
-    front.retain(later => not ends_as_well(label, later))
-    front.push(label)
-    kept.push(label)
-  }
-
-  kept
+  Block { starts, labels }
 }
 
-fn ends_as_well(a: Label, b: Label) -> Bool { a.arrives <= b.arrives and a.changes <= b.changes }
-
-// The rule in SPEC.md: a leaves no earlier than b, arrives no later and needs no more changes.
-spec fn is_as_good(a: Label, b: Label) -> Bool {
-  a.departs >= b.departs and a.arrives <= b.arrives and a.changes <= b.changes
-}
-
-spec fn is_in_search_order(labels: [Label]) -> Bool {
-  every i in 0..labels.size {
-    every j in 0..i { comes_before(labels[j], labels[i]) }
-  }
-}
-
-spec fn comes_before(a: Label, b: Label) -> Bool {
-  a.departs > b.departs or (a.departs == b.departs and a.changes < b.changes)
+fn within(found: [Found], first: Size, end: Size) -> [Found] {
+  rest = found[found.partition_point(one => one.station < first)..]
+  rest[..rest.first_items(block_size).partition_point(one => one.station < end)]
 }

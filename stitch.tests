@@ -1,23 +1,69 @@
-fn label(departs: i32, arrives: i32, changes: u32) -> Label {
-  Label { departs, arrives, changes, boarded_at: 0, boarding: 0 }
+import ./model { Outcome }
+import ./samples { Railway, stations, tangle, train }
+
+// Searches from the first station, with a window for each departure time.
+fn windows_of(network: Network) -> List<Window> {
+  leaving = network.leaving(0)
+  leaving.chunks_by(one => one.time).map(together => search.search_window(network, 0, [together]))
 }
 
-// Each list is one window's journeys to the only station.
-fn stitched(windows: [List<Label>]) -> List<Label> {
-  stitch(windows.map(labels => Groups.of(1, labels.map(_ => u32(0)), at => labels[at])), 1)[0]
+fn Listing.outcomes(self, station: Size) -> List<Outcome> {
+  @labels(station).map(label => {
+    round = @rounds[label.round]
+    outcome(round.departs, label.arrives, round.changes)
+  })
+}
+
+fn outcome(departs: Int, arrives: Int, changes: Int) -> Outcome {
+  Outcome { departs, arrives, changes }
+}
+
+// Makes a railway with just these journeys from A to Z, each on its own line, and stitches them.
+fn stitched(journeys: [Outcome]) -> List<Outcome> {
+  var railway = Railway { stations: stations("AZ"), trains: [] }
+  for journey in journeys {
+    var at = Text("A")
+    for _ in 0..journey.changes {
+      next = "{Char(u8(95 + railway.stations.size))}"
+      railway.stations.append(stations(next))
+      railway.trains.push(train("on", [(at, journey.departs), (next, journey.departs)]))
+      at = next
+    }
+
+    railway.trains.push(train("last", [(at, journey.departs), ("Z", journey.arrives)]))
+  }
+
+  network = Network.new(railway.stations, railway.trains)
+  stitch(network, windows_of(network)).outcomes(1)
 }
 
 test "a journey is dropped if a later window does as well" {
-  beaten = each(label(5, 50, 1), label(5, 51, 1), label(5, 50, 2))
-  expect stitched([[label(10, 50, 1)], [beaten]]) == [label(10, 50, 1)]
+  beaten = each(outcome(5, 50, 1), outcome(5, 51, 1), outcome(5, 50, 2))
+  expect stitched([outcome(10, 50, 1), beaten]) == [outcome(10, 50, 1)]
 }
 
 test "a journey is kept if it arrives sooner or has fewer changes" {
-  better = each(label(5, 49, 9), label(5, 99, 0))
-  expect stitched([[label(10, 50, 1)], [better]]) == [better, label(10, 50, 1)]
+  better = each(outcome(5, 49, 9), outcome(5, 99, 0))
+  expect stitched([outcome(10, 50, 1), better]) == [better, outcome(10, 50, 1)]
 }
 
 test "a journey can be beaten from several windows away" {
-  expect stitched([[label(30, 90, 0)], [label(20, 40, 2)], [], [label(10, 95, 1)]])
-    == [label(20, 40, 2), label(30, 90, 0)]
+  expect stitched([outcome(30, 90, 0), outcome(20, 40, 2), outcome(15, 99, 3), outcome(10, 95, 1)])
+    == [outcome(20, 40, 2), outcome(30, 90, 0)]
+}
+
+test "it keeps exactly the windows' journeys that no other beats, once each" (seed: u64) {
+  railway = tangle(seed, 7, 20)
+  network = Network.new(railway.stations, railway.trains)
+  windows = windows_of(network)
+  var all = List.filled(7, List<Outcome>())
+  for round in windows.flat_map(window => window.rounds) {
+    for found in round.found {
+      arrives = network.arrival_times[network.first_slots[found.station] + found.arrival]
+      all[found.station].push_unique(outcome(round.departs, arrives, round.changes))
+    }
+  }
+
+  listing = stitch(network, windows)
+  for station, outcomes in all { expect listing.outcomes(station) == model.unbeaten(outcomes) }
 }
