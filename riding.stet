@@ -1,0 +1,146 @@
+// Rides a round's trains, and keeps the best arrival at each station.
+//
+// Rides are short and their lengths can't be predicted. So all of the trains move on together, a
+// hop at a time, in loops that don't branch and whose cache misses overlap.
+import hint
+import masks
+import ./boarding { Boardings, spare }
+import ./known { Known }
+import ./network { Hop, Network, SlotId }
+import ./rounds { Found }
+import ./slots { Slot }
+
+// An arrival that beats those of all the earlier rounds. A ticket is a position among the
+// Boardings.
+data Offer { ticket: u32, station: u32, arrival: Slot }
+
+const no_offer = u64.max_value()
+
+// Working space, which a window reuses for each of its rounds.
+pub type Riders {
+  tickets: List<u32> = [],
+  offers: List<Offer> = [],
+  // For each station, its best offer: the arrival in the high half, and the ticket in the low half.
+  best: List<u64>,
+  // For each station, 255 if it has an offer. A byte is quicker to set than a bit.
+  improved: List<u8>,
+  found: List<Found> = [],
+}
+
+pub fn Riders.new(station_count: Size) -> Riders {
+  size = station_count.round_up(64)
+  Riders { best: List.filled(size, no_offer), improved: List.filled(size, u8(0)) }
+}
+
+// Rides each train as far as the next stop where it could be boarded. From there it either has been
+// ridden, is about to be, or isn't worth riding. So a train is boarded as late as it can be, and
+// nobody is sent past a junction only to come back through it.
+//
+// Returns the arrivals that beat the known ones, in order of their stations, and leaves no
+// boardings.
+pub fn Riders.ride(
+  edit self,
+  network: Network,
+  known: Known,
+  edit boardings: Boardings,
+) -> List<Found> {
+  var aboard = boardings.count
+  @tickets.grow_to(aboard, 0)
+  @offers.grow_to(aboard, Offer { ticket: 0, station: 0, arrival: 0 })
+  number_in_order(edit @tickets[..aboard])
+  while aboard > 0 {
+    (staying, offered) = advance(
+      network.hops,
+      network.first_slots,
+      known.earliest(),
+      known.first_caught(),
+      edit boardings.ids,
+      edit @tickets[..aboard],
+      edit @offers,
+    )
+
+    keep_best(@offers[..offered], edit @best, edit @improved)
+    aboard = staying
+  }
+
+  @found.clear()
+  collect(boardings, edit @best, edit @improved, edit @found)
+  boardings.count = 0
+  @found
+}
+
+simd fn number_in_order(edit tickets: [u32]) {
+  require tickets.size <= u32.max_value()
+
+  for at in 0..tickets.size { tickets[at] = u32(at) }
+}
+
+// Takes each rider one hop from their slot. Those who stay aboard move to the front of the lists.
+// Returns how many do, and how many offers were made.
+fn advance(
+  hops: [Hop],
+  first_slots: [SlotId],
+  earliest: [Slot],
+  first_caught: [Slot],
+  edit ids: [SlotId],
+  edit tickets: [u32],
+  edit offers: [Offer],
+) -> (Size, Size) {
+  require earliest.size == first_caught.size, earliest.size < first_slots.size
+  require tickets.size + spare <= ids.size, tickets.size <= offers.size
+
+  hint.no_inline()  // The loop needs every register.
+  for at in 0..min(spare, tickets.size) { hops.prefetch(ids[at]) }
+
+  var staying = 0, offered = 0
+  for at in 0..tickets.size {
+    hops.prefetch(ids[at + spare])
+    hop = hops[ids[at]]
+    ticket = tickets[at]
+    offers[offered] = Offer { ticket, station: hop.to, arrival: hop.arrival }
+    offered += Int(hop.arrival < earliest[hop.to])
+
+    // This can only wrap at the end of the line, where it isn't kept.
+    ids[staying] = first_slots[hop.to] +% hop.onward
+    tickets[staying] = ticket
+    staying += Int(hop.onward < first_caught[hop.to])
+  }
+
+  (staying, offered)
+}
+
+fn keep_best(offers: [Offer], edit best: [u64], edit improved: [u8]) {
+  require best.size == improved.size
+
+  for Offer { ticket, station, arrival } in offers {
+    best[station] = min(best[station], (u64(arrival) << 32) | u64(ticket))
+    improved[station] = 255
+  }
+}
+
+// Makes a journey of each station's best offer, and clears the offers.
+simd fn collect(
+  boardings: Boardings,
+  edit best: [u64],
+  edit improved: [u8],
+  edit found: List<Found>,
+) {
+  require best.size == improved.size
+
+  for first in 0..improved.size by 64 {
+    edit flags = improved[first..first + 64]
+    var left = masks.bitmask_x64(k => flags[k] >= 128)
+    flags.fill(0)
+    while left != 0 {
+      station = first + masks.first_set_bit(left)
+      offer = replace(edit best[station], no_offer)
+      found.push(Found {
+        station: u32(station),
+        arrival: u32(offer >> 32),
+        boarding: boardings.get(u32.wrap(offer)),
+      })
+
+      left = masks.clear_first_set_bit(left)
+    }
+  }
+}
