@@ -1,11 +1,10 @@
-import ./network { Network }
-import ./samples { stations, train }
+import ./samples { network_of, stations, train }
 import ./timetable { Call, Train }
 
 // Returns the trains that are worth changing to at C, from one that arrives there from A and B.
 fn worth_changing_to(others: [Train]) -> List<Text> {
   trains = [train("feeder", [("A", 0), ("B", 10), ("C", 20), ("D", 30)])] + others
-  network = Network.new(stations("ABCDEF", 2), trains)
+  network = network_of(stations("ABCDEF", 2), trains)
   arrival =
     network.first_slots[2] + (network.arrival_times[network.first_slots[2]..].find(20) else 0)
   List

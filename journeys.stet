@@ -6,11 +6,13 @@
 pub module
 
 import parallel
+import ./calls { Calls }
 import ./network { Departure, Network }
 import ./search
 import ./stitch { Listing }
 import ./timetable
 import ./tracing
+import ./width { Width }
 import ./windows
 
 pub type Time = timetable.Time
@@ -23,10 +25,19 @@ pub type BadCall = timetable.BadCall
 pub type Division = windows.Division
 pub type WindowCount = windows.WindowCount
 
-pub type Timetable { network: Network, station_names: List<Text>, train_names: List<Text> }
+type AnyNetwork = narrow(Network<u16>) | wide(Network<u32>)
+
+pub type Timetable {
+  network: AnyNetwork,
+  station_numbers: Map<Text, u32>,
+  station_names: List<Text>,
+  train_names: List<Text>,
+}
 
 // The worthwhile journeys from one station to all the others.
-pub type Poster { timetable: read Timetable, origin: u32, listing: Listing }
+pub type Poster { timetable: read Timetable, origin: u32, listing: AnyListing }
+
+type AnyListing = narrow(Listing<u16>) | wide(Listing<u32>)
 
 // What a poster says about a journey.
 pub data Summary { departs: Time, arrives: Time, changes: Size }
@@ -45,8 +56,17 @@ NoSuchStation is Shown {
 }
 
 pub fn Timetable.new(stations: [Station], trains: [Train]) -> Timetable fails TimetableError {
+  station_numbers = timetable.number_stations(stations)
+  all = Calls(trains, station_numbers)
+  network: AnyNetwork = if width.fits_16_bits(stations.size, all.stations) {
+    :narrow(Network<u16>.new(stations, all))
+  } else {
+    :wide(Network<u32>.new(stations, all))
+  }
+
   Timetable {
-    network: Network.new(stations, trains),
+    network,
+    station_numbers,
     station_names: stations.map(station => station.name),
     train_names: trains.map(train => train.name),
   }
@@ -58,27 +78,46 @@ pub fn Timetable.poster(self, origin: Str, division: Division = :evenly(8)) -> P
   from self
 
   station = @station_number(origin)
-  departures = @network.leaving(station)
+  listing: AnyListing = match @network {
+    :narrow(network) => :narrow(search_day(network, station, division))
+    :wide(network) => :wide(search_day(network, station, division))
+  }
+
+  Poster { timetable: self, origin: station, listing }
+}
+
+fn search_day<N: Width>(network: Network<N>, station: u32, division: Division) -> Listing<N> {
+  from network
+
+  departures = network.leaving(station)
 
   // Trains that leave together stay in one window, since they compete on equal terms.
   by_time = departures.chunks_by(departure => departure.time)
   bounds = windows.bounds(by_time.map(together => Int(together[0].time)), division)
   found = parallel.filled_by(bounds.size - 1, window => {
-    search.search_window(@network, station, by_time[bounds[window]..bounds[window + 1]])
+    search.search_window(network, station, by_time[bounds[window]..bounds[window + 1]])
   })
 
-  Poster { timetable: self, origin: station, listing: stitch.stitch(@network, found) }
+  stitch.stitch(network, found)
 }
 
 fn Timetable.station_number(self, name: Str) -> u32 fails NoSuchStation {
-  @network.station_numbers.get(name) else fail NoSuchStation { name }
+  @station_numbers.get(name) else fail NoSuchStation { name }
 }
 
 // Lists the journeys to a station, by departure and then by arrival. It's empty if no train or
 // series of trains goes there, or if it's the origin.
 pub fn Poster.summaries_to(self, destination: Str) -> List<Summary> fails NoSuchStation {
-  @listing.labels(@timetable.station_number(destination)).map(label => {
-    round = @listing.rounds[label.round]
+  station = @timetable.station_number(destination)
+  match @listing {
+    :narrow(listing) => list_summaries(listing, station)
+    :wide(listing) => list_summaries(listing, station)
+  }
+}
+
+fn list_summaries<N: Width>(listing: Listing<N>, station: u32) -> List<Summary> {
+  listing.labels(station).map(label => {
+    round = listing.rounds[label.round]
     Summary { departs: round.departs, arrives: label.arrives, changes: round.changes }
   })
 }
@@ -88,12 +127,21 @@ pub fn Poster.journeys_to(self, destination: Str) -> List<Journey> fails NoSuchS
   from self
 
   station = @timetable.station_number(destination)
-  network = @timetable.network
-  labels = @listing.labels(station)
-  traced = tracing.trace_back(network, @listing.rounds, @origin, labels)
+  match @listing {
+    :narrow(listing) => @list_journeys(listing, station)
+    :wide(listing) => @list_journeys(listing, station)
+  }
+}
+
+fn Poster.list_journeys<N: Width>(self, listing: Listing<N>, station: u32) -> List<Journey> {
+  from self, listing
+
+  network = listing.network
+  labels = listing.labels(station)
+  traced = tracing.trace_back(network, listing.rounds, @origin, labels)
   var rest = traced[..]
   labels.map(label => {
-    round = @listing.rounds[label.round]
+    round = listing.rounds[label.round]
     own = rest[..Int(round.changes) + 1]
     rest = rest[own.size..]
     legs = List.filled_by(own.size, at => {

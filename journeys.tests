@@ -78,10 +78,15 @@ test "the lists are identical however the day is divided" (seed: u64, cuts: List
 }
 
 fn lists_what_reference_does(sample: Railway, origin: Int, division: Division) -> Bool {
-  railway = Timetable(sample.stations, sample.trains)
-  poster = railway.poster(sample.stations[origin].name, division)
+  narrow = Timetable(sample.stations, sample.trains)
+  all = Calls(sample.trains, narrow.station_numbers)
+  wide = Timetable { ..narrow, network: :wide(Network<u32>.new(sample.stations, all)) }
   untuned = Reference(sample.stations, sample.trains)
-  sample.stations.map(station => poster.journeys_to(station.name)) == untuned.journeys_from(origin)
+  expected = untuned.journeys_from(origin)
+  [narrow, wide].all(railway => {
+    poster = railway.poster(sample.stations[origin].name, division)
+    sample.stations.map(station => poster.journeys_to(station.name)) == expected
+  })
 }
 
 test "it lists the same trains as the untuned search" (seed: u64, division: Division) {

@@ -1,25 +1,25 @@
 // The earliest arrivals that a window has found at each station, for each number of changes.
-import ./slots { Slot, no_slot }
+import ./width { Width }
 
 // This many rounds get a row with every station. The rest keep lists of arrivals, since rows would
 // be quadratic on a network that needs many changes.
 const tabled_rounds = 20
 
-pub data Arrival { station: u32, slot: Slot }
+pub data Arrival<N: Width> { station: N, slot: N }
 
 // Up to tabled_rounds, row n has the arrivals with at most n trains. The later rounds share the
 // next two rows.
-pub type Known {
-  rows: List<List<Slot>>,
+pub type Known<N: Width> {
+  rows: List<List<N>>,
   // For each of the later rounds, its arrivals, newest first.
-  listed: List<List<Arrival>> = [],
+  listed: List<List<Arrival<N>>> = [],
   changes: Size = 0,
 }
 
 // The passenger starts at the origin, so no train improves on that by coming back.
-pub fn Known.new(station_count: Size, start: Arrival) -> Known {
-  var row = List.filled(station_count, no_slot)
-  row[start.station] = start.slot
+pub fn Known.new(station_count: Size, start: Arrival<N>) -> Known<N> {
+  var row = List.filled(station_count, N.no_slot)
+  row[start.station.wide()] = start.slot
   Known { rows: [row] }
 }
 
@@ -52,17 +52,21 @@ fn Known.row(self) -> Size {
 }
 
 // Returns, for each station, the arrival that this round has to beat.
-pub fn Known.earliest(self) -> [Slot] { @rows[@row()] }
+pub fn Known.earliest(self) -> [N] { @rows[@row()] }
 
 // Returns, for each station, the first slot that a passenger from an earlier round can catch.
-pub fn Known.first_caught(self) -> [Slot] { @rows[@row() - 1] }
+pub fn Known.first_caught(self) -> [N] { @rows[@row() - 1] }
 
 // Adds this round's arrivals, each of which has to beat the earliest at its station.
-pub inline fn Known.improve<T>(edit self, found: [T], arrival_of: fn(T) -> Arrival) {
+pub inline fn Known.improve<N: Width, T: Plain>(
+  edit self,
+  found: [T],
+  arrival_of: fn(T) -> Arrival<N>,
+) {
   edit earliest = @rows[@row()][..]
   for one in found {
     arrival = arrival_of(one)
-    earliest[arrival.station] = arrival.slot
+    earliest[arrival.station.wide()] = arrival.slot
   }
 
   if @changes >= tabled_rounds {
@@ -70,17 +74,17 @@ pub inline fn Known.improve<T>(edit self, found: [T], arrival_of: fn(T) -> Arriv
   }
 }
 
-simd fn lower(edit row: [Slot], fewer_trains: [Slot]) {
+simd fn lower<N: Width>(edit row: [N], fewer_trains: [N]) {
   require row.size == fewer_trains.size
 
   for station in 0..row.size { row[station] = min(row[station], fewer_trains[station]) }
 }
 
 // Lowers a row to the listed arrivals, and forgets any that have since been beaten.
-fn recall(edit listed: List<Arrival>, edit row: [Slot]) {
+fn recall<N: Width>(edit listed: List<Arrival<N>>, edit row: [N]) {
   listed.retain(arrival => {
-    to_beat = row[arrival.station]
-    row[arrival.station] = min(to_beat, arrival.slot)
+    to_beat = row[arrival.station.wide()]
+    row[arrival.station.wide()] = min(to_beat, arrival.slot)
     arrival.slot < to_beat
   })
 }

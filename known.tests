@@ -2,8 +2,8 @@ import random
 
 const station_count = 5
 
-fn earliest_of(found: [(Int, Arrival)], most_changes: Int) -> List<Slot> {
-  var row = List.filled(station_count, no_slot)
+fn earliest_of(found: [(Int, Arrival<u16>)], most_changes: Int) -> List<u16> {
+  var row = List.filled(station_count, u16.max_value())
   for (changes, arrival) in found {
     if changes <= most_changes {
       row[arrival.station] = min(row[arrival.station], arrival.slot)
@@ -14,17 +14,17 @@ fn earliest_of(found: [(Int, Arrival)], most_changes: Int) -> List<Slot> {
 }
 
 test "each round sees the earliest arrivals with no more changes, and with fewer" (seed: u64) {
-  start = Arrival { station: 0, slot: 0 }
+  start = Arrival<u16> { station: 0, slot: 0 }
   var rng = random.new(seed), known = Known(station_count, start)
-  var found: List<(Int, Arrival)> = [(-1, start)]
+  var found: List<(Int, Arrival<u16>)> = [(-1, start)]
   for _ in 0..5 {
     for changes in 0..rng.below(2 * tabled_rounds) {
       known.begin_round(changes)
       expect known.earliest() == earliest_of(found, changes)
       expect known.first_caught() == earliest_of(found, changes - 1)
 
-      station = u32(rng.between(1, station_count - 1))
-      slot = min(known.earliest()[station], 9999) - u32(rng.between(1, 30))
+      station = u16(rng.between(1, station_count - 1))
+      slot = min(known.earliest()[station], 9999) - u16(rng.between(1, 30))
       known.improve([Arrival { station, slot }], arrival => arrival)
       found.push((changes, Arrival { station, slot }))
     }

@@ -5,8 +5,9 @@ import ./calls { CallTime, Calls, Times, no_time }
 import ./connections { Connections }
 import ./groups { Groups }
 import ./outrun
-import ./slots { Slot, Visit, no_slot }
-import ./timetable { Station, TimetableError, Train }
+import ./slots { Visit }
+import ./timetable { Station }
+import ./width { Width }
 
 // A position among the slots of all the stations.
 pub type SlotId = u32
@@ -14,28 +15,29 @@ pub type SlotId = u32
 // A train's run to its next call: the station, and the slots in which it arrives and leaves again.
 // The connections are those of an arrival in the slot that the train leaves from. They're here to
 // share a cache line with the hops that they point to.
-pub data Hop { to: u32, arrival: Slot, onward: Slot, connections: Connections = 0 }
+pub data Hop<N: Width> { to: N, arrival: N, onward: N, connections: Connections = 0 }
+
+fn Hop.blank() -> Hop<N> {
+  Hop { to: N.narrow(0), arrival: N.narrow(0), onward: N.narrow(0) }
+}
 
 // The time is no_time if the slot has no train that can be boarded.
 pub data Departure { time: CallTime, train: u32 }
 
 // The last four lists have an item for each slot. They're apart because a search mostly reads hops.
-pub type Network {
-  pub readonly station_numbers: Map<Text, u32>,
+pub type Network<N: Width> {
   // Where each station's slots begin, and then where the last one's end.
   pub readonly first_slots: List<SlotId>,
-  pub readonly hops: List<Hop>,
+  pub readonly hops: List<Hop<N>>,
   // The first slot from which each train is worth waiting for, or no_slot if there's no train.
-  pub readonly waiting_from: List<Slot>,
+  pub readonly waiting_from: List<N>,
   pub readonly arrival_times: List<CallTime>,
   pub readonly departures: List<Departure>,
 }
 
-pub fn Network.new(stations: [Station], trains: [Train]) -> Network fails TimetableError {
-  station_numbers = timetable.number_stations(stations)
-  var all = Calls(trains, station_numbers)
+pub fn Network.new(stations: [Station], take all: Calls) -> Network<N> {
   var visits = Groups.of(stations.size, all.stations.take(), call => {
-    Visit { call: u32(call), arrival: 0, departure: 0 }
+    Visit { call: u32(call), arrival: N.narrow(0), departure: N.narrow(0) }
   })
 
   bounds = groups.starts_of(
@@ -57,18 +59,18 @@ pub fn Network.new(stations: [Station], trains: [Train]) -> Network fails Timeta
   )
   hops = hops_by_slot(visits, by_call, waiting_from, bounds)
   first_slots = bounds.map(bound => u32(bound))
-  Network { station_numbers, first_slots, hops, waiting_from, arrival_times, departures }
+  Network { first_slots, hops, waiting_from, arrival_times, departures }
 }
 
-fn times_by_slot(
-  visits: Groups<Visit>,
+fn times_by_slot<N: Width>(
+  visits: Groups<Visit<N>>,
   times: [Times],
   bounds: [Int],
 ) -> (List<CallTime>, List<Departure>) {
   var arrival_times = List<CallTime>.filled(bounds[visits.count()], 0)
   parallel.parts(edit arrival_times, bounds, (station, edit own) => {
     for visit in visits.get(station) {
-      if visit.arrival != no_slot { own[visit.arrival] = times[visit.call].arrives }
+      if visit.arrival != N.no_slot { own[visit.arrival.wide()] = times[visit.call].arrives }
     }
   })
 
@@ -77,7 +79,9 @@ fn times_by_slot(
     own.fill(Departure { time: no_time, train: 0 })
     for visit in visits.get(station) {
       Times { departs, train, .. } = times[visit.call]
-      if visit.departure != no_slot { own[visit.departure] = Departure { time: departs, train } }
+      if visit.departure != N.no_slot {
+        own[visit.departure.wide()] = Departure { time: departs, train }
+      }
     }
   })
 
@@ -85,39 +89,43 @@ fn times_by_slot(
 }
 
 // Returns the hop that leads to each call.
-fn hops_by_call(visits: Groups<Visit>) -> List<Hop> {
-  var hops = List.filled(visits.items.size, Hop { to: 0, arrival: 0, onward: 0 })
+fn hops_by_call<N: Width>(visits: Groups<Visit<N>>) -> List<Hop<N>> {
+  var hops = List.filled(visits.items.size, Hop<N>.blank())
   for station in 0..visits.count() {
     for visit in visits.get(station) {
-      hops[visit.call] = Hop { to: u32(station), arrival: visit.arrival, onward: visit.departure }
+      hops[visit.call] = Hop {
+        to: N.narrow(station),
+        arrival: visit.arrival,
+        onward: visit.departure,
+      }
     }
   }
 
   hops
 }
 
-fn waiting_by_slot(visits: Groups<Visit>, by_call: [Slot], bounds: [Int]) -> List<Slot> {
-  var waiting_from = List.filled(bounds[visits.count()], u32(0))
+fn waiting_by_slot<N: Width>(visits: Groups<Visit<N>>, by_call: [N], bounds: [Int]) -> List<N> {
+  var waiting_from = List.filled(bounds[visits.count()], N.narrow(0))
   parallel.parts(edit waiting_from, bounds, (station, edit own) => {
-    own.fill(no_slot)
+    own.fill(N.no_slot)
     for visit in visits.get(station) {
-      if visit.departure != no_slot { own[visit.departure] = by_call[visit.call] }
+      if visit.departure != N.no_slot { own[visit.departure.wide()] = by_call[visit.call] }
     }
   })
 
   waiting_from
 }
 
-fn hops_by_slot(
-  visits: Groups<Visit>,
-  by_call: [Hop],
-  waiting_from: [Slot],
+fn hops_by_slot<N: Width>(
+  visits: Groups<Visit<N>>,
+  by_call: [Hop<N>],
+  waiting_from: [N],
   bounds: [Int],
-) -> List<Hop> {
-  var hops = List.filled(bounds[visits.count()], Hop { to: 0, arrival: 0, onward: 0 })
+) -> List<Hop<N>> {
+  var hops = List.filled(bounds[visits.count()], Hop<N>.blank())
   parallel.parts(edit hops, bounds, (station, edit own) => {
     for visit in visits.get(station) {
-      if visit.departure != no_slot { own[visit.departure] = by_call[visit.call + 1] }
+      if visit.departure != N.no_slot { own[visit.departure.wide()] = by_call[visit.call + 1] }
     }
 
     waiting = waiting_from[bounds[station]..bounds[station + 1]]
@@ -130,7 +138,7 @@ fn hops_by_slot(
 pub fn Network.station_count(self) -> Size { @first_slots.size - 1 }
 
 // A train that can be boarded.
-pub data Leaving { slot: Slot, time: CallTime }
+pub data Leaving { slot: u32, time: CallTime }
 
 // Returns the day's departures from a station, latest first.
 pub fn Network.leaving(self, station: Int) -> List<Leaving> {

@@ -1,7 +1,7 @@
-import ./samples { Railway, stations, tangle, train }
+import ./samples { Railway, network_of, stations, tangle, train }
 
 test "a station's departures are latest first, and leave out trains that end there" {
-  network = Network.new(stations("AB"), [
+  network = network_of(stations("AB"), [
     train("late", [("A", 30), ("B", 50)]),
     train("canceled", []),
     train("cut short", [("A", 0)]),
@@ -15,7 +15,7 @@ test "a station's departures are latest first, and leave out trains that end the
 
 test "every call has its own arrival, departure and connections" (seed: u64) {
   railway = tangle(seed, 4, 6)
-  network = Network.new(railway.stations, railway.trains)
+  network = network_of(railway.stations, railway.trains)
   for station in 0..4 {
     var boardings = List<(Int, Int, Int)>()
     for number, train in railway.trains {
@@ -36,7 +36,7 @@ test "every call has its own arrival, departure and connections" (seed: u64) {
 }
 
 // Compares the hops from a slot with the rest of a train's calls.
-fn follow(network: Network, railway: Railway, first: SlotId, number: Int, boarded: Int) {
+fn follow(network: Network<u16>, railway: Railway, first: SlotId, number: Int, boarded: Int) {
   called = railway.trains[number].calls
   var id = first
   for at in boarded + 1..called.size {
@@ -49,10 +49,10 @@ fn follow(network: Network, railway: Railway, first: SlotId, number: Int, boarde
       ready = time + railway.transfer_time(called[at].station)
       expect network.leaving(hop.to).all(next => (next.slot >= hop.arrival) == (next.time >= ready))
     } else {
-      expect hop.arrival == no_slot
+      expect hop.arrival == u16.max_value()
     }
 
-    expect (hop.onward == no_slot) == (at == called.size - 1)
-    if hop.onward != no_slot { id = network.first_slots[hop.to] + hop.onward }
+    expect (hop.onward == u16.max_value()) == (at == called.size - 1)
+    if hop.onward != u16.max_value() { id = network.first_slots[hop.to] + hop.onward }
   }
 }

@@ -8,26 +8,26 @@ import ./boarding { Boardings, spare }
 import ./known { Known }
 import ./network { Hop, Network, SlotId }
 import ./rounds { Found }
-import ./slots { Slot }
+import ./width { Width }
 
 // An arrival that beats those of all the earlier rounds. A ticket is a position among the
 // Boardings.
-data Offer { ticket: u32, station: u32, arrival: Slot }
+data Offer<N: Width> { ticket: u32, station: N, arrival: N }
 
 const no_offer = u64.max_value()
 
 // Working space, which a window reuses for each of its rounds.
-pub type Riders {
+pub type Riders<N: Width> {
   tickets: List<u32> = [],
-  offers: List<Offer> = [],
+  offers: List<Offer<N>> = [],
   // For each station, its best offer: the arrival in the high half, and the ticket in the low half.
   best: List<u64>,
   // For each station, 255 if it has an offer. A byte is quicker to set than a bit.
   improved: List<u8>,
-  found: List<Found> = [],
+  found: List<Found<N>> = [],
 }
 
-pub fn Riders.new(station_count: Size) -> Riders {
+pub fn Riders.new(station_count: Size) -> Riders<N> {
   size = station_count.round_up(64)
   Riders { best: List.filled(size, no_offer), improved: List.filled(size, u8(0)) }
 }
@@ -40,13 +40,13 @@ pub fn Riders.new(station_count: Size) -> Riders {
 // boardings.
 pub fn Riders.ride(
   edit self,
-  network: Network,
-  known: Known,
-  edit boardings: Boardings,
-) -> List<Found> {
+  network: Network<N>,
+  known: Known<N>,
+  edit boardings: Boardings<N>,
+) -> List<Found<N>> {
   var aboard = boardings.count
   @tickets.grow_to(aboard, 0)
-  @offers.grow_to(aboard, Offer { ticket: 0, station: 0, arrival: 0 })
+  @offers.grow_to(aboard, Offer { ticket: 0, station: N.narrow(0), arrival: N.narrow(0) })
   number_in_order(edit @tickets[..aboard])
   while aboard > 0 {
     (staying, offered) = advance(
@@ -77,14 +77,14 @@ simd fn number_in_order(edit tickets: [u32]) {
 
 // Takes each rider one hop from their slot. Those who stay aboard move to the front of the lists.
 // Returns how many do, and how many offers were made.
-fn advance(
-  hops: [Hop],
+fn advance<N: Width>(
+  hops: [Hop<N>],
   first_slots: [SlotId],
-  earliest: [Slot],
-  first_caught: [Slot],
+  earliest: [N],
+  first_caught: [N],
   edit ids: [SlotId],
   edit tickets: [u32],
-  edit offers: [Offer],
+  edit offers: [Offer<N>],
 ) -> (Size, Size) {
   require earliest.size == first_caught.size, earliest.size < first_slots.size
   require tickets.size + spare <= ids.size, tickets.size <= offers.size
@@ -98,32 +98,33 @@ fn advance(
     hop = hops[ids[at]]
     ticket = tickets[at]
     offers[offered] = Offer { ticket, station: hop.to, arrival: hop.arrival }
-    offered += Int(hop.arrival < earliest[hop.to])
+    offered += Int(hop.arrival < earliest[hop.to.wide()])
 
     // This can only wrap at the end of the line, where it isn't kept.
-    ids[staying] = first_slots[hop.to] +% hop.onward
+    ids[staying] = first_slots[hop.to.wide()] +% hop.onward.wide()
     tickets[staying] = ticket
-    staying += Int(hop.onward < first_caught[hop.to])
+    staying += Int(hop.onward < first_caught[hop.to.wide()])
   }
 
   (staying, offered)
 }
 
-fn keep_best(offers: [Offer], edit best: [u64], edit improved: [u8]) {
+fn keep_best<N: Width>(offers: [Offer<N>], edit best: [u64], edit improved: [u8]) {
   require best.size == improved.size
 
-  for Offer { ticket, station, arrival } in offers {
-    best[station] = min(best[station], (u64(arrival) << 32) | u64(ticket))
+  for offer in offers {
+    station = offer.station.wide()
+    best[station] = min(best[station], (u64(offer.arrival.wide()) << 32) | u64(offer.ticket))
     improved[station] = 255
   }
 }
 
 // Makes a journey of each station's best offer, and clears the offers.
-simd fn collect(
-  boardings: Boardings,
+simd fn collect<N: Width>(
+  boardings: Boardings<N>,
   edit best: [u64],
   edit improved: [u8],
-  edit found: List<Found>,
+  edit found: List<Found<N>>,
 ) {
   require best.size == improved.size
 
@@ -135,8 +136,8 @@ simd fn collect(
       station = first + masks.first_set_bit(left)
       offer = replace(edit best[station], no_offer)
       found.push(Found {
-        station: u32(station),
-        arrival: u32(offer >> 32),
+        station: N.narrow(station),
+        arrival: N.narrow(Int(offer >> 32)),
         boarding: boardings.get(u32.wrap(offer)),
       })
 

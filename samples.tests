@@ -1,11 +1,17 @@
 // Timetables for the tests.
 import random
+import ./calls { Calls }
+import ./network { Network }
 import ./timetable { Call, Station, Time, Train }
 
 pub data Railway { stations: List<Station>, trains: List<Train> }
 
 pub fn Railway.transfer_time(self, name: Str) -> Int {
   @stations.first_where(station => station.name == name)?.transfer_time else panic("no {name}")
+}
+
+pub fn network_of(places: [Station], trains: [Train]) -> Network<u16> {
+  Network<u16>.new(places, Calls(trains, timetable.number_stations(places)))
 }
 
 // Makes a station of each letter, all with the same transfer time.

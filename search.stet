@@ -18,16 +18,17 @@ import ./known { Arrival, Known }
 import ./network { Leaving, Network }
 import ./riding { Riders }
 import ./rounds { Boarding, Round }
+import ./width { Width }
 
 // What a window found: its rounds, latest first and then by fewest changes, and its best arrivals.
-pub data Window { rounds: List<Round>, known: Known }
+pub data Window<N: Width> { rounds: List<Round<N>>, known: Known<N> }
 
 // Finds the journeys that no other in this window beats. Each item of the window is all the
 // departures from the origin at one time, and the latest has to be first.
-pub fn search_window(network: Network, origin: u32, window: [[Leaving]]) -> Window {
-  start = Arrival { station: origin, slot: window.last()?.last()?.slot else 0 }
-  var known = Known(network.station_count(), start), rounds = List<Round>()
-  var riders = Riders(network.station_count()), boardings = Boardings {}
+pub fn search_window<N: Width>(network: Network<N>, origin: u32, window: [[Leaving]]) -> Window<N> {
+  start = Arrival { station: N.narrow(origin), slot: N.narrow(window.last()?.last()?.slot else 0) }
+  var known = Known(network.station_count(), start), rounds = List<Round<N>>()
+  var riders = Riders<N>(network.station_count()), boardings = Boardings<N> {}
 
   // The origin's slots from here on have been searched.
   var searched = network.first_slots[origin + 1] - network.first_slots[origin]
@@ -35,8 +36,8 @@ pub fn search_window(network: Network, origin: u32, window: [[Leaving]]) -> Wind
     Leaving { slot: first, time: departs } = together[together.size - 1]
     for slot in reverse Int(first)..Int(searched) {
       id = network.first_slots[origin] + u32(slot)
-      if network.waiting_from[id] <= first {
-        boardings.add(id, Boarding { after: 0, slot: u32(slot) })
+      if network.waiting_from[id].wide() <= first {
+        boardings.add(id, Boarding { after: N.narrow(0), slot: N.narrow(slot) })
       }
     }
 

@@ -1,9 +1,9 @@
 import ./model { Outcome }
-import ./samples { Railway, stations, tangle, train }
+import ./samples { Railway, network_of, stations, tangle, train }
 
 // Searches the whole day from the first station as one window.
 fn outcomes(railway: Railway, destination: Int) -> List<Outcome> {
-  network = Network.new(railway.stations, railway.trains)
+  network = network_of(railway.stations, railway.trains)
   departures = network.leaving(0)
   window = search_window(network, 0, departures.chunks_by(departure => departure.time))
   window.rounds.reversed().filter_map(round => {

@@ -5,17 +5,17 @@
 import sorted/numbers
 import ./calls { Times, end_of_line }
 import ./timetable { Seconds }
-
-pub type Slot = u32
-
-// This stands for a missing arrival or departure, and is after every real slot.
-pub const no_slot = u32.max_value()
+import ./width { Width }
 
 // One call at a station, by its number among the Calls.
-pub data Visit { call: u32, arrival: Slot, departure: Slot }
+pub data Visit<N: Width> { call: u32, arrival: N, departure: N }
 
 // Sets the slots of a station's visits, given the times of each, and returns how many slots it has.
-pub fn number_slots(edit visits: [Visit], times: [Times], transfer_time: Seconds) -> Size {
+pub fn number_slots<N: Width>(
+  edit visits: [Visit<N>],
+  times: [Times],
+  transfer_time: Seconds,
+) -> Size {
   require visits.size == times.size
 
   // Every change allows the transfer time, and none that allows it is ruled out.
@@ -37,7 +37,7 @@ pub fn number_slots(edit visits: [Visit], times: [Times], transfer_time: Seconds
     }
   }
 
-  for edit visit in visits { (visit.arrival, visit.departure) = (no_slot, no_slot) }
+  for edit visit in visits { (visit.arrival, visit.departure) = (N.no_slot, N.no_slot) }
 
   var count = 0, previous: u64 = 0
   for event in sorted_events(times, transfer_time) {
@@ -45,7 +45,7 @@ pub fn number_slots(edit visits: [Visit], times: [Times], transfer_time: Seconds
     shares_slot = is_arrival(previous) & ((tick == previous) | (not is_arrival(tick)))
     count += Int(not shares_slot)
     edit visit = visits[u32.wrap(event)]
-    slot = u32(count - 1)
+    slot = N.narrow(count - 1)
     visit.arrival = if is_arrival(tick) { slot } else { visit.arrival }
     visit.departure = if is_arrival(tick) { visit.departure } else { slot }
     previous = tick

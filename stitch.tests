@@ -1,15 +1,15 @@
 import ./model { Outcome }
-import ./samples { Railway, stations, tangle, train }
+import ./samples { Railway, network_of, stations, tangle, train }
 
 // Searches from the first station, with a window for each departure time.
-fn windows_of(network: Network) -> List<Window> {
+fn windows_of(network: Network<u16>) -> List<Window<u16>> {
   leaving = network.leaving(0)
   leaving.chunks_by(one => one.time).map(together => search.search_window(network, 0, [together]))
 }
 
-fn Listing.outcomes(self, station: Size) -> List<Outcome> {
-  @labels(station).map(label => {
-    round = @rounds[label.round]
+fn outcomes_of(listing: Listing<u16>, station: Size) -> List<Outcome> {
+  listing.labels(station).map(label => {
+    round = listing.rounds[label.round]
     outcome(round.departs, label.arrives, round.changes)
   })
 }
@@ -33,8 +33,8 @@ fn stitched(journeys: [Outcome]) -> List<Outcome> {
     railway.trains.push(train("last", [(at, journey.departs), ("Z", journey.arrives)]))
   }
 
-  network = Network.new(railway.stations, railway.trains)
-  stitch(network, windows_of(network)).outcomes(1)
+  network = network_of(railway.stations, railway.trains)
+  outcomes_of(stitch(network, windows_of(network)), 1)
 }
 
 test "a journey is dropped if a later window does as well" {
@@ -54,7 +54,7 @@ test "a journey can be beaten from several windows away" {
 
 test "it keeps exactly the windows' journeys that no other beats, once each" (seed: u64) {
   railway = tangle(seed, 7, 20)
-  network = Network.new(railway.stations, railway.trains)
+  network = network_of(railway.stations, railway.trains)
   windows = windows_of(network)
   var all = List.filled(7, List<Outcome>())
   for round in windows.flat_map(window => window.rounds) {
@@ -65,5 +65,7 @@ test "it keeps exactly the windows' journeys that no other beats, once each" (se
   }
 
   listing = stitch(network, windows)
-  for station, outcomes in all { expect listing.outcomes(station) == model.unbeaten(outcomes) }
+  for station, outcomes in all {
+    expect outcomes_of(listing, station) == model.unbeaten(outcomes)
+  }
 }

@@ -1,0 +1,56 @@
+// Checks railways on each side of the size where stations and slots stop fitting in 16 bits.
+import journeys { Call, Station, Summary, Timetable, Train }
+
+fn check(is_true: Bool, rule: Str) {
+  if not is_true { panic("this isn't so: {rule}") }
+}
+
+fn numbered_stations(count: Size) -> List<Station> {
+  List.filled_by(count, n => Station { name: "{n}", transfer_time: 1 })
+}
+
+fn shuttle(start: Int, departs: Int, arrives: Int) -> Train {
+  Train {
+    name: "shuttle",
+    calls: [Call("{start}", none, departs), Call("{start + 1}", arrives, none)],
+  }
+}
+
+// Every station needs one more change than the last.
+fn check_long_line(count: Size) {
+  last = count - 1
+  trains = List.filled_by(last, n => shuttle(n, 2 * n, 2 * n + 1))
+  timetable = Timetable(numbered_stations(count), trains)
+  poster = timetable.poster("0")
+  expected = [Summary { departs: 0, arrives: 2 * last - 1, changes: last - 1 }]
+  check(poster.summaries_to("{last}") == expected, "the end of a long line is reached")
+  taken = poster.journeys_to("{last}")[0].legs.map(leg => Int(leg.train_index))
+  check(taken == List.filled_by(last, n => n), "the journey takes every train in turn")
+}
+
+// Every call at the junction takes two slots, as all the trains arrive before any leaves.
+fn check_busy_junction(count: Size) {
+  trains = List.filled_by(count, n => Train {
+    name: "through",
+    calls: [
+      Call("0", none, n),
+      Call("1", count + n, 2 * count + n),
+      Call("2", 3 * count + n, none),
+    ],
+  })
+
+  timetable = Timetable(numbered_stations(3), trains)
+  poster = timetable.poster("0")
+  inward = List.filled_by(count, n => Summary { departs: n, arrives: count + n, changes: 0 })
+  check(poster.summaries_to("1") == inward, "every train to a busy junction is listed")
+
+  var through =
+    List.filled_by(count, n => Summary { departs: n, arrives: 3 * count + n, changes: 0 })
+  through.insert(count - 1, Summary { departs: count - 1, arrives: 3 * count, changes: 1 })
+  check(poster.summaries_to("2") == through, "so is a change from the last train to the first")
+}
+
+fn main() {
+  for count in [65_535, 65_536, 65_537] { check_long_line(count) }
+  for count in [32_767, 32_768, 32_769, 70_000] { check_busy_junction(count) }
+}
