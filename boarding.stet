@@ -66,11 +66,11 @@ pub fn Boardings.add_connections(edit self, network: Network<N>, found: [Found<N
   }
 }
 
-// For each byte, the positions of the bits that are set in it.
-const set_bits: List<[u8; 8]> = List.filled_by(256, byte => {
+// The positions of the bits that are set in each low byte of a u16, and then in each high byte.
+const set_bits: List<[u8; 8]> = List.filled_by(512, byte => {
   var positions = [u8(0); 8], count = 0
   for bit in 0..8 {
-    positions[count] = u8(bit)
+    positions[count] = u8(byte / 256 * 8 + bit)
     count += (byte >> bit) % 2
   }
 
@@ -93,7 +93,7 @@ simd fn add_near<N: Width>(
   require earliest.size < first_slots.size, after.size == ids.size, slots.size == ids.size
 
   var count: Size = listed
-  positions = set_bits[..256]
+  positions = set_bits[..512]
   for at in start..found.size {
     (station, arrival) = (found[at].station.wide(), found[at].arrival.wide())
     newly_caught = min(earliest[station].wide() - arrival, connection_bits)
@@ -105,12 +105,12 @@ simd fn add_near<N: Width>(
 
     // Only the lanes past the count can wrap, and they're never used.
     low = positions[caught % 256]
-    high = positions[caught / 256]
+    high = positions[256 + caught / 256]
     middle = count + u8.wrap(caught).count_ones()
     for k in 0..8 { ids[count + k] = id +% u32(low[k]) }
-    for k in 0..8 { ids[middle + k] = id +% 8 +% u32(high[k]) }
+    for k in 0..8 { ids[middle + k] = id +% u32(high[k]) }
     for k in 0..8 { slots[count + k] = N.low_bits(arrival +% u32(low[k])) }
-    for k in 0..8 { slots[middle + k] = N.low_bits(arrival +% 8 +% u32(high[k])) }
+    for k in 0..8 { slots[middle + k] = N.low_bits(arrival +% u32(high[k])) }
     feeder = N.narrow(at)
     for k in 0..connection_bits { after[count + k] = feeder }
     count += caught.count_ones()

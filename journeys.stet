@@ -73,7 +73,7 @@ pub fn Timetable.new(stations: [Station], trains: [Train]) -> Timetable fails Ti
 }
 
 // Searches the whole day from one station. The windows are shared among the machine's threads.
-pub fn Timetable.poster(self, origin: Str, division: Division = :evenly(8)) -> Poster
+pub fn Timetable.poster(self, origin: Str, division: Division = :evenly(5)) -> Poster
     fails NoSuchStation {
   from self
 

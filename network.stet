@@ -5,6 +5,7 @@ import ./calls { CallTime, Calls, Times, no_time }
 import ./connections { Connections }
 import ./groups { Groups }
 import ./outrun
+import ./rounds { ShortTime }
 import ./slots { Visit }
 import ./timetable { Station }
 import ./width { Width }
@@ -31,7 +32,7 @@ pub type Network<N: Width> {
   pub readonly hops: List<Hop<N>>,
   // The first slot from which each train is worth waiting for, or no_slot if there's no train.
   pub readonly waiting_from: List<N>,
-  pub readonly arrival_times: List<CallTime>,
+  pub readonly arrival_times: List<ShortTime>,
   pub readonly departures: List<Departure>,
 }
 
@@ -66,8 +67,8 @@ fn times_by_slot<N: Width>(
   visits: Groups<Visit<N>>,
   times: [Times],
   bounds: [Int],
-) -> (List<CallTime>, List<Departure>) {
-  var arrival_times = List<CallTime>.filled(bounds[visits.count()], 0)
+) -> (List<ShortTime>, List<Departure>) {
+  var arrival_times = List<ShortTime>.filled(bounds[visits.count()], 0)
   parallel.parts(edit arrival_times, bounds, (station, edit own) => {
     for visit in visits.get(station) {
       if visit.arrival != N.no_slot { own[visit.arrival.wide()] = times[visit.call].arrives }

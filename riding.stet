@@ -64,7 +64,7 @@ pub fn Riders.ride(
   }
 
   @found.clear()
-  collect(boardings, edit @best, edit @improved, edit @found)
+  collect(network, boardings, edit @best, edit @improved, edit @found)
   boardings.count = 0
   @found
 }
@@ -121,6 +121,7 @@ fn keep_best<N: Width>(offers: [Offer<N>], edit best: [u64], edit improved: [u8]
 
 // Makes a journey of each station's best offer, and clears the offers.
 simd fn collect<N: Width>(
+  network: Network<N>,
   boardings: Boardings<N>,
   edit best: [u64],
   edit improved: [u8],
@@ -135,6 +136,7 @@ simd fn collect<N: Width>(
     while left != 0 {
       station = first + masks.first_set_bit(left)
       offer = replace(edit best[station], no_offer)
+      network.hops.prefetch(network.first_slots[station] + Int(offer >> 32))
       found.push(Found {
         station: N.narrow(station),
         arrival: N.narrow(Int(offer >> 32)),

@@ -12,3 +12,21 @@ pub data Found<N: Width> { station: N, arrival: N, boarding: Boarding<N> }
 
 // The journeys with one departure time and one number of changes, in order of their stations.
 pub data Round<N: Width> { departs: ShortTime, changes: u32, found: List<Found<N>> }
+
+// Stitching gives each thread a block of stations at a time, whose journeys then fit in its cache.
+const most_blocks = 16
+
+pub fn block_size(station_count: Size) -> Size { max(256, station_count.ceil_div(most_blocks)) }
+
+// Where each block begins among a round's journeys, and then where the last one ends.
+pub type Cuts<N: Width> = [N; most_blocks + 1]
+
+pub fn cuts_of<N: Width>(found: [Found<N>], station_count: Size) -> Cuts<N> {
+  size = block_size(station_count)
+  var cuts = [N.narrow(0); most_blocks + 1]
+  for block in 1..=station_count.ceil_div(size) {
+    cuts[block] = N.narrow(found.partition_point(one => one.station.wide() < block * size))
+  }
+
+  cuts
+}

@@ -17,17 +17,19 @@ import ./boarding { Boardings }
 import ./known { Arrival, Known }
 import ./network { Leaving, Network }
 import ./riding { Riders }
-import ./rounds { Boarding, Round }
+import ./rounds { Boarding, Cuts, Round, cuts_of }
 import ./width { Width }
 
 // What a window found: its rounds, latest first and then by fewest changes, and its best arrivals.
-pub data Window<N: Width> { rounds: List<Round<N>>, known: Known<N> }
+// Each round's cuts are made at once, while its journeys are in the cache.
+pub data Window<N: Width> { rounds: List<Round<N>>, cuts: List<Cuts<N>>, known: Known<N> }
 
 // Finds the journeys that no other in this window beats. Each item of the window is all the
 // departures from the origin at one time, and the latest has to be first.
 pub fn search_window<N: Width>(network: Network<N>, origin: u32, window: [[Leaving]]) -> Window<N> {
   start = Arrival { station: N.narrow(origin), slot: N.narrow(window.last()?.last()?.slot else 0) }
-  var known = Known(network.station_count(), start), rounds = List<Round<N>>()
+  var known = Known(network.station_count(), start)
+  var rounds = List<Round<N>>(), cuts = List<Cuts<N>>()
   var riders = Riders<N>(network.station_count()), boardings = Boardings<N> {}
 
   // The origin's slots from here on have been searched.
@@ -48,10 +50,11 @@ pub fn search_window<N: Width>(network: Network<N>, origin: u32, window: [[Leavi
       found = riders.ride(network, known, edit boardings)
       boardings.add_connections(network, found, known.earliest())
       known.improve(found, one => Arrival { station: one.station, slot: one.arrival })
+      cuts.push(cuts_of(found, network.station_count()))
       rounds.push(Round { departs, changes, found })
       changes += 1
     }
   }
 
-  Window { rounds, known }
+  Window { rounds, cuts, known }
 }

@@ -1,39 +1,39 @@
 // Joins the windows' journeys into one list for each destination.
+import hint
 import parallel
 import ./known { Known }
 import ./network { Network }
-import ./rounds { Boarding, Found, Round, ShortTime }
+import ./rounds { Boarding, Cuts, Found, Round, ShortTime, block_size }
 import ./search { Window }
 import ./width { Width }
 
 // A listed journey. Its round has its departure and its number of changes.
 pub data Label<N: Width> { arrives: ShortTime, round: u32, boarding: Boarding<N> }
 
-// A thread lists this many destinations at a time, whose journeys then fit in its cache.
-const block_size = 256
-
 // The journeys to the block's nth station are labels[starts[n]..starts[n + 1]].
-type Block<N: Width> { starts: List<Size>, labels: List<Label<N>> }
+type Block<N: Width> { starts: List<Int>, labels: List<Label<N>> }
 
 pub type Listing<N: Width> {
   pub readonly network: read Network<N>,
   pub readonly rounds: List<Round<N>>,
   blocks: List<Block<N>>,
+  block_size: Size,
 }
 
 // Returns a station's journeys, by departure and then by arrival.
 pub fn Listing.labels(self, station: Size) -> [Label<N>] {
-  block = @blocks[station / block_size]
-  block.labels[block.starts[station % block_size]..block.starts[station % block_size + 1]]
+  block = @blocks[station / @block_size]
+  block.labels[block.starts[station % @block_size]..block.starts[station % @block_size + 1]]
 }
 
 // Takes what each window found, latest window first, and lists what no later window beats.
 pub fn stitch<N: Width>(network: Network<N>, take windows: List<Window<N>>) -> Listing<N> {
   from network
 
-  var by_window = List<List<Round<N>>>(), known = List<Known<N>>()
+  var by_window = List<List<Round<N>>>(), cuts = List<Cuts<N>>(), known = List<Known<N>>()
   for window in take windows {
     by_window.push(take window.rounds)
+    cuts.extend(window.cuts)
     known.push(take window.known)
   }
 
@@ -42,11 +42,16 @@ pub fn stitch<N: Width>(network: Network<N>, take windows: List<Window<N>>) -> L
 
   var rounds = List<Round<N>>()
   for own in take by_window { rounds.append(own) }
-  blocks = parallel.filled_by(network.station_count().ceil_div(block_size), block => {
-    list_block(network, rounds, block * block_size)
+  size = block_size(network.station_count())
+  blocks = parallel.filled_by(network.station_count().ceil_div(size), block => {
+    pieces = List.filled_by(rounds.size, at => {
+      rounds[at].found[cuts[at][block].wide()..cuts[at][block + 1].wide()]
+    })
+
+    list_block(network, pieces, block * size, min(size, network.station_count() - block * size))
   })
 
-  Listing { network, rounds, blocks }
+  Listing { network, rounds, blocks, block_size: size }
 }
 
 // Takes away the arrival of each journey in a window that the next later one beats.
@@ -69,12 +74,24 @@ fn mark_beaten<N: Width>(edit rounds: [Round<N>], edit later: Known<N>) {
   }
 }
 
-// Lists the journeys to the block of stations that begins with this one.
-fn list_block<N: Width>(network: Network<N>, rounds: [Round<N>], first: Size) -> Block<N> {
-  count = min(block_size, network.station_count() - first)
-  pieces = rounds.map(round => within(round.found, first, first + count))
-  var starts = List<Size>.filled(count + 1, 0)
-  for piece in pieces {
+// Lists the journeys to `count` stations from `first` on, given each round's journeys to them.
+fn list_block<N: Width>(
+  network: Network<N>,
+  pieces: [[Found<N>]],
+  first: Size,
+  count: Size,
+) -> Block<N> {
+  hint.no_inline()
+  first_slots = network.first_slots[first..=first + count]
+  times = network.arrival_times[..]
+  for id in Int(first_slots[0])..Int(first_slots[count]) by 16 { times.prefetch(id) }
+
+  var starts = List.filled(count + 1, 0)
+  for round, piece in pieces {
+    if pieces.get(round + 8) is some(later) {
+      for at in 0..later.size + 7 by 8 { later.prefetch(at) }
+    }
+
     for found in piece {
       starts[found.station.wide() - first] += Int(found.arrival != N.no_slot)
     }
@@ -84,26 +101,18 @@ fn list_block<N: Width>(network: Network<N>, rounds: [Round<N>], first: Size) ->
 
   // Each number is now where a list ends. The rounds are latest first, so they fill it from the
   // back.
-  blank = Label {
-    arrives: 0,
-    round: 0,
-    boarding: Boarding { after: N.narrow(0), slot: N.narrow(0) },
-  }
-
-  var labels = List.filled(starts[count], blank)
-  for round, piece in pieces {
-    for Found { station, arrival, boarding } in piece {
-      if arrival == N.no_slot { continue }
-      arrives = network.arrival_times[network.first_slots[station.wide()] + arrival.wide()]
-      starts[station.wide() - first] -= 1
-      labels[starts[station.wide() - first]] = Label { arrives, round: u32(round), boarding }
+  nowhere = Boarding { after: N.narrow(0), slot: N.narrow(0) }
+  var labels = List.filled(starts[count], Label { arrives: 0, round: 0, boarding: nowhere })
+  for number, piece in pieces {
+    round = u32(number)
+    for found in piece {
+      if found.arrival == N.no_slot { continue }
+      station = found.station.wide() - first
+      arrives = times[Int(first_slots[station]) + found.arrival.wide()]
+      starts[station] -= 1
+      labels[starts[station]] = Label { arrives, round, boarding: found.boarding }
     }
   }
 
   Block { starts, labels }
-}
-
-fn within<N: Width>(found: [Found<N>], first: Size, end: Size) -> [Found<N>] {
-  rest = found[found.partition_point(one => one.station.wide() < first)..]
-  rest[..rest.first_items(block_size).partition_point(one => one.station.wide() < end)]
 }
