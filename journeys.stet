@@ -5,6 +5,7 @@
 
 pub module
 
+import hint
 import parallel
 import ./calls { Calls }
 import ./network { Departure, Network }
@@ -116,6 +117,7 @@ pub fn Poster.summaries_to(self, destination: Str) -> List<Summary> fails NoSuch
 }
 
 fn list_summaries<N: Width>(listing: Listing<N>, station: u32) -> List<Summary> {
+  hint.no_inline()
   listing.labels(station).map(label => {
     round = listing.rounds[label.round]
     Summary { departs: round.departs, arrives: label.arrives, changes: round.changes }
@@ -136,32 +138,33 @@ pub fn Poster.journeys_to(self, destination: Str) -> List<Journey> fails NoSuchS
 fn Poster.list_journeys<N: Width>(self, listing: Listing<N>, station: u32) -> List<Journey> {
   from self, listing
 
-  network = listing.network
-  labels = listing.labels(station)
-  traced = tracing.trace_back(network, listing.rounds, @origin, labels)
-  var rest = traced[..]
-  labels.map(label => {
+  hint.no_inline()
+  train_names = @timetable.train_names[..]
+  station_names = @timetable.station_names[..]
+  rides = tracing.rides_to(listing, @origin, station)
+  departures = listing.network.departures[..]
+  arrival_times = listing.network.arrival_times[..]
+  for ride in rides { train_names.prefetch(departures[ride.departure].train) }
+  var rest = rides[..]
+  listing.labels(station).map(label => {
     round = listing.rounds[label.round]
-    own = rest[..Int(round.changes) + 1]
-    rest = rest[own.size..]
-    legs = List.filled_by(own.size, at => {
-      Departure { time, train } = network.departures[own[at].departure]
-      (to, arrives) = if own.get(at + 1) is some(next) {
-        (next.station, i32(network.arrival_times[next.arrival]))
-      } else {
-        (station, i32(label.arrives))
-      }
-
+    var here: Str = station_names[@origin]
+    var legs = rest[..=Int(round.changes)].map(ride => {
+      departure = departures[ride.departure]
+      start = here
+      here = station_names[ride.to]
       Leg {
-        train: @timetable.train_names[train],
-        train_index: train,
-        from: @timetable.station_names[own[at].station],
-        departs: time,
-        to: @timetable.station_names[to],
-        arrives,
+        train: train_names[departure.train],
+        train_index: departure.train,
+        from: start,
+        departs: departure.time,
+        to: here,
+        arrives: arrival_times[ride.arrival],
       }
     })
 
+    legs[round.changes].arrives = label.arrives
+    rest = rest[legs.size..]
     Journey { departs: round.departs, arrives: label.arrives, changes: round.changes, legs }
   })
 }

@@ -1,60 +1,71 @@
 // Follows listed journeys back from their destination, to find their trains.
-import ./network { Network, SlotId }
-import ./rounds { Boarding, Round }
-import ./stitch { Label }
+//
+// Most reads here miss the cache. So a destination's journeys go back side by side, a leg at a
+// time, and their misses overlap.
+import hint
+import ./network { SlotId }
+import ./rounds { Boarding }
+import ./stitch { Listing }
 import ./width { Width }
 
-// The start of a leg: the station, the slot in which the passenger got there unless it's the
-// origin, and the slot in which they leave.
-pub data Change { station: u32, arrival: SlotId, departure: SlotId }
+// A journey's last ride has no arrival slot, as its Label has the time.
+pub data Ride { departure: SlotId, arrival: SlotId, to: u32 }
 
-// A journey that has been followed back to a round, whose Change goes at this position.
-data Cursor<N: Width> { position: Size, round: u32, boarding: Boarding<N> }
+// A journey that's been followed back to the ride at this position, which isn't its first.
+data Cursor<N: Width> { position: Int, round: u32, boarding: Boarding<N> }
 
-// Returns the start of every leg, in order, for one journey after another.
-//
-// Most steps miss the cache. So the journeys go back side by side, a leg at a time, and their
-// misses overlap.
-pub fn trace_back<N: Width>(
-  network: Network<N>,
-  rounds: [Round<N>],
-  origin: u32,
-  labels: [Label<N>],
-) -> List<Change> {
-  var leg_count = 0
+// Returns every ride, in order, of one journey to the destination after another.
+pub fn rides_to<N: Width>(listing: Listing<N>, origin: u32, destination: u32) -> List<Ride> {
+  hint.no_inline()
+  labels = listing.labels(destination)
+  rounds = listing.rounds[..]
+  first_slots = listing.network.first_slots[..]
+  departures = listing.network.departures[..]
+  arrival_times = listing.network.arrival_times[..]
+  start = first_slots[origin]
+
+  var ride_count = 0
   var cursors = labels.map(label => {
-    leg_count += Int(rounds[label.round].changes) + 1
-    Cursor { position: leg_count - 1, round: label.round, boarding: label.boarding }
+    rounds[max(label.round, 1) - 1].found.prefetch(label.boarding.after.wide())
+    ride_count += Int(rounds[label.round].changes) + 1
+    Cursor { position: ride_count - 1, round: label.round, boarding: label.boarding }
   })
 
-  var changes = List.filled(leg_count, Change { station: 0, arrival: 0, departure: 0 })
-  while not cursors.is_empty() {
-    var left = 0
-    for at in 0..cursors.size {
-      Cursor { position, round, boarding } = cursors[at]
-      if rounds[round].changes == 0 {
-        departure = network.first_slots[origin] + boarding.slot.wide()
-        changes[position] = Change { station: origin, arrival: departure, departure }
-        continue
-      }
-
-      before = rounds[round - 1].found[boarding.after.wide()]
-      first = network.first_slots[before.station.wide()]
-      change = Change {
-        station: before.station.wide(),
-        arrival: first + before.arrival.wide(),
-        departure: first + boarding.slot.wide(),
-      }
-
-      network.arrival_times.prefetch(change.arrival)
-      network.departures.prefetch(change.departure)
-      changes[position] = change
-      cursors[left] = Cursor { position: position - 1, round: round - 1, boarding: before.boarding }
-      left += 1
+  // Each ride is taken to leave from the origin, until one is found before it.
+  var rides = List.filled(ride_count, Ride { departure: 0, arrival: 0, to: 0 }), left = 0
+  for at in 0..cursors.size {
+    cursor = cursors[at]
+    rides[cursor.position] = Ride {
+      departure: start + cursor.boarding.slot.wide(),
+      arrival: 0,
+      to: destination,
     }
 
-    cursors.truncate(left)
+    cursors[left] = cursor
+    left += Int(rounds[cursor.round].changes > 0)
   }
 
-  changes
+  while left > 0 {
+    edit active = cursors[..left]
+    left = 0
+    for at in 0..active.size {
+      Cursor { position, round: later, boarding } = active[at]
+      round = later - 1
+      before = rounds[round].found[boarding.after.wide()]
+      to = before.station.wide()
+      arrival = first_slots[to] + before.arrival.wide()
+      departure = first_slots[to] + boarding.slot.wide()
+      goes_on = Int(rounds[round].changes > 0)
+      rounds[round - goes_on].found.prefetch(before.boarding.after.wide())
+      arrival_times.prefetch(arrival)
+      departures.prefetch(departure)
+
+      rides[position].departure = departure
+      rides[position - 1] = Ride { departure: start + before.boarding.slot.wide(), arrival, to }
+      active[left] = Cursor { position: position - 1, round, boarding: before.boarding }
+      left += goes_on
+    }
+  }
+
+  rides
 }
