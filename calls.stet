@@ -1,5 +1,6 @@
 // The caller's trains, checked and copied into one numbered list of calls.
 import parallel
+import ./directory { Directory }
 import ./groups
 import ./timetable { Call, TimetableError, Train }
 
@@ -17,7 +18,7 @@ pub data Times { arrives: CallTime, departs: CallTime, train: u32 }
 // Train n makes the calls in train_starts[n]..train_starts[n + 1].
 pub data Calls { train_starts: List<Int>, stations: List<u32>, times: List<Times> }
 
-pub fn Calls.new(trains: [Train], numbers: Map<Text, u32>) -> Calls fails TimetableError {
+pub fn Calls.new(trains: [Train], numbers: Directory) -> Calls fails TimetableError {
   train_starts = groups.starts_of(trains.map(train => train.calls.size))
   var stations = List.filled(train_starts[trains.size], u32(0))
   parallel.parts(edit stations, train_starts, (train, edit called_at) => {

@@ -8,6 +8,7 @@ pub module
 import hint
 import parallel
 import ./calls { Calls }
+import ./directory { Directory }
 import ./network { Departure, Network }
 import ./search
 import ./stitch { Listing }
@@ -28,12 +29,7 @@ pub type WindowCount = windows.WindowCount
 
 type AnyNetwork = narrow(Network<u16>) | wide(Network<u32>)
 
-pub type Timetable {
-  network: AnyNetwork,
-  station_numbers: Map<Text, u32>,
-  station_names: List<Text>,
-  train_names: List<Text>,
-}
+pub type Timetable { network: AnyNetwork, directory: Directory, train_names: List<Text> }
 
 // The worthwhile journeys from one station to all the others.
 pub type Poster { timetable: read Timetable, origin: u32, listing: AnyListing }
@@ -57,20 +53,15 @@ NoSuchStation is Shown {
 }
 
 pub fn Timetable.new(stations: [Station], trains: [Train]) -> Timetable fails TimetableError {
-  station_numbers = timetable.number_stations(stations)
-  all = Calls(trains, station_numbers)
+  directory = timetable.number_stations(stations)
+  all = Calls(trains, directory)
   network: AnyNetwork = if width.fits_16_bits(stations.size, all.stations) {
     :narrow(Network<u16>.new(stations, all))
   } else {
     :wide(Network<u32>.new(stations, all))
   }
 
-  Timetable {
-    network,
-    station_numbers,
-    station_names: stations.map(station => station.name),
-    train_names: trains.map(train => train.name),
-  }
+  Timetable { network, directory, train_names: trains.map(train => train.name) }
 }
 
 // Searches the whole day from one station. The windows are shared among the machine's threads.
@@ -103,7 +94,7 @@ fn search_day<N: Width>(network: Network<N>, station: u32, division: Division) -
 }
 
 fn Timetable.station_number(self, name: Str) -> u32 fails NoSuchStation {
-  @station_numbers.get(name) else fail NoSuchStation { name }
+  @directory.number_of(name) else fail NoSuchStation { name }
 }
 
 // Lists the journeys to a station, by departure and then by arrival. It's empty if no train or
@@ -140,7 +131,7 @@ fn Poster.list_journeys<N: Width>(self, listing: Listing<N>, station: u32) -> Li
 
   hint.no_inline()
   train_names = @timetable.train_names[..]
-  station_names = @timetable.station_names[..]
+  station_names = @timetable.directory.names[..]
   rides = tracing.rides_to(listing, @origin, station)
   departures = listing.network.departures[..]
   arrival_times = listing.network.arrival_times[..]

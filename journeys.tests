@@ -79,7 +79,7 @@ test "the lists are identical however the day is divided" (seed: u64, cuts: List
 
 fn lists_what_reference_does(sample: Railway, origin: Int, division: Division) -> Bool {
   narrow = Timetable(sample.stations, sample.trains)
-  all = Calls(sample.trains, narrow.station_numbers)
+  all = Calls(sample.trains, narrow.directory)
   wide = Timetable { ..narrow, network: :wide(Network<u32>.new(sample.stations, all)) }
   untuned = Reference(sample.stations, sample.trains)
   expected = untuned.journeys_from(origin)

@@ -1,4 +1,5 @@
 // What a caller says about a railway, and the checks that it has to pass.
+import ./directory { Directory }
 
 // Seconds since the midnight that starts the day. It runs on past 24:00, so 00:10 on the next
 // morning is 24:10. The limit of 31 years lets a time and a transfer time add up within 32 bits.
@@ -38,24 +39,23 @@ pub fn Call.new(station: Str, arrives: Time?, departs: Time?) -> Call {
 }
 
 // Returns each station's position in the list, by its name.
-internal fn number_stations(stations: [Station]) -> Map<Text, u32> fails TimetableError {
-  var numbers = Map<Text, u32>()
-  for number, station in stations {
-    if numbers.has(station.name) { fail :repeated_station(station.name) }
-    numbers[station.name] = u32(number)
+internal fn number_stations(stations: [Station]) -> Directory fails TimetableError {
+  var numbers = Directory(stations.size)
+  for station in stations {
+    if not numbers.add(station.name) { fail :repeated_station(station.name) }
   }
 
   numbers
 }
 
 // Checks a train, and returns the number of the station at each of its calls.
-internal fn check_train(train: Train, numbers: Map<Text, u32>) -> List<u32> fails TimetableError {
+internal fn check_train(train: Train, numbers: Directory) -> List<u32> fails TimetableError {
   if first_backward_call(train.calls) is some(at) {
     fail :runs_backward(BadCall { train: train.name, station: train.calls[at].station })
   }
 
   train.calls.map(call => {
-    numbers.get(call.station)
+    numbers.number_of(call.station)
       else fail TimetableError.unknown_station(BadCall { train: train.name, station: call.station })
   })
 }

@@ -1,29 +1,36 @@
-const numbers = Map.of_pairs([(Text("A"), u32(0)), (Text("B"), u32(1))])
+import ./samples { stations }
+
+fn numbers() -> Directory { number_stations(stations("AB")) }
 
 fn slow_train(calls: [Call]) -> Train { Train { name: "slow", calls } }
 
 test "stations are numbered in order, and no two may share a name" {
   a = Station { name: "A", transfer_time: 0 }
   b = Station { name: "B", transfer_time: 60 }
-  expect number_stations([a, b]) == numbers
+  numbered = number_stations([a, b])
+  expect numbered.number_of("A") == 0 and numbered.number_of("B") == 1
+  expect numbered.names.size == 2
   expect number_stations([a, b, a]) fails :repeated_station("A")
 }
 
 test "a train may call twice at a station, take no time, or have no calls" {
   circular = slow_train([Call("B", none, 5), Call("A", 5, 5), Call("B", 9, none)])
-  expect check_train(circular, numbers) == [1, 0, 1]
-  expect check_train(slow_train([]), numbers).is_empty()
+  expect check_train(circular, numbers()) == [1, 0, 1]
+  expect check_train(slow_train([]), numbers()).is_empty()
 }
 
 test "a call at an unknown station is refused" {
   train = slow_train([Call("A", none, 5), Call("C", 6, none)])
-  expect check_train(train, numbers) fails :unknown_station(BadCall { train: "slow", station: "C" })
+  expect check_train(train, numbers()) fails :unknown_station(BadCall {
+    train: "slow",
+    station: "C",
+  })
 }
 
 test "a train that goes back in time is refused" {
   last = each(Call("B", 4, none), Call("B", none, 4), Call("B", 7, 6))
   train = slow_train([each(Call("A", none, 5), Call("A", 5, none)), Call("A", none, none), last])
-  expect check_train(train, numbers) fails :runs_backward(BadCall { train: "slow", station: "B" })
+  expect check_train(train, numbers()) fails :runs_backward(BadCall { train: "slow", station: "B" })
 }
 
 test "a refusal names the train and the station" {
