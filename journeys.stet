@@ -64,8 +64,9 @@ pub fn Timetable.new(stations: [Station], trains: [Train]) -> Timetable fails Ti
   Timetable { network, directory, train_names: trains.map(train => train.name) }
 }
 
-// Searches the whole day from one station. The windows are shared among the machine's threads.
-pub fn Timetable.poster(self, origin: Str, division: Division = :evenly(5)) -> Poster
+// Searches the whole day from one station. The windows are shared among the machine's threads. With
+// no division, there are four that take about as long as each other.
+pub fn Timetable.poster(self, origin: Str, division: Division? = none) -> Poster
     fails NoSuchStation {
   from self
 
@@ -78,7 +79,7 @@ pub fn Timetable.poster(self, origin: Str, division: Division = :evenly(5)) -> P
   Poster { timetable: self, origin: station, listing }
 }
 
-fn search_day<N: Width>(network: Network<N>, station: u32, division: Division) -> Listing<N> {
+fn search_day<N: Width>(network: Network<N>, station: u32, division: Division?) -> Listing<N> {
   from network
 
   departures = network.leaving(station)

@@ -48,7 +48,7 @@ test "a bad timetable is refused" {
   expect Timetable(stations("AB"), [train("x", [("A", 1), ("B", 0)])]) fails :runs_backward(_)
 }
 
-test "it lists what trying every journey finds" (seed: u64, division: Division) {
+test "it lists what trying every journey finds" (seed: u64, division: Division?) {
   sample = tangle(seed, 7, 10)
   railway = Timetable(sample.stations, sample.trains)
   poster = railway.poster("s3", division)
@@ -77,7 +77,7 @@ test "the lists are identical however the day is divided" (seed: u64, cuts: List
   }
 }
 
-fn lists_what_reference_does(sample: Railway, origin: Int, division: Division) -> Bool {
+fn lists_what_reference_does(sample: Railway, origin: Int, division: Division?) -> Bool {
   narrow = Timetable(sample.stations, sample.trains)
   all = Calls(sample.trains, narrow.directory)
   wide = Timetable { ..narrow, network: :wide(Network<u32>.new(sample.stations, all)) }
@@ -89,20 +89,20 @@ fn lists_what_reference_does(sample: Railway, origin: Int, division: Division) -
   })
 }
 
-test "it lists the same trains as the untuned search" (seed: u64, division: Division) {
+test "it lists the same trains as the untuned search" (seed: u64, division: Division?) {
   expect lists_what_reference_does(tangle(seed, 15, 40), 0, division)
 }
 
-test "it does so where a few stations have many trains" (seed: u64, division: Division) {
+test "it does so where a few stations have many trains" (seed: u64, division: Division?) {
   expect lists_what_reference_does(tangle(seed, 6, 80), 0, division)
 }
 
-test "it does so on lines with regular trains" (seed: u8, origin: u8, division: Division) {
+test "it does so on lines with regular trains" (seed: u8, origin: u8, division: Division?) {
   Country { stations: places, trains } = Country(4, seed)
   expect lists_what_reference_does(Railway { stations: places, trains }, origin % 16, division)
 }
 
-test "it does so for journeys with dozens of changes" (seed: u64, division: Division) {
+test "it does so for journeys with dozens of changes" (seed: u64, division: Division?) {
   expect lists_what_reference_does(ladder(seed, 50), 0, division)
 }
 

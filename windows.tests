@@ -20,3 +20,9 @@ test "cuts may be unsorted, repeated or outside the day" {
   expect bounds(times, :at([20, 99, 45, 0, 20])) == [0, 1, 4, 5]
   expect bounds(times, :at([])) == [0, 5]
 }
+
+test "by default there are four windows, and the latest is the largest" {
+  expect bounds(List.filled_by(16, n => 99 - n), none) == [0, 7, 10, 13, 16]
+  expect bounds([10], none) == [0, 1]
+  expect bounds([], none) == [0]
+}
