@@ -14,13 +14,13 @@ pub data Boardings<N: Width> {
 }
 
 // There are always this many spare items after a train has been added.
-pub const spare = 32
+pub const spare = 64
 
 pub inline fn Boardings.get(self, ticket: Size) -> Boarding<N> {
   Boarding { after: @after[ticket], slot: @slots[ticket] }
 }
 
-pub fn Boardings.add(edit self, id: SlotId, boarding: Boarding<N>) {
+pub inline fn Boardings.add(edit self, id: SlotId, boarding: Boarding<N>) {
   @make_room()
   (@ids[@count], @after[@count], @slots[@count]) = (id, boarding.after, boarding.slot)
   @count += 1
@@ -50,19 +50,22 @@ pub fn Boardings.add_connections(edit self, network: Network<N>, found: [Found<N
       edit @slots,
       @count,
     )
-    one = found.get(done) else break
-    station = one.station.wide()
-    first = network.first_slots[station]
-    waiting = network.waiting_from[first..network.first_slots[station + 1]].first_items(
-      earliest[station].wide()
-    )
-    for slot in Int(one.arrival.wide())..waiting.size {
-      if waiting[slot] <= one.arrival {
-        @add(first + u32(slot), Boarding { after: N.narrow(done), slot: N.narrow(slot) })
-      }
-    }
-
+    if done == found.size { break }
+    @add_any(network, found[done], done, earliest[found[done].station.wide()])
     done += 1
+  }
+}
+
+// Does the same for any one arrival, by looking through all the slots that it newly catches.
+simd fn Boardings.add_any(edit self, network: Network<N>, found: Found<N>, after: Size, beaten: N) {
+  first = network.first_slots[found.station.wide()]
+  end = network.first_slots[found.station.wide() + 1]
+  waiting_from = network.waiting_from[first..end].first_items(beaten.wide())
+  var slot = Int(found.arrival.wide())
+  while waiting_from[slot..].find_where(start => start <= found.arrival) is some(skipped) {
+    slot += skipped
+    @add(first + u32(slot), Boarding { after: N.narrow(after), slot: N.narrow(slot) })
+    slot += 1
   }
 }
 

@@ -132,6 +132,7 @@ simd fn collect<N: Width>(
   for first in 0..improved.size by 64 {
     edit flags = improved[first..first + 64]
     var left = masks.bitmask_x64(k => flags[k] >= 128)
+    if left == 0 { continue }
     flags.fill(0)
     while left != 0 {
       station = first + masks.first_set_bit(left)

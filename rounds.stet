@@ -14,7 +14,7 @@ pub data Found<N: Width> { station: N, arrival: N, boarding: Boarding<N> }
 pub data Round<N: Width> { departs: ShortTime, changes: u32, found: List<Found<N>> }
 
 // Stitching gives each thread a block of stations at a time, whose journeys then fit in its cache.
-const most_blocks = 16
+const most_blocks = 32
 
 pub fn block_size(station_count: Size) -> Size { max(256, station_count.ceil_div(most_blocks)) }
 

@@ -30,18 +30,8 @@ pub fn Listing.labels(self, station: Size) -> [Label<N>] {
 pub fn stitch<N: Width>(network: Network<N>, take windows: List<Window<N>>) -> Listing<N> {
   from network
 
-  var by_window = List<List<Round<N>>>(), cuts = List<Cuts<N>>(), known = List<Known<N>>()
-  for window in take windows {
-    by_window.push(take window.rounds)
-    cuts.extend(window.cuts)
-    known.push(take window.known)
-  }
-
-  edit earlier = by_window.last_items(max(by_window.size - 1, 0))
-  parallel.each_index(earlier.size, at => mark_beaten(edit earlier[at], edit known[at]))
-
-  var rounds = List<Round<N>>()
-  for own in take by_window { rounds.append(own) }
+  cuts = windows.flat_map(window => window.cuts)
+  rounds = join_rounds(windows)
   size = block_size(network.station_count())
   blocks = parallel.filled_by(network.station_count().ceil_div(size), block => {
     pieces = List.filled_by(rounds.size, at => {
@@ -52,6 +42,22 @@ pub fn stitch<N: Width>(network: Network<N>, take windows: List<Window<N>>) -> L
   })
 
   Listing { network, rounds, blocks, block_size: size }
+}
+
+// Returns the whole day's rounds, with the beaten journeys marked.
+fn join_rounds<N: Width>(take windows: List<Window<N>>) -> List<Round<N>> {
+  var by_window = List<List<Round<N>>>(), known = List<Known<N>>()
+  for window in take windows {
+    by_window.push(take window.rounds)
+    known.push(take window.known)
+  }
+
+  edit earlier = by_window.last_items(max(by_window.size - 1, 0))
+  parallel.each_index(earlier.size, at => mark_beaten(edit earlier[at], edit known[at]))
+
+  var rounds = List<Round<N>>()
+  for own in take by_window { rounds.append(own) }
+  rounds
 }
 
 // Takes away the arrival of each journey in a window that the next later one beats.
@@ -84,6 +90,8 @@ fn list_block<N: Width>(
   hint.no_inline()
   first_slots = network.first_slots[first..=first + count]
   times = network.arrival_times[..]
+
+  // The steps of these prefetches are a cache line of times, and one of journeys.
   for id in Int(first_slots[0])..Int(first_slots[count]) by 16 { times.prefetch(id) }
 
   var starts = List.filled(count + 1, 0)
