@@ -1,7 +1,7 @@
 import /bench/country { Country }
 import /bench/reference { Reference }
 import ./model { Outcome }
-import ./samples { Railway, ladder, stations, tangle, train }
+import ./samples { Railway, disrupted, ladder, stations, tangle, train }
 
 // The times in a tangle are small, so these cuts often fall on a departure.
 type Cut = Int where 0 <= it <= 50
@@ -46,6 +46,19 @@ test "a bad timetable is refused" {
   expect Timetable(stations("AA"), []) fails :repeated_station("A")
   expect Timetable(stations("A"), [train("x", [("B", 0)])]) fails :unknown_station(_)
   expect Timetable(stations("AB"), [train("x", [("A", 1), ("B", 0)])]) fails :runs_backward(_)
+}
+
+test "of several bad trains, the first is the one that's named" {
+  trains = List.filled_by(100, n => train("{n}", [("A", 1), (if n < 40 { "B" } else { "C" }, 2)]))
+  expect Timetable(stations("AB"), trains) fails :unknown_station(BadCall {
+    train: "40",
+    station: "C",
+  })
+}
+
+test "a railway may have no stations at all" {
+  railway = Timetable([], [train("ghost", [])])
+  expect railway.poster("") fails NoSuchStation { name: "" }
 }
 
 test "it lists what trying every journey finds" (seed: u64, division: Division?) {
@@ -100,6 +113,10 @@ test "it does so where a few stations have many trains" (seed: u64, division: Di
 test "it does so on lines with regular trains" (seed: u8, origin: u8, division: Division?) {
   Country { stations: places, trains } = Country(4, seed)
   expect lists_what_reference_does(Railway { stations: places, trains }, origin % 16, division)
+}
+
+test "it does so with trains cut short and calls closed" (seed: u64, division: Division?) {
+  expect lists_what_reference_does(disrupted(seed), 0, division)
 }
 
 test "it does so for journeys with dozens of changes" (seed: u64, division: Division?) {

@@ -51,6 +51,21 @@ pub fn tangle(seed: u64, station_count: Int, line_count: Int) -> Railway {
   Railway { stations, trains }
 }
 
+// Makes a tangle after heavy engineering work. Trains are cut short, even to one call or none, and
+// many calls have lost their arrival or their departure.
+pub fn disrupted(seed: u64) -> Railway {
+  var railway = tangle(seed, 8, 30), rng = random.new(seed)
+  for edit running in railway.trains {
+    running.calls.truncate(rng.below(12))
+    for edit call in running.calls {
+      if rng.chance(0.25) { call.arrives = none }
+      if rng.chance(0.25) { call.departs = none }
+    }
+  }
+
+  railway
+}
+
 // Makes a long line of short trains, so that journeys need dozens of changes.
 pub fn ladder(seed: u64, station_count: Int) -> Railway {
   var rng = random.new(seed), trains = List<Train>()
