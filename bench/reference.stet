@@ -80,7 +80,8 @@ fn Reference.search_round(
   for station, arrives in earliest {
     boarding = boarded[station] else continue
     start = @called_at[boarding.train][boarding.call]
-    feeder = found[start].last_where(one => one.departs == departs and one.changes == changes - 1)
+    feeder: read Journey? =
+      found[start].last_where(one => one.departs == departs and one.changes == changes - 1)
     var legs = if feeder is some(journey) { copy journey.legs } else { List<Leg>() }
     legs.push(Leg {
       train: @trains[boarding.train].name,
