@@ -5,7 +5,6 @@
 
 pub module
 
-import hint
 import parallel
 import ./calls { Calls }
 import ./directory { Directory }
@@ -109,7 +108,6 @@ pub fn Poster.summaries_to(self, destination: Str) -> List<Summary> fails NoSuch
 }
 
 fn list_summaries<N: Width>(listing: Listing<N>, station: u32) -> List<Summary> {
-  hint.no_inline()
   listing.labels(station).map(label => {
     round = listing.rounds[label.round]
     Summary { departs: round.departs, arrives: label.arrives, changes: round.changes }
@@ -130,7 +128,6 @@ pub fn Poster.journeys_to(self, destination: Str) -> List<Journey> fails NoSuchS
 fn Poster.list_journeys<N: Width>(self, listing: Listing<N>, station: u32) -> List<Journey> {
   from self, listing
 
-  hint.no_inline()
   train_names = @timetable.train_names[..]
   station_names = @timetable.directory.names[..]
   rides = tracing.rides_to(listing, @origin, station)

@@ -2,7 +2,6 @@
 //
 // Rides are short and their lengths can't be predicted. So all of the trains move on together, a
 // hop at a time, in loops that don't branch and whose cache misses overlap.
-import hint
 import masks
 import ./boarding { Boardings, spare }
 import ./known { Known }
@@ -89,7 +88,6 @@ fn advance<N: Width>(
   require earliest.size == first_caught.size, earliest.size < first_slots.size
   require tickets.size + spare <= ids.size, tickets.size <= offers.size
 
-  hint.no_inline()  // The loop needs every register.
   for at in 0..min(spare, tickets.size) { hops.prefetch(ids[at]) }
 
   var staying = 0, offered = 0

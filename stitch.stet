@@ -1,5 +1,4 @@
 // Joins the windows' journeys into one list for each destination.
-import hint
 import parallel
 import ./known { Known }
 import ./network { Network }
@@ -87,7 +86,6 @@ fn list_block<N: Width>(
   first: Size,
   count: Size,
 ) -> Block<N> {
-  hint.no_inline()
   first_slots = network.first_slots[first..=first + count]
   times = network.arrival_times[..]
 

@@ -2,7 +2,6 @@
 //
 // Most reads here miss the cache. So a destination's journeys go back side by side, a leg at a
 // time, and their misses overlap.
-import hint
 import ./network { SlotId }
 import ./rounds { Boarding }
 import ./stitch { Listing }
@@ -16,7 +15,6 @@ data Cursor<N: Width> { position: Int, round: u32, boarding: Boarding<N> }
 
 // Returns every ride, in order, of one journey to the destination after another.
 pub fn rides_to<N: Width>(listing: Listing<N>, origin: u32, destination: u32) -> List<Ride> {
-  hint.no_inline()
   labels = listing.labels(destination)
   rounds = listing.rounds[..]
   first_slots = listing.network.first_slots[..]
