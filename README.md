@@ -45,9 +45,9 @@ fn main() {
 
 | Call | What it does |
 |-|-|
-| `Timetable(stations, trains)` | Prepares a timetable for searching. It fails with a `TimetableError` if two stations share a name, a train calls at an unknown one, or a train's times run backward. |
+| `Timetable(stations, trains)` | Prepares a timetable for searching, on several threads. It fails with a `TimetableError` if two stations share a name, a train calls at an unknown one, or a train's times run backward. |
 | `timetable.poster(origin)` | Searches the whole day from one station to all the others, on several threads. |
-| `timetable.poster(origin, division)` | The same, with your choice of windows: `:evenly(n)`, or `:at([time, …])` to cut the day at those times. The default is `:evenly(8)`. It never changes the answer. |
+| `timetable.poster(origin, division)` | The same, with your choice of windows: `:evenly(n)`, or `:at([time, …])` to cut the day at those times. The default is four windows that take about as long as each other. It never changes the answer. |
 | `poster.journeys_to(destination)` | Lists the journeys with their trains, by departure and then by arrival. |
 | `poster.summaries_to(destination)` | Lists just their departures, arrivals and numbers of changes, which is quicker. |
 
@@ -59,44 +59,57 @@ engineering work. NOTES.md has the finer rules.
     stet build demo/main.stet -o tmp/demo && tmp/demo
 
 ## How it works
-1. network.stet lays out the trains, and finds the first connection from each call.
+1. network.stet lays out each station's day in slots (slots.stet), so that a search compares small
+   numbers and not times. They take 16 bits where the timetable allows, and otherwise 32
+   (width.stet). outrun.stet and connections.stet find the few trains that are worth changing to
+   from each arrival.
 2. windows.stet divides the origin's departure times into windows, which threads search separately.
 3. search.stet takes a window's departures from latest to earliest, each in rounds that add one
-   train. It keeps the arrivals that it has found, and follows up only those that improve on them.
+   train. It keeps the arrivals that it has found (known.stet), and follows up only those that
+   improve on them. A round boards and rides its trains in batches (boarding.stet, riding.stet).
 4. stitch.stet joins the windows, and removes the journeys that a later window beats.
+5. tracing.stet follows a journey back through the rounds, when its trains are asked for.
 
 ## Speed
-The benchmark makes up a railway of 8,281 stations, 55,187 trains and 712,426 calls. On four cores:
+The benchmarks make up a railway of 8,281 stations, 55,187 trains and 712,426 calls. A reprint
+prepares it once and makes 100 posters in turn, reading the summaries for every destination and the
+trains for one in ten. On four cores:
 
 | Job | Time |
 |-|-|
-| Building the timetable | 0.05 s |
-| One station's poster, with about 320,000 journeys | 0.03 to 0.07 s |
-| Listing all of those with their trains | 0.2 s |
-| The posters of all 8,281 stations, with 2.5 billion journeys | 92 s |
+| Building the timetable | 40 ms |
+| One station's poster, with about 300,000 journeys | 5 to 7 ms |
+| Listing all of their summaries | 1.5 ms |
+| Listing all of them with their trains | 20 to 50 ms |
+| A reprint | 0.9 to 1.2 s |
+| The posters of all 8,281 stations, with 2.5 billion journeys | 26 to 29 s |
 
-The whole benchmark needs about 200 MB. Each window starts knowing nothing, which costs about 5 ms
-here, so far more windows than cores is slower. For many posters, give each thread whole stations
-and pass `:evenly(1)`, as the benchmark does.
-
+    stet build bench/reprint.stet -o tmp/reprint && tmp/reprint
     stet build bench/main.stet -o tmp/bench && tmp/bench
+
+A reprint peaks at about 115 MB, of which 67 MB is the caller's own list of trains. The default
+division suits four cores, so with more, try `:evenly(n)`. Each window starts knowing nothing, so far
+more windows than cores is slower. For many posters, give each thread whole stations and pass
+`:evenly(1)`, as bench/main.stet does.
 
 ## What's proved, and what's tested
 These are proved, each of one function. What feeds that function and uses its answer is only tested.
-- Stitching drops a journey only if one that it keeps leaves no earlier, arrives no later and needs
-  no more changes. It makes none up, and keeps none that another beats or repeats. This assumes that
-  the journeys reach it in the search's order.
-- Given a station's departures in order of time, an arrival connects with exactly those that allow
-  the transfer time.
 - However the day is divided, each departure time is in exactly one window.
 - The check on a train's times passes exactly when none is earlier than one before it.
 
-The search itself, and tracing a journey's trains, are only tested:
-- On small random railways, with ties, loops and overtaking, the lists equal those from trying every
+Everything else is only tested, including transfer times, the search, stitching and tracing:
+- An arrival connects with exactly the departures that allow the transfer time, and slots put
+  arrivals in order of time. These are the two `tested claim`s in slots.stet.
+- On small random railways, stitching keeps exactly the windows' journeys that no other beats.
+- On such railways, with ties, loops and overtaking, the lists equal those from trying every
   journey. Each listed journey is followed through the original timetable, and different divisions
   of the day give identical lists, down to the trains.
-- On the national railway, with real threads, a hub's times and changes equal a plain search's, and
-  five divisions of the day give identical journeys.
+- At both 16 and 32 bits, the trains equal those from the untuned search in bench/reference.stet,
+  also with busy stations, closed calls and dozens of changes. test/extremes.stet tries the sizes
+  where one width gives way to the other.
+- On the national railway, with real threads, a hub's times and changes equal a plain search's, five
+  divisions of the day give identical journeys, and three stations' trains equal the untuned
+  search's.
 
 Indexes and sums that aren't proved safe are checked at run time. So is the size of a timetable,
-which panics beyond about four billion calls, or two billion departures from one station.
+which panics beyond about four billion slots. A call takes at most two.
