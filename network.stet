@@ -37,6 +37,8 @@ pub type Network<N: Width> {
 }
 
 pub fn Network.new(stations: [Station], take all: Calls) -> Network<N> {
+  claim result.first_slots.size == stations.size + 1
+
   var visits = Groups.of(stations.size, all.stations.take(), call => {
     Visit { call: u32(call), arrival: N.narrow(0), departure: N.narrow(0) }
   })
