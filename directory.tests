@@ -17,3 +17,8 @@ test "a directory tells apart names that are empty, long or nearly the same" {
   given = List.filled_by(each(0..40), n => "{stem}{"x".repeat(n % 30)}")
   expect agrees_with_a_list(given, List.filled_by(20, n => "{stem}{n}"))
 }
+
+test "a full directory finds its names, and no others, when searches run off its end" (first: u16) {
+  given = List.filled_by(each(1..=6), n => "{Int(first) + n}")
+  expect agrees_with_a_list(given, List.filled_by(40, n => "x{n}"))
+}

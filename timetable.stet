@@ -40,8 +40,14 @@ pub fn Call.new(station: Str, arrives: Time?, departs: Time?) -> Call {
 
 // Returns each station's position in the list, by its name.
 internal fn number_stations(stations: [Station]) -> Directory fails TimetableError {
+  claim succeeds == have_own_names(stations)
+  claim if succeeds { is_directory_of(result.names, stations) }
+  claim if fails problem { is_true_of_stations(problem, stations) }
+
   var numbers = Directory(stations.size)
-  for station in stations {
+  for at, station in stations {
+    invariant is_directory_of(numbers.names, stations[..at])
+
     if not numbers.add(station.name) { fail :repeated_station(station.name) }
   }
 
@@ -50,6 +56,10 @@ internal fn number_stations(stations: [Station]) -> Directory fails TimetableErr
 
 // Checks a train, and returns the number of the station at each of its calls.
 internal fn check_train(train: Train, numbers: Directory) -> List<u32> fails TimetableError {
+  claim succeeds == can_run(train, numbers.names)
+  claim if succeeds { are_numbers_of(result, train.calls, numbers.names) }
+  claim if fails problem { is_true_of_train(problem, train, numbers.names) }
+
   if first_backward_call(train.calls) is some(at) {
     fail :runs_backward(BadCall { train: train.name, station: train.calls[at].station })
   }
@@ -80,7 +90,45 @@ fn first_backward_call(calls: [Call]) -> Int? {
   none
 }
 
-spec fn runs_forward(calls: [Call]) -> Bool {
+internal spec fn have_own_names(stations: [Station]) -> Bool {
+  every j in 0..stations.size {
+    every i in 0..j { stations[i].name != stations[j].name }
+  }
+}
+
+internal spec fn is_directory_of(names: [Text], stations: [Station]) -> Bool {
+  names.size == stations.size and every at, station in stations { names[at] == station.name }
+}
+
+internal spec fn can_run(train: Train, names: [Text]) -> Bool {
+  runs_forward(train.calls) and every call in train.calls { names.has(call.station) }
+}
+
+internal spec fn are_numbers_of(numbers: [u32], calls: [Call], names: [Text]) -> Bool {
+  numbers.size == calls.size and every at, call in calls {
+    numbers[at] < names.size and names[numbers[at]] == call.station
+  }
+}
+
+internal spec fn is_true_of_stations(problem: TimetableError, stations: [Station]) -> Bool {
+  problem is :repeated_station(name) and any j in 0..stations.size {
+    stations[j].name == name and any i in 0..j { stations[i].name == name }
+  }
+}
+
+internal spec fn is_true_of_train(problem: TimetableError, train: Train, names: [Text]) -> Bool {
+  match problem {
+    :repeated_station(_) => false
+    :unknown_station(bad) => is_call_of(bad, train) and not names.has(bad.station)
+    :runs_backward(bad) => is_call_of(bad, train) and not runs_forward(train.calls)
+  }
+}
+
+spec fn is_call_of(bad: BadCall, train: Train) -> Bool {
+  bad.train == train.name and any call in train.calls { call.station == bad.station }
+}
+
+internal spec fn runs_forward(calls: [Call]) -> Bool {
   every i, call in calls {
     in_order(call.arrives, call.departs) and every j in 0..i { is_over_before(calls[j], call) }
   }
