@@ -1,21 +1,63 @@
 // Many short lists, numbered from 0, that share one block of memory.
+part proofs/groups
 
 // Group n is items[starts[n]..starts[n + 1]].
 pub data Groups<T: Plain> { starts: List<Int>, items: List<T> }
 
 // Puts item(n) in the group whose number is numbers[n]. A group keeps its items' order.
 pub fn Groups.of(count: Size, numbers: [u32], item: fn(Int) -> T) -> Groups<T> {
+  proved require every group in numbers { group < count }
+  claim result.starts.size == count + 1 and are_bounds(result.starts, result.items.size)
+  claim result.items.size == numbers.size
+  claim every group in 0..count {
+    result.starts[group + 1] - result.starts[group] == members(numbers, group).size
+  }
+
+  claim every group in 0..count {
+    every k, at in members(numbers, group) {
+      identical(result.items[result.starts[group] + k], item(at))
+    }
+  }
+
   var starts = List.filled(count + 1, 0)
-  for group in numbers { starts[group] += 1 }
-  for group in 0..count { starts[group + 1] += starts[group] }
+  for at, group in numbers {
+    invariant every other, size in starts { size == members(numbers[..at], other).size }
+
+    starts[group] += 1
+  }
+
+  for group in 0..count {
+    invariant every other, end in starts {
+      end
+        == if other <= group {
+          count_below(numbers, other + 1)
+        } else {
+          members(numbers, other).size
+        }
+    }
+
+    proof one_more_group(numbers, group + 1)
+    starts[group + 1] += starts[group]
+  }
+
+  proof groups_are_in_order(numbers, count)
 
   // Each number is now where its group ends. Filling from the back moves it to the group's start.
   var items = if numbers.is_empty() { [] } else { List.filled(numbers.size, item(0)) }
   for at, group in reverse numbers {
+    invariant items.size == numbers.size
+    invariant every other, start in starts {
+      start == count_below(numbers, other) + members(numbers[..at], other).size
+    }
+
+    invariant every i in at..numbers.size { identical(items[place_of(numbers, i)], item(i)) }
+
+    proof places_differ(numbers, at)
     starts[group] -= 1
     items[starts[group]] = item(at)
   }
 
+  proof members_are_in_place(numbers, count)
   Groups { starts, items }
 }
 
@@ -25,7 +67,46 @@ pub inline fn Groups.get(self, group: Int) -> [T] { @items[@starts[group]..@star
 
 // Returns where groups of these sizes begin, and then where the last one ends.
 pub fn starts_of(sizes: [Int]) -> List<Int> {
+  proved require every size in sizes { size >= 0 }
+  claim result.size == sizes.size + 1 and are_bounds(result, sizes.sum())
+  claim every group, size in sizes { result[group + 1] == result[group] + size }
+
   var starts = List.filled(sizes.size + 1, 0)
-  for group, size in sizes { starts[group + 1] = starts[group] + size }
+  for group, size in sizes {
+    invariant starts[0] == 0 and starts[group] == sizes[..group].sum()
+    invariant every done in 0..group { starts[done + 1] == starts[done] + sizes[done] }
+    invariant every j in 0..group + 1 {
+      every i in 0..j + 1 { starts[i] <= starts[j] }
+    }
+
+    starts[group + 1] = starts[group] + size
+  }
+
   starts
+}
+
+// These numbers divide 0..size into ranges, which may be empty.
+pub spec fn are_bounds(bounds: [Int], size: Int) -> Bool {
+  bounds.size > 0
+    and bounds[0] == 0
+    and bounds[bounds.size - 1] == size
+    and (every bound in bounds { 0 <= bound <= size })
+    and every j in 0..bounds.size {
+      every i in 0..j { bounds[i] <= bounds[j] }
+    }
+}
+
+// The positions of a group's number, in order.
+pub spec fn members(numbers: [u32], group: Int) -> [Int] {
+  claim result.size == numbers.count(number => number == group)
+  claim every at in result { 0 <= at < numbers.size and numbers[at] == group }
+  claim every j in 0..result.size {
+    every i in 0..j { result[i] < result[j] }
+  }
+
+  claim every at, number in numbers { number != group or result.has(at) }
+
+  last = numbers.last() else return []
+  before = members(numbers[..numbers.size - 1], group)
+  if last == group { before + [numbers.size - 1] } else { before }
 }
