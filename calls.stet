@@ -19,21 +19,63 @@ pub data Times { arrives: CallTime, departs: CallTime, train: u32 }
 pub data Calls { train_starts: List<Int>, stations: List<u32>, times: List<Times> }
 
 pub fn Calls.new(trains: [Train], numbers: Directory) -> Calls fails TimetableError {
+  claim succeeds == every train in trains { timetable.can_run(train, numbers.names) }
+  claim if fails problem {
+    any train in trains { timetable.is_true_of_train(problem, train, numbers.names) }
+  }
+
+  claim if succeeds { result.are_copied_from(trains, numbers.names) }
+
   train_starts = groups.starts_of(trains.map(train => train.calls.size))
   var stations = List.filled(train_starts[trains.size], u32(0))
-  parallel.parts(edit stations, train_starts, (train, edit called_at) => {
-    called_at.copy_from(timetable.check_train(trains[train], numbers))
+  passed = parallel.map_parts(edit stations, train_starts, (train, edit called_at) => {
+    invariant every done in 0..train {
+      if timetable.can_run(trains[done], numbers.names) {
+        every at, call in trains[done].calls {
+          is_number_of(stations[train_starts[done] + at], call, numbers.names)
+        }
+      }
+    }
+
+    number_calls(trains[train], numbers, edit called_at)
   })
+
+  prove every number, train in trains { passed[number] == timetable.can_run(train, numbers.names) }
+
+  // The first bad train is checked again, to fail with the reason.
+  if passed.find(false) is some(bad) { _ = timetable.check_train(trains[bad], numbers) }
 
   var times = List.filled(stations.size, Times { arrives: 0, departs: 0, train: 0 })
   parallel.parts(edit times, train_starts, (train, edit own) => {
+    invariant every done in 0..train {
+      every at in 0..trains[done].calls.size {
+        is_copy(times[train_starts[done] + at], trains[done].calls, done, at)
+      }
+    }
+
     copy_times(trains[train].calls, u32(train), edit own)
   })
 
   Calls { train_starts, stations, times }
 }
 
+// Returns false for a bad train. It doesn't fail, as a proof can't follow a parallel pass that
+// does.
+fn number_calls(train: Train, numbers: Directory, edit called_at: [u32]) -> Bool {
+  require called_at.size == train.calls.size
+  claim result == timetable.can_run(train, numbers.names)
+  claim if result {
+    every at, call in train.calls { is_number_of(called_at[at], call, numbers.names) }
+  }
+
+  called_at.copy_from(timetable.check_train(train, numbers) catch _ { return false })
+  true
+}
+
 fn copy_times(calls: [Call], train: u32, edit times: [Times]) {
+  require times.size == calls.size
+  claim every at, copied in times { is_copy(copied, calls, train, at) }
+
   for at, call in calls {
     times[at] = Times {
       arrives: if at == 0 { no_time } else { i32(call.arrives else no_time) },
@@ -41,4 +83,30 @@ fn copy_times(calls: [Call], train: u32, edit times: [Times]) {
       train,
     }
   }
+}
+
+pub spec fn is_number_of(station: Int, call: Call, names: [Text]) -> Bool {
+  0 <= station < names.size and names[station] == call.station
+}
+
+// Nobody gets off where a train starts, or boards where it ends.
+pub spec fn is_copy(times: Times, calls: [Call], train: Int, at: Int) -> Bool {
+  0 <= at < calls.size
+    and times.train == train
+    and times.arrives == (if at == 0 { no_time } else { calls[at].arrives else no_time })
+    and times.departs
+      == if at == calls.size - 1 { end_of_line } else { calls[at].departs else no_time }
+}
+
+pub spec fn Calls.are_copied_from(self, trains: [Train], names: [Text]) -> Bool {
+  @train_starts.size == trains.size + 1
+    and groups.are_bounds(@train_starts, @times.size)
+    and @stations.size == @times.size
+    and every number, train in trains {
+      start = @train_starts[number]
+      @train_starts[number + 1] == start + train.calls.size and every at, call in train.calls {
+        is_copy(@times[start + at], train.calls, number, at)
+          and is_number_of(@stations[start + at], call, names)
+      }
+    }
 }

@@ -52,7 +52,12 @@ NoSuchStation is Shown {
 }
 
 pub fn Timetable.new(stations: [Station], trains: [Train]) -> Timetable fails TimetableError {
+  // A timetable is refused exactly when it makes no sense, and the reason is true of it.
+  claim succeeds == timetable.makes_sense(stations, trains)
+  claim if fails problem { timetable.is_wrong_with(problem, stations, trains) }
+
   directory = timetable.number_stations(stations)
+  prove directory.names == timetable.names_of(stations)
   all = Calls(trains, directory)
   network: AnyNetwork = if width.fits_16_bits(stations.size, all.stations) {
     :narrow(Network<u16>.new(stations, all))

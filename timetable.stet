@@ -90,6 +90,18 @@ fn first_backward_call(calls: [Call]) -> Int? {
   none
 }
 
+// No two stations share a name, and every train calls only at those, and never goes back in time.
+pub spec fn makes_sense(stations: [Station], trains: [Train]) -> Bool {
+  have_own_names(stations) and every train in trains { can_run(train, names_of(stations)) }
+}
+
+pub spec fn is_wrong_with(problem: TimetableError, stations: [Station], trains: [Train]) -> Bool {
+  is_true_of_stations(problem, stations)
+    or any train in trains { is_true_of_train(problem, train, names_of(stations)) }
+}
+
+pub spec fn names_of(stations: [Station]) -> [Text] { stations.map(station => station.name) }
+
 internal spec fn have_own_names(stations: [Station]) -> Bool {
   every j in 0..stations.size {
     every i in 0..j { stations[i].name != stations[j].name }
