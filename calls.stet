@@ -25,6 +25,7 @@ pub fn Calls.new(trains: [Train], numbers: Directory) -> Calls fails TimetableEr
   }
 
   claim if succeeds { result.are_copied_from(trains, numbers.names) }
+  claim if succeeds { result.are_in_trains(numbers.names.size) }
 
   train_starts = groups.starts_of(trains.map(train => train.calls.size))
   var stations = List.filled(train_starts[trains.size], u32(0))
@@ -56,7 +57,9 @@ pub fn Calls.new(trains: [Train], numbers: Directory) -> Calls fails TimetableEr
     copy_times(trains[train].calls, u32(train), edit own)
   })
 
-  Calls { train_starts, stations, times }
+  all = Calls { train_starts, stations, times }
+  proof copies_are_in_trains(all, trains, numbers.names)
+  all
 }
 
 // Returns false for a bad train. It doesn't fail, as a proof can't follow a parallel pass that
@@ -109,4 +112,35 @@ pub spec fn Calls.are_copied_from(self, trains: [Train], names: [Text]) -> Bool 
           and is_number_of(@stations[start + at], call, names)
       }
     }
+}
+
+// Each call is at a station, and belongs to the train that it names.
+pub spec fn Calls.are_in_trains(self, station_count: Int) -> Bool {
+  groups.are_bounds(@train_starts, @times.size)
+    and @stations.size == @times.size
+    and (every station in @stations { station < station_count })
+    and every call in 0..@times.size { is_in_train(@times, @train_starts, call) }
+}
+
+pub spec fn is_in_train(times: [Times], train_starts: [Int], call: Int) -> Bool {
+  times.get(call) is some(own)
+    and own.train + 1 < train_starts.size
+    and train_starts[own.train] <= call < train_starts[own.train + 1]
+    and (call > train_starts[own.train] or own.arrives == no_time)
+    and (own.departs == end_of_line) == (call + 1 == train_starts[own.train + 1])
+}
+
+proof fn copies_are_in_trains(all: Calls, trains: [Train], names: [Text]) {
+  require all.are_copied_from(trains, names)
+  claim all.are_in_trains(names.size)
+
+  prove every call in 0..all.times.size {
+    all.stations[call] < names.size and is_in_train(all.times, all.train_starts, call)
+  } by {
+    groups.bounds_cover(all.train_starts, all.times.size, call)
+    train = range_list(0, trains.size)
+        .first_where(n => all.train_starts[n] <= call < all.train_starts[n + 1])
+      else 0
+    prove is_copy(all.times[call], trains[train].calls, train, call - all.train_starts[train])
+  }
 }

@@ -3,10 +3,9 @@
 import parallel
 import ./calls { CallTime, Calls, Times, no_time }
 import ./connections { Connections }
-import ./groups { Groups }
+import ./layout { Layout }
 import ./outrun
 import ./rounds { ShortTime }
-import ./slots { Visit }
 import ./timetable { Station }
 import ./width { Width }
 
@@ -18,14 +17,15 @@ pub type SlotId = u32
 // share a cache line with the hops that they point to.
 pub data Hop<N: Width> { to: N, arrival: N, onward: N, connections: Connections = 0 }
 
-fn Hop.blank() -> Hop<N> {
+pub fn Hop.blank() -> Hop<N> {
   Hop { to: N.narrow(0), arrival: N.narrow(0), onward: N.narrow(0) }
 }
 
 // The time is no_time if the slot has no train that can be boarded.
 pub data Departure { time: CallTime, train: u32 }
 
-// The last four lists have an item for each slot. They're apart because a search mostly reads hops.
+// The four lists after the first have an item for each slot. They're apart because a search mostly
+// reads hops.
 pub type Network<N: Width> {
   // Where each station's slots begin, and then where the last one's end.
   pub readonly first_slots: List<SlotId>,
@@ -37,102 +37,44 @@ pub type Network<N: Width> {
 }
 
 pub fn Network.new(stations: [Station], take all: Calls) -> Network<N> {
+  proved require all.are_in_trains(stations.size)
   claim result.first_slots.size == stations.size + 1
 
-  var visits = Groups.of(stations.size, all.stations.take(), call => {
-    Visit { call: u32(call), arrival: N.narrow(0), departure: N.narrow(0) }
-  })
-
-  bounds = groups.starts_of(
-    parallel.map_parts(edit visits.items, visits.starts, (station, edit own) => {
-      slots.number_slots(
-        edit own,
-        own.map(visit => all.times[visit.call]),
-        stations[station].transfer_time,
-      )
-    })
-  )
-
-  (arrival_times, departures) = times_by_slot(visits, all.times.take(), bounds)
-  by_call = hops_by_call(visits)
+  laid_out = Layout<N>.new(stations, all.stations.take(), all.times)
+  arrival_times = laid_out.arrival_times(all.times)
+  departures = departures_by_slot(laid_out, all.times.take())
   waiting_from = waiting_by_slot(
-    visits,
-    outrun.worth_waiting_from(by_call, all.train_starts, stations.size),
-    bounds,
+    laid_out,
+    outrun.worth_waiting_from(laid_out.by_call, all.train_starts, stations.size),
   )
-  hops = hops_by_slot(visits, by_call, waiting_from, bounds)
-  first_slots = bounds.map(bound => u32(bound))
+  hops = hops_by_slot(laid_out, waiting_from)
+  first_slots = laid_out.bounds.map(bound => u32(bound))
   Network { first_slots, hops, waiting_from, arrival_times, departures }
 }
 
-fn times_by_slot<N: Width>(
-  visits: Groups<Visit<N>>,
-  times: [Times],
-  bounds: [Int],
-) -> (List<ShortTime>, List<Departure>) {
-  var arrival_times = List<ShortTime>.filled(bounds[visits.count()], 0)
-  parallel.parts(edit arrival_times, bounds, (station, edit own) => {
-    for visit in visits.get(station) {
-      if visit.arrival != N.no_slot { own[visit.arrival.wide()] = times[visit.call].arrives }
-    }
+fn departures_by_slot<N: Width>(laid_out: Layout<N>, times: [Times]) -> List<Departure> {
+  var departures = List.filled(laid_out.slot_count(), Departure { time: 0, train: 0 })
+  laid_out.fill_by_departure(edit departures, Departure { time: no_time, train: 0 }, call => {
+    Departure { time: times[call].departs, train: times[call].train }
   })
 
-  var departures = List.filled(arrival_times.size, Departure { time: 0, train: 0 })
-  parallel.parts(edit departures, bounds, (station, edit own) => {
-    own.fill(Departure { time: no_time, train: 0 })
-    for visit in visits.get(station) {
-      Times { departs, train, .. } = times[visit.call]
-      if visit.departure != N.no_slot {
-        own[visit.departure.wide()] = Departure { time: departs, train }
-      }
-    }
-  })
-
-  (arrival_times, departures)
+  departures
 }
 
-// Returns the hop that leads to each call.
-fn hops_by_call<N: Width>(visits: Groups<Visit<N>>) -> List<Hop<N>> {
-  var hops = List.filled(visits.items.size, Hop<N>.blank())
-  for station in 0..visits.count() {
-    for visit in visits.get(station) {
-      hops[visit.call] = Hop {
-        to: N.narrow(station),
-        arrival: visit.arrival,
-        onward: visit.departure,
-      }
-    }
-  }
-
-  hops
-}
-
-fn waiting_by_slot<N: Width>(visits: Groups<Visit<N>>, by_call: [N], bounds: [Int]) -> List<N> {
-  var waiting_from = List.filled(bounds[visits.count()], N.narrow(0))
-  parallel.parts(edit waiting_from, bounds, (station, edit own) => {
-    own.fill(N.no_slot)
-    for visit in visits.get(station) {
-      if visit.departure != N.no_slot { own[visit.departure.wide()] = by_call[visit.call] }
-    }
-  })
-
+fn waiting_by_slot<N: Width>(laid_out: Layout<N>, by_call: [N]) -> List<N> {
+  var waiting_from = List.filled(laid_out.slot_count(), N.narrow(0))
+  laid_out.fill_by_departure(edit waiting_from, N.no_slot, call => by_call[call])
   waiting_from
 }
 
-fn hops_by_slot<N: Width>(
-  visits: Groups<Visit<N>>,
-  by_call: [Hop<N>],
-  waiting_from: [N],
-  bounds: [Int],
-) -> List<Hop<N>> {
-  var hops = List.filled(bounds[visits.count()], Hop<N>.blank())
+fn hops_by_slot<N: Width>(laid_out: Layout<N>, waiting_from: [N]) -> List<Hop<N>> {
+  by_call = laid_out.by_call[..]
+  bounds = laid_out.bounds[..]
+  var hops = List.filled(laid_out.slot_count(), Hop<N>.blank())
+  laid_out.fill_by_departure(edit hops, Hop<N>.blank(), call => by_call[call + 1])
   parallel.parts(edit hops, bounds, (station, edit own) => {
-    for visit in visits.get(station) {
-      if visit.departure != N.no_slot { own[visit.departure.wide()] = by_call[visit.call + 1] }
-    }
-
     waiting = waiting_from[bounds[station]..bounds[station + 1]]
-    connections.connect(edit own, waiting, visits.get(station), by_call)
+    connections.connect(edit own, waiting, laid_out.visits.get(station), by_call)
   })
 
   hops
