@@ -6,6 +6,7 @@
 import parallel
 import ./groups { Groups }
 import ./network { Hop }
+import ./rides { are_trains, is_ride, is_sooner, may_wait_from, outruns }
 import ./width { Width }
 
 // A train is compared with at most this many of those that reach its terminus just before it.
@@ -22,6 +23,12 @@ pub fn worth_waiting_from<N: Width>(
   train_starts: [Int],
   station_count: Size,
 ) -> List<N> {
+  proved require are_trains(hops, train_starts), every hop in hops { hop.to.wide() < station_count }
+
+  // A train is only left out for one that outruns it.
+  claim result.size == hops.size
+  claim every call, slot in result { may_wait_from(hops, call, slot) }
+
   var running = List.filled_by(train_starts.size - 1, train => train)
   running.retain(train => train_starts[train] < train_starts[train + 1])
   ends = running.map(train => hops[train_starts[train + 1] - 1])
@@ -31,12 +38,22 @@ pub fn worth_waiting_from<N: Width>(
 
   var waiting_from = List.filled(hops.size, N.narrow(0))
   parallel.parts(edit waiting_from, train_starts, (train, edit slots) => {
+    invariant every call, slot in waiting_from { may_wait_from(hops, call, slot) }
+
     own = hops[train_starts[train]..train_starts[train + 1]]
     end = own.last() else return
     others = ending.get(end.to.wide())
     sooner = others[..others.partition_point(((arrival, _)) => arrival < end.arrival)]
     for (_, rival) in reverse sooner.last_items(rival_count) {
-      if note_outrun(own, hops[train_starts[rival]..train_starts[rival + 1]], edit slots) { break }
+      invariant every at, slot in slots { may_wait_from(hops, train_starts[train] + at, slot) }
+
+      spec before = slots
+      is_outrun = note_outrun(own, hops[train_starts[rival]..train_starts[rival + 1]], edit slots)
+      prove every at, slot in slots { may_wait_from(hops, train_starts[train] + at, slot) } by {
+        if slot != before[at] { rival_outruns(hops, train_starts, train, rival, at, slot) }
+      }
+
+      if is_outrun { break }
     }
   })
 
@@ -48,9 +65,22 @@ pub fn worth_waiting_from<N: Width>(
 // there is before every arrival, and so it rules nothing out.
 fn note_outrun<N: Width>(own: [Hop<N>], rival: [Hop<N>], edit waiting_from: [N]) -> Bool {
   require own.size > 0, waiting_from.size == own.size
+  claim every at, slot in waiting_from {
+    slot == (old waiting_from)[at] or is_after_rival(own, rival, at, slot)
+  }
 
   var at = own.size - 1
-  for hop in reverse rival.last_items(rival_calls * own.size) {
+  for place in reverse max(rival.size - rival_calls * own.size, 0)..rival.size {
+    invariant 0 <= at < own.size
+    invariant every later in at + 1..own.size {
+      any other in place..rival.size { is_sooner(rival[other], own[later]) }
+    }
+
+    invariant every call, slot in waiting_from {
+      slot == (old waiting_from)[call] or is_after_rival(own, rival, call, slot)
+    }
+
+    hop = rival[place]
     if hop.to != own[at].to { continue }
     if at < own.size - 1 and hop.onward < own[at].onward {
       waiting_from[at] = max(waiting_from[at], N.narrow(hop.onward.wide() + 1))
@@ -62,4 +92,58 @@ fn note_outrun<N: Width>(own: [Hop<N>], rival: [Hop<N>], edit waiting_from: [N])
   }
 
   false
+}
+
+// The rival leaves in the slot before this one, and outruns the other train from that call on.
+spec fn is_after_rival<N: Width>(own: [Hop<N>], rival: [Hop<N>], at: Int, slot: N) -> Bool {
+  0 <= at < own.size and slot <= own[at].onward and any place in 0..rival.size {
+    rival[place].onward.wide() + 1 == slot.wide() and leads(own, rival, at, place)
+  }
+}
+
+spec fn leads<N: Width>(own: [Hop<N>], rival: [Hop<N>], at: Int, place: Int) -> Bool {
+  require 0 <= at < own.size, 0 <= place < rival.size
+
+  rival[place].to == own[at].to and every later in at + 1..own.size {
+    any other in place + 1..rival.size { is_sooner(rival[other], own[later]) }
+  }
+}
+
+proof fn rival_outruns<N: Width>(
+  hops: [Hop<N>],
+  starts: [Int],
+  train: Int,
+  rival: Int,
+  at: Int,
+  slot: N,
+) {
+  require are_trains(hops, starts), 0 <= train < starts.size - 1, 0 <= rival < starts.size - 1
+
+  spec own = hops[starts[train]..starts[train + 1]]
+  spec others = hops[starts[rival]..starts[rival + 1]]
+
+  require is_after_rival(own, others, at, slot)
+
+  claim may_wait_from(hops, starts[train] + at, slot)
+
+  place = range_list(0, others.size)
+      .first_where(n => others[n].onward.wide() + 1 == slot.wide() and leads(own, others, at, n))
+    else 0
+  prove hops[starts[train + 1] - 1].onward == N.no_slot
+  prove every end in 0..hops.size {
+    if is_ride(hops, starts[train] + at, end) {
+      any other in 0..hops.size {
+        is_ride(hops, starts[rival] + place, other) and is_sooner(hops[other], hops[end])
+      }
+    }
+  } by {
+    prove end < starts[train + 1]
+    sooner = range_list(place + 1, others.size)
+        .first_where(n => is_sooner(others[n], own[end - starts[train]]))
+      else 0
+    prove is_ride(hops, starts[rival] + place, starts[rival] + sooner)
+  }
+
+  unfold outruns(hops, starts[rival] + place, starts[train] + at)
+  prove outruns(hops, starts[rival] + place, starts[train] + at)
 }
