@@ -19,14 +19,38 @@ pub simd fn connect<N: Width>(
   visits: [Visit<N>],
   by_call: [Hop<N>],
 ) {
+  require waiting_from.size == hops.size
+  claim every slot, hop in hops { runs_alike(hop, (old hops)[slot]) }
+
+  // Each connection is a train that's worth waiting for, and only a needless one is left out.
+  claim every slot, hop in hops {
+    (old hops)[slot].connections != 0 or has_only_trains(hop.connections, slot, waiting_from)
+  }
+
+  claim every visit in visits { is_connected(hops, waiting_from, visit, by_call) }
+
   var padded = waiting_from.list()
   padded.grow_by(connection_bits, N.no_slot)
 
   // The first slot from which any train is worth waiting for, of those from each slot on.
   var least = copy padded
-  for slot in reverse 0..hops.size { least[slot] = min(least[slot], least[slot + 1]) }
+  for slot in reverse 0..hops.size {
+    invariant least.size == padded.size and every first in 0..slot { least[first] == padded[first] }
+    invariant every first in slot..hops.size {
+      every later in first..hops.size { least[first] <= padded[later] }
+    }
 
-  for visit in visits {
+    least[slot] = min(least[slot], least[slot + 1])
+  }
+
+  for at, visit in visits {
+    invariant every slot, hop in hops { runs_alike(hop, (old hops)[slot]) }
+    invariant every slot, hop in hops {
+      (old hops)[slot].connections != 0 or has_only_trains(hop.connections, slot, waiting_from)
+    }
+
+    invariant every done in visits[..at] { is_connected(hops, waiting_from, done, by_call) }
+
     if visit.arrival == N.no_slot { continue }
     arrival = Int(visit.arrival.wide())
     near = padded[arrival..arrival + connection_bits]
@@ -40,6 +64,26 @@ pub simd fn connect<N: Width>(
     (came_from, was_there) = previous_call(by_call, visit.call)
     own_slot = Int(visit.departure.wide())
     while left != 0 {
+      invariant has_only_trains(left, arrival, waiting_from)
+        and has_only_trains(found, arrival, waiting_from)
+      invariant not has_bit(left, connection_bits - 1)
+      invariant every later in arrival..hops.size {
+        if waiting_from[later] <= visit.arrival {
+          offers(found, later - arrival)
+            or (later - arrival < connection_bits - 1 and has_bit(left, later - arrival))
+            or is_needless(
+              by_call,
+              visit.call,
+              visit.departure,
+              later,
+              waiting_from[later],
+              hops[later],
+            )
+        }
+      }
+
+      decreases left
+
       offset = left.trailing_zeros()
       slot = arrival + offset
 
@@ -61,7 +105,74 @@ pub simd fn connect<N: Width>(
 // Returns the station before a call, and a slot by which everyone aboard had reached it. They may
 // have boarded there, or, unless the train starts there, passed through.
 fn previous_call<N: Width>(by_call: [Hop<N>], call: Size) -> (N, N) {
+  claim result.0 == by_call[call - 1].to and result.1 == reached_by(by_call, call - 1)
+
   previous = by_call[call - 1]
   starts_there = call == 1 or by_call[call - 2].onward == N.no_slot
   (previous.to, if starts_there { previous.onward } else { max(previous.arrival, previous.onward) })
+}
+
+// Everyone who leaves on a call's train could catch what leaves that station in this slot.
+pub spec fn reached_by<N: Width>(by_call: [Hop<N>], call: Int) -> N {
+  require 0 <= call < by_call.size
+
+  hop = by_call[call]
+  if call == 0 or by_call[call - 1].onward == N.no_slot {
+    hop.onward
+  } else {
+    max(hop.arrival, hop.onward)
+  }
+}
+
+pub spec fn runs_alike<N: Width>(a: Hop<N>, b: Hop<N>) -> Bool {
+  a.to == b.to and a.arrival == b.arrival and a.onward == b.onward
+}
+
+pub spec fn offers(connections: Connections, offset: Int) -> Bool {
+  offset >= 0 and has_bit(connections, min(offset, connection_bits - 1))
+}
+
+pub spec fn has_only_trains<N: Width>(
+  connections: Connections,
+  arrival: Int,
+  waiting_from: [N],
+) -> Bool {
+  every offset in 0..connection_bits - 1 {
+    if has_bit(connections, offset) {
+      waiting_from.get(arrival + offset) is some(start) and start != N.no_slot
+    }
+  }
+}
+
+// Someone who arrives at this call needn't change to the train that makes this hop from this slot.
+pub spec fn is_needless<N: Width>(
+  by_call: [Hop<N>],
+  call: Int,
+  own_slot: N,
+  slot: Int,
+  waiting_from: N,
+  hop: Hop<N>,
+) -> Bool {
+  slot == own_slot.wide()
+    or waiting_from.wide() == own_slot.wide() + 1
+    or (0 < call <= by_call.size
+      and hop.to == by_call[call - 1].to
+      and min(hop.arrival, hop.onward) >= reached_by(by_call, call - 1))
+}
+
+pub spec fn is_connected<N: Width>(
+  hops: [Hop<N>],
+  waiting_from: [N],
+  visit: Visit<N>,
+  by_call: [Hop<N>],
+) -> Bool {
+  require waiting_from.size == hops.size
+
+  arrival = visit.arrival.wide()
+  visit.arrival == N.no_slot or every slot in arrival..hops.size {
+    if waiting_from[slot] <= visit.arrival {
+      offers(hops[arrival].connections, slot - arrival)
+        or is_needless(by_call, visit.call, visit.departure, slot, waiting_from[slot], hops[slot])
+    }
+  }
 }
