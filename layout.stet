@@ -21,7 +21,7 @@ pub type Layout<N: Width> {
   claim every station in 0..@bounds.size - 1 {
     @bounds[station + 1] - @bounds[station] <= N.no_slot.wide()
   }
-  claim every hop in @by_call { is_in_bounds(hop, @bounds) }
+  claim every hop in @by_call { is_in_bounds(hop, @bounds) and hop.connections == 0 }
   claim every station in 0..@bounds.size - 1 {
     every visit in @visits.get(station) { is_hop_to(@by_call, visit, station) }
   }

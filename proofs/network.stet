@@ -1,0 +1,125 @@
+// What a Network's lists hold, in terms of the trains' calls.
+part of network
+
+pub spec fn Network.first_slot(self, station: Int) -> Int { @first_slots.get(station) else 0 }
+
+pub spec fn Network.slots_at(self, station: Int) -> Int {
+  @first_slot(station + 1) - @first_slot(station)
+}
+
+pub spec fn Network.id_of(self, station: N, slot: N) -> Int {
+  @first_slot(station.wide()) + slot.wide()
+}
+
+pub spec fn Network.time_at(self, station: Int, slot: Int) -> Int {
+  @departures.get(@first_slot(station) + slot)?.time else no_time
+}
+
+pub spec fn Network.has_slot(self, station: N, slot: N) -> Bool {
+  station.wide() + 1 < @first_slots.size and slot.wide() < @slots_at(station.wide())
+}
+
+spec fn Network.is_laid_out(self) -> Bool {
+  opaque
+
+  layout.leave_apart(@by_call)
+    and (every j in 0..@first_slots.size {
+      every i in 0..j { @first_slots[i] <= @first_slots[j] }
+    })
+    and (every call in 0..@by_call.size { @has_call(call) and @has_connections(call) })
+    and every station in 0..@first_slots.size - 1 { @has_only_calls(station) }
+}
+
+// The call's slots have its times, and the hop to its train's next call.
+pub spec fn Network.has_call(self, call: Int) -> Bool {
+  hop = @by_call.get(call) else return false
+  times = @times.get(call) else return false
+  id = @id_of(hop.to, hop.onward)
+  hop.to.wide() + 1 < @first_slots.size
+    and (hop.arrival == N.no_slot
+      or (@has_slot(hop.to, hop.arrival)
+        and @arrival_times.get(@id_of(hop.to, hop.arrival)) is some(time)
+        and time == times.arrives))
+    and (hop.onward == N.no_slot
+      or (@has_slot(hop.to, hop.onward)
+        and @departures.get(id) == Departure { time: times.departs, train: times.train }
+        and @hops.get(id) is some(next)
+        and call + 1 < @by_call.size
+        and connections.runs_alike(next, @by_call[call + 1])
+        and @waiting_from.get(id) is some(start)
+        and rides.may_wait_from(@by_call, call, start)))
+}
+
+// Whether the search tries the train in this slot, for someone who arrives in that one.
+pub spec fn Network.connects(self, station: N, arrival: N, slot: Int) -> Bool {
+  @is_worth_waiting(station.wide(), arrival.wide(), slot)
+    and @hops.get(@id_of(station, arrival)) is some(hop)
+    and connections.offers(hop.connections, slot - arrival.wide())
+}
+
+pub spec fn Network.is_worth_waiting(self, station: Int, arrival: Int, slot: Int) -> Bool {
+  arrival <= slot < @slots_at(station)
+    and @waiting_from.get(@first_slot(station) + slot) is some(start)
+    and start.wide() <= arrival
+}
+
+// An arrival at this call connects with each train that's worth waiting for, unless it's needless.
+pub spec fn Network.has_connections(self, call: Int) -> Bool {
+  hop = @by_call.get(call) else return false
+  first = @first_slot(hop.to.wide())
+  hop.arrival == N.no_slot or every slot in 0..@slots_at(hop.to.wide()) {
+    if @is_worth_waiting(hop.to.wide(), hop.arrival.wide(), slot) {
+      @connects(hop.to, hop.arrival, slot)
+        or (@hops.get(first + slot) is some(other)
+          and @waiting_from.get(first + slot) is some(start)
+          and connections.is_needless(@by_call, call, hop.onward, slot, start, other))
+    }
+  }
+}
+
+pub spec fn Network.has_train(self, station: Int, slot: Int) -> Bool {
+  layout.has_departure(@by_call, station, slot)
+}
+
+// Every slot of the station that seems to have a train does.
+pub spec fn Network.has_only_calls(self, station: Int) -> Bool {
+  first = @first_slot(station)
+  every slot in 0..@slots_at(station) {
+    (@has_train(station, slot)
+        or (@time_at(station, slot) == no_time and @waiting_from.get(first + slot) == N.no_slot))
+      and @hops.get(first + slot) is some(hop)
+      and every offset in 0..connections.connection_bits - 1 {
+        not has_bit(hop.connections, offset) or @has_train(station, slot + offset)
+      }
+  }
+}
+
+spec fn is_connected<N: Width>(
+  laid_out: Layout<N>,
+  hops: [Hop<N>],
+  waiting_from: [N],
+  station: Int,
+) -> Bool {
+  require 0 <= station < laid_out.bounds.size - 1
+  require hops.size == laid_out.slot_count(), waiting_from.size == hops.size
+
+  own = hops[laid_out.bounds[station]..laid_out.bounds[station + 1]]
+  waiting = waiting_from[laid_out.bounds[station]..laid_out.bounds[station + 1]]
+  (every slot, hop in own { connections.has_only_trains(hop.connections, slot, waiting) })
+    and every visit in laid_out.visits.get(station) {
+      connections.is_connected(own, waiting, visit, laid_out.by_call)
+    }
+}
+
+proof fn calls_are_in_trains<N: Width>(
+  by_call: [Hop<N>],
+  times: [Times],
+  starts: [Int],
+  stations: [Station],
+) {
+  require layout.follow_times(by_call, times, stations), groups.are_bounds(starts, times.size)
+  require every call in 0..times.size { calls.is_in_train(times, starts, call) }
+  claim rides.are_trains(by_call, starts)
+  claim layout.arrive_alike(by_call, times)
+  claim every call, hop in by_call { hop.onward == N.no_slot or call + 1 < by_call.size }
+}
