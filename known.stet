@@ -1,4 +1,6 @@
 // The earliest arrivals that a window has found at each station, for each number of changes.
+import ./reach { Reach }
+import ./rounds { Found }
 import ./width { Width }
 
 // This many rounds get a row with every station. The rest keep lists of arrivals, since rows would
@@ -13,23 +15,96 @@ pub type Known<N: Width> {
   rows: List<List<N>>,
   // For each of the later rounds, its arrivals, newest first.
   listed: List<List<Arrival<N>>> = [],
-  changes: Size = 0,
+  pub readonly changes: Size = 0,
+  pub readonly reach: ProofOnly<Reach<N>>,
+}
+  claim @rows.size > 0 and every row in @rows { row.size == @reach.station_count }
+  claim @reach.is_row(0, @rows[0])
+  claim every trains: Size { trains == 0 or is_stored(@rows, @listed, @reach, trains) }
+
+// What's stored for this many trains was all reached, and has whatever fewer trains can't match.
+spec fn is_stored<N: Width>(
+  rows: [List<N>],
+  listed: [List<Arrival<N>>],
+  reach: Reach<N>,
+  trains: Int,
+) -> Bool {
+  if trains <= tabled_rounds {
+    every station in 0..reach.station_count {
+      best = reach.best(trains, station)
+      if rows.get(trains) is some(row) {
+        row.get(station) is some(slot)
+          and best <= slot
+          and (best == slot or best == reach.best(trains - 1, station))
+      } else {
+        best == reach.best(trains - 1, station)
+      }
+    }
+  } else {
+    is_listed(listed.get(trains - tabled_rounds - 1) else [], reach, trains)
+  }
 }
 
-// The passenger starts at the origin, so no train improves on that by coming back.
-pub fn Known.new(station_count: Size, start: Arrival<N>) -> Known<N> {
-  var row = List.filled(station_count, N.no_slot)
-  row[start.station.wide()] = start.slot
-  Known { rows: [row] }
+spec fn is_listed<N: Width>(listed: [Arrival<N>], reach: Reach<N>, trains: Int) -> Bool {
+  (every one in listed {
+    one.station.wide() < reach.station_count and reach.best(trains, one.station.wide()) <= one.slot
+  })
+    and every station in 0..reach.station_count {
+      reach.best(trains, station) == reach.best(trains - 1, station) or any one in listed {
+        one.station.wide() == station and one.slot == reach.best(trains, station)
+      }
+    }
+}
+
+// A round has begun, and its two rows are up to date.
+pub spec fn Known.is_in_round(self) -> Bool {
+  @row() < @rows.size
+    and @changes < tabled_rounds + @listed.size
+    and @reach.is_row(@changes, @rows[@row() - 1])
+    and @reach.is_row(@changes + 1, @rows[@row()])
+}
+
+pub fn Known.new(station_count: Size) -> Known<N> {
+  claim result.reach == Reach<N> { station_count }
+
+  Known {
+    rows: [List.filled(station_count, N.no_slot)],
+    reach: proof_only(Reach { station_count }),
+  }
+}
+
+// The passenger starts at the origin, so no train improves on that by coming back. Each start has
+// to be earlier than the last.
+pub fn Known.start(edit self, start: Arrival<N>) {
+  proved require start.station.wide() < @reach.station_count,
+    start.slot <= @reach.best(0, start.station.wide())
+  claim @reach
+    == (old @reach).lowered(0, (old @reach).row(0).with_item_at(start.station.wide(), start.slot))
+
+  prove @rows[0] == @reach.row(0)
+  @rows[0][start.station.wide()] = start.slot
+  @reach = proof_only(@reach.lowered(0, @rows[0]))
 }
 
 // Moves to the first round, or on to the next.
 pub fn Known.begin_round(edit self, changes: Size) {
   require changes == 0 or changes == @changes + 1
+  proved require changes == 0 or @is_in_round()
+  claim @is_in_round() and @changes == changes and @reach == old @reach
 
   @changes = changes
   row = @row()
-  while @rows.size <= row { @rows.push(@rows[@rows.size - 1]) }
+  while @rows.size <= row {
+    invariant old @rows.size <= @rows.size
+      and every at, own in @rows { own == (old @rows)[min(at, old @rows.size - 1)] }
+
+    @rows.push(@rows[@rows.size - 1])
+  }
+
+  prove every trains: Size { trains == 0 or is_stored(@rows, @listed, @reach, trains) } by {
+    reach.more_trains_are_no_later(@reach, min(trains, old @rows.size - 1), trains)
+  }
+
   if changes < tabled_rounds {
     lower(edit @rows[row], @rows[row - 1])
     return
@@ -52,39 +127,89 @@ fn Known.row(self) -> Size {
 }
 
 // Returns, for each station, the arrival that this round has to beat.
-pub fn Known.earliest(self) -> [N] { @rows[@row()] }
+pub fn Known.earliest(self) -> [N] {
+  proved require @is_in_round()
+  claim result == @reach.row(@changes + 1)
+
+  @rows[@row()]
+}
 
 // Returns, for each station, the first slot that a passenger from an earlier round can catch.
-pub fn Known.first_caught(self) -> [N] { @rows[@row() - 1] }
+pub fn Known.first_caught(self) -> [N] {
+  proved require @is_in_round()
+  claim result == @reach.row(@changes)
+
+  @rows[@row() - 1]
+}
 
 // Adds this round's arrivals, each of which has to beat the earliest at its station.
-pub inline fn Known.improve<N: Width, T: Plain>(
-  edit self,
-  found: [T],
-  arrival_of: fn(T) -> Arrival<N>,
-) {
-  edit earliest = @rows[@row()][..]
-  for one in found {
-    arrival = arrival_of(one)
-    earliest[arrival.station.wide()] = arrival.slot
-  }
+pub fn Known.improve(edit self, found: [Found<N>]) {
+  proved require @is_in_round(),
+    rounds.is_in_order(found),
+    rounds.beats(found, @reach.row(@changes + 1))
+  claim @is_in_round() and @changes == old @changes
+  claim @reach == (old @reach).lowered(@changes + 1, @reach.row(@changes + 1))
+  claim rounds.is_updated((old @reach).row(@changes + 1), found, @reach.row(@changes + 1))
 
+  row = @row()
+  update(edit @rows[row], found)
+  @reach = proof_only(@reach.lowered(@changes + 1, @rows[row]))
+  prove @rows[row] == @reach.row(@changes + 1)
   if @changes >= tabled_rounds {
-    @listed[@changes - tabled_rounds].replace_range(0, 0, found.map(arrival_of))
+    arrivals = found.map(one => Arrival { station: one.station, slot: one.arrival })
+    @listed[@changes - tabled_rounds].replace_range(0, 0, arrivals)
+  }
+}
+
+fn update<N: Width>(edit row: [N], found: [Found<N>]) {
+  proved require rounds.is_in_order(found), rounds.beats(found, row)
+  claim rounds.is_updated(old row, found, row)
+
+  for at, one in found {
+    invariant rounds.is_updated(old row, found[..at], row)
+
+    row[one.station.wide()] = one.arrival
   }
 }
 
 simd fn lower<N: Width>(edit row: [N], fewer_trains: [N]) {
   require row.size == fewer_trains.size
+  claim every station, slot in row { slot == min((old row)[station], fewer_trains[station]) }
 
   for station in 0..row.size { row[station] = min(row[station], fewer_trains[station]) }
 }
 
 // Lowers a row to the listed arrivals, and forgets any that have since been beaten.
 fn recall<N: Width>(edit listed: List<Arrival<N>>, edit row: [N]) {
-  listed.retain(arrival => {
-    to_beat = row[arrival.station.wide()]
-    row[arrival.station.wide()] = min(to_beat, arrival.slot)
-    arrival.slot < to_beat
-  })
+  proved require every one in listed { one.station.wide() < row.size }
+  claim every one in listed { (old listed).has(one) }
+  claim every one in old listed { row[one.station.wide()] <= one.slot }
+  claim every station, slot in row { slot <= (old row)[station] }
+  claim every station, slot in row {
+    slot == (old row)[station]
+      or any one in listed { one.station.wide() == station and one.slot == slot }
+  }
+
+  var kept = 0
+  for at in 0..listed.size {
+    invariant 0 <= kept <= at and listed.size == old listed.size
+    invariant every later in at..listed.size { listed[later] == (old listed)[later] }
+    invariant every k in 0..kept { (old listed).has(listed[k]) }
+    invariant every one in (old listed)[..at] { row[one.station.wide()] <= one.slot }
+    invariant every station, slot in row { slot <= (old row)[station] }
+    invariant every station, slot in row {
+      slot == (old row)[station] or any k in 0..kept {
+        listed[k].station.wide() == station and listed[k].slot == slot
+      }
+    }
+
+    arrival = listed[at]
+    if arrival.slot < row[arrival.station.wide()] {
+      row[arrival.station.wide()] = arrival.slot
+      listed[kept] = arrival
+      kept += 1
+    }
+  }
+
+  listed.truncate(kept)
 }

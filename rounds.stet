@@ -13,6 +13,30 @@ pub data Found<N: Width> { station: N, arrival: N, boarding: Boarding<N> }
 // The journeys with one departure time and one number of changes, in order of their stations.
 pub data Round<N: Width> { departs: ShortTime, changes: u32, found: List<Found<N>> }
 
+pub spec fn is_in_order<N: Width>(found: [Found<N>]) -> Bool {
+  every j in 0..found.size {
+    every i in 0..j { found[i].station < found[j].station }
+  }
+}
+
+// Each journey arrives before the slot that the row has for its station.
+pub spec fn beats<N: Width>(found: [Found<N>], row: [N]) -> Bool {
+  every one in found {
+    one.station.wide() < row.size and one.arrival < row[one.station.wide()]
+  }
+}
+
+// The new row has these journeys' arrivals, and is otherwise the old one.
+pub spec fn is_updated<N: Width>(before: [N], found: [Found<N>], after: [N]) -> Bool {
+  after.size == before.size
+    and (every one in found {
+      one.station.wide() < after.size and after[one.station.wide()] == one.arrival
+    })
+    and every station, slot in after {
+      slot == before[station] or any one in found { one.station.wide() == station }
+    }
+}
+
 // Stitching gives each thread a block of stations at a time, whose journeys then fit in its cache.
 const most_blocks = 32
 

@@ -27,8 +27,9 @@ pub data Window<N: Width> { rounds: List<Round<N>>, cuts: List<Cuts<N>>, known: 
 // Finds the journeys that no other in this window beats. Each item of the window is all the
 // departures from the origin at one time, and the latest has to be first.
 pub fn search_window<N: Width>(network: Network<N>, origin: u32, window: [[Leaving]]) -> Window<N> {
-  start = Arrival { station: N.narrow(origin), slot: N.narrow(window.last()?.last()?.slot else 0) }
-  var known = Known(network.station_count(), start)
+  claim result.cuts.size == result.rounds.size
+
+  var known = Known<N>(network.station_count())
   var rounds = List<Round<N>>(), cuts = List<Cuts<N>>()
   var riders = Riders<N>(network.station_count()), boardings = Boardings<N> {}
 
@@ -44,12 +45,13 @@ pub fn search_window<N: Width>(network: Network<N>, origin: u32, window: [[Leavi
     }
 
     searched = first
+    known.start(Arrival { station: N.narrow(origin), slot: N.narrow(first) })
     var changes: u32 = 0
     while boardings.count > 0 {
       known.begin_round(changes)
       found = riders.ride(network, known, edit boardings)
       boardings.add_connections(network, found, known.earliest())
-      known.improve(found, one => Arrival { station: one.station, slot: one.arrival })
+      known.improve(found)
       cuts.push(cuts_of(found, network.station_count()))
       rounds.push(Round { departs, changes, found })
       changes += 1

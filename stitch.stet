@@ -28,6 +28,7 @@ pub fn Listing.labels(self, station: Size) -> [Label<N>] {
 // Takes what each window found, latest window first, and lists what no later window beats.
 pub fn stitch<N: Width>(network: Network<N>, take windows: List<Window<N>>) -> Listing<N> {
   from network
+  claim result.block_size > 0
 
   cuts = windows.flat_map(window => window.cuts)
   rounds = join_rounds(windows)
