@@ -47,3 +47,32 @@ pub spec fn may_wait_from<N: Width>(calls: [Hop<N>], call: Int, slot: N) -> Bool
       calls[rival].onward.wide() + 1 == slot.wide() and outruns(calls, rival, call)
     })
 }
+
+// A row has, for each station, the first slot in which a passenger can be there.
+pub spec fn slot_in<N: Width>(row: [N], station: N) -> N { row.get(station.wide()) else N.no_slot }
+
+pub spec fn catches<N: Width>(calls: [Hop<N>], row: [N], call: Int) -> Bool {
+  calls.get(call) is some(hop) and hop.onward != N.no_slot and slot_in(row, hop.to) <= hop.onward
+}
+
+// The train makes both calls, and the row doesn't catch it at any between them.
+pub spec fn stays_aboard<N: Width>(calls: [Hop<N>], row: [N], start: Int, end: Int) -> Bool {
+  0 <= start < end < calls.size
+    and calls[start].onward != N.no_slot
+    and every call in start + 1..end { calls[call].onward < slot_in(row, calls[call].to) }
+}
+
+// A train leaves the first station in that slot, and arrives at the second in that one.
+pub spec fn runs<N: Width>(calls: [Hop<N>], from: N, slot: N, to: N, arrival: N) -> Bool {
+  opaque
+
+  any start in 0..calls.size {
+    any end in 0..calls.size {
+      is_ride(calls, start, end)
+        and calls[start].to == from
+        and calls[start].onward == slot
+        and calls[end].to == to
+        and calls[end].arrival == arrival
+    }
+  }
+}

@@ -123,3 +123,46 @@ proof fn calls_are_in_trains<N: Width>(
   claim layout.arrive_alike(by_call, times)
   claim every call, hop in by_call { hop.onward == N.no_slot or call + 1 < by_call.size }
 }
+
+// The call whose train leaves in this slot, or -1 if there's none.
+pub spec fn Network.call_in(self, id: Int) -> Int {
+  opaque
+
+  claim result == -1 or (0 <= result < @by_call.size and @is_left_in(@by_call[result], id))
+
+  @by_call.find_where(hop => @is_left_in(hop, id)) else -1
+}
+
+pub spec fn Network.is_left_in(self, hop: Hop<N>, id: Int) -> Bool {
+  hop.onward != N.no_slot and @id_of(hop.to, hop.onward) == id
+}
+
+pub proof fn Network.knows_call(self, call: Int) {
+  require 0 <= call < @by_call.size
+
+  spec hop = @by_call[call]
+  claim @has_call(call) and @has_connections(call)
+  claim hop.onward == N.no_slot or @call_in(@id_of(hop.to, hop.onward)) == call
+
+  unfold @is_laid_out()
+  unfold @call_in(@id_of(hop.to, hop.onward))
+  other = @call_in(@id_of(hop.to, hop.onward))
+  prove @has_call(call) and (other == -1 or @has_call(other))
+}
+
+pub proof fn Network.knows_station(self, station: Int) {
+  require 0 <= station < @station_count()
+  claim @has_only_calls(station)
+
+  unfold @is_laid_out()
+}
+
+pub proof fn Network.leave_apart(self, a: Int, b: Int) {
+  require 0 <= a < @by_call.size, 0 <= b < @by_call.size
+  claim a == b
+    or @by_call[a].to != @by_call[b].to
+    or @by_call[a].onward != @by_call[b].onward
+    or @by_call[a].onward == N.no_slot
+
+  unfold @is_laid_out()
+}
