@@ -166,3 +166,21 @@ pub proof fn Network.leave_apart(self, a: Int, b: Int) {
 
   unfold @is_laid_out()
 }
+
+pub proof fn Network.trains_have_slots(self, station: Int, slot: Int) {
+  claim if @has_train(station, slot) {
+    id = @first_slot(station) + slot
+    call = @call_in(id)
+    0 <= slot < @slots_at(station)
+      and id < @hops.size
+      and call >= 0
+      and @by_call[call].to.wide() == station
+      and @by_call[call].onward.wide() == slot
+  }
+
+  if @by_call.find_where(
+    hop => hop.to.wide() == station and hop.onward != N.no_slot and hop.onward.wide() == slot
+  ) is some(call) {
+    @knows_call(call)
+  }
+}
