@@ -2,10 +2,14 @@
 //
 // Rides are short and their lengths can't be predicted. So all of the trains move on together, a
 // hop at a time, in loops that don't branch and whose cache misses overlap.
+part proofs/riding
+
 import masks
 import ./boarding { Boardings, spare }
+import ./connections
 import ./known { Known }
 import ./network { Hop, Network, SlotId }
+import ./rides { slot_in, stays_aboard }
 import ./rounds { Found }
 import ./width { Width }
 
@@ -25,8 +29,13 @@ pub type Riders<N: Width> {
   improved: List<u8>,
   found: List<Found<N>> = [],
 }
+  claim @best.size == @improved.size and @best.size % 64 == 0 and are_clear(@best, @improved)
+
+pub spec fn Riders.capacity(self) -> Int { @best.size }
 
 pub fn Riders.new(station_count: Size) -> Riders<N> {
+  claim result.capacity() >= station_count
+
   size = station_count.round_up(64)
   Riders { best: List.filled(size, no_offer), improved: List.filled(size, u8(0)) }
 }
@@ -43,11 +52,43 @@ pub fn Riders.ride(
   known: Known<N>,
   edit boardings: Boardings<N>,
 ) -> List<Found<N>> {
+  proved require known.is_in_round(), known.reach.station_count == network.station_count()
+  proved require @capacity() >= network.station_count(), boardings.has_room()
+  proved require every ticket in 0..boardings.count { network.call_in(boardings.ids[ticket]) >= 0 }
+  spec caught = known.reach.row(known.changes)
+  spec earliest = known.reach.row(known.changes + 1)
+  claim boardings.count == 0 and boardings.has_room() and @capacity() == (old self).capacity()
+  claim rounds.is_in_order(result) and rounds.beats(result, earliest)
+  claim are_ridden_to(network, old boardings, result)
+  claim miss_nothing(network, old boardings, caught, earliest, result)
+
+  spec boarded = boardings
+  spec starts = starts_of(network, boardings)
+  spec var passed = 0
   var aboard = boardings.count
   @tickets.grow_to(aboard, 0)
   @offers.grow_to(aboard, Offer { ticket: 0, station: N.narrow(0), arrival: N.narrow(0) })
   number_in_order(edit @tickets[..aboard])
+  proof all_are_aboard(network, boarded, caught, @tickets[..aboard])
   while aboard > 0 {
+    invariant 0 <= aboard <= boarded.count and aboard <= @tickets.size and aboard <= @offers.size
+    invariant boardings.ids.size == boarded.ids.size and 0 <= passed
+    invariant are_aboard(
+      network,
+      starts,
+      caught,
+      passed,
+      boardings.ids[..aboard],
+      @tickets[..aboard],
+    )
+    invariant @best.size == old @best.size and are_flagged(@best, @improved)
+    invariant are_best(network.by_call, starts, caught, earliest, passed, @best)
+    decreases if aboard > 0 { network.by_call.size - passed } else { 0 }
+
+    spec ids = boardings.ids[..aboard]
+    spec tickets = @tickets[..aboard]
+    spec best = @best
+    proof riders_have_hops(network, starts, caught, passed, ids, tickets)
     (staying, offered) = advance(
       network.hops,
       network.first_slots,
@@ -59,17 +100,48 @@ pub fn Riders.ride(
     )
 
     keep_best(@offers[..offered], edit @best, edit @improved)
+    proof {
+      riders_move_on(
+        network,
+        starts,
+        caught,
+        passed,
+        ids,
+        tickets,
+        boardings.ids[..staying],
+        @tickets[..staying],
+      )
+      offers_are_kept(
+        network,
+        starts,
+        caught,
+        earliest,
+        passed,
+        ids,
+        tickets,
+        @offers[..offered],
+        best,
+        @best,
+      )
+    }
+
     aboard = staying
+    spec passed += 1
   }
+
+  spec best = @best
 
   @found.clear()
   collect(network, boardings, edit @best, edit @improved, edit @found)
+  prove are_collected(best, boarded, @found)
+  proof best_are_found(network, boarded, caught, earliest, passed, best, @found)
   boardings.count = 0
   @found
 }
 
 simd fn number_in_order(edit tickets: [u32]) {
   require tickets.size <= u32.max_value()
+  claim every at, ticket in tickets { ticket == at }
 
   for at in 0..tickets.size { tickets[at] = u32(at) }
 }
@@ -87,11 +159,39 @@ fn advance<N: Width>(
 ) -> (Size, Size) {
   require earliest.size == first_caught.size, earliest.size < first_slots.size
   require tickets.size + spare <= ids.size, tickets.size <= offers.size
+  spec boarded = (old ids)[..tickets.size]
+  claim result.0 <= tickets.size and result.1 <= tickets.size
+  claim are_moved(
+    hops,
+    first_slots,
+    first_caught,
+    boarded,
+    old tickets,
+    ids[..result.0],
+    tickets[..result.0],
+  )
+  claim are_offered(hops, earliest, boarded, old tickets, offers[..result.1])
 
   for at in 0..min(spare, tickets.size) { hops.prefetch(ids[at]) }
 
   var staying = 0, offered = 0
   for at in 0..tickets.size {
+    invariant 0 <= staying <= at and 0 <= offered <= at
+    invariant every later in at..tickets.size {
+      ids[later] == boarded[later] and tickets[later] == (old tickets)[later]
+    }
+
+    invariant are_moved(
+      hops,
+      first_slots,
+      first_caught,
+      boarded[..at],
+      (old tickets)[..at],
+      ids[..staying],
+      tickets[..staying],
+    )
+    invariant are_offered(hops, earliest, boarded[..at], (old tickets)[..at], offers[..offered])
+
     hops.prefetch(ids[at + spare])
     hop = hops[ids[at]]
     ticket = tickets[at]
@@ -109,12 +209,22 @@ fn advance<N: Width>(
 
 fn keep_best<N: Width>(offers: [Offer<N>], edit best: [u64], edit improved: [u8]) {
   require best.size == improved.size
+  proved require are_flagged(best, improved), every offer in offers { offer.arrival != N.no_slot }
+  claim are_flagged(best, improved) and are_kept(old best, offers, best)
 
-  for offer in offers {
+  for at, offer in offers {
+    invariant are_flagged(best, improved) and are_kept(old best, offers[..at], best)
+
     station = offer.station.wide()
-    best[station] = min(best[station], (u64(offer.arrival.wide()) << 32) | u64(offer.ticket))
+    best[station] = min(best[station], pack(offer))
     improved[station] = 255
   }
+}
+
+inline fn pack<N: Width>(offer: Offer<N>) -> u64 {
+  claim arrival_of(result) == offer.arrival.wide() and ticket_of(result) == offer.ticket
+
+  (u64(offer.arrival.wide()) << 32) | u64(offer.ticket)
 }
 
 // Makes a journey of each station's best offer, and clears the offers.
@@ -126,14 +236,46 @@ simd fn collect<N: Width>(
   edit found: List<Found<N>>,
 ) {
   require best.size == improved.size
+  proved require best.size % 64 == 0, are_flagged(best, improved), found.is_empty()
+  claim are_clear(best, improved) and are_collected(old best, boardings, found)
 
   for first in 0..improved.size by 64 {
+    invariant are_collected_up_to(old best, boardings, found, first)
+    invariant every station in 0..best.size {
+      if station < first {
+        best[station] == no_offer and improved[station] == 0
+      } else {
+        best[station] == (old best)[station] and improved[station] == (old improved)[station]
+      }
+    }
+
     edit flags = improved[first..first + 64]
     var left = masks.bitmask_x64(k => flags[k] >= 128)
+    prove every other in first..first + 64 {
+      has_bit(left, other - first) == ((old best)[other] != no_offer)
+    }
+
     if left == 0 { continue }
     flags.fill(0)
+    spec var next = first
     while left != 0 {
+      invariant first <= next <= first + 64
+        and are_collected_up_to(old best, boardings, found, next)
+      invariant every k in 0..64 {
+        has_bit(left, k) == (first + k >= next and (old best)[first + k] != no_offer)
+      }
+
+      invariant every other in 0..best.size {
+        best[other] == if other < next { no_offer } else { (old best)[other] }
+      }
+
+      decreases left
+
       station = first + masks.first_set_bit(left)
+      prove every other in next..station {
+        not has_bit(left, other - first) and (old best)[other] == no_offer
+      }
+
       offer = replace(edit best[station], no_offer)
       network.hops.prefetch(network.first_slots[station] + Int(offer >> 32))
       found.push(Found {
@@ -143,6 +285,11 @@ simd fn collect<N: Width>(
       })
 
       left = masks.clear_first_set_bit(left)
+      spec next = station + 1
+    }
+
+    prove every other in next..first + 64 {
+      not has_bit(left, other - first) and (old best)[other] == no_offer
     }
   }
 }
