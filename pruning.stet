@@ -39,7 +39,7 @@ pub spec fn is_no_later<N: Width>(a: [N], b: [N]) -> Bool {
   a.size == b.size and every station, slot in a { slot <= b[station] }
 }
 
-spec fn are_handled<N: Width>(calls: [Hop<N>], before: [N], after: [N]) -> Bool {
+pub spec fn are_handled<N: Width>(calls: [Hop<N>], before: [N], after: [N]) -> Bool {
   every call in 0..calls.size {
     not catches(calls, before, call)
       or is_ridden(calls, before, after, call)

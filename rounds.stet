@@ -46,11 +46,33 @@ pub fn block_size(station_count: Size) -> Size { max(256, station_count.ceil_div
 pub type Cuts<N: Width> = [N; most_blocks + 1]
 
 pub fn cuts_of<N: Width>(found: [Found<N>], station_count: Size) -> Cuts<N> {
+  proved require is_in_order(found)
+  claim are_cuts_of(result, found, station_count)
+
   size = block_size(station_count)
+  proof blocks_fit(station_count)
   var cuts = [N.narrow(0); most_blocks + 1]
   for block in 1..=station_count.ceil_div(size) {
+    invariant every done in 0..block { is_cut(found, cuts[done].wide(), done * size) }
+
     cuts[block] = N.narrow(found.partition_point(one => one.station.wide() < block * size))
   }
 
   cuts
+}
+
+pub spec fn are_cuts_of<N: Width>(cuts: Cuts<N>, found: [Found<N>], station_count: Size) -> Bool {
+  size = block_size(station_count)
+  every block in 0..station_count.ceil_div(size) + 1 {
+    block <= most_blocks and is_cut(found, cuts[block].wide(), block * size)
+  }
+}
+
+// The journeys before the cut are those to the stations before this one.
+pub spec fn is_cut<N: Width>(found: [Found<N>], cut: Int, station: Int) -> Bool {
+  cut <= found.size and every at, one in found { (at < cut) == (one.station.wide() < station) }
+}
+
+proof fn blocks_fit(station_count: Size) {
+  claim station_count.ceil_div(block_size(station_count)) <= most_blocks
 }

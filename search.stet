@@ -13,11 +13,17 @@
 // Ties go to the first train that's ridden, and trains are ridden in order of the station where
 // they're boarded, and then of time. That order mustn't depend on what later departures found, or
 // the trains that are listed would depend on where the window ends.
+part proofs/search
+
 import ./boarding { Boardings }
+import ./findings
 import ./known { Arrival, Known }
-import ./network { Leaving, Network }
+import ./network { Hop, Leaving, Network }
+import ./pruning
+import ./reach { Reach }
+import ./rides { catches }
 import ./riding { Riders }
-import ./rounds { Boarding, Cuts, Round, cuts_of }
+import ./rounds { Boarding, Cuts, Found, Round, ShortTime, cuts_of }
 import ./width { Width }
 
 // What a window found: its rounds, latest first and then by fewest changes, and its best arrivals.
@@ -27,36 +33,179 @@ pub data Window<N: Width> { rounds: List<Round<N>>, cuts: List<Cuts<N>>, known: 
 // Finds the journeys that no other in this window beats. Each item of the window is all the
 // departures from the origin at one time, and the latest has to be first.
 pub fn search_window<N: Width>(network: Network<N>, origin: u32, window: [[Leaving]]) -> Window<N> {
-  claim result.cuts.size == result.rounds.size
+  proved require origin < network.station_count() <= N.no_slot.wide() + 1,
+    window.size > 0,
+    are_departures(network, origin, window)
+  claim result.is_search_of(network, origin, times_of(window))
 
-  var known = Known<N>(network.station_count())
-  var rounds = List<Round<N>>(), cuts = List<Cuts<N>>()
+  var found = Window { rounds: [], cuts: [], known: Known<N>(network.station_count()) }
   var riders = Riders<N>(network.station_count()), boardings = Boardings<N> {}
+  spec times = times_of(window)
+  proof nothing_is_found(network, origin, found)
 
   // The origin's slots from here on have been searched.
   var searched = network.first_slots[origin + 1] - network.first_slots[origin]
-  for together in window {
-    Leaving { slot: first, time: departs } = together[together.size - 1]
-    for slot in reverse Int(first)..Int(searched) {
-      id = network.first_slots[origin] + u32(slot)
-      if network.waiting_from[id].wide() <= first {
-        boardings.add(id, Boarding { after: N.narrow(0), slot: N.narrow(slot) })
-      }
-    }
+  for at, together in window {
+    invariant riders.capacity() >= network.station_count()
+      and boardings.has_room()
+      and boardings.count == 0
+    invariant searched
+      == if at == 0 { network.slots_at(origin) } else { first_of(window[at - 1]).slot }
+    invariant found.known.reach.best(0, origin).wide()
+      == if at == 0 { N.no_slot.wide() } else { searched }
+    invariant found.is_search_of(network, origin, times[..at])
 
+    Leaving { slot: first, time: departs } = together[together.size - 1]
+    spec before = found
+    proof found.is_later_than(network, origin, times[..at], departs)
+    board_at_origin(network, origin, first, searched, edit boardings)
+    search_departure(network, origin, first, departs, edit found, edit riders, edit boardings)
+    proof departure_is_added(network, origin, times[..at], departs, before, found)
+    prove times[..at] + [departs] == times[..at + 1]
     searched = first
-    known.start(Arrival { station: N.narrow(origin), slot: N.narrow(first) })
-    var changes: u32 = 0
-    while boardings.count > 0 {
-      known.begin_round(changes)
-      found = riders.ride(network, known, edit boardings)
-      boardings.add_connections(network, found, known.earliest())
-      known.improve(found)
-      cuts.push(cuts_of(found, network.station_count()))
-      rounds.push(Round { departs, changes, found })
-      changes += 1
-    }
   }
 
-  Window { rounds, cuts, known }
+  found
+}
+
+// Boards the trains in first..searched that are worth waiting for.
+fn board_at_origin<N: Width>(
+  network: Network<N>,
+  origin: u32,
+  first: u32,
+  searched: u32,
+  edit boardings: Boardings<N>,
+) {
+  proved require origin < network.station_count() <= N.no_slot.wide() + 1,
+    first < searched <= network.slots_at(origin)
+  proved require boardings.has_room(), boardings.count == 0
+  claim boardings.follow(network, [start_at<N>(origin, first)])
+  claim are_waited_for(network, origin, first, searched, boardings)
+
+  proof network.knows_station(origin)
+  for slot in reverse Int(first)..Int(searched) {
+    invariant boardings.follow(network, [start_at<N>(origin, first)])
+    invariant every later in slot..searched {
+      not network.is_worth_waiting(origin, first, later)
+        or boardings.has(network.first_slot(origin) + later)
+    }
+
+    id = network.first_slots[origin] + u32(slot)
+    if network.waiting_from[id].wide() <= first {
+      prove network.has_train(origin, slot)
+      boardings.add(id, Boarding { after: N.narrow(0), slot: N.narrow(slot) })
+    }
+  }
+}
+
+// Adds the rounds of one departure time, whose trains have been boarded, and begin at `first`.
+fn search_departure<N: Width>(
+  network: Network<N>,
+  origin: u32,
+  first: u32,
+  departs: ShortTime,
+  edit window: Window<N>,
+  edit riders: Riders<N>,
+  edit boardings: Boardings<N>,
+) {
+  spec searched = (old window).known.reach.best(0, origin).wide()
+  proved require origin < network.station_count() <= N.no_slot.wide() + 1,
+    findings.is_first_slot(network, origin, departs, first),
+    first < searched
+  proved require riders.capacity() >= network.station_count(),
+    boardings.follow(network, [start_at<N>(origin, first)])
+  proved require are_waited_for(network, origin, first, searched, boardings)
+  proved require window.is_sound(network, origin),
+    findings.is_closed(network.by_call, window.known.reach)
+  proved require every round in window.rounds { round.departs > departs }
+  claim riders.capacity() == (old riders).capacity()
+    and boardings.has_room()
+    and boardings.count == 0
+  claim window.is_sound(network, origin) and findings.is_closed(network.by_call, window.known.reach)
+  claim window.known.reach.best(0, origin).wide() == first
+  claim adds_departure((old window).rounds, departs, window.rounds)
+
+  spec var feeders: [Found<N>] = [start_at<N>(origin, first)]
+  spec var beaten = window.known.reach.row(0)
+  proof window.has_size(network, origin)
+  window.known.start(Arrival { station: N.narrow(origin), slot: N.narrow(first) })
+  proof departure_begins(network, origin, first, old window, window, boardings)
+
+  var changes: u32 = 0
+  while boardings.count > 0 {
+    invariant riders.capacity() == (old riders).capacity() and window.is_sound(network, origin)
+    invariant window.known.reach.station_count == network.station_count()
+    invariant window.known.reach.best(0, origin).wide() == first
+    invariant changes == 0 or (window.known.is_in_round() and window.known.changes + 1 == changes)
+    invariant adds_departure((old window).rounds, departs, window.rounds)
+      and window.rounds.size == old window.rounds.size + changes
+    invariant feeders
+      == if changes == 0 {
+        [start_at<N>(origin, first)]
+      } else {
+        window.rounds[window.rounds.size - 1].found
+      }
+
+    invariant boardings.follow(network, feeders)
+      and are_caught(feeders, window.known.reach.row(changes))
+    invariant is_closed_but(network.by_call, window.known.reach, changes, beaten)
+    invariant are_boarded(network, window.known.reach.row(changes), beaten, boardings)
+
+    spec before = window
+    spec boarded = boardings
+    spec reach = window.known.reach
+    proof boardings_have_calls(network, feeders, boardings)
+    window.known.begin_round(changes)
+    found = riders.ride(network, window.known, edit boardings)
+    proof rides_are_real(
+      network,
+      feeders,
+      boarded,
+      reach.row(changes),
+      reach.row(changes + 1),
+      found,
+    )
+    boardings.add_connections(network, found, window.known.earliest())
+    window.known.improve(found)
+    window.cuts.push(cuts_of(found, network.station_count()))
+    spec round = Round { departs, changes, found }
+    window.rounds.push(Round { departs, changes, found })
+    proof {
+      round_closes(
+        network,
+        reach,
+        changes,
+        beaten,
+        boarded,
+        round.found,
+        window.known.reach.row(changes + 1),
+      )
+      round_connects(
+        network,
+        reach,
+        changes,
+        round.found,
+        window.known.reach.row(changes + 1),
+        boardings,
+      )
+      round_links(
+        network,
+        origin,
+        first,
+        departs,
+        changes,
+        (old window).rounds,
+        before.rounds,
+        feeders,
+        round.found,
+      )
+      round_is_sound(network, origin, before, window, round)
+    }
+
+    spec feeders = round.found
+    spec beaten = reach.row(changes + 1)
+    changes += 1
+  }
+
+  proof departure_ends(network, window.known.reach, changes, beaten, boardings)
 }
