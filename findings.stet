@@ -284,3 +284,50 @@ pub proof fn linked_is_real<N: Width>(
     unfold runs(network.by_call, feeder.station, one.boarding.slot, one.station, one.arrival)
   }
 }
+
+pub proof fn linked_has_arrival<N: Width>(
+  network: Network<N>,
+  origin: Int,
+  rounds: [Round<N>],
+  at: Int,
+  one: Found<N>,
+) {
+  require are_linked(network, origin, rounds),
+    0 <= at < rounds.size,
+    rounds[at].found.has(one),
+    one.arrival != N.no_slot
+  claim network.has_arrival(one.station, one.arrival) and network.has_slot(one.station, one.arrival)
+
+  prove every from: N {
+    if runs(network.by_call, from, one.boarding.slot, one.station, one.arrival) {
+      network.has_arrival(one.station, one.arrival)
+    }
+  } by {
+    unfold runs(network.by_call, from, one.boarding.slot, one.station, one.arrival)
+  }
+
+  network.orders_arrivals(one.station, one.arrival, one.arrival)
+}
+
+pub proof fn closed_has_ride<N: Width>(
+  network: Network<N>,
+  reach: Reach<N>,
+  trains: Size,
+  from: N,
+  slot: N,
+  to: N,
+  arrival: N,
+) {
+  require is_closed(network.by_call, reach),
+    reach.station_count == network.station_count(),
+    runs(network.by_call, from, slot, to, arrival)
+  claim reach.best(trains, from.wide()) > slot or reach.best(trains + 1, to.wide()) <= arrival
+
+  calls = network.by_call
+  unfold is_closed(calls, reach)
+  unfold runs(calls, from, slot, to, arrival)
+  prove closes(calls, reach.row(trains), reach.row(trains + 1))
+  prove every call, hop in calls { hop.to.wide() < reach.station_count } by {
+    network.knows_call(call)
+  }
+}

@@ -95,7 +95,7 @@ fn search_day<N: Width>(network: Network<N>, station: u32, division: Division?) 
     search.search_window(network, station, by_time[bounds[window]..bounds[window + 1]])
   })
 
-  stitch.stitch(network, found)
+  stitch.stitch(network, station, found)
 }
 
 fn Timetable.station_number(self, name: Str) -> u32 fails NoSuchStation {

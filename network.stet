@@ -38,11 +38,13 @@ pub type Network<N: Width> {
   pub readonly waiting_from: List<N>,
   pub readonly arrival_times: List<ShortTime>,
   pub readonly departures: List<Departure>,
-  // For proofs: the hop that leads to each call of every train, and that call's times.
+  // For proofs: the hop that leads to each call of every train, that call's times, and the
+  // stations.
   pub readonly by_call: ProofOnly<List<Hop<N>>>,
   pub readonly times: ProofOnly<List<Times>>,
+  pub readonly stations: ProofOnly<List<Station>>,
 }
-  claim @first_slots.size > 0 and @times.size == @by_call.size
+  claim @first_slots.size == @stations.size + 1 and @times.size == @by_call.size
   claim @waiting_from.size == @hops.size and @departures.size == @hops.size
   claim @arrival_times.size == @hops.size and @hops.size <= u32.max_value()
   claim every first in @first_slots { first <= @hops.size }
@@ -53,7 +55,7 @@ pub fn Network.new(stations: [Station], take all: Calls) -> Network<N> {
   proved require all.are_in_trains(stations.size)
   claim result.station_count() == stations.size and result.times == all.times
   claim every call, hop in result.by_call { hop.to.wide() == all.stations[call] }
-  claim layout.follow_times(result.by_call, result.times, stations)
+  claim result.stations == stations
   claim rides.are_trains(result.by_call, all.train_starts)
 
   spec times = all.times
@@ -75,6 +77,7 @@ pub fn Network.new(stations: [Station], take all: Calls) -> Network<N> {
     departures,
     by_call: proof_only(laid_out.by_call),
     times: proof_only(times),
+    stations: proof_only(stations),
   }
 
   prove every call in 0..times.size { network.has_call(call) }

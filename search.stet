@@ -28,7 +28,13 @@ import ./width { Width }
 
 // What a window found: its rounds, latest first and then by fewest changes, and its best arrivals.
 // Each round's cuts are made at once, while its journeys are in the cache.
-pub data Window<N: Width> { rounds: List<Round<N>>, cuts: List<Cuts<N>>, known: Known<N> }
+pub data Window<N: Width> {
+  rounds: List<Round<N>>,
+  cuts: List<Cuts<N>>,
+  known: Known<N>,
+  // For proofs: the departure times that it searched, latest first.
+  times: ProofOnly<List<Int>>,
+}
 
 // Finds the journeys that no other in this window beats. Each item of the window is all the
 // departures from the origin at one time, and the latest has to be first.
@@ -36,11 +42,17 @@ pub fn search_window<N: Width>(network: Network<N>, origin: u32, window: [[Leavi
   proved require origin < network.station_count() <= N.no_slot.wide() + 1,
     window.size > 0,
     are_departures(network, origin, window)
-  claim result.is_search_of(network, origin, times_of(window))
+  claim result.times == times_of(window) and result.is_search_of(network, origin, result.times)
 
-  var found = Window { rounds: [], cuts: [], known: Known<N>(network.station_count()) }
-  var riders = Riders<N>(network.station_count()), boardings = Boardings<N> {}
   spec times = times_of(window)
+  var found = Window {
+    rounds: [],
+    cuts: [],
+    known: Known<N>(network.station_count()),
+    times: proof_only(times),
+  }
+
+  var riders = Riders<N>(network.station_count()), boardings = Boardings<N> {}
   proof nothing_is_found(network, origin, found)
 
   // The origin's slots from here on have been searched.
@@ -53,7 +65,7 @@ pub fn search_window<N: Width>(network: Network<N>, origin: u32, window: [[Leavi
       == if at == 0 { network.slots_at(origin) } else { first_of(window[at - 1]).slot }
     invariant found.known.reach.best(0, origin).wide()
       == if at == 0 { N.no_slot.wide() } else { searched }
-    invariant found.is_search_of(network, origin, times[..at])
+    invariant found.times == times and found.is_search_of(network, origin, times[..at])
 
     Leaving { slot: first, time: departs } = together[together.size - 1]
     spec before = found

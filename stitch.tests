@@ -1,4 +1,4 @@
-import ./model { Outcome }
+import ./model
 import ./samples { Railway, network_of, stations, tangle, train }
 
 // Searches from the first station, with a window for each departure time.
@@ -7,19 +7,19 @@ fn windows_of(network: Network<u16>) -> List<Window<u16>> {
   leaving.chunks_by(one => one.time).map(together => search.search_window(network, 0, [together]))
 }
 
-fn outcomes_of(listing: Listing<u16>, station: Size) -> List<Outcome> {
+fn listed_at(listing: Listing<u16>, station: Size) -> List<model.Outcome> {
   listing.labels(station).map(label => {
     round = listing.rounds[label.round]
     outcome(round.departs, label.arrives, round.changes)
   })
 }
 
-fn outcome(departs: Int, arrives: Int, changes: Int) -> Outcome {
-  Outcome { departs, arrives, changes }
+fn outcome(departs: Int, arrives: Int, changes: Int) -> model.Outcome {
+  model.Outcome { departs, arrives, changes }
 }
 
 // Makes a railway with just these journeys from A to Z, each on its own line, and stitches them.
-fn stitched(journeys: [Outcome]) -> List<Outcome> {
+fn stitched(journeys: [model.Outcome]) -> List<model.Outcome> {
   var railway = Railway { stations: stations("AZ"), trains: [] }
   for journey in journeys {
     var at = Text("A")
@@ -34,7 +34,7 @@ fn stitched(journeys: [Outcome]) -> List<Outcome> {
   }
 
   network = network_of(railway.stations, railway.trains)
-  outcomes_of(stitch(network, windows_of(network)), 1)
+  listed_at(stitch(network, 0, windows_of(network)), 1)
 }
 
 test "a journey is dropped if a later window does as well" {
@@ -56,7 +56,7 @@ test "it keeps exactly the windows' journeys that no other beats, once each" (se
   railway = tangle(seed, 7, 20)
   network = network_of(railway.stations, railway.trains)
   windows = windows_of(network)
-  var all = List.filled(7, List<Outcome>())
+  var all = List.filled(7, List<model.Outcome>())
   for round in windows.flat_map(window => window.rounds) {
     for found in round.found {
       arrives = network.arrival_times[network.first_slots[found.station] + found.arrival]
@@ -64,8 +64,8 @@ test "it keeps exactly the windows' journeys that no other beats, once each" (se
     }
   }
 
-  listing = stitch(network, windows)
+  listing = stitch(network, 0, windows)
   for station, outcomes in all {
-    expect outcomes_of(listing, station) == model.unbeaten(outcomes)
+    expect listed_at(listing, station) == model.unbeaten(outcomes)
   }
 }

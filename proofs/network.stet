@@ -23,6 +23,7 @@ spec fn Network.is_laid_out(self) -> Bool {
   opaque
 
   layout.leave_apart(@by_call)
+    and layout.follow_times(@by_call, @times, @stations)
     and (every j in 0..@first_slots.size {
       every i in 0..j { @first_slots[i] <= @first_slots[j] }
     })
@@ -183,4 +184,44 @@ pub proof fn Network.trains_have_slots(self, station: Int, slot: Int) {
   ) is some(call) {
     @knows_call(call)
   }
+}
+
+pub proof fn Network.knows_times(self, a: Int, b: Int) {
+  require 0 <= a < @by_call.size, 0 <= b < @by_call.size
+
+  spec first = @by_call[a]
+  claim first.to.wide() < @stations.size
+  claim (first.arrival != N.no_slot) == (@times[a].arrives >= 0)
+  claim (first.onward != N.no_slot) == (@times[a].departs != calls.end_of_line)
+  claim first.to != @by_call[b].to
+    or layout.compare_alike(
+      first,
+      @by_call[b],
+      @times[a],
+      @times[b],
+      @stations[first.to.wide()].transfer_time,
+    )
+
+  unfold @is_laid_out()
+}
+
+pub spec fn Network.arrival_time(self, station: N, slot: N) -> ShortTime {
+  @arrival_times.get(@id_of(station, slot)) else 0
+}
+
+pub spec fn Network.has_arrival(self, station: N, slot: N) -> Bool {
+  slot != N.no_slot and any hop in @by_call { hop.to == station and hop.arrival == slot }
+}
+
+pub proof fn Network.orders_arrivals(self, station: N, a: N, b: N) {
+  require @has_arrival(station, a), @has_arrival(station, b)
+  claim @has_slot(station, a)
+    and (a <= b) == (@arrival_time(station, a) <= @arrival_time(station, b))
+
+  first = @by_call.find_where(hop => hop.to == station and hop.arrival == a) else 0
+  second = @by_call.find_where(hop => hop.to == station and hop.arrival == b) else 0
+  @knows_call(first)
+  @knows_call(second)
+  @knows_times(first, second)
+  @knows_times(second, first)
 }

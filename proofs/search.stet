@@ -185,7 +185,7 @@ proof fn nothing_is_found<N: Width>(network: Network<N>, origin: Int, window: Wi
   unfold window.is_search_of(network, origin, [])
 }
 
-proof fn Window.has_size(self, network: Network<N>, origin: Int) {
+pub proof fn Window.has_size(self, network: Network<N>, origin: Int) {
   require @is_sound(network, origin)
   claim @known.reach.station_count == network.station_count()
 
