@@ -5,11 +5,10 @@
 
 pub module
 
-import parallel
 import ./calls { Calls }
+import ./day
 import ./directory { Directory }
 import ./network { Departure, Network }
-import ./search
 import ./stitch { Listing }
 import ./timetable
 import ./tracing
@@ -76,26 +75,11 @@ pub fn Timetable.poster(self, origin: Str, division: Division? = none) -> Poster
 
   station = @station_number(origin)
   listing: AnyListing = match @network {
-    :narrow(network) => :narrow(search_day(network, station, division))
-    :wide(network) => :wide(search_day(network, station, division))
+    :narrow(network) => :narrow(day.search_day(network, station, division))
+    :wide(network) => :wide(day.search_day(network, station, division))
   }
 
   Poster { timetable: self, origin: station, listing }
-}
-
-fn search_day<N: Width>(network: Network<N>, station: u32, division: Division?) -> Listing<N> {
-  from network
-
-  departures = network.leaving(station)
-
-  // Trains that leave together stay in one window, since they compete on equal terms.
-  by_time = departures.chunks_by(departure => departure.time)
-  bounds = windows.bounds(by_time.map(together => Int(together[0].time)), division)
-  found = parallel.filled_by(bounds.size - 1, window => {
-    search.search_window(network, station, by_time[bounds[window]..bounds[window + 1]])
-  })
-
-  stitch.stitch(network, station, found)
 }
 
 fn Timetable.station_number(self, name: Str) -> u32 fails NoSuchStation {

@@ -45,6 +45,7 @@ pub type Network<N: Width> {
   pub readonly stations: ProofOnly<List<Station>>,
 }
   claim @first_slots.size == @stations.size + 1 and @times.size == @by_call.size
+  claim @stations.size <= N.no_slot.wide()
   claim @waiting_from.size == @hops.size and @departures.size == @hops.size
   claim @arrival_times.size == @hops.size and @hops.size <= u32.max_value()
   claim every first in @first_slots { first <= @hops.size }
@@ -52,6 +53,7 @@ pub type Network<N: Width> {
   claim @is_laid_out()
 
 pub fn Network.new(stations: [Station], take all: Calls) -> Network<N> {
+  require stations.size <= N.no_slot.wide()
   proved require all.are_in_trains(stations.size)
   claim result.station_count() == stations.size and result.times == all.times
   claim every call, hop in result.by_call { hop.to.wide() == all.stations[call] }

@@ -16,6 +16,7 @@
 part proofs/search
 
 import ./boarding { Boardings }
+import ./calls { no_time }
 import ./findings
 import ./known { Arrival, Known }
 import ./network { Hop, Leaving, Network }
@@ -36,10 +37,41 @@ pub data Window<N: Width> {
   times: ProofOnly<List<Int>>,
 }
 
-// Finds the journeys that no other in this window beats. Each item of the window is all the
-// departures from the origin at one time, and the latest has to be first.
-pub fn search_window<N: Width>(network: Network<N>, origin: u32, window: [[Leaving]]) -> Window<N> {
-  proved require origin < network.station_count() <= N.no_slot.wide() + 1,
+// Returns the first of the trains that leave at each time, latest first. Trains that leave together
+// are searched together, since they compete on equal terms.
+pub fn departures_from<N: Width>(network: Network<N>, origin: u32) -> List<Leaving> {
+  require origin < network.station_count()
+  claim are_departures(network, origin, result)
+  claim every slot in 0..network.slots_at(origin) {
+    network.time_at(origin, slot) == no_time
+      or any first in result { first.time == network.time_at(origin, slot) }
+  }
+
+  leaving = network.leaving(origin)
+  proof network.orders_departures(origin)
+  var firsts = List<Leaving>()
+  for at, one in leaving {
+    invariant are_departures(network, origin, firsts)
+    invariant every first in firsts {
+      at == leaving.size or (first.time > leaving[at].time and first.slot > leaving[at].slot)
+    }
+
+    invariant every done in leaving[..at] {
+      leaving.get(at)?.time == done.time or any first in firsts { first.time == done.time }
+    }
+
+    if leaving.get(at + 1)?.time != one.time {
+      prove findings.is_first_slot(network, origin, one.time, one.slot)
+      firsts.push(one)
+    }
+  }
+
+  firsts
+}
+
+// Finds the journeys that no other in this window beats. It's a part of departures_from.
+pub fn search_window<N: Width>(network: Network<N>, origin: u32, window: [Leaving]) -> Window<N> {
+  proved require origin < network.station_count(),
     window.size > 0,
     are_departures(network, origin, window)
   claim result.times == times_of(window) and result.is_search_of(network, origin, result.times)
@@ -57,17 +89,16 @@ pub fn search_window<N: Width>(network: Network<N>, origin: u32, window: [[Leavi
 
   // The origin's slots from here on have been searched.
   var searched = network.first_slots[origin + 1] - network.first_slots[origin]
-  for at, together in window {
+  for at, leaving in window {
     invariant riders.capacity() >= network.station_count()
       and boardings.has_room()
       and boardings.count == 0
-    invariant searched
-      == if at == 0 { network.slots_at(origin) } else { first_of(window[at - 1]).slot }
+    invariant searched == if at == 0 { network.slots_at(origin) } else { window[at - 1].slot }
     invariant found.known.reach.best(0, origin).wide()
       == if at == 0 { N.no_slot.wide() } else { searched }
     invariant found.times == times and found.is_search_of(network, origin, times[..at])
 
-    Leaving { slot: first, time: departs } = together[together.size - 1]
+    Leaving { slot: first, time: departs } = leaving
     spec before = found
     proof found.is_later_than(network, origin, times[..at], departs)
     board_at_origin(network, origin, first, searched, edit boardings)
@@ -88,8 +119,7 @@ fn board_at_origin<N: Width>(
   searched: u32,
   edit boardings: Boardings<N>,
 ) {
-  proved require origin < network.station_count() <= N.no_slot.wide() + 1,
-    first < searched <= network.slots_at(origin)
+  proved require origin < network.station_count(), first < searched <= network.slots_at(origin)
   proved require boardings.has_room(), boardings.count == 0
   claim boardings.follow(network, [start_at<N>(origin, first)])
   claim are_waited_for(network, origin, first, searched, boardings)
@@ -121,7 +151,7 @@ fn search_departure<N: Width>(
   edit boardings: Boardings<N>,
 ) {
   spec searched = (old window).known.reach.best(0, origin).wide()
-  proved require origin < network.station_count() <= N.no_slot.wide() + 1,
+  proved require origin < network.station_count(),
     findings.is_first_slot(network, origin, departs, first),
     first < searched
   proved require riders.capacity() >= network.station_count(),

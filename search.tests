@@ -4,8 +4,7 @@ import ./samples { Railway, network_of, stations, tangle, train }
 // Searches the whole day from the first station as one window.
 fn outcomes(railway: Railway, destination: Int) -> List<Outcome> {
   network = network_of(railway.stations, railway.trains)
-  departures = network.leaving(0)
-  window = search_window(network, 0, departures.chunks_by(departure => departure.time))
+  window = search_window(network, 0, departures_from(network, 0))
   window.rounds.reversed().filter_map(round => {
     found = try round.found.first_where(one => one.station == destination)
     arrives = network.arrival_times[network.first_slots[destination] + found.arrival]

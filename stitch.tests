@@ -3,8 +3,7 @@ import ./samples { Railway, network_of, stations, tangle, train }
 
 // Searches from the first station, with a window for each departure time.
 fn windows_of(network: Network<u16>) -> List<Window<u16>> {
-  leaving = network.leaving(0)
-  leaving.chunks_by(one => one.time).map(together => search.search_window(network, 0, [together]))
+  search.departures_from(network, 0).map(first => search.search_window(network, 0, [first]))
 }
 
 fn listed_at(listing: Listing<u16>, station: Size) -> List<model.Outcome> {

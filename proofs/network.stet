@@ -225,3 +225,38 @@ pub proof fn Network.orders_arrivals(self, station: N, a: N, b: N) {
   @knows_times(first, second)
   @knows_times(second, first)
 }
+
+// A slot with a time has a train, and a station's trains are in order of time.
+pub proof fn Network.orders_departures(self, station: Int) {
+  require 0 <= station < @station_count()
+  claim every slot in 0..@slots_at(station) {
+    @time_at(station, slot) == no_time
+      or (@time_at(station, slot) >= 0 and @has_train(station, slot))
+  } by {
+    @knows_station(station)
+    if @has_train(station, slot) { @train_has_time(station, slot, slot) }
+  }
+
+  claim every b in 0..@slots_at(station) {
+    every a in 0..b {
+      if @has_train(station, a) and @has_train(station, b) {
+        @time_at(station, a) <= @time_at(station, b)
+      }
+    }
+  } by {
+    @train_has_time(station, a, b)
+  }
+}
+
+proof fn Network.train_has_time(self, station: Int, a: Int, b: Int) {
+  require @has_train(station, a), @has_train(station, b), a <= b
+  claim no_time <= @time_at(station, a) <= @time_at(station, b)
+
+  @trains_have_slots(station, a)
+  @trains_have_slots(station, b)
+  (first, second) = (@call_in(@first_slot(station) + a), @call_in(@first_slot(station) + b))
+  @knows_call(first)
+  @knows_call(second)
+  @knows_times(first, second)
+  @knows_times(second, first)
+}

@@ -1,30 +1,16 @@
 // Why a window's search finds real journeys, and matches every journey that there is.
 part of search
 
-pub spec fn first_of(together: [Leaving]) -> Leaving {
-  together.last() else Leaving { slot: 0, time: 0 }
-}
+pub spec fn times_of(window: [Leaving]) -> [Int] { window.map(first => Int(first.time)) }
 
-pub spec fn times_of(window: [[Leaving]]) -> [Int] {
-  window.map(together => Int(first_of(together).time))
-}
-
-// Each item ends with the first train that leaves at its time, and they're latest first.
-pub spec fn are_departures<N: Width>(
-  network: Network<N>,
-  origin: Int,
-  window: [[Leaving]],
-) -> Bool {
-  (every together in window {
-    first = first_of(together)
-    together.size > 0
-      and first.time >= 0
-      and findings.is_first_slot(network, origin, first.time, first.slot)
+// Each is the first train that leaves at its time, and they're latest first.
+pub spec fn are_departures<N: Width>(network: Network<N>, origin: Int, window: [Leaving]) -> Bool {
+  (every first in window {
+    first.time >= 0 and findings.is_first_slot(network, origin, first.time, first.slot)
   })
     and every j in 0..window.size {
       every i in 0..j {
-        first_of(window[i]).time > first_of(window[j]).time
-          and first_of(window[i]).slot > first_of(window[j]).slot
+        window[i].time > window[j].time and window[i].slot > window[j].slot
       }
     }
 }
