@@ -119,7 +119,7 @@ fn Poster.list_journeys<N: Width>(self, listing: Listing<N>, station: u32) -> Li
 
   train_names = @timetable.train_names[..]
   station_names = @timetable.directory.names[..]
-  rides = tracing.rides_to(listing, @origin, station)
+  rides = tracing.rides_to(listing, station)
   departures = listing.network.departures[..]
   arrival_times = listing.network.arrival_times[..]
   for ride in rides { train_names.prefetch(departures[ride.departure].train) }

@@ -2,9 +2,12 @@
 //
 // Most reads here miss the cache. So a destination's journeys go back side by side, a leg at a
 // time, and their misses overlap.
+part proofs/tracing
+
+import ./findings
 import ./network { SlotId }
-import ./rounds { Boarding }
-import ./stitch { Listing }
+import ./rounds { Boarding, Found }
+import ./stitch { Label, Listing }
 import ./width { Width }
 
 // A journey's last ride has no arrival slot, as its Label has the time.
@@ -14,24 +17,43 @@ pub data Ride { departure: SlotId, arrival: SlotId, to: u32 }
 data Cursor<N: Width> { position: Int, round: u32, boarding: Boarding<N> }
 
 // Returns every ride, in order, of one journey to the destination after another.
-pub fn rides_to<N: Width>(listing: Listing<N>, origin: u32, destination: u32) -> List<Ride> {
+pub fn rides_to<N: Width>(listing: Listing<N>, destination: u32) -> List<Ride> {
+  require destination < listing.network.station_count()
+  spec steps = steps_to(listing, destination, listing.labels_to(destination))
+  claim result.size == steps.size
+    and every at, step in steps { result[at] == ride_of(listing, step) }
+
   labels = listing.labels(destination)
   rounds = listing.rounds[..]
-  first_slots = listing.network.first_slots[..]
-  departures = listing.network.departures[..]
-  arrival_times = listing.network.arrival_times[..]
-  start = first_slots[origin]
+  start = listing.network.first_slots[listing.origin]
+  proof steps_are_chained(listing, destination, labels.size)
 
-  var ride_count = 0
-  var cursors = labels.map(label => {
+  var cursors = List<Cursor<N>>(), ride_count = 0
+  cursors.reserve(labels.size)
+  for done, label in labels {
+    invariant ride_count == steps_to(listing, destination, labels[..done]).size
+    invariant are_ends(steps_to(listing, destination, labels[..done]), cursors)
+
     rounds[max(label.round, 1) - 1].found.prefetch(label.boarding.after.wide())
     ride_count += Int(rounds[label.round].changes) + 1
-    Cursor { position: ride_count - 1, round: label.round, boarding: label.boarding }
-  })
+    cursor = Cursor { position: ride_count - 1, round: label.round, boarding: label.boarding }
+    proof one_more_end(listing, destination, done, cursors, cursor)
+    cursors.push(cursor)
+  }
 
   // Each ride is taken to leave from the origin, until one is found before it.
+  spec ends = cursors
+  prove are_ends(steps, ends)
   var rides = List.filled(ride_count, Ride { departure: 0, arrival: 0, to: 0 }), left = 0
   for at in 0..cursors.size {
+    invariant 0 <= left <= at and cursors.size == ends.size and rides.size == steps.size
+    invariant every later in at..ends.size { cursors[later] == ends[later] }
+    invariant every done in ends[..at] {
+      rides[done.position] == guess_of(listing, steps[done.position])
+    }
+
+    invariant are_cursors(steps, 0, position_of(ends, at, steps.size), cursors[..left])
+
     cursor = cursors[at]
     rides[cursor.position] = Ride {
       departure: start + cursor.boarding.slot.wide(),
@@ -43,27 +65,83 @@ pub fn rides_to<N: Width>(listing: Listing<N>, origin: u32, destination: u32) ->
     left += Int(rounds[cursor.round].changes > 0)
   }
 
+  spec var depth = 0
   while left > 0 {
-    edit active = cursors[..left]
-    left = 0
-    for at in 0..active.size {
-      Cursor { position, round: later, boarding } = active[at]
-      round = later - 1
-      before = rounds[round].found[boarding.after.wide()]
-      to = before.station.wide()
-      arrival = first_slots[to] + before.arrival.wide()
-      departure = first_slots[to] + boarding.slot.wide()
-      goes_on = Int(rounds[round].changes > 0)
-      rounds[round - goes_on].found.prefetch(before.boarding.after.wide())
-      arrival_times.prefetch(arrival)
-      departures.prefetch(departure)
+    invariant 0 <= left <= cursors.size and depth >= 0
+    invariant are_cursors(steps, depth, steps.size, cursors[..left])
+      and are_traced(listing, steps, depth, 0, rides)
+    decreases if left > 0 { steps.size - depth } else { 0 }
 
-      rides[position].departure = departure
-      rides[position - 1] = Ride { departure: start + before.boarding.slot.wide(), arrival, to }
-      active[left] = Cursor { position: position - 1, round, boarding: before.boarding }
-      left += goes_on
+    prove depth < steps.size by {
+      step_has_later(listing, destination, steps, cursors[0].position, 0)
     }
+
+    left = go_back(
+      listing,
+      edit cursors[..left],
+      edit rides,
+      proof_only(Progress { destination, steps, depth }),
+    )
+    spec depth += 1
+  }
+
+  prove every at, step in steps { step.depth <= depth } by {
+    if step.depth > depth { step_has_later(listing, destination, steps, at, depth) }
   }
 
   rides
+}
+
+// Takes each cursor back by one ride. Those with further to go move to the front, and it returns
+// how many do.
+inline fn go_back<N: Width>(
+  listing: Listing<N>,
+  edit active: [Cursor<N>],
+  edit rides: [Ride],
+  progress: ProofOnly<Progress<N>>,
+) -> Int {
+  spec steps = progress.steps
+  spec depth = progress.depth
+  proved require depth >= 0, are_chained(listing, progress.destination, steps)
+  proved require are_cursors(steps, depth, steps.size, active),
+    are_traced(listing, steps, depth, 0, rides)
+  claim 0 <= result <= active.size and are_cursors(steps, depth + 1, steps.size, active[..result])
+  claim are_traced(listing, steps, depth + 1, 0, rides)
+
+  rounds = listing.rounds[..]
+  first_slots = listing.network.first_slots[..]
+  departures = listing.network.departures[..]
+  arrival_times = listing.network.arrival_times[..]
+  start = first_slots[listing.origin]
+  var left = 0
+  for at in 0..active.size {
+    spec next = position_of(old active, at, steps.size)
+
+    invariant 0 <= left <= at
+      and every later in at..active.size { active[later] == (old active)[later] }
+    invariant are_cursors(steps, depth + 1, next - 1, active[..left])
+      and are_traced(listing, steps, depth, next, rides)
+
+    Cursor { position, round: later, boarding } = active[at]
+    round = later - 1
+    before = rounds[round].found[boarding.after.wide()]
+    to = before.station.wide()
+    arrival = first_slots[to] + before.arrival.wide()
+    departure = first_slots[to] + boarding.slot.wide()
+    goes_on = Int(rounds[round].changes > 0)
+    rounds[round - goes_on].found.prefetch(before.boarding.after.wide())
+    arrival_times.prefetch(arrival)
+    departures.prefetch(departure)
+
+    spec traced = rides
+    spec moved = active[..left]
+    rides[position].departure = departure
+    rides[position - 1] = Ride { departure: start + before.boarding.slot.wide(), arrival, to }
+    active[left] = Cursor { position: position - 1, round, boarding: before.boarding }
+    proof cursor_goes_back(listing, progress, old active, at, traced, rides, moved, active[left])
+    prove active[..left + goes_on] == if goes_on == 1 { moved + [active[left]] } else { moved }
+    left += goes_on
+  }
+
+  left
 }

@@ -1,0 +1,340 @@
+// Why following the journeys back side by side gives each its own rides.
+part of tracing
+
+// A journey that a listed one extends by `depth` more rides.
+pub spec data Step<N: Width> { round: Int, changes: Int, depth: Int, found: Found<N> }
+
+spec data Progress<N: Width> { destination: Int, steps: List<Step<N>>, depth: Int }
+
+pub spec fn step_before<N: Width>(listing: Listing<N>, step: Step<N>) -> Step<N> {
+  round = listing.rounds.get(step.round - 1) else return Step { ..step, changes: step.changes - 1 }
+  found = round.found.get(step.found.boarding.after.wide()) else step.found
+  Step { round: step.round - 1, changes: step.changes - 1, depth: step.depth + 1, found }
+}
+
+pub spec fn last_step<N: Width>(listing: Listing<N>, destination: Int, label: Label<N>) -> Step<N> {
+  found = stitch.found_for(listing.rounds, label, destination)
+    else Found { station: N.no_slot, arrival: N.no_slot, boarding: label.boarding }
+  Step { round: label.round, changes: listing.outcome(label).changes, depth: 0, found }
+}
+
+// The steps that lead to this one, and then the step itself.
+pub spec fn steps_of<N: Width>(listing: Listing<N>, step: Step<N>) -> [Step<N>] {
+  decreases step.changes
+  claim result.size == max(step.changes, 0) + 1 and result[result.size - 1] == step
+
+  if step.changes <= 0 { [step] } else { steps_of(listing, step_before(listing, step)) + [step] }
+}
+
+pub spec fn steps_to<N: Width>(
+  listing: Listing<N>,
+  destination: Int,
+  labels: [Label<N>],
+) -> [Step<N>] {
+  last = labels.last() else return []
+  steps_to(listing, destination, labels[..labels.size - 1])
+    + steps_of(listing, last_step(listing, destination, last))
+}
+
+pub spec fn boarded_at<N: Width>(listing: Listing<N>, step: Step<N>) -> Int {
+  if step.changes > 0 { step_before(listing, step).found.station.wide() } else { listing.origin }
+}
+
+pub spec fn ride_of<N: Width>(listing: Listing<N>, step: Step<N>) -> Ride {
+  ride_from(listing, boarded_at(listing, step), step)
+}
+
+spec fn guess_of<N: Width>(listing: Listing<N>, step: Step<N>) -> Ride {
+  ride_from(listing, listing.origin, step)
+}
+
+spec fn ride_from<N: Width>(listing: Listing<N>, station: Int, step: Step<N>) -> Ride {
+  Found { station: to, arrival, boarding } = step.found
+  Ride {
+    departure: u32.of(listing.network.first_slot(station) + boarding.slot.wide()) else 0,
+    arrival: if step.depth == 0 { 0 } else { u32.of(listing.network.id_of(to, arrival)) else 0 },
+    to: to.wide(),
+  }
+}
+
+// The step is a journey of its round, and stitching kept it.
+pub spec fn is_real<N: Width>(listing: Listing<N>, step: Step<N>) -> Bool {
+  listing.rounds.get(step.round) is some(round)
+    and round.changes == step.changes
+    and round.found.has(step.found)
+    and step.found.arrival != N.no_slot
+    and step.depth >= 0
+}
+
+// Each step but a journey's first comes just after the one that it extends.
+pub spec fn is_chained<N: Width>(
+  listing: Listing<N>,
+  destination: Int,
+  steps: [Step<N>],
+  at: Int,
+) -> Bool {
+  require 0 <= at < steps.size
+
+  step = steps[at]
+  is_real(listing, step)
+    and (step.changes == 0 or (at > 0 and steps[at - 1] == step_before(listing, step)))
+    and if step.depth == 0 {
+      step.found.station.wide() == destination
+    } else {
+      at + 1 < steps.size and steps[at + 1].changes > 0 and steps[at + 1].depth + 1 == step.depth
+    }
+}
+
+spec fn are_chained<N: Width>(listing: Listing<N>, destination: Int, steps: [Step<N>]) -> Bool {
+  every at in 0..steps.size { is_chained(listing, destination, steps, at) }
+}
+
+pub proof fn real_step_before<N: Width>(listing: Listing<N>, step: Step<N>) {
+  require is_real(listing, step)
+
+  spec before = step_before(listing, step)
+  claim if step.changes == 0 {
+    findings.is_first_ride(
+      listing.network,
+      listing.origin,
+      listing.rounds[step.round].departs,
+      step.found,
+    )
+  } else {
+    is_real(listing, before)
+      and before.depth == step.depth + 1
+      and listing.rounds[before.round].departs == listing.rounds[step.round].departs
+      and findings.extends(listing.network, listing.rounds[step.round - 1].found, step.found)
+  }
+
+  listing.knows_labels(0)
+}
+
+pub proof fn steps_lead_up<N: Width>(listing: Listing<N>, last: Step<N>) {
+  require is_real(listing, last)
+  decreases last.changes
+
+  spec steps = steps_of(listing, last)
+  claim every at, step in steps {
+    is_real(listing, step)
+      and step.changes == at
+      and step.depth == last.depth + last.changes - at
+      and listing.rounds[step.round].departs == listing.rounds[last.round].departs
+  }
+
+  claim every at in 1..steps.size { steps[at - 1] == step_before(listing, steps[at]) }
+
+  real_step_before(listing, last)
+  if last.changes > 0 { steps_lead_up(listing, step_before(listing, last)) }
+}
+
+pub proof fn last_step_is_real<N: Width>(listing: Listing<N>, destination: Int, label: Label<N>) {
+  require listing.labels_to(destination).has(label)
+
+  spec step = last_step(listing, destination, label)
+  claim is_real(listing, step)
+    and step.found.station.wide() == destination
+    and step.found.boarding == label.boarding
+  claim label.arrives == listing.network.arrival_time(step.found.station, step.found.arrival)
+
+  listing.knows_labels(destination)
+}
+
+proof fn steps_are_chained<N: Width>(listing: Listing<N>, destination: Int, count: Int) {
+  spec labels = listing.labels_to(destination)
+
+  require 0 <= count <= labels.size
+  decreases count
+
+  claim are_chained(listing, destination, steps_to(listing, destination, labels[..count]))
+
+  if count > 0 {
+    steps_are_chained(listing, destination, count - 1)
+    last_step_is_real(listing, destination, labels[count - 1])
+    last = last_step(listing, destination, labels[count - 1])
+    steps_lead_up(listing, last)
+    prove are_chained(listing, destination, steps_of(listing, last))
+    chains_join(
+      listing,
+      destination,
+      steps_to(listing, destination, labels[..count - 1]),
+      steps_of(listing, last),
+    )
+  }
+}
+
+proof fn chains_join<N: Width>(listing: Listing<N>, destination: Int, a: [Step<N>], b: [Step<N>]) {
+  require are_chained(listing, destination, a), are_chained(listing, destination, b)
+  claim every at in 0..a.size + b.size { is_chained(listing, destination, a + b, at) } by {
+    if at < a.size {
+      prove is_chained(listing, destination, a, at)
+    } else {
+      prove is_chained(listing, destination, b, at - a.size)
+    }
+  }
+}
+
+// A step is followed by one at each lesser depth.
+proof fn step_has_later<N: Width>(
+  listing: Listing<N>,
+  destination: Int,
+  steps: [Step<N>],
+  at: Int,
+  depth: Int,
+) {
+  require are_chained(listing, destination, steps),
+    0 <= at < steps.size,
+    0 <= depth <= steps[at].depth
+  decreases steps.size - at
+
+  spec later = at + steps[at].depth - depth
+  claim later < steps.size
+    and steps[later].depth == depth
+    and (later == at or steps[later].changes > 0)
+
+  prove is_chained(listing, destination, steps, at)
+  if depth < steps[at].depth { step_has_later(listing, destination, steps, at + 1, depth) }
+}
+
+spec fn is_cursor<N: Width>(steps: [Step<N>], depth: Int, cursor: Cursor<N>) -> Bool {
+  steps.get(cursor.position) is some(step)
+    and step.depth == depth
+    and step.round == cursor.round
+    and step.found.boarding == cursor.boarding
+}
+
+spec fn ascend<N: Width>(cursors: [Cursor<N>]) -> Bool {
+  every j in 0..cursors.size {
+    every i in 0..j { cursors[i].position < cursors[j].position }
+  }
+}
+
+// There's a cursor at the last step of each journey.
+spec fn are_ends<N: Width>(steps: [Step<N>], cursors: [Cursor<N>]) -> Bool {
+  ascend(cursors)
+    and (every cursor in cursors { is_cursor(steps, 0, cursor) })
+    and every at, step in steps {
+      step.depth != 0 or any cursor in cursors { cursor.position == at }
+    }
+}
+
+// Before the end, there's a cursor at each step of this depth that isn't its journey's first.
+spec fn are_cursors<N: Width>(
+  steps: [Step<N>],
+  depth: Int,
+  end: Int,
+  cursors: [Cursor<N>],
+) -> Bool {
+  ascend(cursors)
+    and (every cursor in cursors {
+      is_cursor(steps, depth, cursor)
+        and cursor.position < end
+        and steps[cursor.position].changes > 0
+    })
+    and every at, step in steps {
+      at >= end
+        or step.depth != depth
+        or step.changes <= 0
+        or any cursor in cursors { cursor.position == at }
+    }
+}
+
+spec fn position_of<N: Width>(cursors: [Cursor<N>], at: Int, end: Int) -> Int {
+  cursors.get(at)?.position else end + 1
+}
+
+// The rides are right down to this depth, where they're guesses. Before `next`, that's one deeper.
+spec fn are_traced<N: Width>(
+  listing: Listing<N>,
+  steps: [Step<N>],
+  depth: Int,
+  next: Int,
+  rides: [Ride],
+) -> Bool {
+  rides.size == steps.size and every at, step in steps {
+    if step.depth < depth or (step.depth == depth and at < next) {
+      rides[at] == ride_of(listing, step)
+    } else if step.depth == depth or (step.depth == depth + 1 and at + 1 < next) {
+      rides[at] == guess_of(listing, step)
+    }
+  }
+}
+
+proof fn one_more_end<N: Width>(
+  listing: Listing<N>,
+  destination: Int,
+  done: Int,
+  cursors: [Cursor<N>],
+  cursor: Cursor<N>,
+) {
+  spec labels = listing.labels_to(destination)
+
+  require 0 <= done < labels.size, labels[done].round < listing.rounds.size
+
+  spec before = steps_to(listing, destination, labels[..done])
+  spec after = steps_to(listing, destination, labels[..done + 1])
+
+  require are_ends(before, cursors),
+    cursor.round == labels[done].round,
+    cursor.boarding == labels[done].boarding
+  require cursor.position == before.size + listing.rounds[cursor.round].changes
+
+  claim after.size == cursor.position + 1 and are_ends(after, cursors + [cursor])
+
+  last_step_is_real(listing, destination, labels[done])
+  last = last_step(listing, destination, labels[done])
+  steps_lead_up(listing, last)
+  prove after == before + steps_of(listing, last) and (cursors + [cursor])[cursors.size] == cursor
+}
+
+proof fn cursor_goes_back<N: Width>(
+  listing: Listing<N>,
+  progress: Progress<N>,
+  active: [Cursor<N>],
+  at: Int,
+  before: [Ride],
+  rides: [Ride],
+  moved: [Cursor<N>],
+  cursor: Cursor<N>,
+) {
+  spec steps = progress.steps
+  spec depth = progress.depth
+
+  require depth >= 0,
+    are_chained(listing, progress.destination, steps),
+    are_cursors(steps, depth, steps.size, active),
+    0 <= at < active.size
+
+  spec position = active[at].position
+  spec next = position_of(active, at + 1, steps.size)
+
+  require position > 0,
+    are_traced(listing, steps, depth, position, before),
+    are_cursors(steps, depth + 1, position - 1, moved)
+  require rides == before
+    .with_item_at(position, ride_of(listing, steps[position]))
+    .with_item_at(position - 1, guess_of(listing, steps[position - 1]))
+  require cursor.position == position - 1, is_cursor(steps, depth + 1, cursor)
+
+  claim are_traced(listing, steps, depth, next, rides)
+  claim are_cursors(
+    steps,
+    depth + 1,
+    next - 1,
+    if steps[position - 1].changes > 0 { moved + [cursor] } else { moved },
+  )
+
+  prove every between in position + 1..min(next, steps.size) {
+    steps[between].depth != depth or steps[between].changes == 0
+  } by {
+    prove is_chained(listing, progress.destination, steps, between)
+  }
+
+  prove every between in position..min(next - 1, steps.size) {
+    steps[between].depth != depth + 1
+  } by {
+    prove is_chained(listing, progress.destination, steps, between)
+  }
+
+  prove (moved + [cursor])[moved.size] == cursor
+}
