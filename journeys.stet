@@ -5,13 +5,19 @@
 
 pub module
 
+part proofs/journeys
+
 import ./calls { Calls }
 import ./day
 import ./directory { Directory }
-import ./network { Departure, Network }
-import ./stitch { Listing }
+import ./findings
+import ./network { Network }
+import ./rides
+import ./riding
+import ./rules { are_all_worthwhile, can_be_made, has_station, is_as_good, outcome_of }
+import ./stitch { Label, Listing }
 import ./timetable
-import ./tracing
+import ./tracing { Ride, Step }
 import ./width { Width }
 import ./windows
 
@@ -24,13 +30,29 @@ pub type TimetableError = timetable.TimetableError
 pub type BadCall = timetable.BadCall
 pub type Division = windows.Division
 pub type WindowCount = windows.WindowCount
+pub type Outcome = rules.Outcome
 
 type AnyNetwork = narrow(Network<u16>) | wide(Network<u32>)
 
-pub type Timetable { network: AnyNetwork, directory: Directory, train_names: List<Text> }
+pub type Timetable {
+  network: AnyNetwork,
+  directory: Directory,
+  train_names: List<Text>,
+  source: ProofOnly<Source>,
+}
+  claim @directory.names == timetable.names_of(@source.stations)
+  claim @train_names == @source.trains.map(train => train.name)
+  claim match @network {
+    :narrow(network) => @source.is_laid_out_in(network)
+    :wide(network) => @source.is_laid_out_in(network)
+  }
 
 // The worthwhile journeys from one station to all the others.
 pub type Poster { timetable: read Timetable, origin: u32, listing: AnyListing }
+  claim match @listing {
+    :narrow(listing) => @timetable.source.has_day(listing, @origin)
+    :wide(listing) => @timetable.source.has_day(listing, @origin)
+  }
 
 type AnyListing = narrow(Listing<u16>) | wide(Listing<u32>)
 
@@ -54,17 +76,24 @@ pub fn Timetable.new(stations: [Station], trains: [Train]) -> Timetable fails Ti
   // A timetable is refused exactly when it makes no sense, and the reason is true of it.
   claim succeeds == timetable.makes_sense(stations, trains)
   claim if fails problem { timetable.is_wrong_with(problem, stations, trains) }
+  claim if succeeds { result.stations() == stations and result.trains() == trains }
 
   directory = timetable.number_stations(stations)
   prove directory.names == timetable.names_of(stations)
   all = Calls(trains, directory)
+  spec source = Source { stations, trains, calls: all }
   network: AnyNetwork = if width.fits_16_bits(stations.size, all.stations) {
     :narrow(Network<u16>.new(stations, all))
   } else {
     :wide(Network<u32>.new(stations, all))
   }
 
-  Timetable { network, directory, train_names: trains.map(train => train.name) }
+  Timetable {
+    network,
+    directory,
+    train_names: trains.map(train => train.name),
+    source: proof_only(source),
+  }
 }
 
 // Searches the whole day from one station. The windows are shared among the machine's threads. With
@@ -72,6 +101,12 @@ pub fn Timetable.new(stations: [Station], trains: [Train]) -> Timetable fails Ti
 pub fn Timetable.poster(self, origin: Str, division: Division? = none) -> Poster
     fails NoSuchStation {
   from self
+  claim succeeds == has_station(@stations(), origin)
+  claim if succeeds {
+    result.stations() == @stations()
+      and result.trains() == @trains()
+      and result.origin_name() == origin
+  }
 
   station = @station_number(origin)
   listing: AnyListing = match @network {
@@ -83,13 +118,26 @@ pub fn Timetable.poster(self, origin: Str, division: Division? = none) -> Poster
 }
 
 fn Timetable.station_number(self, name: Str) -> u32 fails NoSuchStation {
+  claim succeeds == has_station(@stations(), name)
+  claim if succeeds {
+    result < @stations().size and @stations()[result].name == name
+  }
+
   @directory.number_of(name) else fail NoSuchStation { name }
 }
 
 // Lists the journeys to a station, by departure and then by arrival. It's empty if no train or
 // series of trains goes there, or if it's the origin.
 pub fn Poster.summaries_to(self, destination: Str) -> List<Summary> fails NoSuchStation {
+  claim succeeds == has_station(@stations(), destination)
+
+  // They're the times and changes of what journeys_to lists, so its claims hold of them too.
+  claim if succeeds {
+    result.map(summary => summary.outcome()) == @outcomes_to(destination)
+  }
+
   station = @timetable.station_number(destination)
+  proof @knows_station(destination, station)
   match @listing {
     :narrow(listing) => list_summaries(listing, station)
     :wide(listing) => list_summaries(listing, station)
@@ -97,6 +145,10 @@ pub fn Poster.summaries_to(self, destination: Str) -> List<Summary> fails NoSuch
 }
 
 fn list_summaries<N: Width>(listing: Listing<N>, station: u32) -> List<Summary> {
+  proved require station < listing.network.station_count()
+  claim result.map(summary => summary.outcome()) == listing.outcomes_to(station)
+
+  proof listing.knows_labels(station)
   listing.labels(station).map(label => {
     round = listing.rounds[label.round]
     Summary { departs: round.departs, arrives: label.arrives, changes: round.changes }
@@ -106,43 +158,162 @@ fn list_summaries<N: Width>(listing: Listing<N>, station: u32) -> List<Summary> 
 // Lists the same journeys as summaries_to, with the trains to take.
 pub fn Poster.journeys_to(self, destination: Str) -> List<Journey> fails NoSuchStation {
   from self
+  claim succeeds == has_station(@stations(), destination)
+  claim if succeeds {
+    result.map(journey => journey.outcome()) == @outcomes_to(destination)
+  }
+
+  // No worthwhile journey is missing.
+  claim if succeeds and destination != @origin_name() {
+    every legs: List<Leg> {
+      if @allows(destination, legs) {
+        any journey in result { is_as_good(journey.outcome(), outcome_of(legs)) }
+      }
+    }
+  }
+
+  // No listed journey is beaten by another, and none is listed twice.
+  claim if succeeds { are_all_worthwhile(result.map(journey => journey.outcome())) }
+
+  // Every listed journey can be made, at the times and with the changes that it shows.
+  claim if succeeds {
+    every journey in result {
+      @allows(destination, journey.legs) and journey.outcome() == outcome_of(journey.legs)
+    }
+  }
+
+  claim if succeeds and destination == @origin_name() { result.is_empty() }
 
   station = @timetable.station_number(destination)
+  proof @knows_station(destination, station)
   match @listing {
-    :narrow(listing) => @list_journeys(listing, station)
-    :wide(listing) => @list_journeys(listing, station)
+    :narrow(listing) => @timetable.list_journeys(listing, station)
+    :wide(listing) => @timetable.list_journeys(listing, station)
   }
 }
 
-fn Poster.list_journeys<N: Width>(self, listing: Listing<N>, station: u32) -> List<Journey> {
+// However the day is divided, the lists have the same times and changes. That they also have the
+// same trains is only tested.
+pub proof fn division_changes_no_time(a: Poster, b: Poster, destination: Str) {
+  require a.stations() == b.stations(), a.trains() == b.trains(), a.origin_name() == b.origin_name()
+  claim if a.journeys_to(destination) returns first and b.journeys_to(destination) returns second {
+    first.map(journey => journey.outcome()) == second.map(journey => journey.outcome())
+  }
+
+  if a.journeys_to(destination) returns first and b.journeys_to(destination) returns second {
+    prove every at, journey in first {
+      any other in second { is_as_good(other.outcome(), journey.outcome()) }
+    }
+
+    prove every at, journey in second {
+      any other in first { is_as_good(other.outcome(), journey.outcome()) }
+    }
+
+    one_list_is_worthwhile(
+      first.map(journey => journey.outcome()),
+      second.map(journey => journey.outcome()),
+    )
+  }
+}
+
+fn Timetable.list_journeys<N: Width>(self, listing: Listing<N>, station: u32) -> List<Journey> {
   from self, listing
+  proved require @source.has_day(listing, listing.origin), station < @source.stations.size
+  claim result.map(journey => journey.outcome()) == listing.outcomes_to(station)
+  claim @source.has_best(listing.origin, station, result)
 
-  train_names = @timetable.train_names[..]
-  station_names = @timetable.directory.names[..]
+  proof @source.knows_size(listing.network)
+  labels = listing.labels(station)
   rides = tracing.rides_to(listing, station)
+  train_names = @train_names[..]
   departures = listing.network.departures[..]
-  arrival_times = listing.network.arrival_times[..]
   for ride in rides { train_names.prefetch(departures[ride.departure].train) }
-  var rest = rides[..]
-  listing.labels(station).map(label => {
-    round = listing.rounds[label.round]
-    var here: Str = station_names[@origin]
-    var legs = rest[..=Int(round.changes)].map(ride => {
-      departure = departures[ride.departure]
-      start = here
-      here = station_names[ride.to]
-      Leg {
-        train: train_names[departure.train],
-        train_index: departure.train,
-        from: start,
-        departs: departure.time,
-        to: here,
-        arrives: arrival_times[ride.arrival],
-      }
-    })
 
-    legs[round.changes].arrives = label.arrives
-    rest = rest[legs.size..]
-    Journey { departs: round.departs, arrives: label.arrives, changes: round.changes, legs }
+  var journeys = List<Journey>(), first = 0
+  journeys.reserve(labels.size)
+  for done, label in labels {
+    invariant first == tracing.steps_to(listing, station, labels[..done]).size
+      and journeys.size == done
+    invariant every at, journey in journeys {
+      @source.is_listed(listing, station, labels[at], journey)
+    }
+
+    proof tracing.label_has_steps(listing, station, labels, done)
+    round = listing.rounds[label.round]
+    legs = @legs_of(listing, rides[first..=first + Int(round.changes)], label.arrives)
+    proof @source.legs_can_be_made(listing, station, label, legs)
+    first += legs.size
+    journeys.push(Journey {
+      departs: round.departs,
+      arrives: label.arrives,
+      changes: round.changes,
+      legs,
+    })
+  }
+
+  proof @source.listed_are_best(listing, station, journeys)
+  journeys
+}
+
+// Names the trains and stations of one journey's rides. The last one arrives at the given time.
+inline fn Timetable.legs_of<N: Width>(
+  self,
+  listing: Listing<N>,
+  rides: [Ride],
+  arrives: Time,
+) -> List<Leg> {
+  from self
+  claim result.size == rides.size
+  claim every at, leg in result { @source.is_leg_of(listing, rides, at, arrives, leg) }
+
+  station_names = @directory.names[..]
+  List.filled_by(rides.size, at => {
+    ride = rides[at]
+    departure = listing.network.departures[ride.departure]
+    Leg {
+      train: @train_names[departure.train],
+      train_index: departure.train,
+      from: station_names[if at == 0 { listing.origin } else { rides[at - 1].to }],
+      departs: departure.time,
+      to: station_names[ride.to],
+      arrives: if at == rides.size - 1 {
+        arrives
+      } else {
+        listing.network.arrival_times[ride.arrival]
+      },
+    }
   })
+}
+
+// For claims: what the timetable was built from.
+pub spec fn Timetable.stations(self) -> [Station] { @source.stations }
+
+pub spec fn Timetable.trains(self) -> [Train] { @source.trains }
+
+pub spec fn Poster.stations(self) -> [Station] { @timetable.stations() }
+
+pub spec fn Poster.trains(self) -> [Train] { @timetable.trains() }
+
+pub spec fn Poster.origin_name(self) -> Str { @timetable.source.name(@origin) }
+
+// A passenger can get from the origin to the destination by these legs.
+pub spec fn Poster.allows(self, destination: Str, legs: [Leg]) -> Bool {
+  can_be_made(@stations(), @trains(), @origin_name(), destination, legs)
+}
+
+pub spec fn Summary.outcome(self) -> Outcome {
+  Outcome { departs: @departs, arrives: @arrives, changes: @changes }
+}
+
+pub spec fn Journey.outcome(self) -> Outcome {
+  Outcome { departs: @departs, arrives: @arrives, changes: @changes }
+}
+
+// The times and changes that the poster has for a station.
+pub spec fn Poster.outcomes_to(self, destination: Str) -> [Outcome] {
+  station = @stations().find_where(one => one.name == destination) else return []
+  match @listing {
+    :narrow(listing) => listing.outcomes_to(station)
+    :wide(listing) => listing.outcomes_to(station)
+  }
 }

@@ -1,14 +1,14 @@
 import /bench/country { Country }
 import /bench/reference { Reference }
-import ./model { Outcome }
+import ./model
 import ./samples { Railway, disrupted, ladder, stations, tangle, train }
 
 // The times in a tangle are small, so these cuts often fall on a departure.
 type Cut = Int where 0 <= it <= 50
 
-fn Poster.outcomes_to(self, destination: Str) -> List<Outcome> {
+fn Poster.times_to(self, destination: Str) -> List<model.Outcome> {
   @summaries_to(destination).map(summary => {
-    Outcome { departs: summary.departs, arrives: summary.arrives, changes: summary.changes }
+    model.Outcome { departs: summary.departs, arrives: summary.arrives, changes: summary.changes }
   })
 }
 
@@ -67,7 +67,7 @@ test "it lists what trying every journey finds" (seed: u64, division: Division?)
   poster = railway.poster("s3", division)
   expected = model.worthwhile(sample, "s3")
   for station in sample.stations {
-    expect poster.outcomes_to(station.name) == (expected.get(station.name) else [])
+    expect poster.times_to(station.name) == (expected.get(station.name) else [])
   }
 }
 
@@ -168,7 +168,7 @@ test "every listed journey can be made" (seed: u64, cuts: List<Cut>) {
   poster = railway.poster("s0", :at(cuts.map(cut => Time(cut))))
   for station in sample.stations {
     journeys = poster.journeys_to(station.name)
-    expect journeys.all(journey => can_be_made(sample, "s0", station.name, journey))
+    expect journeys.all(journey => is_followed(sample, "s0", station.name, journey))
     expect poster.summaries_to(station.name) == journeys.map(journey => {
       Summary { departs: journey.departs, arrives: journey.arrives, changes: journey.changes }
     })
@@ -176,7 +176,7 @@ test "every listed journey can be made" (seed: u64, cuts: List<Cut>) {
 }
 
 // Follows a journey through the caller's own timetable, as a passenger would.
-fn can_be_made(railway: Railway, origin: Str, destination: Str, journey: Journey) -> Bool {
+fn is_followed(railway: Railway, origin: Str, destination: Str, journey: Journey) -> Bool {
   var at = origin, ready = Int(journey.departs)
   for leg in journey.legs {
     if leg.from != at or leg.departs < ready or not runs(railway.trains[leg.train_index], leg) {

@@ -9,6 +9,7 @@ import ./network { Network }
 import ./reach { Reach }
 import ./rides
 import ./rounds { Boarding, Cuts, Found, Round, ShortTime, block_size }
+import ./rules { Outcome, are_all_worthwhile, is_as_good }
 import ./search { Window }
 import ./width { Width }
 
@@ -356,26 +357,6 @@ inline fn ends_of_lists<N: Width>(
   }
 
   ends
-}
-
-// When a journey leaves and arrives, and how many changes it needs.
-pub spec data Outcome { departs: Int, arrives: Int, changes: Int }
-
-// The rule in SPEC.md: a leaves no earlier than b, arrives no later and needs no more changes.
-pub spec fn is_as_good(a: Outcome, b: Outcome) -> Bool {
-  a.departs >= b.departs and a.arrives <= b.arrives and a.changes <= b.changes
-}
-
-// They're by departure and then by arrival, and none is as good as another.
-pub spec fn are_all_worthwhile(listed: [Outcome]) -> Bool {
-  every j in 0..listed.size {
-    every i in 0..j {
-      (listed[i].departs < listed[j].departs
-          or (listed[i].departs == listed[j].departs and listed[i].arrives < listed[j].arrives))
-        and not is_as_good(listed[i], listed[j])
-        and not is_as_good(listed[j], listed[i])
-    }
-  }
 }
 
 pub spec fn Listing.labels_to(self, station: Int) -> [Label<N>] {

@@ -488,7 +488,7 @@ proof fn joining_keeps_matches<N: Width>(
 
   prove every at, round in day { (day + marked)[at] == round }
   prove every at, round in own {
-    every k, one in round.found {
+    every one in round.found {
       one.station.wide() == origin
         or findings.has_match(day + marked, round.departs, round.changes, one.station, one.arrival)
     }

@@ -338,3 +338,24 @@ proof fn cursor_goes_back<N: Width>(
 
   prove (moved + [cursor])[moved.size] == cursor
 }
+
+// Each label's steps come just after those of the labels before it.
+pub proof fn label_has_steps<N: Width>(
+  listing: Listing<N>,
+  destination: Int,
+  labels: [Label<N>],
+  at: Int,
+) {
+  require 0 <= at < labels.size
+  decreases labels.size
+
+  spec all = steps_to(listing, destination, labels)
+  spec first = steps_to(listing, destination, labels[..at]).size
+  spec own = steps_of(listing, last_step(listing, destination, labels[at]))
+  claim steps_to(listing, destination, labels[..at + 1]).size == first + own.size
+  claim first + own.size <= all.size and every k, step in own { all[first + k] == step }
+
+  if at < labels.size - 1 {
+    label_has_steps(listing, destination, labels[..labels.size - 1], at)
+  }
+}

@@ -1,0 +1,475 @@
+// Ties what's proved of slots and rounds to the caller's own stations and trains.
+part of journeys
+
+// What a Timetable was built from, and its numbered list of calls.
+spec data Source { stations: List<Station>, trains: List<Train>, calls: Calls }
+
+spec fn Source.name(self, station: Int) -> Str { @stations.get(station)?.name else "" }
+
+spec fn Source.is_laid_out_in<N: Width>(self, network: Network<N>) -> Bool {
+  network.stations == @stations
+    and timetable.have_own_names(@stations)
+    and @calls.are_copied_from(@trains, timetable.names_of(@stations))
+    and @calls.are_in_trains(@stations.size)
+    and network.times == @calls.times
+    and (every call, hop in network.by_call { hop.to.wide() == @calls.stations[call] })
+    and rides.are_trains(network.by_call, @calls.train_starts)
+}
+
+spec fn Source.has_day<N: Width>(self, listing: Listing<N>, origin: Int) -> Bool {
+  listing.origin == origin and @is_laid_out_in(listing.network) and day.is_whole_day(listing)
+}
+
+proof fn Source.knows_size<N: Width>(self, network: Network<N>) {
+  require @is_laid_out_in(network)
+  claim network.station_count() == @stations.size
+}
+
+proof fn Poster.knows_station(self, name: Str, station: Int) {
+  require 0 <= station < @stations().size, @stations()[station].name == name
+  claim @stations().find_where(one => one.name == name) == station
+  claim (name == @origin_name()) == (station == @origin)
+}
+
+// The leg is the ride between these two calls.
+spec fn Source.is_leg<N: Width>(self, network: Network<N>, leg: Leg, start: Int, end: Int) -> Bool {
+  rides.is_ride(network.by_call, start, end)
+    and @trains.get(leg.train_index)?.name == leg.train
+    and network.times[start].train == leg.train_index
+    and @name(network.by_call[start].to.wide()) == leg.from
+    and network.times[start].departs == leg.departs
+    and @name(network.by_call[end].to.wide()) == leg.to
+    and network.times[end].arrives == leg.arrives
+}
+
+proof fn Source.leg_is_run<N: Width>(self, network: Network<N>, leg: Leg, start: Int, end: Int) {
+  require @is_laid_out_in(network), @is_leg(network, leg, start, end)
+  claim rules.is_run(@trains, leg)
+
+  prove calls.is_in_train(@calls.times, @calls.train_starts, start)
+
+  first = @calls.train_starts[leg.train_index]
+  own = @trains[leg.train_index].calls
+  prove network.by_call[first + own.size - 1].onward == N.no_slot and end < first + own.size
+  prove own[start - first].station == leg.from and own[start - first].departs == leg.departs
+  prove own[end - first].station == leg.to and own[end - first].arrives == leg.arrives
+}
+
+spec fn Source.start_of(self, leg: Leg) -> Int {
+  train = @trains.get(leg.train_index) else return 0
+  on = train.calls.find_where(call => call.station == leg.from and call.departs == leg.departs)
+    else 0
+  (@calls.train_starts.get(leg.train_index) else 0) + on
+}
+
+spec fn Source.end_of(self, leg: Leg) -> Int {
+  train = @trains.get(leg.train_index) else return 0
+  off = train.calls.find_last_where(call => call.station == leg.to and call.arrives == leg.arrives)
+    else 0
+  (@calls.train_starts.get(leg.train_index) else 0) + off
+}
+
+proof fn Source.run_is_leg<N: Width>(self, network: Network<N>, leg: Leg) {
+  require @is_laid_out_in(network), rules.is_run(@trains, leg)
+  claim @is_leg(network, leg, @start_of(leg), @end_of(leg))
+
+  first = @calls.train_starts[leg.train_index]
+  own = @trains[leg.train_index].calls
+  (on, off) = (@start_of(leg) - first, @end_of(leg) - first)
+  prove 0 <= on < off < own.size
+  prove calls.is_copy(@calls.times[first + on], own, leg.train_index, on)
+    and calls.is_copy(@calls.times[first + off], own, leg.train_index, off)
+}
+
+// The search's model can follow a passenger along any legs that the timetable allows.
+proof fn Source.legs_are_reached<N: Width>(
+  self,
+  network: Network<N>,
+  origin: Int,
+  legs: [Leg],
+  at: Int,
+) {
+  require @is_laid_out_in(network),
+    0 <= origin < @stations.size,
+    0 <= at < legs.size,
+    legs[0].from == @name(origin)
+  require every leg in legs { rules.is_run(@trains, leg) },
+    every n in 1..legs.size { rules.can_change(@stations, legs[n - 1], legs[n]) }
+  decreases at
+
+  spec end = @end_of(legs[at])
+  claim @is_leg(network, legs[at], @start_of(legs[at]), end)
+  claim findings.can_reach(
+    network,
+    origin,
+    legs[0].departs,
+    at + 1,
+    network.by_call[end].to,
+    network.by_call[end].arrival,
+  )
+
+  @run_is_leg(network, legs[at])
+  start = @start_of(legs[at])
+  hop = network.by_call[start]
+  network.knows_call(start)
+  prove findings.can_reach(network, origin, legs[0].departs, at, hop.to, hop.onward) by {
+    unfold findings.can_reach(network, origin, legs[0].departs, at, hop.to, hop.onward)
+    if at > 0 {
+      @legs_are_reached(network, origin, legs, at - 1)
+      before = @end_of(legs[at - 1])
+      network.knows_times(before, start)
+      prove rules.can_change(@stations, legs[at - 1], legs[at])
+        and network.by_call[before].to == hop.to
+      prove network.by_call[before].arrival <= hop.onward
+      unfold findings.can_reach(
+        network,
+        origin,
+        legs[0].departs,
+        at,
+        hop.to,
+        network.by_call[before].arrival,
+      )
+    }
+  }
+
+  unfold findings.can_reach(
+    network,
+    origin,
+    legs[0].departs,
+    at + 1,
+    network.by_call[end].to,
+    network.by_call[end].arrival,
+  )
+}
+
+proof fn Source.legs_are_matched<N: Width>(
+  self,
+  listing: Listing<N>,
+  destination: Int,
+  legs: [Leg],
+) {
+  require @has_day(listing, listing.origin),
+    0 <= destination < @stations.size,
+    destination != listing.origin
+  require legs.size <= 1 << 56,
+    can_be_made(@stations, @trains, @name(listing.origin), @name(destination), legs)
+  claim listing.matches(destination, outcome_of(legs))
+
+  network = listing.network
+  @legs_are_reached(network, listing.origin, legs, 0)
+  @legs_are_reached(network, listing.origin, legs, legs.size - 1)
+  (start, end) = (@start_of(legs[0]), @end_of(legs[legs.size - 1]))
+  network.knows_call(start)
+  network.knows_call(end)
+  network.knows_times(end, end)
+  prove network.time_at(listing.origin, network.by_call[start].onward.wide()) == legs[0].departs
+  prove findings.is_complete(network, listing.origin, listing.rounds, legs[0].departs)
+  unfold findings.is_complete(network, listing.origin, listing.rounds, legs[0].departs)
+  listing.lists_match(
+    legs[0].departs,
+    legs.size - 1,
+    network.by_call[end].to,
+    network.by_call[end].arrival,
+  )
+}
+
+// The leg names the train, the stations and the times of one of a journey's rides.
+spec fn Source.is_leg_of<N: Width>(
+  self,
+  listing: Listing<N>,
+  own: [Ride],
+  at: Int,
+  arrives: Int,
+  leg: Leg,
+) -> Bool {
+  own.get(at) is some(ride)
+    and listing.network.departures.get(ride.departure) is some(departure)
+    and @trains.get(departure.train)?.name == leg.train
+    and leg.train_index == departure.train
+    and leg.from == @name(if at == 0 { listing.origin } else { own[at - 1].to })
+    and leg.departs == departure.time
+    and leg.to == @name(ride.to)
+    and if at == own.size - 1 {
+      leg.arrives == arrives
+    } else {
+      listing.network.arrival_times.get(ride.arrival) is some(time) and leg.arrives == time
+    }
+}
+
+// A real step is a ride between two calls. It leaves no earlier than its round says, or else after
+// the transfer time.
+proof fn step_is_ride<N: Width>(listing: Listing<N>, step: Step<N>) {
+  require tracing.is_real(listing, step)
+
+  spec network = listing.network
+  spec start = network.call_in(
+    network.first_slot(tracing.boarded_at(listing, step)) + step.found.boarding.slot.wide()
+  )
+  spec end = end_of_step(listing, step)
+  claim rides.is_ride(network.by_call, start, end)
+  claim network.by_call[start].to.wide() == tracing.boarded_at(listing, step)
+    and network.by_call[start].onward == step.found.boarding.slot
+  claim network.by_call[end].to == step.found.station
+    and network.by_call[end].arrival == step.found.arrival
+
+  tracing.real_step_before(listing, step)
+  calls = network.by_call
+  one = step.found
+  prove every from: N {
+    if from.wide() == tracing.boarded_at(listing, step)
+        and rides.runs(calls, from, one.boarding.slot, one.station, one.arrival) {
+      any first in 0..calls.size {
+        calls[first].to == from
+          and calls[first].onward == one.boarding.slot
+          and riding.arrives(calls, first, one.station.wide(), one.arrival.wide())
+      }
+    }
+  } by {
+    unfold rides.runs(calls, from, one.boarding.slot, one.station, one.arrival)
+  }
+
+  prove any first in 0..calls.size {
+    calls[first].to.wide() == tracing.boarded_at(listing, step)
+      and calls[first].onward == one.boarding.slot
+      and riding.arrives(calls, first, one.station.wide(), one.arrival.wide())
+  }
+
+  first = range_list(0, calls.size).first_where(
+    n => calls[n].to.wide() == tracing.boarded_at(listing, step)
+      and calls[n].onward == one.boarding.slot
+      and riding.arrives(calls, n, one.station.wide(), one.arrival.wide())
+  ) else 0
+  network.knows_call(first)
+  prove first == start
+  unfold end_of_step(listing, step)
+}
+
+spec fn end_of_step<N: Width>(listing: Listing<N>, step: Step<N>) -> Int {
+  opaque
+
+  calls = listing.network.by_call
+  start = listing.network.call_in(
+    listing.network.first_slot(tracing.boarded_at(listing, step)) + step.found.boarding.slot.wide()
+  )
+  range_list(0, calls.size).first_where(
+    end => rides.is_ride(calls, start, end)
+      and calls[end].to == step.found.station
+      and calls[end].arrival == step.found.arrival
+  ) else 0
+}
+
+// A real step's ride has real slots and times, which allow the transfer time.
+proof fn step_has_times<N: Width>(listing: Listing<N>, step: Step<N>) {
+  require tracing.is_real(listing, step)
+
+  spec network = listing.network
+  spec ride = tracing.ride_of(listing, step)
+  spec start = network.call_in(ride.departure)
+  spec end = end_of_step(listing, step)
+  spec station = tracing.boarded_at(listing, step)
+  claim rides.is_ride(network.by_call, start, end)
+    and network.by_call[start].to.wide() == station
+    and network.by_call[end].to.wide() == ride.to
+  claim ride.departure < network.departures.size
+    and ride.to < network.station_count()
+    and station < network.station_count()
+  claim network.departures[ride.departure].time == network.times[start].departs
+    and network.departures[ride.departure].train == network.times[start].train
+  claim network.times[end].arrives == network.arrival_time(step.found.station, step.found.arrival)
+  claim step.depth == 0
+    or (ride.arrival < network.arrival_times.size
+      and network.arrival_times[ride.arrival] == network.times[end].arrives)
+  claim if step.changes == 0 {
+    network.times[start].departs >= listing.rounds[step.round].departs
+  } else {
+    before = tracing.step_before(listing, step).found
+    network.times[start].departs - network.arrival_time(before.station, before.arrival)
+      >= network.stations[station].transfer_time
+  }
+
+  step_is_ride(listing, step)
+  first = network.call_in(network.first_slot(station) + step.found.boarding.slot.wide())
+  network.knows_call(first)
+  network.knows_call(end)
+  prove first == start
+  tracing.real_step_before(listing, step)
+  if step.changes > 0 {
+    before = tracing.step_before(listing, step)
+    step_is_ride(listing, before)
+    network.knows_call(end_of_step(listing, before))
+    network.knows_times(end_of_step(listing, before), start)
+    network.knows_times(start, start)
+  }
+}
+
+spec fn Source.allows(self, origin: Int, destination: Int, legs: [Leg]) -> Bool {
+  opaque
+
+  can_be_made(@stations, @trains, @name(origin), @name(destination), legs)
+}
+
+// The journey can be made, though its first train may leave later than it says.
+spec fn Source.is_listed<N: Width>(
+  self,
+  listing: Listing<N>,
+  station: Int,
+  label: Label<N>,
+  journey: Journey,
+) -> Bool {
+  journey.outcome() == listing.outcome(label)
+    and @are_legs_for(listing, station, label, journey.legs)
+}
+
+spec fn Source.are_legs_for<N: Width>(
+  self,
+  listing: Listing<N>,
+  station: Int,
+  label: Label<N>,
+  legs: [Leg],
+) -> Bool {
+  @allows(listing.origin, station, legs)
+    and is_as_good(outcome_of(legs), listing.outcome(label))
+    and outcome_of(legs).arrives == label.arrives
+    and outcome_of(legs).changes == listing.outcome(label).changes
+}
+
+spec fn rides_for<N: Width>(listing: Listing<N>, station: Int, label: Label<N>) -> [Ride] {
+  tracing.steps_of(listing, tracing.last_step(listing, station, label))
+    .map(step => tracing.ride_of(listing, step))
+}
+
+proof fn Source.legs_can_be_made<N: Width>(
+  self,
+  listing: Listing<N>,
+  station: Int,
+  label: Label<N>,
+  legs: [Leg],
+) {
+  spec own = rides_for(listing, station, label)
+
+  require @is_laid_out_in(listing.network),
+    listing.labels_to(station).has(label),
+    legs.size == own.size
+  require every at, leg in legs { @is_leg_of(listing, own, at, label.arrives, leg) }
+
+  claim @are_legs_for(listing, station, label, legs)
+
+  network = listing.network
+  last = tracing.last_step(listing, station, label)
+  steps = tracing.steps_of(listing, last)
+  tracing.last_step_is_real(listing, station, label)
+  tracing.steps_lead_up(listing, last)
+  prove every at, leg in legs {
+    rules.is_run(@trains, leg)
+      and leg.arrives == network.arrival_time(steps[at].found.station, steps[at].found.arrival)
+  } by {
+    step_has_times(listing, steps[at])
+    prove own[at] == tracing.ride_of(listing, steps[at])
+      and (at == 0 or own[at - 1].to == tracing.boarded_at(listing, steps[at]))
+    @leg_is_run(network, leg, network.call_in(own[at].departure), end_of_step(listing, steps[at]))
+  }
+
+  prove every at in 1..legs.size { rules.can_change(@stations, legs[at - 1], legs[at]) } by {
+    step_has_times(listing, steps[at])
+    prove own[at] == tracing.ride_of(listing, steps[at])
+      and own[at - 1].to == tracing.boarded_at(listing, steps[at])
+  }
+
+  step_has_times(listing, steps[0])
+  prove @is_leg_of(listing, own, 0, label.arrives, legs[0])
+    and @is_leg_of(listing, own, legs.size - 1, label.arrives, legs[legs.size - 1])
+  unfold @allows(listing.origin, station, legs)
+}
+
+spec fn Source.has_best(self, origin: Int, destination: Int, listed: [Journey]) -> Bool {
+  are_all_worthwhile(listed.map(journey => journey.outcome()))
+    and (every journey in listed {
+      can_be_made(@stations, @trains, @name(origin), @name(destination), journey.legs)
+        and journey.outcome() == outcome_of(journey.legs)
+    })
+    and if destination == origin {
+      listed.is_empty()
+    } else {
+      every legs: List<Leg> {
+        if can_be_made(@stations, @trains, @name(origin), @name(destination), legs) {
+          any journey in listed { is_as_good(journey.outcome(), outcome_of(legs)) }
+        }
+      }
+    }
+}
+
+// A journey whose first train left later than it says would be beaten by a listed one, so there's
+// no such journey.
+proof fn Source.listed_are_best<N: Width>(
+  self,
+  listing: Listing<N>,
+  station: Int,
+  listed: [Journey],
+) {
+  spec labels = listing.labels_to(station)
+
+  require @has_day(listing, listing.origin),
+    0 <= station < @stations.size,
+    listed.size == labels.size
+  require every at, journey in listed { @is_listed(listing, station, labels[at], journey) }
+
+  claim listed.map(journey => journey.outcome()) == listing.outcomes_to(station)
+  claim @has_best(listing.origin, station, listed)
+
+  outcomes = listing.outcomes_to(station)
+  prove listed.map(journey => journey.outcome()) == outcomes
+  listing.has_only_worthwhile(station)
+  prove every at, journey in listed {
+    can_be_made(@stations, @trains, @name(listing.origin), @name(station), journey.legs)
+      and journey.outcome() == outcome_of(journey.legs)
+  } by {
+    unfold @allows(listing.origin, station, journey.legs)
+    @legs_are_matched(listing, station, journey.legs)
+    prove outcomes[at] == journey.outcome()
+  }
+
+  prove every legs: List<Leg> {
+    if station != listing.origin
+        and can_be_made(@stations, @trains, @name(listing.origin), @name(station), legs) {
+      any journey in listed { is_as_good(journey.outcome(), outcome_of(legs)) }
+    }
+  } by {
+    @legs_are_matched(listing, station, legs)
+    at = outcomes.find_where(kept => is_as_good(kept, outcome_of(legs))) else 0
+    prove listed[at].outcome() == outcomes[at]
+  }
+}
+
+// Two lists of worthwhile journeys that match each other are the same.
+proof fn one_list_is_worthwhile(a: [Outcome], b: [Outcome]) {
+  require are_all_worthwhile(a), are_all_worthwhile(b)
+  require every one in a {
+    any other in b { is_as_good(other, one) }
+  }
+
+  require every one in b {
+    any other in a { is_as_good(other, one) }
+  }
+
+  claim a == b
+
+  prove every one in a { b.has(one) }
+  prove every one in b { a.has(one) }
+
+  same_outcomes(a, b)
+}
+
+proof fn same_outcomes(a: [Outcome], b: [Outcome]) {
+  require are_all_worthwhile(a),
+    are_all_worthwhile(b),
+    every one in a { b.has(one) },
+    every one in b { a.has(one) }
+  claim a == b
+
+  if a.size > 0 {
+    prove b.has(a[0]) and a.has(b[0]) and a[0] == b[0]
+    same_outcomes(a[1..], b[1..])
+  } else if b.size > 0 {
+    prove a.has(b[0])
+  }
+}
