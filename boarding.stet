@@ -129,6 +129,8 @@ type BitTable { rows: List<[u8; 8]> } where is_bit_table(rows)
 const set_bits = BitTable { rows: List.filled_by(512, byte => bit_positions(byte)) }
 
 fn bit_positions(byte: Size) -> [u8; 8] {
+  require byte < 512
+
   var positions = [u8(0); 8], count = 0
   for bit in 0..8 {
     positions[count] = u8(byte / 256 * 8 + bit)

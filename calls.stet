@@ -19,13 +19,16 @@ pub data Times { arrives: CallTime, departs: CallTime, train: u32 }
 pub data Calls { train_starts: List<Int>, stations: List<u32>, times: List<Times> }
 
 pub fn Calls.new(trains: [Train], numbers: Directory) -> Calls fails TimetableError {
+  proved require timetable.can_number(trains)
   claim succeeds == every train in trains { timetable.can_run(train, numbers.names) }
   claim if fails problem {
     any train in trains { timetable.is_true_of_train(problem, train, numbers.names) }
   }
 
   claim if succeeds { result.are_copied_from(trains, numbers.names) }
-  claim if succeeds { result.are_in_trains(numbers.names.size) }
+  claim if succeeds {
+    result.are_in_trains(numbers.names.size) and result.times.size <= timetable.size_limit
+  }
 
   train_starts = groups.starts_of(trains.map(train => train.calls.size))
   var stations = List.filled(train_starts[trains.size], u32(0))

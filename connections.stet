@@ -20,6 +20,11 @@ pub simd fn connect<N: Width>(
   by_call: [Hop<N>],
 ) {
   require waiting_from.size == hops.size
+  proved require every visit in visits {
+    visit.arrival == N.no_slot
+      or (visit.arrival.wide() < hops.size and 0 < visit.call < by_call.size)
+  }
+
   claim every slot, hop in hops { runs_alike(hop, (old hops)[slot]) }
 
   // Each connection is a train that's worth waiting for, and only a needless one is left out.
@@ -105,6 +110,7 @@ pub simd fn connect<N: Width>(
 // Returns the station before a call, and a slot by which everyone aboard had reached it. They may
 // have boarded there, or, unless the train starts there, passed through.
 fn previous_call<N: Width>(by_call: [Hop<N>], call: Size) -> (N, N) {
+  require 0 < call <= by_call.size
   claim result.0 == by_call[call - 1].to and result.1 == reached_by(by_call, call - 1)
 
   previous = by_call[call - 1]

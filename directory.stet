@@ -43,7 +43,7 @@ pub fn Directory.new(capacity: Size) -> Directory {
 
 // Gives a name the next number, or returns false if it has one already.
 pub fn Directory.add(edit self, name: Str) -> Bool {
-  require 2 * @names.size + 1 < @tags.size
+  require 2 * @names.size + 1 < @tags.size, @names.size <= u32.max_value()
   claim result == not (old @names).has(name)
   claim if result { @names == old @names + [name] } else { @names == old @names }
   claim @capacity() == (old self).capacity()

@@ -9,6 +9,10 @@ pub fn Groups.of(count: Size, numbers: [u32], item: fn(Int) -> T) -> Groups<T> {
   proved require every group in numbers { group < count }
   claim result.starts.size == count + 1 and are_bounds(result.starts, result.items.size)
   claim result.items.size == numbers.size
+  claim every one in result.items {
+    any at in 0..numbers.size { identical(one, item(at)) }
+  }
+
   claim every group in 0..count {
     result.starts[group + 1] - result.starts[group] == members(numbers, group).size
   }
@@ -58,16 +62,32 @@ pub fn Groups.of(count: Size, numbers: [u32], item: fn(Int) -> T) -> Groups<T> {
   }
 
   proof members_are_in_place(numbers, count)
+  prove every place, one in items {
+    any at in 0..numbers.size { identical(one, item(at)) }
+  } by {
+    bounds_cover(starts, items.size, place)
+    group = range_list(0, count).first_where(n => starts[n] <= place < starts[n + 1]) else 0
+    prove place_of(numbers, members(numbers, group)[place - starts[group]]) == place
+  }
+
   Groups { starts, items }
 }
 
-pub fn Groups.count(self) -> Size { @starts.size - 1 }
+pub fn Groups.count(self) -> Size {
+  require @starts.size > 0
 
-pub inline fn Groups.get(self, group: Int) -> [T] { @items[@starts[group]..@starts[group + 1]] }
+  @starts.size - 1
+}
+
+pub inline fn Groups.get(self, group: Int) -> [T] {
+  require 0 <= group < @starts.size - 1, 0 <= @starts[group] <= @starts[group + 1] <= @items.size
+
+  @items[@starts[group]..@starts[group + 1]]
+}
 
 // Returns where groups of these sizes begin, and then where the last one ends.
 pub fn starts_of(sizes: [Int]) -> List<Int> {
-  proved require every size in sizes { size >= 0 }
+  proved require every size in sizes { size >= 0 }, sizes.sum() <= Int.max_value()
   claim result.size == sizes.size + 1 and are_bounds(result, sizes.sum())
   claim every group, size in sizes { result[group + 1] == result[group] + size }
 

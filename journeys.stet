@@ -78,6 +78,10 @@ pub fn Timetable.new(stations: [Station], trains: [Train]) -> Timetable fails Ti
   claim if fails problem { timetable.is_wrong_with(problem, stations, trains) }
   claim if succeeds { result.stations() == stations and result.trains() == trains }
 
+  if not timetable.is_within_limits(stations, trains) {
+    panic("a timetable has room for two billion stations, trains and calls")
+  }
+
   directory = timetable.number_stations(stations)
   prove directory.names == timetable.names_of(stations)
   all = Calls(trains, directory)

@@ -14,7 +14,7 @@ pub type Layout<N: Width> {
   // The hop that leads to each call.
   pub readonly by_call: List<Hop<N>>,
   pub readonly bounds: List<Int>,
-}
+} where bounds.size > 0 and 0 <= bounds[bounds.size - 1] <= u32.max_value()
   claim @bounds.size == @visits.starts.size
     and groups.are_bounds(@visits.starts, @visits.items.size)
   claim groups.are_bounds(@bounds, @bounds[@bounds.size - 1])
@@ -91,12 +91,14 @@ pub spec fn compare_alike<N: Width>(
 pub fn Layout.new(stations: [Station], take called_at: List<u32>, times: [Times]) -> Layout<N> {
   proved require called_at.size == times.size,
     every station in called_at { station < stations.size }
+  proved require width.fits<N>(stations.size, called_at), 2 * called_at.size <= u32.max_value()
   claim result.bounds.size == stations.size + 1
   claim follow_times(result.by_call, times, stations)
   claim every call, hop in result.by_call { hop.to.wide() == called_at[call] }
 
+  // No call's number wraps, as the step below shows.
   var visits = Groups.of(stations.size, called_at, call => {
-    Visit { call: u32(call), arrival: N.narrow(0), departure: N.narrow(0) }
+    Visit { call: u32.wrap(call), arrival: N.narrow(0), departure: N.narrow(0) }
   })
 
   spec starts = visits.starts
@@ -121,6 +123,8 @@ pub fn Layout.new(stations: [Station], take called_at: List<u32>, times: [Times]
   prove every station, count in counts {
     count <= N.no_slot.wide() and are_below(visits.get(station), count)
   }
+
+  proof slots_fit(counts, starts, counts.size)
 
   by_call = hops_by_call(visits, proof_only(called_at))
   proof calls_have_visits(visits, by_call, called_at)
@@ -167,9 +171,11 @@ spec fn hop_of<N: Width>(visit: Visit<N>) -> Hop<N> {
 }
 
 fn number_visits<N: Width>(edit visits: [Visit<N>], times: [Times], transfer_time: Seconds) -> Int {
+  proved require 2 * visits.size <= N.no_slot.wide(),
+    every visit in visits { visit.call < times.size }
   claim every at, visit in visits { visit.call == (old visits)[at].call }
   claim are_numbered(visits, times, transfer_time)
-  claim 0 <= result <= N.no_slot.wide() and are_below(visits, result)
+  claim 0 <= result <= min(2 * visits.size, N.no_slot.wide()) and are_below(visits, result)
 
   slots.number_slots(edit visits, visits.map(visit => times[visit.call]), transfer_time)
 }
@@ -184,6 +190,7 @@ fn hops_by_call<N: Width>(
     are_calls_at(visits.get(station), called_at, station)
   }
 
+  proved require visits.count() <= N.no_slot.wide()
   claim result.size == called_at.size
   claim every station in 0..visits.count() {
     every visit in visits.get(station) { is_hop_to(result, visit, station) }
@@ -221,16 +228,19 @@ pub spec fn Layout.departure_id(self, call: Int) -> Int {
   @bounds[@by_call[call].to.wide()] + @by_call[call].onward.wide()
 }
 
-// Sets the item in each train's slot from the call that it leaves, and the others to `blank`.
-pub inline fn Layout.fill_by_departure<N: Width, T: Plain + Equal>(
+// Makes the item in each train's slot from what `by_call` has for the call that it leaves, and sets
+// the others to `blank`.
+pub inline fn Layout.fill_by_departure<N: Width, S: Plain, T: Plain + Equal>(
   self,
   edit items: [T],
   blank: T,
-  item: pure fn(Int) -> T,
+  by_call: [S],
+  item: pure fn(S) -> T,
 ) {
   require items.size == @slot_count()
+  proved require every call, hop in @by_call { hop.onward == N.no_slot or call < by_call.size }
   claim every call, hop in @by_call {
-    hop.onward == N.no_slot or items[@departure_id(call)] == item(call)
+    hop.onward == N.no_slot or items[@departure_id(call)] == item(by_call[call])
   }
 
   claim every station in 0..@bounds.size - 1 {
@@ -243,7 +253,7 @@ pub inline fn Layout.fill_by_departure<N: Width, T: Plain + Equal>(
     invariant every call, hop in @by_call {
       hop.onward == N.no_slot
         or hop.to.wide() >= station
-        or items[@departure_id(call)] == item(call)
+        or items[@departure_id(call)] == item(by_call[call])
     }
 
     invariant every done in 0..station {
@@ -252,21 +262,25 @@ pub inline fn Layout.fill_by_departure<N: Width, T: Plain + Equal>(
       }
     }
 
-    @fill_station(edit own, station, blank, item)
+    @fill_station(edit own, station, blank, by_call, item)
   })
 }
 
-inline fn Layout.fill_station<N: Width, T: Plain + Equal>(
+inline fn Layout.fill_station<N: Width, S: Plain, T: Plain + Equal>(
   self,
   edit own: [T],
   station: Int,
   blank: T,
-  item: pure fn(Int) -> T,
+  by_call: [S],
+  item: pure fn(S) -> T,
 ) {
   proved require 0 <= station < @bounds.size - 1,
     own.size == @bounds[station + 1] - @bounds[station]
+  proved require every call, hop in @by_call { hop.onward == N.no_slot or call < by_call.size }
   claim every call, hop in @by_call {
-    hop.onward == N.no_slot or hop.to.wide() != station or own[hop.onward.wide()] == item(call)
+    hop.onward == N.no_slot
+      or hop.to.wide() != station
+      or own[hop.onward.wide()] == item(by_call[call])
   }
 
   claim every slot in 0..own.size { own[slot] == blank or has_departure(@by_call, station, slot) }
@@ -274,14 +288,14 @@ inline fn Layout.fill_station<N: Width, T: Plain + Equal>(
   own.fill(blank)
   for at, visit in @visits.get(station) {
     invariant every done in @visits.get(station)[..at] {
-      done.departure == N.no_slot or own[done.departure.wide()] == item(done.call)
+      done.departure == N.no_slot or own[done.departure.wide()] == item(by_call[done.call])
     }
 
     invariant every slot in 0..own.size {
       own[slot] == blank or has_departure(@by_call, station, slot)
     }
 
-    if visit.departure != N.no_slot { own[visit.departure.wide()] = item(visit.call) }
+    if visit.departure != N.no_slot { own[visit.departure.wide()] = item(by_call[visit.call]) }
   }
 }
 
@@ -331,6 +345,14 @@ pub spec fn arrive_alike<N: Width>(by_call: [Hop<N>], times: [Times]) -> Bool {
         or (times[i].arrives >= 0 and times[i].arrives == times[j].arrives)
     }
   }
+}
+
+proof fn slots_fit(counts: [Int], starts: [Int], done: Int) {
+  require starts.size == counts.size + 1, starts[0] == 0, 0 <= done <= counts.size
+  require every station, count in counts { count <= 2 * (starts[station + 1] - starts[station]) }
+  claim counts[..done].sum() <= 2 * starts[done]
+
+  if done > 0 { slots_fit(counts, starts, done - 1) }
 }
 
 spec fn are_visits_of<N: Width>(visits: Groups<Visit<N>>, by_call: [Hop<N>]) -> Bool {

@@ -53,8 +53,8 @@ pub type Network<N: Width> {
   claim @is_laid_out()
 
 pub fn Network.new(stations: [Station], take all: Calls) -> Network<N> {
-  require stations.size <= N.no_slot.wide()
-  proved require all.are_in_trains(stations.size)
+  proved require all.are_in_trains(stations.size), width.fits<N>(stations.size, all.stations)
+  proved require 2 * all.times.size <= u32.max_value()
   claim result.station_count() == stations.size and result.times == all.times
   claim every call, hop in result.by_call { hop.to.wide() == all.stations[call] }
   claim result.stations == stations
@@ -105,8 +105,8 @@ fn departures_by_slot<N: Width>(laid_out: Layout<N>, times: [Times]) -> List<Dep
   }
 
   var departures = List.filled(laid_out.slot_count(), Departure { time: 0, train: 0 })
-  laid_out.fill_by_departure(edit departures, Departure { time: no_time, train: 0 }, call => {
-    Departure { time: times[call].departs, train: times[call].train }
+  laid_out.fill_by_departure(edit departures, Departure { time: no_time, train: 0 }, times, own => {
+    Departure { time: own.departs, train: own.train }
   })
 
   departures
@@ -127,7 +127,7 @@ fn waiting_by_slot<N: Width>(laid_out: Layout<N>, by_call: [N]) -> List<N> {
   }
 
   var waiting_from = List.filled(laid_out.slot_count(), N.narrow(0))
-  laid_out.fill_by_departure(edit waiting_from, N.no_slot, call => by_call[call])
+  laid_out.fill_by_departure(edit waiting_from, N.no_slot, by_call, slot => slot)
   waiting_from
 }
 
@@ -137,6 +137,7 @@ fn hops_by_slot<N: Width>(laid_out: Layout<N>, waiting_from: [N]) -> List<Hop<N>
     hop.onward == N.no_slot or call + 1 < laid_out.by_call.size
   }
 
+  proved require laid_out.by_call.is_empty() or laid_out.by_call[0].arrival == N.no_slot
   claim result.size == laid_out.slot_count()
   claim every call, hop in laid_out.by_call {
     hop.onward == N.no_slot
@@ -150,7 +151,8 @@ fn hops_by_slot<N: Width>(laid_out: Layout<N>, waiting_from: [N]) -> List<Hop<N>
   by_call = laid_out.by_call[..]
   bounds = laid_out.bounds[..]
   var hops = List.filled(laid_out.slot_count(), Hop<N>.blank())
-  laid_out.fill_by_departure(edit hops, Hop<N>.blank(), call => by_call[call + 1])
+  onward = by_call.last_items(max(by_call.size - 1, 0))
+  laid_out.fill_by_departure(edit hops, Hop<N>.blank(), onward, hop => hop)
   spec unconnected = hops
   prove every id, hop in hops { hop.connections == 0 } by {
     groups.bounds_cover(bounds, hops.size, id)

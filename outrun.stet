@@ -34,7 +34,11 @@ pub fn worth_waiting_from<N: Width>(
   ends = running.map(train => hops[train_starts[train + 1] - 1])
   var ending =
     Groups.of(station_count, ends.map(end => end.to.wide()), at => (ends[at].arrival, running[at]))
-  parallel.parts(edit ending.items, ending.starts, (_, edit trains) => trains.sort())
+  parallel.parts(edit ending.items, ending.starts, (_, edit trains) => {
+    invariant every (_, train) in ending.items { 0 <= train < train_starts.size - 1 }
+
+    trains.sort()
+  })
 
   var waiting_from = List.filled(hops.size, N.narrow(0))
   parallel.parts(edit waiting_from, train_starts, (train, edit slots) => {

@@ -95,6 +95,7 @@ pub spec fn is_slot<N: Width>(slot: N, is_real: Bool, count: Int) -> Bool {
 // An event has a tick in its high half and a position among the times in its low half. There are
 // two ticks to a second: first passengers are ready to change, and then trains leave.
 fn sorted_events(times: [Times], transfer_time: Seconds) -> List<u64> {
+  require times.size <= u32.max_value()
   claim result.size <= 2 * times.size
   claim every j in 0..result.size {
     every i in 0..j { result[i] < result[j] }

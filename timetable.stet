@@ -38,8 +38,31 @@ pub fn Call.new(station: Str, arrives: Time?, departs: Time?) -> Call {
   Call { station, arrives, departs }
 }
 
+// A timetable may have this many stations, trains and calls, so that its slots, of which each call
+// can take two, are numbered in 32 bits.
+internal const size_limit = (1 << 31) - 1
+
+internal fn is_within_limits(stations: [Station], trains: [Train]) -> Bool {
+  claim result == (stations.size <= size_limit and can_number(trains))
+
+  var calls = 0
+  for at, train in trains {
+    invariant calls == trains[..at].sum(done => done.calls.size) and calls <= size_limit
+
+    calls += train.calls.size
+    if calls > size_limit { return false }
+  }
+
+  stations.size <= size_limit and trains.size <= size_limit
+}
+
+internal spec fn can_number(trains: [Train]) -> Bool {
+  trains.size <= size_limit and trains.sum(train => train.calls.size) <= size_limit
+}
+
 // Returns each station's position in the list, by its name.
 internal fn number_stations(stations: [Station]) -> Directory fails TimetableError {
+  require stations.size <= size_limit
   claim succeeds == have_own_names(stations)
   claim if succeeds { is_directory_of(result.names, stations) }
   claim if fails problem { is_true_of_stations(problem, stations) }

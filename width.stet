@@ -1,5 +1,6 @@
 // A search is mostly waiting for memory, so it stores the numbers of stations and slots in 16 bits
 // when the timetable allows, and otherwise in 32. That type is the N of all the generic code.
+import ./groups
 
 pub trait Width: Plain + Ordered {
   // This stands for a missing arrival or departure, and is after every real slot.
@@ -11,21 +12,39 @@ pub trait Width: Plain + Ordered {
 
 pub u16 is Width {
   no_slot = u16.max_value()
-  fn narrow(number: Int) -> u16 { u16(number) }
+  inline fn narrow(number: Int) -> u16 { u16(number) }
   fn low_bits(number: u32) -> u16 { u16.wrap(number) }
   fn wide(self) -> u32 { self }
 }
 
 pub u32 is Width {
   no_slot = u32.max_value()
-  fn narrow(number: Int) -> u32 { u32(number) }
+  inline fn narrow(number: Int) -> u32 { u32(number) }
   fn low_bits(number: u32) -> u32 { number }
   fn wide(self) -> u32 { self }
 }
 
-// Each call can take two slots at its station.
+// Every station's number fits, and so do its slots, of which each call can take two.
+pub spec fn fits<N: Width>(station_count: Int, called_at: [u32]) -> Bool {
+  station_count <= N.no_slot.wide() and every station in 0..station_count {
+    2 * groups.members(called_at, station).size <= N.no_slot.wide()
+  }
+}
+
 pub fn fits_16_bits(station_count: Size, called_at: [u32]) -> Bool {
+  proved require every station in called_at { station < station_count }
+  claim result == fits<u16>(station_count, called_at)
+
   var calls = List.filled(station_count, 0)
-  for station in called_at { calls[station] += 1 }
+  for at, station in called_at {
+    invariant every other, count in calls { count == groups.members(called_at[..at], other).size }
+
+    calls[station] += 1
+  }
+
+  prove every station in 0..station_count {
+    calls[station] == groups.members(called_at, station).size
+  }
+
   station_count <= u16.max_value() and calls.all(count => 2 * count <= u16.max_value())
 }

@@ -39,5 +39,5 @@ fn usual_cuts(size: Size) -> List<Int> {
 }
 
 fn even_cuts(size: Size, count: Size) -> List<Int> {
-  List.filled_by(count, window => window * size / count)
+  List.filled_by(count, window => Int(i128(window) * size / count))
 }

@@ -122,6 +122,7 @@ proof fn calls_are_in_trains<N: Width>(
   require every call in 0..times.size { calls.is_in_train(times, starts, call) }
   claim rides.are_trains(by_call, starts)
   claim layout.arrive_alike(by_call, times)
+  claim by_call.is_empty() or by_call[0].arrival == N.no_slot
   claim every call, hop in by_call { hop.onward == N.no_slot or call + 1 < by_call.size }
 }
 
