@@ -4,7 +4,7 @@ part proofs/boarding
 import ./connections { Connections, connection_bits, far_connections }
 import ./network { Network, SlotId }
 import ./rounds { Boarding, Found }
-import ./width { Width }
+import ./width { Width, narrow }
 
 // The first `count` items of each list describe the trains, in the order that breaks ties. The rest
 // are spare, so that a whole vector can be written at the end.
@@ -42,6 +42,8 @@ pub spec fn Boardings.has_connections(
 pub const spare = 64
 
 pub inline fn Boardings.get(self, ticket: Size) -> Boarding<N> {
+  require ticket < @after.size, ticket < @slots.size
+
   Boarding { after: @after[ticket], slot: @slots[ticket] }
 }
 
@@ -63,8 +65,8 @@ fn Boardings.make_room(edit self) {
   needed = @count + connection_bits + spare
   if needed <= @ids.size { return }
   @ids.grow_to(2 * needed, 0)
-  @after.grow_to(2 * needed, N.narrow(0))
-  @slots.grow_to(2 * needed, N.narrow(0))
+  @after.grow_to(2 * needed, narrow<N>(0))
+  @slots.grow_to(2 * needed, narrow<N>(0))
 }
 
 // Adds the worthwhile trains that each arrival catches, and the earliest before it didn't.
@@ -93,7 +95,7 @@ pub fn Boardings.add_connections(edit self, network: Network<N>, found: [Found<N
 
 // Does the same for any one arrival, by looking through all the slots that it newly catches.
 simd fn Boardings.add_any(edit self, network: Network<N>, all: [Found<N>], after: Size, beaten: N) {
-  require after < all.size
+  require after < all.size, after < N.no_slot.wide()
   proved require @follow(network, all),
     network.has_slot(all[after].station, all[after].arrival),
     all[after].arrival < beaten
@@ -117,7 +119,7 @@ simd fn Boardings.add_any(edit self, network: Network<N>, all: [Found<N>], after
 
     slot += skipped
     prove network.has_train(found.station.wide(), slot)
-    @add(first + u32(slot), Boarding { after: N.narrow(after), slot: N.narrow(slot) })
+    @add(first + u32(slot), Boarding { after: narrow<N>(after), slot: narrow<N>(slot) })
     slot += 1
   }
 }
@@ -191,7 +193,7 @@ simd fn add_near<N: Width>(
       network.trains_have_slots(station, arrival + offset)
     }
 
-    count = add_each(caught, id, arrival, N.narrow(at), edit ids, edit after, edit slots, count)
+    count = add_each(caught, id, arrival, narrow<N>(at), edit ids, edit after, edit slots, count)
     prove every slot in 0..earliest[station].wide() {
       if network.connects(found[at].station, found[at].arrival, slot) {
         slot - arrival < connection_bits and has_bit(caught, slot - arrival)

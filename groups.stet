@@ -65,9 +65,7 @@ pub fn Groups.of(count: Size, numbers: [u32], item: fn(Int) -> T) -> Groups<T> {
   prove every place, one in items {
     any at in 0..numbers.size { identical(one, item(at)) }
   } by {
-    bounds_cover(starts, items.size, place)
-    group = range_list(0, count).first_where(n => starts[n] <= place < starts[n + 1]) else 0
-    prove place_of(numbers, members(numbers, group)[place - starts[group]]) == place
+    place_is_taken(numbers, count, place)
   }
 
   Groups { starts, items }

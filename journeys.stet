@@ -5,6 +5,8 @@
 
 pub module
 
+must only panic explicitly
+
 part proofs/journeys
 
 import ./calls { Calls }
@@ -13,7 +15,7 @@ import ./directory { Directory }
 import ./findings
 import ./network { Network }
 import ./rides
-import ./riding
+
 import ./rules { are_all_worthwhile, can_be_made, has_station, is_as_good, outcome_of }
 import ./stitch { Label, Listing }
 import ./timetable
@@ -243,6 +245,7 @@ fn Timetable.list_journeys<N: Width>(self, listing: Listing<N>, station: u32) ->
     }
 
     proof tracing.label_has_steps(listing, station, labels, done)
+    proof @source.rides_have_names(listing, station, label)
     round = listing.rounds[label.round]
     legs = @legs_of(listing, rides[first..=first + Int(round.changes)], label.arrives)
     proof @source.legs_can_be_made(listing, station, label, legs)
@@ -267,6 +270,7 @@ inline fn Timetable.legs_of<N: Width>(
   arrives: Time,
 ) -> List<Leg> {
   from self
+  proved require @source.can_name(listing.network, rides), listing.origin < @source.stations.size
   claim result.size == rides.size
   claim every at, leg in result { @source.is_leg_of(listing, rides, at, arrives, leg) }
 

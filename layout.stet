@@ -6,7 +6,7 @@ import ./network { Hop }
 import ./rounds { ShortTime }
 import ./slots { Visit }
 import ./timetable { Seconds, Station }
-import ./width { Width }
+import ./width { Width, narrow }
 
 // Station n has the slots in bounds[n]..bounds[n + 1].
 pub type Layout<N: Width> {
@@ -98,7 +98,7 @@ pub fn Layout.new(stations: [Station], take called_at: List<u32>, times: [Times]
 
   // No call's number wraps, as the step below shows.
   var visits = Groups.of(stations.size, called_at, call => {
-    Visit { call: u32.wrap(call), arrival: N.narrow(0), departure: N.narrow(0) }
+    Visit { call: u32.wrap(call), arrival: narrow<N>(0), departure: narrow<N>(0) }
   })
 
   spec starts = visits.starts
@@ -210,7 +210,7 @@ fn hops_by_call<N: Width>(
       invariant every other in visits.get(station)[..at] { is_hop_to(hops, other, station) }
 
       hops[visit.call] = Hop {
-        to: N.narrow(station),
+        to: narrow<N>(station),
         arrival: visit.arrival,
         onward: visit.departure,
       }

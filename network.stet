@@ -11,7 +11,7 @@ import ./outrun
 import ./rides
 import ./rounds { ShortTime }
 import ./timetable { Station }
-import ./width { Width }
+import ./width { Width, narrow }
 
 // A position among the slots of all the stations.
 pub type SlotId = u32
@@ -22,7 +22,7 @@ pub type SlotId = u32
 pub data Hop<N: Width> { to: N, arrival: N, onward: N, connections: Connections = 0 }
 
 pub fn Hop.blank() -> Hop<N> {
-  Hop { to: N.narrow(0), arrival: N.narrow(0), onward: N.narrow(0) }
+  Hop { to: narrow<N>(0), arrival: narrow<N>(0), onward: narrow<N>(0) }
 }
 
 // The time is no_time if the slot has no train that can be boarded.
@@ -126,7 +126,7 @@ fn waiting_by_slot<N: Width>(laid_out: Layout<N>, by_call: [N]) -> List<N> {
     }
   }
 
-  var waiting_from = List.filled(laid_out.slot_count(), N.narrow(0))
+  var waiting_from = List.filled(laid_out.slot_count(), narrow<N>(0))
   laid_out.fill_by_departure(edit waiting_from, N.no_slot, by_call, slot => slot)
   waiting_from
 }

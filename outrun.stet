@@ -7,7 +7,7 @@ import parallel
 import ./groups { Groups }
 import ./network { Hop }
 import ./rides { are_trains, is_ride, is_sooner, may_wait_from, outruns }
-import ./width { Width }
+import ./width { Width, narrow }
 
 // A train is compared with at most this many of those that reach its terminus just before it.
 const rival_count = 32
@@ -40,7 +40,7 @@ pub fn worth_waiting_from<N: Width>(
     trains.sort()
   })
 
-  var waiting_from = List.filled(hops.size, N.narrow(0))
+  var waiting_from = List.filled(hops.size, narrow<N>(0))
   parallel.parts(edit waiting_from, train_starts, (train, edit slots) => {
     invariant every call, slot in waiting_from { may_wait_from(hops, call, slot) }
 
@@ -87,7 +87,7 @@ fn note_outrun<N: Width>(own: [Hop<N>], rival: [Hop<N>], edit waiting_from: [N])
     hop = rival[place]
     if hop.to != own[at].to { continue }
     if at < own.size - 1 and hop.onward < own[at].onward {
-      waiting_from[at] = max(waiting_from[at], N.narrow(hop.onward.wide() + 1))
+      waiting_from[at] = max(waiting_from[at], narrow<N>(hop.onward.wide() + 1))
     }
 
     if at == 0 { return true }

@@ -11,7 +11,7 @@ import ./known { Known }
 import ./network { Hop, Network, SlotId }
 import ./rides { slot_in, stays_aboard }
 import ./rounds { Found }
-import ./width { Width }
+import ./width { Width, narrow }
 
 // An arrival that beats those of all the earlier rounds. A ticket is a position among the
 // Boardings.
@@ -66,8 +66,9 @@ pub fn Riders.ride(
   spec starts = starts_of(network, boardings)
   spec var passed = 0
   var aboard = boardings.count
+  if aboard > u32.max_value() { panic("a round has room for four billion trains") }
   @tickets.grow_to(aboard, 0)
-  @offers.grow_to(aboard, Offer { ticket: 0, station: N.narrow(0), arrival: N.narrow(0) })
+  @offers.grow_to(aboard, Offer { ticket: 0, station: narrow<N>(0), arrival: narrow<N>(0) })
   number_in_order(edit @tickets[..aboard])
   proof all_are_aboard(network, boarded, caught, @tickets[..aboard])
   while aboard > 0 {
@@ -159,6 +160,10 @@ fn advance<N: Width>(
 ) -> (Size, Size) {
   require earliest.size == first_caught.size, earliest.size < first_slots.size
   require tickets.size + spare <= ids.size, tickets.size <= offers.size
+  proved require every id in ids[..tickets.size] {
+    id < hops.size and hops[id].to.wide() < earliest.size
+  }
+
   spec boarded = (old ids)[..tickets.size]
   claim result.0 <= tickets.size and result.1 <= tickets.size
   claim are_moved(
@@ -209,7 +214,11 @@ fn advance<N: Width>(
 
 fn keep_best<N: Width>(offers: [Offer<N>], edit best: [u64], edit improved: [u8]) {
   require best.size == improved.size
-  proved require are_flagged(best, improved), every offer in offers { offer.arrival != N.no_slot }
+  proved require are_flagged(best, improved),
+    every offer in offers {
+      offer.arrival != N.no_slot and offer.station.wide() < best.size
+    }
+
   claim are_flagged(best, improved) and are_kept(old best, offers, best)
 
   for at, offer in offers {
@@ -237,6 +246,14 @@ simd fn collect<N: Width>(
 ) {
   require best.size == improved.size
   proved require best.size % 64 == 0, are_flagged(best, improved), found.is_empty()
+  proved require boardings.after.size == boardings.slots.size,
+    every station, offer in best {
+      offer == no_offer
+        or (station < network.station_count()
+          and arrival_of(offer) < N.no_slot.wide()
+          and ticket_of(offer) < boardings.after.size)
+    }
+
   claim are_clear(best, improved) and are_collected(old best, boardings, found)
 
   for first in 0..improved.size by 64 {
@@ -279,8 +296,8 @@ simd fn collect<N: Width>(
       offer = replace(edit best[station], no_offer)
       network.hops.prefetch(network.first_slots[station] + Int(offer >> 32))
       found.push(Found {
-        station: N.narrow(station),
-        arrival: N.narrow(Int(offer >> 32)),
+        station: narrow<N>(station),
+        arrival: narrow<N>(Int(offer >> 32)),
         boarding: boardings.get(u32.wrap(offer)),
       })
 

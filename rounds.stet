@@ -1,5 +1,5 @@
 // What a search finds: the journeys of each round, each of which extends one from the round before.
-import ./width { Width }
+import ./width { Width, narrow }
 
 // A Time in 32 bits.
 pub type ShortTime = i32 where 0 <= it <= 1_000_000_000
@@ -17,6 +17,13 @@ pub spec fn is_in_order<N: Width>(found: [Found<N>]) -> Bool {
   every j in 0..found.size {
     every i in 0..j { found[i].station < found[j].station }
   }
+}
+
+pub proof fn one_for_each_station<N: Width>(found: [Found<N>]) {
+  require is_in_order(found)
+  claim found.size == 0 or found.size <= found[found.size - 1].station.wide() + 1
+
+  if found.size > 1 { one_for_each_station(found[..found.size - 1]) }
 }
 
 // Each journey arrives before the slot that the row has for its station.
@@ -46,16 +53,16 @@ pub fn block_size(station_count: Size) -> Size { max(256, station_count.ceil_div
 pub type Cuts<N: Width> = [N; most_blocks + 1]
 
 pub fn cuts_of<N: Width>(found: [Found<N>], station_count: Size) -> Cuts<N> {
-  proved require is_in_order(found)
+  proved require is_in_order(found), found.size <= N.no_slot.wide()
   claim are_cuts_of(result, found, station_count)
 
   size = block_size(station_count)
   proof blocks_fit(station_count)
-  var cuts = [N.narrow(0); most_blocks + 1]
+  var cuts = [narrow<N>(0); most_blocks + 1]
   for block in 1..=station_count.ceil_div(size) {
     invariant every done in 0..block { is_cut(found, cuts[done].wide(), done * size) }
 
-    cuts[block] = N.narrow(found.partition_point(one => one.station.wide() < block * size))
+    cuts[block] = narrow<N>(found.partition_point(one => one.station.wide() < block * size))
   }
 
   cuts

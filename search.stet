@@ -25,7 +25,7 @@ import ./reach { Reach }
 import ./rides { catches }
 import ./riding { Riders }
 import ./rounds { Boarding, Cuts, Found, Round, ShortTime, cuts_of }
-import ./width { Width }
+import ./width { Width, narrow }
 
 // What a window found: its rounds, latest first and then by fewest changes, and its best arrivals.
 // Each round's cuts are made at once, while its journeys are in the cache.
@@ -135,7 +135,7 @@ fn board_at_origin<N: Width>(
     id = network.first_slots[origin] + u32(slot)
     if network.waiting_from[id].wide() <= first {
       prove network.has_train(origin, slot)
-      boardings.add(id, Boarding { after: N.narrow(0), slot: N.narrow(slot) })
+      boardings.add(id, Boarding { after: narrow<N>(0), slot: narrow<N>(slot) })
     }
   }
 }
@@ -170,7 +170,7 @@ fn search_departure<N: Width>(
   spec var feeders: [Found<N>] = [start_at<N>(origin, first)]
   spec var beaten = window.known.reach.row(0)
   proof window.has_size(network, origin)
-  window.known.start(Arrival { station: N.narrow(origin), slot: N.narrow(first) })
+  window.known.start(Arrival { station: narrow<N>(origin), slot: narrow<N>(first) })
   proof departure_begins(network, origin, first, old window, window, boardings)
 
   var changes: u32 = 0
@@ -193,6 +193,9 @@ fn search_departure<N: Width>(
     invariant is_closed_but(network.by_call, window.known.reach, changes, beaten)
     invariant are_boarded(network, window.known.reach.row(changes), beaten, boardings)
 
+    // There's only another round if this one reaches some station sooner.
+    decreases if boardings.count > 0 { total_of(window.known.reach.row(changes)) + 1 } else { 0 }
+
     spec before = window
     spec boarded = boardings
     spec reach = window.known.reach
@@ -207,6 +210,7 @@ fn search_departure<N: Width>(
       reach.row(changes + 1),
       found,
     )
+    proof rounds.one_for_each_station(found)
     boardings.add_connections(network, found, window.known.earliest())
     window.known.improve(found)
     window.cuts.push(cuts_of(found, network.station_count()))
@@ -242,11 +246,12 @@ fn search_departure<N: Width>(
         round.found,
       )
       round_is_sound(network, origin, before, window, round)
+      round_gains(reach, changes, round.found, window.known.reach.row(changes + 1))
     }
 
     spec feeders = round.found
     spec beaten = reach.row(changes + 1)
-    changes += 1
+    changes = changes.checked_add(1) else panic("a poster has room for four billion rounds")
   }
 
   proof departure_ends(network, window.known.reach, changes, beaten, boardings)

@@ -7,7 +7,7 @@ part proofs/slots
 import sorted/numbers
 import ./calls { Times, end_of_line }
 import ./timetable { Seconds }
-import ./width { Width }
+import ./width { Width, narrow }
 
 // One call at a station, by its number among the Calls.
 pub data Visit<N: Width> { call: u32, arrival: N, departure: N }
@@ -78,7 +78,7 @@ pub fn number_slots<N: Width>(
     shares_slot = is_arrival(previous) & ((tick == previous) | (not is_arrival(tick)))
     count += Int(not shares_slot)
     edit visit = visits[u32.wrap(event)]
-    slot = N.narrow(count - 1)
+    slot = narrow<N>(count - 1)
     visit.arrival = if is_arrival(tick) { slot } else { visit.arrival }
     visit.departure = if is_arrival(tick) { visit.departure } else { slot }
     previous = tick

@@ -11,7 +11,7 @@ import ./rides
 import ./rounds { Boarding, Cuts, Found, Round, ShortTime, block_size }
 import ./rules { Outcome, are_all_worthwhile, is_as_good }
 import ./search { Window }
-import ./width { Width }
+import ./width { Width, narrow }
 
 // A listed journey. Its round has its departure and its number of changes.
 pub data Label<N: Width> { arrives: ShortTime, round: u32, boarding: Boarding<N> }
@@ -115,6 +115,13 @@ fn join_rounds<N: Width>(
     known.push(take window.known)
   }
 
+  prove every window in searched {
+    window.known.reach.station_count == _network.station_count()
+      and are_at_stations(_network, window.rounds)
+  } by {
+    window_has_journeys(_network, _origin, window)
+  }
+
   edit earlier = by_window.last_items(max(by_window.size - 1, 0))
   parallel.each_index(earlier.size, at => {
     invariant every later in at..earlier.size {
@@ -156,6 +163,10 @@ fn join_rounds<N: Width>(
 // for the whole rest of the day, and in this window, earlier departures have already had to beat
 // them. The lemma marking_is_enough proves that.
 fn mark_beaten<N: Width>(edit rounds: [Round<N>], edit later: Known<N>) {
+  proved require every round in rounds {
+    every one in round.found { one.station.wide() < later.reach.station_count }
+  }
+
   claim is_marked(old rounds, old later.reach, rounds)
 
   spec reach = later.reach
@@ -191,7 +202,8 @@ fn list_blocks<N: Width>(
   cuts: [Cuts<N>],
 ) -> List<Block<N>> {
   proved require search.are_cut(rounds, cuts, network.station_count()),
-    are_at_stations(network, rounds)
+    are_at_stations(network, rounds),
+    rounds.size <= u32.max_value()
   claim are_blocks_of(network, rounds, result, block_size(network.station_count()))
 
   size = block_size(network.station_count())
@@ -212,7 +224,8 @@ fn cut_block<N: Width>(
   spec count = network.station_count()
   proved require search.are_cut(rounds, cuts, count),
     are_at_stations(network, rounds),
-    block < count.ceil_div(block_size(count))
+    block < count.ceil_div(block_size(count)),
+    rounds.size <= u32.max_value()
   claim is_block_of(network, rounds, result, block * block_size(count), block_size(count))
 
   size = block_size(network.station_count())
@@ -222,14 +235,14 @@ fn cut_block<N: Width>(
   })
 
   first = block * size
-  listed = list_block(network, pieces, first, min(size, network.station_count() - first))
-  prove every station in first..first + listed.starts.size - 1 {
+  stations = min(size, network.station_count() - first)
+  prove every station in first..first + stations {
     labels_in(network, pieces, station) == labels_of(network, rounds, station)
   } by {
     pieces_have_labels(network, rounds, pieces, station)
   }
 
-  listed
+  list_block(network, pieces, first, stations)
 }
 
 // Lists the journeys to `count` stations from `first` on, given each round's journeys to them.
@@ -239,7 +252,15 @@ fn list_block<N: Width>(
   first: Size,
   count: Size,
 ) -> Block<N> {
-  proved require are_within(pieces, first, count)
+  proved require first + count <= network.station_count(),
+    are_within(pieces, first, count),
+    can_count(network, pieces, first, count)
+  proved require every piece in pieces {
+    every one in piece {
+      one.arrival == N.no_slot or network.has_slot(one.station, one.arrival)
+    }
+  }
+
   claim result.starts.size == count + 1 and groups.are_bounds(result.starts, result.labels.size)
   claim every at in 0..count {
     result.labels[result.starts[at]..result.starts[at + 1]]
@@ -255,7 +276,7 @@ fn list_block<N: Width>(
   // Each number is where a list ends. The rounds are latest first, so they fill it from the back.
   var starts = ends_of_lists(network, pieces, first, count)
   spec ends = starts
-  nowhere = Boarding { after: N.narrow(0), slot: N.narrow(0) }
+  nowhere = Boarding { after: narrow<N>(0), slot: narrow<N>(0) }
   var labels = List.filled(starts[count], Label { arrives: 0, round: 0, boarding: nowhere })
   for number, piece in pieces {
     invariant starts.size == count + 1
@@ -313,7 +334,7 @@ inline fn ends_of_lists<N: Width>(
   first: Size,
   count: Size,
 ) -> List<Int> {
-  proved require are_within(pieces, first, count)
+  proved require are_within(pieces, first, count), can_count(_network, pieces, first, count)
   claim result.size == count + 1 and result[count] == if count == 0 { 0 } else { result[count - 1] }
   claim every at in 0..count {
     result[at]
@@ -346,6 +367,7 @@ inline fn ends_of_lists<N: Width>(
 
   spec sizes = ends
   for at in 0..count {
+    invariant ends[at] <= (at + 1) * u32.max_value()
     invariant ends[0] == sizes[0]
       and every later in at + 1..count + 1 { ends[later] == sizes[later] }
     invariant every done in 1..at + 1 { ends[done] == ends[done - 1] + sizes[done] }

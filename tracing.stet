@@ -6,6 +6,8 @@ part proofs/tracing
 
 import ./findings
 import ./network { SlotId }
+import ./rides
+import ./riding
 import ./rounds { Boarding, Found }
 import ./stitch { Label, Listing }
 import ./width { Width }
@@ -23,6 +25,8 @@ pub fn rides_to<N: Width>(listing: Listing<N>, destination: u32) -> List<Ride> {
   claim result.size == steps.size
     and every at, step in steps { result[at] == ride_of(listing, step) }
 
+  claim every ride in result { ride.departure < listing.network.departures.size }
+
   labels = listing.labels(destination)
   rounds = listing.rounds[..]
   start = listing.network.first_slots[listing.origin]
@@ -35,13 +39,15 @@ pub fn rides_to<N: Width>(listing: Listing<N>, destination: u32) -> List<Ride> {
     invariant are_ends(steps_to(listing, destination, labels[..done]), cursors)
 
     rounds[max(label.round, 1) - 1].found.prefetch(label.boarding.after.wide())
-    ride_count += Int(rounds[label.round].changes) + 1
+    ride_count = ride_count.checked_add(Int(rounds[label.round].changes) + 1)
+      else panic("no list has room for so many rides")
     cursor = Cursor { position: ride_count - 1, round: label.round, boarding: label.boarding }
     proof one_more_end(listing, destination, done, cursors, cursor)
     cursors.push(cursor)
   }
 
-  // Each ride is taken to leave from the origin, until one is found before it.
+  // Each ride is taken to leave from the origin, until one is found before it. Only a guess that's
+  // wrong can wrap.
   spec ends = cursors
   prove are_ends(steps, ends)
   var rides = List.filled(ride_count, Ride { departure: 0, arrival: 0, to: 0 }), left = 0
@@ -55,8 +61,9 @@ pub fn rides_to<N: Width>(listing: Listing<N>, destination: u32) -> List<Ride> {
     invariant are_cursors(steps, 0, position_of(ends, at, steps.size), cursors[..left])
 
     cursor = cursors[at]
+
     rides[cursor.position] = Ride {
-      departure: start + cursor.boarding.slot.wide(),
+      departure: start +% cursor.boarding.slot.wide(),
       arrival: 0,
       to: destination,
     }
@@ -87,6 +94,11 @@ pub fn rides_to<N: Width>(listing: Listing<N>, destination: u32) -> List<Ride> {
 
   prove every at, step in steps { step.depth <= depth } by {
     if step.depth > depth { step_has_later(listing, destination, steps, at, depth) }
+  }
+
+  prove every at, ride in rides { ride.departure < listing.network.departures.size } by {
+    prove is_chained(listing, destination, steps, at)
+    step_has_times(listing, steps[at])
   }
 
   rides
@@ -123,6 +135,13 @@ inline fn go_back<N: Width>(
       and are_traced(listing, steps, depth, next, rides)
 
     Cursor { position, round: later, boarding } = active[at]
+    proof {
+      prove is_chained(listing, progress.destination, steps, position)
+      prove is_chained(listing, progress.destination, steps, position - 1)
+      step_has_times(listing, steps[position])
+      step_has_times(listing, steps[position - 1])
+    }
+
     round = later - 1
     before = rounds[round].found[boarding.after.wide()]
     to = before.station.wide()
@@ -136,7 +155,7 @@ inline fn go_back<N: Width>(
     spec traced = rides
     spec moved = active[..left]
     rides[position].departure = departure
-    rides[position - 1] = Ride { departure: start + before.boarding.slot.wide(), arrival, to }
+    rides[position - 1] = Ride { departure: start +% before.boarding.slot.wide(), arrival, to }
     active[left] = Cursor { position: position - 1, round, boarding: before.boarding }
     proof cursor_goes_back(listing, progress, old active, at, traced, rides, moved, active[left])
     prove active[..left + goes_on] == if goes_on == 1 { moved + [active[left]] } else { moved }

@@ -5,23 +5,26 @@ import ./groups
 pub trait Width: Plain + Ordered {
   // This stands for a missing arrival or departure, and is after every real slot.
   const no_slot: Self
-  narrow(number: Int) -> Self
   low_bits(number: u32) -> Self
   wide(self) -> u32
 }
 
 pub u16 is Width {
   no_slot = u16.max_value()
-  inline fn narrow(number: Int) -> u16 { u16(number) }
   fn low_bits(number: u32) -> u16 { u16.wrap(number) }
   fn wide(self) -> u32 { self }
 }
 
 pub u32 is Width {
   no_slot = u32.max_value()
-  inline fn narrow(number: Int) -> u32 { u32(number) }
   fn low_bits(number: u32) -> u32 { number }
   fn wide(self) -> u32 { self }
+}
+
+pub fn narrow<N: Width>(number: Int) -> N {
+  require 0 <= number <= N.no_slot.wide()
+
+  N.low_bits(u32(number))
 }
 
 // Every station's number fits, and so do its slots, of which each call can take two.

@@ -4,6 +4,7 @@ part of boarding
 // Each journey ends in a real slot, and before the earliest that was known at its station.
 pub spec fn are_new<N: Width>(network: Network<N>, found: [Found<N>], earliest: [N]) -> Bool {
   earliest.size == network.station_count()
+    and found.size <= N.no_slot.wide()
     and rounds.beats(found, earliest)
     and every one in found { network.has_slot(one.station, one.arrival) }
 }

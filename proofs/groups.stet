@@ -65,3 +65,18 @@ proof fn member_rank(numbers: [u32], group: Int, k: Int) {
     member_rank(numbers[..numbers.size - 1], group, k)
   }
 }
+
+proof fn place_is_taken(numbers: [u32], count: Int, place: Int) {
+  require count >= 0, 0 <= place < numbers.size, place < count_below(numbers, count)
+  decreases count
+  claim any at in 0..numbers.size { place_of(numbers, at) == place }
+
+  group = count - 1
+  one_more_group(numbers, group)
+  if place < count_below(numbers, group) {
+    place_is_taken(numbers, group, place)
+  } else {
+    member_rank(numbers, group, place - count_below(numbers, group))
+    prove place_of(numbers, members(numbers, group)[place - count_below(numbers, group)]) == place
+  }
+}

@@ -196,112 +196,6 @@ spec fn Source.is_leg_of<N: Width>(
     }
 }
 
-// A real step is a ride between two calls. It leaves no earlier than its round says, or else after
-// the transfer time.
-proof fn step_is_ride<N: Width>(listing: Listing<N>, step: Step<N>) {
-  require tracing.is_real(listing, step)
-
-  spec network = listing.network
-  spec start = network.call_in(
-    network.first_slot(tracing.boarded_at(listing, step)) + step.found.boarding.slot.wide()
-  )
-  spec end = end_of_step(listing, step)
-  claim rides.is_ride(network.by_call, start, end)
-  claim network.by_call[start].to.wide() == tracing.boarded_at(listing, step)
-    and network.by_call[start].onward == step.found.boarding.slot
-  claim network.by_call[end].to == step.found.station
-    and network.by_call[end].arrival == step.found.arrival
-
-  tracing.real_step_before(listing, step)
-  calls = network.by_call
-  one = step.found
-  prove every from: N {
-    if from.wide() == tracing.boarded_at(listing, step)
-        and rides.runs(calls, from, one.boarding.slot, one.station, one.arrival) {
-      any first in 0..calls.size {
-        calls[first].to == from
-          and calls[first].onward == one.boarding.slot
-          and riding.arrives(calls, first, one.station.wide(), one.arrival.wide())
-      }
-    }
-  } by {
-    unfold rides.runs(calls, from, one.boarding.slot, one.station, one.arrival)
-  }
-
-  prove any first in 0..calls.size {
-    calls[first].to.wide() == tracing.boarded_at(listing, step)
-      and calls[first].onward == one.boarding.slot
-      and riding.arrives(calls, first, one.station.wide(), one.arrival.wide())
-  }
-
-  first = range_list(0, calls.size).first_where(
-    n => calls[n].to.wide() == tracing.boarded_at(listing, step)
-      and calls[n].onward == one.boarding.slot
-      and riding.arrives(calls, n, one.station.wide(), one.arrival.wide())
-  ) else 0
-  network.knows_call(first)
-  prove first == start
-  unfold end_of_step(listing, step)
-}
-
-spec fn end_of_step<N: Width>(listing: Listing<N>, step: Step<N>) -> Int {
-  opaque
-
-  calls = listing.network.by_call
-  start = listing.network.call_in(
-    listing.network.first_slot(tracing.boarded_at(listing, step)) + step.found.boarding.slot.wide()
-  )
-  range_list(0, calls.size).first_where(
-    end => rides.is_ride(calls, start, end)
-      and calls[end].to == step.found.station
-      and calls[end].arrival == step.found.arrival
-  ) else 0
-}
-
-// A real step's ride has real slots and times, which allow the transfer time.
-proof fn step_has_times<N: Width>(listing: Listing<N>, step: Step<N>) {
-  require tracing.is_real(listing, step)
-
-  spec network = listing.network
-  spec ride = tracing.ride_of(listing, step)
-  spec start = network.call_in(ride.departure)
-  spec end = end_of_step(listing, step)
-  spec station = tracing.boarded_at(listing, step)
-  claim rides.is_ride(network.by_call, start, end)
-    and network.by_call[start].to.wide() == station
-    and network.by_call[end].to.wide() == ride.to
-  claim ride.departure < network.departures.size
-    and ride.to < network.station_count()
-    and station < network.station_count()
-  claim network.departures[ride.departure].time == network.times[start].departs
-    and network.departures[ride.departure].train == network.times[start].train
-  claim network.times[end].arrives == network.arrival_time(step.found.station, step.found.arrival)
-  claim step.depth == 0
-    or (ride.arrival < network.arrival_times.size
-      and network.arrival_times[ride.arrival] == network.times[end].arrives)
-  claim if step.changes == 0 {
-    network.times[start].departs >= listing.rounds[step.round].departs
-  } else {
-    before = tracing.step_before(listing, step).found
-    network.times[start].departs - network.arrival_time(before.station, before.arrival)
-      >= network.stations[station].transfer_time
-  }
-
-  step_is_ride(listing, step)
-  first = network.call_in(network.first_slot(station) + step.found.boarding.slot.wide())
-  network.knows_call(first)
-  network.knows_call(end)
-  prove first == start
-  tracing.real_step_before(listing, step)
-  if step.changes > 0 {
-    before = tracing.step_before(listing, step)
-    step_is_ride(listing, before)
-    network.knows_call(end_of_step(listing, before))
-    network.knows_times(end_of_step(listing, before), start)
-    network.knows_times(start, start)
-  }
-}
-
 spec fn Source.allows(self, origin: Int, destination: Int, legs: [Leg]) -> Bool {
   opaque
 
@@ -338,6 +232,49 @@ spec fn rides_for<N: Width>(listing: Listing<N>, station: Int, label: Label<N>) 
     .map(step => tracing.ride_of(listing, step))
 }
 
+// Each ride names a real train, station and time.
+spec fn Source.can_name<N: Width>(self, network: Network<N>, own: [Ride]) -> Bool {
+  every at, ride in own {
+    network.departures.get(ride.departure) is some(departure)
+      and departure.time >= 0
+      and departure.train < @trains.size
+      and ride.to < @stations.size
+      and (at == own.size - 1 or ride.arrival < network.arrival_times.size)
+  }
+}
+
+proof fn Source.rides_have_names<N: Width>(
+  self,
+  listing: Listing<N>,
+  station: Int,
+  label: Label<N>,
+) {
+  require @is_laid_out_in(listing.network), listing.labels_to(station).has(label)
+
+  spec own = rides_for(listing, station, label)
+  claim @can_name(listing.network, own)
+
+  last = tracing.last_step(listing, station, label)
+  steps = tracing.steps_of(listing, last)
+  tracing.last_step_is_real(listing, station, label)
+  tracing.steps_lead_up(listing, last)
+  prove every at, ride in own {
+    listing.network.departures.get(ride.departure) is some(departure)
+      and departure.time >= 0
+      and departure.train < @trains.size
+      and ride.to < @stations.size
+      and (at == own.size - 1 or ride.arrival < listing.network.arrival_times.size)
+  } by {
+    tracing.step_has_times(listing, steps[at])
+    prove ride == tracing.ride_of(listing, steps[at])
+    prove calls.is_in_train(
+      @calls.times,
+      @calls.train_starts,
+      listing.network.call_in(ride.departure),
+    )
+  }
+}
+
 proof fn Source.legs_can_be_made<N: Width>(
   self,
   listing: Listing<N>,
@@ -363,19 +300,24 @@ proof fn Source.legs_can_be_made<N: Width>(
     rules.is_run(@trains, leg)
       and leg.arrives == network.arrival_time(steps[at].found.station, steps[at].found.arrival)
   } by {
-    step_has_times(listing, steps[at])
+    tracing.step_has_times(listing, steps[at])
     prove own[at] == tracing.ride_of(listing, steps[at])
       and (at == 0 or own[at - 1].to == tracing.boarded_at(listing, steps[at]))
-    @leg_is_run(network, leg, network.call_in(own[at].departure), end_of_step(listing, steps[at]))
+    @leg_is_run(
+      network,
+      leg,
+      network.call_in(own[at].departure),
+      tracing.end_of_step(listing, steps[at]),
+    )
   }
 
   prove every at in 1..legs.size { rules.can_change(@stations, legs[at - 1], legs[at]) } by {
-    step_has_times(listing, steps[at])
+    tracing.step_has_times(listing, steps[at])
     prove own[at] == tracing.ride_of(listing, steps[at])
       and own[at - 1].to == tracing.boarded_at(listing, steps[at])
   }
 
-  step_has_times(listing, steps[0])
+  tracing.step_has_times(listing, steps[0])
   prove @is_leg_of(listing, own, 0, label.arrives, legs[0])
     and @is_leg_of(listing, own, legs.size - 1, label.arrives, legs[legs.size - 1])
   unfold @allows(listing.origin, station, legs)

@@ -46,6 +46,8 @@ spec fn labels_so_far<N: Width>(
 
 // Each round's journey to a station, if it has one that's kept, with the last round's first.
 spec fn labels_of<N: Width>(network: Network<N>, day: [Round<N>], station: Int) -> [Label<N>] {
+  claim result.size <= day.size
+
   last = day.last() else return []
   before = labels_of(network, day[..day.size - 1], station)
   if last.found.first_where(one => is_kept_at(one, station)) is some(one) {
@@ -68,6 +70,18 @@ spec fn are_within<N: Width>(pieces: [[Found<N>]], first: Int, count: Int) -> Bo
   every piece in pieces {
     every one in piece { first <= one.station.wide() < first + count }
   }
+}
+
+// The counts of a block's journeys can't overflow.
+spec fn can_count<N: Width>(
+  network: Network<N>,
+  pieces: [[Found<N>]],
+  first: Int,
+  count: Int,
+) -> Bool {
+  pieces.size <= u32.max_value()
+    and count <= 1 << 27
+    and every at in 0..count { labels_in(network, pieces, first + at).size <= pieces.size }
 }
 
 spec fn ends_with<N: Width>(labels: [Label<N>], start: Int, end: Int, own: [Label<N>]) -> Bool {

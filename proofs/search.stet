@@ -687,3 +687,30 @@ proof fn known_is_complete<N: Width>(
 
   unfold findings.is_complete(network, origin, window.rounds, departs)
 }
+
+spec fn total_of<N: Width>(row: [N]) -> Int {
+  claim result >= 0
+
+  row.sum(slot => Int(slot.wide()))
+}
+
+proof fn round_gains<N: Width>(reach: Reach<N>, changes: u32, found: [Found<N>], row: [N]) {
+  spec earliest = reach.row(changes + 1)
+
+  require rounds.beats(found, earliest),
+    rounds.is_updated(earliest, found, row),
+    pruning.is_no_later(row, earliest)
+
+  claim found.size == 0 or total_of(row) < total_of(reach.row(changes))
+
+  if found.size > 0 {
+    total_falls(row, reach.row(changes), found[0].station.wide())
+  }
+}
+
+proof fn total_falls<N: Width>(a: [N], b: [N], station: Int) {
+  require pruning.is_no_later(a, b), station >= 0
+  claim total_of(a) + Int(station < a.size and a[station] < b[station]) <= total_of(b)
+
+  if a.size > 0 { total_falls(a[..a.size - 1], b[..b.size - 1], station) }
+}

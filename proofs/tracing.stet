@@ -51,8 +51,8 @@ spec fn guess_of<N: Width>(listing: Listing<N>, step: Step<N>) -> Ride {
 spec fn ride_from<N: Width>(listing: Listing<N>, station: Int, step: Step<N>) -> Ride {
   Found { station: to, arrival, boarding } = step.found
   Ride {
-    departure: u32.of(listing.network.first_slot(station) + boarding.slot.wide()) else 0,
-    arrival: if step.depth == 0 { 0 } else { u32.of(listing.network.id_of(to, arrival)) else 0 },
+    departure: u32.wrap(listing.network.first_slot(station) + boarding.slot.wide()),
+    arrival: if step.depth == 0 { 0 } else { u32.wrap(listing.network.id_of(to, arrival)) },
     to: to.wide(),
   }
 }
@@ -357,5 +357,113 @@ pub proof fn label_has_steps<N: Width>(
 
   if at < labels.size - 1 {
     label_has_steps(listing, destination, labels[..labels.size - 1], at)
+  }
+}
+
+// A real step is a ride between two calls.
+proof fn step_is_ride<N: Width>(listing: Listing<N>, step: Step<N>) {
+  require is_real(listing, step)
+
+  spec network = listing.network
+  spec start =
+    network.call_in(network.first_slot(boarded_at(listing, step)) + step.found.boarding.slot.wide())
+  spec end = end_of_step(listing, step)
+  claim rides.is_ride(network.by_call, start, end)
+  claim network.by_call[start].to.wide() == boarded_at(listing, step)
+    and network.by_call[start].onward == step.found.boarding.slot
+  claim network.by_call[end].to == step.found.station
+    and network.by_call[end].arrival == step.found.arrival
+
+  real_step_before(listing, step)
+  calls = network.by_call
+  one = step.found
+  prove every from: N {
+    if from.wide() == boarded_at(listing, step)
+        and rides.runs(calls, from, one.boarding.slot, one.station, one.arrival) {
+      any first in 0..calls.size {
+        calls[first].to == from
+          and calls[first].onward == one.boarding.slot
+          and riding.arrives(calls, first, one.station.wide(), one.arrival.wide())
+      }
+    }
+  } by {
+    unfold rides.runs(calls, from, one.boarding.slot, one.station, one.arrival)
+  }
+
+  prove any first in 0..calls.size {
+    calls[first].to.wide() == boarded_at(listing, step)
+      and calls[first].onward == one.boarding.slot
+      and riding.arrives(calls, first, one.station.wide(), one.arrival.wide())
+  }
+
+  first = range_list(0, calls.size).first_where(
+    n => calls[n].to.wide() == boarded_at(listing, step)
+      and calls[n].onward == one.boarding.slot
+      and riding.arrives(calls, n, one.station.wide(), one.arrival.wide())
+  ) else 0
+  network.knows_call(first)
+  prove first == start
+  unfold end_of_step(listing, step)
+}
+
+pub spec fn end_of_step<N: Width>(listing: Listing<N>, step: Step<N>) -> Int {
+  opaque
+
+  calls = listing.network.by_call
+  start = listing.network.call_in(
+    listing.network.first_slot(boarded_at(listing, step)) + step.found.boarding.slot.wide()
+  )
+  range_list(0, calls.size).first_where(
+    end => rides.is_ride(calls, start, end)
+      and calls[end].to == step.found.station
+      and calls[end].arrival == step.found.arrival
+  ) else 0
+}
+
+// Its ride has real slots and times. It leaves no earlier than its round says, or else after the
+// transfer time.
+pub proof fn step_has_times<N: Width>(listing: Listing<N>, step: Step<N>) {
+  require is_real(listing, step)
+
+  spec network = listing.network
+  spec ride = ride_of(listing, step)
+  spec start = network.call_in(ride.departure)
+  spec end = end_of_step(listing, step)
+  spec station = boarded_at(listing, step)
+  claim rides.is_ride(network.by_call, start, end)
+    and network.by_call[start].to.wide() == station
+    and network.by_call[end].to.wide() == ride.to
+  claim ride.departure < network.departures.size
+    and ride.to < network.station_count()
+    and station < network.station_count()
+  claim network.departures[ride.departure].time == network.times[start].departs
+    and network.departures[ride.departure].train == network.times[start].train
+  claim network.times[end].arrives == network.arrival_time(step.found.station, step.found.arrival)
+  claim network.first_slot(station) + step.found.boarding.slot.wide() == ride.departure
+  claim network.id_of(step.found.station, step.found.arrival) < network.arrival_times.size
+  claim network.times[start].departs >= 0
+  claim step.depth == 0
+    or (ride.arrival < network.arrival_times.size
+      and network.arrival_times[ride.arrival] == network.times[end].arrives)
+  claim if step.changes == 0 {
+    network.times[start].departs >= listing.rounds[step.round].departs
+  } else {
+    before = step_before(listing, step).found
+    network.times[start].departs - network.arrival_time(before.station, before.arrival)
+      >= network.stations[station].transfer_time
+  }
+
+  step_is_ride(listing, step)
+  first = network.call_in(network.first_slot(station) + step.found.boarding.slot.wide())
+  network.knows_call(first)
+  network.knows_call(end)
+  prove first == start
+  real_step_before(listing, step)
+  if step.changes > 0 {
+    before = step_before(listing, step)
+    step_is_ride(listing, before)
+    network.knows_call(end_of_step(listing, before))
+    network.knows_times(end_of_step(listing, before), start)
+    network.knows_times(start, start)
   }
 }
