@@ -72,12 +72,14 @@ fn Boardings.make_room(edit self) {
 // Adds the worthwhile trains that each arrival catches, and the earliest before it didn't.
 pub fn Boardings.add_connections(edit self, network: Network<N>, found: [Found<N>], earliest: [N]) {
   proved require @has_room(), @count == 0, are_new(network, found, earliest)
+  claim terminates
   claim @follow(network, found) and (@count == 0 or found.size > 0)
   claim every one in found { @has_connections(network, one, earliest[one.station.wide()]) }
 
   var done = 0
   while done < found.size {
-    invariant 0 <= done <= found.size and @follow(network, found)
+    invariant 0 <= done <= found.size
+    invariant @follow(network, found)
     invariant every one in found[..done] {
       @has_connections(network, one, earliest[one.station.wide()])
     }
@@ -155,9 +157,11 @@ simd fn add_near<N: Width>(
   listed: Size,
 ) -> (Size, Size) {
   require earliest.size < network.first_slots.size, after.size == ids.size, slots.size == ids.size
-  proved require start <= found.size, listed + spare <= ids.size, are_new(network, found, earliest)
+  require start <= found.size
+  proved require listed + spare <= ids.size, are_new(network, found, earliest)
   proved require follow(network, found, ids, after, slots, listed)
-  claim start <= result.0 <= found.size and listed <= result.1 <= ids.size - spare
+  claim start <= result.0 <= found.size
+  claim listed <= result.1 <= ids.size - spare
   claim follow(network, found, ids, after, slots, result.1)
   claim every ticket in 0..listed { ids[ticket] == (old ids)[ticket] }
   claim every at in start..result.0 {

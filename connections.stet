@@ -25,6 +25,7 @@ pub simd fn connect<N: Width>(
       or (visit.arrival.wide() < hops.size and 0 < visit.call < by_call.size)
   }
 
+  claim terminates
   claim every slot, hop in hops { runs_alike(hop, (old hops)[slot]) }
 
   // Each connection is a train that's worth waiting for, and only a needless one is left out.

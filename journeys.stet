@@ -6,6 +6,7 @@
 pub module
 
 must only panic explicitly
+must terminate
 
 part proofs/journeys
 
@@ -136,6 +137,7 @@ fn Timetable.station_number(self, name: Str) -> u32 fails NoSuchStation {
 // series of trains goes there, or if it's the origin.
 pub fn Poster.summaries_to(self, destination: Str) -> List<Summary> fails NoSuchStation {
   claim succeeds == has_station(@stations(), destination)
+  claim terminates
 
   // They're the times and changes of what journeys_to lists, so its claims hold of them too.
   claim if succeeds {
@@ -165,6 +167,7 @@ fn list_summaries<N: Width>(listing: Listing<N>, station: u32) -> List<Summary> 
 pub fn Poster.journeys_to(self, destination: Str) -> List<Journey> fails NoSuchStation {
   from self
   claim succeeds == has_station(@stations(), destination)
+  claim terminates
   claim if succeeds {
     result.map(journey => journey.outcome()) == @outcomes_to(destination)
   }

@@ -57,6 +57,7 @@ pub fn Riders.ride(
   proved require every ticket in 0..boardings.count { network.call_in(boardings.ids[ticket]) >= 0 }
   spec caught = known.reach.row(known.changes)
   spec earliest = known.reach.row(known.changes + 1)
+  claim terminates
   claim boardings.count == 0 and boardings.has_room() and @capacity() == (old self).capacity()
   claim rounds.is_in_order(result) and rounds.beats(result, earliest)
   claim are_ridden_to(network, old boardings, result)

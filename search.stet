@@ -74,6 +74,7 @@ pub fn search_window<N: Width>(network: Network<N>, origin: u32, window: [Leavin
   proved require origin < network.station_count(),
     window.size > 0,
     are_departures(network, origin, window)
+  claim terminates
   claim result.times == times_of(window) and result.is_search_of(network, origin, result.times)
 
   spec times = times_of(window)
@@ -160,6 +161,7 @@ fn search_departure<N: Width>(
   proved require window.is_sound(network, origin),
     findings.is_closed(network.by_call, window.known.reach)
   proved require every round in window.rounds { round.departs > departs }
+  claim terminates
   claim riders.capacity() == (old riders).capacity()
     and boardings.has_room()
     and boardings.count == 0

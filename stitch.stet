@@ -167,6 +167,7 @@ fn mark_beaten<N: Width>(edit rounds: [Round<N>], edit later: Known<N>) {
     every one in round.found { one.station.wide() < later.reach.station_count }
   }
 
+  claim terminates
   claim is_marked(old rounds, old later.reach, rounds)
 
   spec reach = later.reach

@@ -22,6 +22,7 @@ data Cursor<N: Width> { position: Int, round: u32, boarding: Boarding<N> }
 pub fn rides_to<N: Width>(listing: Listing<N>, destination: u32) -> List<Ride> {
   require destination < listing.network.station_count()
   spec steps = steps_to(listing, destination, listing.labels_to(destination))
+  claim terminates
   claim result.size == steps.size
     and every at, step in steps { result[at] == ride_of(listing, step) }
 
