@@ -114,14 +114,6 @@ pub spec fn are_bounds(bounds: [Int], size: Int) -> Bool {
     }
 }
 
-pub proof fn bounds_cover(bounds: [Int], size: Int, at: Int) {
-  require are_bounds(bounds, size), 0 <= at < size
-  claim any group in 0..bounds.size - 1 { bounds[group] <= at < bounds[group + 1] }
-
-  after = bounds.find_where(bound => bound > at) else 0
-  prove after > 0 and bounds[after - 1] <= at < bounds[after]
-}
-
 // The positions of a group's number, in order.
 pub spec fn members(numbers: [u32], group: Int) -> [Int] {
   claim result.size == numbers.count(number => number == group)

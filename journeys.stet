@@ -13,9 +13,9 @@ part proofs/journeys
 import ./calls { Calls }
 import ./day
 import ./directory { Directory }
-import ./findings
+import ./proofs/findings
 import ./network { Network }
-import ./rides
+import ./proofs/rides
 
 import ./rules { are_all_worthwhile, can_be_made, has_station, is_as_good, outcome_of }
 import ./stitch { Label, Listing }
@@ -51,10 +51,10 @@ pub type Timetable {
   }
 
 // The worthwhile journeys from one station to all the others.
-pub type Poster { timetable: read Timetable, origin: u32, listing: AnyListing }
+pub type Poster { timetable: read Timetable, listing: AnyListing }
   claim match @listing {
-    :narrow(listing) => @timetable.source.has_day(listing, @origin)
-    :wide(listing) => @timetable.source.has_day(listing, @origin)
+    :narrow(listing) => @timetable.source.has_day(listing)
+    :wide(listing) => @timetable.source.has_day(listing)
   }
 
 type AnyListing = narrow(Listing<u16>) | wide(Listing<u32>)
@@ -121,7 +121,7 @@ pub fn Timetable.poster(self, origin: Str, division: Division? = none) -> Poster
     :wide(network) => :wide(day.search_day(network, station, division))
   }
 
-  Poster { timetable: self, origin: station, listing }
+  Poster { timetable: self, listing }
 }
 
 fn Timetable.station_number(self, name: Str) -> u32 fails NoSuchStation {
@@ -227,7 +227,7 @@ pub proof fn division_changes_no_time(a: Poster, b: Poster, destination: Str) {
 
 fn Timetable.list_journeys<N: Width>(self, listing: Listing<N>, station: u32) -> List<Journey> {
   from self, listing
-  proved require @source.has_day(listing, listing.origin), station < @source.stations.size
+  proved require @source.has_day(listing), station < @source.stations.size
   claim result.map(journey => journey.outcome()) == listing.outcomes_to(station)
   claim @source.has_best(listing.origin, station, result)
 
@@ -305,7 +305,7 @@ pub spec fn Poster.stations(self) -> [Station] { @timetable.stations() }
 
 pub spec fn Poster.trains(self) -> [Train] { @timetable.trains() }
 
-pub spec fn Poster.origin_name(self) -> Str { @timetable.source.name(@origin) }
+pub spec fn Poster.origin_name(self) -> Str { @timetable.source.name(@origin()) }
 
 // A passenger can get from the origin to the destination by these legs.
 pub spec fn Poster.allows(self, destination: Str, legs: [Leg]) -> Bool {

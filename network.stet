@@ -8,7 +8,7 @@ import ./connections { Connections }
 import ./groups
 import ./layout { Layout }
 import ./outrun
-import ./rides
+import ./proofs/rides
 import ./rounds { ShortTime }
 import ./timetable { Station }
 import ./width { Width, narrow }

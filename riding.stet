@@ -9,7 +9,7 @@ import ./boarding { Boardings, spare }
 import ./connections
 import ./known { Known }
 import ./network { Hop, Network, SlotId }
-import ./rides { slot_in, stays_aboard }
+import ./proofs/rides { slot_in, stays_aboard }
 import ./rounds { Found }
 import ./width { Width, narrow }
 

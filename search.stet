@@ -17,12 +17,12 @@ part proofs/search
 
 import ./boarding { Boardings }
 import ./calls { no_time }
-import ./findings
+import ./proofs/findings
 import ./known { Arrival, Known }
 import ./network { Hop, Leaving, Network }
-import ./pruning
-import ./reach { Reach }
-import ./rides { catches }
+import ./proofs/pruning
+import ./proofs/reach { Reach }
+import ./proofs/rides { catches }
 import ./riding { Riders }
 import ./rounds { Boarding, Cuts, Found, Round, ShortTime, cuts_of }
 import ./width { Width, narrow }

@@ -2,12 +2,12 @@
 part proofs/joining, proofs/listing
 
 import parallel
-import ./findings
+import ./proofs/findings
 import ./groups
 import ./known { Known }
 import ./network { Network }
-import ./reach { Reach }
-import ./rides
+import ./proofs/reach { Reach }
+import ./proofs/rides
 import ./rounds { Boarding, Cuts, Found, Round, ShortTime, block_size }
 import ./rules { Outcome, are_all_worthwhile, is_as_good }
 import ./search { Window }
@@ -66,7 +66,8 @@ pub fn stitch<N: Width>(
     every kept in result.outcomes_to(station) { was_found(network, windows, station, kept) }
   }
 
-  // No journey that's kept is as good as another, so none is there twice either.
+  // No journey that's kept is as good as another, so none is there twice either. Every Listing
+  // has this by its type's claims, which have to be proved here.
   claim every station in 0..network.station_count() {
     are_all_worthwhile(result.outcomes_to(station))
   }

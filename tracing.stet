@@ -4,9 +4,9 @@
 // time, and their misses overlap.
 part proofs/tracing
 
-import ./findings
+import ./proofs/findings
 import ./network { SlotId }
-import ./rides
+import ./proofs/rides
 import ./riding
 import ./rounds { Boarding, Found }
 import ./stitch { Label, Listing }

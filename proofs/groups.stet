@@ -80,3 +80,11 @@ proof fn place_is_taken(numbers: [u32], count: Int, place: Int) {
     prove place_of(numbers, members(numbers, group)[place - count_below(numbers, group)]) == place
   }
 }
+
+pub proof fn bounds_cover(bounds: [Int], size: Int, at: Int) {
+  require are_bounds(bounds, size), 0 <= at < size
+  claim any group in 0..bounds.size - 1 { bounds[group] <= at < bounds[group + 1] }
+
+  after = bounds.find_where(bound => bound > at) else 0
+  prove after > 0 and bounds[after - 1] <= at < bounds[after]
+}

@@ -16,8 +16,8 @@ spec fn Source.is_laid_out_in<N: Width>(self, network: Network<N>) -> Bool {
     and rides.are_trains(network.by_call, @calls.train_starts)
 }
 
-spec fn Source.has_day<N: Width>(self, listing: Listing<N>, origin: Int) -> Bool {
-  listing.origin == origin and @is_laid_out_in(listing.network) and day.is_whole_day(listing)
+spec fn Source.has_day<N: Width>(self, listing: Listing<N>) -> Bool {
+  @is_laid_out_in(listing.network) and day.is_whole_day(listing)
 }
 
 proof fn Source.knows_size<N: Width>(self, network: Network<N>) {
@@ -25,10 +25,17 @@ proof fn Source.knows_size<N: Width>(self, network: Network<N>) {
   claim network.station_count() == @stations.size
 }
 
+spec fn Poster.origin(self) -> Int {
+  match @listing {
+    :narrow(listing) => listing.origin
+    :wide(listing) => listing.origin
+  }
+}
+
 proof fn Poster.knows_station(self, name: Str, station: Int) {
   require 0 <= station < @stations().size, @stations()[station].name == name
   claim @stations().find_where(one => one.name == name) == station
-  claim (name == @origin_name()) == (station == @origin)
+  claim (name == @origin_name()) == (station == @origin())
 }
 
 // The leg is the ride between these two calls.
@@ -148,9 +155,7 @@ proof fn Source.legs_are_matched<N: Width>(
   destination: Int,
   legs: [Leg],
 ) {
-  require @has_day(listing, listing.origin),
-    0 <= destination < @stations.size,
-    destination != listing.origin
+  require @has_day(listing), 0 <= destination < @stations.size, destination != listing.origin
   require legs.size <= 1 << 56,
     can_be_made(@stations, @trains, @name(listing.origin), @name(destination), legs)
   claim listing.matches(destination, outcome_of(legs))
@@ -350,9 +355,7 @@ proof fn Source.listed_are_best<N: Width>(
 ) {
   spec labels = listing.labels_to(station)
 
-  require @has_day(listing, listing.origin),
-    0 <= station < @stations.size,
-    listed.size == labels.size
+  require @has_day(listing), 0 <= station < @stations.size, listed.size == labels.size
   require every at, journey in listed { @is_listed(listing, station, labels[at], journey) }
 
   claim listed.map(journey => journey.outcome()) == listing.outcomes_to(station)
