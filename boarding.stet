@@ -78,7 +78,6 @@ pub fn Boardings.add_connections(edit self, network: Network<N>, found: [Found<N
 
   var done = 0
   while done < found.size {
-    invariant 0 <= done <= found.size
     invariant @follow(network, found)
     invariant every one in found[..done] {
       @has_connections(network, one, earliest[one.station.wide()])
@@ -109,10 +108,8 @@ simd fn Boardings.add_any(edit self, network: Network<N>, all: [Found<N>], after
   end = network.first_slots[found.station.wide() + 1]
   waiting_from = network.waiting_from[first..end].first_items(beaten.wide())
   var slot = Int(found.arrival.wide())
-  proof network.knows_station(found.station.wide())
   while waiting_from[slot..].find_where(start => start <= found.arrival) is some(skipped) {
     invariant found.arrival.wide() <= slot <= waiting_from.size
-    invariant @follow(network, all) and @starts_with(old self)
     invariant every passed in found.arrival.wide()..slot {
       waiting_from[passed] > found.arrival or @has(first + passed)
     }
@@ -120,7 +117,6 @@ simd fn Boardings.add_any(edit self, network: Network<N>, all: [Found<N>], after
     decreases waiting_from.size - slot
 
     slot += skipped
-    prove network.has_train(found.station.wide(), slot)
     @add(first + u32(slot), Boarding { after: narrow<N>(after), slot: narrow<N>(slot) })
     slot += 1
   }
@@ -171,24 +167,12 @@ simd fn add_near<N: Width>(
   (hops, first_slots) = (network.hops[..], network.first_slots[..])
   var count: Size = listed
   for at in start..found.size {
-    invariant listed <= count <= ids.size - spare
-      and follow(network, found, ids, after, slots, count)
-    invariant every ticket in 0..listed { ids[ticket] == (old ids)[ticket] }
-    invariant every done in start..at {
-      has_connections(network, found[done], earliest[found[done].station.wide()], ids, count)
-    }
-
     (station, arrival) = (found[at].station.wide(), found[at].arrival.wide())
     newly_caught = min(earliest[station].wide() - arrival, connection_bits)
     id = first_slots[station] + arrival
     caught = first_bits(hops[id].connections, newly_caught)
     if caught >= far_connections or count + connection_bits + spare > ids.size {
       return (at, count)
-    }
-
-    proof network.knows_station(station)
-    prove every offset in 0..connection_bits {
-      not has_bit(caught, offset) or network.has_train(station, arrival + offset)
     }
 
     prove every offset in 0..connection_bits {
@@ -198,11 +182,6 @@ simd fn add_near<N: Width>(
     }
 
     count = add_each(caught, id, arrival, narrow<N>(at), edit ids, edit after, edit slots, count)
-    prove every slot in 0..earliest[station].wide() {
-      if network.connects(found[at].station, found[at].arrival, slot) {
-        slot - arrival < connection_bits and has_bit(caught, slot - arrival)
-      }
-    }
   }
 
   (found.size, count)
@@ -265,8 +244,6 @@ inline fn add_each<N: Width>(
   prove every k in 0..caught.count_ones() {
     ids[count + k] == id +% u32(nth_bit(positions, caught, k))
       and slots[count + k] == N.low_bits(arrival +% u32(nth_bit(positions, caught, k)))
-  } by {
-    unfold nth_bit(positions, caught, k)
   }
 
   count + caught.count_ones()

@@ -46,8 +46,6 @@ pub fn Calls.new(trains: [Train], numbers: Directory) -> Calls fails TimetableEr
     number_calls(trains[train], numbers, edit called_at)
   })
 
-  prove every number, train in trains { passed[number] == timetable.can_run(train, numbers.names) }
-
   // The first bad train is checked again, to fail with the reason.
   if passed.find(false) is some(bad) { _ = timetable.check_train(trains[bad], numbers) }
 

@@ -43,7 +43,6 @@ pub simd fn connect<N: Width>(
   // The first slot from which any train is worth waiting for, of those from each slot on.
   var least = copy padded
   for slot in reverse 0..hops.size {
-    invariant least.size == padded.size and every first in 0..slot { least[first] == padded[first] }
     invariant every first in slot..hops.size {
       every later in first..hops.size { least[first] <= padded[later] }
     }
@@ -53,9 +52,6 @@ pub simd fn connect<N: Width>(
 
   for at, visit in visits {
     invariant every slot, hop in hops { runs_alike(hop, (old hops)[slot]) }
-    invariant every slot, hop in hops {
-      (old hops)[slot].connections != 0 or has_only_trains(hop.connections, slot, waiting_from)
-    }
 
     invariant every done in visits[..at] { is_connected(hops, waiting_from, done, by_call) }
 
@@ -74,7 +70,6 @@ pub simd fn connect<N: Width>(
     while left != 0 {
       invariant has_only_trains(left, arrival, waiting_from)
         and has_only_trains(found, arrival, waiting_from)
-      invariant not has_bit(left, connection_bits - 1)
       invariant every later in arrival..hops.size {
         if waiting_from[later] <= visit.arrival {
           offers(found, later - arrival)

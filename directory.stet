@@ -87,7 +87,6 @@ inline fn Directory.find_bucket(self, name: Str) -> (Size, u8) {
   spec gap = @tags.find(vacant) else 0
   prove home == home_of(name, @tags.size) and @tags[gap] == vacant
   while @tags[bucket] != vacant and (@tags[bucket] != tag or @names[@numbers[bucket]] != name) {
-    invariant 0 <= bucket < @tags.size
     invariant every other in 0..@tags.size {
       if is_passed(home, other, bucket) {
         @tags[other] != vacant and (@tags[other] != tag or @names[@numbers[other]] != name)

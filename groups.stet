@@ -90,15 +90,7 @@ pub fn starts_of(sizes: [Int]) -> List<Int> {
   claim every group, size in sizes { result[group + 1] == result[group] + size }
 
   var starts = List.filled(sizes.size + 1, 0)
-  for group, size in sizes {
-    invariant starts[0] == 0 and starts[group] == sizes[..group].sum()
-    invariant every done in 0..group { starts[done + 1] == starts[done] + sizes[done] }
-    invariant every j in 0..group + 1 {
-      every i in 0..j + 1 { starts[i] <= starts[j] }
-    }
-
-    starts[group + 1] = starts[group] + size
-  }
+  for group, size in sizes { starts[group + 1] = starts[group] + size }
 
   starts
 }

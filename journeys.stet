@@ -145,7 +145,6 @@ pub fn Poster.summaries_to(self, destination: Str) -> List<Summary> fails NoSuch
   }
 
   station = @timetable.station_number(destination)
-  proof @knows_station(destination, station)
   match @listing {
     :narrow(listing) => list_summaries(listing, station)
     :wide(listing) => list_summaries(listing, station)
@@ -156,7 +155,6 @@ fn list_summaries<N: Width>(listing: Listing<N>, station: u32) -> List<Summary> 
   proved require station < listing.network.station_count()
   claim result.map(summary => summary.outcome()) == listing.outcomes_to(station)
 
-  proof listing.knows_labels(station)
   listing.labels(station).map(label => {
     round = listing.rounds[label.round]
     Summary { departs: round.departs, arrives: label.arrives, changes: round.changes }
@@ -194,7 +192,6 @@ pub fn Poster.journeys_to(self, destination: Str) -> List<Journey> fails NoSuchS
   claim if succeeds and destination == @origin_name() { result.is_empty() }
 
   station = @timetable.station_number(destination)
-  proof @knows_station(destination, station)
   match @listing {
     :narrow(listing) => @timetable.list_journeys(listing, station)
     :wide(listing) => @timetable.list_journeys(listing, station)
@@ -243,9 +240,6 @@ fn Timetable.list_journeys<N: Width>(self, listing: Listing<N>, station: u32) ->
   for done, label in labels {
     invariant first == tracing.steps_to(listing, station, labels[..done]).size
       and journeys.size == done
-    invariant every at, journey in journeys {
-      @source.is_listed(listing, station, labels[at], journey)
-    }
 
     proof tracing.label_has_steps(listing, station, labels, done)
     proof @source.rides_have_names(listing, station, label)

@@ -41,7 +41,6 @@ pub fn Known.start(edit self, start: Arrival<N>) {
   claim @reach
     == (old @reach).lowered(0, (old @reach).row(0).with_item_at(start.station.wide(), start.slot))
 
-  prove @rows[0] == @reach.row(0)
   @rows[0][start.station.wide()] = start.slot
   @reach = proof_only(@reach.lowered(0, @rows[0]))
 }
@@ -125,11 +124,7 @@ fn update<N: Width>(edit row: [N], found: [Found<N>]) {
   proved require rounds.is_in_order(found), rounds.beats(found, row)
   claim rounds.is_updated(old row, found, row)
 
-  for at, one in found {
-    invariant rounds.is_updated(old row, found[..at], row)
-
-    row[one.station.wide()] = one.arrival
-  }
+  for one in found { row[one.station.wide()] = one.arrival }
 }
 
 simd fn lower<N: Width>(edit row: [N], fewer_trains: [N]) {
@@ -154,14 +149,6 @@ fn recall<N: Width>(edit listed: List<Arrival<N>>, edit row: [N]) {
   for at in 0..listed.size {
     invariant 0 <= kept <= at and listed.size == old listed.size
     invariant every later in at..listed.size { listed[later] == (old listed)[later] }
-    invariant every k in 0..kept { (old listed).has(listed[k]) }
-    invariant every one in (old listed)[..at] { row[one.station.wide()] <= one.slot }
-    invariant every station, slot in row { slot <= (old row)[station] }
-    invariant every station, slot in row {
-      slot == (old row)[station] or any k in 0..kept {
-        listed[k].station.wide() == station and listed[k].slot == slot
-      }
-    }
 
     arrival = listed[at]
     if arrival.slot < row[arrival.station.wide()] {

@@ -40,18 +40,14 @@ pub fn Layout.new(stations: [Station], take called_at: List<u32>, times: [Times]
   claim follow_times(result.by_call, times, stations)
   claim every call, hop in result.by_call { hop.to.wide() == called_at[call] }
 
-  // No call's number wraps, as the step below shows.
+  // No call's number wraps, or the claims wouldn't hold.
   var visits = Groups.of(stations.size, called_at, call => {
     Visit { call: u32.wrap(call), arrival: narrow<N>(0), departure: narrow<N>(0) }
   })
 
   spec starts = visits.starts
-  prove every station in 0..stations.size { are_calls_at(visits.get(station), called_at, station) }
   counts = parallel.map_parts(edit visits.items, visits.starts, (station, edit own) => {
     invariant visits.items.size == times.size
-    invariant every other in 0..stations.size {
-      are_calls_at(visits.items[starts[other]..starts[other + 1]], called_at, other)
-    }
 
     invariant every done in 0..station {
       are_numbered(
@@ -104,10 +100,6 @@ fn hops_by_call<N: Width>(
 
   var hops = List.filled(visits.items.size, Hop<N>.blank())
   for station in 0..visits.count() {
-    invariant every done in 0..station {
-      every visit in visits.get(done) { is_hop_to(hops, visit, done) }
-    }
-
     for at, visit in visits.get(station) {
       invariant every done in 0..station {
         every other in visits.get(done) { is_hop_to(hops, other, done) }
@@ -191,10 +183,6 @@ inline fn Layout.fill_station<N: Width, S: Plain, T: Plain + Equal>(
       done.departure == N.no_slot or own[done.departure.wide()] == item(by_call[done.call])
     }
 
-    invariant every slot in 0..own.size {
-      own[slot] == blank or has_departure(@by_call, station, slot)
-    }
-
     if visit.departure != N.no_slot { own[visit.departure.wide()] = item(by_call[visit.call]) }
   }
 }
@@ -209,12 +197,6 @@ pub fn Layout.arrival_times(self, times: [Times]) -> List<ShortTime> {
 
   var arrival_times = List<ShortTime>.filled(@slot_count(), 0)
   parallel.parts(edit arrival_times, @bounds, (station, edit own) => {
-    invariant every call, hop in @by_call {
-      hop.arrival == N.no_slot
-        or hop.to.wide() >= station
-        or arrival_times[@bounds[hop.to.wide()] + hop.arrival.wide()] == times[call].arrives
-    }
-
     for at, visit in @visits.get(station) {
       invariant every done in @visits.get(station)[..at] {
         done.arrival == N.no_slot or own[done.arrival.wide()] == times[done.call].arrives

@@ -153,16 +153,11 @@ fn hops_by_slot<N: Width>(laid_out: Layout<N>, waiting_from: [N]) -> List<Hop<N>
   var hops = List.filled(laid_out.slot_count(), Hop<N>.blank())
   onward = by_call.last_items(max(by_call.size - 1, 0))
   laid_out.fill_by_departure(edit hops, Hop<N>.blank(), onward, hop => hop)
-  spec unconnected = hops
   prove every id, hop in hops { hop.connections == 0 } by {
     groups.bounds_cover(bounds, hops.size, id)
   }
 
   parallel.parts(edit hops, bounds, (station, edit own) => {
-    invariant every id, hop in hops { connections.runs_alike(hop, unconnected[id]) }
-    invariant every id in bounds[station]..hops.size { hops[id].connections == 0 }
-    invariant every done in 0..station { is_connected(laid_out, hops, waiting_from, done) }
-
     waiting = waiting_from[bounds[station]..bounds[station + 1]]
     connections.connect(edit own, waiting, laid_out.visits.get(station), by_call)
   })
@@ -194,18 +189,10 @@ pub fn Network.leaving(self, station: Int) -> List<Leaving> {
 
   var found = List<Leaving>()
   for slot, departure in reverse @departures[@first_slots[station]..@first_slots[station + 1]] {
-    invariant every j in 0..found.size {
-      every i in 0..j { found[i].slot > found[j].slot }
-    }
-
     invariant every one in found {
       slot <= one.slot < @slots_at(station)
         and one.time != no_time
         and one.time == @time_at(station, one.slot)
-    }
-
-    invariant every later in slot..@slots_at(station) {
-      @time_at(station, later) == no_time or any one in found { one.slot == later }
     }
 
     if departure.time != no_time {

@@ -77,13 +77,8 @@ fn note_outrun<N: Width>(own: [Hop<N>], rival: [Hop<N>], edit waiting_from: [N])
 
   var at = own.size - 1
   for place in reverse max(rival.size - rival_calls * own.size, 0)..rival.size {
-    invariant 0 <= at < own.size
     invariant every later in at + 1..own.size {
       any other in place..rival.size { is_sooner(rival[other], own[later]) }
-    }
-
-    invariant every call, slot in waiting_from {
-      slot == (old waiting_from)[call] or is_after_rival(own, rival, call, slot)
     }
 
     hop = rival[place]

@@ -71,10 +71,10 @@ pub fn Riders.ride(
   @tickets.grow_to(aboard, 0)
   @offers.grow_to(aboard, Offer { ticket: 0, station: narrow<N>(0), arrival: narrow<N>(0) })
   number_in_order(edit @tickets[..aboard])
-  proof all_are_aboard(network, boarded, caught, @tickets[..aboard])
   while aboard > 0 {
-    invariant 0 <= aboard <= boarded.count and aboard <= @tickets.size and aboard <= @offers.size
     invariant boardings.ids.size == boarded.ids.size and 0 <= passed
+
+    // The riders are those who haven't yet come to a call where their train could be boarded.
     invariant are_aboard(
       network,
       starts,
@@ -135,7 +135,6 @@ pub fn Riders.ride(
 
   @found.clear()
   collect(network, boardings, edit @best, edit @improved, edit @found)
-  prove are_collected(best, boarded, @found)
   proof best_are_found(network, boarded, caught, earliest, passed, best, @found)
   boardings.count = 0
   @found
@@ -182,22 +181,6 @@ fn advance<N: Width>(
 
   var staying = 0, offered = 0
   for at in 0..tickets.size {
-    invariant 0 <= staying <= at and 0 <= offered <= at
-    invariant every later in at..tickets.size {
-      ids[later] == boarded[later] and tickets[later] == (old tickets)[later]
-    }
-
-    invariant are_moved(
-      hops,
-      first_slots,
-      first_caught,
-      boarded[..at],
-      (old tickets)[..at],
-      ids[..staying],
-      tickets[..staying],
-    )
-    invariant are_offered(hops, earliest, boarded[..at], (old tickets)[..at], offers[..offered])
-
     hops.prefetch(ids[at + spare])
     hop = hops[ids[at]]
     ticket = tickets[at]
@@ -222,9 +205,7 @@ fn keep_best<N: Width>(offers: [Offer<N>], edit best: [u64], edit improved: [u8]
 
   claim are_flagged(best, improved) and are_kept(old best, offers, best)
 
-  for at, offer in offers {
-    invariant are_flagged(best, improved) and are_kept(old best, offers[..at], best)
-
+  for offer in offers {
     station = offer.station.wide()
     best[station] = min(best[station], pack(offer))
     improved[station] = 255
@@ -258,7 +239,6 @@ simd fn collect<N: Width>(
   claim are_clear(best, improved) and are_collected(old best, boardings, found)
 
   for first in 0..improved.size by 64 {
-    invariant are_collected_up_to(old best, boardings, found, first)
     invariant every station in 0..best.size {
       if station < first {
         best[station] == no_offer and improved[station] == 0
@@ -269,9 +249,6 @@ simd fn collect<N: Width>(
 
     edit flags = improved[first..first + 64]
     var left = masks.bitmask_x64(k => flags[k] >= 128)
-    prove every other in first..first + 64 {
-      has_bit(left, other - first) == ((old best)[other] != no_offer)
-    }
 
     if left == 0 { continue }
     flags.fill(0)
@@ -290,9 +267,6 @@ simd fn collect<N: Width>(
       decreases left
 
       station = first + masks.first_set_bit(left)
-      prove every other in next..station {
-        not has_bit(left, other - first) and (old best)[other] == no_offer
-      }
 
       offer = replace(edit best[station], no_offer)
       network.hops.prefetch(network.first_slots[station] + Int(offer >> 32))
@@ -304,10 +278,6 @@ simd fn collect<N: Width>(
 
       left = masks.clear_first_set_bit(left)
       spec next = station + 1
-    }
-
-    prove every other in next..first + 64 {
-      not has_bit(left, other - first) and (old best)[other] == no_offer
     }
   }
 }

@@ -28,7 +28,6 @@ pub fn cuts_of<N: Width>(found: [Found<N>], station_count: Size) -> Cuts<N> {
   claim are_cuts_of(result, found, station_count)
 
   size = block_size(station_count)
-  proof blocks_fit(station_count)
   var cuts = [narrow<N>(0); most_blocks + 1]
   for block in 1..=station_count.ceil_div(size) {
     invariant every done in 0..block { is_cut(found, cuts[done].wide(), done * size) }

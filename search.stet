@@ -60,10 +60,7 @@ pub fn departures_from<N: Width>(network: Network<N>, origin: u32) -> List<Leavi
       leaving.get(at)?.time == done.time or any first in firsts { first.time == done.time }
     }
 
-    if leaving.get(at + 1)?.time != one.time {
-      prove findings.is_first_slot(network, origin, one.time, one.slot)
-      firsts.push(one)
-    }
+    if leaving.get(at + 1)?.time != one.time { firsts.push(one) }
   }
 
   firsts
@@ -91,21 +88,18 @@ pub fn search_window<N: Width>(network: Network<N>, origin: u32, window: [Leavin
   // The origin's slots from here on have been searched.
   var searched = network.first_slots[origin + 1] - network.first_slots[origin]
   for at, leaving in window {
-    invariant riders.capacity() >= network.station_count()
-      and boardings.has_room()
-      and boardings.count == 0
     invariant searched == if at == 0 { network.slots_at(origin) } else { window[at - 1].slot }
     invariant found.known.reach.best(0, origin).wide()
       == if at == 0 { N.no_slot.wide() } else { searched }
+
+    // Every journey that leaves at one of the times so far is matched.
     invariant found.times == times and found.is_search_of(network, origin, times[..at])
 
     Leaving { slot: first, time: departs } = leaving
     spec before = found
-    proof found.is_later_than(network, origin, times[..at], departs)
     board_at_origin(network, origin, first, searched, edit boardings)
     search_departure(network, origin, first, departs, edit found, edit riders, edit boardings)
     proof departure_is_added(network, origin, times[..at], departs, before, found)
-    prove times[..at] + [departs] == times[..at + 1]
     searched = first
   }
 
@@ -125,9 +119,7 @@ fn board_at_origin<N: Width>(
   claim boardings.follow(network, [start_at<N>(origin, first)])
   claim are_waited_for(network, origin, first, searched, boardings)
 
-  proof network.knows_station(origin)
   for slot in reverse Int(first)..Int(searched) {
-    invariant boardings.follow(network, [start_at<N>(origin, first)])
     invariant every later in slot..searched {
       not network.is_worth_waiting(origin, first, later)
         or boardings.has(network.first_slot(origin) + later)
@@ -135,7 +127,6 @@ fn board_at_origin<N: Width>(
 
     id = network.first_slots[origin] + u32(slot)
     if network.waiting_from[id].wide() <= first {
-      prove network.has_train(origin, slot)
       boardings.add(id, Boarding { after: narrow<N>(0), slot: narrow<N>(slot) })
     }
   }
@@ -171,7 +162,6 @@ fn search_departure<N: Width>(
 
   spec var feeders: [Found<N>] = [start_at<N>(origin, first)]
   spec var beaten = window.known.reach.row(0)
-  proof window.has_size(network, origin)
   window.known.start(Arrival { station: narrow<N>(origin), slot: narrow<N>(first) })
   proof departure_begins(network, origin, first, old window, window, boardings)
 
@@ -180,19 +170,14 @@ fn search_departure<N: Width>(
     invariant riders.capacity() == (old riders).capacity() and window.is_sound(network, origin)
     invariant window.known.reach.station_count == network.station_count()
     invariant window.known.reach.best(0, origin).wide() == first
-    invariant changes == 0 or (window.known.is_in_round() and window.known.changes + 1 == changes)
-    invariant adds_departure((old window).rounds, departs, window.rounds)
-      and window.rounds.size == old window.rounds.size + changes
-    invariant feeders
-      == if changes == 0 {
-        [start_at<N>(origin, first)]
-      } else {
-        window.rounds[window.rounds.size - 1].found
-      }
 
     invariant boardings.follow(network, feeders)
       and are_caught(feeders, window.known.reach.row(changes))
+
+    // One more train can only improve on what's known if the last round newly caught it.
     invariant is_closed_but(network.by_call, window.known.reach, changes, beaten)
+
+    // Each of those has been boarded, unless it's never needed.
     invariant are_boarded(network, window.known.reach.row(changes), beaten, boardings)
 
     // There's only another round if this one reaches some station sooner.

@@ -112,7 +112,6 @@ fn sorted_events(times: [Times], transfer_time: Seconds) -> List<u64> {
   var events = List<u64>()
   events.reserve(2 * times.size)
   for at, call in times {
-    invariant events.size <= 2 * at
     invariant every event in events {
       is_event(times, transfer_time, event) and position_of(event) < at
     }

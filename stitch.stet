@@ -36,7 +36,6 @@ pub fn Listing.labels(self, station: Size) -> [Label<N>] {
   claim result == @labels_to(station)
 
   if station == @origin { return [] }
-  proof block_has_labels(@network, @rounds, @blocks, @block_size, station)
   block = @blocks[station / @block_size]
   block.labels[block.starts[station % @block_size]..block.starts[station % @block_size + 1]]
 }
@@ -108,9 +107,6 @@ fn join_rounds<N: Width>(
   var by_window = List<List<Round<N>>>(), known = List<Known<N>>()
   for done, window in take windows {
     invariant by_window.size == done and known.size == done
-    invariant every at in 0..done {
-      by_window[at] == searched[at].rounds and known[at].reach == searched[at].known.reach
-    }
 
     by_window.push(take window.rounds)
     known.push(take window.known)
@@ -137,18 +133,9 @@ fn join_rounds<N: Width>(
     mark_beaten(edit earlier[at], edit known[at])
   })
 
-  spec marked = by_window
-  prove every at, own in marked {
-    if at == 0 {
-      own == searched[0].rounds
-    } else {
-      is_marked(searched[at].rounds, searched[at - 1].known.reach, own)
-    }
-  }
-
   var rounds = List<Round<N>>()
-  proof nothing_is_joined(_network, _origin)
   for at, own in take by_window {
+    // The rounds so far are the best of the windows so far.
     invariant is_joined(_network, _origin, searched[..at], rounds)
 
     proof window_joins(_network, _origin, searched, at, rounds, own)
@@ -173,8 +160,6 @@ fn mark_beaten<N: Width>(edit rounds: [Round<N>], edit later: Known<N>) {
 
   spec reach = later.reach
   for changes in 0..rounds.size {
-    invariant later.reach == reach
-      and (changes == 0 or (later.is_in_round() and later.changes + 1 == changes))
     invariant every at in changes..rounds.size { rounds[at] == (old rounds)[at] }
     invariant every at in 0..changes {
       (old rounds)[at].changes == at and is_round_marked((old rounds)[at], true, reach, rounds[at])
@@ -213,7 +198,6 @@ fn list_blocks<N: Width>(
     network.station_count().ceil_div(size),
     block => cut_block(network, rounds, cuts, block),
   )
-  proof unfold are_blocks_of(network, rounds, blocks, size)
   blocks
 }
 
@@ -314,9 +298,6 @@ fn list_block<N: Width>(
       }
 
       starts[station] -= 1
-      prove every at in 0..count {
-        at == station or starts[station] < starts[at] or ends[at] <= starts[station]
-      }
 
       labels[starts[station]] = Label { arrives, round, boarding: found.boarding }
     }

@@ -46,9 +46,7 @@ internal fn is_within_limits(stations: [Station], trains: [Train]) -> Bool {
   claim result == (stations.size <= size_limit and can_number(trains))
 
   var calls = 0
-  for at, train in trains {
-    invariant calls == trains[..at].sum(done => done.calls.size) and calls <= size_limit
-
+  for train in trains {
     calls += train.calls.size
     if calls > size_limit { return false }
   }

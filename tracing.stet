@@ -75,7 +75,6 @@ pub fn rides_to<N: Width>(listing: Listing<N>, destination: u32) -> List<Ride> {
 
   spec var depth = 0
   while left > 0 {
-    invariant 0 <= left <= cursors.size and depth >= 0
     invariant are_cursors(steps, depth, steps.size, cursors[..left])
       and are_traced(listing, steps, depth, 0, rides)
     decreases if left > 0 { steps.size - depth } else { 0 }
@@ -98,7 +97,6 @@ pub fn rides_to<N: Width>(listing: Listing<N>, destination: u32) -> List<Ride> {
   }
 
   prove every at, ride in rides { ride.departure < listing.network.departures.size } by {
-    prove is_chained(listing, destination, steps, at)
     step_has_times(listing, steps[at])
   }
 
@@ -159,7 +157,6 @@ inline fn go_back<N: Width>(
     rides[position - 1] = Ride { departure: start +% before.boarding.slot.wide(), arrival, to }
     active[left] = Cursor { position: position - 1, round, boarding: before.boarding }
     proof cursor_goes_back(listing, progress, old active, at, traced, rides, moved, active[left])
-    prove active[..left + goes_on] == if goes_on == 1 { moved + [active[left]] } else { moved }
     left += goes_on
   }
 

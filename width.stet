@@ -45,9 +45,5 @@ pub fn fits_16_bits(station_count: Size, called_at: [u32]) -> Bool {
     calls[station] += 1
   }
 
-  prove every station in 0..station_count {
-    calls[station] == groups.members(called_at, station).size
-  }
-
   station_count <= u16.max_value() and calls.all(count => 2 * count <= u16.max_value())
 }

@@ -51,9 +51,5 @@ proof fn copies_are_in_trains(all: Calls, trains: [Train], names: [Text]) {
     all.stations[call] < names.size and is_in_train(all.times, all.train_starts, call)
   } by {
     groups.bounds_cover(all.train_starts, all.times.size, call)
-    train = range_list(0, trains.size)
-        .first_where(n => all.train_starts[n] <= call < all.train_starts[n + 1])
-      else 0
-    prove is_copy(all.times[call], trains[train].calls, train, call - all.train_starts[train])
   }
 }

@@ -31,10 +31,4 @@ proof fn windows_are_whole_day<N: Width>(
     own = range_list(0, found.size).first_where(n => bounds[n] <= at < bounds[n + 1]) else 0
     prove found[own].times[at - bounds[own]] == first.time
   }
-
-  prove every at, window in found {
-    stitch.has_times(window)
-      and window.times[0] == departures[bounds[at]].time
-      and stitch.earliest_time(window) == departures[bounds[at + 1] - 1].time
-  }
 }

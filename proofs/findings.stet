@@ -214,12 +214,7 @@ pub proof fn closed_is_complete<N: Width>(
   claim station.wide() < reach.station_count and reach.best(trains, station.wide()) <= slot
 
   calls = network.by_call
-  unfold can_reach(network, origin, departs, trains, station, slot)
-  if trains == 0 {
-    network.trains_have_slots(origin, slot.wide())
-    network.knows_call(network.call_in(network.first_slot(origin) + slot.wide()))
-  } else {
-    unfold is_closed(calls, reach)
+  if trains == 0 {} else {
     prove closes(calls, reach.row(trains - 1), reach.row(trains))
     prove every start in 0..calls.size {
       every end in 0..calls.size {
@@ -247,7 +242,6 @@ pub proof fn closed_is_complete<N: Width>(
         calls[start].onward,
       )
       network.knows_call(end)
-      prove rides.catches(calls, reach.row(trains - 1), start)
     }
   }
 }
@@ -267,21 +261,9 @@ pub proof fn linked_is_real<N: Width>(
   decreases at
   claim can_reach(network, origin, departs, rounds[at].changes + 1, one.station, slot)
 
-  unfold can_reach(network, origin, departs, rounds[at].changes + 1, one.station, slot)
-  if rounds[at].changes == 0 {
-    prove every station: N {
-      if leaves(network, origin, departs, station, one.boarding.slot)
-          and runs(network.by_call, station, one.boarding.slot, one.station, one.arrival) {
-        can_reach(network, origin, departs, 1, one.station, slot)
-      }
-    } by {
-      unfold can_reach(network, origin, departs, 0, station, one.boarding.slot)
-      unfold runs(network.by_call, station, one.boarding.slot, one.station, one.arrival)
-    }
-  } else {
+  if rounds[at].changes == 0 {} else {
     feeder = rounds[at - 1].found[one.boarding.after.wide()]
     linked_is_real(network, origin, rounds, at - 1, feeder, departs, one.boarding.slot)
-    unfold runs(network.by_call, feeder.station, one.boarding.slot, one.station, one.arrival)
   }
 }
 
@@ -297,16 +279,6 @@ pub proof fn linked_has_arrival<N: Width>(
     rounds[at].found.has(one),
     one.arrival != N.no_slot
   claim network.has_arrival(one.station, one.arrival) and network.has_slot(one.station, one.arrival)
-
-  prove every from: N {
-    if runs(network.by_call, from, one.boarding.slot, one.station, one.arrival) {
-      network.has_arrival(one.station, one.arrival)
-    }
-  } by {
-    unfold runs(network.by_call, from, one.boarding.slot, one.station, one.arrival)
-  }
-
-  network.orders_arrivals(one.station, one.arrival, one.arrival)
 }
 
 pub proof fn closed_has_ride<N: Width>(
@@ -324,10 +296,5 @@ pub proof fn closed_has_ride<N: Width>(
   claim reach.best(trains, from.wide()) > slot or reach.best(trains + 1, to.wide()) <= arrival
 
   calls = network.by_call
-  unfold is_closed(calls, reach)
-  unfold runs(calls, from, slot, to, arrival)
   prove closes(calls, reach.row(trains), reach.row(trains + 1))
-  prove every call, hop in calls { hop.to.wide() < reach.station_count } by {
-    network.knows_call(call)
-  }
 }

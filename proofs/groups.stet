@@ -26,14 +26,10 @@ proof fn groups_are_in_order(numbers: [u32], count: Int) {
   claim count_below(numbers, 0) == 0 and count_below(numbers, count) == numbers.size
   claim every group in 0..count + 1 {
     count_below(numbers, group + 1) == count_below(numbers, group) + members(numbers, group).size
-  } by {
-    one_more_group(numbers, group)
   }
 
   claim every b in 0..count + 1 {
     every a in 0..b { count_below(numbers, a) <= count_below(numbers, b) }
-  } by {
-    fewer_below(numbers, a, b)
   }
 }
 
@@ -72,19 +68,14 @@ proof fn place_is_taken(numbers: [u32], count: Int, place: Int) {
   claim any at in 0..numbers.size { place_of(numbers, at) == place }
 
   group = count - 1
-  one_more_group(numbers, group)
   if place < count_below(numbers, group) {
     place_is_taken(numbers, group, place)
   } else {
     member_rank(numbers, group, place - count_below(numbers, group))
-    prove place_of(numbers, members(numbers, group)[place - count_below(numbers, group)]) == place
   }
 }
 
 pub proof fn bounds_cover(bounds: [Int], size: Int, at: Int) {
   require are_bounds(bounds, size), 0 <= at < size
   claim any group in 0..bounds.size - 1 { bounds[group] <= at < bounds[group + 1] }
-
-  after = bounds.find_where(bound => bound > at) else 0
-  prove after > 0 and bounds[after - 1] <= at < bounds[after]
 }

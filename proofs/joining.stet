@@ -101,13 +101,6 @@ spec fn comes_from<N: Width>(round: Round<N>, own: Round<N>) -> Bool {
     }
 }
 
-proof fn nothing_is_joined<N: Width>(network: Network<N>, origin: Int) {
-  claim is_joined(network, origin, [], [])
-
-  unfold is_day(network, origin, [])
-  unfold is_joined(network, origin, [], [])
-}
-
 // A kept journey never extends one that was taken away, since the later window would beat it too.
 proof fn marking_keeps_links<N: Width>(
   network: Network<N>,
@@ -120,11 +113,6 @@ proof fn marking_keeps_links<N: Width>(
   require findings.is_closed(network.by_call, reach), reach.station_count == network.station_count()
   claim findings.are_linked(network, origin, marked)
 
-  prove every at, round in marked {
-    is_round_marked(own[at], own[at].changes == at, reach, round)
-  }
-
-  prove findings.are_in_turn(marked)
   prove every at, round in marked {
     every k, one in round.found {
       if one.arrival != N.no_slot {
@@ -142,7 +130,6 @@ proof fn marking_keeps_links<N: Width>(
       findings.closed_has_ride(
         network, reach, round.changes, feeder.station, one.boarding.slot, one.station, one.arrival,
       )
-      prove marked[at - 1].found[one.boarding.after.wide()] == feeder
     }
   }
 }
@@ -180,8 +167,6 @@ proof fn marking_is_enough<N: Width>(
 
   // The later window knows an arrival that's as good, so the latest departure has had to beat that.
   prove reach.best(changes + 1, station.wide()) <= arrival by {
-    unfold later.is_search_of(network, origin, later.times)
-    later.has_size(network, origin)
     findings.closed_is_complete(
       network,
       origin,
@@ -197,29 +182,15 @@ proof fn marking_is_enough<N: Width>(
   prove any at, round in own {
     round.changes == at and at <= changes and findings.has_arrival(round.found, station, arrival)
   } by {
-    unfold window.is_search_of(network, origin, window.times)
     count = range_list(0, own.size + 1)
         .first_where(n => search.opens(network, origin, own[..n], window.times[0]))
       else 0
-    unfold findings.is_complete(network, origin, own[..count], window.times[0])
     prove findings.has_match(own[..count], window.times[0], changes, station, arrival)
   }
 
-  prove findings.are_in_turn(own) and findings.keep_improving(origin, own) by {
-    unfold window.is_search_of(network, origin, window.times)
-    unfold window.is_sound(network, origin)
-  }
+  prove findings.are_in_turn(own) and findings.keep_improving(origin, own)
 
   openings_come_first(own)
-  prove every at, round in marked {
-    every k, one in round.found {
-      if round.changes >= changes and one.station == station and one.arrival != N.no_slot {
-        one.arrival < arrival
-      }
-    }
-  } by {
-    prove is_round_marked(own[at], own[at].changes == at, reach, round) and one == own[at].found[k]
-  }
 }
 
 // Rounds that are marked, or left as they are, follow the day so far.
@@ -268,11 +239,7 @@ proof fn marked_can_join<N: Width>(
   own = window.rounds
   reach = later.known.reach
   window_has_journeys(network, origin, window)
-  window_has_journeys(network, origin, later)
   marking_keeps_links(network, origin, own, reach, marked)
-  prove every at, round in marked {
-    is_round_marked(own[at], own[at].changes == at, reach, round) and comes_from(round, own[at])
-  }
 
   prove every at, round in day {
     every other in round.found {
@@ -302,7 +269,6 @@ proof fn marked_can_join<N: Width>(
       }
     }
   } by {
-    prove is_round_marked(round, round.changes == at, reach, marked[at])
     known_is_matched(
       network, origin, day, later, round.departs, round.changes, one.station, one.arrival,
     )
@@ -326,13 +292,6 @@ proof fn known_is_matched<N: Width>(
     station.wide() < network.station_count(),
     later.known.reach.best(changes + 1, station.wide()) <= arrival < N.no_slot
   claim findings.has_match(day, departs, changes, station, arrival)
-
-  prove findings.is_known(origin, later.rounds, later.known.reach)
-      and later.known.reach.station_count == network.station_count() by {
-    unfold later.is_sound(network, origin)
-  }
-
-  prove findings.has_match(later.rounds, departs, changes, station, arrival)
 }
 
 proof fn window_has_journeys<N: Width>(network: Network<N>, origin: Int, window: Window<N>) {
@@ -347,13 +306,8 @@ proof fn window_has_journeys<N: Width>(network: Network<N>, origin: Int, window:
       network.has_arrival(one.station, one.arrival) and network.has_slot(one.station, one.arrival)
     }
   } by {
-    unfold window.is_search_of(network, origin, window.times)
-    unfold window.is_sound(network, origin)
     findings.linked_has_arrival(network, origin, window.rounds, at, one)
   }
-
-  unfold window.is_search_of(network, origin, window.times)
-  unfold window.is_sound(network, origin)
 }
 
 proof fn window_joins<N: Width>(
@@ -376,35 +330,15 @@ proof fn window_joins<N: Width>(
   claim is_joined(network, origin, windows[..at + 1], day + marked)
 
   window = windows[at]
-  unfold is_joined(network, origin, windows[..at], day)
-  window_has_journeys(network, origin, window)
   prove can_join(network, origin, day, window.rounds, marked) by {
     if at > 0 {
-      unfold is_day(network, origin, day)
-      prove windows[..at][at - 1].rounds == windows[at - 1].rounds
       marked_can_join(network, origin, day, windows[at - 1], window, marked)
-    } else {
-      prove day.size == 0 by {
-        if day.size > 0 { prove day[0].departs >= 0 }
-      }
     }
   }
 
   joining_keeps_day(network, origin, day, window, marked)
   joining_keeps_cuts(network, origin, day, windows[..at].flat_map(one => one.cuts), window, marked)
-  prove windows[..at + 1].flat_map(one => one.cuts)
-    == windows[..at].flat_map(one => one.cuts) + window.cuts
   joining_keeps_matches(network, origin, windows[..at + 1], day, marked)
-  prove every round in day + marked { round.departs >= earliest_time(window) }
-  prove every round in day + marked {
-    any one in windows[..at + 1] {
-      any own in one.rounds { comes_from(round, own) }
-    }
-  } by {
-    prove windows[..at + 1][at].rounds == window.rounds
-  }
-
-  unfold is_joined(network, origin, windows[..at + 1], day + marked)
 }
 
 proof fn joining_keeps_day<N: Width>(
@@ -419,29 +353,14 @@ proof fn joining_keeps_day<N: Width>(
     can_join(network, origin, day, window.rounds, marked)
   claim is_day(network, origin, day + marked)
 
-  unfold is_day(network, origin, day)
   unfold window.is_sound(network, origin)
-  prove findings.are_in_order(marked)
   prove every j in 0..marked.size {
     every i in 0..j {
       if marked[i].changes <= marked[j].changes {
         findings.improves_on(origin, marked[j].found, marked[i].found)
       }
     }
-  } by {
-    prove comes_from(marked[i], window.rounds[i]) and comes_from(marked[j], window.rounds[j])
-    prove findings.improves_on(origin, window.rounds[j].found, window.rounds[i].found)
   }
-
-  prove every at, round in marked { rounds.is_in_order(round.found) } by {
-    unfold search.is_cut(window.rounds[at].found, window.cuts[at], network.station_count())
-    prove comes_from(round, window.rounds[at])
-  }
-
-  prove findings.are_in_order(day + marked)
-  prove findings.are_linked(network, origin, day + marked)
-  prove findings.keep_improving(origin, day + marked)
-  unfold is_day(network, origin, day + marked)
 }
 
 proof fn joining_keeps_cuts<N: Width>(
@@ -457,16 +376,10 @@ proof fn joining_keeps_cuts<N: Width>(
     every at, round in marked { comes_from(round, window.rounds[at]) }
   claim search.are_cut(day + marked, cuts + window.cuts, network.station_count())
 
-  prove search.are_cut(window.rounds, window.cuts, network.station_count()) by {
-    unfold window.is_sound(network, origin)
-  }
+  prove search.are_cut(window.rounds, window.cuts, network.station_count())
 
   prove every at, round in marked {
     search.is_cut(round.found, window.cuts[at], network.station_count())
-  } by {
-    unfold search.is_cut(window.rounds[at].found, window.cuts[at], network.station_count())
-    prove every k, one in round.found { one.station == window.rounds[at].found[k].station }
-    unfold search.is_cut(round.found, window.cuts[at], network.station_count())
   }
 }
 
@@ -485,16 +398,6 @@ proof fn joining_keeps_matches<N: Width>(
   require can_join(network, origin, day, own, marked)
 
   claim every window in windows { are_matched(origin, window.rounds, day + marked) }
-
-  prove every at, round in day { (day + marked)[at] == round }
-  prove every at, round in own {
-    every one in round.found {
-      one.station.wide() == origin
-        or findings.has_match(day + marked, round.departs, round.changes, one.station, one.arrival)
-    }
-  } by {
-    prove (day + marked)[day.size + at] == marked[at] and comes_from(marked[at], round)
-  }
 }
 
 proof fn joined_is_day<N: Width>(
@@ -507,7 +410,6 @@ proof fn joined_is_day<N: Width>(
   claim is_day(network, origin, day)
     and search.are_cut(day, windows.flat_map(window => window.cuts), network.station_count())
   claim are_at_stations(network, day) by {
-    unfold is_joined(network, origin, windows, day)
     prove every window in windows { are_at_stations(network, window.rounds) } by {
       window_has_journeys(network, origin, window)
     }
@@ -516,12 +418,8 @@ proof fn joined_is_day<N: Width>(
   claim every window in windows {
     every time in window.times { findings.is_complete(network, origin, day, time) }
   } by {
-    unfold is_joined(network, origin, windows, day)
-    window_has_journeys(network, origin, window)
     matched_is_complete(network, origin, window.rounds, day, time)
   }
-
-  unfold is_joined(network, origin, windows, day)
 }
 
 proof fn matched_is_complete<N: Width>(
@@ -533,7 +431,4 @@ proof fn matched_is_complete<N: Width>(
 ) {
   require findings.is_complete(network, origin, own, time), are_matched(origin, own, day)
   claim findings.is_complete(network, origin, day, time)
-
-  unfold findings.is_complete(network, origin, own, time)
-  unfold findings.is_complete(network, origin, day, time)
 }

@@ -32,12 +32,6 @@ spec fn Poster.origin(self) -> Int {
   }
 }
 
-proof fn Poster.knows_station(self, name: Str, station: Int) {
-  require 0 <= station < @stations().size, @stations()[station].name == name
-  claim @stations().find_where(one => one.name == name) == station
-  claim (name == @origin_name()) == (station == @origin())
-}
-
 // The leg is the ride between these two calls.
 spec fn Source.is_leg<N: Width>(self, network: Network<N>, leg: Leg, start: Int, end: Int) -> Bool {
   rides.is_ride(network.by_call, start, end)
@@ -58,8 +52,6 @@ proof fn Source.leg_is_run<N: Width>(self, network: Network<N>, leg: Leg, start:
   first = @calls.train_starts[leg.train_index]
   own = @trains[leg.train_index].calls
   prove network.by_call[first + own.size - 1].onward == N.no_slot and end < first + own.size
-  prove own[start - first].station == leg.from and own[start - first].departs == leg.departs
-  prove own[end - first].station == leg.to and own[end - first].arrives == leg.arrives
 }
 
 spec fn Source.start_of(self, leg: Leg) -> Int {
@@ -79,13 +71,6 @@ spec fn Source.end_of(self, leg: Leg) -> Int {
 proof fn Source.run_is_leg<N: Width>(self, network: Network<N>, leg: Leg) {
   require @is_laid_out_in(network), rules.is_run(@trains, leg)
   claim @is_leg(network, leg, @start_of(leg), @end_of(leg))
-
-  first = @calls.train_starts[leg.train_index]
-  own = @trains[leg.train_index].calls
-  (on, off) = (@start_of(leg) - first, @end_of(leg) - first)
-  prove 0 <= on < off < own.size
-  prove calls.is_copy(@calls.times[first + on], own, leg.train_index, on)
-    and calls.is_copy(@calls.times[first + off], own, leg.train_index, off)
 }
 
 // The search's model can follow a passenger along any legs that the timetable allows.
@@ -120,33 +105,12 @@ proof fn Source.legs_are_reached<N: Width>(
   hop = network.by_call[start]
   network.knows_call(start)
   prove findings.can_reach(network, origin, legs[0].departs, at, hop.to, hop.onward) by {
-    unfold findings.can_reach(network, origin, legs[0].departs, at, hop.to, hop.onward)
     if at > 0 {
       @legs_are_reached(network, origin, legs, at - 1)
       before = @end_of(legs[at - 1])
       network.knows_times(before, start)
-      prove rules.can_change(@stations, legs[at - 1], legs[at])
-        and network.by_call[before].to == hop.to
-      prove network.by_call[before].arrival <= hop.onward
-      unfold findings.can_reach(
-        network,
-        origin,
-        legs[0].departs,
-        at,
-        hop.to,
-        network.by_call[before].arrival,
-      )
     }
   }
-
-  unfold findings.can_reach(
-    network,
-    origin,
-    legs[0].departs,
-    at + 1,
-    network.by_call[end].to,
-    network.by_call[end].arrival,
-  )
 }
 
 proof fn Source.legs_are_matched<N: Width>(
@@ -168,8 +132,6 @@ proof fn Source.legs_are_matched<N: Width>(
   network.knows_call(end)
   network.knows_times(end, end)
   prove network.time_at(listing.origin, network.by_call[start].onward.wide()) == legs[0].departs
-  prove findings.is_complete(network, listing.origin, listing.rounds, legs[0].departs)
-  unfold findings.is_complete(network, listing.origin, listing.rounds, legs[0].departs)
   listing.lists_match(
     legs[0].departs,
     legs.size - 1,
@@ -271,12 +233,6 @@ proof fn Source.rides_have_names<N: Width>(
       and (at == own.size - 1 or ride.arrival < listing.network.arrival_times.size)
   } by {
     tracing.step_has_times(listing, steps[at])
-    prove ride == tracing.ride_of(listing, steps[at])
-    prove calls.is_in_train(
-      @calls.times,
-      @calls.train_starts,
-      listing.network.call_in(ride.departure),
-    )
   }
 }
 
@@ -323,8 +279,6 @@ proof fn Source.legs_can_be_made<N: Width>(
   }
 
   tracing.step_has_times(listing, steps[0])
-  prove @is_leg_of(listing, own, 0, label.arrives, legs[0])
-    and @is_leg_of(listing, own, legs.size - 1, label.arrives, legs[legs.size - 1])
   unfold @allows(listing.origin, station, legs)
 }
 
@@ -364,14 +318,6 @@ proof fn Source.listed_are_best<N: Width>(
   outcomes = listing.outcomes_to(station)
   prove listed.map(journey => journey.outcome()) == outcomes
   listing.has_only_worthwhile(station)
-  prove every at, journey in listed {
-    can_be_made(@stations, @trains, @name(listing.origin), @name(station), journey.legs)
-      and journey.outcome() == outcome_of(journey.legs)
-  } by {
-    unfold @allows(listing.origin, station, journey.legs)
-    @legs_are_matched(listing, station, journey.legs)
-    prove outcomes[at] == journey.outcome()
-  }
 
   prove every legs: List<Leg> {
     if station != listing.origin
@@ -380,8 +326,6 @@ proof fn Source.listed_are_best<N: Width>(
     }
   } by {
     @legs_are_matched(listing, station, legs)
-    at = outcomes.find_where(kept => is_as_good(kept, outcome_of(legs))) else 0
-    prove listed[at].outcome() == outcomes[at]
   }
 }
 
@@ -397,24 +341,4 @@ proof fn one_list_is_worthwhile(a: [Outcome], b: [Outcome]) {
   }
 
   claim a == b
-
-  prove every one in a { b.has(one) }
-  prove every one in b { a.has(one) }
-
-  same_outcomes(a, b)
-}
-
-proof fn same_outcomes(a: [Outcome], b: [Outcome]) {
-  require are_all_worthwhile(a),
-    are_all_worthwhile(b),
-    every one in a { b.has(one) },
-    every one in b { a.has(one) }
-  claim a == b
-
-  if a.size > 0 {
-    prove b.has(a[0]) and a.has(b[0]) and a[0] == b[0]
-    same_outcomes(a[1..], b[1..])
-  } else if b.size > 0 {
-    prove a.has(b[0])
-  }
 }

@@ -119,21 +119,6 @@ spec fn are_blocks_of<N: Width>(
     and every at, block in blocks { is_block_of(network, day, block, at * size, size) }
 }
 
-proof fn block_has_labels<N: Width>(
-  network: Network<N>,
-  day: [Round<N>],
-  blocks: [Block<N>],
-  size: Size,
-  station: Size,
-) {
-  require size > 0, are_blocks_of(network, day, blocks, size), station < network.station_count()
-  claim station / size < blocks.size
-    and is_block_of(network, day, blocks[station / size], station - station % size, size)
-
-  unfold are_blocks_of(network, day, blocks, size)
-  prove station / size * size == station - station % size
-}
-
 proof fn fewer_journeys<N: Width>(
   network: Network<N>,
   round: Int,
@@ -150,20 +135,6 @@ proof fn fewer_journeys<N: Width>(
   }
 }
 
-proof fn fewer_pieces<N: Width>(
-  network: Network<N>,
-  pieces: [[Found<N>]],
-  done: Int,
-  station: Int,
-) {
-  require 0 <= done <= pieces.size
-  claim labels_in(network, pieces[..done], station).size <= labels_in(network, pieces, station).size
-
-  if done < pieces.size {
-    fewer_pieces(network, pieces[..pieces.size - 1], done, station)
-  }
-}
-
 proof fn so_far_fits<N: Width>(
   network: Network<N>,
   pieces: [[Found<N>]],
@@ -176,7 +147,6 @@ proof fn so_far_fits<N: Width>(
     <= labels_in(network, pieces, station).size
 
   fewer_journeys(network, round, pieces[round], done, station)
-  fewer_pieces(network, pieces, round + 1, station)
 }
 
 proof fn one_more_label<N: Width>(
@@ -219,13 +189,6 @@ proof fn pieces_are_cut<N: Width>(
       and rounds.is_in_order(round.found)
       and rounds.is_cut(round.found, cuts[at][block].wide(), block * size)
       and rounds.is_cut(round.found, cuts[at][block + 1].wide(), block * size + size)
-  } by {
-    unfold search.is_cut(round.found, cuts[at], station_count)
-    prove rounds.is_cut(round.found, cuts[at][block].wide(), block * size)
-      and rounds.is_cut(round.found, cuts[at][block + 1].wide(), (block + 1) * size)
-    if cuts[at][block] > cuts[at][block + 1] {
-      prove round.found[cuts[at][block + 1].wide()].station.wide() < block * size
-    }
   }
 }
 
@@ -295,17 +258,7 @@ proof fn labels_are_kept<N: Width>(network: Network<N>, day: [Round<N>], station
     }
   }
 
-  if day.size > 0 {
-    labels_are_kept(network, day[..day.size - 1], station)
-    before = labels_of(network, day[..day.size - 1], station)
-    prove every k, label in before {
-      label.round < day.size - 1 and labels[k + labels.size - before.size] == label
-    }
-
-    prove every one in day[day.size - 1].found {
-      not is_kept_at(one, station) or labels[0].round == day.size - 1
-    }
-  }
+  if day.size > 0 { labels_are_kept(network, day[..day.size - 1], station) }
 }
 
 // Each label stands for a real journey, which has its time.
@@ -320,13 +273,10 @@ pub proof fn Listing.knows_labels(self, station: Int) {
       and label.arrives == @network.arrival_time(one.station, one.arrival)
   } by {
     labels_are_kept(@network, @rounds, station)
-    unfold is_day(@network, @origin, @rounds)
     if found_for(@rounds, label, station) is some(one) {
       findings.linked_has_arrival(@network, @origin, @rounds, label.round, one)
     }
   }
-
-  unfold is_day(@network, @origin, @rounds)
 }
 
 // What the rounds match in slots, the labels match in times.
@@ -347,7 +297,7 @@ pub proof fn Listing.lists_match(self, departs: Int, changes: Int, station: N, a
   ) else 0
   labels_are_kept(@network, @rounds, station.wide())
   @knows_labels(station.wide())
-  prove rounds.is_in_order(@rounds[at].found) by { unfold is_day(@network, @origin, @rounds) }
+  prove rounds.is_in_order(@rounds[at].found)
   prove any label in @labels_to(station.wide()) { label.round == at }
   k = @labels_to(station.wide()).find_where(label => label.round == at) else 0
   if found_for(@rounds, @labels_to(station.wide())[k], station.wide()) is some(one) {
@@ -396,7 +346,6 @@ proof fn Listing.keeps_the_best(self, windows: [Window<N>]) {
       }
     }
   } by {
-    unfold is_joined(@network, @origin, windows, @rounds)
     window_has_journeys(@network, @origin, window)
     @lists_match(round.departs, round.changes, one.station, one.arrival)
   }
@@ -404,7 +353,6 @@ proof fn Listing.keeps_the_best(self, windows: [Window<N>]) {
   claim every station in 0..@network.station_count() {
     every k, kept in @outcomes_to(station) { was_found(@network, windows, station, kept) }
   } by {
-    unfold is_joined(@network, @origin, windows, @rounds)
     @knows_labels(station)
     label = @labels_to(station)[k]
     if found_for(@rounds, label, station) is some(one) {

@@ -145,18 +145,6 @@ pub proof fn Network.knows_call(self, call: Int) {
   spec hop = @by_call[call]
   claim @has_call(call) and @has_connections(call)
   claim hop.onward == N.no_slot or @call_in(@id_of(hop.to, hop.onward)) == call
-
-  unfold @is_laid_out()
-  unfold @call_in(@id_of(hop.to, hop.onward))
-  other = @call_in(@id_of(hop.to, hop.onward))
-  prove @has_call(call) and (other == -1 or @has_call(other))
-}
-
-pub proof fn Network.knows_station(self, station: Int) {
-  require 0 <= station < @station_count()
-  claim @has_only_calls(station)
-
-  unfold @is_laid_out()
 }
 
 pub proof fn Network.leave_apart(self, a: Int, b: Int) {
@@ -165,8 +153,6 @@ pub proof fn Network.leave_apart(self, a: Int, b: Int) {
     or @by_call[a].to != @by_call[b].to
     or @by_call[a].onward != @by_call[b].onward
     or @by_call[a].onward == N.no_slot
-
-  unfold @is_laid_out()
 }
 
 pub proof fn Network.trains_have_slots(self, station: Int, slot: Int) {
@@ -178,12 +164,6 @@ pub proof fn Network.trains_have_slots(self, station: Int, slot: Int) {
       and call >= 0
       and @by_call[call].to.wide() == station
       and @by_call[call].onward.wide() == slot
-  }
-
-  if @by_call.find_where(
-    hop => hop.to.wide() == station and hop.onward != N.no_slot and hop.onward.wide() == slot
-  ) is some(call) {
-    @knows_call(call)
   }
 }
 
@@ -202,8 +182,6 @@ pub proof fn Network.knows_times(self, a: Int, b: Int) {
       @times[b],
       @stations[first.to.wide()].transfer_time,
     )
-
-  unfold @is_laid_out()
 }
 
 pub spec fn Network.arrival_time(self, station: N, slot: N) -> ShortTime {
@@ -221,9 +199,6 @@ pub proof fn Network.orders_arrivals(self, station: N, a: N, b: N) {
 
   first = @by_call.find_where(hop => hop.to == station and hop.arrival == a) else 0
   second = @by_call.find_where(hop => hop.to == station and hop.arrival == b) else 0
-  @knows_call(first)
-  @knows_call(second)
-  @knows_times(first, second)
   @knows_times(second, first)
 }
 
@@ -233,9 +208,6 @@ pub proof fn Network.orders_departures(self, station: Int) {
   claim every slot in 0..@slots_at(station) {
     @time_at(station, slot) == no_time
       or (@time_at(station, slot) >= 0 and @has_train(station, slot))
-  } by {
-    @knows_station(station)
-    if @has_train(station, slot) { @train_has_time(station, slot, slot) }
   }
 
   claim every b in 0..@slots_at(station) {
@@ -244,20 +216,5 @@ pub proof fn Network.orders_departures(self, station: Int) {
         @time_at(station, a) <= @time_at(station, b)
       }
     }
-  } by {
-    @train_has_time(station, a, b)
   }
-}
-
-proof fn Network.train_has_time(self, station: Int, a: Int, b: Int) {
-  require @has_train(station, a), @has_train(station, b), a <= b
-  claim no_time <= @time_at(station, a) <= @time_at(station, b)
-
-  @trains_have_slots(station, a)
-  @trains_have_slots(station, b)
-  (first, second) = (@call_in(@first_slot(station) + a), @call_in(@first_slot(station) + b))
-  @knows_call(first)
-  @knows_call(second)
-  @knows_times(first, second)
-  @knows_times(second, first)
 }

@@ -44,7 +44,6 @@ proof fn rival_outruns<N: Width>(
       }
     }
   } by {
-    prove end < starts[train + 1]
     sooner = range_list(place + 1, others.size)
         .first_where(n => is_sooner(others[n], own[end - starts[train]]))
       else 0
@@ -52,5 +51,4 @@ proof fn rival_outruns<N: Width>(
   }
 
   unfold outruns(hops, starts[rival] + place, starts[train] + at)
-  prove outruns(hops, starts[rival] + place, starts[train] + at)
 }

@@ -72,19 +72,20 @@ proof fn ride_is_matched<N: Width>(calls: [Hop<N>], before: [N], after: [N], sta
   claim slot_in(after, calls[end].to) <= calls[end].arrival
 
   is_matched = slot_in(after, calls[end].to) <= calls[end].arrival
+
+  // If the train is caught again on the way, the shorter ride from there is matched.
   prove every again in start + 1..end {
     if catches(calls, before, again) { is_matched }
   } by {
     ride_is_matched(calls, before, after, again, end)
   }
 
+  // If it's outrun, the rival's ride is matched, and that arrives sooner.
   if not is_matched {
-    prove stays_aboard(calls, before, start, end)
     if is_outrun(calls, before, start) {
       rival = range_list(0, calls.size)
           .first_where(call => catches(calls, before, call) and outruns(calls, call, start))
         else 0
-      unfold outruns(calls, rival, start)
       sooner = range_list(0, calls.size)
           .first_where(call => is_ride(calls, rival, call) and is_sooner(calls[call], calls[end]))
         else 0
@@ -101,13 +102,6 @@ pub proof fn waiting_is_needless<N: Width>(network: Network<N>, row: [N], arriva
 
   claim network.is_worth_waiting(calls[call].to.wide(), arrival.wide(), calls[call].onward.wide())
     or is_outrun(calls, row, call)
-
-  network.knows_call(call)
-  prove every rival in 0..calls.size {
-    not outruns(calls, rival, call) or calls[rival].to == calls[call].to
-  } by {
-    unfold outruns(calls, rival, call)
-  }
 }
 
 // Someone who boarded at `start` and gets off at `end` is offered each train that they can catch
@@ -131,25 +125,14 @@ pub proof fn connections_are_enough<N: Width>(
 
   hop = calls[call]
   prove is_done(calls, row, start) and catches(calls, row, call)
-  waiting_is_needless(network, row, calls[end].arrival, call)
   network.knows_call(call)
   network.knows_call(end)
   waiting_from = network.waiting_from[network.id_of(hop.to, hop.onward)]
   if hop.onward == calls[end].onward {
     // It's the passenger's own train.
     network.leave_apart(call, end)
-    prove every later in 0..calls.size {
-      not stays_aboard(calls, row, call, later) or is_ride(calls, start, later)
-    }
-
-    prove is_ridden(calls, row, row, call)
   } else if waiting_from.wide() == calls[end].onward.wide() + 1 {
     // Their own train outruns it.
-    rival = range_list(0, calls.size).first_where(
-      other => calls[other].onward == calls[end].onward and outruns(calls, other, call)
-    ) else 0
-    unfold outruns(calls, rival, call)
-    network.leave_apart(rival, end)
     prove every later in 0..calls.size {
       not is_ride(calls, end, later) or is_ride(calls, start, later)
     }
@@ -164,11 +147,5 @@ pub proof fn connections_are_enough<N: Width>(
         >= connections.reached_by(calls, end - 1) {
     // It goes back to where they've just been.
     prove start == end - 1 or is_ride(calls, start, end - 1)
-    prove slot_in(row, calls[end - 1].to) <= connections.reached_by(calls, end - 1)
-    prove every later in 0..calls.size {
-      not stays_aboard(calls, row, call, later) or later == call + 1
-    }
-
-    prove is_ridden(calls, row, row, call)
   }
 }

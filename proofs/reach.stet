@@ -38,8 +38,6 @@ pub proof fn more_trains_are_no_later<N: Width>(reach: Reach<N>, fewer: Int, mor
   require fewer <= more
   claim every station in 0..reach.station_count {
     reach.best(more, station) <= reach.best(fewer, station)
-  } by {
-    best_falls(reach.notes, fewer, more, station)
   }
 }
 

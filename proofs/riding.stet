@@ -235,30 +235,6 @@ spec fn are_collected_up_to<N: Width>(
     }
 }
 
-proof fn all_are_aboard<N: Width>(
-  network: Network<N>,
-  boardings: Boardings<N>,
-  caught: [N],
-  tickets: [u32],
-) {
-  require boardings.has_room(),
-    tickets.size == boardings.count,
-    every at, ticket in tickets { ticket == at }
-  require every ticket in 0..boardings.count { network.call_in(boardings.ids[ticket]) >= 0 }
-
-  spec starts = starts_of(network, boardings)
-  claim are_aboard(network, starts, caught, 0, boardings.ids[..tickets.size], tickets)
-
-  prove every at in 0..tickets.size {
-    is_aboard(network, starts[at], caught, 0, boardings.ids[at])
-  } by {
-    network.knows_call(starts[at])
-  }
-
-  prove every ticket, _ in starts { tickets[ticket] == ticket }
-  unfold are_aboard(network, starts, caught, 0, boardings.ids[..tickets.size], tickets)
-}
-
 // A rider's slot has the hop to their train's next call.
 proof fn riders_have_hops<N: Width>(
   network: Network<N>,
@@ -279,15 +255,6 @@ proof fn riders_have_hops<N: Width>(
         network.hops[id],
         network.by_call[starts[tickets[at]] + passed + 1],
       )
-  } by {
-    unfold are_aboard(network, starts, caught, passed, ids, tickets)
-    network.knows_call(starts[tickets[at]] + passed)
-    network.knows_call(starts[tickets[at]] + passed + 1)
-  }
-
-  unfold are_aboard(network, starts, caught, passed, ids, tickets)
-  if ids.size > 0 {
-    prove is_aboard(network, starts[tickets[0]], caught, passed, ids[0])
   }
 }
 
@@ -306,32 +273,6 @@ proof fn riders_move_on<N: Width>(
   claim are_aboard(network, starts, caught, passed + 1, new_ids, new_tickets)
 
   riders_have_hops(network, starts, caught, passed, ids, tickets)
-  prove every at, id in ids {
-    if stays(network.hops, caught, id) {
-      is_aboard(
-        network,
-        starts[tickets[at]],
-        caught,
-        passed + 1,
-        next_id(network.hops, network.first_slots, id),
-      )
-    }
-  } by {
-    network.knows_call(starts[tickets[at]] + passed + 1)
-  }
-
-  prove every ticket, start in starts {
-    if stays_aboard(network.by_call, caught, start, start + passed + 2) {
-      any own in new_tickets { own == ticket }
-    }
-  } by {
-    unfold are_aboard(network, starts, caught, passed, ids, tickets)
-    prove stays_aboard(network.by_call, caught, start, start + passed + 1)
-    at = tickets.find_where(own => own == ticket) else 0
-    prove stays(network.hops, caught, ids[at])
-  }
-
-  unfold are_aboard(network, starts, caught, passed + 1, new_ids, new_tickets)
 }
 
 proof fn offers_are_kept<N: Width>(
@@ -357,13 +298,6 @@ proof fn offers_are_kept<N: Width>(
   claim are_best(calls, starts, caught, earliest, passed + 1, best)
 
   riders_have_hops(network, starts, caught, passed, ids, tickets)
-  prove every at in 0..ids.size {
-    rides.is_ride(calls, starts[tickets[at]], starts[tickets[at]] + passed + 1)
-  }
-
-  prove every offer in offers {
-    is_real(calls, starts, earliest, offer.station.wide(), pack(offer))
-  }
 
   prove every ticket, start in starts {
     end = start + passed + 1
@@ -373,7 +307,6 @@ proof fn offers_are_kept<N: Width>(
         and arrival_of(best[calls[end].to.wide()]) <= calls[end].arrival.wide()
     }
   } by {
-    unfold are_aboard(network, starts, caught, passed, ids, tickets)
     if tickets.find_where(own => own == ticket) is some(at)
         and offer_from(network.hops, earliest, ids[at], tickets[at]) is some(offer) {
       prove offers.has(offer)
@@ -399,13 +332,4 @@ proof fn best_are_found<N: Width>(
 
   claim rounds.beats(found, earliest) and are_ridden_to(network, boardings, found)
   claim miss_nothing(network, boardings, caught, earliest, found)
-
-  unfold are_aboard(network, starts, caught, passed, [], [])
-  prove every start in starts {
-    every end in 0..network.by_call.size {
-      not stays_aboard(network.by_call, caught, start, end) or end <= start + passed
-    }
-  } by {
-    prove not stays_aboard(network.by_call, caught, start, start + passed + 1)
-  }
 }

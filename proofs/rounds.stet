@@ -43,7 +43,3 @@ pub spec fn are_cuts_of<N: Width>(cuts: Cuts<N>, found: [Found<N>], station_coun
 pub spec fn is_cut<N: Width>(found: [Found<N>], cut: Int, station: Int) -> Bool {
   cut <= found.size and every at, one in found { (at < cut) == (one.station.wide() < station) }
 }
-
-proof fn blocks_fit(station_count: Size) {
-  claim station_count.ceil_div(block_size(station_count)) <= most_blocks
-}

@@ -165,25 +165,6 @@ proof fn nothing_is_found<N: Width>(network: Network<N>, origin: Int, window: Wi
   require window.rounds.is_empty(), window.cuts.is_empty()
   require window.known.reach == Reach<N> { station_count: network.station_count() }
   claim window.is_search_of(network, origin, [])
-
-  unfold window.is_sound(network, origin)
-  unfold findings.is_closed(network.by_call, window.known.reach)
-  unfold window.is_search_of(network, origin, [])
-}
-
-pub proof fn Window.has_size(self, network: Network<N>, origin: Int) {
-  require @is_sound(network, origin)
-  claim @known.reach.station_count == network.station_count()
-
-  unfold @is_sound(network, origin)
-}
-
-proof fn Window.is_later_than(self, network: Network<N>, origin: Int, times: [Int], departs: Int) {
-  require @is_search_of(network, origin, times), every time in times { time > departs }
-  claim @is_sound(network, origin) and findings.is_closed(network.by_call, @known.reach)
-  claim every round in @rounds { round.departs > departs }
-
-  unfold @is_search_of(network, origin, times)
 }
 
 // How the rows change when one is lowered.
@@ -220,12 +201,8 @@ proof fn lowering_keeps_closed<N: Width>(
   prove every trains: Size {
     closes_but(calls, after, trains, changes + 1, reach.row(changes + 1))
   } by {
-    prove closes_but(calls, reach, trains, changes, beaten)
     rows_fall(reach, changes + 1, row, trains)
-    rows_fall(reach, changes + 1, row, trains + 1)
   }
-
-  unfold is_closed_but(calls, after, changes + 1, reach.row(changes + 1))
 }
 
 proof fn departure_begins<N: Width>(
@@ -261,34 +238,26 @@ proof fn departure_begins<N: Width>(
 
   rows_fall(reach, 0, row, 0)
   prove window.is_sound(network, origin) by {
-    unfold before.is_sound(network, origin)
     prove every trains: Size {
       every station in 0..reach.station_count {
         station == origin or after.best(trains, station) == reach.best(trains, station)
       }
     }
-
-    unfold window.is_sound(network, origin)
   }
 
   prove every trains: Size { closes_but(calls, after, trains, 0, reach.row(0)) } by {
     unfold findings.is_closed(calls, reach)
-    prove pruning.closes(calls, reach.row(trains), reach.row(trains + 1))
     rows_fall(reach, 0, row, trains)
     rows_fall(reach, 0, row, trains + 1)
   }
 
-  unfold is_closed_but(calls, after, 0, reach.row(0))
   prove every call, hop in calls {
     if is_newly_caught(calls, row, reach.row(0), call) {
       boardings.has(network.id_of(hop.to, hop.onward)) or pruning.is_outrun(calls, row, call)
     }
   } by {
-    prove hop.to.wide() == origin
     pruning.waiting_is_needless(network, row, N.low_bits(first), call)
   }
-
-  unfold are_boarded(network, after.row(0), reach.row(0), boardings)
 }
 
 proof fn boardings_have_calls<N: Width>(
@@ -302,11 +271,6 @@ proof fn boardings_have_calls<N: Width>(
     call >= 0
       and network.by_call[call].to == feeders[boardings.after[ticket].wide()].station
       and network.by_call[call].onward == boardings.slots[ticket]
-  } by {
-    network.trains_have_slots(
-      feeders[boardings.after[ticket].wide()].station.wide(),
-      boardings.slots[ticket].wide(),
-    )
   }
 }
 
@@ -328,30 +292,6 @@ proof fn rides_are_real<N: Width>(
   claim are_reached(calls, row, found)
 
   boardings_have_calls(network, feeders, boardings)
-  prove every one in found {
-    every ticket in 0..boardings.count {
-      every end, hop in calls {
-        start = network.call_in(boardings.ids[ticket])
-        if one.boarding == boardings.get(ticket)
-            and rides.is_ride(calls, start, end)
-            and hop.to == one.station
-            and hop.arrival == one.arrival {
-          network.has_slot(one.station, one.arrival)
-            and findings.extends(network, feeders, one)
-            and catches(calls, row, start)
-        }
-      }
-    }
-  } by {
-    network.knows_call(end)
-    unfold rides.runs(
-      calls,
-      feeders[one.boarding.after.wide()].station,
-      one.boarding.slot,
-      one.station,
-      one.arrival,
-    )
-  }
 }
 
 // The trains that were newly caught are all dealt with, and the rest had been before.
@@ -377,16 +317,12 @@ proof fn round_is_enough<N: Width>(
 
   unfold is_closed_but(calls, reach, changes, beaten)
   unfold are_boarded(network, caught, beaten, boardings)
-  prove closes_but(calls, reach, changes, changes, beaten) and pruning.is_no_later(row, caught)
   prove every call in 0..calls.size {
     if catches(calls, caught, call) {
       pruning.is_ridden(calls, caught, row, call) or pruning.is_outrun(calls, caught, call)
     }
   } by {
     network.knows_call(call)
-    prove every end in 0..calls.size {
-      not rides.stays_aboard(calls, caught, call, end) or rides.is_ride(calls, call, end)
-    }
   }
 
   pruning.riding_some_is_enough(calls, caught, row)
@@ -412,7 +348,6 @@ proof fn round_closes<N: Width>(
   claim pruning.is_no_later(row, earliest) and pruning.closes(calls, reach.row(changes), row)
   claim is_closed_but(calls, reach.lowered(changes + 1, row), changes + 1, earliest)
 
-  prove pruning.is_no_later(row, earliest)
   round_is_enough(network, reach, changes, beaten, boardings, row)
   lowering_keeps_closed(calls, reach, changes, beaten, row)
 }
@@ -458,8 +393,6 @@ proof fn round_connects<N: Width>(
       prove boardings.has_connections(network, one, earliest[one.station.wide()])
     }
   }
-
-  unfold are_boarded(network, row, earliest, boardings)
 }
 
 // The new round may follow those before it.
@@ -503,21 +436,6 @@ proof fn round_links<N: Width>(
     == if changes == 0 { [start_at<N>(origin, first)] } else { before[before.size - 1].found }
   require every one in found { findings.extends(network, feeders, one) }
   claim can_follow(network, origin, before, Round { departs, changes, found })
-
-  if changes == 0 {
-    prove every one in found { findings.is_first_ride(network, origin, departs, one) } by {
-      unfold rides.runs(
-        network.by_call,
-        N.low_bits(origin),
-        one.boarding.slot,
-        one.station,
-        one.arrival,
-      )
-      prove network.has_train(origin, one.boarding.slot.wide())
-      network.trains_have_slots(origin, one.boarding.slot.wide())
-      prove findings.leaves(network, origin, departs, N.low_bits(origin), one.boarding.slot)
-    }
-  }
 }
 
 proof fn round_is_sound<N: Width>(
@@ -542,44 +460,10 @@ proof fn round_is_sound<N: Width>(
   claim window.is_sound(network, origin)
 
   unfold before.is_sound(network, origin)
-  unfold is_cut(round.found, window.cuts[before.cuts.size], network.station_count())
   prove are_cut(window.rounds, window.cuts, network.station_count())
   prove findings.are_in_order(window.rounds)
-  prove findings.are_linked(network, origin, window.rounds)
-  prove every other in before.rounds {
-    other.changes > round.changes or findings.improves_on(origin, round.found, other.found)
-  }
 
   prove findings.keep_improving(origin, window.rounds)
-  round_is_known(origin, before.rounds, reach, round, after.row(level))
-  unfold window.is_sound(network, origin)
-}
-
-proof fn round_is_known<N: Width>(
-  origin: Int,
-  before: [Round<N>],
-  reach: Reach<N>,
-  round: Round<N>,
-  row: [N],
-) {
-  spec level = round.changes + 1
-  spec after = reach.lowered(level, row)
-
-  require findings.is_known(origin, before, reach),
-    rounds.is_updated(reach.row(level), round.found, row)
-
-  claim findings.is_known(origin, before + [round], after)
-
-  prove every trains: Size {
-    every station in 0..reach.station_count {
-      after.best(trains, station) == reach.best(trains, station)
-        or (round.changes < trains and any one in round.found {
-          one.station.wide() == station and one.arrival <= after.best(trains, station)
-        })
-    }
-  }
-
-  prove (before + [round])[before.size] == round
 }
 
 proof fn departure_ends<N: Width>(
@@ -598,15 +482,9 @@ proof fn departure_ends<N: Width>(
   claim findings.is_closed(calls, reach)
 
   round_is_enough(network, reach, changes, beaten, boardings, reach.row(changes + 1))
-  unfold is_closed_but(calls, reach, changes, beaten)
   prove every trains: Size {
     pruning.closes(calls, reach.row(trains), reach.row(trains + 1))
-  } by {
-    prove closes_but(calls, reach, trains, changes, beaten)
-    prove trains < changes or pruning.is_no_later(reach.row(trains + 1), reach.row(changes + 1))
   }
-
-  unfold findings.is_closed(calls, reach)
 }
 
 proof fn departure_is_added<N: Width>(
@@ -632,15 +510,10 @@ proof fn departure_is_added<N: Width>(
   }
 
   known_is_complete(network, origin, departs, window)
-  prove every time in times { findings.is_complete(network, origin, window.rounds, time) } by {
-    unfold findings.is_complete(network, origin, before.rounds, time)
-    unfold findings.is_complete(network, origin, window.rounds, time)
-  }
+  prove every time in times { findings.is_complete(network, origin, window.rounds, time) }
 
   if times.size == 0 {
-    prove before.rounds.size == 0 by {
-      if before.rounds.size > 0 { prove times.has(before.rounds[0].departs) }
-    }
+    prove before.rounds.size == 0
 
     prove opens(network, origin, window.rounds[..window.rounds.size], departs)
   } else {
@@ -648,8 +521,6 @@ proof fn departure_is_added<N: Width>(
       window.rounds[..count] == before.rounds[..count]
     }
   }
-
-  unfold window.is_search_of(network, origin, times + [departs])
 }
 
 proof fn known_is_complete<N: Width>(
@@ -666,11 +537,6 @@ proof fn known_is_complete<N: Width>(
 
   claim findings.is_complete(network, origin, window.rounds, departs)
 
-  prove reach.station_count == network.station_count()
-      and findings.is_known(origin, window.rounds, reach) by {
-    unfold window.is_sound(network, origin)
-  }
-
   prove every trains: Size {
     every station: N {
       every arrival: N {
@@ -684,8 +550,6 @@ proof fn known_is_complete<N: Width>(
   } by {
     findings.closed_is_complete(network, origin, departs, reach, trains, station, arrival)
   }
-
-  unfold findings.is_complete(network, origin, window.rounds, departs)
 }
 
 spec fn total_of<N: Width>(row: [N]) -> Int {

@@ -39,8 +39,6 @@ proof fn slots_follow_events(events: [u64]) {
 
   claim every j in 0..events.size {
     every i in 0..j { are_in_order(events, i, j) }
-  } by {
-    two_slots(events, i, j)
   }
 }
 
@@ -52,15 +50,4 @@ spec fn are_in_order(events: [u64], i: Int, j: Int) -> Bool {
     and if tick_of(events[i]) == tick_of(events[j]) and tick_of(events[i]) % 2 == 1 {
       slots_taken(events, i + 1) == slots_taken(events, j + 1)
     }
-}
-
-proof fn two_slots(events: [u64], i: Int, j: Int) {
-  require every b in 0..events.size {
-    every a in 0..b { events[a] < events[b] }
-  }
-
-  require 0 <= i < j < events.size
-  claim are_in_order(events, i, j)
-
-  if i < j - 1 { two_slots(events, i, j - 1) }
 }

@@ -106,8 +106,6 @@ pub proof fn real_step_before<N: Width>(listing: Listing<N>, step: Step<N>) {
       and listing.rounds[before.round].departs == listing.rounds[step.round].departs
       and findings.extends(listing.network, listing.rounds[step.round - 1].found, step.found)
   }
-
-  listing.knows_labels(0)
 }
 
 pub proof fn steps_lead_up<N: Width>(listing: Listing<N>, last: Step<N>) {
@@ -124,7 +122,6 @@ pub proof fn steps_lead_up<N: Width>(listing: Listing<N>, last: Step<N>) {
 
   claim every at in 1..steps.size { steps[at - 1] == step_before(listing, steps[at]) }
 
-  real_step_before(listing, last)
   if last.changes > 0 { steps_lead_up(listing, step_before(listing, last)) }
 }
 
@@ -153,24 +150,6 @@ proof fn steps_are_chained<N: Width>(listing: Listing<N>, destination: Int, coun
     last_step_is_real(listing, destination, labels[count - 1])
     last = last_step(listing, destination, labels[count - 1])
     steps_lead_up(listing, last)
-    prove are_chained(listing, destination, steps_of(listing, last))
-    chains_join(
-      listing,
-      destination,
-      steps_to(listing, destination, labels[..count - 1]),
-      steps_of(listing, last),
-    )
-  }
-}
-
-proof fn chains_join<N: Width>(listing: Listing<N>, destination: Int, a: [Step<N>], b: [Step<N>]) {
-  require are_chained(listing, destination, a), are_chained(listing, destination, b)
-  claim every at in 0..a.size + b.size { is_chained(listing, destination, a + b, at) } by {
-    if at < a.size {
-      prove is_chained(listing, destination, a, at)
-    } else {
-      prove is_chained(listing, destination, b, at - a.size)
-    }
   }
 }
 
@@ -192,7 +171,6 @@ proof fn step_has_later<N: Width>(
     and steps[later].depth == depth
     and (later == at or steps[later].changes > 0)
 
-  prove is_chained(listing, destination, steps, at)
   if depth < steps[at].depth { step_has_later(listing, destination, steps, at + 1, depth) }
 }
 
@@ -284,7 +262,6 @@ proof fn one_more_end<N: Width>(
   last_step_is_real(listing, destination, labels[done])
   last = last_step(listing, destination, labels[done])
   steps_lead_up(listing, last)
-  prove after == before + steps_of(listing, last) and (cursors + [cursor])[cursors.size] == cursor
 }
 
 proof fn cursor_goes_back<N: Width>(
@@ -326,17 +303,7 @@ proof fn cursor_goes_back<N: Width>(
 
   prove every between in position + 1..min(next, steps.size) {
     steps[between].depth != depth or steps[between].changes == 0
-  } by {
-    prove is_chained(listing, progress.destination, steps, between)
   }
-
-  prove every between in position..min(next - 1, steps.size) {
-    steps[between].depth != depth + 1
-  } by {
-    prove is_chained(listing, progress.destination, steps, between)
-  }
-
-  prove (moved + [cursor])[moved.size] == cursor
 }
 
 // Each label's steps come just after those of the labels before it.
@@ -386,8 +353,6 @@ proof fn step_is_ride<N: Width>(listing: Listing<N>, step: Step<N>) {
           and riding.arrives(calls, first, one.station.wide(), one.arrival.wide())
       }
     }
-  } by {
-    unfold rides.runs(calls, from, one.boarding.slot, one.station, one.arrival)
   }
 
   prove any first in 0..calls.size {
@@ -402,7 +367,6 @@ proof fn step_is_ride<N: Width>(listing: Listing<N>, step: Step<N>) {
       and riding.arrives(calls, n, one.station.wide(), one.arrival.wide())
   ) else 0
   network.knows_call(first)
-  prove first == start
   unfold end_of_step(listing, step)
 }
 
