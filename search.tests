@@ -1,5 +1,6 @@
 import ./model { Outcome }
 import ./samples { Railway, network_of, stations, tangle, train }
+import ./timetable { Call, Train }
 
 // Searches the whole day from the first station as one window.
 fn outcomes(railway: Railway, destination: Int) -> List<Outcome> {
@@ -77,4 +78,17 @@ test "it finds what trying every journey finds" (seed: u64) {
   for number, station in railway.stations {
     expect outcomes(railway, number) == (expected.get(station.name) else [])
   }
+}
+
+test "trains that leave together are one departure, which begins at the first of them" {
+  network = network_of(stations("AB"), [
+    train("late", [("A", 30), ("B", 50)]),
+    train("early", [("A", 0), ("B", 20)]),
+    train("also late", [("A", 30), ("B", 40)]),
+    Train { name: "closed", calls: [Call("A", none, none), Call("B", 9, none)] },
+  ])
+
+  expect departures_from(network, 0)
+    == [Leaving { slot: 2, time: 30 }, Leaving { slot: 1, time: 0 }]
+  expect departures_from(network, 1).is_empty()
 }
