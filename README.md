@@ -59,11 +59,12 @@ engineering work. NOTES.md has the finer rules.
     stet build demo/main.stet -o tmp/demo && tmp/demo
 
 ## How it works
-1. network.stet lays out each station's day in slots (slots.stet), so that a search compares small
-   numbers and not times. They take 16 bits where the timetable allows, and otherwise 32
-   (width.stet). outrun.stet and connections.stet find the few trains that are worth changing to
+1. network.stet lays out each station's day in slots (layout.stet, slots.stet), so that a search
+   compares small numbers and not times. They take 16 bits where the timetable allows, and otherwise
+   32 (width.stet). outrun.stet and connections.stet find the few trains that are worth changing to
    from each arrival.
-2. windows.stet divides the origin's departure times into windows, which threads search separately.
+2. windows.stet divides the origin's departure times into windows, which threads search separately
+   (day.stet).
 3. search.stet takes a window's departures from latest to earliest, each in rounds that add one
    train. It keeps the arrivals that it has found (known.stet), and follows up only those that
    improve on them. A round boards and rides its trains in batches (boarding.stet, riding.stet).
@@ -93,23 +94,47 @@ more windows than cores is slower. For many posters, give each thread whole stat
 `:evenly(1)`, as bench/main.stet does.
 
 ## What's proved, and what's tested
-These are proved, each of one function. What feeds that function and uses its answer is only tested.
-- However the day is divided, each departure time is in exactly one window.
-- The check on a train's times passes exactly when none is earlier than one before it.
+These are proved of the public calls, for every timetable, origin and division, at both 16 and 32
+bits. The claims are in journeys.stet. They speak of the stations and trains that you passed in, in
+the words of rules.stet and timetable.stet, so those three files are all that a reviewer has to read.
+- **No worthwhile journey is missing.** For any legs by which a passenger can get to another station,
+  `journeys_to` lists a journey that leaves no earlier, arrives no later and needs no more changes.
+  So the trains that the search leaves out are never needed.
+- **No listed journey is beaten by another, or listed twice.** They're in order of departure and then
+  of arrival, and the origin's own list is empty.
+- **Every listed journey can be made.** Its legs join up from the origin to the destination, each
+  one's train runs at the times shown, and every change allows the station's transfer time. The
+  journey's own times and number of changes are those of its legs.
+- `summaries_to` gives the same times and changes as `journeys_to`.
+- **The times and changes are the same however the day is divided.** The trains are only tested.
+- **A timetable is refused exactly when it makes no sense:** two stations share a name, or a train
+  calls at an unknown one or goes back in time. The reason is true of the station or train that it
+  names. An origin or a destination is refused exactly when it isn't a station.
+- No index is out of range, no sum overflows and every loop ends. Each number that's narrowed fits,
+  and every real slot is below `no_slot`.
 
-Everything else is only tested, including transfer times, the search, stitching and tracing:
-- An arrival connects with exactly the departures that allow the transfer time, and slots put
-  arrivals in order of time. These are the two `tested claim`s in slots.stet.
-- On small random railways, stitching keeps exactly the windows' journeys that no other beats.
-- On such railways, with ties, loops and overtaking, the lists equal those from trying every
-  journey. Each listed journey is followed through the original timetable, and different divisions
-  of the day give identical lists, down to the trains.
-- At both 16 and 32 bits, the trains equal those from the untuned search in bench/reference.stet,
-  also with busy stations, closed calls and dozens of changes. test/extremes.stet tries the sizes
-  where one width gives way to the other.
-- On the national railway, with real threads, a hub's times and changes equal a plain search's, five
-  divisions of the day give identical journeys, and three stations' trains equal the untuned
-  search's.
+The steps on the way have claims of their own, such as the transfer time on `slots.number_slots` and
+the three on `stitch.stitch`. The lemmas are in proofs/, where pruning.stet says why trains can be
+left out, and joining.stet why a window need only be compared with the next.
 
-Indexes and sums that aren't proved safe are checked at run time. So is the size of a timetable,
-which panics beyond about four billion slots. A call takes at most two.
+The proofs take on trust the claims of Stet's own libraries, and that work on threads has a plain
+loop's result. They say nothing of time or memory. `stet add` still counts five loops that may not
+terminate, since it doesn't use the claims that show that they do.
+
+These limits are checked at run time, and going past one panics:
+- A timetable has at most 2,147,483,647 stations, and as many trains and as many calls.
+- A poster has at most about four billion rounds, a round boards at most as many trains, and the
+  number of legs to one destination fits in an Int.
+
+These are only tested:
+- **Which trains are listed when journeys tie,** and that they're identical however the day is
+  divided. At both widths they equal those from the untuned search in bench/reference.stet, on random
+  railways with ties, loops, overtaking, busy stations, closed calls and dozens of changes.
+- **Real threads.** On the national railway, a hub's times and changes equal a plain search's, five
+  divisions of the day give identical journeys, and three stations' trains equal the untuned search's.
+- Where a division puts its cuts, that the first of several bad trains is the one named, the name in
+  a `NoSuchStation`, and the wording of the errors.
+
+The tests also check the proved rules without using the claims' words. On small random railways the
+lists equal those from trying every journey, and each listed journey is followed through the original
+timetable. test/extremes.stet tries the sizes where one width gives way to the other.

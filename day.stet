@@ -3,9 +3,9 @@ part proofs/day
 
 import parallel
 import ./calls { no_time }
-import ./proofs/findings
 import ./groups
 import ./network { Leaving, Network }
+import ./proofs/findings
 import ./search { Window }
 import ./stitch { Listing }
 import ./width { Width }

@@ -13,10 +13,9 @@ part proofs/journeys
 import ./calls { Calls }
 import ./day
 import ./directory { Directory }
-import ./proofs/findings
 import ./network { Network }
+import ./proofs/findings
 import ./proofs/rides
-
 import ./rules { are_all_worthwhile, can_be_made, has_station, is_as_good, outcome_of }
 import ./stitch { Label, Listing }
 import ./timetable

@@ -17,9 +17,9 @@ part proofs/search
 
 import ./boarding { Boardings }
 import ./calls { no_time }
-import ./proofs/findings
 import ./known { Arrival, Known }
 import ./network { Hop, Leaving, Network }
+import ./proofs/findings
 import ./proofs/pruning
 import ./proofs/reach { Reach }
 import ./proofs/rides { catches }

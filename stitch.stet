@@ -2,10 +2,10 @@
 part proofs/joining, proofs/listing
 
 import parallel
-import ./proofs/findings
 import ./groups
 import ./known { Known }
 import ./network { Network }
+import ./proofs/findings
 import ./proofs/reach { Reach }
 import ./proofs/rides
 import ./rounds { Boarding, Cuts, Found, Round, ShortTime, block_size }

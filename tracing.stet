@@ -4,8 +4,8 @@
 // time, and their misses overlap.
 part proofs/tracing
 
-import ./proofs/findings
 import ./network { SlotId }
+import ./proofs/findings
 import ./proofs/rides
 import ./riding
 import ./rounds { Boarding, Found }
