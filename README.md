@@ -4,7 +4,9 @@ A Stet package that finds every worthwhile train journey from a station over a w
 station poster lists them. A journey is dropped only when another leaves no earlier, arrives no later
 and needs no more changes. Every change allows the station's transfer time.
 
-Add it to your program with `stet add PATH rail/journeys`, where PATH is this folder.
+Add it to your program with `stet add PATH rail/journeys`, where PATH is this folder. The first time,
+that takes about a minute, and your program's release about three, as they prove that the package's
+indexes and sums are safe.
 
 ```stet
 import rail/journeys { Call, Station, Timetable, Train }
@@ -118,8 +120,8 @@ the three on `stitch.stitch`. The lemmas are in proofs/, where pruning.stet says
 left out, and joining.stet why a window need only be compared with the next.
 
 The proofs take on trust the claims of Stet's own libraries, and that work on threads has a plain
-loop's result. They say nothing of time or memory. `stet add` still counts five loops that may not
-terminate, since it doesn't use the claims that show that they do.
+loop's result. They say nothing of time or memory. `stet add` still counts four loops that may not
+terminate, since that count doesn't use the claims which show that they do.
 
 These limits are checked at run time, and going past one panics:
 - A timetable has at most 2,147,483,647 stations, and as many trains and as many calls.
@@ -138,3 +140,5 @@ These are only tested:
 The tests also check the proved rules without using the claims' words. On small random railways the
 lists equal those from trying every journey, and each listed journey is followed through the original
 timetable. test/extremes.stet tries the sizes where one width gives way to the other.
+slow/install.sh, which the gate doesn't run, adds the package to a new program and runs the example
+above.

@@ -1,10 +1,10 @@
 // The words in which the proofs talk about a list of rounds.
-import /network { Hop, Network }
+import ../network { Hop, Network }
 import ./pruning { closes }
 import ./reach { Reach }
 import ./rides { is_ride, runs }
-import /rounds { Found, Round }
-import /width { Width }
+import ../rounds { Found, Round }
+import ../width { Width }
 
 // Someone who leaves the origin at this time or later can be at the station in that slot, by taking
 // exactly this many of any trains in the timetable.

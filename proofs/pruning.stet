@@ -1,8 +1,8 @@
 // Proves that the trains which the search leaves out are never needed.
-import /connections
-import /network { Hop, Network }
+import ../connections
+import ../network { Hop, Network }
 import ./rides { catches, is_ride, is_sooner, outruns, slot_in, stays_aboard }
-import /width { Width }
+import ../width { Width }
 
 // No train that `before` catches gets anywhere sooner than `after` says. This is about every train
 // in the timetable.

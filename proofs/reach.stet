@@ -1,5 +1,5 @@
 // For proofs: how early each station has been reached, with at most each number of trains.
-import /width { Width }
+import ../width { Width }
 
 pub spec data Reach<N: Width> { station_count: Size, notes: List<Note<N>> = [] }
 

@@ -1,8 +1,8 @@
 // The words in which the proofs talk about trains. A call is a position in `calls`, which has the
 // hop that leads to each call of every train.
-import /groups
-import /network { Hop }
-import /width { Width }
+import ../groups
+import ../network { Hop }
+import ../width { Width }
 
 // One train makes both of these calls, in this order.
 pub spec fn is_ride<N: Width>(calls: [Hop<N>], start: Int, end: Int) -> Bool {
