@@ -134,8 +134,8 @@ These are only tested:
   railways with ties, loops, overtaking, busy stations, closed calls and dozens of changes.
 - **Real threads.** On the national railway, a hub's times and changes equal a plain search's, five
   divisions of the day give identical journeys, and three stations' trains equal the untuned search's.
-- Where a division puts its cuts, that the first of several bad trains is the one named, the name in
-  a `NoSuchStation`, and the wording of the errors.
+- Where a division puts its cuts, and the details of an error: which of several bad trains is named,
+  which call of a train that goes back in time, the name in a `NoSuchStation`, and the wording.
 
 The tests also check the proved rules without using the claims' words. On small random railways the
 lists equal those from trying every journey, and each listed journey is followed through the original
