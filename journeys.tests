@@ -30,6 +30,20 @@ test "a train that passes the origin twice is listed at its second departure" {
   expect poster.summaries_to("A").is_empty()
 }
 
+test "nobody gets off at a call with no arrival, or boards at one with no departure" {
+  calls: List<Call> = [
+    Call("A", none, 0),
+    Call("B", none, 10),
+    Call("C", 20, none),
+    Call("D", 30, none),
+  ]
+
+  railway = Timetable(stations("ABCD"), [Train { name: "sleeper", calls }])
+  expect railway.poster("A").summaries_to("B").is_empty()
+  expect railway.poster("B").summaries_to("C") == [Summary { departs: 10, arrives: 20, changes: 0 }]
+  expect railway.poster("C").summaries_to("D").is_empty()
+}
+
 test "a station with no trains has an empty poster" {
   railway = Timetable(stations("AB"), [])
   expect railway.poster("A").summaries_to("B").is_empty()

@@ -13,6 +13,11 @@ test "stations are numbered in order, and no two may share a name" {
   expect number_stations([a, b, a]) fails :repeated_station("A")
 }
 
+// The claims and the models all start from a Call, so none of them would see a slip in making one.
+test "a call holds just what it was given" (station: Text, arrives: Time?, departs: Time?) {
+  expect Call(station, arrives, departs) == Call { station, arrives, departs }
+}
+
 test "a train may call twice at a station, take no time, or have no calls" {
   circular = slow_train([Call("B", none, 5), Call("A", 5, 5), Call("B", 9, none)])
   expect check_train(circular, numbers()) == [1, 0, 1]
