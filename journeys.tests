@@ -23,6 +23,21 @@ test "an express in a later window beats a slow train in an earlier one" {
   expect poster.summaries_to("C") == [Summary { departs: 20, arrives: 50, changes: 0 }]
 }
 
+// No list shows how the day was divided, so the tests that compare divisions rely on this one.
+test "a poster is searched in the windows that were asked for" {
+  trains = [train("early", [("A", 0), ("B", 5)]), train("late", [("A", 10), ("C", 15)])]
+  railway = Timetable(stations("ABC"), trains)
+
+  // Given a window of its own, the early departure also finds the late train, by waiting for it.
+  expect railway.poster("A", each(Division.evenly(1), :at([11]))).found_before_stitching() == 2
+  expect railway.poster("A", each(Division.evenly(2), :at([10]))).found_before_stitching() == 3
+}
+
+fn Poster.found_before_stitching(self) -> Int {
+  :narrow(listing) = @listing else panic("a small railway fits in 16 bits")
+  listing.rounds.sum(round => round.found.size)
+}
+
 test "a train that passes the origin twice is listed at its second departure" {
   railway = Timetable(stations("ABC"), [train("loop", [("A", 0), ("B", 5), ("A", 10), ("C", 15)])])
   poster = railway.poster("A", :evenly(each(1, 2)))
