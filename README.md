@@ -111,7 +111,8 @@ the words of rules.stet and timetable.stet, so those three files are all that a 
 - **The times and changes are the same however the day is divided.** The trains are only tested.
 - **A timetable is refused exactly when it makes no sense:** two stations share a name, or a train
   calls at an unknown one or goes back in time. The reason is true of the station or train that it
-  names. An origin or a destination is refused exactly when it isn't a station.
+  names, and for a train that goes back in time, it names the first station where it does. An origin
+  or a destination is refused exactly when it isn't a station.
 - No index is out of range, no sum overflows and every loop ends. Each number that's narrowed fits,
   and every real slot is below `no_slot`.
 
@@ -134,8 +135,9 @@ These are only tested:
   railways with ties, loops, overtaking, busy stations, closed calls and dozens of changes.
 - **Real threads.** On the national railway, a hub's times and changes equal a plain search's, five
   divisions of the day give identical journeys, and three stations' trains equal the untuned search's.
+- That `Call(station, arrives, departs)` holds what it's given. The claims start from its result.
 - Where a division puts its cuts, and the details of an error: which of several bad trains is named,
-  which call of a train that goes back in time, the name in a `NoSuchStation`, and the wording.
+  the name in a `NoSuchStation`, and the wording.
 
 The tests also check the proved rules without using the claims' words. On small random railways the
 lists equal those from trying every journey, and each listed journey is followed through the original

@@ -95,12 +95,16 @@ internal fn check_train(train: Train, numbers: Directory) -> List<u32> fails Tim
 // are fine, as a timetable in whole minutes has them between close stations.
 fn first_backward_call(calls: [Call]) -> Int? {
   claim (result is none) == runs_forward(calls)
+  claim if result is some(at) { first_goes_back_at(calls, at) }
 
   var latest: Time = 0
   for at, call in calls {
     invariant every done in calls[..at] {
       in_order(done.arrives, latest) and in_order(done.departs, latest)
     }
+
+    invariant latest == 0
+      or any done in calls[..at] { done.arrives == latest or done.departs == latest }
 
     arrives = call.arrives else latest
     departs = call.departs else arrives
@@ -153,12 +157,19 @@ internal spec fn is_true_of_train(problem: TimetableError, train: Train, names: 
   match problem {
     :repeated_station(_) => false
     :unknown_station(bad) => is_call_of(bad, train) and not names.has(bad.station)
-    :runs_backward(bad) => is_call_of(bad, train) and not runs_forward(train.calls)
+    :runs_backward(bad) => bad.train == train.name and any at, call in train.calls {
+      call.station == bad.station and first_goes_back_at(train.calls, at)
+    }
   }
 }
 
 spec fn is_call_of(bad: BadCall, train: Train) -> Bool {
   bad.train == train.name and any call in train.calls { call.station == bad.station }
+}
+
+// The train runs forward until this call, and no further.
+spec fn first_goes_back_at(calls: [Call], at: Int) -> Bool {
+  0 <= at < calls.size and runs_forward(calls[..at]) and not runs_forward(calls[..=at])
 }
 
 internal spec fn runs_forward(calls: [Call]) -> Bool {

@@ -38,6 +38,11 @@ test "a train that goes back in time is refused" {
   expect check_train(train, numbers()) fails :runs_backward(BadCall { train: "slow", station: "B" })
 }
 
+test "a train that goes back in time twice is refused at the first of those calls" {
+  train = slow_train([Call("A", none, 5), Call("B", 4, 9), Call("A", 8, none)])
+  expect check_train(train, numbers()) fails :runs_backward(BadCall { train: "slow", station: "B" })
+}
+
 test "a refusal names the train and the station" {
   call = BadCall { train: "1A05", station: "York" }
   expect "{TimetableError.repeated_station("York")}" == "there are two stations named York"
