@@ -1,6 +1,13 @@
 # Notes
 
 ## Open questions
+- **Can a change take no time, between rides that take no time?** Today it can, and a poster may
+  then list a journey that nobody can make, in place of one that they can. If a train calls at A, B,
+  C and A again, all at 10:00, and A's transfer time is 0, the poster at C says to ride it to A and
+  board it there for B, which it has already passed. It takes one train with four calls at the same
+  time, and a way back along them that takes none. Transfer times of a second or more rule it out.
+  The package could require those, or refuse such a loop, but either would turn away some timetables
+  whose posters are right.
 - **Where does the day end?** SPEC.md says "a full day" and no more. Here the day is the timetable
   that was given: every departure in it counts, and a time after midnight is written as 24:10 or
   25:30. Nothing repeats on the next day. A caller who wants journeys that wait overnight adds the

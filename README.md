@@ -106,7 +106,9 @@ the words of rules.stet and timetable.stet, so those three files are all that a 
   of arrival, and the origin's own list is empty.
 - **Every listed journey can be made.** Its legs join up from the origin to the destination, each
   one's train runs at the times shown, and every change allows the station's transfer time. The
-  journey's own times and number of changes are those of its legs.
+  journey's own times and number of changes are those of its legs. That goes by the clock alone, so
+  where both rides and changes take no time, a journey may board a train at a call that it has
+  already made (see NOTES.md). Transfer times of a second or more rule that out.
 - `summaries_to` gives the same times and changes as `journeys_to`.
 - **The times and changes are the same however the day is divided.** The trains are only tested.
 - **A timetable is refused exactly when it makes no sense:** two stations share a name, or a train

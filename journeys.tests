@@ -178,6 +178,18 @@ test "nobody is sent past a junction to come back through it" {
   expect poster.journeys_to("B")[0].legs.map(leg => leg.to) == ["J", "B"]
 }
 
+// With no transfer time it could be, which is an open question in NOTES.md.
+test "given a transfer time, a train isn't boarded again at a call that it has already made" {
+  railway = Timetable(stations("ABC", 1), [
+    train("ring", [("A", 600), ("B", 600), ("C", 600), ("A", 600)]),
+    train("feeder", [("C", 0), ("A", 300)]),
+  ])
+
+  poster = railway.poster("C")
+  [journey] = poster.journeys_to("B") else panic("there's one way to get there")
+  expect journey.legs.map(leg => leg.train) == ["feeder", "ring"]
+}
+
 test "a journey can have hundreds of changes" {
   count = 300
   railway = Timetable(
