@@ -11,12 +11,17 @@
 - **Where does the day end?** SPEC.md says "a full day" and no more. Here the day is the timetable
   that was given: every departure in it counts, and a time after midnight is written as 24:10 or
   25:30. Nothing repeats on the next day. A caller who wants journeys that wait overnight adds the
-  next morning's trains, and leaves their departures off the poster.
+  next morning's trains. Those then compete with today's, so a sleeper from 23:00 to 33:00 is
+  dropped for an express from 29:00 to 32:30, and a caller who leaves the morning's departures off
+  the poster shows neither. Should a poster take a last departure time, after which trains can only
+  be changed to?
 - **Which of two equally good journeys is listed?** If two leave together, arrive together and need
   as many changes, each could drop the other. Exactly one is kept, and the timetable alone decides
-  which.
+  which. The order of its lists counts, so the same trains in another order may give the other one.
 - **Can a passenger walk between stations?** SPEC.md gives only a transfer time for each station, so
   no. Two stations that count as one place have to be given as one.
+- **Should a refusal give the train's position in the list?** It gives only its name and a station.
+  So where many trains share a name, the caller has to look for the bad one.
 
 ## What must always hold
 1. No worthwhile journey is missing: one is dropped only when a listed one leaves no earlier,

@@ -5,8 +5,8 @@ station poster lists them. A journey is dropped only when another leaves no earl
 and needs no more changes. Every change allows the station's transfer time.
 
 Add it to your program with `stet add PATH rail/journeys`, where PATH is this folder. The first time,
-that takes about a minute, and your program's release about three, as they prove that the package's
-indexes and sums are safe.
+that takes one to four minutes, and your program's release three to nine, as they prove that the
+package's indexes and sums are safe.
 
 ```stet
 import rail/journeys { Call, Station, Timetable, Train }
@@ -54,9 +54,9 @@ fn main() {
 | `poster.summaries_to(destination)` | Lists just their departures, arrivals and numbers of changes, which is quicker. |
 
 A name that isn't a station's fails with `NoSuchStation`. Times are from 0 to 1,000,000,000, and one
-outside that range panics, so check outside data with `Time.of(n)` and `Seconds.of(n)`. Threads can
-share a Timetable. When the trains change, build a new one, as demo/main.stet does for a day of
-engineering work. NOTES.md has the finer rules.
+outside that range panics, so check outside data with `Time.of(n)` and `Seconds.of(n)`. Asking for
+fewer than one window panics too. Threads can share a Timetable. When the trains change, build a new
+one, as demo/main.stet does for a day of engineering work. NOTES.md has the finer rules.
 
     stet build demo/main.stet -o tmp/demo && tmp/demo
 
