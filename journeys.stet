@@ -227,7 +227,6 @@ fn Timetable.list_journeys<N: Width>(self, listing: Listing<N>, station: u32) ->
   claim result.map(journey => journey.outcome()) == listing.outcomes_to(station)
   claim @source.has_best(listing.origin, station, result)
 
-  proof @source.knows_size(listing.network)
   labels = listing.labels(station)
   rides = tracing.rides_to(listing, station)
   train_names = @train_names[..]

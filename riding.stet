@@ -131,11 +131,8 @@ pub fn Riders.ride(
     spec passed += 1
   }
 
-  spec best = @best
-
   @found.clear()
   collect(network, boardings, edit @best, edit @improved, edit @found)
-  proof best_are_found(network, boarded, caught, earliest, passed, best, @found)
   boardings.count = 0
   @found
 }

@@ -51,7 +51,6 @@ pub fn departures_from<N: Width>(network: Network<N>, origin: u32) -> List<Leavi
   proof network.orders_departures(origin)
   var firsts = List<Leaving>()
   for at, one in leaving {
-    invariant are_departures(network, origin, firsts)
     invariant every first in firsts {
       at == leaving.size or (first.time > leaving[at].time and first.slot > leaving[at].slot)
     }
@@ -167,10 +166,7 @@ fn search_departure<N: Width>(
 
   var changes: u32 = 0
   while boardings.count > 0 {
-    invariant riders.capacity() == (old riders).capacity() and window.is_sound(network, origin)
-    invariant window.known.reach.station_count == network.station_count()
-    invariant window.known.reach.best(0, origin).wide() == first
-
+    // Each train that's been boarded can be caught from one of the last round's arrivals.
     invariant boardings.follow(network, feeders)
       and are_caught(feeders, window.known.reach.row(changes))
 

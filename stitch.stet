@@ -274,9 +274,6 @@ fn list_block<N: Width>(
 
     round = u32(number)
     for done, found in piece {
-      invariant starts.size == count + 1
-        and starts[count] == labels.size
-        and labels.size == ends[count]
       invariant every at in 0..count {
         ends_with(
           labels,

@@ -37,7 +37,6 @@ pub fn rides_to<N: Width>(listing: Listing<N>, destination: u32) -> List<Ride> {
   cursors.reserve(labels.size)
   for done, label in labels {
     invariant ride_count == steps_to(listing, destination, labels[..done]).size
-    invariant are_ends(steps_to(listing, destination, labels[..done]), cursors)
 
     rounds[max(label.round, 1) - 1].found.prefetch(label.boarding.after.wide())
     ride_count = ride_count.checked_add(Int(rounds[label.round].changes) + 1)

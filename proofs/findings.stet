@@ -241,7 +241,6 @@ pub proof fn closed_is_complete<N: Width>(
         calls[start].to,
         calls[start].onward,
       )
-      network.knows_call(end)
     }
   }
 }

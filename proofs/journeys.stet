@@ -20,11 +20,6 @@ spec fn Source.has_day<N: Width>(self, listing: Listing<N>) -> Bool {
   @is_laid_out_in(listing.network) and day.is_whole_day(listing)
 }
 
-proof fn Source.knows_size<N: Width>(self, network: Network<N>) {
-  require @is_laid_out_in(network)
-  claim network.station_count() == @stations.size
-}
-
 spec fn Poster.origin(self) -> Int {
   match @listing {
     :narrow(listing) => listing.origin
@@ -315,8 +310,6 @@ proof fn Source.listed_are_best<N: Width>(
   claim listed.map(journey => journey.outcome()) == listing.outcomes_to(station)
   claim @has_best(listing.origin, station, listed)
 
-  outcomes = listing.outcomes_to(station)
-  prove listed.map(journey => journey.outcome()) == outcomes
   listing.has_only_worthwhile(station)
 
   prove every legs: List<Leg> {

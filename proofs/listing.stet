@@ -356,7 +356,6 @@ proof fn Listing.keeps_the_best(self, windows: [Window<N>]) {
     @knows_labels(station)
     label = @labels_to(station)[k]
     if found_for(@rounds, label, station) is some(one) {
-      prove kept == outcome_of(@network, @rounds[label.round], one)
       prove any window in windows {
         any own in window.rounds { comes_from(@rounds[label.round], own) and own.found.has(one) }
       }

@@ -313,23 +313,3 @@ proof fn offers_are_kept<N: Width>(
     }
   }
 }
-
-proof fn best_are_found<N: Width>(
-  network: Network<N>,
-  boardings: Boardings<N>,
-  caught: [N],
-  earliest: [N],
-  passed: Int,
-  best: [u64],
-  found: [Found<N>],
-) {
-  require boardings.has_room(), passed >= 0
-
-  spec starts = starts_of(network, boardings)
-
-  require are_aboard(network, starts, caught, passed, [], []), are_collected(best, boardings, found)
-  require are_best(network.by_call, starts, caught, earliest, passed, best)
-
-  claim rounds.beats(found, earliest) and are_ridden_to(network, boardings, found)
-  claim miss_nothing(network, boardings, caught, earliest, found)
-}

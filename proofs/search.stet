@@ -197,11 +197,8 @@ proof fn lowering_keeps_closed<N: Width>(
   spec after = reach.lowered(changes + 1, row)
   claim is_closed_but(calls, after, changes + 1, reach.row(changes + 1))
 
-  unfold is_closed_but(calls, reach, changes, beaten)
   prove every trains: Size {
     closes_but(calls, after, trains, changes + 1, reach.row(changes + 1))
-  } by {
-    rows_fall(reach, changes + 1, row, trains)
   }
 }
 
@@ -315,8 +312,6 @@ proof fn round_is_enough<N: Width>(
 
   claim pruning.closes(calls, caught, row)
 
-  unfold is_closed_but(calls, reach, changes, beaten)
-  unfold are_boarded(network, caught, beaten, boardings)
   prove every call in 0..calls.size {
     if catches(calls, caught, call) {
       pruning.is_ridden(calls, caught, row, call) or pruning.is_outrun(calls, caught, call)
@@ -461,7 +456,6 @@ proof fn round_is_sound<N: Width>(
 
   unfold before.is_sound(network, origin)
   prove are_cut(window.rounds, window.cuts, network.station_count())
-  prove findings.are_in_order(window.rounds)
 
   prove findings.keep_improving(origin, window.rounds)
 }
@@ -504,7 +498,6 @@ proof fn departure_is_added<N: Width>(
 
   claim window.is_search_of(network, origin, times + [departs])
 
-  unfold before.is_search_of(network, origin, times)
   prove every round in window.rounds {
     round.departs >= departs and (times + [departs]).has(round.departs)
   }
@@ -513,13 +506,7 @@ proof fn departure_is_added<N: Width>(
   prove every time in times { findings.is_complete(network, origin, window.rounds, time) }
 
   if times.size == 0 {
-    prove before.rounds.size == 0
-
     prove opens(network, origin, window.rounds[..window.rounds.size], departs)
-  } else {
-    prove every count in 0..before.rounds.size + 1 {
-      window.rounds[..count] == before.rounds[..count]
-    }
   }
 }
 
