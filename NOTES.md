@@ -8,18 +8,6 @@
   time, and a way back along them that takes none. Transfer times of a second or more rule it out.
   The package could require those, or refuse such a loop, but either would turn away some timetables
   whose posters are right.
-- **Where does the day end?** SPEC.md says "a full day" and no more. Here the day is the timetable
-  that was given: every departure in it counts, and a time after midnight is written as 24:10 or
-  25:30. Nothing repeats on the next day. A caller who wants journeys that wait overnight adds the
-  next morning's trains. Those then compete with today's, so a sleeper from 23:00 to 33:00 is
-  dropped for an express from 29:00 to 32:30, and a caller who leaves the morning's departures off
-  the poster shows neither. Should a poster take a last departure time, after which trains can only
-  be changed to?
-- **Which of two equally good journeys is listed?** If two leave together, arrive together and need
-  as many changes, each could drop the other. Exactly one is kept, and the timetable alone decides
-  which. The order of its lists counts, so the same trains in another order may give the other one.
-- **Can a passenger walk between stations?** SPEC.md gives only a transfer time for each station, so
-  no. Two stations that count as one place have to be given as one.
 - **Should a refusal give the train's position in the list?** It gives only its name and a station.
   So where many trains share a name, the caller has to look for the bad one.
 
@@ -34,6 +22,13 @@
 5. A timetable that makes no sense is refused with the reason, and never turned into a poster.
 
 ## Other rules
+- The day is the timetable as given, and all of its departures compete. Nothing repeats on the next
+  day, so a caller who wants journeys that wait overnight adds the next morning's trains. A sleeper
+  from 23:00 to 33:00 is then dropped for an express from 29:00 to 32:30, and a caller who leaves the
+  morning's departures off the poster shows neither.
+- Of two journeys that leave together, arrive together and need as many changes, exactly one is kept.
+  The order of the caller's lists may decide which.
+- Nobody walks between stations. Two that count as one place have to be given as one.
 - A change that takes exactly the transfer time is allowed. Staying aboard, boarding the first train
   and leaving the last one need no transfer time.
 - There's no limit on the number of changes, or on how long a passenger waits for one.
