@@ -8,8 +8,6 @@
   time, and a way back along them that takes none. Transfer times of a second or more rule it out.
   The package could require those, or refuse such a loop, but either would turn away some timetables
   whose posters are right.
-- **Should a refusal give the train's position in the list?** It gives only its name and a station.
-  So where many trains share a name, the caller has to look for the bad one.
 
 ## What must always hold
 1. No worthwhile journey is missing: one is dropped only when a listed one leaves no earlier,
@@ -19,7 +17,9 @@
    station's transfer time.
 4. The lists, down to their trains, are identical however the day is divided, and on any number of
    threads.
-5. A timetable that makes no sense is refused with the reason, and never turned into a poster.
+5. A timetable is refused exactly when it has one of the faults that README.md lists, and is then
+   never turned into a poster. A refusal that names a train gives its position in the caller's list,
+   and is true of the train at that position.
 
 ## Other rules
 - The day is the timetable as given, and all of its departures compete. Nothing repeats on the next

@@ -53,6 +53,9 @@ fn main() {
 | `poster.journeys_to(destination)` | Lists the journeys with their trains, by departure and then by arrival. |
 | `poster.summaries_to(destination)` | Lists just their departures, arrivals and numbers of changes, which is quicker. |
 
+A `TimetableError` about a train holds a `BadCall`, with the train's name, the station, and a
+`train_index`. As in a leg, that's the train's position in your list, counted from 0.
+
 A name that isn't a station's fails with `NoSuchStation`. Times are from 0 to 1,000,000,000, and one
 outside that range panics, so check outside data with `Time.of(n)` and `Seconds.of(n)`. Asking for
 fewer than one window panics too. Threads can share a Timetable. When the trains change, build a new
@@ -112,9 +115,11 @@ the words of rules.stet and timetable.stet, so those three files are all that a 
 - `summaries_to` gives the same times and changes as `journeys_to`.
 - **The times and changes are the same however the day is divided.** The trains are only tested.
 - **A timetable is refused exactly when it makes no sense:** two stations share a name, or a train
-  calls at an unknown one or goes back in time. The reason is true of the station or train that it
-  names, and for a train that goes back in time, it names the first station where it does. An origin
-  or a destination is refused exactly when it isn't a station.
+  calls at an unknown one or goes back in time. A repeated station is reported before any train, and
+  otherwise the first bad train is, for the first of those faults that it has. The reason is true of
+  the station that it names, or of the train at the position that it gives. For a train that goes
+  back in time, it names the first station where it does.
+- An origin or a destination is refused exactly when it isn't a station.
 - No index is out of range, no sum overflows and every loop ends. Each number that's narrowed fits,
   and every real slot is below `no_slot`.
 
@@ -138,8 +143,8 @@ These are only tested:
 - **Real threads.** On the national railway, a hub's times and changes equal a plain search's, five
   divisions of the day give identical journeys, and three stations' trains equal the untuned search's.
 - That `Call(station, arrives, departs)` holds what it's given. The claims start from its result.
-- Where a division puts its cuts, and the details of an error: which of several bad trains is named,
-  the name in a `NoSuchStation`, and the wording.
+- Where a division puts its cuts, and the details of an error: which of several repeated or unknown
+  stations is named, the name in a `NoSuchStation`, and the wording.
 
 The tests also check the proved rules without using the claims' words. On small random railways the
 lists equal those from trying every journey, and each listed journey is followed through the original

@@ -23,9 +23,7 @@ pub data Calls { train_starts: List<Int>, stations: List<u32>, times: List<Times
 pub fn Calls.new(trains: [Train], numbers: Directory) -> Calls fails TimetableError {
   proved require timetable.can_number(trains)
   claim succeeds == every train in trains { timetable.can_run(train, numbers.names) }
-  claim if fails problem {
-    any train in trains { timetable.is_true_of_train(problem, train, numbers.names) }
-  }
+  claim if fails problem { timetable.is_true_of_trains(problem, trains, numbers.names) }
 
   claim if succeeds { result.are_copied_from(trains, numbers.names) }
   claim if succeeds {
@@ -43,11 +41,11 @@ pub fn Calls.new(trains: [Train], numbers: Directory) -> Calls fails TimetableEr
       }
     }
 
-    number_calls(trains[train], numbers, edit called_at)
+    number_calls(trains[train], train, numbers, edit called_at)
   })
 
   // The first bad train is checked again, to fail with the reason.
-  if passed.find(false) is some(bad) { _ = timetable.check_train(trains[bad], numbers) }
+  if passed.find(false) is some(bad) { _ = timetable.check_train(trains[bad], bad, numbers) }
 
   var times = List.filled(stations.size, Times { arrives: 0, departs: 0, train: 0 })
   parallel.parts(edit times, train_starts, (train, edit own) => {
@@ -67,14 +65,14 @@ pub fn Calls.new(trains: [Train], numbers: Directory) -> Calls fails TimetableEr
 
 // Returns false for a bad train. It doesn't fail, as a proof can't follow a parallel pass that
 // does.
-fn number_calls(train: Train, numbers: Directory, edit called_at: [u32]) -> Bool {
+fn number_calls(train: Train, index: Size, numbers: Directory, edit called_at: [u32]) -> Bool {
   require called_at.size == train.calls.size
   claim result == timetable.can_run(train, numbers.names)
   claim if result {
     every at, call in train.calls { is_number_of(called_at[at], call, numbers.names) }
   }
 
-  called_at.copy_from(timetable.check_train(train, numbers) catch _ { return false })
+  called_at.copy_from(timetable.check_train(train, index, numbers) catch _ { return false })
   true
 }
 

@@ -6,6 +6,8 @@ import ./samples { Railway, disrupted, ladder, stations, tangle, train }
 // The times in a tangle are small, so these cuts often fall on a departure.
 type Cut = Int where 0 <= it <= 50
 
+fn clock(hour: Int, minute: Int) -> Time { (hour * 60 + minute) * 60 }
+
 fn Poster.times_to(self, destination: Str) -> List<model.Outcome> {
   @summaries_to(destination).map(summary => {
     model.Outcome { departs: summary.departs, arrives: summary.arrives, changes: summary.changes }
@@ -81,8 +83,29 @@ test "of several bad trains, the first is the one that's named" {
   trains = List.filled_by(100, n => train("{n}", [("A", 1), (if n < 40 { "B" } else { "C" }, 2)]))
   expect Timetable(stations("AB"), trains) fails :unknown_station(BadCall {
     train: "40",
+    train_index: 40,
     station: "C",
   })
+}
+
+// Returns the words in which a timetable is refused, or none if it's accepted.
+fn refusal(places: [Station], trains: [Train]) -> Text? {
+  _ = Timetable(places, trains) catch problem { return "{problem}" }
+  none
+}
+
+test "a refusal tells apart trains that share a name" {
+  var trains: List<Train> = [
+    train("shuttle", [("A", clock(8, 0)), ("B", clock(8, 10))]),
+    train("shuttle", [("A", clock(9, 0)), ("Z", clock(9, 10))]),
+    train("shuttle", [("A", clock(10, 0)), ("B", clock(9, 50))]),
+  ]
+
+  expect refusal(stations("ABB"), trains) == "there are two stations named B"
+  expect refusal(stations("AB"), trains)
+    == "train shuttle (index 1) calls at Z, which isn't a station"
+  trains[1].calls[1].station = "B"
+  expect refusal(stations("AB"), trains) == "train shuttle (index 2) goes back in time at B"
 }
 
 test "a railway may have no stations at all" {

@@ -22,17 +22,22 @@ pub data Train { name: Text, calls: List<Call> }
 // Why a timetable was refused.
 pub type TimetableError = repeated_station(Text) | unknown_station(BadCall) | runs_backward(BadCall)
 
-pub data BadCall { train: Text, station: Text }
+// The index is the train's position in the caller's list, which tells apart trains that share a
+// name.
+pub data BadCall { train: Text, train_index: Size, station: Text }
 
 TimetableError is Shown {
   fn text(self) -> Text {
     match self {
       :repeated_station(name) => "there are two stations named {name}"
-      :unknown_station(call) => "train {call.train} calls at {call.station}, which isn't a station"
-      :runs_backward(call) => "train {call.train} goes back in time at {call.station}"
+      :unknown_station(call) =>
+        "{call.which_train()} calls at {call.station}, which isn't a station"
+      :runs_backward(call) => "{call.which_train()} goes back in time at {call.station}"
     }
   }
 }
+
+fn BadCall.which_train(self) -> Text { "train {@train} (index {@train_index})" }
 
 pub fn Call.new(station: Str, arrives: Time?, departs: Time?) -> Call {
   Call { station, arrives, departs }
@@ -76,19 +81,24 @@ internal fn number_stations(stations: [Station]) -> Directory fails TimetableErr
 }
 
 // Checks a train, and returns the number of the station at each of its calls.
-internal fn check_train(train: Train, numbers: Directory) -> List<u32> fails TimetableError {
+internal fn check_train(train: Train, index: Size, numbers: Directory) -> List<u32>
+    fails TimetableError {
   claim succeeds == can_run(train, numbers.names)
   claim if succeeds { are_numbers_of(result, train.calls, numbers.names) }
-  claim if fails problem { is_true_of_train(problem, train, numbers.names) }
+  claim if fails problem { is_true_of_train(problem, train, index, numbers.names) }
 
   if first_backward_call(train.calls) is some(at) {
-    fail :runs_backward(BadCall { train: train.name, station: train.calls[at].station })
+    fail :runs_backward(bad_call(train, index, train.calls[at]))
   }
 
   train.calls.map(call => {
     numbers.number_of(call.station)
-      else fail TimetableError.unknown_station(BadCall { train: train.name, station: call.station })
+      else fail TimetableError.unknown_station(bad_call(train, index, call))
   })
+}
+
+fn bad_call(train: Train, train_index: Size, call: Call) -> BadCall {
+  BadCall { train: train.name, train_index, station: call.station }
 }
 
 // Returns the position of the first call with a time that's earlier than one before it. Equal times
@@ -120,9 +130,10 @@ pub spec fn makes_sense(stations: [Station], trains: [Train]) -> Bool {
   have_own_names(stations) and every train in trains { can_run(train, names_of(stations)) }
 }
 
+// A repeated station is reported before any train.
 pub spec fn is_wrong_with(problem: TimetableError, stations: [Station], trains: [Train]) -> Bool {
   is_true_of_stations(problem, stations)
-    or any train in trains { is_true_of_train(problem, train, names_of(stations)) }
+    or (have_own_names(stations) and is_true_of_trains(problem, trains, names_of(stations)))
 }
 
 pub spec fn names_of(stations: [Station]) -> [Text] { stations.map(station => station.name) }
@@ -153,18 +164,35 @@ internal spec fn is_true_of_stations(problem: TimetableError, stations: [Station
   }
 }
 
-internal spec fn is_true_of_train(problem: TimetableError, train: Train, names: [Text]) -> Bool {
-  match problem {
-    :repeated_station(_) => false
-    :unknown_station(bad) => is_call_of(bad, train) and not names.has(bad.station)
-    :runs_backward(bad) => bad.train == train.name and any at, call in train.calls {
-      call.station == bad.station and first_goes_back_at(train.calls, at)
-    }
+// The problem is that of the first bad train.
+internal spec fn is_true_of_trains(
+  problem: TimetableError,
+  trains: [Train],
+  names: [Text],
+) -> Bool {
+  any index, train in trains {
+    is_true_of_train(problem, train, index, names)
+      and every earlier in 0..index { can_run(trains[earlier], names) }
   }
 }
 
-spec fn is_call_of(bad: BadCall, train: Train) -> Bool {
-  bad.train == train.name and any call in train.calls { call.station == bad.station }
+// Of a train's faults, going back in time is reported first.
+spec fn is_true_of_train(problem: TimetableError, train: Train, index: Int, names: [Text]) -> Bool {
+  match problem {
+    :repeated_station(_) => false
+    :runs_backward(bad) => any at in 0..train.calls.size {
+      names_call(bad, train, index, at) and first_goes_back_at(train.calls, at)
+    }
+    :unknown_station(bad) => runs_forward(train.calls)
+      and not names.has(bad.station)
+      and any at in 0..train.calls.size { names_call(bad, train, index, at) }
+  }
+}
+
+spec fn names_call(bad: BadCall, train: Train, index: Int, at: Int) -> Bool {
+  bad.train == train.name
+    and bad.train_index == index
+    and train.calls.get(at)?.station == bad.station
 }
 
 // The train runs forward until this call, and no further.
