@@ -201,6 +201,27 @@ test "nobody is sent past a junction to come back through it" {
   expect poster.journeys_to("B")[0].legs.map(leg => leg.to) == ["J", "B"]
 }
 
+// B and C have a transfer time of five minutes.
+fn ring_stations(transfer_time_at_a: Seconds) -> List<Station> {
+  stations("A", transfer_time_at_a) + stations("BC", 5 * 60)
+}
+
+// Makes a train that calls at each letter's station at 10:00.
+fn all_at_ten(name: Str, letters: Str) -> Train {
+  Train { name, calls: letters.char_list().map(at => Call("{at}", clock(10, 0), clock(10, 0))) }
+}
+
+fn ring() -> Train { all_at_ten("ring", "ABCA") }
+
+fn feeder() -> Train { train("feeder", [("C", clock(9, 50)), ("A", clock(9, 55))]) }
+
+test "nobody is told to ride a ring to its end, and board it again at its start" {
+  railway = Timetable(ring_stations(0), [ring(), feeder()]) catch _ { return }
+  poster = railway.poster("C")
+  [journey] = poster.journeys_to("B") else panic("there's one way to get there")
+  expect journey.legs.map(leg => leg.train) == ["feeder", "ring"]
+}
+
 // With no transfer time it could be, which is an open question in NOTES.md.
 test "given a transfer time, a train isn't boarded again at a call that it has already made" {
   railway = Timetable(stations("ABC", 1), [
