@@ -188,6 +188,11 @@ pub fn Poster.journeys_to(self, destination: Str) -> List<Journey> fails NoSuchS
     }
   }
 
+  // Nobody is sent back to a train that they've left, at an earlier call or any other.
+  claim if succeeds {
+    every journey in result { rules.takes_no_train_twice(journey.legs) }
+  }
+
   claim if succeeds and destination == @origin_name() { result.is_empty() }
 
   station = @timetable.station_number(destination)

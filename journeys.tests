@@ -1,7 +1,7 @@
 import /bench/country { Country }
 import /bench/reference { Reference }
 import ./model
-import ./samples { Railway, disrupted, ladder, stations, tangle, train }
+import ./samples { Railway, disrupted, ladder, rounded, stations, tangle, train }
 
 // The times in a tangle are small, so these cuts often fall on a departure.
 type Cut = Int where 0 <= it <= 50
@@ -260,14 +260,30 @@ test "every listed journey can be made" (seed: u64, cuts: List<Cut>) {
   }
 }
 
-// Follows a journey through the caller's own timetable, as a passenger would.
-fn is_followed(railway: Railway, origin: Str, destination: Str, journey: Journey) -> Bool {
-  var at = origin, ready = Int(journey.departs)
-  for leg in journey.legs {
-    if leg.from != at or leg.departs < ready or not runs(railway.trains[leg.train_index], leg) {
-      return false
+test "so can every journey of a roughly rounded timetable, unless it's refused" (seed: u64) {
+  // Few of these have a way back along a train, so each run tries several.
+  for n in 0..20 {
+    sample = rounded(seed +% u64(n))
+    railway = Timetable(sample.stations, sample.trains) catch _ { continue }
+    for origin in sample.stations {
+      poster = railway.poster(origin.name)
+      for station in sample.stations {
+        for journey in poster.journeys_to(station.name) {
+          expect is_followed(sample, origin.name, station.name, journey)
+        }
+      }
     }
+  }
+}
 
+// Follows a journey through the caller's own timetable, as a passenger would. Once they've left a
+// train, its earlier calls are over, whatever the clock says.
+fn is_followed(railway: Railway, origin: Str, destination: Str, journey: Journey) -> Bool {
+  var at = origin, ready = Int(journey.departs), left_at = List.filled(railway.trains.size, 0)
+  for leg in journey.legs {
+    if leg.from != at or leg.departs < ready { return false }
+    index = leg.train_index
+    left_at[index] = end_of_ride(railway.trains[index], left_at[index], leg) else return false
     at = leg.to
     ready = leg.arrives + railway.transfer_time(at)
   }
@@ -278,11 +294,13 @@ fn is_followed(railway: Railway, origin: Str, destination: Str, journey: Journey
     and journey.legs[journey.changes].arrives == journey.arrives
 }
 
-fn runs(train: Train, leg: Leg) -> Bool {
-  boarded = train.calls.find_where(call => call.station == leg.from and call.departs == leg.departs)
-    else return false
-  train.name == leg.train
-    and train.calls[boarded + 1..].any(
-      call => call.station == leg.to and call.arrives == leg.arrives
-    )
+// Returns the position of the call where a leg ends, if the train still runs it from a given call
+// on.
+fn end_of_ride(train: Train, reached: Int, leg: Leg) -> Int? {
+  if train.name != leg.train { return none }
+  ahead = train.calls[reached..]
+  on = try ahead.find_where(call => call.station == leg.from and call.departs == leg.departs)
+  passed =
+    try ahead[on + 1..].find_where(call => call.station == leg.to and call.arrives == leg.arrives)
+  reached + on + 1 + passed
 }

@@ -64,6 +64,14 @@ pub spec fn can_change(stations: [Station], first: Leg, second: Leg) -> Bool {
   }
 }
 
+// can_be_made goes by the clock, which can't order two calls at the same time. So by itself it
+// would let a passenger leave a train, and board it again at a call that it has already made.
+pub spec fn takes_no_train_twice(legs: [Leg]) -> Bool {
+  every j in 0..legs.size {
+    every i in 0..j { legs[i].train_index != legs[j].train_index }
+  }
+}
+
 pub spec fn has_station(stations: [Station], name: Str) -> Bool {
   any station in stations { station.name == name }
 }

@@ -66,6 +66,25 @@ pub fn disrupted(seed: u64) -> Railway {
   railway
 }
 
+// Makes a few trains whose times are so roughly rounded that most rides and changes take no time.
+pub fn rounded(seed: u64) -> Railway {
+  var rng = random.new(seed), trains = List<Train>()
+  stations = List.filled_by(6, n => Station { name: "s{n}", transfer_time: Int(rng.chance(0.4)) })
+  for _ in 0..rng.between(1, 5) {
+    var time = rng.below(2), calls = List<Call>()
+    for _ in 0..rng.between(2, 7) {
+      arrives = time
+      departs = arrives + Int(rng.chance(0.1))
+      time = departs + Int(rng.chance(0.1))
+      calls.push(Call("s{rng.below(6)}", usually(edit rng, arrives), usually(edit rng, departs)))
+    }
+
+    trains.push(Train { name: "rough", calls })
+  }
+
+  Railway { stations, trains }
+}
+
 // Makes a long line of short trains, so that journeys need dozens of changes.
 pub fn ladder(seed: u64, station_count: Int) -> Railway {
   var rng = random.new(seed), trains = List<Train>()
