@@ -1,20 +1,15 @@
 # Notes
 
 ## Open questions
-- **Can a change take no time, between rides that take no time?** Today it can, and a poster may
-  then list a journey that nobody can make, in place of one that they can. If a train calls at A, B,
-  C and A again, all at 10:00, and A's transfer time is 0, the poster at C says to ride it to A and
-  board it there for B, which it has already passed. It takes one train with four calls at the same
-  time, and a way back along them that takes none. Transfer times of a second or more rule it out.
-  The package could require those, or refuse such a loop, but either would turn away some timetables
-  whose posters are right.
+None.
 
 ## What must always hold
 1. No worthwhile journey is missing: one is dropped only when a listed one leaves no earlier,
    arrives no later and needs no more changes.
 2. No listed journey is beaten by another, and none is listed twice.
-3. Every listed journey can be made: its trains run at the times shown, and every change allows the
-   station's transfer time.
+3. Every listed journey can be made: its trains run at the times shown, every change allows the
+   station's transfer time, and no train is boarded at a call that comes before one where the
+   passenger has already left it.
 4. The lists, down to their trains, are identical however the day is divided, and on any number of
    threads.
 5. A timetable is refused exactly when it has one of the faults that README.md lists, and is then

@@ -47,7 +47,7 @@ fn main() {
 
 | Call | What it does |
 |-|-|
-| `Timetable(stations, trains)` | Prepares a timetable for searching, on several threads. It fails with a `TimetableError` if two stations share a name, a train calls at an unknown one, or a train's times run backward. |
+| `Timetable(stations, trains)` | Prepares a timetable for searching, on several threads. It fails with a `TimetableError` if two stations share a name, a train calls at an unknown one, a train's times run backward, or a train takes no time over three stops (see below). |
 | `timetable.poster(origin)` | Searches the whole day from one station to all the others, on several threads. |
 | `timetable.poster(origin, division)` | The same, with your choice of windows: `:evenly(n)`, or `:at([time, …])` to cut the day at those times. The default is four windows that take about as long as each other. It never changes the answer. |
 | `poster.journeys_to(destination)` | Lists the journeys with their trains, by departure and then by arrival. |
@@ -55,6 +55,14 @@ fn main() {
 
 A `TimetableError` about a train holds a `BadCall`, with the train's name, the station, and a
 `train_index`. As in a leg, that's the train's position in your list, counted from 0.
+
+A train is refused with `:takes_no_time` if it departs from a call and arrives, at that very same
+time, at a call three or more places further down its list, and both of those stations have a transfer
+time of 0. They may be the same station, and a call with no times still counts as a place. Such times
+could make a poster send a passenger back to a call that the train has already made. The refusal names
+the station of the first such departure, as in "train ring (index 0) takes no time over three stops
+after A". There are two ways out: correct the train's times, or give either station a transfer time
+of a second.
 
 A name that isn't a station's fails with `NoSuchStation`. Times are from 0 to 1,000,000,000, and one
 outside that range panics, so check outside data with `Time.of(n)` and `Seconds.of(n)`. Asking for

@@ -4,7 +4,7 @@ part proofs/calls
 import parallel
 import ./directory { Directory }
 import ./groups
-import ./timetable { Call, TimetableError, Train }
+import ./timetable { Call, Station, TimetableError, Train }
 
 // A Time in 32 bits, or else one of the two marks below.
 pub type CallTime = i32 where -2 <= it <= 1_000_000_000
@@ -20,10 +20,11 @@ pub data Times { arrives: CallTime, departs: CallTime, train: u32 }
 // Train n makes the calls in train_starts[n]..train_starts[n + 1].
 pub data Calls { train_starts: List<Int>, stations: List<u32>, times: List<Times> }
 
-pub fn Calls.new(trains: [Train], numbers: Directory) -> Calls fails TimetableError {
-  proved require timetable.can_number(trains)
-  claim succeeds == every train in trains { timetable.can_run(train, numbers.names) }
-  claim if fails problem { timetable.is_true_of_trains(problem, trains, numbers.names) }
+pub fn Calls.new(trains: [Train], places: [Station], numbers: Directory) -> Calls
+    fails TimetableError {
+  proved require timetable.can_number(trains), timetable.is_directory_of(numbers.names, places)
+  claim succeeds == every train in trains { timetable.can_run(train, places) }
+  claim if fails problem { timetable.is_true_of_trains(problem, trains, places) }
 
   claim if succeeds { result.are_copied_from(trains, numbers.names) }
   claim if succeeds {
@@ -34,18 +35,20 @@ pub fn Calls.new(trains: [Train], numbers: Directory) -> Calls fails TimetableEr
   var stations = List.filled(train_starts[trains.size], u32(0))
   passed = parallel.map_parts(edit stations, train_starts, (train, edit called_at) => {
     invariant every done in 0..train {
-      if timetable.can_run(trains[done], numbers.names) {
+      if timetable.can_run(trains[done], places) {
         every at, call in trains[done].calls {
           is_number_of(stations[train_starts[done] + at], call, numbers.names)
         }
       }
     }
 
-    number_calls(trains[train], train, numbers, edit called_at)
+    number_calls(trains[train], train, places, numbers, edit called_at)
   })
 
   // The first bad train is checked again, to fail with the reason.
-  if passed.find(false) is some(bad) { _ = timetable.check_train(trains[bad], bad, numbers) }
+  if passed.find(false) is some(bad) {
+    _ = timetable.check_train(trains[bad], bad, places, numbers)
+  }
 
   var times = List.filled(stations.size, Times { arrives: 0, departs: 0, train: 0 })
   parallel.parts(edit times, train_starts, (train, edit own) => {
@@ -65,14 +68,21 @@ pub fn Calls.new(trains: [Train], numbers: Directory) -> Calls fails TimetableEr
 
 // Returns false for a bad train. It doesn't fail, as a proof can't follow a parallel pass that
 // does.
-fn number_calls(train: Train, index: Size, numbers: Directory, edit called_at: [u32]) -> Bool {
+fn number_calls(
+  train: Train,
+  index: Size,
+  places: [Station],
+  numbers: Directory,
+  edit called_at: [u32],
+) -> Bool {
   require called_at.size == train.calls.size
-  claim result == timetable.can_run(train, numbers.names)
+  proved require timetable.is_directory_of(numbers.names, places)
+  claim result == timetable.can_run(train, places)
   claim if result {
     every at, call in train.calls { is_number_of(called_at[at], call, numbers.names) }
   }
 
-  called_at.copy_from(timetable.check_train(train, index, numbers) catch _ { return false })
+  called_at.copy_from(timetable.check_train(train, index, places, numbers) catch _ { return false })
   true
 }
 

@@ -1,7 +1,7 @@
 import /bench/country { Country }
 import /bench/reference { Reference }
 import ./model
-import ./samples { Railway, disrupted, ladder, rounded, stations, tangle, train }
+import ./samples { Railway, disrupted, ladder, mistyped, rounded, stations, tangle, train }
 
 // The times in a tangle are small, so these cuts often fall on a departure.
 type Cut = Int where 0 <= it <= 50
@@ -144,7 +144,7 @@ test "the lists are identical however the day is divided" (seed: u64, cuts: List
 
 fn lists_what_reference_does(sample: Railway, origin: Int, division: Division?) -> Bool {
   narrow = Timetable(sample.stations, sample.trains)
-  all = Calls(sample.trains, narrow.directory)
+  all = Calls(sample.trains, sample.stations, narrow.directory)
   wide = Timetable { ..narrow, network: :wide(Network<u32>.new(sample.stations, all)) }
   untuned = Reference(sample.stations, sample.trains)
   expected = untuned.journeys_from(origin)
@@ -215,23 +215,79 @@ fn ring() -> Train { all_at_ten("ring", "ABCA") }
 
 fn feeder() -> Train { train("feeder", [("C", clock(9, 50)), ("A", clock(9, 55))]) }
 
+const ring_refusal = "train ring (index 0) takes no time over three stops after A"
+
 test "nobody is told to ride a ring to its end, and board it again at its start" {
-  railway = Timetable(ring_stations(0), [ring(), feeder()]) catch _ { return }
-  poster = railway.poster("C")
-  [journey] = poster.journeys_to("B") else panic("there's one way to get there")
-  expect journey.legs.map(leg => leg.train) == ["feeder", "ring"]
+  expect refusal(ring_stations(0), [ring(), feeder()]) == ring_refusal
+  second = BadCall { train: "ring", train_index: 1, station: "A" }
+  expect Timetable(ring_stations(0), [feeder(), ring()]) fails :takes_no_time(second)
 }
 
-// With no transfer time it could be, which is an open question in NOTES.md.
-test "given a transfer time, a train isn't boarded again at a call that it has already made" {
-  railway = Timetable(stations("ABC", 1), [
-    train("ring", [("A", 600), ("B", 600), ("C", 600), ("A", 600)]),
-    train("feeder", [("C", 0), ("A", 300)]),
-  ])
+test "calls with no times count toward the three stops" {
+  var nonstop = ring()
+  for edit call in nonstop.calls[1..3] { call = Call(call.station, none, none) }
+  expect refusal(ring_stations(0), [nonstop, feeder()]) == ring_refusal
+}
 
+test "given a second to change or to go round, a ring is accepted and boarded just once" {
+  (to_change, to_go_round) = each((1, 0), (0, 1))
+  var circular = ring()
+  circular.calls[3] = Call("A", clock(10, 0) + to_go_round, clock(10, 0) + to_go_round)
+  railway = Timetable(ring_stations(to_change), [circular, feeder()])
   poster = railway.poster("C")
-  [journey] = poster.journeys_to("B") else panic("there's one way to get there")
-  expect journey.legs.map(leg => leg.train) == ["feeder", "ring"]
+  expect poster.summaries_to("B")
+    == [Summary { departs: clock(9, 50), arrives: clock(10, 0), changes: 1 }]
+  expect poster.journeys_to("B")[0].legs.map(leg => leg.train) == ["feeder", "ring"]
+}
+
+test "three stops in no time are refused between two stations, unless either has a transfer time" {
+  trains = [all_at_ten("back", "DA"), all_at_ten("out", "ABCD")]
+  var places = stations("ABCD")
+  expect refusal(places, trains) == "train out (index 1) takes no time over three stops after A"
+  places[each(0, 3)].transfer_time = 1
+  expect refusal(places, trains) is none
+}
+
+test "a second's transfer time closes the way back by another train" {
+  trains = [all_at_ten("back", "DA"), all_at_ten("out", "ABCD")]
+  railway = Timetable(stations("ABC") + stations("D", 1), trains)
+  poster = railway.poster("C")
+  expect poster.summaries_to("D")
+    == [Summary { departs: clock(10, 0), arrives: clock(10, 0), changes: 0 }]
+  expect poster.journeys_to("D")[0].legs.map(leg => leg.train) == ["out"]
+  expect poster.journeys_to(each("A", "B")).is_empty()
+}
+
+test "two trains may cover three stops in no time between them" {
+  railway = Timetable(stations("ABCD"), [all_at_ten("first", "ABC"), all_at_ten("second", "CD")])
+  poster = railway.poster("A")
+  expect poster.summaries_to("D")
+    == [Summary { departs: clock(10, 0), arrives: clock(10, 0), changes: 1 }]
+  expect poster.journeys_to("D")[0].legs.map(leg => leg.to) == ["C", "D"]
+}
+
+test "taking no time is reported after a train's other faults, and before a later train's" {
+  var longer = ring()
+  longer.calls.push(Call("Z", clock(10, 5), clock(10, 5)))
+  expect refusal(ring_stations(0), [longer, feeder()])
+    == "train ring (index 0) calls at Z, which isn't a station"
+  longer.calls[4] = Call("Z", clock(9, 0), clock(9, 0))
+  expect refusal(ring_stations(0), [longer, feeder()])
+    == "train ring (index 0) goes back in time at Z"
+
+  backward = train("feeder", [("C", clock(9, 50)), ("A", clock(9, 40))])
+  expect refusal(ring_stations(0), [ring(), backward]) == ring_refusal
+}
+
+test "it refuses just what the model does, and for the same reason" (seed: u64) {
+  for n in 0..20 {
+    sample = mistyped(seed +% u64(n))
+    if model.fault(sample) is some(fault) {
+      expect Timetable(sample.stations, sample.trains) fails fault
+    } else {
+      expect refusal(sample.stations, sample.trains) is none
+    }
+  }
 }
 
 test "a journey can have hundreds of changes" {
@@ -264,7 +320,7 @@ test "so can every journey of a roughly rounded timetable, unless it's refused" 
   // Few of these have a way back along a train, so each run tries several.
   for n in 0..20 {
     sample = rounded(seed +% u64(n))
-    railway = Timetable(sample.stations, sample.trains) catch _ { continue }
+    railway = Timetable(sample.stations, sample.trains) catch :takes_no_time(_) { continue }
     for origin in sample.stations {
       poster = railway.poster(origin.name)
       for station in sample.stations {

@@ -1,6 +1,7 @@
 // SPEC.md's rule in its own words: try every journey, and drop those that another beats. It shares
-// no code with the search.
+// no code with the search. The reasons for refusing a train follow, written just as plainly.
 import ./samples { Railway }
+import ./timetable { BadCall, TimetableError, Train }
 
 pub data Outcome { departs: Int, arrives: Int, changes: Int }
 
@@ -58,4 +59,46 @@ pub fn unbeaten(outcomes: [Outcome]) -> List<Outcome> {
 
 fn is_as_good(a: Outcome, b: Outcome) -> Bool {
   a.departs >= b.departs and a.arrives <= b.arrives and a.changes <= b.changes
+}
+
+// Returns the first fault of the first bad train.
+pub fn fault(railway: Railway) -> TimetableError? {
+  for train_index, train in railway.trains {
+    named =
+      train.calls.map(call => BadCall { train: train.name, train_index, station: call.station })
+    if goes_back_at(train) is some(at) { return :runs_backward(named[at]) }
+    for call in named {
+      if not railway.stations.any(one => one.name == call.station) { return :unknown_station(call) }
+    }
+
+    if takes_no_time_after(railway, train) is some(at) { return :takes_no_time(named[at]) }
+  }
+
+  none
+}
+
+fn goes_back_at(train: Train) -> Int? {
+  var times = List<Int>()
+  for at, call in train.calls {
+    if call.arrives is some(time) { times.push(time) }
+    if call.departs is some(time) { times.push(time) }
+    if not times.is_sorted() { return at }
+  }
+
+  none
+}
+
+pub fn takes_no_time_after(railway: Railway, train: Train) -> Int? {
+  for at, call in train.calls {
+    departs = call.departs else continue
+    for further in at + 3..train.calls.size {
+      if train.calls[further].arrives == departs
+          and railway.transfer_time(call.station) == 0
+          and railway.transfer_time(train.calls[further].station) == 0 {
+        return at
+      }
+    }
+  }
+
+  none
 }

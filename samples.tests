@@ -1,6 +1,7 @@
 // Timetables for the tests.
 import random
 import ./calls { Calls }
+import ./model
 import ./network { Network }
 import ./timetable { Call, Station, Time, Train }
 
@@ -11,7 +12,7 @@ pub fn Railway.transfer_time(self, name: Str) -> Int {
 }
 
 pub fn network_of(places: [Station], trains: [Train]) -> Network<u16> {
-  Network<u16>.new(places, Calls(trains, timetable.number_stations(places)))
+  Network<u16>.new(places, Calls(trains, places, timetable.number_stations(places)))
 }
 
 // Makes a station of each letter, all with the same transfer time.
@@ -48,7 +49,10 @@ pub fn tangle(seed: u64, station_count: Int, line_count: Int) -> Railway {
   }
 
   rng.shuffle(edit trains)
-  Railway { stations, trains }
+
+  // One train that takes no time over three stops would have the whole railway refused.
+  drawn = Railway { stations, trains }
+  Railway { stations, trains: trains.filter(one => model.takes_no_time_after(drawn, one) is none) }
 }
 
 // Makes a tangle after heavy engineering work. Trains are cut short, even to one call or none, and
@@ -83,6 +87,19 @@ pub fn rounded(seed: u64) -> Railway {
   }
 
   Railway { stations, trains }
+}
+
+// Makes a rounded railway in which a few calls have an unknown station, or a time that's too early.
+pub fn mistyped(seed: u64) -> Railway {
+  var railway = rounded(seed), rng = random.new(~seed)
+  for edit running in railway.trains {
+    for edit call in running.calls {
+      if rng.chance(0.03) { call.station = "not {call.station}" }
+      if rng.chance(0.03) { call.departs = 0 }
+    }
+  }
+
+  railway
 }
 
 // Makes a long line of short trains, so that journeys need dozens of changes.

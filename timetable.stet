@@ -20,7 +20,11 @@ pub data Call { station: Text, arrives: Time?, departs: Time? }
 pub data Train { name: Text, calls: List<Call> }
 
 // Why a timetable was refused.
-pub type TimetableError = repeated_station(Text) | unknown_station(BadCall) | runs_backward(BadCall)
+pub type TimetableError =
+  | repeated_station(Text)
+  | unknown_station(BadCall)
+  | runs_backward(BadCall)
+  | takes_no_time(BadCall)
 
 // The index is the train's position in the caller's list, which tells apart trains that share a
 // name.
@@ -33,6 +37,8 @@ TimetableError is Shown {
       :unknown_station(call) =>
         "{call.which_train()} calls at {call.station}, which isn't a station"
       :runs_backward(call) => "{call.which_train()} goes back in time at {call.station}"
+      :takes_no_time(call) =>
+        "{call.which_train()} takes no time over three stops after {call.station}"
     }
   }
 }
@@ -81,20 +87,31 @@ internal fn number_stations(stations: [Station]) -> Directory fails TimetableErr
 }
 
 // Checks a train, and returns the number of the station at each of its calls.
-internal fn check_train(train: Train, index: Size, numbers: Directory) -> List<u32>
-    fails TimetableError {
-  claim succeeds == can_run(train, numbers.names)
+internal fn check_train(
+  train: Train,
+  index: Size,
+  stations: [Station],
+  numbers: Directory,
+) -> List<u32> fails TimetableError {
+  proved require is_directory_of(numbers.names, stations)
+  claim succeeds == can_run(train, stations)
   claim if succeeds { are_numbers_of(result, train.calls, numbers.names) }
-  claim if fails problem { is_true_of_train(problem, train, index, numbers.names) }
+  claim if fails problem { is_true_of_train(problem, train, index, stations) }
 
   if first_backward_call(train.calls) is some(at) {
     fail :runs_backward(bad_call(train, index, train.calls[at]))
   }
 
-  train.calls.map(call => {
+  called_at = train.calls.map(call => {
     numbers.number_of(call.station)
       else fail TimetableError.unknown_station(bad_call(train, index, call))
   })
+
+  if first_instant_run(train.calls, called_at, stations) is some(at) {
+    fail :takes_no_time(bad_call(train, index, train.calls[at]))
+  }
+
+  called_at
 }
 
 fn bad_call(train: Train, train_index: Size, call: Call) -> BadCall {
@@ -125,15 +142,38 @@ fn first_backward_call(calls: [Call]) -> Int? {
   none
 }
 
-// No two stations share a name, and every train calls only at those, and never goes back in time.
+// An instant run covers three or more stops in no time, between two stations where a change takes
+// none. A passenger could leave the train at its end, and by the clock still board it at its start.
+// Over fewer stops that would never gain them anything. Returns where the first such run starts.
+fn first_instant_run(calls: [Call], called_at: [u32], stations: [Station]) -> Int? {
+  proved require runs_forward(calls), have_own_names(stations)
+  proved require are_numbers_of(called_at, calls, names_of(stations))
+  claim (result is none) == has_no_instant_run(calls, stations)
+  claim if result is some(at) { starts_first_instant_run(calls, stations, at) }
+
+  // Times never go back, so only the first of the latest departures has to be kept.
+  var start = 0, departed: Time? = none
+  for at, call in calls {
+    if stations[called_at[at]].transfer_time > 0 { continue }
+    if departed is not none and call.arrives == departed and at - start >= 3 { return start }
+    if call.departs is not none and call.departs != departed {
+      (start, departed) = (at, call.departs)
+    }
+  }
+
+  none
+}
+
+// No two stations share a name, and every train calls only at those, never goes back in time and
+// has no instant run.
 pub spec fn makes_sense(stations: [Station], trains: [Train]) -> Bool {
-  have_own_names(stations) and every train in trains { can_run(train, names_of(stations)) }
+  have_own_names(stations) and every train in trains { can_run(train, stations) }
 }
 
 // A repeated station is reported before any train.
 pub spec fn is_wrong_with(problem: TimetableError, stations: [Station], trains: [Train]) -> Bool {
   is_true_of_stations(problem, stations)
-    or (have_own_names(stations) and is_true_of_trains(problem, trains, names_of(stations)))
+    or (have_own_names(stations) and is_true_of_trains(problem, trains, stations))
 }
 
 pub spec fn names_of(stations: [Station]) -> [Text] { stations.map(station => station.name) }
@@ -148,8 +188,14 @@ internal spec fn is_directory_of(names: [Text], stations: [Station]) -> Bool {
   names.size == stations.size and every at, station in stations { names[at] == station.name }
 }
 
-internal spec fn can_run(train: Train, names: [Text]) -> Bool {
-  runs_forward(train.calls) and every call in train.calls { names.has(call.station) }
+internal spec fn can_run(train: Train, stations: [Station]) -> Bool {
+  runs_forward(train.calls)
+    and are_at_stations(train.calls, stations)
+    and has_no_instant_run(train.calls, stations)
+}
+
+spec fn are_at_stations(calls: [Call], stations: [Station]) -> Bool {
+  every call in calls { names_of(stations).has(call.station) }
 }
 
 internal spec fn are_numbers_of(numbers: [u32], calls: [Call], names: [Text]) -> Bool {
@@ -168,24 +214,34 @@ internal spec fn is_true_of_stations(problem: TimetableError, stations: [Station
 internal spec fn is_true_of_trains(
   problem: TimetableError,
   trains: [Train],
-  names: [Text],
+  stations: [Station],
 ) -> Bool {
   any index, train in trains {
-    is_true_of_train(problem, train, index, names)
-      and every earlier in 0..index { can_run(trains[earlier], names) }
+    is_true_of_train(problem, train, index, stations)
+      and every earlier in 0..index { can_run(trains[earlier], stations) }
   }
 }
 
-// Of a train's faults, going back in time is reported first.
-spec fn is_true_of_train(problem: TimetableError, train: Train, index: Int, names: [Text]) -> Bool {
+// Of a train's faults, going back in time is reported first, and then an unknown station.
+spec fn is_true_of_train(
+  problem: TimetableError,
+  train: Train,
+  index: Int,
+  stations: [Station],
+) -> Bool {
   match problem {
     :repeated_station(_) => false
     :runs_backward(bad) => any at in 0..train.calls.size {
       names_call(bad, train, index, at) and first_goes_back_at(train.calls, at)
     }
     :unknown_station(bad) => runs_forward(train.calls)
-      and not names.has(bad.station)
+      and not names_of(stations).has(bad.station)
       and any at in 0..train.calls.size { names_call(bad, train, index, at) }
+    :takes_no_time(bad) => runs_forward(train.calls)
+      and are_at_stations(train.calls, stations)
+      and any at in 0..train.calls.size {
+        names_call(bad, train, index, at) and starts_first_instant_run(train.calls, stations, at)
+      }
   }
 }
 
@@ -193,6 +249,30 @@ spec fn names_call(bad: BadCall, train: Train, index: Int, at: Int) -> Bool {
   bad.train == train.name
     and bad.train_index == index
     and train.calls.get(at)?.station == bad.station
+}
+
+spec fn has_no_instant_run(calls: [Call], stations: [Station]) -> Bool {
+  every at in 0..calls.size { not starts_instant_run(calls, stations, at) }
+}
+
+spec fn starts_first_instant_run(calls: [Call], stations: [Station], at: Int) -> Bool {
+  starts_instant_run(calls, stations, at)
+    and every earlier in 0..at { not starts_instant_run(calls, stations, earlier) }
+}
+
+// The train departs from this call and arrives, at that very time, three or more calls later, and
+// both stations have a transfer time of 0.
+spec fn starts_instant_run(calls: [Call], stations: [Station], at: Int) -> Bool {
+  calls.get(at) is some(first)
+    and first.departs is not none
+    and has_instant_changes(stations, first.station)
+    and any end in at + 3..calls.size {
+      calls[end].arrives == first.departs and has_instant_changes(stations, calls[end].station)
+    }
+}
+
+spec fn has_instant_changes(stations: [Station], name: Str) -> Bool {
+  any station in stations { station.name == name and station.transfer_time == 0 }
 }
 
 // The train runs forward until this call, and no further.
