@@ -154,6 +154,23 @@ fn first_instant_run(calls: [Call], called_at: [u32], stations: [Station]) -> In
   // Times never go back, so only the first of the latest departures has to be kept.
   var start = 0, departed: Time? = none
   for at, call in calls {
+    invariant every end in 0..at {
+      every earlier in 0..end { not is_instant_run(calls, stations, earlier, end) }
+    }
+
+    invariant departed is none
+      or (0 <= start < at
+        and calls[start].departs == departed
+        and has_instant_changes(stations, calls[start].station))
+
+    invariant every done in 0..at {
+      if calls[done].departs is some(time) and has_instant_changes(stations, calls[done].station) {
+        departed is some(latest) and if done < start { time < latest } else { time == latest }
+      }
+    }
+
+    prove has_instant_changes(stations, call.station)
+      == (stations[called_at[at]].transfer_time == 0)
     if stations[called_at[at]].transfer_time > 0 { continue }
     if departed is not none and call.arrives == departed and at - start >= 3 { return start }
     if call.departs is not none and call.departs != departed {
@@ -260,15 +277,19 @@ spec fn starts_first_instant_run(calls: [Call], stations: [Station], at: Int) ->
     and every earlier in 0..at { not starts_instant_run(calls, stations, earlier) }
 }
 
-// The train departs from this call and arrives, at that very time, three or more calls later, and
-// both stations have a transfer time of 0.
 spec fn starts_instant_run(calls: [Call], stations: [Station], at: Int) -> Bool {
-  calls.get(at) is some(first)
-    and first.departs is not none
-    and has_instant_changes(stations, first.station)
-    and any end in at + 3..calls.size {
-      calls[end].arrives == first.departs and has_instant_changes(stations, calls[end].station)
-    }
+  any end in 0..calls.size { is_instant_run(calls, stations, at, end) }
+}
+
+// The train departs from one call and arrives, at that very time, three or more calls later, and
+// both stations have a transfer time of 0.
+internal spec fn is_instant_run(calls: [Call], stations: [Station], start: Int, end: Int) -> Bool {
+  0 <= start
+    and start + 3 <= end < calls.size
+    and calls[start].departs is not none
+    and calls[end].arrives == calls[start].departs
+    and has_instant_changes(stations, calls[start].station)
+    and has_instant_changes(stations, calls[end].station)
 }
 
 spec fn has_instant_changes(stations: [Station], name: Str) -> Bool {
