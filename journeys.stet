@@ -14,6 +14,7 @@ import ./calls { Calls }
 import ./day
 import ./directory { Directory }
 import ./network { Network }
+import ./proofs/detours
 import ./proofs/findings
 import ./proofs/rides
 import ./rules { are_all_worthwhile, can_be_made, has_station, is_as_good, outcome_of }
@@ -42,6 +43,7 @@ pub type Timetable {
   train_names: List<Text>,
   source: ProofOnly<Source>,
 }
+  claim timetable.makes_sense(@source.stations, @source.trains)
   claim @directory.names == timetable.names_of(@source.stations)
   claim @train_names == @source.trains.map(train => train.name)
   claim match @network {
@@ -231,6 +233,7 @@ fn Timetable.list_journeys<N: Width>(self, listing: Listing<N>, station: u32) ->
   proved require @source.has_day(listing), station < @source.stations.size
   claim result.map(journey => journey.outcome()) == listing.outcomes_to(station)
   claim @source.has_best(listing.origin, station, result)
+  claim every journey in result { rules.takes_no_train_twice(journey.legs) }
 
   labels = listing.labels(station)
   rides = tracing.rides_to(listing, station)
@@ -259,6 +262,7 @@ fn Timetable.list_journeys<N: Width>(self, listing: Listing<N>, station: u32) ->
   }
 
   proof @source.listed_are_best(listing, station, journeys)
+  proof @source.best_take_no_train_twice(listing.origin, station, journeys)
   journeys
 }
 

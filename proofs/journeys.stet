@@ -322,6 +322,54 @@ proof fn Source.listed_are_best<N: Width>(
   }
 }
 
+// A journey that took a train twice would be beaten by the listed one that matches its shortcut.
+proof fn Source.best_take_no_train_twice(self, origin: Int, destination: Int, listed: [Journey]) {
+  require timetable.makes_sense(@stations, @trains), @has_best(origin, destination, listed)
+  require 0 <= origin < @stations.size, 0 <= destination < @stations.size
+  claim every journey in listed { rules.takes_no_train_twice(journey.legs) }
+
+  prove every at, journey in listed {
+    every j in 0..journey.legs.size {
+      every i in 0..j { journey.legs[i].train_index != journey.legs[j].train_index }
+    }
+  } by {
+    if journey.legs[i].train_index == journey.legs[j].train_index {
+      detours.second_ride_has_shortcut(
+        @stations,
+        @trains,
+        @name(origin),
+        @name(destination),
+        journey.legs,
+        i,
+        j,
+      )
+      @best_has_no_shortcut(
+        origin,
+        destination,
+        listed,
+        at,
+        detours.shortcut(@trains, journey.legs, i, j),
+      )
+    }
+  }
+}
+
+proof fn Source.best_has_no_shortcut(
+  self,
+  origin: Int,
+  destination: Int,
+  listed: [Journey],
+  at: Int,
+  legs: [Leg],
+) {
+  require @has_best(origin, destination, listed), 0 <= at < listed.size
+  require can_be_made(@stations, @trains, @name(origin), @name(destination), legs),
+    legs.size < listed[at].legs.size
+  claim not is_as_good(outcome_of(legs), listed[at].outcome())
+
+  prove any journey in listed { is_as_good(journey.outcome(), outcome_of(legs)) }
+}
+
 // Two lists of worthwhile journeys that match each other are the same.
 proof fn one_list_is_worthwhile(a: [Outcome], b: [Outcome]) {
   require are_all_worthwhile(a), are_all_worthwhile(b)

@@ -1,0 +1,168 @@
+// Why no worthwhile journey takes a train twice: there's always a shortcut, which is as good and
+// has fewer legs.
+//
+// If the second ride ends further on than the first began, the passenger can just stay aboard.
+// Otherwise they've gone back along the train, which the clock only allows if no time passed. A
+// timetable has no instant runs, so they went back by just two stops, and the second ride ends at
+// the very call where the first began. Then that whole loop can be left out.
+import ../journeys { Leg }
+import ../rules { can_be_made, can_change, is_as_good, is_run, outcome_of }
+import ../timetable { Call, Station, Train }
+
+pub proof fn second_ride_has_shortcut(
+  stations: [Station],
+  trains: [Train],
+  origin: Str,
+  destination: Str,
+  legs: [Leg],
+  first: Int,
+  second: Int,
+) {
+  require timetable.makes_sense(stations, trains), origin != destination
+  require can_be_made(stations, trains, origin, destination, legs)
+  require 0 <= first < second < legs.size, legs[first].train_index == legs[second].train_index
+
+  spec shorter = shortcut(trains, legs, first, second)
+  claim can_be_made(stations, trains, origin, destination, shorter)
+  claim shorter.size < legs.size and is_as_good(outcome_of(shorter), outcome_of(legs))
+
+  times_never_go_back(stations, trains, legs)
+  if is_run(trains, staying_aboard(legs[first], legs[second])) {
+    can_stay_aboard(stations, trains, legs, first, second)
+  } else {
+    going_back_is_a_loop(stations, trains, legs, first, second)
+    can_skip_loop(stations, trains, legs, first, second)
+  }
+}
+
+pub spec fn shortcut(trains: [Train], legs: [Leg], first: Int, second: Int) -> [Leg] {
+  require 0 <= first < second < legs.size
+
+  through = staying_aboard(legs[first], legs[second])
+  if is_run(trains, through) {
+    legs[..first] + [through] + legs[second + 1..]
+  } else {
+    legs[..first] + legs[second + 1..]
+  }
+}
+
+spec fn staying_aboard(first: Leg, second: Leg) -> Leg {
+  Leg { ..first, to: second.to, arrives: second.arrives }
+}
+
+spec fn join_up(stations: [Station], trains: [Train], legs: [Leg]) -> Bool {
+  (every leg in legs { is_run(trains, leg) })
+    and every at in 1..legs.size { can_change(stations, legs[at - 1], legs[at]) }
+}
+
+spec fn are_in_order(legs: [Leg]) -> Bool {
+  every j, leg in legs {
+    leg.departs <= leg.arrives and every i in 0..j { legs[i].arrives <= leg.departs }
+  }
+}
+
+proof fn leg_makes_sense(stations: [Station], trains: [Train], leg: Leg) {
+  require timetable.makes_sense(stations, trains), is_run(trains, leg)
+  claim leg.departs <= leg.arrives and rules.has_station(stations, leg.to)
+}
+
+proof fn times_never_go_back(stations: [Station], trains: [Train], legs: [Leg]) {
+  require timetable.makes_sense(stations, trains), join_up(stations, trains, legs)
+  claim are_in_order(legs)
+
+  prove every leg in legs { leg.departs <= leg.arrives } by {
+    leg_makes_sense(stations, trains, leg)
+  }
+
+  prove every at in 1..legs.size { legs[at - 1].arrives <= legs[at].departs } by {
+    leg_makes_sense(stations, trains, legs[at - 1])
+  }
+
+  prove every j in 0..legs.size {
+    every i in 0..j { legs[i].arrives <= legs[j].departs }
+  } by {
+    order_carries_on(legs, j)
+  }
+}
+
+proof fn order_carries_on(legs: [Leg], last: Int) {
+  require 0 <= last < legs.size, every leg in legs { leg.departs <= leg.arrives }
+  require every at in 1..legs.size { legs[at - 1].arrives <= legs[at].departs }
+  decreases last
+  claim every i in 0..last { legs[i].arrives <= legs[last].departs }
+
+  if last > 0 { order_carries_on(legs, last - 1) }
+}
+
+proof fn going_back_is_a_loop(
+  stations: [Station],
+  trains: [Train],
+  legs: [Leg],
+  first: Int,
+  second: Int,
+) {
+  require timetable.makes_sense(stations, trains),
+    join_up(stations, trains, legs),
+    are_in_order(legs)
+  require 0 <= first < second < legs.size, legs[first].train_index == legs[second].train_index
+  require not is_run(trains, staying_aboard(legs[first], legs[second]))
+  claim legs[second].to == legs[first].from
+
+  calls = trains[legs[first].train_index].calls
+  has_calls(trains, legs[first])
+  has_calls(trains, legs[second])
+  (on, off) = (boarded_at(calls, legs[first]), left_at(calls, legs[first]))
+  (on_again, off_again) = (boarded_at(calls, legs[second]), left_at(calls, legs[second]))
+  prove on_again < off_again <= on < off
+  prove timetable.can_run(trains[legs[first].train_index], stations)
+  prove legs[second].departs == legs[first].arrives
+  leg_makes_sense(stations, trains, legs[first])
+  leg_makes_sense(stations, trains, legs[second - 1])
+  prove can_change(stations, legs[first], legs[first + 1])
+    and legs[first + 1].departs == legs[first].arrives
+  prove can_change(stations, legs[second - 1], legs[second])
+    and legs[second].departs == legs[second - 1].arrives
+  prove not timetable.is_instant_run(calls, stations, on_again, off)
+  prove off_again == on
+}
+
+spec fn boarded_at(calls: [Call], leg: Leg) -> Int {
+  calls.find_where(call => call.station == leg.from and call.departs == leg.departs) else 0
+}
+
+spec fn left_at(calls: [Call], leg: Leg) -> Int {
+  calls.find_last_where(call => call.station == leg.to and call.arrives == leg.arrives) else 0
+}
+
+proof fn has_calls(trains: [Train], leg: Leg) {
+  require is_run(trains, leg)
+
+  spec calls = trains[leg.train_index].calls
+  spec on = boarded_at(calls, leg)
+  spec off = left_at(calls, leg)
+  claim 0 <= on < off < calls.size
+  claim calls[on].station == leg.from and calls[on].departs == leg.departs
+  claim calls[off].station == leg.to and calls[off].arrives == leg.arrives
+}
+
+proof fn can_stay_aboard(
+  stations: [Station],
+  trains: [Train],
+  legs: [Leg],
+  first: Int,
+  second: Int,
+) {
+  require join_up(stations, trains, legs), 0 <= first < second < legs.size
+
+  spec through = staying_aboard(legs[first], legs[second])
+
+  require is_run(trains, through)
+
+  claim join_up(stations, trains, legs[..first] + [through] + legs[second + 1..])
+}
+
+proof fn can_skip_loop(stations: [Station], trains: [Train], legs: [Leg], first: Int, second: Int) {
+  require join_up(stations, trains, legs), are_in_order(legs)
+  require 0 <= first < second < legs.size, legs[second].to == legs[first].from
+  claim join_up(stations, trains, legs[..first] + legs[second + 1..])
+}
