@@ -15,6 +15,7 @@ test "stations are numbered in order, and no two may share a name" {
   expect numbered.number_of("A") == 0 and numbered.number_of("B") == 1
   expect numbered.names.size == 2
   expect number_stations([a, b, a]) fails :repeated_station("A")
+  expect number_stations([a, b, b, a]) fails :repeated_station("B")
 }
 
 // The claims and the models all start from a Call, so none of them would see a slip in making one.

@@ -1,4 +1,5 @@
-// Checks railways on each side of the size where stations and slots stop fitting in 16 bits.
+// Checks railways on each side of the size where stations and slots stop fitting in 16 bits, and
+// one with a very long train.
 import journeys { Call, Station, Summary, Timetable, Train }
 
 fn check(is_true: Bool, rule: Str) {
@@ -50,7 +51,24 @@ fn check_busy_junction(count: Size) {
   check(poster.summaries_to("2") == through, "so is a change from the last train to the first")
 }
 
+// The train leaves every call at time 0, so each could be the start of three stops in no time. Only
+// its last call has an arrival. Trying every pair of calls would take far too long.
+fn check_long_train(count: Size, arrives: Int) {
+  stations = List.filled_by(count, n => Station { name: "{n}", transfer_time: 0 })
+  last = "{count - 1}"
+  calls = List.filled_by(count - 1, n => Call("{n}", none, 0)) + [Call(last, arrives, none)]
+  timetable = Timetable(stations, [Train { name: "long", calls }]) catch :takes_no_time(call) {
+    check(arrives == 0 and call.station == "0", "a long train is refused only if it takes no time")
+    return
+  }
+
+  check(arrives > 0, "a long train that takes no time is refused")
+  expected = [Summary { departs: 0, arrives, changes: 0 }]
+  check(timetable.poster("0").summaries_to(last) == expected, "a long train is ridden to its end")
+}
+
 fn main() {
   for count in [65_535, 65_536, 65_537] { check_long_line(count) }
   for count in [32_767, 32_768, 32_769, 70_000] { check_busy_junction(count) }
+  for arrives in [0, 1] { check_long_train(1_000_000, arrives) }
 }
