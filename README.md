@@ -117,23 +117,24 @@ the words of rules.stet and timetable.stet, so those three files are all that a 
   of arrival, and the origin's own list is empty.
 - **Every listed journey can be made.** Its legs join up from the origin to the destination, each
   one's train runs at the times shown, and every change allows the station's transfer time. The
-  journey's own times and number of changes are those of its legs. That goes by the clock alone, so
-  where both rides and changes take no time, a journey may board a train at a call that it has
-  already made (see NOTES.md). Transfer times of a second or more rule that out.
+  journey's own times and number of changes are those of its legs. It never takes the same train
+  twice, so nobody is sent back to a call that a train has already made.
 - `summaries_to` gives the same times and changes as `journeys_to`.
 - **The times and changes are the same however the day is divided.** The trains are only tested.
-- **A timetable is refused exactly when it makes no sense:** two stations share a name, or a train
-  calls at an unknown one or goes back in time. A repeated station is reported before any train, and
-  otherwise the first bad train is, for the first of those faults that it has. The reason is true of
-  the station that it names, or of the train at the position that it gives. For a train that goes
-  back in time, it names the first station where it does.
+- **A timetable is refused exactly when it has one of four faults:** two stations share a name, or a
+  train goes back in time, calls at an unknown station, or takes no time over three stops as
+  described above. A repeated station is reported before any train, and otherwise the first bad train
+  is, for the first of those faults that it has. The reason is true of the repeated station, or of
+  the train at the position that it gives. For a train that goes back in time or takes none, it
+  names the station of the first call where it does.
 - An origin or a destination is refused exactly when it isn't a station.
 - No index is out of range, no sum overflows and every loop ends. Each number that's narrowed fits,
   and every real slot is below `no_slot`.
 
 The steps on the way have claims of their own, such as the transfer time on `slots.number_slots` and
 the three on `stitch.stitch`. The lemmas are in proofs/, where pruning.stet says why trains can be
-left out, and joining.stet why a window need only be compared with the next.
+left out, joining.stet why a window need only be compared with the next, and detours.stet why two
+stops in no time can be allowed.
 
 The proofs take on trust the claims of Stet's own libraries, and that work on threads has a plain
 loop's result. They say nothing of time or memory. `stet add` still counts four loops that may not
@@ -155,7 +156,8 @@ These are only tested:
   stations is named, the name in a `NoSuchStation`, and the wording.
 
 The tests also check the proved rules without using the claims' words. On small random railways the
-lists equal those from trying every journey, and each listed journey is followed through the original
-timetable. test/extremes.stet tries the sizes where one width gives way to the other.
+lists equal those from trying every journey, the refusals equal a plain model's, and each listed
+journey is followed call by call through the original timetable. test/extremes.stet tries the sizes
+where one width gives way to the other, and a train of a million calls.
 slow/install.sh, which the gate doesn't run, adds the package to a new program and runs the example
 above.
