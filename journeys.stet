@@ -87,7 +87,6 @@ pub fn Timetable.new(stations: [Station], trains: [Train]) -> Timetable fails Ti
   }
 
   directory = timetable.number_stations(stations)
-  prove directory.names == timetable.names_of(stations)
   all = Calls(trains, stations, directory)
   spec source = Source { stations, trains, calls: all }
   network: AnyNetwork = if width.fits_16_bits(stations.size, all.stations) {

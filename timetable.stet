@@ -169,8 +169,6 @@ fn first_instant_run(calls: [Call], called_at: [u32], stations: [Station]) -> In
       }
     }
 
-    prove has_instant_changes(stations, call.station)
-      == (stations[called_at[at]].transfer_time == 0)
     if stations[called_at[at]].transfer_time > 0 { continue }
     if departed is not none and call.arrives == departed and at - start >= 3 { return start }
     if call.departs is not none and call.departs != departed {

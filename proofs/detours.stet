@@ -27,11 +27,8 @@ pub proof fn second_ride_has_shortcut(
   claim shorter.size < legs.size and is_as_good(outcome_of(shorter), outcome_of(legs))
 
   times_never_go_back(stations, trains, legs)
-  if is_run(trains, staying_aboard(legs[first], legs[second])) {
-    can_stay_aboard(stations, trains, legs, first, second)
-  } else {
+  if not is_run(trains, staying_aboard(legs[first], legs[second])) {
     going_back_is_a_loop(stations, trains, legs, first, second)
-    can_skip_loop(stations, trains, legs, first, second)
   }
 }
 
@@ -70,28 +67,7 @@ proof fn times_never_go_back(stations: [Station], trains: [Train], legs: [Leg]) 
   require timetable.makes_sense(stations, trains), join_up(stations, trains, legs)
   claim are_in_order(legs)
 
-  prove every leg in legs { leg.departs <= leg.arrives } by {
-    leg_makes_sense(stations, trains, leg)
-  }
-
-  prove every at in 1..legs.size { legs[at - 1].arrives <= legs[at].departs } by {
-    leg_makes_sense(stations, trains, legs[at - 1])
-  }
-
-  prove every j in 0..legs.size {
-    every i in 0..j { legs[i].arrives <= legs[j].departs }
-  } by {
-    order_carries_on(legs, j)
-  }
-}
-
-proof fn order_carries_on(legs: [Leg], last: Int) {
-  require 0 <= last < legs.size, every leg in legs { leg.departs <= leg.arrives }
-  require every at in 1..legs.size { legs[at - 1].arrives <= legs[at].departs }
-  decreases last
-  claim every i in 0..last { legs[i].arrives <= legs[last].departs }
-
-  if last > 0 { order_carries_on(legs, last - 1) }
+  prove every at in 1..legs.size { legs[at - 1].arrives <= legs[at].departs }
 }
 
 proof fn going_back_is_a_loop(
@@ -110,20 +86,22 @@ proof fn going_back_is_a_loop(
 
   calls = trains[legs[first].train_index].calls
   has_calls(trains, legs[first])
-  has_calls(trains, legs[second])
   (on, off) = (boarded_at(calls, legs[first]), left_at(calls, legs[first]))
   (on_again, off_again) = (boarded_at(calls, legs[second]), left_at(calls, legs[second]))
+
+  // Staying aboard would have done, if the second ride ended any further on.
   prove on_again < off_again <= on < off
+
+  // So no time passed between the rides, and the changes at both ends took none.
   prove timetable.can_run(trains[legs[first].train_index], stations)
   prove legs[second].departs == legs[first].arrives
   leg_makes_sense(stations, trains, legs[first])
   leg_makes_sense(stations, trains, legs[second - 1])
   prove can_change(stations, legs[first], legs[first + 1])
     and legs[first + 1].departs == legs[first].arrives
-  prove can_change(stations, legs[second - 1], legs[second])
-    and legs[second].departs == legs[second - 1].arrives
+
+  // Those two calls are then at most two apart, which leaves just one between them.
   prove not timetable.is_instant_run(calls, stations, on_again, off)
-  prove off_again == on
 }
 
 spec fn boarded_at(calls: [Call], leg: Leg) -> Int {
@@ -143,26 +121,4 @@ proof fn has_calls(trains: [Train], leg: Leg) {
   claim 0 <= on < off < calls.size
   claim calls[on].station == leg.from and calls[on].departs == leg.departs
   claim calls[off].station == leg.to and calls[off].arrives == leg.arrives
-}
-
-proof fn can_stay_aboard(
-  stations: [Station],
-  trains: [Train],
-  legs: [Leg],
-  first: Int,
-  second: Int,
-) {
-  require join_up(stations, trains, legs), 0 <= first < second < legs.size
-
-  spec through = staying_aboard(legs[first], legs[second])
-
-  require is_run(trains, through)
-
-  claim join_up(stations, trains, legs[..first] + [through] + legs[second + 1..])
-}
-
-proof fn can_skip_loop(stations: [Station], trains: [Train], legs: [Leg], first: Int, second: Int) {
-  require join_up(stations, trains, legs), are_in_order(legs)
-  require 0 <= first < second < legs.size, legs[second].to == legs[first].from
-  claim join_up(stations, trains, legs[..first] + legs[second + 1..])
 }

@@ -366,8 +366,6 @@ proof fn Source.best_has_no_shortcut(
   require can_be_made(@stations, @trains, @name(origin), @name(destination), legs),
     legs.size < listed[at].legs.size
   claim not is_as_good(outcome_of(legs), listed[at].outcome())
-
-  prove any journey in listed { is_as_good(journey.outcome(), outcome_of(legs)) }
 }
 
 // Two lists of worthwhile journeys that match each other are the same.
