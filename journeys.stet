@@ -29,8 +29,11 @@ pub type Seconds = timetable.Seconds
 pub type Station = timetable.Station
 pub type Call = timetable.Call
 pub type Train = timetable.Train
+pub type Walk = timetable.Walk
 pub type TimetableError = timetable.TimetableError
 pub type BadCall = timetable.BadCall
+pub type BadWalk = timetable.BadWalk
+pub type WalkFault = timetable.WalkFault
 pub type Division = windows.Division
 pub type WindowCount = windows.WindowCount
 pub type Outcome = rules.Outcome
@@ -76,7 +79,8 @@ NoSuchStation is Shown {
   fn text(self) -> Text { "there's no station named {@name}" }
 }
 
-pub fn Timetable.new(stations: [Station], trains: [Train]) -> Timetable fails TimetableError {
+pub fn Timetable.new(stations: [Station], trains: [Train], walks: [Walk] = []) -> Timetable
+    fails TimetableError {
   // A timetable is refused exactly when it makes no sense, and the reason is true of it.
   claim succeeds == timetable.makes_sense(stations, trains)
   claim if fails problem { timetable.is_wrong_with(problem, stations, trains) }
@@ -88,6 +92,7 @@ pub fn Timetable.new(stations: [Station], trains: [Train]) -> Timetable fails Ti
 
   directory = timetable.number_stations(stations)
   all = Calls(trains, stations, directory)
+  _ = timetable.check_walks(walks, directory)
   spec source = Source { stations, trains, calls: all }
   network: AnyNetwork = if width.fits_16_bits(stations.size, all.stations) {
     :narrow(Network<u16>.new(stations, all))

@@ -1,12 +1,12 @@
 import /bench/country { Country }
 import /bench/reference { Reference }
 import ./model
-import ./samples { Railway, disrupted, ladder, mistyped, rounded, stations, tangle, train }
+import ./samples {
+  Railway, clock, disrupted, ladder, mistyped, rounded, stations, tangle, termini, train, walk,
+}
 
 // The times in a tangle are small, so these cuts often fall on a departure.
 type Cut = Int where 0 <= it <= 50
-
-fn clock(hour: Int, minute: Int) -> Time { (hour * 60 + minute) * 60 }
 
 fn Poster.times_to(self, destination: Str) -> List<model.Outcome> {
   @summaries_to(destination).map(summary => {
@@ -89,8 +89,8 @@ test "of several bad trains, the first is the one that's named" {
 }
 
 // Returns the words in which a timetable is refused, or none if it's accepted.
-fn refusal(places: [Station], trains: [Train]) -> Text? {
-  _ = Timetable(places, trains) catch problem { return "{problem}" }
+fn refusal(places: [Station], trains: [Train], walks: [Walk] = []) -> Text? {
+  _ = Timetable(places, trains, walks) catch problem { return "{problem}" }
   none
 }
 
@@ -106,6 +106,29 @@ test "a refusal tells apart trains that share a name" {
     == "train shuttle (index 1) calls at Z, which isn't a station"
   trains[1].calls[1].station = "B"
   expect refusal(stations("AB"), trains) == "train shuttle (index 2) goes back in time at B"
+}
+
+test "a bad walk is refused for its first fault, and only after the trains" {
+  (second, words) = each(
+    (walk("North", "Z", 0), "walk from North to Z (index 1) uses Z, which isn't a station"),
+    (walk("Y", "Z", 0), "walk from Y to Z (index 1) uses Y, which isn't a station"),
+    (walk("North", "North", 0), "walk from North to North (index 1) goes nowhere"),
+    (walk("North", "South", 0), "walk from North to South (index 1) takes no time"),
+    (walk("North", "South", 5 * 60), "walk from North to South (index 1) is given twice"),
+  )
+
+  var sample = termini()
+  sample.walks.push(second)
+  expect refusal(sample.stations, sample.trains, sample.walks) == words
+  sample.trains[0] = train("up", [("Ashby", clock(8, 0)), ("North", clock(7, 50))])
+  expect refusal(sample.stations, sample.trains, sample.walks)
+    == "train up (index 0) goes back in time at North"
+}
+
+test "the way back is a walk of its own" {
+  sample = termini()
+  walks = sample.walks + [walk("South", "North", 5 * 60)]
+  expect refusal(sample.stations, sample.trains, walks) is none
 }
 
 test "a railway may have no stations at all" {
@@ -283,9 +306,9 @@ test "it refuses just what the model does, and for the same reason" (seed: u64) 
   for n in 0..20 {
     sample = mistyped(seed +% u64(n))
     if model.fault(sample) is some(fault) {
-      expect Timetable(sample.stations, sample.trains) fails fault
+      expect Timetable(sample.stations, sample.trains, sample.walks) fails fault
     } else {
-      expect refusal(sample.stations, sample.trains) is none
+      expect refusal(sample.stations, sample.trains, sample.walks) is none
     }
   }
 }

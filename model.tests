@@ -1,7 +1,8 @@
 // SPEC.md's rule in its own words: try every journey, and drop those that another beats. It shares
-// no code with the search. The reasons for refusing a train follow, written just as plainly.
+// no code with the search. The reasons for refusing a timetable follow, written just as
+// plainly.
 import ./samples { Railway }
-import ./timetable { BadCall, TimetableError, Train }
+import ./timetable { BadCall, BadWalk, TimetableError, Train, Walk, WalkFault }
 
 pub data Outcome { departs: Int, arrives: Int, changes: Int }
 
@@ -61,7 +62,7 @@ fn is_as_good(a: Outcome, b: Outcome) -> Bool {
   a.departs >= b.departs and a.arrives <= b.arrives and a.changes <= b.changes
 }
 
-// Returns the first fault of the first bad train.
+// Returns the first fault of the first bad train, or else of the first bad walk.
 pub fn fault(railway: Railway) -> TimetableError? {
   for train_index, train in railway.trains {
     named =
@@ -74,6 +75,20 @@ pub fn fault(railway: Railway) -> TimetableError? {
     if takes_no_time_after(railway, train) is some(at) { return :takes_no_time(named[at]) }
   }
 
+  for walk_index, walk in railway.walks {
+    fault = walk_fault(railway, walk, railway.walks[..walk_index]) else continue
+    return :bad_walk(BadWalk { from: walk.from, to: walk.to, walk_index, fault })
+  }
+
+  none
+}
+
+fn walk_fault(railway: Railway, walk: Walk, earlier: [Walk]) -> WalkFault? {
+  if not railway.stations.any(one => one.name == walk.from) { return :unknown_station(walk.from) }
+  if not railway.stations.any(one => one.name == walk.to) { return :unknown_station(walk.to) }
+  if walk.from == walk.to { return :goes_nowhere }
+  if walk.time == 0 { return :takes_no_time }
+  if earlier.any(other => other.from == walk.from and other.to == walk.to) { return :given_twice }
   none
 }
 

@@ -3,9 +3,9 @@ import random
 import ./calls { Calls }
 import ./model
 import ./network { Network }
-import ./timetable { Call, Station, Time, Train }
+import ./timetable { Call, Station, Time, Train, Walk }
 
-pub data Railway { stations: List<Station>, trains: List<Train> }
+pub data Railway { stations: List<Station>, trains: List<Train>, walks: List<Walk> = [] }
 
 pub fn Railway.transfer_time(self, name: Str) -> Int {
   @stations.first_where(station => station.name == name)?.transfer_time else panic("no {name}")
@@ -23,6 +23,24 @@ pub fn stations(letters: Str, transfer_time: Int = 0) -> List<Station> {
 // Makes a train that leaves each station as soon as it arrives.
 pub fn train(name: Str, calls: [(Str, Time)]) -> Train {
   Train { name, calls: calls.map(((station, time)) => Call(station, time, time)) }
+}
+
+pub fn walk(from: Str, to: Str, time: Time) -> Walk { Walk { from, to, time } }
+
+pub fn clock(hour: Int, minute: Int) -> Time { (hour * 60 + minute) * 60 }
+
+// Makes a railway whose two lines are joined only by a walk. No train calls at Market.
+pub fn termini() -> Railway {
+  minutes = [("Ashby", 2), ("North", 5), ("Market", 30), ("South", 3), ("Seaton", 2)]
+  Railway {
+    stations: minutes.map(((name, time)) => Station { name, transfer_time: time * 60 }),
+    trains: [
+      train("up", [("Ashby", clock(8, 0)), ("North", clock(8, 30))]),
+      train("coast", [("South", clock(8, 43)), ("Seaton", clock(9, 30))]),
+      train("late coast", [("South", clock(9, 13)), ("Seaton", clock(10, 0))]),
+    ],
+    walks: [walk("North", "South", 10 * 60)],
+  }
 }
 
 // Makes a railway that's full of awkward cases. Times are small, so many of them tie. Lines double
@@ -90,6 +108,7 @@ pub fn rounded(seed: u64) -> Railway {
 }
 
 // Makes a rounded railway in which a few calls have an unknown station, or a time that's too early.
+// Its walks have every kind of fault.
 pub fn mistyped(seed: u64) -> Railway {
   var railway = rounded(seed), rng = random.new(~seed)
   for edit running in railway.trains {
@@ -97,6 +116,11 @@ pub fn mistyped(seed: u64) -> Railway {
       if rng.chance(0.03) { call.station = "not {call.station}" }
       if rng.chance(0.03) { call.departs = 0 }
     }
+  }
+
+  for _ in 0..rng.below(5) {
+    ends = List.filled_by(2, _ => "{if rng.chance(0.1) { "not " } else { "" }}s{rng.below(3)}")
+    railway.walks.push(walk(ends[0], ends[1], rng.below(6)))
   }
 
   railway

@@ -19,16 +19,28 @@ pub data Call { station: Text, arrives: Time?, departs: Time? }
 // One run of a train, with its calls in order.
 pub data Train { name: Text, calls: List<Call> }
 
+// A way to go on foot, in one direction. It takes this long at any time of day.
+pub data Walk { from: Text, to: Text, time: Seconds }
+
+// A walk, with the numbers of its stations.
+internal data Link { from: u32, to: u32, time: Seconds }
+
 // Why a timetable was refused.
 pub type TimetableError =
   | repeated_station(Text)
   | unknown_station(BadCall)
   | runs_backward(BadCall)
   | takes_no_time(BadCall)
+  | bad_walk(BadWalk)
 
 // The index is the train's position in the caller's list, which tells apart trains that share a
 // name.
 pub data BadCall { train: Text, train_index: Size, station: Text }
+
+// The index is the walk's position in the caller's list.
+pub data BadWalk { from: Text, to: Text, walk_index: Size, fault: WalkFault }
+
+pub type WalkFault = unknown_station(Text) | goes_nowhere | takes_no_time | given_twice
 
 TimetableError is Shown {
   fn text(self) -> Text {
@@ -39,11 +51,22 @@ TimetableError is Shown {
       :runs_backward(call) => "{call.which_train()} goes back in time at {call.station}"
       :takes_no_time(call) =>
         "{call.which_train()} takes no time over three stops after {call.station}"
+      :bad_walk(walk) =>
+        "walk from {walk.from} to {walk.to} (index {walk.walk_index}) {walk.fault.wording()}"
     }
   }
 }
 
 fn BadCall.which_train(self) -> Text { "train {@train} (index {@train_index})" }
+
+fn WalkFault.wording(self) -> Text {
+  match self {
+    :unknown_station(name) => "uses {name}, which isn't a station"
+    :goes_nowhere => "goes nowhere"
+    :takes_no_time => "takes no time"
+    :given_twice => "is given twice"
+  }
+}
 
 pub fn Call.new(station: Str, arrives: Time?, departs: Time?) -> Call {
   Call { station, arrives, departs }
@@ -179,6 +202,26 @@ fn first_instant_run(calls: [Call], called_at: [u32], stations: [Station]) -> In
   none
 }
 
+// Checks the walks, and numbers their stations.
+internal fn check_walks(walks: [Walk], numbers: Directory) -> List<Link> fails TimetableError {
+  var links = List<Link>(), joined = Set<(u32, u32)>()
+  for index, walk in walks {
+    from = numbers.number_of(walk.from) else fail bad_walk(walk, index, :unknown_station(walk.from))
+    to = numbers.number_of(walk.to) else fail bad_walk(walk, index, :unknown_station(walk.to))
+    if from == to { fail bad_walk(walk, index, :goes_nowhere) }
+    if walk.time == 0 { fail bad_walk(walk, index, :takes_no_time) }
+    if joined.has((from, to)) { fail bad_walk(walk, index, :given_twice) }
+    joined.add((from, to))
+    links.push(Link { from, to, time: walk.time })
+  }
+
+  links
+}
+
+fn bad_walk(walk: Walk, walk_index: Size, take fault: WalkFault) -> TimetableError {
+  :bad_walk(BadWalk { from: walk.from, to: walk.to, walk_index, fault })
+}
+
 // No two stations share a name, and every train calls only at those, never goes back in time and
 // has no instant run.
 pub spec fn makes_sense(stations: [Station], trains: [Train]) -> Bool {
@@ -245,7 +288,7 @@ spec fn is_true_of_train(
   stations: [Station],
 ) -> Bool {
   match problem {
-    :repeated_station(_) => false
+    :repeated_station(_) | :bad_walk(_) => false
     :runs_backward(bad) => any at in 0..train.calls.size {
       names_call(bad, train, index, at) and first_goes_back_at(train.calls, at)
     }
