@@ -13,6 +13,7 @@ part proofs/journeys
 import ./calls { Calls }
 import ./day
 import ./directory { Directory }
+import ./footpaths { Footpaths }
 import ./network { Network }
 import ./proofs/detours
 import ./proofs/findings
@@ -44,6 +45,7 @@ pub type Timetable {
   network: AnyNetwork,
   directory: Directory,
   train_names: List<Text>,
+  footpaths: Footpaths,
   source: ProofOnly<Source>,
 }
   claim timetable.makes_sense(@source.stations, @source.trains)
@@ -92,7 +94,7 @@ pub fn Timetable.new(stations: [Station], trains: [Train], walks: [Walk] = []) -
 
   directory = timetable.number_stations(stations)
   all = Calls(trains, stations, directory)
-  _ = timetable.check_walks(walks, directory)
+  footpaths = Footpaths(stations.size, timetable.check_walks(walks, directory))
   spec source = Source { stations, trains, calls: all }
   network: AnyNetwork = if width.fits_16_bits(stations.size, all.stations) {
     :narrow(Network<u16>.new(stations, all))
@@ -104,6 +106,7 @@ pub fn Timetable.new(stations: [Station], trains: [Train], walks: [Walk] = []) -
     network,
     directory,
     train_names: trains.map(train => train.name),
+    footpaths,
     source: proof_only(source),
   }
 }
@@ -136,6 +139,20 @@ fn Timetable.station_number(self, name: Str) -> u32 fails NoSuchStation {
   }
 
   @directory.number_of(name) else fail NoSuchStation { name }
+}
+
+// Returns the least time in which a passenger can walk all the way to a station. It's none if no
+// walks lead there within 1,000,000,000 seconds, or if it's the origin.
+pub fn Poster.time_on_foot(self, destination: Str) -> Seconds? fails NoSuchStation {
+  station = @timetable.station_number(destination)
+  if station == @origin() { none } else { @timetable.footpaths.time(@origin(), station) }
+}
+
+fn Poster.origin(self) -> u32 {
+  match @listing {
+    :narrow(listing) => listing.origin
+    :wide(listing) => listing.origin
+  }
 }
 
 // Lists the journeys to a station, by departure and then by arrival. It's empty if no train or

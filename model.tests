@@ -4,6 +4,8 @@
 import ./samples { Railway }
 import ./timetable { BadCall, BadWalk, TimetableError, Train, Walk, WalkFault }
 
+const latest_time = 1_000_000_000
+
 pub data Outcome { departs: Int, arrives: Int, changes: Int }
 
 // A passenger who has just got off a train.
@@ -33,6 +35,28 @@ pub fn worthwhile(railway: Railway, origin: Str) -> Map<Text, List<Outcome>> {
   }
 
   Map.of_pairs(all.map((station, outcomes) => (station, unbeaten(outcomes))))
+}
+
+// Returns where every series of one or more walks from a station ends, and how long it takes. None
+// comes back to a station that it has passed.
+fn strolls(railway: Railway, station: Str, passed: [Text] = []) -> List<(Text, Int)> {
+  var found = List<(Text, Int)>()
+  for walk in railway.walks {
+    if walk.from != station or passed.has(walk.to) { continue }
+    found.push((walk.to, walk.time))
+    for (end, time) in strolls(railway, walk.to, passed + [walk.from]) {
+      found.push((end, walk.time + time))
+    }
+  }
+
+  found
+}
+
+pub fn time_on_foot(railway: Railway, origin: Str, destination: Str) -> Int? {
+  strolls(railway, origin)
+    .filter(((end, time)) => end == destination and time <= latest_time)
+    .map(((_, time)) => time)
+    .min()
 }
 
 // Returns every way to take one train from a station, at a given time or later.

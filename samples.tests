@@ -1,6 +1,7 @@
 // Timetables for the tests.
 import random
 import ./calls { Calls }
+import ./journeys { Timetable }
 import ./model
 import ./network { Network }
 import ./timetable { Call, Station, Time, Train, Walk }
@@ -10,6 +11,8 @@ pub data Railway { stations: List<Station>, trains: List<Train>, walks: List<Wal
 pub fn Railway.transfer_time(self, name: Str) -> Int {
   @stations.first_where(station => station.name == name)?.transfer_time else panic("no {name}")
 }
+
+pub fn Railway.timetable(self) -> Timetable { Timetable(@stations, @trains, @walks) }
 
 pub fn network_of(places: [Station], trains: [Train]) -> Network<u16> {
   Network<u16>.new(places, Calls(trains, places, timetable.number_stations(places)))
@@ -71,6 +74,22 @@ pub fn tangle(seed: u64, station_count: Int, line_count: Int) -> Railway {
   // One train that takes no time over three stops would have the whole railway refused.
   drawn = Railway { stations, trains }
   Railway { stations, trains: trains.filter(one => model.takes_no_time_after(drawn, one) is none) }
+}
+
+// Adds up to this many walks, which form chains and loops. They're short, so they compete with the
+// trains and often tie with them.
+pub fn Railway.with_walks(self, seed: u64, most: Int) -> Railway {
+  var rng = random.new(~seed), walks = List<Walk>()
+  longest = rng.between(1, 12)
+  for _ in 0..rng.between(1, most) {
+    from = @stations[rng.below(@stations.size)].name
+    to = @stations[rng.below(@stations.size)].name
+    if from != to and not walks.any(other => other.from == from and other.to == to) {
+      walks.push(walk(from, to, rng.between(1, longest)))
+    }
+  }
+
+  Railway { ..self, walks }
 }
 
 // Makes a tangle after heavy engineering work. Trains are cut short, even to one call or none, and

@@ -20,13 +20,6 @@ spec fn Source.has_day<N: Width>(self, listing: Listing<N>) -> Bool {
   @is_laid_out_in(listing.network) and day.is_whole_day(listing)
 }
 
-spec fn Poster.origin(self) -> Int {
-  match @listing {
-    :narrow(listing) => listing.origin
-    :wide(listing) => listing.origin
-  }
-}
-
 // The leg is the ride between these two calls.
 spec fn Source.is_leg<N: Width>(self, network: Network<N>, leg: Leg, start: Int, end: Int) -> Bool {
   rides.is_ride(network.by_call, start, end)
