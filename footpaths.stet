@@ -5,20 +5,48 @@ import ./timetable { Link, Seconds }
 // How long it takes to walk to a destination, and the station where the first walk ends.
 pub data Way { time: Seconds, next: u32 }
 
-// For each destination, the way there from each station that has one. It's empty if there are no
-// walks.
-pub type Footpaths { ways_to: List<Map<u32, Way>> }
+// Both lists have an item for each station, unless there are no walks.
+pub type Footpaths {
+  // The way there from each station that has one.
+  ways_to: List<Map<u32, Way>>,
+  // The others that it has a way to or from.
+  neighbors: List<List<u32>>,
+}
 
 pub fn Footpaths.new(station_count: Size, links: [Link]) -> Footpaths {
-  if links.is_empty() { return Footpaths { ways_to: [] } }
+  if links.is_empty() { return Footpaths { ways_to: [], neighbors: [] } }
   inward = Groups.of(station_count, links.map(link => link.to), at => links[at])
-  Footpaths { ways_to: List.filled_by(station_count, to => find_ways(u32(to), inward)) }
+  ways_to = List.filled_by(station_count, to => find_ways(u32(to), inward))
+  Footpaths { neighbors: list_neighbors(ways_to), ways_to }
 }
 
 // Returns the least time on foot, which is 0 from a station to itself. It's none if there's no way,
 // or if every way takes longer than a Seconds can be.
 pub fn Footpaths.time(self, from: u32, to: u32) -> Seconds? {
-  if from == to { 0 } else { (try @ways_to.get(to)).get(from)?.time }
+  if from == to { 0 } else { @way(from, to)?.time }
+}
+
+fn Footpaths.way(self, from: u32, to: u32) -> Way? { (try @ways_to.get(to)).get(from) }
+
+// Returns the first walk of the quickest way from one station to another.
+pub fn Footpaths.first_walk(self, from: u32, to: u32) -> Link {
+  way = @ways_to[to][from]
+  Link { from, to: way.next, time: way.time - @ways_to[to][way.next].time }
+}
+
+pub fn Footpaths.neighbors_of(self, station: u32) -> [u32] { @neighbors.get(station) else [] }
+
+fn list_neighbors(ways_to: [Map<u32, Way>]) -> List<List<u32>> {
+  var neighbors = List.filled(ways_to.size, List<u32>())
+  for to, ways in ways_to {
+    for from, _ in ways {
+      if from == to { continue }
+      neighbors[to].push(from)
+      if not ways_to[from].has(u32(to)) { neighbors[from].push(u32(to)) }
+    }
+  }
+
+  neighbors
 }
 
 data Candidate { station: u32, way: Way }

@@ -22,6 +22,7 @@ import ./rules { are_all_worthwhile, can_be_made, has_station, is_as_good, outco
 import ./stitch { Label, Listing }
 import ./timetable
 import ./tracing { Ride, Step }
+import ./walking { Trip, Walking }
 import ./width { Width }
 import ./windows
 
@@ -45,7 +46,8 @@ pub type Timetable {
   network: AnyNetwork,
   directory: Directory,
   train_names: List<Text>,
-  footpaths: Footpaths,
+  // It's none if there are no walks.
+  walking: Walking?,
   source: ProofOnly<Source>,
 }
   claim timetable.makes_sense(@source.stations, @source.trains)
@@ -68,12 +70,18 @@ type AnyListing = narrow(Listing<u16>) | wide(Listing<u32>)
 // What a poster says about a journey.
 pub data Summary { departs: Time, arrives: Time, changes: Size }
 
-// A journey with its trains, of which there's one more than there are changes.
+// A journey with its trains and walks, in order. There's one more train than there are changes.
 pub data Journey { departs: Time, arrives: Time, changes: Size, legs: List<Leg> }
 
-// A ride on one train. The index is that train's position in the list that the Timetable was built
-// from, which tells apart trains that share a name.
+// A ride on one train, or a walk. The index is that train's position in the list that the Timetable
+// was built from, which tells apart trains that share a name. A walk's train is "walk", and its
+// index is past the end of any list of trains.
 pub data Leg { train: Str, train_index: Size, from: Str, departs: Time, to: Str, arrives: Time }
+
+// Walks have no field of their own, since a new one would break a caller's patterns.
+const no_train = 1 << 32
+
+pub fn Leg.is_walk(self) -> Bool { @train_index == no_train }
 
 pub data NoSuchStation { name: Text }
 
@@ -93,9 +101,16 @@ pub fn Timetable.new(stations: [Station], trains: [Train], walks: [Walk] = []) -
   }
 
   directory = timetable.number_stations(stations)
-  all = Calls(trains, stations, directory)
+  own = Calls(trains, stations, directory)
   footpaths = Footpaths(stations.size, timetable.check_walks(walks, directory))
-  spec source = Source { stations, trains, calls: all }
+  spec source = Source { stations, trains, calls: own }
+  (all, walking): (Calls, Walking?) = if walks.is_empty() {
+    (own, none)
+  } else {
+    on_foot = Walking { calls: own, footpaths }
+    (on_foot.calls_to_search(), on_foot)
+  }
+
   network: AnyNetwork = if width.fits_16_bits(stations.size, all.stations) {
     :narrow(Network<u16>.new(stations, all))
   } else {
@@ -106,7 +121,7 @@ pub fn Timetable.new(stations: [Station], trains: [Train], walks: [Walk] = []) -
     network,
     directory,
     train_names: trains.map(train => train.name),
-    footpaths,
+    walking,
     source: proof_only(source),
   }
 }
@@ -145,7 +160,7 @@ fn Timetable.station_number(self, name: Str) -> u32 fails NoSuchStation {
 // walks lead there within 1,000,000,000 seconds, or if it's the origin.
 pub fn Poster.time_on_foot(self, destination: Str) -> Seconds? fails NoSuchStation {
   station = @timetable.station_number(destination)
-  if station == @origin() { none } else { @timetable.footpaths.time(@origin(), station) }
+  if station == @origin() { none } else { @timetable.walking?.footpaths.time(@origin(), station) }
 }
 
 fn Poster.origin(self) -> u32 {
@@ -183,7 +198,7 @@ fn list_summaries<N: Width>(listing: Listing<N>, station: u32) -> List<Summary> 
   })
 }
 
-// Lists the same journeys as summaries_to, with the trains to take.
+// Lists the same journeys as summaries_to, with the trains and walks to take.
 pub fn Poster.journeys_to(self, destination: Str) -> List<Journey> fails NoSuchStation {
   from self
   claim succeeds == has_station(@stations(), destination)
@@ -273,7 +288,7 @@ fn Timetable.list_journeys<N: Width>(self, listing: Listing<N>, station: u32) ->
     round = listing.rounds[label.round]
     legs = @legs_of(listing, rides[first..=first + Int(round.changes)], label.arrives)
     proof @source.legs_can_be_made(listing, station, label, legs)
-    first += legs.size
+    first += Int(round.changes) + 1
     journeys.push(Journey {
       departs: round.departs,
       arrives: label.arrives,
@@ -287,7 +302,7 @@ fn Timetable.list_journeys<N: Width>(self, listing: Listing<N>, station: u32) ->
   journeys
 }
 
-// Names the trains and stations of one journey's rides. The last one arrives at the given time.
+// Makes one journey's legs from its rides. The last one arrives at the given time.
 inline fn Timetable.legs_of<N: Width>(
   self,
   listing: Listing<N>,
@@ -299,23 +314,84 @@ inline fn Timetable.legs_of<N: Width>(
   claim result.size == rides.size
   claim every at, leg in result { @source.is_leg_of(listing, rides, at, arrives, leg) }
 
-  station_names = @directory.names[..]
-  List.filled_by(rides.size, at => {
-    ride = rides[at]
-    departure = listing.network.departures[ride.departure]
-    Leg {
-      train: @train_names[departure.train],
-      train_index: departure.train,
-      from: station_names[if at == 0 { listing.origin } else { rides[at - 1].to }],
-      departs: departure.time,
-      to: station_names[ride.to],
-      arrives: if at == rides.size - 1 {
-        arrives
-      } else {
-        listing.network.arrival_times[ride.arrival]
-      },
-    }
-  })
+  if @walking is some(walking) {
+    trips = List.filled_by(rides.size, at => trip_of(listing, rides, at, arrives))
+    @legs_with_walks(walking, trips)
+  } else {
+    List.filled_by(rides.size, at => @train_leg(trip_of(listing, rides, at, arrives)))
+  }
+}
+
+inline fn trip_of<N: Width>(listing: Listing<N>, rides: [Ride], at: Int, arrives: Time) -> Trip {
+  ride = rides[at]
+  departure = listing.network.departures[ride.departure]
+  Trip {
+    train: departure.train,
+    from: if at == 0 { listing.origin } else { rides[at - 1].to },
+    departs: departure.time,
+    to: ride.to,
+    arrives: if at == rides.size - 1 {
+      arrives
+    } else {
+      listing.network.arrival_times[ride.arrival]
+    },
+  }
+}
+
+inline fn Timetable.train_leg(self, trip: Trip) -> Leg {
+  from self
+
+  Leg {
+    train: @train_names[trip.train],
+    train_index: trip.train,
+    from: @directory.names[trip.from],
+    departs: trip.departs,
+    to: @directory.names[trip.to],
+    arrives: trip.arrives,
+  }
+}
+
+// Takes each trip's train, and goes on foot by the quickest way wherever that leaves a gap.
+fn Timetable.legs_with_walks(self, walking: Walking, trips: [Trip]) -> List<Leg> {
+  from self
+
+  var legs = List<Leg>(), station = trips[0].from, time = trips[0].departs
+  legs.reserve(trips.size)
+  for trip in trips {
+    aboard = walking.part_aboard(trip)
+    @add_walks(edit legs, walking.footpaths, station, aboard.from, time)
+    legs.push(@train_leg(aboard))
+    (station, time) = (aboard.to, aboard.arrives)
+  }
+
+  @add_walks(edit legs, walking.footpaths, station, trips[trips.size - 1].to, time)
+  legs
+}
+
+fn Timetable.add_walks(
+  self,
+  edit legs: List<Leg>,
+  footpaths: Footpaths,
+  start: u32,
+  end: u32,
+  departs: Time,
+) {
+  from self
+
+  var station = start, time = departs
+  while station != end {
+    walk = footpaths.first_walk(station, end)
+    legs.push(Leg {
+      train: "walk",
+      train_index: no_train,
+      from: @directory.names[station],
+      departs: time,
+      to: @directory.names[walk.to],
+      arrives: time + walk.time,
+    })
+
+    (station, time) = (walk.to, time + walk.time)
+  }
 }
 
 // For claims: what the timetable was built from.

@@ -1,6 +1,7 @@
 import /bench/country { Country }
 import /bench/reference { Reference }
 import ./model
+import ./passenger { is_followed }
 import ./samples {
   Railway, clock, disrupted, ladder, mistyped, rounded, stations, tangle, termini, train, walk,
 }
@@ -353,33 +354,4 @@ test "so can every journey of a roughly rounded timetable, unless it's refused" 
       }
     }
   }
-}
-
-// Follows a journey through the caller's own timetable, as a passenger would. Once they've left a
-// train, its earlier calls are over, whatever the clock says.
-fn is_followed(railway: Railway, origin: Str, destination: Str, journey: Journey) -> Bool {
-  var at = origin, ready = Int(journey.departs), left_at = List.filled(railway.trains.size, 0)
-  for leg in journey.legs {
-    if leg.from != at or leg.departs < ready { return false }
-    index = leg.train_index
-    left_at[index] = end_of_ride(railway.trains[index], left_at[index], leg) else return false
-    at = leg.to
-    ready = leg.arrives + railway.transfer_time(at)
-  }
-
-  at == destination
-    and journey.legs.size == journey.changes + 1
-    and journey.legs[0].departs == journey.departs
-    and journey.legs[journey.changes].arrives == journey.arrives
-}
-
-// Returns the position of the call where a leg ends, if the train still runs it from a given call
-// on.
-fn end_of_ride(train: Train, reached: Int, leg: Leg) -> Int? {
-  if train.name != leg.train { return none }
-  ahead = train.calls[reached..]
-  on = try ahead.find_where(call => call.station == leg.from and call.departs == leg.departs)
-  passed =
-    try ahead[on + 1..].find_where(call => call.station == leg.to and call.arrives == leg.arrives)
-  reached + on + 1 + passed
 }

@@ -8,7 +8,7 @@ const latest_time = 1_000_000_000
 
 pub data Outcome { departs: Int, arrives: Int, changes: Int }
 
-// A passenger who has just got off a train.
+// A passenger who has just got off a train, and may have walked on from it.
 data Passenger { station: Text, departed: Int, arrived: Int }
 
 // Returns the worthwhile journeys to each station that has any, by departure and then by arrival.
@@ -59,7 +59,7 @@ pub fn time_on_foot(railway: Railway, origin: Str, destination: Str) -> Int? {
     .min()
 }
 
-// Returns every way to take one train from a station, at a given time or later.
+// Returns every way to take one train from a station, at a given time or later, and walk on or not.
 fn rides(railway: Railway, station: Str, ready: Int) -> List<Passenger> {
   var found = List<Passenger>()
   for train in railway.trains {
@@ -69,6 +69,10 @@ fn rides(railway: Railway, station: Str, ready: Int) -> List<Passenger> {
       for later in train.calls[at + 1..] {
         arrived = later.arrives else continue
         found.push(Passenger { station: later.station, departed, arrived })
+        for (end, time) in strolls(railway, later.station) {
+          if arrived + time > latest_time { continue }
+          found.push(Passenger { station: end, departed, arrived: arrived + time })
+        }
       }
     }
   }

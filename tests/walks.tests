@@ -1,7 +1,8 @@
 // Walking between stations, as a caller sees it.
-import /journeys { NoSuchStation, Seconds }
+import /journeys { Division, Journey, NoSuchStation, Seconds, Time }
 import /model
-import /samples { Railway, stations, tangle, termini, walk }
+import /passenger { is_followed }
+import /samples { Railway, clock, disrupted, ladder, stations, tangle, termini, train, walk }
 
 const minute = 60
 
@@ -11,6 +12,27 @@ const limit = 1_000_000_000
 fn Railway.time_on_foot(self, origin: Str, destination: Str) -> Seconds? {
   timetable = @timetable()
   timetable.poster(origin).time_on_foot(destination)
+}
+
+fn hours(time: Time) -> Text { "{(time / 3600).zero_pad(2)}:{(time / 60 % 60).zero_pad(2)}" }
+
+fn describe(journey: Journey) -> Text {
+  legs = journey.legs.map(leg => {
+    if leg.is_walk() { "to {leg.to} {hours(leg.departs)}-{hours(leg.arrives)}" } else { leg.train }
+  })
+
+  "{hours(journey.departs)}-{hours(journey.arrives)} ({journey.changes}) {legs.join(", ")}"
+}
+
+// Describes each journey by its times, its changes, its trains' names and where it walks to.
+fn Railway.listed(self, origin: Str, destination: Str, division: Division? = none) -> List<Text> {
+  timetable = @timetable()
+  poster = timetable.poster(origin, division)
+  journeys = poster.journeys_to(destination)
+  expect journeys.all(journey => is_followed(self, origin, destination, journey))
+  expect poster.summaries_to(destination).map(one => (one.departs, one.arrives, one.changes))
+    == journeys.map(one => (one.departs, one.arrives, one.changes))
+  journeys.map(describe)
 }
 
 // Going through Market is quicker than the direct walk.
@@ -48,5 +70,84 @@ test "the times on foot are those from trying every series of walks" (seed: u64)
       expect poster.time_on_foot(station.name)
         == model.time_on_foot(railway, origin.name, station.name)
     }
+  }
+}
+
+test "a walk between trains needs the transfer time where it ends, and not a second more" {
+  var railway = termini()
+  expect railway.listed("Ashby", "Seaton") == ["08:00-09:30 (1) up, to South 08:30-08:40, coast"]
+  railway.walks[0].time += 1
+  expect railway.listed("Ashby", "Seaton")
+    == ["08:00-10:00 (1) up, to South 08:30-08:40, late coast"]
+}
+
+test "a walk goes one way" {
+  railway = Railway { ..termini(), walks: [walk("South", "North", 10 * minute)] }
+  expect railway.listed("Ashby", "Seaton").is_empty()
+}
+
+test "a journey that ends on foot arrives when the walking ends" {
+  expect termini().listed("Ashby", "South") == ["08:00-08:40 (0) up, to South 08:30-08:40"]
+}
+
+test "walks follow one another with no wait" {
+  expect with_market().listed("Ashby", "Market") == ["08:00-08:34 (0) up, to Market 08:30-08:34"]
+  expect with_market().listed("Ashby", "Seaton")
+    == ["08:00-09:30 (1) up, to Market 08:30-08:34, to South 08:34-08:38, coast"]
+}
+
+test "a walk isn't a change, but the train after it is" {
+  var railway = termini()
+  railway.trains.push(train("through", [("Ashby", clock(8, 0)), ("Seaton", clock(9, 45))]))
+  expect railway.listed("Ashby", "Seaton")
+    == ["08:00-09:30 (1) up, to South 08:30-08:40, coast", "08:00-09:45 (0) through"]
+}
+
+test "a journey that would arrive after the latest time doesn't count" {
+  trains = [train("last", [("A", 0), ("B", limit - 1)])]
+  walks = [walk("B", "C", 1), walk("C", "D", 1), walk("B", "E", limit)]
+  railway = Railway { stations: stations("ABCDE", limit), trains, walks }
+  expect railway.listed("A", "C").size == 1
+  expect railway.listed("A", each("D", "E")).is_empty()
+}
+
+test "a train that's named walk is still a train" {
+  trains = [train("walk", [("A", 0), ("B", 10)])]
+  timetable = Railway { stations: stations("ABC"), trains, walks: [walk("B", "C", 5)] }.timetable()
+  poster = timetable.poster("A")
+  expect poster.journeys_to("C")[0].legs.map(leg => (leg.train, leg.is_walk()))
+    == [("walk", false), ("walk", true)]
+}
+
+// The times in the samples are small, so these cuts often fall on a departure.
+type Cut = Int where 0 <= it <= 50
+
+test "it lists what trying every journey finds" (seed: u64, division: Division?) {
+  railway = tangle(seed, 7, 8).with_walks(seed, 10)
+  timetable = railway.timetable()
+  for origin in railway.stations {
+    poster = timetable.poster(origin.name, division)
+    expected = model.worthwhile(railway, origin.name)
+    for station in railway.stations {
+      expect poster.summaries_to(station.name).map(one => {
+        model.Outcome { departs: one.departs, arrives: one.arrives, changes: one.changes }
+      }) == (expected.get(station.name) else [])
+    }
+  }
+}
+
+test "every journey can be made, and is the same however the day is divided" (
+  seed: u64,
+  cuts: List<Cut>,
+) {
+  railway = each(tangle(seed, 15, 40), disrupted(seed), ladder(seed, 50)).with_walks(seed, 20)
+  timetable = railway.timetable()
+  whole = timetable.poster("s0", :evenly(1))
+  divisions: List<Division> = [:at(cuts.map(cut => Time(cut))), :evenly(3), :evenly(1000)]
+  divided = divisions.map(division => timetable.poster("s0", division))
+  for station in railway.stations {
+    journeys = whole.journeys_to(station.name)
+    expect journeys.all(journey => is_followed(railway, "s0", station.name, journey))
+    expect divided.all(poster => poster.journeys_to(station.name) == journeys)
   }
 }

@@ -1,0 +1,38 @@
+// Checks a listed journey against the caller's own timetable.
+import ./journeys { Journey, Leg, Train }
+import ./samples { Railway, walk }
+
+// Follows a journey as a passenger would. Once they've left a train, its earlier calls are over,
+// whatever the clock says.
+pub fn is_followed(railway: Railway, origin: Str, destination: Str, journey: Journey) -> Bool {
+  var at = origin, now = Int(journey.departs), left_at = List.filled(railway.trains.size, 0)
+  for done, leg in journey.legs {
+    if leg.from != at { return false }
+    if leg.is_walk() {
+      is_given = railway.walks.has(walk(leg.from, leg.to, leg.arrives - leg.departs))
+      if not is_given or leg.departs != now { return false }
+    } else {
+      if done > 0 and leg.departs < now + railway.transfer_time(at) { return false }
+      index = leg.train_index
+      left_at[index] = end_of_ride(railway.trains[index], left_at[index], leg) else return false
+    }
+
+    (at, now) = (leg.to, leg.arrives)
+  }
+
+  at == destination
+    and journey.legs.count(leg => not leg.is_walk()) == journey.changes + 1
+    and journey.legs[0].departs == journey.departs
+    and now == journey.arrives
+}
+
+// Returns the position of the call where a leg ends, if the train still runs it from a given call
+// on.
+fn end_of_ride(train: Train, reached: Int, leg: Leg) -> Int? {
+  if train.name != leg.train { return none }
+  ahead = train.calls[reached..]
+  on = try ahead.find_where(call => call.station == leg.from and call.departs == leg.departs)
+  passed =
+    try ahead[on + 1..].find_where(call => call.station == leg.to and call.arrives == leg.arrives)
+  reached + on + 1 + passed
+}
