@@ -107,7 +107,8 @@ pub fn Timetable.new(stations: [Station], trains: [Train], walks: [Walk] = []) -
   (all, walking): (Calls, Walking?) = if walks.is_empty() {
     (own, none)
   } else {
-    on_foot = Walking { calls: own, footpaths }
+    transfer_times = stations.map(station => station.transfer_time)
+    on_foot = Walking { calls: own, transfer_times, footpaths }
     (on_foot.calls_to_search(), on_foot)
   }
 

@@ -15,6 +15,13 @@ data Passenger { station: Text, departed: Int, arrived: Int }
 pub fn worthwhile(railway: Railway, origin: Str) -> Map<Text, List<Outcome>> {
   var all = Map<Text, List<Outcome>>(), seen = Set<Passenger>(), changes = 0
   var passengers = rides(railway, origin, 0)
+  for (station, time) in strolls(railway, origin) {
+    needed = time + railway.transfer_time(station)
+    for ride in rides(railway, station, needed) {
+      passengers.push(Passenger { ..ride, departed: ride.departed - needed })
+    }
+  }
+
   while not passengers.is_empty() {
     var onward = List<Passenger>()
     for passenger in passengers {

@@ -12,7 +12,9 @@ pub fn is_followed(railway: Railway, origin: Str, destination: Str, journey: Jou
       is_given = railway.walks.has(walk(leg.from, leg.to, leg.arrives - leg.departs))
       if not is_given or leg.departs != now { return false }
     } else {
-      if done > 0 and leg.departs < now + railway.transfer_time(at) { return false }
+      ready = if done == 0 { now } else { now + railway.transfer_time(at) }
+      is_first_train = journey.legs[..done].all(earlier => earlier.is_walk())
+      if leg.departs < ready or (is_first_train and leg.departs != ready) { return false }
       index = leg.train_index
       left_at[index] = end_of_ride(railway.trains[index], left_at[index], leg) else return false
     }

@@ -1,14 +1,16 @@
-// Lets the search walk, by giving each train a call wherever its passengers can walk to.
+// Lets the search walk, by giving each train a call wherever its passengers can walk to or from.
 //
 // A train that arrives at North at 08:30, ten minutes' walk from South, also sets down at South at
 // 08:40. The search treats that like any other call, so a passenger who boards there needs South's
-// transfer time. The train's times may no longer be in order, but a search never compares them.
+// transfer time. One that leaves South at 08:43, where that's three minutes, also picks up at North
+// at 08:30, for journeys that begin on foot. A train's times may then be out of order, but a search
+// only compares those at one station.
 import ./calls { Calls, Times, no_time }
 import ./footpaths { Footpaths }
-import ./timetable { Time }
+import ./timetable { Seconds, Time }
 
 // The calls are the trains' own.
-pub data Walking { calls: Calls, footpaths: Footpaths }
+pub data Walking { calls: Calls, transfer_times: List<Seconds>, footpaths: Footpaths }
 
 // A passenger's way from one station to another by one train.
 pub data Trip { train: u32, from: u32, departs: Time, to: u32, arrives: Time }
@@ -17,6 +19,14 @@ pub data Trip { train: u32, from: u32, departs: Time, to: u32, arrives: Time }
 fn Walking.arrival_at(self, call: Int, station: u32) -> Time? {
   arrives = try Time.of(@calls.times[call].arrives)
   Time.of(arrives + try @footpaths.time(@calls.stations[call], station))
+}
+
+// Returns when someone has to leave a station, to board at a call.
+fn Walking.departure_from(self, call: Int, station: u32) -> Time? {
+  departs = try Time.of(@calls.times[call].departs)
+  boarded_at = @calls.stations[call]
+  if station == boarded_at { return departs }
+  Time.of(departs - @transfer_times[boarded_at] - try @footpaths.time(station, boarded_at))
 }
 
 // A call to search, and the train's own call that it stands for.
@@ -39,7 +49,8 @@ pub fn Walking.calls_to_search(self) -> Calls {
   }
 }
 
-// The added calls come before the train's own, so nobody can use one without riding the train.
+// Setting down comes before the train's own call, and picking up comes after it. So nobody can get
+// from one of these to another without riding the train.
 fn Walking.add_stops(self, edit stops: List<Stop>, call: u32) {
   (station, own) = (@calls.stations[call], @calls.times[call])
   for other in @footpaths.neighbors_of(station) {
@@ -49,12 +60,27 @@ fn Walking.add_stops(self, edit stops: List<Stop>, call: u32) {
   }
 
   stops.push(Stop { station, times: own, call })
+  for other in @footpaths.neighbors_of(station) {
+    departs = @departure_from(call, other) else continue
+    times = Times { ..own, arrives: no_time, departs: i32(departs) }
+    stops.push(Stop { station: other, times, call })
+  }
 }
 
 // Returns the part of a trip that's spent on the train. If there's a choice, it's the longest.
 pub fn Walking.part_aboard(self, trip: Trip) -> Trip {
-  if @footpaths.neighbors_of(trip.to).is_empty() { return trip }
-  var off = @calls.train_starts[trip.train + 1] - 1
+  if @footpaths.neighbors_of(trip.from).is_empty() and @footpaths.neighbors_of(trip.to).is_empty() {
+    return trip
+  }
+
+  var on = @calls.train_starts[trip.train], off = @calls.train_starts[trip.train + 1] - 1
+  while @departure_from(on, trip.from) != trip.departs { on += 1 }
   while @arrival_at(off, trip.to) != trip.arrives { off -= 1 }
-  Trip { ..trip, to: @calls.stations[off], arrives: @calls.times[off].arrives }
+  Trip {
+    train: trip.train,
+    from: @calls.stations[on],
+    departs: @calls.times[on].departs,
+    to: @calls.stations[off],
+    arrives: @calls.times[off].arrives,
+  }
 }

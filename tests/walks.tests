@@ -103,6 +103,53 @@ test "a walk isn't a change, but the train after it is" {
     == ["08:00-09:30 (1) up, to South 08:30-08:40, coast", "08:00-09:45 (0) through"]
 }
 
+fn from_north() -> List<Text> {
+  [
+    "08:30-09:30 (0) to South 08:30-08:40, coast",
+    "09:00-10:00 (0) to South 09:00-09:10, late coast",
+  ]
+}
+
+test "a journey that begins on foot sets out as late as it can" {
+  expect termini().listed("North", "Seaton") == from_north()
+  expect with_market().listed("North", "Seaton") == [
+    "08:32-09:30 (0) to Market 08:32-08:36, to South 08:36-08:40, coast",
+    "09:02-10:00 (0) to Market 09:02-09:06, to South 09:06-09:10, late coast",
+  ]
+
+  expect with_market().listed("Market", "Seaton") == [
+    "08:36-09:30 (0) to South 08:36-08:40, coast",
+    "09:06-10:00 (0) to South 09:06-09:10, late coast",
+  ]
+}
+
+test "walking alone is never listed" { expect with_market().listed("North", "South").is_empty() }
+
+test "it competes with a train from the origin by when the walking starts" {
+  division = each(Division.evenly(1), :at([clock(8, 30), clock(8, 31), clock(8, 43)]))
+  var railway = termini()
+  railway.trains.push(train("slow", [("North", clock(8, 29)), ("Seaton", clock(9, 30))]))
+  expect railway.listed("North", "Seaton", division) == from_north()
+  railway.trains[3] = train("slow", [("North", clock(8, 31)), ("Seaton", clock(9, 30))])
+  expect railway.listed("North", "Seaton", division) == ["08:31-09:30 (0) slow", from_north()[1]]
+}
+
+test "a journey that would depart before time 0 doesn't count" {
+  var railway = termini()
+  railway.trains.push(train("night", [("South", clock(0, 12)), ("Seaton", clock(1, 0))]))
+  expect railway.listed("North", "Seaton") == from_north()
+  railway.trains[3] = train("night", [("South", clock(0, 13)), ("Seaton", clock(1, 0))])
+  expect railway.listed("North", "Seaton")
+    == ["00:00-01:00 (0) to South 00:00-00:10, night"] + from_north()
+}
+
+test "a train isn't listed for passing through, on a way that's all on foot" {
+  trains = [train("passing", [("X", 0), ("B", 100), ("Y", 200)])]
+  walks = [walk("A", "B", 10), walk("B", "C", 10)]
+  railway = Railway { stations: stations("ABCXY"), trains, walks }
+  expect railway.listed("A", each("B", "C")).is_empty()
+}
+
 test "a journey that would arrive after the latest time doesn't count" {
   trains = [train("last", [("A", 0), ("B", limit - 1)])]
   walks = [walk("B", "C", 1), walk("C", "D", 1), walk("B", "E", limit)]
