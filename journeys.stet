@@ -160,7 +160,10 @@ fn Timetable.station_number(self, name: Str) -> u32 fails NoSuchStation {
 // Returns the least time in which a passenger can walk all the way to a station. It's none if no
 // walks lead there within 1,000,000,000 seconds, or if it's the origin.
 pub fn Poster.time_on_foot(self, destination: Str) -> Seconds? fails NoSuchStation {
-  station = @timetable.station_number(destination)
+  @time_on_foot_to(@timetable.station_number(destination))
+}
+
+fn Poster.time_on_foot_to(self, station: u32) -> Seconds? {
   if station == @origin() { none } else { @timetable.walking?.footpaths.time(@origin(), station) }
 }
 
@@ -171,8 +174,8 @@ fn Poster.origin(self) -> u32 {
   }
 }
 
-// Lists the journeys to a station, by departure and then by arrival. It's empty if no train or
-// series of trains goes there, or if it's the origin.
+// Lists the journeys to a station, by departure and then by arrival. Each has a train, and is
+// quicker than walking all the way. It's empty if there's no such journey, or if it's the origin.
 pub fn Poster.summaries_to(self, destination: Str) -> List<Summary> fails NoSuchStation {
   claim succeeds == has_station(@stations(), destination)
   claim terminates
@@ -183,10 +186,16 @@ pub fn Poster.summaries_to(self, destination: Str) -> List<Summary> fails NoSuch
   }
 
   station = @timetable.station_number(destination)
-  match @listing {
+  var summaries = match @listing {
     :narrow(listing) => list_summaries(listing, station)
     :wide(listing) => list_summaries(listing, station)
   }
+
+  if @time_on_foot_to(station) is some(on_foot) {
+    summaries.retain(summary => summary.arrives - summary.departs < on_foot)
+  }
+
+  summaries
 }
 
 fn list_summaries<N: Width>(listing: Listing<N>, station: u32) -> List<Summary> {
@@ -235,10 +244,16 @@ pub fn Poster.journeys_to(self, destination: Str) -> List<Journey> fails NoSuchS
   claim if succeeds and destination == @origin_name() { result.is_empty() }
 
   station = @timetable.station_number(destination)
-  match @listing {
+  var journeys = match @listing {
     :narrow(listing) => @timetable.list_journeys(listing, station)
     :wide(listing) => @timetable.list_journeys(listing, station)
   }
+
+  if @time_on_foot_to(station) is some(on_foot) {
+    journeys.retain(journey => journey.arrives - journey.departs < on_foot)
+  }
+
+  journeys
 }
 
 // However the day is divided, the lists have the same times and changes. That they also have the

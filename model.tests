@@ -41,7 +41,10 @@ pub fn worthwhile(railway: Railway, origin: Str) -> Map<Text, List<Outcome>> {
     changes += 1
   }
 
-  Map.of_pairs(all.map((station, outcomes) => (station, unbeaten(outcomes))))
+  Map.of_pairs(all.map((station, outcomes) => {
+    on_foot = time_on_foot(railway, origin, station) else Int.max_value()
+    (station, unbeaten(outcomes.filter(one => one.arrives - one.departs < on_foot)))
+  }))
 }
 
 // Returns where every series of one or more walks from a station ends, and how long it takes. None

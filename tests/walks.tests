@@ -125,7 +125,17 @@ test "a journey that begins on foot sets out as late as it can" {
 
 test "walking alone is never listed" { expect with_market().listed("North", "South").is_empty() }
 
-test "it competes with a train from the origin by when the walking starts" {
+test "walking all the way drops every journey that takes as long or longer" {
+  var railway = termini()
+  railway.trains.push(train("as long", [("North", clock(12, 0)), ("South", clock(12, 10))]))
+  railway.trains.push(train("quicker", [("North", clock(13, 0)), ("South", clock(13, 9))]))
+  expect railway.time_on_foot("North", "South") == 10 * minute
+  expect railway.listed("North", "South") == ["13:00-13:09 (0) quicker"]
+  (origin, destination) = each(("South", "North"), ("North", "Seaton"), ("North", "North"))
+  expect railway.time_on_foot(origin, destination) is none
+}
+
+test "setting out on foot competes with a train from the origin" {
   division = each(Division.evenly(1), :at([clock(8, 30), clock(8, 31), clock(8, 43)]))
   var railway = termini()
   railway.trains.push(train("slow", [("North", clock(8, 29)), ("Seaton", clock(9, 30))]))
