@@ -2,7 +2,7 @@
 //
 // Local trains call everywhere, regional ones at every third station, and intercity ones at every
 // ninth. Each kind runs in both directions along the rows and the columns, from 05:00 to midnight.
-import journeys { Call, Station, Train }
+import journeys { Call, Station, Train, Walk }
 import random { Rng }
 
 pub data Country { stations: List<Station>, trains: List<Train> }
@@ -31,6 +31,44 @@ pub fn Country.new(side: Size, seed: Int) -> Country {
   }
 
   Country { stations, trains }
+}
+
+// Makes 1,000 walks that join neighbors in groups of two to four, and then a city of this many
+// stations around the middle of the grid. In each group, there's a walk from every station to every
+// other. The small groups are on regional and intercity lines, so they're busier than most.
+pub fn walks_for(side: Size, city_size: Size, seed: Int) -> List<Walk> {
+  var rng = random.new(seed), walks = List<Walk>()
+  middle = side / 2
+  city = List
+    .filled_by(side * side, n => (n / side, n % side))
+    .sorted_by(((row, column)) => (row - middle).pow(2) + (column - middle).pow(2))
+    .first_items(city_size)
+    .list()
+
+  var corners = List.filled_by((side / 3).pow(2), n => (n / (side / 3) * 3, n % (side / 3) * 3))
+  rng.shuffle(edit corners)
+  for (row, column) in corners {
+    square = [(row, column), (row, column + 1), (row + 1, column), (row + 1, column + 1)]
+    group = square[..rng.between(2, 4)]
+    if walks.size + group.size * (group.size - 1) <= 1000 and not group.any(one => city.has(one)) {
+      add_walks(edit walks, edit rng, group)
+    }
+  }
+
+  add_walks(edit walks, edit rng, city)
+  walks
+}
+
+// The times aren't whole minutes, so few journeys that begin on foot depart together.
+fn add_walks(edit walks: List<Walk>, edit rng: Rng, group: [(Int, Int)]) {
+  names = group.map(((row, column)) => station_name(row, column))
+  for from in names {
+    for to in names {
+      if from != to {
+        walks.push(Walk { from, to, time: rng.between(2 * 60, 15 * 60) })
+      }
+    }
+  }
 }
 
 // Covers a row or a column with lines, each of which starts where the last one ends.

@@ -1,6 +1,7 @@
 // Times a reprint after engineering work: one timetable, and then 100 posters, one after another.
-import journeys { Poster, Timetable }
-import ./country { Country, station_name }
+// Given a number, it adds 1,000 walks in small groups, and a group of that many stations.
+import journeys { Poster, Timetable, Walk }
+import ./country { Country, station_name, walks_for }
 
 const side = 91
 
@@ -30,8 +31,13 @@ fn Tally.read_journeys(edit self, poster: Poster, destination: Str) {
 
 fn main() {
   railway = Country(side, 1)
+  walks: List<Walk> = match Env.args() {
+    [] => []
+    [size, ..] => walks_for(side, size.to_int() else panic("{size} isn't a number"), 1)
+  }
+
   start = Clock.monotonic()
-  timetable = Timetable(railway.stations, railway.trains)
+  timetable = Timetable(railway.stations, railway.trains, walks)
   preparing = Clock.monotonic() - start
 
   var tally = Tally {}, searching = 0s, summarizing = 0s, tracing = 0s

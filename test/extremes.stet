@@ -1,6 +1,6 @@
 // Checks railways on each side of the size where stations and slots stop fitting in 16 bits, and
 // one with a very long train.
-import journeys { Call, Station, Summary, Timetable, Train }
+import journeys { Call, Station, Summary, Timetable, Train, Walk }
 
 fn check(is_true: Bool, rule: Str) {
   if not is_true { panic("this isn't so: {rule}") }
@@ -67,8 +67,30 @@ fn check_long_train(count: Size, arrives: Int) {
   check(timetable.poster("0").summaries_to(last) == expected, "a long train is ridden to its end")
 }
 
+// No train calls at the square, but walking gives it two calls for each of the junction's.
+fn check_busy_square(count: Size) {
+  trains = List.filled_by(count, n => Train {
+    name: "through",
+    calls: [Call("0", none, n), Call("1", n + 10, n + 10), Call("2", n + 20, none)],
+  })
+
+  walks = [Walk { from: "1", to: "3", time: 2 }, Walk { from: "3", to: "1", time: 2 }]
+  timetable = Timetable(numbered_stations(4), trains, walks)
+  inward = List.filled_by(count, n => Summary { departs: n, arrives: n + 12, changes: 0 })
+  check(timetable.poster("0").summaries_to("3") == inward, "every train leads to a busy square")
+
+  poster = timetable.poster("3")
+  outward = List.filled_by(count, n => (n + 7, n + 10, n))
+  taken = poster.journeys_to("2").map(one => {
+    (Int(one.departs), Int(one.legs[1].departs), Int(one.legs[1].train_index))
+  })
+
+  check(taken == outward, "and every train can be caught from there")
+}
+
 fn main() {
   for count in [65_535, 65_536, 65_537] { check_long_line(count) }
   for count in [32_767, 32_768, 32_769, 70_000] { check_busy_junction(count) }
+  for count in [16_383, 16_384, 40_000] { check_busy_square(count) }
   for arrives in [0, 1] { check_long_train(1_000_000, arrives) }
 }

@@ -1,7 +1,7 @@
 // Checks posters for a national railway. Unlike the other tests, this one runs on real threads.
 import journeys { Division, Poster, Timetable }
 import parallel
-import /bench/country { Country, station_name }
+import /bench/country { Country, station_name, walks_for }
 import /bench/plain
 import /bench/reference { Reference }
 
@@ -52,4 +52,27 @@ fn main() {
   })
 
   check(not unchanged.has(false), "the untuned search lists the same trains")
+  check_walking(railway)
+}
+
+// The hub is in a group of twenty stations, and the town is in one of the small groups.
+fn check_walking(railway: Country) {
+  walks = walks_for(91, 20, 1)
+  check(walks.size == 1000 + 20 * 19, "there are 1,000 walks, and a group of twenty")
+  (hub, town) = (station_name(45, 45), walks[0].to)
+
+  start = Clock.monotonic()
+  timetable = Timetable(railway.stations, railway.trains, walks)
+  poster = timetable.poster(hub)
+  check(Clock.monotonic() - start < time_limit, "a poster with walks takes seconds at most")
+
+  agreed = parallel.map(divisions, division => {
+    are_identical(railway, poster, timetable.poster(hub, division))
+  })
+
+  check(not agreed.has(false), "the walks are identical however the day is divided")
+
+  from_town = timetable.poster(town)
+  listed = railway.stations.map(station => from_town.summaries_to(station.name))
+  check(listed == plain.summaries_from(railway, town, walks), "the plain search walks the same")
 }
