@@ -92,8 +92,10 @@ NoSuchStation is Shown {
 pub fn Timetable.new(stations: [Station], trains: [Train], walks: [Walk] = []) -> Timetable
     fails TimetableError {
   // A timetable is refused exactly when it makes no sense, and the reason is true of it.
-  claim succeeds == timetable.makes_sense(stations, trains)
-  claim if fails problem { timetable.is_wrong_with(problem, stations, trains) }
+  claim succeeds
+    == (timetable.makes_sense(stations, trains)
+      and timetable.are_good_walks(walks, timetable.names_of(stations)))
+  claim if fails problem { timetable.is_wrong_with(problem, stations, trains, walks) }
   claim if succeeds { result.stations() == stations and result.trains() == trains }
 
   if not timetable.is_within_limits(stations, trains) {

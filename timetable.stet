@@ -204,8 +204,19 @@ fn first_instant_run(calls: [Call], called_at: [u32], stations: [Station]) -> In
 
 // Checks the walks, and numbers their stations.
 internal fn check_walks(walks: [Walk], numbers: Directory) -> List<Link> fails TimetableError {
+  claim succeeds == are_good_walks(walks, numbers.names)
+  claim if succeeds { are_links_of(result, walks, numbers.names) }
+  claim if fails problem { is_true_of_walks(problem, walks, numbers.names) }
+
   var links = List<Link>(), joined = Set<(u32, u32)>()
   for index, walk in walks {
+    invariant are_links_of(links, walks[..index], numbers.names)
+    invariant every done in 0..index { fault_of(walks, done, numbers.names) is none }
+    invariant every link in links { joined.has((link.from, link.to)) }
+    invariant every pair in joined {
+      any link in links { pair == (link.from, link.to) }
+    }
+
     from = numbers.number_of(walk.from) else fail bad_walk(walk, index, :unknown_station(walk.from))
     to = numbers.number_of(walk.to) else fail bad_walk(walk, index, :unknown_station(walk.to))
     if from == to { fail bad_walk(walk, index, :goes_nowhere) }
@@ -228,10 +239,20 @@ pub spec fn makes_sense(stations: [Station], trains: [Train]) -> Bool {
   have_own_names(stations) and every train in trains { can_run(train, stations) }
 }
 
-// A repeated station is reported before any train.
-pub spec fn is_wrong_with(problem: TimetableError, stations: [Station], trains: [Train]) -> Bool {
+pub spec fn are_good_walks(walks: [Walk], names: [Text]) -> Bool {
+  every index in 0..walks.size { fault_of(walks, index, names) is none }
+}
+
+// A repeated station is reported before any train, and a train before any walk.
+pub spec fn is_wrong_with(
+  problem: TimetableError,
+  stations: [Station],
+  trains: [Train],
+  walks: [Walk],
+) -> Bool {
   is_true_of_stations(problem, stations)
     or (have_own_names(stations) and is_true_of_trains(problem, trains, stations))
+    or (makes_sense(stations, trains) and is_true_of_walks(problem, walks, names_of(stations)))
 }
 
 pub spec fn names_of(stations: [Station]) -> [Text] { stations.map(station => station.name) }
@@ -300,6 +321,40 @@ spec fn is_true_of_train(
       and any at in 0..train.calls.size {
         names_call(bad, train, index, at) and starts_first_instant_run(train.calls, stations, at)
       }
+  }
+}
+
+// The problem is the first fault of the first bad walk.
+spec fn is_true_of_walks(problem: TimetableError, walks: [Walk], names: [Text]) -> Bool {
+  problem is :bad_walk(bad)
+    and walks.get(bad.walk_index) is some(walk)
+    and walk.from == bad.from
+    and walk.to == bad.to
+    and fault_of(walks, bad.walk_index, names) == bad.fault
+    and every earlier in 0..bad.walk_index { fault_of(walks, earlier, names) is none }
+}
+
+spec fn fault_of(walks: [Walk], index: Int, names: [Text]) -> WalkFault? {
+  walk = try walks.get(index)
+  if not names.has(walk.from) { return :unknown_station(walk.from) }
+  if not names.has(walk.to) { return :unknown_station(walk.to) }
+  if walk.from == walk.to { return :goes_nowhere }
+  if walk.time == 0 { return :takes_no_time }
+  is_repeat = any earlier in 0..index {
+    walks[earlier].from == walk.from and walks[earlier].to == walk.to
+  }
+
+  if is_repeat { :given_twice } else { none }
+}
+
+internal spec fn are_links_of(links: [Link], walks: [Walk], names: [Text]) -> Bool {
+  links.size == walks.size and every at, link in links {
+    link.from < names.size
+      and link.to < names.size
+      and names[link.from] == walks[at].from
+      and names[link.to] == walks[at].to
+      and link.time == walks[at].time
+      and link.time > 0
   }
 }
 
