@@ -5,8 +5,11 @@
 // transfer time. One that leaves South at 08:43, where that's three minutes, also picks up at North
 // at 08:30, for journeys that begin on foot. A train's times may then be out of order, but a search
 // only compares those at one station.
-import ./calls { Calls, Times, no_time }
+part proofs/walking
+
+import ./calls { Calls, Times, end_of_line, no_time }
 import ./footpaths { Footpaths }
+import ./groups
 import ./timetable { Seconds, Time }
 
 // The calls are the trains' own.
@@ -17,12 +20,18 @@ pub data Trip { train: u32, from: u32, departs: Time, to: u32, arrives: Time }
 
 // Returns when someone who gets off at a call can be at a station.
 fn Walking.arrival_at(self, call: Int, station: u32) -> Time? {
+  proved require @is_valid(), 0 <= call < @calls.times.size
+  claim result == Time.of(@arrives_at(call, station))
+
   arrives = try Time.of(@calls.times[call].arrives)
   Time.of(arrives + try @footpaths.time(@calls.stations[call], station))
 }
 
 // Returns when someone has to leave a station, to board at a call.
 fn Walking.departure_from(self, call: Int, station: u32) -> Time? {
+  proved require @is_valid(), 0 <= call < @calls.times.size
+  claim result == Time.of(@departs_from(call, station))
+
   departs = try Time.of(@calls.times[call].departs)
   boarded_at = @calls.stations[call]
   if station == boarded_at { return departs }
@@ -34,33 +43,66 @@ data Stop { station: u32, times: Times, call: u32 }
 
 // Returns the trains' calls, with those that walking adds.
 pub fn Walking.calls_to_search(self) -> Calls {
+  proved require @is_valid()
+  claim @is_searched_by(result)
+
   var stops = List<Stop>()
   for call in 0..@calls.times.size {
+    invariant @are_stops(stops, call) and stops.size <= timetable.size_limit
+
+    spec before = stops
     @add_stops(edit stops, u32(call))
+    proof @stops_are_added(before, call, stops)
     if stops.size > timetable.size_limit { panic("a timetable has room for two billion calls") }
   }
 
-  Calls {
+  all = Calls {
     train_starts: @calls.train_starts.map(
       start => stops.partition_point(stop => stop.call < start)
     ),
     stations: stops.map(stop => stop.station),
     times: stops.map(stop => stop.times),
   }
+
+  proof @stops_are_searched(stops, all)
+  all
 }
 
 // Setting down comes before the train's own call, and picking up comes after it. So nobody can get
 // from one of these to another without riding the train.
 fn Walking.add_stops(self, edit stops: List<Stop>, call: u32) {
+  spec first = old stops.size
+  proved require @is_valid(), call < @calls.times.size
+  claim first <= stops.size and stops[..first] == old stops and @stand_for(stops, first, call)
+
   (station, own) = (@calls.stations[call], @calls.times[call])
-  for other in @footpaths.neighbors_of(station) {
+  neighbors = @footpaths.neighbors_of(station)
+  for done, other in neighbors {
+    invariant first <= stops.size and stops[..first] == old stops
+    invariant every at in first..stops.size {
+      stops[at].call == call and @is_stop(stops[at]) and stops[at].times.departs == no_time
+    }
+
+    invariant every earlier in neighbors[..done] { @sets_down(stops, call, earlier) }
+
     arrives = @arrival_at(call, other) else continue
     times = Times { ..own, arrives: i32(arrives), departs: no_time }
     stops.push(Stop { station: other, times, call })
   }
 
   stops.push(Stop { station, times: own, call })
-  for other in @footpaths.neighbors_of(station) {
+  spec middle = stops
+  for done, other in neighbors {
+    invariant middle.size <= stops.size and stops[..middle.size] == middle
+    invariant every at in middle.size..stops.size {
+      stops[at].call == call
+        and @is_stop(stops[at])
+        and stops[at].times.arrives == no_time
+        and own.departs >= 0
+    }
+
+    invariant every earlier in neighbors[..done] { @picks_up(stops, call, earlier) }
+
     departs = @departure_from(call, other) else continue
     times = Times { ..own, arrives: no_time, departs: i32(departs) }
     stops.push(Stop { station: other, times, call })
@@ -69,13 +111,30 @@ fn Walking.add_stops(self, edit stops: List<Stop>, call: u32) {
 
 // Returns the part of a trip that's spent on the train. If there's a choice, it's the longest.
 pub fn Walking.part_aboard(self, trip: Trip) -> Trip {
+  proved require @is_valid(), @serves(trip)
+  claim terminates
+  claim runs(@calls, result) and @is_part_of(result, trip)
+
+  spec ends = @ends_of(trip)
   if @footpaths.neighbors_of(trip.from).is_empty() and @footpaths.neighbors_of(trip.to).is_empty() {
     return trip
   }
 
-  var on = @calls.train_starts[trip.train], off = @calls.train_starts[trip.train + 1] - 1
-  while @departure_from(on, trip.from) != trip.departs { on += 1 }
-  while @arrival_at(off, trip.to) != trip.arrives { off -= 1 }
+  var on = @calls.train_starts[trip.train], off = @calls.train_starts[Int(trip.train) + 1] - 1
+  while @departure_from(on, trip.from) != trip.departs {
+    invariant @calls.train_starts[trip.train] <= on <= ends.0
+    decreases ends.0 - on
+
+    on += 1
+  }
+
+  while @arrival_at(off, trip.to) != trip.arrives {
+    invariant ends.1 <= off < @calls.train_starts[trip.train + 1]
+    decreases off
+
+    off -= 1
+  }
+
   Trip {
     train: trip.train,
     from: @calls.stations[on],

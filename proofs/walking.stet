@@ -1,0 +1,269 @@
+// Why the calls that are searched offer just the trips that riding and walking do.
+part of walking
+
+pub spec fn Walking.is_valid(self) -> Bool {
+  @calls.are_in_trains(@transfer_times.size)
+    and @calls.times.size <= timetable.size_limit
+    and @footpaths.station_count == @transfer_times.size
+}
+
+pub spec fn Walking.transfer_time(self, station: u32) -> Int { @transfer_times.get(station) else 0 }
+
+// How long it takes from setting out to boarding a first train.
+pub spec fn Walking.lead(self, from: u32, to: u32) -> Int {
+  if from == to { 0 } else { @footpaths.distance(from, to) + @transfer_time(to) }
+}
+
+// These two are outside the range of times if there's no such way.
+pub spec fn Walking.arrives_at(self, call: Int, station: u32) -> Int {
+  own = @calls.times.get(call) else return no_time
+  if own.arrives < 0 { return no_time }
+  own.arrives + @footpaths.distance(@calls.stations.get(call) else 0, station)
+}
+
+pub spec fn Walking.departs_from(self, call: Int, station: u32) -> Int {
+  own = @calls.times.get(call) else return no_time
+  own.departs - @lead(station, @calls.stations.get(call) else 0)
+}
+
+// The train makes both of these calls, in this order.
+pub spec fn is_ride(all: Calls, train: Int, on: Int, off: Int) -> Bool {
+  0 <= on < off < min(all.times.size, all.stations.size)
+    and all.times[on].train == train
+    and all.times[off].train == train
+}
+
+pub spec fn runs_between(all: Calls, trip: Trip, on: Int, off: Int) -> Bool {
+  is_ride(all, trip.train, on, off)
+    and all.stations[on] == trip.from
+    and all.times[on].departs == trip.departs
+    and all.stations[off] == trip.to
+    and all.times[off].arrives == trip.arrives
+}
+
+// The trip is from one of these calls to another, with no walking.
+pub spec fn runs(all: Calls, trip: Trip) -> Bool {
+  any on in 0..all.times.size {
+    any off in 0..all.times.size { runs_between(all, trip, on, off) }
+  }
+}
+
+pub spec fn Walking.serves_between(self, trip: Trip, on: Int, off: Int) -> Bool {
+  is_ride(@calls, trip.train, on, off)
+    and @departs_from(on, trip.from) == trip.departs
+    and @arrives_at(off, trip.to) == trip.arrives
+}
+
+// The trip is a ride, with the quickest way on foot to its start and from its end.
+pub spec fn Walking.serves(self, trip: Trip) -> Bool {
+  any on in 0..@calls.times.size {
+    any off in 0..@calls.times.size { @serves_between(trip, on, off) }
+  }
+}
+
+// Where a passenger can board and get off, to make the trip.
+pub spec fn Walking.ends_of(self, trip: Trip) -> (Int, Int) {
+  opaque
+
+  claim @serves(trip) == @serves_between(trip, result.0, result.1)
+
+  all = range_list(0, @calls.times.size)
+  on = all.first_where(call => any off in all { @serves_between(trip, call, off) }) else 0
+  (on, all.first_where(off => @serves_between(trip, on, off)) else 0)
+}
+
+pub spec fn Walking.is_part_of(self, aboard: Trip, trip: Trip) -> Bool {
+  aboard.train == trip.train
+    and aboard.departs == trip.departs + @lead(trip.from, aboard.from)
+    and aboard.arrives + @footpaths.distance(aboard.to, trip.to) == trip.arrives
+}
+
+pub spec fn Walking.is_searched_by(self, all: Calls) -> Bool {
+  all.are_in_trains(@transfer_times.size)
+    and all.times.size <= timetable.size_limit
+    and all.train_starts.size == @calls.train_starts.size
+    and @has_same_trips(all)
+}
+
+pub spec fn Walking.has_same_trips(self, all: Calls) -> Bool {
+  opaque
+
+  every trip: Trip { runs(all, trip) == @serves(trip) }
+}
+
+pub proof fn Walking.knows_trip(self, all: Calls, trip: Trip) {
+  require @has_same_trips(all)
+  claim runs(all, trip) == @serves(trip)
+}
+
+pub proof fn Walking.no_walks_add_nothing(self) {
+  require @is_valid(), @footpaths.links.is_empty()
+  claim @is_searched_by(@calls)
+
+  prove every trip: Trip { runs(@calls, trip) == @serves(trip) } by {
+    prove every on in 0..@calls.times.size {
+      every off in 0..@calls.times.size {
+        runs_between(@calls, trip, on, off) == @serves_between(trip, on, off)
+      }
+    } by {
+      unfold @footpaths.distance(trip.from, @calls.stations[on])
+      unfold @footpaths.distance(@calls.stations[off], trip.to)
+    }
+  }
+}
+
+// Each time that the stop has is one that its call gives at that station.
+spec fn Walking.is_stop(self, stop: Stop) -> Bool {
+  @calls.times.get(stop.call) is some(own)
+    and stop.station < @transfer_times.size
+    and stop.times.train == own.train
+    and (stop.times.arrives == no_time or own.arrives != no_time)
+    and (stop.times.departs != end_of_line or own.departs == end_of_line)
+    and (stop.times.arrives < 0 or stop.times.arrives == @arrives_at(stop.call, stop.station))
+    and (stop.times.departs < 0 or stop.times.departs == @departs_from(stop.call, stop.station))
+}
+
+spec fn Walking.sets_down(self, stops: [Stop], call: Int, station: u32) -> Bool {
+  time = @arrives_at(call, station)
+  Time.of(time) is none or any stop in stops {
+    stop.call == call and stop.station == station and stop.times.arrives == time
+  }
+}
+
+spec fn Walking.picks_up(self, stops: [Stop], call: Int, station: u32) -> Bool {
+  time = @departs_from(call, station)
+  time < 0 or any stop in stops {
+    stop.call == call and stop.station == station and stop.times.departs == time
+  }
+}
+
+// A call's own stop is there, and so is each that walking adds.
+spec fn Walking.covers(self, stops: [Stop], call: Int) -> Bool {
+  opaque
+
+  (any stop in stops { stop.call == call and @calls.times.get(call) == stop.times })
+    and every station: u32 {
+      @sets_down(stops, call, station) and @picks_up(stops, call, station)
+    }
+}
+
+// Nobody can ride between two stops of one call, and the train doesn't end at the first.
+spec fn is_before(first: Stop, second: Stop) -> Bool {
+  first.call < second.call
+    or (first.call == second.call
+      and first.times.departs != end_of_line
+      and (first.times.departs < 0 or second.times.arrives < 0))
+}
+
+// The stops from `first` on are those of this call.
+spec fn Walking.stand_for(self, stops: [Stop], first: Size, call: Int) -> Bool {
+  @covers(stops, call) and every j in first..stops.size {
+    stops[j].call == call
+      and @is_stop(stops[j])
+      and every i in first..j { is_before(stops[i], stops[j]) }
+  }
+}
+
+// They're the stops of the first `count` calls.
+spec fn Walking.are_stops(self, stops: [Stop], count: Int) -> Bool {
+  (every call in 0..count { @covers(stops, call) }) and every j, stop in stops {
+    stop.call < count and @is_stop(stop) and every i in 0..j { is_before(stops[i], stop) }
+  }
+}
+
+proof fn Walking.stops_are_added(self, before: [Stop], call: Size, stops: [Stop]) {
+  require @are_stops(before, call),
+    before.size <= stops.size <= 1 << 48,
+    stops[..before.size] == before
+  require @stand_for(stops, before.size, call)
+  claim @are_stops(stops, call + 1)
+
+  prove every stop in before { stops.has(stop) }
+  prove every earlier in 0..call { @covers(stops, earlier) } by {
+    unfold @covers(before, earlier)
+    unfold @covers(stops, earlier)
+  }
+}
+
+// Each train has the stops of its own calls.
+spec fn Walking.is_made_of(self, all: Calls, stops: [Stop]) -> Bool {
+  all.stations.size == stops.size
+    and all.times.size == stops.size
+    and all.train_starts.size == @calls.train_starts.size
+    and (every at, stop in stops {
+      all.stations[at] == stop.station and all.times[at] == stop.times
+    })
+    and every train, start in all.train_starts {
+      0 <= start <= stops.size
+        and every at, stop in stops { (at < start) == (stop.call < @calls.train_starts[train]) }
+    }
+}
+
+proof fn Walking.stops_are_searched(self, stops: [Stop], all: Calls) {
+  require @is_valid(), @are_stops(stops, @calls.times.size), stops.size <= timetable.size_limit
+  require @is_made_of(all, stops)
+  claim @is_searched_by(all)
+
+  @stops_are_in_trains(stops, all)
+  prove every trip: Trip { runs(all, trip) == @serves(trip) } by {
+    @stops_serve_trip(stops, all, trip)
+  }
+}
+
+proof fn Walking.stops_are_in_trains(self, stops: [Stop], all: Calls) {
+  require @is_valid(), @are_stops(stops, @calls.times.size), @is_made_of(all, stops)
+  claim all.are_in_trains(@transfer_times.size)
+
+  starts = all.train_starts
+  prove starts[0] == 0 by { prove stops.is_empty() or stops[0].call >= 0 }
+  prove starts[starts.size - 1] == stops.size by {
+    prove stops.is_empty() or stops[stops.size - 1].call < @calls.times.size
+  }
+
+  prove every j in 0..starts.size {
+    every i in 0..j { starts[i] <= starts[j] }
+  } by {
+    prove starts[j] == stops.size or stops[starts[j]].call >= @calls.train_starts[j]
+  }
+
+  prove every at, stop in stops { calls.is_in_train(all.times, starts, at) } by {
+    prove calls.is_in_train(@calls.times, @calls.train_starts, stop.call)
+    train = stop.times.train
+    prove starts[train] <= at < starts[train + 1]
+    (first, last) = (@calls.train_starts[train], @calls.train_starts[train + 1] - 1)
+    prove calls.is_in_train(@calls.times, @calls.train_starts, last)
+    prove @calls.times[last].train == train
+    prove any one in stops { one.call == first } by { unfold @covers(stops, first) }
+    prove any one in stops { one.call == last and one.times.departs == end_of_line } by {
+      unfold @covers(stops, last)
+    }
+
+    prove at + 1 == stops.size or is_before(stop, stops[at + 1])
+  }
+}
+
+proof fn Walking.stops_serve_trip(self, stops: [Stop], all: Calls, trip: Trip) {
+  require @is_valid(), @are_stops(stops, @calls.times.size), @is_made_of(all, stops)
+  claim runs(all, trip) == @serves(trip)
+
+  prove every start in 0..stops.size {
+    every end in 0..stops.size {
+      if runs_between(all, trip, start, end) {
+        @serves_between(trip, stops[start].call, stops[end].call)
+      }
+    }
+  }
+
+  if @serves(trip) {
+    (on, off) = @ends_of(trip)
+    prove @picks_up(stops, on, trip.from) by { unfold @covers(stops, on) }
+    prove @sets_down(stops, off, trip.to) by { unfold @covers(stops, off) }
+    start = stops.find_where(
+      stop => stop.call == on and stop.station == trip.from and stop.times.departs == trip.departs
+    ) else 0
+    end = stops.find_where(
+      stop => stop.call == off and stop.station == trip.to and stop.times.arrives == trip.arrives
+    ) else 0
+    prove runs_between(all, trip, start, end)
+  }
+}
