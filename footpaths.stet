@@ -117,7 +117,7 @@ fn find_ways(
   while waiting.pop(is_nearer) is some(nearest) {
     invariant is_heap(waiting.items(), is_nearer)
     invariant are_real(ways, destination, links, count)
-    invariant every station, way in ways { way.time <= reached }
+    invariant every _, way in ways { way.time <= reached }
     invariant every one in waiting.items() {
       one.way.time >= reached and is_real(ways, destination, links, count, one.station, one.way)
     }

@@ -8,19 +8,21 @@ pub module
 must only panic explicitly
 must terminate
 
-part proofs/journeys
+part proofs/journeys, proofs/legs, proofs/reaching
 
 import ./calls { Calls }
 import ./day
 import ./directory { Directory }
-import ./footpaths { Footpaths }
+import ./footpaths { Footpaths, too_far }
 import ./network { Network }
 import ./proofs/detours
 import ./proofs/findings
 import ./proofs/rides
-import ./rules { are_all_worthwhile, can_be_made, has_station, is_as_good, outcome_of }
+import ./rules {
+  are_all_worthwhile, can_be_made, can_walk, has_station, is_as_good, outcome_of, trains_in,
+}
 import ./stitch { Label, Listing }
-import ./timetable
+import ./timetable { Link }
 import ./tracing { Ride, Step }
 import ./walking { Trip, Walking }
 import ./width { Width }
@@ -50,7 +52,12 @@ pub type Timetable {
   walking: Walking?,
   source: ProofOnly<Source>,
 }
-  claim timetable.makes_sense(@source.stations, @source.trains)
+  claim @source.is_valid()
+  claim if @walking is some(own) {
+    identical(own, @source.walking)
+  } else {
+    @source.walks.is_empty() and @source.searched == @source.walking.calls
+  }
   claim @directory.names == timetable.names_of(@source.stations)
   claim @train_names == @source.trains.map(train => train.name)
   claim match @network {
@@ -96,7 +103,9 @@ pub fn Timetable.new(stations: [Station], trains: [Train], walks: [Walk] = []) -
     == (timetable.makes_sense(stations, trains)
       and timetable.are_good_walks(walks, timetable.names_of(stations)))
   claim if fails problem { timetable.is_wrong_with(problem, stations, trains, walks) }
-  claim if succeeds { result.stations() == stations and result.trains() == trains }
+  claim if succeeds {
+    result.stations() == stations and result.trains() == trains and result.walks() == walks
+  }
 
   if not timetable.is_within_limits(stations, trains) {
     panic("a timetable has room for two billion stations, trains and calls")
@@ -104,16 +113,22 @@ pub fn Timetable.new(stations: [Station], trains: [Train], walks: [Walk] = []) -
 
   directory = timetable.number_stations(stations)
   own = Calls(trains, stations, directory)
-  footpaths = Footpaths(stations.size, timetable.check_walks(walks, directory))
-  spec source = Source { stations, trains, calls: own }
-  (all, walking): (Calls, Walking?) = if walks.is_empty() {
-    (own, none)
+  on_foot = Walking {
+    calls: own,
+    transfer_times: stations.map(station => station.transfer_time),
+    footpaths: Footpaths(stations.size, timetable.check_walks(walks, directory)),
+  }
+
+  spec given = on_foot
+  (all, kept): (Calls, Walking?) = if walks.is_empty() {
+    proof on_foot.no_walks_add_nothing()
+    (take on_foot.calls, none)
   } else {
-    transfer_times = stations.map(station => station.transfer_time)
-    on_foot = Walking { calls: own, transfer_times, footpaths }
     (on_foot.calls_to_search(), on_foot)
   }
 
+  spec source = Source { stations, trains, walks, walking: given, searched: all }
+  prove source.is_valid()
   network: AnyNetwork = if width.fits_16_bits(stations.size, all.stations) {
     :narrow(Network<u16>.new(stations, all))
   } else {
@@ -124,7 +139,7 @@ pub fn Timetable.new(stations: [Station], trains: [Train], walks: [Walk] = []) -
     network,
     directory,
     train_names: trains.map(train => train.name),
-    walking,
+    walking: kept,
     source: proof_only(source),
   }
 }
@@ -138,6 +153,7 @@ pub fn Timetable.poster(self, origin: Str, division: Division? = none) -> Poster
   claim if succeeds {
     result.stations() == @stations()
       and result.trains() == @trains()
+      and result.walks() == @walks()
       and result.origin_name() == origin
   }
 
@@ -162,10 +178,27 @@ fn Timetable.station_number(self, name: Str) -> u32 fails NoSuchStation {
 // Returns the least time in which a passenger can walk all the way to a station. It's none if no
 // walks lead there within 1,000,000,000 seconds, or if it's the origin.
 pub fn Poster.time_on_foot(self, destination: Str) -> Seconds? fails NoSuchStation {
-  @time_on_foot_to(@timetable.station_number(destination))
+  claim succeeds == has_station(@stations(), destination)
+
+  // The walk can be made in that time and any longer one, and in no shorter one.
+  claim if succeeds and destination != @origin_name() {
+    every time: Seconds {
+      can_walk(@walks(), @origin_name(), destination, time)
+        == (result is some(least) and least <= time)
+    }
+  }
+
+  claim if succeeds and destination == @origin_name() { result is none }
+
+  station = @timetable.station_number(destination)
+  proof @timetable.source.walks_are_footpaths(@origin(), station)
+  @time_on_foot_to(station)
 }
 
 fn Poster.time_on_foot_to(self, station: u32) -> Seconds? {
+  claim (result else too_far) == @timetable.source.time_to_beat(@origin(), station)
+
+  proof @timetable.source.knows_footpaths(@origin(), station)
   if station == @origin() { none } else { @timetable.walking?.footpaths.time(@origin(), station) }
 }
 
@@ -193,6 +226,7 @@ pub fn Poster.summaries_to(self, destination: Str) -> List<Summary> fails NoSuch
     :wide(listing) => list_summaries(listing, station)
   }
 
+  proof summaries_are_filtered(summaries, @timetable.source.time_to_beat(@origin(), station))
   if @time_on_foot_to(station) is some(on_foot) {
     summaries.retain(summary => summary.arrives - summary.departs < on_foot)
   }
@@ -219,10 +253,11 @@ pub fn Poster.journeys_to(self, destination: Str) -> List<Journey> fails NoSuchS
     result.map(journey => journey.outcome()) == @outcomes_to(destination)
   }
 
-  // No worthwhile journey is missing.
+  // No worthwhile journey is missing: one is only dropped for a listed one, or for walking all the
+  // way.
   claim if succeeds and destination != @origin_name() {
     every legs: List<Leg> {
-      if @allows(destination, legs) {
+      if @allows(destination, legs) and not @is_outwalked(destination, outcome_of(legs)) {
         any journey in result { is_as_good(journey.outcome(), outcome_of(legs)) }
       }
     }
@@ -231,11 +266,21 @@ pub fn Poster.journeys_to(self, destination: Str) -> List<Journey> fails NoSuchS
   // No listed journey is beaten by another, and none is listed twice.
   claim if succeeds { are_all_worthwhile(result.map(journey => journey.outcome())) }
 
+  // Nor is one beaten by walking all the way.
+  claim if succeeds {
+    every journey in result { not @is_outwalked(destination, journey.outcome()) }
+  }
+
   // Every listed journey can be made, at the times and with the changes that it shows.
   claim if succeeds {
     every journey in result {
       @allows(destination, journey.legs) and journey.outcome() == outcome_of(journey.legs)
     }
+  }
+
+  // Its walks start as soon as they can, or before the first train, as late as they can.
+  claim if succeeds {
+    every journey in result { rules.walks_on_time(@stations(), journey.legs) }
   }
 
   // Nobody is sent back to a train that they've left, at an earlier call or any other.
@@ -251,17 +296,24 @@ pub fn Poster.journeys_to(self, destination: Str) -> List<Journey> fails NoSuchS
     :wide(listing) => @timetable.list_journeys(listing, station)
   }
 
+  spec all = journeys
+  proof journeys_are_filtered(all, @timetable.source.time_to_beat(@origin(), station))
   if @time_on_foot_to(station) is some(on_foot) {
     journeys.retain(journey => journey.arrives - journey.departs < on_foot)
   }
 
+  proof @timetable.source.quicker_are_best(@origin(), station, all, journeys)
+  proof @timetable.source.best_take_no_train_twice(@origin(), station, journeys)
   journeys
 }
 
 // However the day is divided, the lists have the same times and changes. That they also have the
-// same trains is only tested.
+// same trains and walks is only tested.
 pub proof fn division_changes_no_time(a: Poster, b: Poster, destination: Str) {
-  require a.stations() == b.stations(), a.trains() == b.trains(), a.origin_name() == b.origin_name()
+  require a.stations() == b.stations(),
+    a.trains() == b.trains(),
+    a.walks() == b.walks(),
+    a.origin_name() == b.origin_name()
   claim if a.journeys_to(destination) returns first and b.journeys_to(destination) returns second {
     first.map(journey => journey.outcome()) == second.map(journey => journey.outcome())
   }
@@ -285,9 +337,9 @@ pub proof fn division_changes_no_time(a: Poster, b: Poster, destination: Str) {
 fn Timetable.list_journeys<N: Width>(self, listing: Listing<N>, station: u32) -> List<Journey> {
   from self, listing
   proved require @source.has_day(listing), station < @source.stations.size
+  claim terminates
   claim result.map(journey => journey.outcome()) == listing.outcomes_to(station)
   claim @source.has_best(listing.origin, station, result)
-  claim every journey in result { rules.takes_no_train_twice(journey.legs) }
 
   labels = listing.labels(station)
   rides = tracing.rides_to(listing, station)
@@ -300,12 +352,15 @@ fn Timetable.list_journeys<N: Width>(self, listing: Listing<N>, station: u32) ->
   for done, label in labels {
     invariant first == tracing.steps_to(listing, station, labels[..done]).size
       and journeys.size == done
+    invariant every at, journey in journeys {
+      @source.is_listed(listing, station, labels[at], journey)
+    }
 
     proof tracing.label_has_steps(listing, station, labels, done)
-    proof @source.rides_have_names(listing, station, label)
+    proof @source.rides_are_trips(listing, station, label)
     round = listing.rounds[label.round]
     legs = @legs_of(listing, rides[first..=first + Int(round.changes)], label.arrives)
-    proof @source.legs_can_be_made(listing, station, label, legs)
+    prove @source.are_legs_for(listing, station, label, legs)
     first += Int(round.changes) + 1
     journeys.push(Journey {
       departs: round.departs,
@@ -316,7 +371,6 @@ fn Timetable.list_journeys<N: Width>(self, listing: Listing<N>, station: u32) ->
   }
 
   proof @source.listed_are_best(listing, station, journeys)
-  proof @source.best_take_no_train_twice(listing.origin, station, journeys)
   journeys
 }
 
@@ -328,19 +382,26 @@ inline fn Timetable.legs_of<N: Width>(
   arrives: Time,
 ) -> List<Leg> {
   from self
-  proved require @source.can_name(listing.network, rides), listing.origin < @source.stations.size
-  claim result.size == rides.size
-  claim every at, leg in result { @source.is_leg_of(listing, rides, at, arrives, leg) }
+  proved require every at in 0..rides.size { has_times(listing.network, rides, at) }
+  spec trips = trips_for(listing, rides, arrives)
+  proved require @source.are_trips(trips)
+  claim @source.are_legs_of(trips, result)
 
-  if @walking is some(walking) {
-    trips = List.filled_by(rides.size, at => trip_of(listing, rides, at, arrives))
-    @legs_with_walks(walking, trips)
-  } else {
-    List.filled_by(rides.size, at => @train_leg(trip_of(listing, rides, at, arrives)))
+  if @walking is some(on_foot) {
+    own = List.filled_by(rides.size, at => trip_of(listing, rides, at, arrives))
+    prove own == trips
+    return @legs_with_walks(on_foot, own)
   }
+
+  legs = List.filled_by(rides.size, at => @train_leg(trip_of(listing, rides, at, arrives)))
+  proof @source.trips_are_legs(trips, legs)
+  legs
 }
 
 inline fn trip_of<N: Width>(listing: Listing<N>, rides: [Ride], at: Int, arrives: Time) -> Trip {
+  proved require 0 <= at < rides.size, has_times(listing.network, rides, at)
+  claim result == trip_for(listing, rides, at, arrives)
+
   ride = rides[at]
   departure = listing.network.departures[ride.departure]
   Trip {
@@ -358,6 +419,8 @@ inline fn trip_of<N: Width>(listing: Listing<N>, rides: [Ride], at: Int, arrives
 
 inline fn Timetable.train_leg(self, trip: Trip) -> Leg {
   from self
+  proved require @source.has_names(trip)
+  claim @source.is_leg_of(trip, result)
 
   Leg {
     train: @train_names[trip.train],
@@ -370,35 +433,80 @@ inline fn Timetable.train_leg(self, trip: Trip) -> Leg {
 }
 
 // Takes each trip's train, and goes on foot by the quickest way wherever that leaves a gap.
-fn Timetable.legs_with_walks(self, walking: Walking, trips: [Trip]) -> List<Leg> {
+fn Timetable.legs_with_walks(self, on_foot: Walking, trips: [Trip]) -> List<Leg> {
   from self
+  proved require identical(on_foot, @source.walking), @source.are_trips(trips)
+  claim terminates
+  claim @source.are_legs_of(trips, result)
 
   var legs = List<Leg>(), station = trips[0].from, time = trips[0].departs
   legs.reserve(trips.size)
-  for trip in trips {
-    aboard = walking.part_aboard(trip)
-    @add_walks(edit legs, walking.footpaths, station, aboard.from, time)
+  for done, trip in trips {
+    invariant @source.lead_to(legs, trips[0], station, time) and trains_in(legs) == done
+    invariant station < @source.stations.size
+    invariant if done == 0 {
+      legs.is_empty() and station == trips[0].from and time == trips[0].departs
+    } else {
+      time + on_foot.footpaths.distance(station, trips[done - 1].to) == trips[done - 1].arrives
+    }
+
+    proof on_foot.knows_trip(@source.searched, trip)
+    aboard = on_foot.part_aboard(trip)
+    proof @source.run_has_names(aboard)
+    proof if done > 0 {
+      on_foot.footpaths.detour_is_no_shortcut(station, trip.from, aboard.from)
+    }
+
+    @add_walks(edit legs, on_foot.footpaths, station, aboard.from, time, proof_only(trips[0]))
+    spec walked = legs
     legs.push(@train_leg(aboard))
+    proof @source.train_is_added(
+      walked,
+      trips[0],
+      time + on_foot.footpaths.distance(station, aboard.from),
+      aboard,
+      legs[walked.size],
+    )
     (station, time) = (aboard.to, aboard.arrives)
   }
 
-  @add_walks(edit legs, walking.footpaths, station, trips[trips.size - 1].to, time)
+  @add_walks(
+    edit legs,
+    on_foot.footpaths,
+    station,
+    trips[trips.size - 1].to,
+    time,
+    proof_only(trips[0]),
+  )
   legs
 }
 
 fn Timetable.add_walks(
   self,
   edit legs: List<Leg>,
-  footpaths: Footpaths,
+  paths: Footpaths,
   start: u32,
   end: u32,
   departs: Time,
+  first: ProofOnly<Trip>,
 ) {
   from self
+  spec arrives = departs + paths.distance(start, end)
+  proved require identical(paths, @source.walking.footpaths), arrives < too_far
+  proved require @source.lead_to(legs, first, start, departs)
+  claim terminates
+  claim @source.lead_to(legs, first, end, arrives) and trains_in(legs) == trains_in(old legs)
+  claim if start == end { legs.size == old legs.size } else { legs.size > 0 }
 
   var station = start, time = departs
   while station != end {
-    walk = footpaths.first_walk(station, end)
+    invariant @source.lead_to(legs, first, station, time) and trains_in(legs) == trains_in(old legs)
+    invariant time + paths.distance(station, end) == arrives
+    invariant (station == start and legs.size == old legs.size) or (start != end and legs.size > 0)
+    decreases paths.distance(station, end)
+
+    walk = paths.first_walk(station, end)
+    spec before = legs
     legs.push(Leg {
       train: "walk",
       train_index: no_train,
@@ -408,6 +516,7 @@ fn Timetable.add_walks(
       arrives: time + walk.time,
     })
 
+    proof @source.walk_is_added(before, first, time, walk, legs[before.size])
     (station, time) = (walk.to, time + walk.time)
   }
 }
@@ -417,15 +526,24 @@ pub spec fn Timetable.stations(self) -> [Station] { @source.stations }
 
 pub spec fn Timetable.trains(self) -> [Train] { @source.trains }
 
+pub spec fn Timetable.walks(self) -> [Walk] { @source.walks }
+
 pub spec fn Poster.stations(self) -> [Station] { @timetable.stations() }
 
 pub spec fn Poster.trains(self) -> [Train] { @timetable.trains() }
+
+pub spec fn Poster.walks(self) -> [Walk] { @timetable.walks() }
 
 pub spec fn Poster.origin_name(self) -> Str { @timetable.source.name(@origin()) }
 
 // A passenger can get from the origin to the destination by these legs.
 pub spec fn Poster.allows(self, destination: Str, legs: [Leg]) -> Bool {
-  can_be_made(@stations(), @trains(), @origin_name(), destination, legs)
+  can_be_made(@stations(), @trains(), @walks(), @origin_name(), destination, legs)
+}
+
+// Walking all the way to the destination takes no longer than this journey.
+pub spec fn Poster.is_outwalked(self, destination: Str, journey: Outcome) -> Bool {
+  rules.is_outwalked(@walks(), @origin_name(), destination, journey)
 }
 
 pub spec fn Summary.outcome(self) -> Outcome {
@@ -439,8 +557,10 @@ pub spec fn Journey.outcome(self) -> Outcome {
 // The times and changes that the poster has for a station.
 pub spec fn Poster.outcomes_to(self, destination: Str) -> [Outcome] {
   station = @stations().find_where(one => one.name == destination) else return []
-  match @listing {
+  by_train = match @listing {
     :narrow(listing) => listing.outcomes_to(station)
     :wide(listing) => listing.outcomes_to(station)
   }
+
+  quicker_than(by_train, @timetable.source.time_to_beat(@origin(), u32.wrap(station)))
 }

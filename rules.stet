@@ -1,7 +1,7 @@
-// SPEC.md's rules, in the caller's own stations and trains. The claims in journeys.stet are written
-// in these words, and none of them uses the package's code.
+// The rules for journeys, in the caller's own stations, trains and walks. The claims in
+// journeys.stet are written in these words, which use none of the package's code but Leg.is_walk.
 import ./journeys { Leg }
-import ./timetable { Station, Train }
+import ./timetable { Station, Train, Walk }
 
 // When a journey leaves and arrives, and how many changes it needs.
 pub spec data Outcome { departs: Int, arrives: Int, changes: Int }
@@ -27,14 +27,31 @@ pub spec fn outcome_of(legs: [Leg]) -> Outcome {
   Outcome {
     departs: legs.first()?.departs else 0,
     arrives: legs.last()?.arrives else 0,
-    changes: legs.size - 1,
+    changes: trains_in(legs) - 1,
   }
+}
+
+pub spec fn trains_in(legs: [Leg]) -> Int { legs.count(leg => not leg.is_walk()) }
+
+// A passenger can walk all the way in this time or less.
+pub spec fn can_walk(walks: [Walk], from: Str, to: Str, time: Int) -> Bool {
+  decreases time
+
+  (from == to and time >= 0) or any walk in walks {
+    walk.from == from and 0 < walk.time <= time and can_walk(walks, walk.to, to, time - walk.time)
+  }
+}
+
+// Walking all the way takes no longer than this journey.
+pub spec fn is_outwalked(walks: [Walk], origin: Str, destination: Str, journey: Outcome) -> Bool {
+  can_walk(walks, origin, destination, journey.arrives - journey.departs)
 }
 
 // A passenger can get from the origin to the destination by these legs.
 pub spec fn can_be_made(
   stations: [Station],
   trains: [Train],
+  walks: [Walk],
   origin: Str,
   destination: Str,
   legs: [Leg],
@@ -42,8 +59,19 @@ pub spec fn can_be_made(
   legs.size > 0
     and legs[0].from == origin
     and legs[legs.size - 1].to == destination
-    and (every leg in legs { is_run(trains, leg) })
+    and (every leg in legs { is_offered(trains, walks, leg) })
     and every at in 1..legs.size { can_change(stations, legs[at - 1], legs[at]) }
+}
+
+pub spec fn is_offered(trains: [Train], walks: [Walk], leg: Leg) -> Bool {
+  if leg.is_walk() { is_given(walks, leg) } else { is_run(trains, leg) }
+}
+
+// The leg is one of the walks, in its direction and taking its full time.
+pub spec fn is_given(walks: [Walk], leg: Leg) -> Bool {
+  any walk in walks {
+    walk.from == leg.from and walk.to == leg.to and walk.time == leg.arrives - leg.departs
+  }
 }
 
 // The leg's train leaves the one station at the time shown, and later arrives at the other.
@@ -57,10 +85,30 @@ pub spec fn is_run(trains: [Train], leg: Leg) -> Bool {
     }
 }
 
-// The legs join up, with the station's transfer time between them.
+// The legs join up, and if the second is a train, the station's transfer time is between them.
 pub spec fn can_change(stations: [Station], first: Leg, second: Leg) -> Bool {
-  first.to == second.from and every station in stations {
-    station.name != first.to or second.departs - first.arrives >= station.transfer_time
+  first.to == second.from
+    and if second.is_walk() {
+      second.departs >= first.arrives
+    } else {
+      every station in stations {
+        station.name != first.to or second.departs - first.arrives >= station.transfer_time
+      }
+    }
+}
+
+// Each walk starts as the leg before it ends, and walking to the first train leaves no time to
+// spare.
+pub spec fn walks_on_time(stations: [Station], legs: [Leg]) -> Bool {
+  every at in 1..legs.size {
+    wait = legs[at].departs - legs[at - 1].arrives
+    if legs[at].is_walk() {
+      wait == 0
+    } else if every earlier in 0..at { legs[earlier].is_walk() } {
+      any station in stations {
+        station.name == legs[at].from and station.transfer_time == wait
+      }
+    }
   }
 }
 
@@ -68,7 +116,9 @@ pub spec fn can_change(stations: [Station], first: Leg, second: Leg) -> Bool {
 // would let a passenger leave a train, and board it again at a call that it has already made.
 pub spec fn takes_no_train_twice(legs: [Leg]) -> Bool {
   every j in 0..legs.size {
-    every i in 0..j { legs[i].train_index != legs[j].train_index }
+    every i in 0..j {
+      legs[j].is_walk() or legs[i].train_index != legs[j].train_index
+    }
   }
 }
 

@@ -1,34 +1,48 @@
 // Why no worthwhile journey takes a train twice: there's always a shortcut, which is as good and
-// has fewer legs.
+// has fewer trains.
 //
 // If the second ride ends further on than the first began, the passenger can just stay aboard.
 // Otherwise they've gone back along the train, which the clock only allows if no time passed. A
-// timetable has no instant runs, so they went back by just two stops, and the second ride ends at
-// the very call where the first began. Then that whole loop can be left out.
+// walk takes time and a timetable has no instant runs, so they went back by just two stops, and the
+// second ride ends at the very call where the first began. Then that whole loop can be left out.
 import ../journeys { Leg }
-import ../rules { can_be_made, can_change, is_as_good, is_run, outcome_of }
-import ../timetable { Call, Station, Train }
+import ../rules { can_be_made, can_change, is_as_good, is_offered, is_run, outcome_of, trains_in }
+import ../timetable { Call, Station, Train, Walk }
 
 pub proof fn second_ride_has_shortcut(
   stations: [Station],
   trains: [Train],
+  walks: [Walk],
   origin: Str,
   destination: Str,
   legs: [Leg],
   first: Int,
   second: Int,
 ) {
-  require timetable.makes_sense(stations, trains), origin != destination
-  require can_be_made(stations, trains, origin, destination, legs)
+  require timetable.makes_sense(stations, trains),
+    origin != destination,
+    every walk in walks { walk.time > 0 }
+  require can_be_made(stations, trains, walks, origin, destination, legs)
   require 0 <= first < second < legs.size, legs[first].train_index == legs[second].train_index
+  require not legs[second].is_walk()
 
   spec shorter = shortcut(trains, legs, first, second)
-  claim can_be_made(stations, trains, origin, destination, shorter)
-  claim shorter.size < legs.size and is_as_good(outcome_of(shorter), outcome_of(legs))
+  claim can_be_made(stations, trains, walks, origin, destination, shorter)
+  claim shorter.size < legs.size and trains_in(shorter) < trains_in(legs)
+  claim is_as_good(outcome_of(shorter), outcome_of(legs))
 
-  times_never_go_back(stations, trains, legs)
+  times_never_go_back(stations, trains, walks, legs)
+  prove trains_in(legs) >= trains_in(legs[..first]) + 2 + trains_in(legs[second + 1..]) by {
+    prove legs
+      == legs[..first]
+        + [legs[first]]
+        + legs[first + 1..second]
+        + [legs[second]]
+        + legs[second + 1..]
+  }
+
   if not is_run(trains, staying_aboard(legs[first], legs[second])) {
-    going_back_is_a_loop(stations, trains, legs, first, second)
+    going_back_is_a_loop(stations, trains, walks, legs, first, second)
   }
 }
 
@@ -47,8 +61,8 @@ spec fn staying_aboard(first: Leg, second: Leg) -> Leg {
   Leg { ..first, to: second.to, arrives: second.arrives }
 }
 
-spec fn join_up(stations: [Station], trains: [Train], legs: [Leg]) -> Bool {
-  (every leg in legs { is_run(trains, leg) })
+spec fn join_up(stations: [Station], trains: [Train], walks: [Walk], legs: [Leg]) -> Bool {
+  (every leg in legs { is_offered(trains, walks, leg) })
     and every at in 1..legs.size { can_change(stations, legs[at - 1], legs[at]) }
 }
 
@@ -60,26 +74,36 @@ spec fn are_in_order(legs: [Leg]) -> Bool {
 
 proof fn leg_makes_sense(stations: [Station], trains: [Train], leg: Leg) {
   require timetable.makes_sense(stations, trains), is_run(trains, leg)
-  claim leg.departs <= leg.arrives and rules.has_station(stations, leg.to)
+  claim leg.departs <= leg.arrives
+    and rules.has_station(stations, leg.to)
+    and rules.has_station(stations, leg.from)
 }
 
-proof fn times_never_go_back(stations: [Station], trains: [Train], legs: [Leg]) {
-  require timetable.makes_sense(stations, trains), join_up(stations, trains, legs)
+proof fn times_never_go_back(stations: [Station], trains: [Train], walks: [Walk], legs: [Leg]) {
+  require timetable.makes_sense(stations, trains), join_up(stations, trains, walks, legs)
   claim are_in_order(legs)
 
-  prove every at in 1..legs.size { legs[at - 1].arrives <= legs[at].departs }
+  prove every leg in legs { leg.departs <= leg.arrives } by {
+    if not leg.is_walk() { leg_makes_sense(stations, trains, leg) }
+  }
+
+  prove every at in 1..legs.size { legs[at - 1].arrives <= legs[at].departs } by {
+    if not legs[at].is_walk() { leg_makes_sense(stations, trains, legs[at]) }
+  }
 }
 
 proof fn going_back_is_a_loop(
   stations: [Station],
   trains: [Train],
+  walks: [Walk],
   legs: [Leg],
   first: Int,
   second: Int,
 ) {
   require timetable.makes_sense(stations, trains),
-    join_up(stations, trains, legs),
+    join_up(stations, trains, walks, legs),
     are_in_order(legs)
+  require not legs[second].is_walk(), every walk in walks { walk.time > 0 }
   require 0 <= first < second < legs.size, legs[first].train_index == legs[second].train_index
   require not is_run(trains, staying_aboard(legs[first], legs[second]))
   claim legs[second].to == legs[first].from
@@ -96,7 +120,10 @@ proof fn going_back_is_a_loop(
   prove timetable.can_run(trains[legs[first].train_index], stations)
   prove legs[second].departs == legs[first].arrives
   leg_makes_sense(stations, trains, legs[first])
-  leg_makes_sense(stations, trains, legs[second - 1])
+  leg_makes_sense(stations, trains, legs[second])
+  prove not legs[first + 1].is_walk()
+  prove can_change(stations, legs[second - 1], legs[second])
+    and legs[second - 1].arrives == legs[second].departs
   prove can_change(stations, legs[first], legs[first + 1])
     and legs[first + 1].departs == legs[first].arrives
 

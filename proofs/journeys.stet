@@ -1,167 +1,110 @@
-// Ties what's proved of slots and rounds to the caller's own stations and trains.
+// Ties what's proved of slots and rounds to the caller's own stations, trains and walks.
 part of journeys
 
-// What a Timetable was built from, and its numbered list of calls.
-spec data Source { stations: List<Station>, trains: List<Train>, calls: Calls }
+// What a Timetable was built from, its trains' own calls, and the calls that are searched.
+spec data Source {
+  stations: List<Station>,
+  trains: List<Train>,
+  walks: List<Walk>,
+  walking: Walking,
+  searched: Calls,
+}
 
 spec fn Source.name(self, station: Int) -> Str { @stations.get(station)?.name else "" }
 
+spec fn Source.is_valid(self) -> Bool {
+  timetable.makes_sense(@stations, @trains)
+    and @stations.size <= timetable.size_limit
+    and @trains.size <= timetable.size_limit
+    and @walking.is_valid()
+    and @walking.transfer_times == @stations.map(station => station.transfer_time)
+    and @walking.calls.are_copied_from(@trains, timetable.names_of(@stations))
+    and timetable.are_links_of(@walking.footpaths.links, @walks, timetable.names_of(@stations))
+    and @walking.is_searched_by(@searched)
+}
+
 spec fn Source.is_laid_out_in<N: Width>(self, network: Network<N>) -> Bool {
   network.stations == @stations
-    and timetable.have_own_names(@stations)
-    and @calls.are_copied_from(@trains, timetable.names_of(@stations))
-    and @calls.are_in_trains(@stations.size)
-    and network.times == @calls.times
-    and (every call, hop in network.by_call { hop.to.wide() == @calls.stations[call] })
-    and rides.are_trains(network.by_call, @calls.train_starts)
+    and network.times == @searched.times
+    and @searched.are_in_trains(@stations.size)
+    and (every call, hop in network.by_call { hop.to.wide() == @searched.stations[call] })
+    and rides.are_trains(network.by_call, @searched.train_starts)
 }
 
 spec fn Source.has_day<N: Width>(self, listing: Listing<N>) -> Bool {
   @is_laid_out_in(listing.network) and day.is_whole_day(listing)
 }
 
-// The leg is the ride between these two calls.
-spec fn Source.is_leg<N: Width>(self, network: Network<N>, leg: Leg, start: Int, end: Int) -> Bool {
-  rides.is_ride(network.by_call, start, end)
-    and @trains.get(leg.train_index)?.name == leg.train
-    and network.times[start].train == leg.train_index
-    and @name(network.by_call[start].to.wide()) == leg.from
-    and network.times[start].departs == leg.departs
-    and @name(network.by_call[end].to.wide()) == leg.to
-    and network.times[end].arrives == leg.arrives
+proof fn Source.rides_agree<N: Width>(self, network: Network<N>, start: Int, end: Int) {
+  require @is_laid_out_in(network), 0 <= start < end < network.times.size
+  claim rides.is_ride(network.by_call, start, end)
+    == (network.times[start].train == network.times[end].train)
+
+  prove calls.is_in_train(@searched.times, @searched.train_starts, start)
+  prove calls.is_in_train(@searched.times, @searched.train_starts, end)
+
+  after = @searched.train_starts[network.times[start].train + 1]
+  prove network.by_call[after - 1].onward == N.no_slot
+  prove rides.is_ride(network.by_call, start, end) == (end < after)
 }
 
-proof fn Source.leg_is_run<N: Width>(self, network: Network<N>, leg: Leg, start: Int, end: Int) {
-  require @is_laid_out_in(network), @is_leg(network, leg, start, end)
-  claim rules.is_run(@trains, leg)
+spec fn Source.distance(self, from: u32, to: u32) -> Int { @walking.footpaths.distance(from, to) }
 
-  prove calls.is_in_train(@calls.times, @calls.train_starts, start)
-
-  first = @calls.train_starts[leg.train_index]
-  own = @trains[leg.train_index].calls
-  prove network.by_call[first + own.size - 1].onward == N.no_slot and end < first + own.size
+// A journey is only listed if it takes less than this.
+spec fn Source.time_to_beat(self, origin: u32, destination: u32) -> Int {
+  if origin == destination { too_far } else { @distance(origin, destination) }
 }
 
-spec fn Source.start_of(self, leg: Leg) -> Int {
-  train = @trains.get(leg.train_index) else return 0
-  on = train.calls.find_where(call => call.station == leg.from and call.departs == leg.departs)
-    else 0
-  (@calls.train_starts.get(leg.train_index) else 0) + on
+proof fn Source.knows_footpaths(self, from: u32, to: u32) {
+  require @is_valid()
+  claim from == to or not @walks.is_empty() or @distance(from, to) == too_far
+
+  unfold @walking.footpaths.distance(from, to)
 }
 
-spec fn Source.end_of(self, leg: Leg) -> Int {
-  train = @trains.get(leg.train_index) else return 0
-  off = train.calls.find_last_where(call => call.station == leg.to and call.arrives == leg.arrives)
-    else 0
-  (@calls.train_starts.get(leg.train_index) else 0) + off
-}
-
-proof fn Source.run_is_leg<N: Width>(self, network: Network<N>, leg: Leg) {
-  require @is_laid_out_in(network), rules.is_run(@trains, leg)
-  claim @is_leg(network, leg, @start_of(leg), @end_of(leg))
-}
-
-// The search's model can follow a passenger along any legs that the timetable allows.
-proof fn Source.legs_are_reached<N: Width>(
-  self,
-  network: Network<N>,
-  origin: Int,
-  legs: [Leg],
-  at: Int,
-) {
-  require @is_laid_out_in(network),
-    0 <= origin < @stations.size,
-    0 <= at < legs.size,
-    legs[0].from == @name(origin)
-  require every leg in legs { rules.is_run(@trains, leg) },
-    every n in 1..legs.size { rules.can_change(@stations, legs[n - 1], legs[n]) }
-  decreases at
-
-  spec end = @end_of(legs[at])
-  claim @is_leg(network, legs[at], @start_of(legs[at]), end)
-  claim findings.can_reach(
-    network,
-    origin,
-    legs[0].departs,
-    at + 1,
-    network.by_call[end].to,
-    network.by_call[end].arrival,
-  )
-
-  @run_is_leg(network, legs[at])
-  start = @start_of(legs[at])
-  hop = network.by_call[start]
-  network.knows_call(start)
-  prove findings.can_reach(network, origin, legs[0].departs, at, hop.to, hop.onward) by {
-    if at > 0 {
-      @legs_are_reached(network, origin, legs, at - 1)
-      before = @end_of(legs[at - 1])
-      network.knows_times(before, start)
-    }
+proof fn Source.walks_are_footpaths(self, from: u32, to: u32) {
+  require @is_valid(), from < @stations.size, to < @stations.size
+  claim every time: Int {
+    time >= too_far
+      or can_walk(@walks, @name(from), @name(to), time) == (@distance(from, to) <= time)
+  } by {
+    if time < too_far { @walk_is_footpath(from, to, time) }
   }
 }
 
-proof fn Source.legs_are_matched<N: Width>(
-  self,
-  listing: Listing<N>,
-  destination: Int,
-  legs: [Leg],
-) {
-  require @has_day(listing), 0 <= destination < @stations.size, destination != listing.origin
-  require legs.size <= 1 << 56,
-    can_be_made(@stations, @trains, @name(listing.origin), @name(destination), legs)
-  claim listing.matches(destination, outcome_of(legs))
+proof fn Source.walk_is_footpath(self, from: u32, to: u32, time: Int) {
+  require @is_valid(), from < @stations.size, to < @stations.size, time < too_far
+  decreases max(time, 0)
+  claim can_walk(@walks, @name(from), @name(to), time) == (@distance(from, to) <= time)
 
-  network = listing.network
-  @legs_are_reached(network, listing.origin, legs, 0)
-  @legs_are_reached(network, listing.origin, legs, legs.size - 1)
-  (start, end) = (@start_of(legs[0]), @end_of(legs[legs.size - 1]))
-  network.knows_call(start)
-  network.knows_call(end)
-  network.knows_times(end, end)
-  prove network.time_at(listing.origin, network.by_call[start].onward.wide()) == legs[0].departs
-  listing.lists_match(
-    legs[0].departs,
-    legs.size - 1,
-    network.by_call[end].to,
-    network.by_call[end].arrival,
-  )
-}
-
-// The leg names the train, the stations and the times of one of a journey's rides.
-spec fn Source.is_leg_of<N: Width>(
-  self,
-  listing: Listing<N>,
-  own: [Ride],
-  at: Int,
-  arrives: Int,
-  leg: Leg,
-) -> Bool {
-  own.get(at) is some(ride)
-    and listing.network.departures.get(ride.departure) is some(departure)
-    and @trains.get(departure.train)?.name == leg.train
-    and leg.train_index == departure.train
-    and leg.from == @name(if at == 0 { listing.origin } else { own[at - 1].to })
-    and leg.departs == departure.time
-    and leg.to == @name(ride.to)
-    and if at == own.size - 1 {
-      leg.arrives == arrives
-    } else {
-      listing.network.arrival_times.get(ride.arrival) is some(time) and leg.arrives == time
+  paths = @walking.footpaths
+  prove (@name(from) == @name(to)) == (from == to)
+  prove every at, walk in @walks {
+    if walk.from == @name(from)
+        and 0 < walk.time <= time
+        and can_walk(@walks, walk.to, @name(to), time - walk.time) {
+      @distance(from, to) <= time
     }
+  } by {
+    link = paths.links[at]
+    prove link.from == from and walk.to == @name(link.to)
+    @walk_is_footpath(link.to, to, time - walk.time)
+    paths.walk_is_no_shortcut(link, to)
+  }
+
+  if from != to and @distance(from, to) <= time {
+    link = paths.first_walk(from, to)
+    walk = @walks[paths.links.find(link) else 0]
+    prove walk.from == @name(from) and walk.to == @name(link.to) and walk.time == link.time
+    @walk_is_footpath(link.to, to, time - walk.time)
+  }
 }
 
-spec fn Source.allows(self, origin: Int, destination: Int, legs: [Leg]) -> Bool {
-  opaque
-
-  can_be_made(@stations, @trains, @name(origin), @name(destination), legs)
-}
-
-// The journey can be made, though its first train may leave later than it says.
+// The journey can be made, though it may leave later than it says.
 spec fn Source.is_listed<N: Width>(
   self,
   listing: Listing<N>,
-  station: Int,
+  station: u32,
   label: Label<N>,
   journey: Journey,
 ) -> Bool {
@@ -172,7 +115,7 @@ spec fn Source.is_listed<N: Width>(
 spec fn Source.are_legs_for<N: Width>(
   self,
   listing: Listing<N>,
-  station: Int,
+  station: u32,
   label: Label<N>,
   legs: [Leg],
 ) -> Bool {
@@ -182,132 +125,57 @@ spec fn Source.are_legs_for<N: Width>(
     and outcome_of(legs).changes == listing.outcome(label).changes
 }
 
-spec fn rides_for<N: Width>(listing: Listing<N>, station: Int, label: Label<N>) -> [Ride] {
-  tracing.steps_of(listing, tracing.last_step(listing, station, label))
-    .map(step => tracing.ride_of(listing, step))
-}
-
-// Each ride names a real train, station and time.
-spec fn Source.can_name<N: Width>(self, network: Network<N>, own: [Ride]) -> Bool {
-  every at, ride in own {
-    network.departures.get(ride.departure) is some(departure)
-      and departure.time >= 0
-      and departure.train < @trains.size
-      and ride.to < @stations.size
-      and (at == own.size - 1 or ride.arrival < network.arrival_times.size)
-  }
-}
-
-proof fn Source.rides_have_names<N: Width>(
-  self,
-  listing: Listing<N>,
-  station: Int,
-  label: Label<N>,
-) {
-  require @is_laid_out_in(listing.network), listing.labels_to(station).has(label)
-
-  spec own = rides_for(listing, station, label)
-  claim @can_name(listing.network, own)
-
-  last = tracing.last_step(listing, station, label)
-  steps = tracing.steps_of(listing, last)
-  tracing.last_step_is_real(listing, station, label)
-  tracing.steps_lead_up(listing, last)
-  prove every at, ride in own {
-    listing.network.departures.get(ride.departure) is some(departure)
-      and departure.time >= 0
-      and departure.train < @trains.size
-      and ride.to < @stations.size
-      and (at == own.size - 1 or ride.arrival < listing.network.arrival_times.size)
-  } by {
-    tracing.step_has_times(listing, steps[at])
-  }
-}
-
-proof fn Source.legs_can_be_made<N: Width>(
-  self,
-  listing: Listing<N>,
-  station: Int,
-  label: Label<N>,
-  legs: [Leg],
-) {
-  spec own = rides_for(listing, station, label)
-
-  require @is_laid_out_in(listing.network),
-    listing.labels_to(station).has(label),
-    legs.size == own.size
-  require every at, leg in legs { @is_leg_of(listing, own, at, label.arrives, leg) }
-
-  claim @are_legs_for(listing, station, label, legs)
-
-  network = listing.network
-  last = tracing.last_step(listing, station, label)
-  steps = tracing.steps_of(listing, last)
-  tracing.last_step_is_real(listing, station, label)
-  tracing.steps_lead_up(listing, last)
-  prove every at, leg in legs {
-    rules.is_run(@trains, leg)
-      and leg.arrives == network.arrival_time(steps[at].found.station, steps[at].found.arrival)
-  } by {
-    tracing.step_has_times(listing, steps[at])
-    prove own[at] == tracing.ride_of(listing, steps[at])
-      and (at == 0 or own[at - 1].to == tracing.boarded_at(listing, steps[at]))
-    @leg_is_run(
-      network,
-      leg,
-      network.call_in(own[at].departure),
-      tracing.end_of_step(listing, steps[at]),
-    )
-  }
-
-  prove every at in 1..legs.size { rules.can_change(@stations, legs[at - 1], legs[at]) } by {
-    tracing.step_has_times(listing, steps[at])
-    prove own[at] == tracing.ride_of(listing, steps[at])
-      and own[at - 1].to == tracing.boarded_at(listing, steps[at])
-  }
-
-  tracing.step_has_times(listing, steps[0])
-  unfold @allows(listing.origin, station, legs)
-}
-
-spec fn Source.has_best(self, origin: Int, destination: Int, listed: [Journey]) -> Bool {
+// Each can be made, none beats another, and they match every journey that walking all the way
+// doesn't.
+spec fn Source.has_best(self, origin: u32, destination: u32, listed: [Journey]) -> Bool {
   are_all_worthwhile(listed.map(journey => journey.outcome()))
     and (every journey in listed {
-      can_be_made(@stations, @trains, @name(origin), @name(destination), journey.legs)
-        and journey.outcome() == outcome_of(journey.legs)
+      @allows(origin, destination, journey.legs) and journey.outcome() == outcome_of(journey.legs)
     })
     and if destination == origin {
       listed.is_empty()
     } else {
       every legs: List<Leg> {
-        if can_be_made(@stations, @trains, @name(origin), @name(destination), legs) {
+        if can_be_made(@stations, @trains, @walks, @name(origin), @name(destination), legs)
+            and not @is_outwalked(origin, destination, outcome_of(legs)) {
           any journey in listed { is_as_good(journey.outcome(), outcome_of(legs)) }
         }
       }
     }
 }
 
-// A journey whose first train left later than it says would be beaten by a listed one, so there's
-// no such journey.
+spec fn Source.is_outwalked(self, origin: u32, destination: u32, journey: Outcome) -> Bool {
+  rules.is_outwalked(@walks, @name(origin), @name(destination), journey)
+}
+
+// A journey that left later than it says would be beaten by a listed one, so there's no such
+// journey.
 proof fn Source.listed_are_best<N: Width>(
   self,
   listing: Listing<N>,
-  station: Int,
+  station: u32,
   listed: [Journey],
 ) {
   spec labels = listing.labels_to(station)
 
-  require @has_day(listing), 0 <= station < @stations.size, listed.size == labels.size
+  require @is_valid(), @has_day(listing), station < @stations.size, listed.size == labels.size
   require every at, journey in listed { @is_listed(listing, station, labels[at], journey) }
 
   claim listed.map(journey => journey.outcome()) == listing.outcomes_to(station)
   claim @has_best(listing.origin, station, listed)
 
   listing.has_only_worthwhile(station)
+  prove listed.map(journey => journey.outcome()) == listing.outcomes_to(station)
+  prove every journey in listed { journey.outcome() == outcome_of(journey.legs) } by {
+    unfold @allows(listing.origin, station, journey.legs)
+    @legs_are_matched(listing, station, journey.legs)
+  }
 
+  @walks_are_footpaths(listing.origin, station)
   prove every legs: List<Leg> {
     if station != listing.origin
-        and can_be_made(@stations, @trains, @name(listing.origin), @name(station), legs) {
+        and can_be_made(@stations, @trains, @walks, @name(listing.origin), @name(station), legs)
+        and not @is_outwalked(listing.origin, station, outcome_of(legs)) {
       any journey in listed { is_as_good(journey.outcome(), outcome_of(legs)) }
     }
   } by {
@@ -315,21 +183,83 @@ proof fn Source.listed_are_best<N: Width>(
   }
 }
 
-// A journey that took a train twice would be beaten by the listed one that matches its shortcut.
-proof fn Source.best_take_no_train_twice(self, origin: Int, destination: Int, listed: [Journey]) {
-  require timetable.makes_sense(@stations, @trains), @has_best(origin, destination, listed)
-  require 0 <= origin < @stations.size, 0 <= destination < @stations.size
+spec fn quicker_than(all: [Outcome], time: Int) -> [Outcome] {
+  all.filter(one => one.arrives - one.departs < time)
+}
+
+proof fn summaries_are_filtered(all: [Summary], time: Int) {
+  spec kept = all.filter(one => one.arrives - one.departs < time)
+  claim kept.map(one => one.outcome()) == quicker_than(all.map(one => one.outcome()), time)
+  claim time < too_far or kept == all
+
+  if all.size > 0 { summaries_are_filtered(all[..all.size - 1], time) }
+}
+
+proof fn journeys_are_filtered(all: [Journey], time: Int) {
+  spec kept = all.filter(one => one.arrives - one.departs < time)
+  claim kept.map(one => one.outcome()) == quicker_than(all.map(one => one.outcome()), time)
+  claim time < too_far or kept == all
+
+  if all.size > 0 { journeys_are_filtered(all[..all.size - 1], time) }
+}
+
+proof fn quicker_are_worthwhile(all: [Outcome], time: Int) {
+  require are_all_worthwhile(all)
+  claim are_all_worthwhile(quicker_than(all, time))
+
+  if all.size > 0 { quicker_are_worthwhile(all[..all.size - 1], time) }
+}
+
+// Whatever a dropped journey matched takes at least as long, so walking all the way beats that too.
+proof fn Source.quicker_are_best(
+  self,
+  origin: u32,
+  destination: u32,
+  all: [Journey],
+  kept: [Journey],
+) {
+  spec time = @time_to_beat(origin, destination)
+
+  require @is_valid(), origin < @stations.size, destination < @stations.size
+  require @has_best(origin, destination, all),
+    kept == all.filter(one => one.arrives - one.departs < time)
+
+  claim @has_best(origin, destination, kept)
+  claim every journey in kept { not @is_outwalked(origin, destination, journey.outcome()) }
+
+  @walks_are_footpaths(origin, destination)
+  journeys_are_filtered(all, time)
+  quicker_are_worthwhile(all.map(one => one.outcome()), time)
+  prove every journey in all {
+    journey.arrives - journey.departs >= time or kept.has(journey)
+  }
+}
+
+// A journey that took a train twice would be beaten by whatever matches its shortcut.
+proof fn Source.best_take_no_train_twice(self, origin: u32, destination: u32, listed: [Journey]) {
+  require @is_valid(), @has_best(origin, destination, listed)
+  require origin < @stations.size, destination < @stations.size
+  require every journey in listed { not @is_outwalked(origin, destination, journey.outcome()) }
   claim every journey in listed { rules.takes_no_train_twice(journey.legs) }
+
+  prove every at, walk in @walks { walk.time > 0 } by {
+    prove @walking.footpaths.links[at].time > 0
+  }
 
   prove every at, journey in listed {
     every j in 0..journey.legs.size {
-      every i in 0..j { journey.legs[i].train_index != journey.legs[j].train_index }
+      every i in 0..j {
+        journey.legs[j].is_walk() or journey.legs[i].train_index != journey.legs[j].train_index
+      }
     }
   } by {
-    if journey.legs[i].train_index == journey.legs[j].train_index {
+    if not journey.legs[j].is_walk()
+        and journey.legs[i].train_index == journey.legs[j].train_index {
+      unfold @allows(origin, destination, journey.legs)
       detours.second_ride_has_shortcut(
         @stations,
         @trains,
+        @walks,
         @name(origin),
         @name(destination),
         journey.legs,
@@ -349,16 +279,21 @@ proof fn Source.best_take_no_train_twice(self, origin: Int, destination: Int, li
 
 proof fn Source.best_has_no_shortcut(
   self,
-  origin: Int,
-  destination: Int,
+  origin: u32,
+  destination: u32,
   listed: [Journey],
   at: Int,
   legs: [Leg],
 ) {
+  require @is_valid(), origin < @stations.size, destination < @stations.size
   require @has_best(origin, destination, listed), 0 <= at < listed.size
-  require can_be_made(@stations, @trains, @name(origin), @name(destination), legs),
-    legs.size < listed[at].legs.size
+  require not @is_outwalked(origin, destination, listed[at].outcome())
+  require can_be_made(@stations, @trains, @walks, @name(origin), @name(destination), legs),
+    legs.size < listed[at].legs.size,
+    trains_in(legs) < trains_in(listed[at].legs)
   claim not is_as_good(outcome_of(legs), listed[at].outcome())
+
+  @walks_are_footpaths(origin, destination)
 }
 
 // Two lists of worthwhile journeys that match each other are the same.

@@ -1,0 +1,212 @@
+// Why the legs of a listed journey can be made.
+part of journeys
+
+// The legs can be made, and their walks are on time.
+spec fn Source.allows(self, origin: u32, destination: u32, legs: [Leg]) -> Bool {
+  opaque
+
+  can_be_made(@stations, @trains, @walks, @name(origin), @name(destination), legs)
+    and rules.walks_on_time(@stations, legs)
+}
+
+spec fn rides_for<N: Width>(listing: Listing<N>, station: Int, label: Label<N>) -> [Ride] {
+  tracing.steps_of(listing, tracing.last_step(listing, station, label))
+    .map(step => tracing.ride_of(listing, step))
+}
+
+spec fn trip_for<N: Width>(listing: Listing<N>, own: [Ride], at: Int, arrives: Time) -> Trip {
+  require 0 <= at < own.size
+
+  departure = listing.network.departures.get(own[at].departure)
+  Trip {
+    train: departure?.train else 0,
+    from: if at == 0 { listing.origin } else { own[at - 1].to },
+    departs: max(Int(departure?.time else 0), 0),
+    to: own[at].to,
+    arrives: if at == own.size - 1 {
+      arrives
+    } else {
+      Int(listing.network.arrival_times.get(own[at].arrival) else 0)
+    },
+  }
+}
+
+spec fn trips_for<N: Width>(listing: Listing<N>, own: [Ride], arrives: Time) -> [Trip] {
+  opaque
+
+  claim result.size == own.size
+    and every at, trip in result { trip == trip_for(listing, own, at, arrives) }
+
+  range_list(0, own.size).map(at => trip_for(listing, own, at, arrives))
+}
+
+// The ride has a real departure, and unless it's the last, a real arrival.
+spec fn has_times<N: Width>(network: Network<N>, own: [Ride], at: Int) -> Bool {
+  own.get(at) is some(ride)
+    and network.departures.get(ride.departure) is some(departure)
+    and departure.time >= 0
+    and (at == own.size - 1 or ride.arrival < network.arrival_times.size)
+}
+
+spec fn Source.has_names(self, trip: Trip) -> Bool {
+  trip.train < @trains.size and trip.from < @stations.size and trip.to < @stations.size
+}
+
+// They're trips that are searched, and each change allows the transfer time.
+spec fn Source.are_trips(self, trips: [Trip]) -> Bool {
+  trips.size > 0
+    and (every trip in trips { @has_names(trip) and walking.runs(@searched, trip) })
+    and every at in 1..trips.size {
+      trips[at].from == trips[at - 1].to
+        and trips[at].departs - trips[at - 1].arrives >= @walking.transfer_time(trips[at].from)
+    }
+}
+
+proof fn Source.rides_are_trips<N: Width>(
+  self,
+  listing: Listing<N>,
+  station: u32,
+  label: Label<N>,
+) {
+  require @is_valid(), @is_laid_out_in(listing.network), listing.labels_to(station).has(label)
+
+  spec own = rides_for(listing, station, label)
+  spec trips = trips_for(listing, own, label.arrives)
+  claim every at in 0..own.size { has_times(listing.network, own, at) }
+  claim @are_trips(trips) and trips.size == listing.outcome(label).changes + 1
+  claim trips[0].departs >= listing.outcome(label).departs and trips[trips.size - 1].to == station
+
+  network = listing.network
+  last = tracing.last_step(listing, station, label)
+  steps = tracing.steps_of(listing, last)
+  tracing.last_step_is_real(listing, station, label)
+  tracing.steps_lead_up(listing, last)
+  prove every at in 0..own.size { has_times(network, own, at) } by {
+    tracing.step_has_times(listing, steps[at])
+  }
+
+  prove every at, trip in trips {
+    @has_names(trip)
+      and walking.runs(@searched, trip)
+      and trip.arrives == network.arrival_time(steps[at].found.station, steps[at].found.arrival)
+  } by {
+    tracing.step_has_times(listing, steps[at])
+    prove own[at] == tracing.ride_of(listing, steps[at])
+      and (at == 0 or own[at - 1].to == tracing.boarded_at(listing, steps[at]))
+    (start, end) = (network.call_in(own[at].departure), tracing.end_of_step(listing, steps[at]))
+    @rides_agree(network, start, end)
+    prove calls.is_in_train(@searched.times, @searched.train_starts, start)
+    prove walking.runs_between(@searched, trip, start, end)
+  }
+
+  prove every at in 1..trips.size {
+    trips[at].departs - trips[at - 1].arrives >= @walking.transfer_time(trips[at].from)
+  } by {
+    tracing.step_has_times(listing, steps[at])
+    prove own[at] == tracing.ride_of(listing, steps[at])
+      and own[at - 1].to == tracing.boarded_at(listing, steps[at])
+  }
+
+  tracing.step_has_times(listing, steps[0])
+}
+
+// The leg names the trip's train and stations, and has its times.
+spec fn Source.is_leg_of(self, trip: Trip, leg: Leg) -> Bool {
+  @trains.get(trip.train)?.name == leg.train
+    and leg.train_index == trip.train
+    and leg.from == @name(trip.from)
+    and leg.departs == trip.departs
+    and leg.to == @name(trip.to)
+    and leg.arrives == trip.arrives
+}
+
+// The legs make the same journey as the trips.
+spec fn Source.are_legs_of(self, trips: [Trip], legs: [Leg]) -> Bool {
+  trips.first() is some(first)
+    and trips.last() is some(last)
+    and @allows(first.from, last.to, legs)
+    and outcome_of(legs)
+      == Outcome { departs: first.departs, arrives: last.arrives, changes: trips.size - 1 }
+}
+
+proof fn Source.run_has_names(self, trip: Trip) {
+  require @is_valid(), walking.runs(@walking.calls, trip)
+  claim @has_names(trip)
+
+  prove calls.is_in_train(
+    @walking.calls.times,
+    @walking.calls.train_starts,
+    calls_of(@walking.calls, trip).0,
+  )
+}
+
+proof fn Source.trip_is_run(self, trip: Trip, leg: Leg) {
+  require @is_valid(), walking.runs(@walking.calls, trip), @is_leg_of(trip, leg)
+  claim rules.is_run(@trains, leg)
+
+  all = @walking.calls
+  (on, off) = calls_of(all, trip)
+  prove calls.is_in_train(all.times, all.train_starts, on)
+    and calls.is_in_train(all.times, all.train_starts, off)
+  first = all.train_starts[trip.train]
+  own = @trains[trip.train].calls
+  prove 0 <= on - first < off - first < own.size
+  prove own[on - first].station == leg.from and own[on - first].departs == leg.departs
+  prove own[off - first].station == leg.to and own[off - first].arrives == leg.arrives
+}
+
+// With no walks, each trip is a leg.
+proof fn Source.trips_are_legs(self, trips: [Trip], legs: [Leg]) {
+  require @is_valid(), @searched == @walking.calls, @are_trips(trips), legs.size == trips.size
+  require every at, leg in legs { @is_leg_of(trips[at], leg) }
+  claim @are_legs_of(trips, legs)
+
+  prove every at, leg in legs { not leg.is_walk() and rules.is_run(@trains, leg) } by {
+    @trip_is_run(trips[at], leg)
+  }
+
+  prove trains_in(legs) == legs.size
+  prove every at in 1..legs.size { rules.can_change(@stations, legs[at - 1], legs[at]) }
+
+  unfold @allows(trips[0].from, trips[trips.size - 1].to, legs)
+}
+
+// The legs, if there are any yet, set out as the first trip does, and end at this station and time.
+spec fn Source.lead_to(self, legs: [Leg], first: Trip, station: u32, time: Int) -> Bool {
+  last = legs.last() else return station == first.from and time == first.departs
+  @allows(first.from, station, legs) and legs[0].departs == first.departs and last.arrives == time
+}
+
+proof fn Source.walk_is_added(self, legs: [Leg], first: Trip, time: Int, link: Link, leg: Leg) {
+  require @is_valid(), @lead_to(legs, first, link.from, time), @walking.footpaths.links.has(link)
+  require leg.is_walk(), leg.from == @name(link.from), leg.to == @name(link.to)
+  require leg.departs == time, leg.arrives == time + link.time
+  claim @lead_to(legs + [leg], first, link.to, leg.arrives)
+
+  walk = @walks[@walking.footpaths.links.find(link) else 0]
+  prove walk.from == leg.from and walk.to == leg.to and walk.time == link.time
+  unfold @allows(first.from, link.from, legs)
+  unfold @allows(first.from, link.to, legs + [leg])
+}
+
+proof fn Source.train_is_added(self, legs: [Leg], first: Trip, time: Int, aboard: Trip, leg: Leg) {
+  spec ready = time + @walking.transfer_time(aboard.from)
+
+  require @is_valid(), @lead_to(legs, first, aboard.from, time)
+  require walking.runs(@walking.calls, aboard), @is_leg_of(aboard, leg)
+  require if legs.is_empty() {
+    aboard.departs == time
+  } else {
+    aboard.departs == ready or (aboard.departs > ready and trains_in(legs) > 0)
+  }
+
+  claim @lead_to(legs + [leg], first, aboard.to, aboard.arrives)
+
+  @run_has_names(aboard)
+  @trip_is_run(aboard, leg)
+  prove @stations[aboard.from].name == leg.from
+    and @stations[aboard.from].transfer_time == ready - time
+  prove trains_in(legs) == 0 or any earlier in 0..legs.size { not legs[earlier].is_walk() }
+  unfold @allows(first.from, aboard.from, legs)
+  unfold @allows(first.from, aboard.to, legs + [leg])
+}
