@@ -68,8 +68,6 @@ fn list_neighbors(ways_to: [Map<u32, Way>]) -> List<List<u32>> {
 
   var neighbors = List.filled(ways_to.size, List<u32>())
   for to, ways in ways_to {
-    invariant are_listed(neighbors, ways_to, to)
-
     for from, _ in ways {
       invariant are_listed(neighbors, ways_to, to)
       invariant every done, _ in ways { _rest.has(done) or is_listed(neighbors, ways_to, done, to) }

@@ -1,7 +1,8 @@
 // Finds every worthwhile train journey from a station over a whole day.
 //
 // A journey is dropped only when another leaves no earlier, arrives no later and needs no more
-// changes. Build a Timetable once, and ask it for each station's Poster.
+// changes, or when walking all the way takes no longer. Build a Timetable once, and ask it for each
+// station's Poster.
 
 pub module
 
@@ -198,7 +199,6 @@ pub fn Poster.time_on_foot(self, destination: Str) -> Seconds? fails NoSuchStati
 fn Poster.time_on_foot_to(self, station: u32) -> Seconds? {
   claim (result else too_far) == @timetable.source.time_to_beat(@origin(), station)
 
-  proof @timetable.source.knows_footpaths(@origin(), station)
   if station == @origin() { none } else { @timetable.walking?.footpaths.time(@origin(), station) }
 }
 
@@ -389,7 +389,6 @@ inline fn Timetable.legs_of<N: Width>(
 
   if @walking is some(on_foot) {
     own = List.filled_by(rides.size, at => trip_of(listing, rides, at, arrives))
-    prove own == trips
     return @legs_with_walks(on_foot, own)
   }
 
@@ -443,16 +442,16 @@ fn Timetable.legs_with_walks(self, on_foot: Walking, trips: [Trip]) -> List<Leg>
   legs.reserve(trips.size)
   for done, trip in trips {
     invariant @source.lead_to(legs, trips[0], station, time) and trains_in(legs) == done
-    invariant station < @source.stations.size
     invariant if done == 0 {
       legs.is_empty() and station == trips[0].from and time == trips[0].departs
     } else {
       time + on_foot.footpaths.distance(station, trips[done - 1].to) == trips[done - 1].arrives
     }
 
-    proof on_foot.knows_trip(@source.searched, trip)
     aboard = on_foot.part_aboard(trip)
     proof @source.run_has_names(aboard)
+
+    // The search may have changed trains at a third station, but the direct way takes no longer.
     proof if done > 0 {
       on_foot.footpaths.detour_is_no_shortcut(station, trip.from, aboard.from)
     }
@@ -500,9 +499,9 @@ fn Timetable.add_walks(
 
   var station = start, time = departs
   while station != end {
+    // The legs so far can be made, and end where the next walk starts.
     invariant @source.lead_to(legs, first, station, time) and trains_in(legs) == trains_in(old legs)
     invariant time + paths.distance(station, end) == arrives
-    invariant (station == start and legs.size == old legs.size) or (start != end and legs.size > 0)
     decreases paths.distance(station, end)
 
     walk = paths.first_walk(station, end)

@@ -48,6 +48,7 @@ pub fn Walking.calls_to_search(self) -> Calls {
 
   var stops = List<Stop>()
   for call in 0..@calls.times.size {
+    // Each call so far has all of its stops, and there are no others.
     invariant @are_stops(stops, call) and stops.size <= timetable.size_limit
 
     spec before = stops
@@ -78,7 +79,6 @@ fn Walking.add_stops(self, edit stops: List<Stop>, call: u32) {
   (station, own) = (@calls.stations[call], @calls.times[call])
   neighbors = @footpaths.neighbors_of(station)
   for done, other in neighbors {
-    invariant first <= stops.size and stops[..first] == old stops
     invariant every at in first..stops.size {
       stops[at].call == call and @is_stop(stops[at]) and stops[at].times.departs == no_time
     }
@@ -94,13 +94,6 @@ fn Walking.add_stops(self, edit stops: List<Stop>, call: u32) {
   spec middle = stops
   for done, other in neighbors {
     invariant middle.size <= stops.size and stops[..middle.size] == middle
-    invariant every at in middle.size..stops.size {
-      stops[at].call == call
-        and @is_stop(stops[at])
-        and stops[at].times.arrives == no_time
-        and own.departs >= 0
-    }
-
     invariant every earlier in neighbors[..done] { @picks_up(stops, call, earlier) }
 
     departs = @departure_from(call, other) else continue

@@ -83,13 +83,7 @@ proof fn times_never_go_back(stations: [Station], trains: [Train], walks: [Walk]
   require timetable.makes_sense(stations, trains), join_up(stations, trains, walks, legs)
   claim are_in_order(legs)
 
-  prove every leg in legs { leg.departs <= leg.arrives } by {
-    if not leg.is_walk() { leg_makes_sense(stations, trains, leg) }
-  }
-
-  prove every at in 1..legs.size { legs[at - 1].arrives <= legs[at].departs } by {
-    if not legs[at].is_walk() { leg_makes_sense(stations, trains, legs[at]) }
-  }
+  prove every at in 1..legs.size { legs[at - 1].arrives <= legs[at].departs }
 }
 
 proof fn going_back_is_a_loop(
@@ -122,10 +116,12 @@ proof fn going_back_is_a_loop(
   leg_makes_sense(stations, trains, legs[first])
   leg_makes_sense(stations, trains, legs[second])
   prove not legs[first + 1].is_walk()
-  prove can_change(stations, legs[second - 1], legs[second])
-    and legs[second - 1].arrives == legs[second].departs
+
+  // The next train after the first ride left at once, and so did the second ride.
   prove can_change(stations, legs[first], legs[first + 1])
     and legs[first + 1].departs == legs[first].arrives
+  prove can_change(stations, legs[second - 1], legs[second])
+    and legs[second - 1].arrives == legs[second].departs
 
   // Those two calls are then at most two apart, which leaves just one between them.
   prove not timetable.is_instant_run(calls, stations, on_again, off)

@@ -92,11 +92,7 @@ proof fn links_are_grouped(inward: Groups<Link>, links: [Link], count: Size) {
     prove link == links[groups.members(ends, station)[k]]
   }
 
-  prove every at, link in links { inward.get(link.to).has(link) } by {
-    prove ends[at] == link.to
-    k = groups.members(ends, link.to).find(at) else 0
-    prove inward.get(link.to)[k] == link
-  }
+  prove every at, link in links { inward.get(link.to).has(link) } by { prove ends[at] == link.to }
 }
 
 spec fn are_neighbors(neighbors: [List<u32>], ways_to: [Map<u32, Way>]) -> Bool {
@@ -126,9 +122,6 @@ spec fn is_listed(neighbors: [List<u32>], ways_to: [Map<u32, Way>], from: u32, t
 pub proof fn Footpaths.walk_is_no_shortcut(self, link: Link, to: u32) {
   require @links.has(link)
   claim @distance(link.from, to) <= link.time + @distance(link.to, to)
-
-  unfold @distance(link.from, to)
-  unfold @distance(link.to, to)
 }
 
 pub proof fn Footpaths.detour_is_no_shortcut(self, from: u32, by_way_of: u32, to: u32) {
@@ -138,6 +131,8 @@ pub proof fn Footpaths.detour_is_no_shortcut(self, from: u32, by_way_of: u32, to
   if from != by_way_of and @distance(from, by_way_of) < too_far {
     link = @first_walk(from, by_way_of)
     @detour_is_no_shortcut(link.to, by_way_of, to)
+
+    // That's so from the end of the detour's first walk, and the walk itself is no shortcut.
     @walk_is_no_shortcut(link, to)
   }
 }

@@ -40,12 +40,8 @@ proof fn Source.rides_agree<N: Width>(self, network: Network<N>, start: Int, end
   claim rides.is_ride(network.by_call, start, end)
     == (network.times[start].train == network.times[end].train)
 
-  prove calls.is_in_train(@searched.times, @searched.train_starts, start)
-  prove calls.is_in_train(@searched.times, @searched.train_starts, end)
-
   after = @searched.train_starts[network.times[start].train + 1]
   prove network.by_call[after - 1].onward == N.no_slot
-  prove rides.is_ride(network.by_call, start, end) == (end < after)
 }
 
 spec fn Source.distance(self, from: u32, to: u32) -> Int { @walking.footpaths.distance(from, to) }
@@ -53,13 +49,6 @@ spec fn Source.distance(self, from: u32, to: u32) -> Int { @walking.footpaths.di
 // A journey is only listed if it takes less than this.
 spec fn Source.time_to_beat(self, origin: u32, destination: u32) -> Int {
   if origin == destination { too_far } else { @distance(origin, destination) }
-}
-
-proof fn Source.knows_footpaths(self, from: u32, to: u32) {
-  require @is_valid()
-  claim from == to or not @walks.is_empty() or @distance(from, to) == too_far
-
-  unfold @walking.footpaths.distance(from, to)
 }
 
 proof fn Source.walks_are_footpaths(self, from: u32, to: u32) {
@@ -78,7 +67,6 @@ proof fn Source.walk_is_footpath(self, from: u32, to: u32, time: Int) {
   claim can_walk(@walks, @name(from), @name(to), time) == (@distance(from, to) <= time)
 
   paths = @walking.footpaths
-  prove (@name(from) == @name(to)) == (from == to)
   prove every at, walk in @walks {
     if walk.from == @name(from)
         and 0 < walk.time <= time
@@ -87,16 +75,12 @@ proof fn Source.walk_is_footpath(self, from: u32, to: u32, time: Int) {
     }
   } by {
     link = paths.links[at]
-    prove link.from == from and walk.to == @name(link.to)
     @walk_is_footpath(link.to, to, time - walk.time)
-    paths.walk_is_no_shortcut(link, to)
   }
 
   if from != to and @distance(from, to) <= time {
     link = paths.first_walk(from, to)
-    walk = @walks[paths.links.find(link) else 0]
-    prove walk.from == @name(from) and walk.to == @name(link.to) and walk.time == link.time
-    @walk_is_footpath(link.to, to, time - walk.time)
+    @walk_is_footpath(link.to, to, time - link.time)
   }
 }
 
@@ -165,9 +149,7 @@ proof fn Source.listed_are_best<N: Width>(
   claim @has_best(listing.origin, station, listed)
 
   listing.has_only_worthwhile(station)
-  prove listed.map(journey => journey.outcome()) == listing.outcomes_to(station)
   prove every journey in listed { journey.outcome() == outcome_of(journey.legs) } by {
-    unfold @allows(listing.origin, station, journey.legs)
     @legs_are_matched(listing, station, journey.legs)
   }
 
@@ -203,13 +185,6 @@ proof fn journeys_are_filtered(all: [Journey], time: Int) {
   if all.size > 0 { journeys_are_filtered(all[..all.size - 1], time) }
 }
 
-proof fn quicker_are_worthwhile(all: [Outcome], time: Int) {
-  require are_all_worthwhile(all)
-  claim are_all_worthwhile(quicker_than(all, time))
-
-  if all.size > 0 { quicker_are_worthwhile(all[..all.size - 1], time) }
-}
-
 // Whatever a dropped journey matched takes at least as long, so walking all the way beats that too.
 proof fn Source.quicker_are_best(
   self,
@@ -229,10 +204,6 @@ proof fn Source.quicker_are_best(
 
   @walks_are_footpaths(origin, destination)
   journeys_are_filtered(all, time)
-  quicker_are_worthwhile(all.map(one => one.outcome()), time)
-  prove every journey in all {
-    journey.arrives - journey.departs >= time or kept.has(journey)
-  }
 }
 
 // A journey that took a train twice would be beaten by whatever matches its shortcut.
@@ -241,10 +212,6 @@ proof fn Source.best_take_no_train_twice(self, origin: u32, destination: u32, li
   require origin < @stations.size, destination < @stations.size
   require every journey in listed { not @is_outwalked(origin, destination, journey.outcome()) }
   claim every journey in listed { rules.takes_no_train_twice(journey.legs) }
-
-  prove every at, walk in @walks { walk.time > 0 } by {
-    prove @walking.footpaths.links[at].time > 0
-  }
 
   prove every at, journey in listed {
     every j in 0..journey.legs.size {
@@ -255,7 +222,6 @@ proof fn Source.best_take_no_train_twice(self, origin: u32, destination: u32, li
   } by {
     if not journey.legs[j].is_walk()
         and journey.legs[i].train_index == journey.legs[j].train_index {
-      unfold @allows(origin, destination, journey.legs)
       detours.second_ride_has_shortcut(
         @stations,
         @trains,

@@ -132,27 +132,11 @@ spec fn Source.are_legs_of(self, trips: [Trip], legs: [Leg]) -> Bool {
 proof fn Source.run_has_names(self, trip: Trip) {
   require @is_valid(), walking.runs(@walking.calls, trip)
   claim @has_names(trip)
-
-  prove calls.is_in_train(
-    @walking.calls.times,
-    @walking.calls.train_starts,
-    calls_of(@walking.calls, trip).0,
-  )
 }
 
 proof fn Source.trip_is_run(self, trip: Trip, leg: Leg) {
   require @is_valid(), walking.runs(@walking.calls, trip), @is_leg_of(trip, leg)
   claim rules.is_run(@trains, leg)
-
-  all = @walking.calls
-  (on, off) = calls_of(all, trip)
-  prove calls.is_in_train(all.times, all.train_starts, on)
-    and calls.is_in_train(all.times, all.train_starts, off)
-  first = all.train_starts[trip.train]
-  own = @trains[trip.train].calls
-  prove 0 <= on - first < off - first < own.size
-  prove own[on - first].station == leg.from and own[on - first].departs == leg.departs
-  prove own[off - first].station == leg.to and own[off - first].arrives == leg.arrives
 }
 
 // With no walks, each trip is a leg.
@@ -165,10 +149,7 @@ proof fn Source.trips_are_legs(self, trips: [Trip], legs: [Leg]) {
     @trip_is_run(trips[at], leg)
   }
 
-  prove trains_in(legs) == legs.size
   prove every at in 1..legs.size { rules.can_change(@stations, legs[at - 1], legs[at]) }
-
-  unfold @allows(trips[0].from, trips[trips.size - 1].to, legs)
 }
 
 // The legs, if there are any yet, set out as the first trip does, and end at this station and time.
@@ -182,11 +163,6 @@ proof fn Source.walk_is_added(self, legs: [Leg], first: Trip, time: Int, link: L
   require leg.is_walk(), leg.from == @name(link.from), leg.to == @name(link.to)
   require leg.departs == time, leg.arrives == time + link.time
   claim @lead_to(legs + [leg], first, link.to, leg.arrives)
-
-  walk = @walks[@walking.footpaths.links.find(link) else 0]
-  prove walk.from == leg.from and walk.to == leg.to and walk.time == link.time
-  unfold @allows(first.from, link.from, legs)
-  unfold @allows(first.from, link.to, legs + [leg])
 }
 
 proof fn Source.train_is_added(self, legs: [Leg], first: Trip, time: Int, aboard: Trip, leg: Leg) {
@@ -201,12 +177,4 @@ proof fn Source.train_is_added(self, legs: [Leg], first: Trip, time: Int, aboard
   }
 
   claim @lead_to(legs + [leg], first, aboard.to, aboard.arrives)
-
-  @run_has_names(aboard)
-  @trip_is_run(aboard, leg)
-  prove @stations[aboard.from].name == leg.from
-    and @stations[aboard.from].transfer_time == ready - time
-  prove trains_in(legs) == 0 or any earlier in 0..legs.size { not legs[earlier].is_walk() }
-  unfold @allows(first.from, aboard.from, legs)
-  unfold @allows(first.from, aboard.to, legs + [leg])
 }

@@ -47,11 +47,8 @@ proof fn Source.first_trip_is_reached<N: Width>(
 
   network = listing.network
   (start, end) = calls_of(@searched, trip)
-  @rides_agree(network, start, end)
   network.knows_call(start)
-  network.knows_times(start, start)
   hop = network.by_call[start]
-  prove network.time_at(listing.origin, hop.onward.wide()) == trip.departs
   prove findings.can_reach(network, listing.origin, trip.departs, 0, hop.to, hop.onward)
   prove can_get_off(listing, hop.onward.wide(), 1, end)
 }
@@ -89,7 +86,6 @@ proof fn Source.next_trip_is_reached<N: Width>(
   } by {
     network.knows_times(before, start)
     hop = network.by_call[start]
-    prove network.by_call[before].arrival <= hop.onward
     prove findings.can_reach(
       network,
       listing.origin,
@@ -124,8 +120,6 @@ proof fn Source.reached_is_matched<N: Width>(
       }
     }
   } by {
-    network.knows_call(end)
-    network.knows_times(end, end)
     hop = network.by_call[end]
     listing.lists_match(network.time_at(listing.origin, slot), trains - 1, hop.to, hop.arrival)
   }
@@ -159,11 +153,6 @@ spec fn Source.trip_of_leg(self, leg: Leg) -> Trip {
   }
 }
 
-proof fn Source.names_have_numbers(self, station: u32) {
-  require @is_valid(), station < @stations.size
-  claim @number(@name(station)) == station
-}
-
 proof fn Source.run_is_trip(self, leg: Leg) {
   require @is_valid(), rules.is_run(@trains, leg)
 
@@ -178,9 +167,6 @@ proof fn Source.run_is_trip(self, leg: Leg) {
   first = all.train_starts[leg.train_index]
   prove @name(all.stations[first + on]) == leg.from and all.stations[first + on] < @stations.size
   prove @name(all.stations[first + off]) == leg.to and all.stations[first + off] < @stations.size
-  @names_have_numbers(all.stations[first + on])
-  @names_have_numbers(all.stations[first + off])
-  prove walking.runs_between(all, trip, first + on, first + off)
 }
 
 // A ride is searched with any walk to it and from it.
@@ -190,7 +176,6 @@ proof fn Source.whole_trip_is_searched(self, aboard: Trip, trip: Trip) {
 
   (on, off) = calls_of(@walking.calls, aboard)
   prove @walking.serves_between(trip, on, off)
-  @walking.knows_trip(@searched, trip)
 }
 
 // The search's model can follow a passenger who takes this many trains, and is then at the station
@@ -235,7 +220,6 @@ proof fn Source.train_is_followed<N: Width>(
 
   onward = Trip { ..aboard, to: station, arrives: aboard.arrives + @distance(aboard.to, station) }
   if trains == 0 {
-    prove @walking.transfer_time(aboard.from) == @stations[aboard.from].transfer_time
     trip = Trip {
       ..onward,
       from: listing.origin,
@@ -245,6 +229,7 @@ proof fn Source.train_is_followed<N: Width>(
     @whole_trip_is_searched(aboard, trip)
     @first_trip_is_reached(listing, departs, trip, time)
   } else {
+    // The ride, with the walk after it, is one trip to the search.
     @whole_trip_is_searched(aboard, onward)
     @next_trip_is_reached(listing, departs, trains, onward, time)
   }
@@ -254,15 +239,6 @@ proof fn Source.walk_is_link(self, leg: Leg, station: u32) {
   require @is_valid(), rules.is_given(@walks, leg)
   claim leg.departs + @distance(@number(leg.from), station)
     <= leg.arrives + @distance(@number(leg.to), station)
-
-  at = @walks.find_where(
-    walk => walk.from == leg.from and walk.to == leg.to and walk.time == leg.arrives - leg.departs
-  ) else 0
-  link = @walking.footpaths.links[at]
-  prove @name(link.from) == leg.from and @name(link.to) == leg.to
-  @names_have_numbers(link.from)
-  @names_have_numbers(link.to)
-  @walking.footpaths.walk_is_no_shortcut(link, station)
 }
 
 // The passenger takes the legs up to this one, and then walks on to the station.
@@ -284,8 +260,6 @@ proof fn Source.legs_are_followed<N: Width>(
   leg = legs[at]
   trains = trains_in(legs[..at])
   prove trains >= 0 and trains_in(legs[..at + 1]) == trains + Int(not leg.is_walk())
-  @names_have_numbers(listing.origin)
-  prove at == 0 or rules.can_change(@stations, legs[at - 1], leg)
   if leg.is_walk() {
     @walk_is_link(leg, station)
     if at > 0 { @legs_are_followed(listing, legs, at - 1, station, time) }
@@ -326,7 +300,6 @@ proof fn Source.legs_are_matched<N: Width>(
     listing.matches(destination, journey)
   }
 
-  @names_have_numbers(destination)
   @legs_are_followed(listing, legs, legs.size - 1, destination, journey.arrives)
   if trains_in(legs) != 0 {
     @reached_is_matched(listing, journey.departs, trains_in(legs), destination, journey.arrives)

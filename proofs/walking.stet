@@ -91,25 +91,9 @@ pub spec fn Walking.has_same_trips(self, all: Calls) -> Bool {
   every trip: Trip { runs(all, trip) == @serves(trip) }
 }
 
-pub proof fn Walking.knows_trip(self, all: Calls, trip: Trip) {
-  require @has_same_trips(all)
-  claim runs(all, trip) == @serves(trip)
-}
-
 pub proof fn Walking.no_walks_add_nothing(self) {
   require @is_valid(), @footpaths.links.is_empty()
   claim @is_searched_by(@calls)
-
-  prove every trip: Trip { runs(@calls, trip) == @serves(trip) } by {
-    prove every on in 0..@calls.times.size {
-      every off in 0..@calls.times.size {
-        runs_between(@calls, trip, on, off) == @serves_between(trip, on, off)
-      }
-    } by {
-      unfold @footpaths.distance(trip.from, @calls.stations[on])
-      unfold @footpaths.distance(@calls.stations[off], trip.to)
-    }
-  }
 }
 
 // Each time that the stop has is one that its call gives at that station.
@@ -177,12 +161,6 @@ proof fn Walking.stops_are_added(self, before: [Stop], call: Size, stops: [Stop]
     stops[..before.size] == before
   require @stand_for(stops, before.size, call)
   claim @are_stops(stops, call + 1)
-
-  prove every stop in before { stops.has(stop) }
-  prove every earlier in 0..call { @covers(stops, earlier) } by {
-    unfold @covers(before, earlier)
-    unfold @covers(stops, earlier)
-  }
 }
 
 // Each train has the stops of its own calls.
@@ -215,10 +193,6 @@ proof fn Walking.stops_are_in_trains(self, stops: [Stop], all: Calls) {
   claim all.are_in_trains(@transfer_times.size)
 
   starts = all.train_starts
-  prove starts[0] == 0 by { prove stops.is_empty() or stops[0].call >= 0 }
-  prove starts[starts.size - 1] == stops.size by {
-    prove stops.is_empty() or stops[stops.size - 1].call < @calls.times.size
-  }
 
   prove every j in 0..starts.size {
     every i in 0..j { starts[i] <= starts[j] }
@@ -227,16 +201,10 @@ proof fn Walking.stops_are_in_trains(self, stops: [Stop], all: Calls) {
   }
 
   prove every at, stop in stops { calls.is_in_train(all.times, starts, at) } by {
-    prove calls.is_in_train(@calls.times, @calls.train_starts, stop.call)
     train = stop.times.train
-    prove starts[train] <= at < starts[train + 1]
     (first, last) = (@calls.train_starts[train], @calls.train_starts[train + 1] - 1)
     prove calls.is_in_train(@calls.times, @calls.train_starts, last)
-    prove @calls.times[last].train == train
     prove any one in stops { one.call == first } by { unfold @covers(stops, first) }
-    prove any one in stops { one.call == last and one.times.departs == end_of_line } by {
-      unfold @covers(stops, last)
-    }
 
     prove at + 1 == stops.size or is_before(stop, stops[at + 1])
   }
@@ -246,18 +214,10 @@ proof fn Walking.stops_serve_trip(self, stops: [Stop], all: Calls, trip: Trip) {
   require @is_valid(), @are_stops(stops, @calls.times.size), @is_made_of(all, stops)
   claim runs(all, trip) == @serves(trip)
 
-  prove every start in 0..stops.size {
-    every end in 0..stops.size {
-      if runs_between(all, trip, start, end) {
-        @serves_between(trip, stops[start].call, stops[end].call)
-      }
-    }
-  }
-
   if @serves(trip) {
     (on, off) = @ends_of(trip)
-    prove @picks_up(stops, on, trip.from) by { unfold @covers(stops, on) }
-    prove @sets_down(stops, off, trip.to) by { unfold @covers(stops, off) }
+    prove @picks_up(stops, on, trip.from)
+    prove @sets_down(stops, off, trip.to)
     start = stops.find_where(
       stop => stop.call == on and stop.station == trip.from and stop.times.departs == trip.departs
     ) else 0
