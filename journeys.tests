@@ -36,6 +36,13 @@ test "a poster is searched in the windows that were asked for" {
   expect railway.poster("A", each(Division.evenly(2), :at([10]))).found_before_stitching() == 3
 }
 
+test "a journey that begins on foot is in the window where the walking starts" {
+  trains = [train("early", [("W", 5), ("B", 9)]), train("late", [("W", 15), ("C", 19)])]
+  railway = Timetable(stations("AWBC"), trains, [walk("A", "W", 5)])
+  expect railway.poster("A", :at([11])).found_before_stitching() == 2
+  expect railway.poster("A", :at([1])).found_before_stitching() == 3
+}
+
 fn Poster.found_before_stitching(self) -> Int {
   :narrow(listing) = @listing else panic("a small railway fits in 16 bits")
   listing.rounds.sum(round => round.found.size)

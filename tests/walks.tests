@@ -1,8 +1,10 @@
 // Walking between stations, as a caller sees it.
-import /journeys { Division, Journey, NoSuchStation, Seconds, Time }
+import /journeys { Division, Journey, Leg, NoSuchStation, Seconds, Time, Timetable }
 import /model
 import /passenger { is_followed }
-import /samples { Railway, clock, disrupted, ladder, stations, tangle, termini, train, walk }
+import /samples {
+  Railway, clock, disrupted, ladder, rounded, stations, tangle, termini, train, walk,
+}
 
 const minute = 60
 
@@ -207,4 +209,28 @@ test "every journey can be made, and is the same however the day is divided" (
     expect journeys.all(journey => is_followed(railway, "s0", station.name, journey))
     expect divided.all(poster => poster.journeys_to(station.name) == journeys)
   }
+}
+
+test "so can every journey of a roughly rounded timetable, unless it's refused" (seed: u64) {
+  for n in 0..10 {
+    railway = rounded(seed +% u64(n)).with_walks(seed +% u64(n), 4)
+    timetable = railway.timetable() catch :takes_no_time(_) { continue }
+    for origin in railway.stations {
+      poster = timetable.poster(origin.name)
+      for station in railway.stations {
+        for journey in poster.journeys_to(station.name) {
+          expect is_followed(railway, origin.name, station.name, journey)
+        }
+      }
+    }
+  }
+}
+
+// This stops compiling if walks ever add a field to one of these types.
+test "a program with no walks can still take a journey apart" {
+  timetable = Timetable(stations("AB"), [train("up", [("A", 0), ("B", 10)])])
+  poster = timetable.poster("A")
+  Journey { departs: _, arrives: _, changes: _, legs } = poster.journeys_to("B")[0]
+  Leg { train: name, train_index, from, departs, to, arrives } = legs[0]
+  expect (name, train_index, from, departs, to, arrives) == ("up", 0, "A", 0, "B", 10)
 }
