@@ -2,20 +2,22 @@
 
 A Stet package that finds every worthwhile train journey from a station over a whole day, as a
 station poster lists them. A journey is dropped only when another leaves no earlier, arrives no later
-and needs no more changes. Every change allows the station's transfer time.
+and needs no more changes, or when walking all the way takes no longer. Every change allows the
+station's transfer time, and passengers may walk between the stations that you say they can.
 
 Add it to your program with `stet add PATH rail/journeys`, where PATH is this folder. The first time,
 that takes one to four minutes, and your program's release three to nine, as they prove that the
 package's indexes and sums are safe.
 
 ```stet
-import rail/journeys { Call, Station, Timetable, Train }
+import rail/journeys { Call, Station, Timetable, Train, Walk }
 
 // A time is the number of seconds since the day's first midnight. It may run past 24:00.
 fn at(hour: Int, minute: Int) -> Int { (hour * 60 + minute) * 60 }
 
 fn main() {
-  stations = ["Ashby", "Junction", "Capital"].map(name => Station { name, transfer_time: 5 * 60 })
+  names = ["Ashby", "Junction", "Capital", "Castle"]
+  stations = names.map(name => Station { name, transfer_time: 5 * 60 })
 
   // A call is a station, an arrival and a departure. With none, nobody can get off, or on.
   stopper = Train {
@@ -32,37 +34,59 @@ fn main() {
     calls: [Call("Junction", none, at(7, 25)), Call("Capital", at(8, 5), none)],
   }
 
-  timetable = Timetable(stations, [stopper, express])
+  // A walk goes one way. With no walks, leave out the list.
+  walks = [Walk { from: "Capital", to: "Castle", time: 10 * 60 }]
+
+  timetable = Timetable(stations, [stopper, express], walks)
   poster = timetable.poster("Ashby")
-  for journey in poster.journeys_to("Capital") {
-    legs = journey.legs.map(leg => "{leg.train} to {leg.to}")
+  for journey in poster.journeys_to("Castle") {
+    legs = journey.legs.map(leg => "{if leg.is_walk() { "on foot" } else { leg.train }} to {leg.to}")
     Console.print("{(journey.arrives - journey.departs) / 60} minutes: {legs.join(", then ")}")
   }
 }
 ```
 ```text
-65 minutes: stopper to Junction, then express to Capital
-110 minutes: stopper to Capital
+75 minutes: stopper to Junction, then express to Capital, then on foot to Castle
+120 minutes: stopper to Capital, then on foot to Castle
 ```
 
 | Call | What it does |
 |-|-|
 | `Timetable(stations, trains)` | Prepares a timetable for searching, on several threads. It fails with a `TimetableError` if two stations share a name, a train calls at an unknown one, a train's times run backward, or a train takes no time over three stops (see below). |
+| `Timetable(stations, trains, walks)` | The same, and lets passengers walk. It also fails for a bad walk (see below). |
 | `timetable.poster(origin)` | Searches the whole day from one station to all the others, on several threads. |
 | `timetable.poster(origin, division)` | The same, with your choice of windows: `:evenly(n)`, or `:at([time, …])` to cut the day at those times. The default is four windows that take about as long as each other. It never changes the answer. |
-| `poster.journeys_to(destination)` | Lists the journeys with their trains, by departure and then by arrival. |
+| `poster.journeys_to(destination)` | Lists the journeys with their trains and walks, by departure and then by arrival. |
 | `poster.summaries_to(destination)` | Lists just their departures, arrivals and numbers of changes, which is quicker. |
+| `poster.time_on_foot(destination)` | Gives the least time in which a passenger can walk all the way, or none. That isn't in the lists, but it drops every journey that takes as long or longer. |
 
 A `TimetableError` about a train holds a `BadCall`, with the train's name, the station, and a
 `train_index`. As in a leg, that's the train's position in your list, counted from 0.
 
 A train is refused with `:takes_no_time` if it departs from a call and arrives, at that very same
-time, at a call three or more places further down its list, and both of those stations have a transfer
-time of 0. They may be the same station, and a call with no times still counts as a place. Such times
-could make a poster send a passenger back to a call that the train has already made. The refusal names
-the station of the first such departure, as in "train ring (index 0) takes no time over three stops
-after A". There are two ways out: correct the train's times, or give either station a transfer time
-of a second.
+time, at a call three or more places further down its list, and both of those stations have a
+transfer time of 0. They may be the same station, and a call with no times still counts as a place.
+Such times could make a poster send a passenger back to a call that the train has already made. The
+refusal names the station of the first such departure, as in "train ring (index 0) takes no time
+over three stops after A". There are two ways out: correct the train's times, or give either station
+a transfer time of a second.
+
+A listed journey has at least one train, and may walk before, between and after its trains. Each walk
+is a leg in its place among them, with its two stations and its times, and `leg.is_walk()` tells it
+from a train. Its `train` is "walk" and its `train_index` is no train's, so ask before you use that
+as an index. Walks aren't changes. After walking, a passenger needs the transfer time of the station
+where they board, even for their first train.
+
+Walks are checked after the stations and trains. The first bad one is refused with `:bad_walk`, which
+holds a `BadWalk` with its `from`, `to`, `walk_index` and `fault`. That's the first of these that
+applies:
+
+| Fault | Wording |
+|-|-|
+| `:unknown_station(name)`, for its start before its end | walk from North to Z (index 1) uses Z, which isn't a station |
+| `:goes_nowhere` | walk from North to North (index 1) goes nowhere |
+| `:takes_no_time` | walk from North to South (index 1) takes no time |
+| `:given_twice`, with the same start and end as an earlier walk | walk from North to South (index 1) is given twice |
 
 A name that isn't a station's fails with `NoSuchStation`. Times are from 0 to 1,000,000,000, and one
 outside that range panics, so check outside data with `Time.of(n)` and `Seconds.of(n)`. Asking for
@@ -84,6 +108,10 @@ one, as demo/main.stet does for a day of engineering work. NOTES.md has the fine
 4. stitch.stet joins the windows, and removes the journeys that a later window beats.
 5. tracing.stet follows a journey back through the rounds, when its trains are asked for.
 
+The search knows nothing of walks. footpaths.stet finds the quickest way on foot between stations,
+and walking.stet then gives each train a call wherever its passengers can walk to or from. When a
+journey is read, those calls are turned back into the train's own, with walks between.
+
 ## Speed
 The benchmarks make up a railway of 8,281 stations, 55,187 trains and 712,426 calls. A reprint
 prepares it once and makes 100 posters in turn, reading the summaries for every destination and the
@@ -96,9 +124,11 @@ trains for one in ten. On four cores:
 | Listing all of their summaries | 1.5 ms |
 | Listing all of them with their trains | 20 to 50 ms |
 | A reprint | 0.9 to 1.2 s |
+| A reprint with 1,000 walks in groups of two to four stations, and one group of twenty | 1.7 s |
 | The posters of all 8,281 stations, with 2.5 billion journeys | 26 to 29 s |
 
     stet build bench/reprint.stet -o tmp/reprint && tmp/reprint
+    tmp/reprint 20    # with walks, and a group of twenty
     stet build bench/main.stet -o tmp/bench && tmp/bench
 
 A reprint peaks at about 115 MB, of which 67 MB is the caller's own list of trains. The default
@@ -106,27 +136,48 @@ division suits four cores, so with more, try `:evenly(n)`. Each window starts kn
 more windows than cores is slower. For many posters, give each thread whole stations and pass
 `:evenly(1)`, as bench/main.stet does.
 
+**Keep groups of stations to about twenty, as much larger ones are slow.** A group is all the
+stations that walks join, directly or through others, so a chain of short walks is one group. Each
+call in a group adds up to two at every other station in it, so time and memory grow at least as the
+square of its size. These reprints have the 1,000 walks and one more group, with a walk each way
+between every two of its stations. With no walks, the same machine took 0.75 s.
+
+| Stations in the group | Reprint | Peak memory |
+|-|-|-|
+| 20 | 1.7 s | 150 MB |
+| 100 | 3 s | 240 MB |
+| 300 | 18 s | 1.2 GB |
+| 600 | 100 s | 4.2 GB |
+
 ## What's proved, and what's tested
 These are proved of the public calls, for every timetable, origin and division, at both 16 and 32
-bits. The claims are in journeys.stet. They speak of the stations and trains that you passed in, in
-the words of rules.stet and timetable.stet, so those three files are all that a reviewer has to read.
-- **No worthwhile journey is missing.** For any legs by which a passenger can get to another station,
-  `journeys_to` lists a journey that leaves no earlier, arrives no later and needs no more changes.
-  So the trains that the search leaves out are never needed.
-- **No listed journey is beaten by another, or listed twice.** They're in order of departure and then
-  of arrival, and the origin's own list is empty.
+bits. The claims are in journeys.stet. They speak of the stations, trains and walks that you passed
+in, in the words of rules.stet and timetable.stet, so those three files are all that a reviewer has
+to read.
+- **No worthwhile journey is missing.** For any trains and walks by which a passenger can get to
+  another station, `journeys_to` lists a journey that leaves no earlier, arrives no later and needs
+  no more changes, unless walking all the way takes no longer. So the trains that the search leaves
+  out are never needed.
+- **No listed journey is beaten by another, or listed twice.** Each is quicker than walking all the
+  way. They're in order of departure and then of arrival, and the origin's own list is empty.
 - **Every listed journey can be made.** Its legs join up from the origin to the destination, each
-  one's train runs at the times shown, and every change allows the station's transfer time. The
-  journey's own times and number of changes are those of its legs. It never takes the same train
+  train runs at the times shown, and each walk is one that you gave, in its direction and taking its
+  full time. Boarding after a train or a walk allows the station's transfer time. The journey has a
+  train, and its own times and number of changes are those of its legs. It never takes the same train
   twice, so nobody is sent back to a call that a train has already made.
+- A walk starts as the leg before it ends, and walking to the first train starts as late as it can.
+- `time_on_foot` is the least time of any series of walks. It's none exactly when there's no series
+  within 1,000,000,000 seconds, or the destination is the origin.
 - `summaries_to` gives the same times and changes as `journeys_to`.
-- **The times and changes are the same however the day is divided.** The trains are only tested.
-- **A timetable is refused exactly when it has one of four faults:** two stations share a name, or a
+- **The times and changes are the same however the day is divided.** The trains and walks are only
+  tested.
+- **A timetable is refused exactly when it has one of these faults:** two stations share a name; a
   train goes back in time, calls at an unknown station, or takes no time over three stops as
-  described above. A repeated station is reported before any train, and otherwise the first bad train
-  is, for the first of those faults that it has. The reason is true of the repeated station, or of
-  the train at the position that it gives. For a train that goes back in time or takes none, it
-  names the station of the first call where it does.
+  described above; or a walk has one of the four in the table. A repeated station is reported before
+  any train, then the first bad train, and then the first bad walk, each for the first of those
+  faults that it has. The reason is true of the repeated station, or of the train or walk at the
+  position that it gives. For a train that goes back in time or takes none, it names the station of
+  the first call where it does.
 - An origin or a destination is refused exactly when it isn't a station.
 - No index is out of range, no sum overflows and every loop ends. Each number that's narrowed fits,
   and every real slot is below `no_slot`.
@@ -137,11 +188,12 @@ left out, joining.stet why a window need only be compared with the next, and det
 stops in no time can be allowed.
 
 The proofs take on trust the claims of Stet's own libraries, and that work on threads has a plain
-loop's result. They say nothing of time or memory. `stet add` still counts four loops that may not
+loop's result. They say nothing of time or memory. `stet add` still counts seven loops that may not
 terminate, since that count doesn't use the claims which show that they do.
 
 These limits are checked at run time, and going past one panics:
-- A timetable has at most 2,147,483,647 stations, and as many trains and as many calls.
+- A timetable has at most 2,147,483,647 stations, and as many trains and as many calls, counting
+  the calls that walks add.
 - A poster has at most about four billion rounds, a round boards at most as many trains, and the
   number of legs to one destination fits in an Int.
 
@@ -149,15 +201,19 @@ These are only tested:
 - **Which trains are listed when journeys tie,** and that they're identical however the day is
   divided. At both widths they equal those from the untuned search in bench/reference.stet, on random
   railways with ties, loops, overtaking, busy stations, closed calls and dozens of changes.
+  That search doesn't walk, so with walks, divisions are only compared with each other.
 - **Real threads.** On the national railway, a hub's times and changes equal a plain search's, five
-  divisions of the day give identical journeys, and three stations' trains equal the untuned search's.
+  divisions of the day give identical journeys, and three stations' trains equal the untuned
+  search's. With walks, five divisions agree for the hub, and a town's times and changes equal a
+  plain search's.
 - That `Call(station, arrives, departs)` holds what it's given. The claims start from its result.
-- Where a division puts its cuts, and the details of an error: which of several repeated or unknown
-  stations is named, the name in a `NoSuchStation`, and the wording.
+- Where a division puts its cuts, the `train` of a walk, and the details of an error: which of
+  several repeated stations or of a train's unknown ones is named, the name in a `NoSuchStation`,
+  and the wording.
 
-The tests also check the proved rules without using the claims' words. On small random railways the
-lists equal those from trying every journey, the refusals equal a plain model's, and each listed
-journey is followed call by call through the original timetable. test/extremes.stet tries the sizes
-where one width gives way to the other, and a train of a million calls.
-slow/install.sh, which the gate doesn't run, adds the package to a new program and runs the example
-above.
+The tests also check the proved rules without using the claims' words. On small random railways,
+with walks and without, the lists equal those from trying every journey, the refusals equal a plain
+model's, and each listed journey is followed call by call through the original timetable.
+test/extremes.stet tries the sizes where one width gives way to the other, and a train of a million
+calls. slow/install.sh, which the gate doesn't run, adds the package to a new program and runs the
+example above.
