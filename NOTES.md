@@ -18,6 +18,10 @@ None.
    caller's list, and is true of the one at that position.
 6. A program that gives no walks needs no editing for them, unless it lists every reason for a
    refusal. So `Leg`, `Journey` and `Summary` gain no field, as a pattern has to name them all.
+7. No listed journey spends longer on foot than its trains require: no other places to get on and
+   off those trains, in the same order, give its departure and arrival with less walking.
+8. Sparing a passenger a walk never changes which journeys are listed, or their times, changes or
+   trains. Other trains that would need less walking aren't looked for.
 
 ## Other rules
 - The day is the timetable as given, and all of its departures compete. Nothing repeats on the next
@@ -25,7 +29,11 @@ None.
   from 23:00 to 33:00 is then dropped for an express from 29:00 to 32:30, and a caller who leaves the
   morning's departures off the poster shows neither.
 - Of two journeys that leave together, arrive together and need as many changes, exactly one is kept.
-  The order of the caller's lists may decide which, and it may be the one with more walking.
+  The order of the caller's lists may decide which, and it may be the one whose trains need more
+  walking.
+- A journey's time on foot is all of its walks added up. Waiting, riding and transfer times don't
+  count. A journey gets on and off where the search had it, unless other places need strictly less
+  time on foot. Of several that need equally little, any may be shown.
 - A change that takes exactly the transfer time is allowed. Staying aboard, leaving the last train
   and boarding the first one at the origin need no transfer time.
 - A listed journey has at least one train, and its changes are its trains less one. It may walk
