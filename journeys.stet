@@ -22,6 +22,7 @@ import ./proofs/rides
 import ./rules {
   are_all_worthwhile, can_be_made, can_walk, has_station, is_as_good, outcome_of, trains_in,
 }
+import ./sparing { Ends }
 import ./stitch { Label, Listing }
 import ./timetable { Link }
 import ./tracing { Ride, Step }
@@ -431,52 +432,32 @@ inline fn Timetable.train_leg(self, trip: Trip) -> Leg {
   }
 }
 
-// Takes each trip's train, and goes on foot by the quickest way wherever that leaves a gap.
+// Takes the trips' trains, getting on and off wherever that needs the least walking.
 fn Timetable.legs_with_walks(self, on_foot: Walking, trips: [Trip]) -> List<Leg> {
   from self
   proved require identical(on_foot, @source.walking), @source.are_trips(trips)
   claim terminates
   claim @source.are_legs_of(trips, result)
 
-  var legs = List<Leg>(), station = trips[0].from, time = trips[0].departs
-  legs.reserve(trips.size)
-  for done, trip in trips {
-    invariant @source.lead_to(legs, trips[0], station, time) and trains_in(legs) == done
-    invariant if done == 0 {
-      legs.is_empty() and station == trips[0].from and time == trips[0].departs
-    } else {
-      time + on_foot.footpaths.distance(station, trips[done - 1].to) == trips[done - 1].arrives
-    }
+  (first, last) = (trips[0], trips[trips.size - 1])
+  ends = Ends { from: first.from, departs: first.departs, to: last.to, arrives: last.arrives }
+  searched = trips.map(trip => on_foot.part_aboard(trip))
+  @join_rides(on_foot, ends, sparing.least_walking(on_foot, ends, searched))
+}
 
-    aboard = on_foot.part_aboard(trip)
-    proof @source.run_has_names(aboard)
+// Takes each ride, and goes on foot by the quickest way wherever that leaves a gap.
+fn Timetable.join_rides(self, on_foot: Walking, ends: Ends, taken: [Trip]) -> List<Leg> {
+  from self
 
-    // The search may have changed trains at a third station, but the direct way takes no longer.
-    proof if done > 0 {
-      on_foot.footpaths.detour_is_no_shortcut(station, trip.from, aboard.from)
-    }
-
-    @add_walks(edit legs, on_foot.footpaths, station, aboard.from, time, proof_only(trips[0]))
-    spec walked = legs
+  var legs = List<Leg>(), station = ends.from, time = ends.departs
+  legs.reserve(taken.size)
+  for aboard in taken {
+    @add_walks(edit legs, on_foot.footpaths, station, aboard.from, time, proof_only(ends))
     legs.push(@train_leg(aboard))
-    proof @source.train_is_added(
-      walked,
-      trips[0],
-      time + on_foot.footpaths.distance(station, aboard.from),
-      aboard,
-      legs[walked.size],
-    )
     (station, time) = (aboard.to, aboard.arrives)
   }
 
-  @add_walks(
-    edit legs,
-    on_foot.footpaths,
-    station,
-    trips[trips.size - 1].to,
-    time,
-    proof_only(trips[0]),
-  )
+  @add_walks(edit legs, on_foot.footpaths, station, ends.to, time, proof_only(ends))
   legs
 }
 
@@ -487,20 +468,20 @@ fn Timetable.add_walks(
   start: u32,
   end: u32,
   departs: Time,
-  first: ProofOnly<Trip>,
+  ends: ProofOnly<Ends>,
 ) {
   from self
   spec arrives = departs + paths.distance(start, end)
   proved require identical(paths, @source.walking.footpaths), arrives < too_far
-  proved require @source.lead_to(legs, first, start, departs)
+  proved require @source.lead_to(legs, ends, start, departs)
   claim terminates
-  claim @source.lead_to(legs, first, end, arrives) and trains_in(legs) == trains_in(old legs)
+  claim @source.lead_to(legs, ends, end, arrives) and trains_in(legs) == trains_in(old legs)
   claim if start == end { legs.size == old legs.size } else { legs.size > 0 }
 
   var station = start, time = departs
   while station != end {
     // The legs so far can be made, and end where the next walk starts.
-    invariant @source.lead_to(legs, first, station, time) and trains_in(legs) == trains_in(old legs)
+    invariant @source.lead_to(legs, ends, station, time) and trains_in(legs) == trains_in(old legs)
     invariant time + paths.distance(station, end) == arrives
     decreases paths.distance(station, end)
 
@@ -515,7 +496,7 @@ fn Timetable.add_walks(
       arrives: time + walk.time,
     })
 
-    proof @source.walk_is_added(before, first, time, walk, legs[before.size])
+    proof @source.walk_is_added(before, ends, time, walk, legs[before.size])
     (station, time) = (walk.to, time + walk.time)
   }
 }

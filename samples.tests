@@ -32,6 +32,8 @@ pub fn walk(from: Str, to: Str, time: Time) -> Walk { Walk { from, to, time } }
 
 pub fn clock(hour: Int, minute: Int) -> Time { (hour * 60 + minute) * 60 }
 
+pub fn hours(time: Time) -> Text { "{(time / 3600).zero_pad(2)}:{(time / 60 % 60).zero_pad(2)}" }
+
 // Makes a railway whose two lines are joined only by a walk. No train calls at Market.
 pub fn termini() -> Railway {
   minutes = [("Ashby", 2), ("North", 5), ("Market", 30), ("South", 3), ("Seaton", 2)]

@@ -28,7 +28,7 @@ fn Walking.arrival_at(self, call: Int, station: u32) -> Time? {
 }
 
 // Returns when someone has to leave a station, to board at a call.
-fn Walking.departure_from(self, call: Int, station: u32) -> Time? {
+pub fn Walking.departure_from(self, call: Int, station: u32) -> Time? {
   proved require @is_valid(), 0 <= call < @calls.times.size
   claim result == Time.of(@departs_from(call, station))
 
@@ -128,8 +128,13 @@ pub fn Walking.part_aboard(self, trip: Trip) -> Trip {
     off -= 1
   }
 
+  @ride(on, off)
+}
+
+// Returns the trip from one of a train's calls to another.
+pub fn Walking.ride(self, on: Int, off: Int) -> Trip {
   Trip {
-    train: trip.train,
+    train: @calls.times[on].train,
     from: @calls.stations[on],
     departs: @calls.times[on].departs,
     to: @calls.stations[off],

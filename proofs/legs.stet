@@ -152,23 +152,23 @@ proof fn Source.trips_are_legs(self, trips: [Trip], legs: [Leg]) {
   prove every at in 1..legs.size { rules.can_change(@stations, legs[at - 1], legs[at]) }
 }
 
-// The legs, if there are any yet, set out as the first trip does, and end at this station and time.
-spec fn Source.lead_to(self, legs: [Leg], first: Trip, station: u32, time: Int) -> Bool {
-  last = legs.last() else return station == first.from and time == first.departs
-  @allows(first.from, station, legs) and legs[0].departs == first.departs and last.arrives == time
+// The legs, if there are any yet, set out as the journey does, and end at this station and time.
+spec fn Source.lead_to(self, legs: [Leg], ends: Ends, station: u32, time: Int) -> Bool {
+  last = legs.last() else return station == ends.from and time == ends.departs
+  @allows(ends.from, station, legs) and legs[0].departs == ends.departs and last.arrives == time
 }
 
-proof fn Source.walk_is_added(self, legs: [Leg], first: Trip, time: Int, link: Link, leg: Leg) {
-  require @is_valid(), @lead_to(legs, first, link.from, time), @walking.footpaths.links.has(link)
+proof fn Source.walk_is_added(self, legs: [Leg], ends: Ends, time: Int, link: Link, leg: Leg) {
+  require @is_valid(), @lead_to(legs, ends, link.from, time), @walking.footpaths.links.has(link)
   require leg.is_walk(), leg.from == @name(link.from), leg.to == @name(link.to)
   require leg.departs == time, leg.arrives == time + link.time
-  claim @lead_to(legs + [leg], first, link.to, leg.arrives)
+  claim @lead_to(legs + [leg], ends, link.to, leg.arrives)
 }
 
-proof fn Source.train_is_added(self, legs: [Leg], first: Trip, time: Int, aboard: Trip, leg: Leg) {
+proof fn Source.train_is_added(self, legs: [Leg], ends: Ends, time: Int, aboard: Trip, leg: Leg) {
   spec ready = time + @walking.transfer_time(aboard.from)
 
-  require @is_valid(), @lead_to(legs, first, aboard.from, time)
+  require @is_valid(), @lead_to(legs, ends, aboard.from, time)
   require walking.runs(@walking.calls, aboard), @is_leg_of(aboard, leg)
   require if legs.is_empty() {
     aboard.departs == time
@@ -176,5 +176,5 @@ proof fn Source.train_is_added(self, legs: [Leg], first: Trip, time: Int, aboard
     aboard.departs == ready or (aboard.departs > ready and trains_in(legs) > 0)
   }
 
-  claim @lead_to(legs + [leg], first, aboard.to, aboard.arrives)
+  claim @lead_to(legs + [leg], ends, aboard.to, aboard.arrives)
 }

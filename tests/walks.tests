@@ -3,7 +3,7 @@ import /journeys { Division, Journey, Leg, NoSuchStation, Seconds, Time, Timetab
 import /model
 import /passenger { is_followed }
 import /samples {
-  Railway, clock, disrupted, ladder, rounded, stations, tangle, termini, train, walk,
+  Railway, clock, disrupted, hours, ladder, rounded, stations, tangle, termini, train, walk,
 }
 
 const minute = 60
@@ -15,8 +15,6 @@ fn Railway.time_on_foot(self, origin: Str, destination: Str) -> Seconds? {
   timetable = @timetable()
   timetable.poster(origin).time_on_foot(destination)
 }
-
-fn hours(time: Time) -> Text { "{(time / 3600).zero_pad(2)}:{(time / 60 % 60).zero_pad(2)}" }
 
 fn describe(journey: Journey) -> Text {
   legs = journey.legs.map(leg => {
