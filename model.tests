@@ -90,6 +90,52 @@ fn rides(railway: Railway, station: Str, ready: Int) -> List<Passenger> {
   found
 }
 
+// Someone who's on their way by given trains, and has spent this long on foot.
+data Rider { station: Text, time: Int, on_foot: Int }
+
+// Tries every place to get on and off these trains. Returns the least time on foot of the ways that
+// have the journey's departure and arrival.
+pub fn least_on_foot(
+  railway: Railway,
+  origin: Str,
+  destination: Str,
+  journey: Outcome,
+  trains: [Int],
+) -> Int? {
+  var riders = walking_on(railway, Rider { station: origin, time: journey.departs, on_foot: 0 })
+  for taken, index in trains {
+    calls = railway.trains[index].calls
+    var onward = Set<Rider>()
+    for rider in riders {
+      needs_no_transfer = taken == 0 and rider.on_foot == 0
+      ready = rider.time + if needs_no_transfer { 0 } else { railway.transfer_time(rider.station) }
+      for at, call in calls {
+        departs = call.departs else continue
+        if call.station != rider.station or departs < ready { continue }
+        if taken == 0 and departs > ready { continue }
+        for later in calls[at + 1..] {
+          time = later.arrives else continue
+          onward.extend(walking_on(railway, Rider { ..rider, station: later.station, time }))
+        }
+      }
+    }
+
+    riders = onward.keys()
+  }
+
+  riders
+    .filter(rider => rider.station == destination and rider.time == journey.arrives)
+    .map(rider => rider.on_foot)
+    .min()
+}
+
+// The rider may stay where they are, or take any series of walks.
+fn walking_on(railway: Railway, rider: Rider) -> List<Rider> {
+  [rider] + strolls(railway, rider.station).map(((station, time)) => {
+    Rider { station, time: rider.time + time, on_foot: rider.on_foot + time }
+  })
+}
+
 pub fn unbeaten(outcomes: [Outcome]) -> List<Outcome> {
   outcomes
     .filter(one => not outcomes.any(other => other != one and is_as_good(other, one)))

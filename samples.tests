@@ -164,6 +164,25 @@ pub fn ladder(seed: u64, station_count: Int) -> Railway {
   }
 }
 
+// Makes a few long trains that wander over the same stations at different times of day, so most
+// changes can be made in several places.
+pub fn crossings(seed: u64) -> Railway {
+  var rng = random.new(seed), trains = List<Train>()
+  stations = List.filled_by(16, n => Station { name: "s{n}", transfer_time: rng.below(4) })
+  for n in 0..5 {
+    var time = 15 * n, calls = List<Call>()
+    for _ in 0..rng.between(3, 12) {
+      time += rng.between(1, 3)
+      station = "s{2 * n + rng.below(8)}"
+      calls.push(Call(station, usually(edit rng, time), usually(edit rng, time)))
+    }
+
+    trains.push(Train { name: "t{n}", calls })
+  }
+
+  Railway { stations, trains }
+}
+
 fn usually(edit rng: random.Rng, time: Time) -> Time? {
   if rng.chance(0.95) { time } else { none }
 }

@@ -1,7 +1,10 @@
 // Where journeys get on and off their trains, so that they spend the least time on foot.
 import /journeys { Call, Journey, Station }
+import /model
 import /passenger { is_followed }
-import /samples { Railway, clock, disrupted, hours, ladder, stations, tangle, train, walk }
+import /samples {
+  Railway, clock, crossings, disrupted, hours, ladder, rounded, stations, tangle, train, walk,
+}
 
 const minute = 60
 
@@ -106,6 +109,88 @@ test "every change is spared its walk" {
     "link North 08:52 to Pier 09:45",
     "boat Pier 10:00 to Quay 10:30",
   ]
+}
+
+test "a first walk stays only if it lets the passenger set out later" {
+  var railway = Railway {
+    stations: stations("ABC", minute),
+    trains: [train("down", [("B", clock(8, 10)), ("D", clock(8, 11)), ("C", clock(9, 0))])],
+    walks: [walk("A", "B", 9 * minute), walk("A", "D", 5 * minute)],
+  }
+
+  railway.stations.push(Station { name: "D", transfer_time: 6 * minute })
+  expect railway.legs("A", "C") == ["walk A 08:00 to D 08:05", "down D 08:11 to C 09:00"]
+  railway.stations[3].transfer_time += 1
+  expect railway.legs("A", "C") == ["walk A 08:00 to B 08:09", "down B 08:10 to C 09:00"]
+}
+
+test "a walk stays if the change that would spare it can't be made" {
+  var railway = city()
+  railway.stations[1].transfer_time = 22 * minute
+  expect railway.legs("Ashby", "Seaton").size == 2
+
+  if each(true, false) {
+    railway.stations[1].transfer_time += 1
+  } else {
+    railway.trains[1].calls[0].departs = none
+  }
+
+  expect railway.legs("Ashby", "Seaton")[1..]
+    == ["walk North 08:30 to Market 08:38", "link Market 08:55 to Seaton 09:30"]
+}
+
+// The first two trains meet at B, but the second has then passed D, where it meets the third.
+test "a short walk at one change spares a long one at the next" {
+  railway = Railway {
+    stations: stations("ABCDEFG"),
+    trains: [
+      train("first", [("A", clock(8, 0)), ("B", clock(8, 10))]),
+      train("second", [
+        ("C", clock(8, 20)),
+        ("D", clock(8, 30)),
+        ("B", clock(8, 40)),
+        ("E", clock(8, 50)),
+      ]),
+      train("third", [("D", clock(9, 0)), ("F", clock(9, 10)), ("G", clock(9, 20))]),
+    ],
+    walks: [walk("B", "C", 2 * minute), walk("E", "F", 9 * minute)],
+  }
+
+  expect railway.legs("A", "G") == [
+    "first A 08:00 to B 08:10",
+    "walk B 08:10 to C 08:12",
+    "second C 08:20 to D 08:30",
+    "third D 09:00 to G 09:20",
+  ]
+}
+
+test "a journey with no walk changes where it would if there were no walks" (seed: u64) {
+  var railway = each(tangle(seed, 8, 20), disrupted(seed))
+  railway.stations.extend(stations("XY"))
+  plain = railway.timetable()
+  walkable = Railway { ..railway, walks: [walk("X", "Y", 1)] }.timetable()
+  (expected, poster) = (plain.poster("s0"), walkable.poster("s0"))
+  for station in railway.stations {
+    expect poster.journeys_to(station.name) == expected.journeys_to(station.name)
+  }
+}
+
+test "the time on foot is the least from trying every place to get on and off" (seed: u64) {
+  railway =
+    each(tangle(seed, 7, 8), disrupted(seed), rounded(seed), crossings(seed)).with_walks(seed, 14)
+  timetable = railway.timetable() catch :takes_no_time(_) { return }
+  for origin in railway.stations.first_items(6) {
+    poster = timetable.poster(origin.name)
+    for station in railway.stations {
+      for journey in poster.journeys_to(station.name) {
+        Journey { departs, arrives, changes, legs } = journey
+        outcome = model.Outcome { departs, arrives, changes }
+        expect is_followed(railway, origin.name, station.name, journey)
+        expect model.least_on_foot(railway, origin.name, station.name, outcome, trains_of(journey))
+          == legs.filter(leg => leg.is_walk()).sum(leg => leg.arrives - leg.departs)
+      }
+    }
+  }
 }
 
 fn trains_of(journey: Journey) -> List<Int> {
