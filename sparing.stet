@@ -49,9 +49,13 @@ fn time_on_foot(railway: Walking, ends: Ends, rides: [Trip]) -> Int {
 // Returns a goal for each of a train's calls from which less than `limit` is left to walk. They're
 // by station, and then in the train's order, so a station's first has the least walking left.
 fn goals_of(railway: Walking, train: u32, later: [Goal], limit: Int) -> List<Goal> {
+  least = later.min_by(goal => goal.exit.on_foot)?.exit.on_foot else return []
+  latest = later.max_by(goal => goal.deadline)?.deadline else return []
   calls = railway.calls
   var goals = List<Goal>(), exit = Exit { off: 0, next: 0, on_foot: limit }
-  for call in reverse calls.train_starts[train]..calls.train_starts[Int(train) + 1] {
+  (start, end) = (calls.train_starts[train], calls.train_starts[Int(train) + 1])
+  goals.reserve(end - start)
+  for call in reverse start..end {
     (station, departs) = (calls.stations[call], Int(calls.times[call].departs))
     if departs >= 0 and exit.on_foot < limit {
       goals.push(Goal {
@@ -62,9 +66,8 @@ fn goals_of(railway: Walking, train: u32, later: [Goal], limit: Int) -> List<Goa
       })
     }
 
-    try_exit(railway, edit exit, call, station, later)
-    for other in railway.footpaths.neighbors_of(station) {
-      try_exit(railway, edit exit, call, other, later)
+    if exit.on_foot > least and 0 <= calls.times[call].arrives <= latest {
+      try_call(railway, edit exit, call, later)
     }
   }
 
@@ -72,15 +75,31 @@ fn goals_of(railway: Walking, train: u32, later: [Goal], limit: Int) -> List<Goa
   goals
 }
 
-// Replaces the exit, if getting off at a call and going on from a station leaves less walking.
-fn try_exit(railway: Walking, edit exit: Exit, off: Int, station: u32, later: [Goal]) {
-  arrives = Time.of(railway.calls.times[off].arrives) else return
-  walk = railway.footpaths.time(railway.calls.stations[off], station) else return
-  next = later.partition_point(goal => (goal.station, goal.deadline) < (station, arrives + walk))
-  goal = later.get(next) else return
-  if goal.station == station and walk + goal.exit.on_foot < exit.on_foot {
-    exit = Exit { off, next, on_foot: walk + goal.exit.on_foot }
+// Replaces the exit, if getting off at this call leaves less walking. Trying every goal would be
+// slow between long trains, and trying every neighbor would be slow in a large group.
+fn try_call(railway: Walking, edit exit: Exit, off: Int, later: [Goal]) {
+  station = railway.calls.stations[off]
+  neighbors = railway.footpaths.neighbors_of(station)
+  if later.size <= neighbors.size {
+    for next in 0..later.size { try_goal(railway, edit exit, off, later, next) }
+  } else {
+    try_station(railway, edit exit, off, later, station)
+    for other in neighbors { try_station(railway, edit exit, off, later, other) }
   }
+}
+
+// Tries the first of a station's goals that can be reached in time.
+fn try_station(railway: Walking, edit exit: Exit, off: Int, later: [Goal], station: u32) {
+  arrives = railway.arrival_at(off, station) else return
+  next = later.partition_point(goal => (goal.station, goal.deadline) < (station, arrives))
+  if later.get(next)?.station == station { try_goal(railway, edit exit, off, later, next) }
+}
+
+fn try_goal(railway: Walking, edit exit: Exit, off: Int, later: [Goal], next: Int) {
+  goal = later[next]
+  arrives = railway.arrival_at(off, goal.station) else return
+  on_foot = arrives - railway.calls.times[off].arrives + goal.exit.on_foot
+  if arrives <= goal.deadline and on_foot < exit.on_foot { exit = Exit { off, next, on_foot } }
 }
 
 // Returns which of the first train's goals gives the least time on foot, if any gives less than

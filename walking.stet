@@ -19,7 +19,7 @@ pub data Walking { calls: Calls, transfer_times: List<Seconds>, footpaths: Footp
 pub data Trip { train: u32, from: u32, departs: Time, to: u32, arrives: Time }
 
 // Returns when someone who gets off at a call can be at a station.
-fn Walking.arrival_at(self, call: Int, station: u32) -> Time? {
+pub fn Walking.arrival_at(self, call: Int, station: u32) -> Time? {
   proved require @is_valid(), 0 <= call < @calls.times.size
   claim result == Time.of(@arrives_at(call, station))
 

@@ -1,5 +1,5 @@
 // Checks railways on each side of the size where stations and slots stop fitting in 16 bits, and
-// one with a very long train.
+// some with very long trains.
 import journeys { Call, Station, Summary, Timetable, Train, Walk }
 
 fn check(is_true: Bool, rule: Str) {
@@ -88,9 +88,30 @@ fn check_busy_square(count: Size) {
   check(taken == outward, "and every train can be caught from there")
 }
 
+// Each train shuttles between two stations before it goes on to a third. Any of the first's calls
+// is within a walk of half of the second's, so trying every pair would take far too long.
+fn check_long_change(count: Size) {
+  trains = [0, 1].map(n => {
+    start = 2 * count * n
+    shuttling = List.filled_by(count, at => Call("{4 * n + 1 + at % 2}", start + at, start + at))
+    calls = [Call("{4 * n}", none, start)] + shuttling + [Call("{4 * n + 3}", start + count, none)]
+    Train { name: "long", calls }
+  })
+
+  walks = [("1", "5", 9), ("2", "6", 8), ("3", "5", 2)].map(((from, to, time)) => {
+    Walk { from, to, time }
+  })
+
+  timetable = Timetable(numbered_stations(8), trains, walks)
+  poster = timetable.poster("0")
+  walked = poster.journeys_to("7")[0].legs.filter(leg => leg.is_walk())
+  check(walked.map(leg => leg.from) == ["3"], "the shortest walk between long trains is found")
+}
+
 fn main() {
   for count in [65_535, 65_536, 65_537] { check_long_line(count) }
   for count in [32_767, 32_768, 32_769, 70_000] { check_busy_junction(count) }
   for count in [16_383, 16_384, 40_000] { check_busy_square(count) }
   for arrives in [0, 1] { check_long_train(1_000_000, arrives) }
+  check_long_change(1_000_000)
 }
