@@ -37,6 +37,14 @@ pub fn Footpaths.time(self, from: u32, to: u32) -> Seconds? {
   if from == to { 0 } else { (try @ways_to.get(to)).get(from)?.time }
 }
 
+// Returns the least time on foot between stations that are known to have a way.
+pub fn Footpaths.known_time(self, from: u32, to: u32) -> Seconds {
+  proved require @distance(from, to) < too_far
+  claim result == @distance(from, to)
+
+  if from == to { 0 } else { @ways_to[to][from].time }
+}
+
 // Returns the first walk of the quickest way from one station to another.
 pub fn Footpaths.first_walk(self, from: u32, to: u32) -> Link {
   proved require from != to, @distance(from, to) < too_far

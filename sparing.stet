@@ -3,6 +3,9 @@
 // The changes can't be settled one at a time, as boarding a train later leaves fewer places to get
 // off it. So this works back from the destination, a train at a time, and finds the least walking
 // that's left from each call where that train can be boarded.
+part proofs/sparing
+
+import ./calls { Calls }
 import ./footpaths { too_far }
 import ./timetable { Time }
 import ./walking { Trip, Walking }
@@ -16,11 +19,21 @@ data Goal { station: u32, deadline: Int, on: Int, exit: Exit }
 
 // The call to get off at, the position of the next train's goal to make for, and all the time on
 // foot from there to the destination.
-data Exit { off: Int, next: Int, on_foot: Int }
+data Exit { off: Int, next: Int, on_foot: OnFoot }
+
+// There's room for the longest walk at each of the most changes that a round can count.
+type OnFoot = Int where 0 <= it <= 1 << 62
 
 // Returns rides on the same trains, with the least time on foot. If none need less than those that
 // it's given, it returns those.
 pub fn least_walking(railway: Walking, ends: Ends, take rides: List<Trip>) -> List<Trip> {
+  proved require railway.is_valid(), depart_in_order(railway.calls)
+  proved require is_way(railway, ends, rides), rides.size <= 1 << 32
+  claim is_way(railway, ends, result) and trains_of(result) == trains_of(old rides)
+  claim is_least(railway, ends, result)
+  claim result == old rides
+    or walked(railway, ends.from, result, ends.to) < walked(railway, ends.from, old rides, ends.to)
+
   limit = time_on_foot(railway, ends, rides)
   if limit == 0 { return rides }
 
@@ -29,73 +42,138 @@ pub fn least_walking(railway: Walking, ends: Ends, take rides: List<Trip>) -> Li
   arrived = Exit { off: 0, next: 0, on_foot: 0 }
   goals[rides.size] = [Goal { station: ends.to, deadline: ends.arrives, on: 0, exit: arrived }]
   for at in reverse 0..rides.size {
+    invariant goals.size == rides.size + 1 and is_destination(ends, goals[rides.size])
+    invariant are_in_order(goals[at])
+    invariant every done in at..rides.size {
+      are_goals(railway, rides[done].train, goals[done], goals[done + 1], limit)
+    }
+
     goals[at] = goals_of(railway, rides[at].train, goals[at + 1], limit)
   }
 
-  first = best_start(railway, ends, goals[0], limit) else return rides
-  follow(railway, goals, first)
+  prove are_all_goals(railway, ends, trains_of(rides), goals, limit)
+  first = best_start(railway, ends, goals[0], limit) else {
+    proof best_start_is_least(railway, ends, rides, goals, limit)
+    return rides
+  }
+
+  spared = follow(railway, goals, first, proof_only((ends, trains_of(rides), limit)))
+  proof best_start_is_least(railway, ends, spared, goals, limit)
+  spared
 }
 
-fn time_on_foot(railway: Walking, ends: Ends, rides: [Trip]) -> Int {
+fn time_on_foot(railway: Walking, ends: Ends, rides: [Trip]) -> OnFoot {
+  proved require is_way(railway, ends, rides), rides.size <= 1 << 32
+  claim result == walked(railway, ends.from, rides, ends.to)
+
   var total = 0, station = ends.from
-  for ride in rides {
-    total += railway.footpaths.time(station, ride.from) else too_far
+  for done, ride in rides {
+    invariant station == if done == 0 { ends.from } else { rides[done - 1].to }
+    invariant total == walked(railway, ends.from, rides[..done], station)
+    invariant 0 <= total <= done * too_far
+
+    total += railway.footpaths.known_time(station, ride.from)
     station = ride.to
   }
 
-  total + (railway.footpaths.time(station, ends.to) else too_far)
+  total + railway.footpaths.known_time(station, ends.to)
 }
 
 // Returns a goal for each of a train's calls from which less than `limit` is left to walk. They're
 // by station, and then in the train's order, so a station's first has the least walking left.
-fn goals_of(railway: Walking, train: u32, later: [Goal], limit: Int) -> List<Goal> {
+fn goals_of(railway: Walking, train: u32, later: [Goal], limit: OnFoot) -> List<Goal> {
+  proved require railway.is_valid(), depart_in_order(railway.calls), are_in_order(later)
+  proved require train + 1 < railway.calls.train_starts.size
+  claim are_in_order(result) and are_goals(railway, train, result, later, limit)
+
   least = later.min_by(goal => goal.exit.on_foot)?.exit.on_foot else return []
   latest = later.max_by(goal => goal.deadline)?.deadline else return []
-  calls = railway.calls
+  own = railway.calls
+  (start, end) = (own.train_starts[train], own.train_starts[Int(train) + 1])
+  prove every call, times in own.times { (times.train == train) == (start <= call < end) }
+
   var goals = List<Goal>(), exit = Exit { off: 0, next: 0, on_foot: limit }
-  (start, end) = (calls.train_starts[train], calls.train_starts[Int(train) + 1])
   goals.reserve(end - start)
   for call in reverse start..end {
-    (station, departs) = (calls.stations[call], Int(calls.times[call].departs))
-    if departs >= 0 and exit.on_foot < limit {
-      goals.push(Goal {
-        station,
-        deadline: departs - railway.transfer_times[station],
-        on: call,
-        exit,
-      })
+    // The exit is the best at any of the calls so far.
+    invariant exit.on_foot == limit
+      or (exit.on_foot < limit and call <= exit.off < end and is_exit(railway, exit, later))
+    invariant every off in call..end { is_unbeaten(railway, exit.on_foot, off, later) }
+    invariant every goal in goals {
+      is_goal(railway, train, goal, later) and goal.on >= call and goal.exit.on_foot >= exit.on_foot
     }
 
-    if exit.on_foot > least and 0 <= calls.times[call].arrives <= latest {
+    invariant earlier_walk_less(goals)
+    invariant every on in call..end { is_covered(railway, train, on, goals, later, limit) }
+
+    (station, times) = (own.stations[call], own.times[call])
+    if times.departs >= 0 and exit.on_foot < limit {
+      deadline = Int(times.departs) - railway.transfer_times[station]
+      goals.push(Goal { station, deadline, on: call, exit })
+    }
+
+    if exit.on_foot > least and 0 <= times.arrives <= latest {
       try_call(railway, edit exit, call, later)
     }
   }
 
+  spec unsorted = goals
   goals.sort_by(goal => (goal.station, goal.on))
+  prove every goal in unsorted { goals.has(goal) }
+  prove every goal in goals { unsorted.has(goal) }
+  proof sorted_are_in_order(railway, train, goals, later)
   goals
 }
 
 // Replaces the exit, if getting off at this call leaves less walking. Trying every goal would be
 // slow between long trains, and trying every neighbor would be slow in a large group.
 fn try_call(railway: Walking, edit exit: Exit, off: Int, later: [Goal]) {
+  proved require railway.is_valid(), 0 <= off < railway.calls.times.size, are_in_order(later)
+  claim improves(railway, exit, old exit, off, later)
+  claim is_unbeaten(railway, exit.on_foot, off, later)
+
   station = railway.calls.stations[off]
   neighbors = railway.footpaths.neighbors_of(station)
   if later.size <= neighbors.size {
-    for next in 0..later.size { try_goal(railway, edit exit, off, later, next) }
+    for next in 0..later.size {
+      invariant improves(railway, exit, old exit, off, later)
+      invariant every goal in later[..next] { needs_at_least(railway, exit.on_foot, off, goal) }
+
+      try_goal(railway, edit exit, off, later, next)
+    }
   } else {
     try_station(railway, edit exit, off, later, station)
-    for other in neighbors { try_station(railway, edit exit, off, later, other) }
+    for done, other in neighbors {
+      invariant improves(railway, exit, old exit, off, later)
+      invariant every goal in later {
+        if goal.station == station or neighbors[..done].has(goal.station) {
+          needs_at_least(railway, exit.on_foot, off, goal)
+        }
+      }
+
+      try_station(railway, edit exit, off, later, other)
+    }
   }
 }
 
 // Tries the first of a station's goals that can be reached in time.
 fn try_station(railway: Walking, edit exit: Exit, off: Int, later: [Goal], station: u32) {
+  proved require railway.is_valid(), 0 <= off < railway.calls.times.size, are_in_order(later)
+  claim improves(railway, exit, old exit, off, later)
+  claim every goal in later {
+    goal.station != station or needs_at_least(railway, exit.on_foot, off, goal)
+  }
+
   arrives = railway.arrival_at(off, station) else return
   next = later.partition_point(goal => (goal.station, goal.deadline) < (station, arrives))
   if later.get(next)?.station == station { try_goal(railway, edit exit, off, later, next) }
 }
 
 fn try_goal(railway: Walking, edit exit: Exit, off: Int, later: [Goal], next: Int) {
+  proved require railway.is_valid(), 0 <= off < railway.calls.times.size, 0 <= next < later.size
+  claim improves(railway, exit, old exit, off, later)
+  claim needs_at_least(railway, exit.on_foot, off, later[next])
+
   goal = later[next]
   arrives = railway.arrival_at(off, goal.station) else return
   on_foot = arrives - railway.calls.times[off].arrives + goal.exit.on_foot
@@ -104,26 +182,63 @@ fn try_goal(railway: Walking, edit exit: Exit, off: Int, later: [Goal], next: In
 
 // Returns which of the first train's goals gives the least time on foot, if any gives less than
 // `limit`.
-fn best_start(railway: Walking, ends: Ends, goals: [Goal], limit: Int) -> Int? {
-  var best: Int? = none, least = limit
+fn best_start(railway: Walking, ends: Ends, goals: [Goal], limit: OnFoot) -> Int? {
+  proved require railway.is_valid(), every goal in goals { is_at_call(railway, goal) }
+  claim if result is some(at) {
+    goals.get(at) is some(goal)
+      and can_start(railway, ends, goal.station, goal.deadline)
+      and in_all(railway, ends, goal) < limit
+      and starts_need(railway, ends, goals, in_all(railway, ends, goal))
+  } else {
+    starts_need(railway, ends, goals, limit)
+  }
+
+  var best: Int? = none, least: Int = limit
   for at, goal in goals {
-    sets_out = railway.departure_from(goal.on, ends.from) else continue
-    walk = railway.footpaths.time(ends.from, goal.station) else continue
-    if sets_out >= ends.departs and walk + goal.exit.on_foot < least {
-      (best, least) = (at, walk + goal.exit.on_foot)
+    invariant starts_need(railway, ends, goals[..at], least)
+    invariant if best is some(found) {
+      0 <= found < at
+        and can_start(railway, ends, goals[found].station, goals[found].deadline)
+        and least == in_all(railway, ends, goals[found])
+        and least < limit
+    } else {
+      least == limit
     }
+
+    sets_out = railway.departure_from(goal.on, ends.from) else continue
+    on_foot = railway.footpaths.known_time(ends.from, goal.station) + goal.exit.on_foot
+    if sets_out >= ends.departs and on_foot < least { (best, least) = (at, on_foot) }
   }
 
   best
 }
 
 // Returns the rides from one of the first train's goals to the destination.
-fn follow(railway: Walking, goals: [List<Goal>], first: Int) -> List<Trip> {
-  var rides = List<Trip>(), next = first
+fn follow(
+  railway: Walking,
+  goals: [List<Goal>],
+  first: Int,
+  given: ProofOnly<(Ends, List<u32>, OnFoot)>,
+) -> List<Trip> {
+  spec ends = given.0
+  spec trains = given.1
+  proved require railway.is_valid(), are_all_goals(railway, ends, trains, goals, given.2)
+  proved require 0 <= first < goals[0].size,
+    can_start(railway, ends, goals[0][first].station, goals[0][first].deadline)
+  claim is_way(railway, ends, result) and trains_of(result) == trains
+  claim walked(railway, ends.from, result, ends.to) == in_all(railway, ends, goals[0][first])
+
+  var rides = List<Trip>(), goal = goals[0][first]
   for at in 0..goals.size - 1 {
-    goal = goals[at][next]
+    invariant goals[at].has(goal) and rides.size == at
+    invariant every done, ride in rides { ride.train == trains[done] }
+    invariant lead_to(railway, ends, rides, goal.station, goal.deadline)
+    invariant walked(railway, ends.from, rides, goal.station) + goal.exit.on_foot
+      == in_all(railway, ends, goals[0][first])
+
+    prove is_goal(railway, trains[at], goal, goals[at + 1])
     rides.push(railway.ride(goal.on, goal.exit.off))
-    next = goal.exit.next
+    goal = goals[at + 1][goal.exit.next]
   }
 
   rides

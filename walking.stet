@@ -133,6 +133,10 @@ pub fn Walking.part_aboard(self, trip: Trip) -> Trip {
 
 // Returns the trip from one of a train's calls to another.
 pub fn Walking.ride(self, on: Int, off: Int) -> Trip {
+  proved require 0 <= on < @calls.times.size, is_ride(@calls, @calls.times[on].train, on, off)
+  proved require @calls.times[on].departs >= 0, @calls.times[off].arrives >= 0
+  claim runs_between(@calls, result, on, off) and runs(@calls, result)
+
   Trip {
     train: @calls.times[on].train,
     from: @calls.stations[on],

@@ -46,7 +46,7 @@ proof fn Source.first_trip_is_reached<N: Width>(
   claim is_reached(listing, departs, 1, trip.to, time)
 
   network = listing.network
-  (start, end) = calls_of(@searched, trip)
+  (start, end) = walking.calls_of(@searched, trip)
   network.knows_call(start)
   hop = network.by_call[start]
   prove findings.can_reach(network, listing.origin, trip.departs, 0, hop.to, hop.onward)
@@ -73,7 +73,7 @@ proof fn Source.next_trip_is_reached<N: Width>(
   claim is_reached(listing, departs, trains + 1, trip.to, time)
 
   network = listing.network
-  (start, end) = calls_of(@searched, trip)
+  (start, end) = walking.calls_of(@searched, trip)
   @rides_agree(network, start, end)
   prove every slot in 0..network.slots_at(listing.origin) {
     every before in 0..network.by_call.size {
@@ -125,20 +125,6 @@ proof fn Source.reached_is_matched<N: Width>(
   }
 }
 
-// The calls between which a trip runs.
-spec fn calls_of(all: Calls, trip: Trip) -> (Int, Int) {
-  opaque
-
-  claim walking.runs(all, trip) == walking.runs_between(all, trip, result.0, result.1)
-
-  each_call = range_list(0, all.times.size)
-  on = each_call.first_where(call => any off in each_call {
-    walking.runs_between(all, trip, call, off)
-  }) else 0
-
-  (on, each_call.first_where(off => walking.runs_between(all, trip, on, off)) else 0)
-}
-
 spec fn Source.number(self, name: Str) -> u32 {
   u32.wrap(@stations.find_where(station => station.name == name) else 0)
 }
@@ -174,7 +160,7 @@ proof fn Source.whole_trip_is_searched(self, aboard: Trip, trip: Trip) {
   require @is_valid(), walking.runs(@walking.calls, aboard), @walking.is_part_of(aboard, trip)
   claim walking.runs(@searched, trip)
 
-  (on, off) = calls_of(@walking.calls, aboard)
+  (on, off) = walking.calls_of(@walking.calls, aboard)
   prove @walking.serves_between(trip, on, off)
 }
 

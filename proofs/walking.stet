@@ -48,6 +48,19 @@ pub spec fn runs(all: Calls, trip: Trip) -> Bool {
   }
 }
 
+// The calls between which a trip runs.
+pub spec fn calls_of(all: Calls, trip: Trip) -> (Int, Int) {
+  opaque
+
+  claim runs(all, trip) == runs_between(all, trip, result.0, result.1)
+
+  each_call = range_list(0, all.times.size)
+  on = each_call.first_where(call => any off in each_call { runs_between(all, trip, call, off) })
+    else 0
+
+  (on, each_call.first_where(off => runs_between(all, trip, on, off)) else 0)
+}
+
 pub spec fn Walking.serves_between(self, trip: Trip, on: Int, off: Int) -> Bool {
   is_ride(@calls, trip.train, on, off)
     and @departs_from(on, trip.from) == trip.departs

@@ -1,0 +1,268 @@
+// Why no other places to get on and off a journey's trains need less time on foot.
+part of sparing
+
+pub spec fn depart_in_order(all: Calls) -> Bool {
+  opaque
+
+  every j, second in all.times {
+    every i in 0..j {
+      all.times[i].train != second.train
+        or second.departs < 0
+        or all.times[i].departs <= second.departs
+    }
+  }
+}
+
+pub spec fn trains_of(rides: [Trip]) -> [u32] { rides.map(ride => ride.train) }
+
+// Someone who sets out no earlier than the journey does can board their first train at the station,
+// if it needs those who change to be there by this time.
+pub spec fn can_start(railway: Walking, ends: Ends, station: u32, time: Int) -> Bool {
+  ends.departs + railway.lead(ends.from, station) <= time + railway.transfer_time(station)
+}
+
+// After this many of the rides, a passenger can be at the station by this time.
+pub spec fn is_in_time(
+  railway: Walking,
+  ends: Ends,
+  rides: [Trip],
+  count: Int,
+  station: u32,
+  time: Int,
+) -> Bool {
+  last = rides.get(count - 1) else return can_start(railway, ends, station, time)
+  last.arrives + railway.footpaths.distance(last.to, station) <= time
+}
+
+// A passenger can catch each of the rides, and then be at the station by this time.
+pub spec fn lead_to(railway: Walking, ends: Ends, rides: [Trip], station: u32, time: Int) -> Bool {
+  is_in_time(railway, ends, rides, rides.size, station, time) and every at, ride in rides {
+    walking.runs(railway.calls, ride)
+      and is_in_time(railway, ends, rides, at, ride.from, deadline_of(railway, ride))
+  }
+}
+
+pub spec fn deadline_of(railway: Walking, ride: Trip) -> Int {
+  ride.departs - railway.transfer_time(ride.from)
+}
+
+// The rides make the journey, leaving no earlier and arriving no later.
+pub spec fn is_way(railway: Walking, ends: Ends, rides: [Trip]) -> Bool {
+  rides.size > 0 and lead_to(railway, ends, rides, ends.to, ends.arrives)
+}
+
+// The time on foot from one station to another by these rides.
+pub spec fn walked(railway: Walking, from: u32, rides: [Trip], to: u32) -> Int {
+  claim result >= 0
+
+  last = rides.last() else return railway.footpaths.distance(from, to)
+  walked(railway, from, rides[..rides.size - 1], last.from)
+    + railway.footpaths.distance(last.to, to)
+}
+
+pub spec fn is_least(railway: Walking, ends: Ends, rides: [Trip]) -> Bool {
+  opaque
+
+  every other: List<Trip> {
+    if is_way(railway, ends, other) and trains_of(other) == trains_of(rides) {
+      walked(railway, ends.from, rides, ends.to) <= walked(railway, ends.from, other, ends.to)
+    }
+  }
+}
+
+// Someone who gets off at the call is in time for the goal.
+spec fn reaches(railway: Walking, off: Int, goal: Goal) -> Bool {
+  0 <= railway.arrives_at(off, goal.station) <= min(goal.deadline, too_far - 1)
+}
+
+// The time on foot that's left, for someone who gets off at the call and makes for the goal.
+spec fn left_from(railway: Walking, off: Int, goal: Goal) -> Int {
+  railway.footpaths.distance(railway.calls.stations.get(off) else 0, goal.station)
+    + goal.exit.on_foot
+}
+
+spec fn needs_at_least(railway: Walking, on_foot: Int, off: Int, goal: Goal) -> Bool {
+  not reaches(railway, off, goal) or on_foot <= left_from(railway, off, goal)
+}
+
+spec fn is_unbeaten(railway: Walking, on_foot: Int, off: Int, later: [Goal]) -> Bool {
+  every goal in later { needs_at_least(railway, on_foot, off, goal) }
+}
+
+spec fn is_exit(railway: Walking, exit: Exit, later: [Goal]) -> Bool {
+  later.get(exit.next) is some(goal)
+    and reaches(railway, exit.off, goal)
+    and exit.on_foot == left_from(railway, exit.off, goal)
+}
+
+// The exit is as it was, or is a better one at this call.
+spec fn improves(railway: Walking, exit: Exit, before: Exit, off: Int, later: [Goal]) -> Bool {
+  exit == before
+    or (exit.off == off and exit.on_foot < before.on_foot and is_exit(railway, exit, later))
+}
+
+spec fn is_at_call(railway: Walking, goal: Goal) -> Bool {
+  railway.calls.times.get(goal.on) is some(times)
+    and times.departs >= 0
+    and railway.calls.stations.get(goal.on) == goal.station
+    and goal.deadline == times.departs - railway.transfer_time(goal.station)
+}
+
+spec fn is_goal(railway: Walking, train: u32, goal: Goal, later: [Goal]) -> Bool {
+  is_at_call(railway, goal)
+    and walking.is_ride(railway.calls, train, goal.on, goal.exit.off)
+    and is_exit(railway, goal.exit, later)
+}
+
+// Wherever someone who boards at the call gets off, they have at least this much left to walk.
+spec fn boarding_needs(railway: Walking, train: u32, on: Int, later: [Goal], on_foot: Int) -> Bool {
+  every off in 0..railway.calls.times.size {
+    if walking.is_ride(railway.calls, train, on, off) { is_unbeaten(railway, on_foot, off, later) }
+  }
+}
+
+// The call has a goal with its best exit, unless boarding there is of no use.
+spec fn is_covered(
+  railway: Walking,
+  train: u32,
+  on: Int,
+  goals: [Goal],
+  later: [Goal],
+  limit: Int,
+) -> Bool {
+  (railway.calls.times.get(on) is some(times) and times.departs < 0)
+    or boarding_needs(railway, train, on, later, limit)
+    or any goal in goals {
+      goal.on == on and boarding_needs(railway, train, on, later, goal.exit.on_foot)
+    }
+}
+
+spec fn are_goals(railway: Walking, train: u32, goals: [Goal], later: [Goal], limit: Int) -> Bool {
+  opaque
+
+  (every goal in goals { is_goal(railway, train, goal, later) })
+    and every on, times in railway.calls.times {
+      times.train != train or is_covered(railway, train, on, goals, later, limit)
+    }
+}
+
+spec fn is_destination(ends: Ends, goals: [Goal]) -> Bool {
+  goals.size == 1
+    and goals[0].station == ends.to
+    and goals[0].deadline == ends.arrives
+    and goals[0].exit.on_foot == 0
+}
+
+spec fn are_all_goals(
+  railway: Walking,
+  ends: Ends,
+  trains: [u32],
+  goals: [List<Goal>],
+  limit: Int,
+) -> Bool {
+  trains.size > 0
+    and goals.size == trains.size + 1
+    and is_destination(ends, goals[trains.size])
+    and every at, train in trains { are_goals(railway, train, goals[at], goals[at + 1], limit) }
+}
+
+spec fn earlier_walk_less(goals: [Goal]) -> Bool {
+  every a in goals {
+    every b in goals { a.on > b.on or a.exit.on_foot <= b.exit.on_foot }
+  }
+}
+
+// They're by station. At each, neither the deadline nor the time on foot ever goes down.
+spec fn are_in_order(goals: [Goal]) -> Bool {
+  every j, second in goals {
+    every i in 0..j {
+      goals[i].station < second.station
+        or (goals[i].station == second.station
+          and goals[i].deadline <= second.deadline
+          and goals[i].exit.on_foot <= second.exit.on_foot)
+    }
+  }
+}
+
+proof fn sorted_are_in_order(railway: Walking, train: u32, goals: [Goal], later: [Goal]) {
+  require depart_in_order(railway.calls), earlier_walk_less(goals)
+  require every goal in goals { is_goal(railway, train, goal, later) }
+  require every j, second in goals {
+    every i in 0..j {
+      (goals[i].station, goals[i].on) <= (second.station, second.on)
+    }
+  }
+
+  claim are_in_order(goals)
+}
+
+// The whole time on foot, for someone whose first goal is this one.
+spec fn in_all(railway: Walking, ends: Ends, goal: Goal) -> Int {
+  railway.footpaths.distance(ends.from, goal.station) + goal.exit.on_foot
+}
+
+spec fn starts_need(railway: Walking, ends: Ends, goals: [Goal], on_foot: Int) -> Bool {
+  every goal in goals {
+    if can_start(railway, ends, goal.station, goal.deadline) {
+      on_foot <= in_all(railway, ends, goal)
+    }
+  }
+}
+
+proof fn best_start_is_least(
+  railway: Walking,
+  ends: Ends,
+  rides: [Trip],
+  goals: [List<Goal>],
+  limit: Int,
+) {
+  spec least = walked(railway, ends.from, rides, ends.to)
+
+  require are_all_goals(railway, ends, trains_of(rides), goals, limit)
+  require least <= limit, starts_need(railway, ends, goals[0], least)
+
+  claim is_least(railway, ends, rides)
+
+  prove every other: List<Trip> {
+    if is_way(railway, ends, other) and trains_of(other) == trains_of(rides) {
+      least <= walked(railway, ends.from, other, ends.to)
+    }
+  } by {
+    goal_needs(railway, ends, trains_of(rides), goals, limit, least, other, goals[rides.size][0])
+  }
+}
+
+// Any rides that lead to a goal have a last one, whose own goal leaves no more to walk. And so on,
+// back to the first train's.
+proof fn goal_needs(
+  railway: Walking,
+  ends: Ends,
+  trains: [u32],
+  goals: [List<Goal>],
+  limit: Int,
+  least: Int,
+  rides: [Trip],
+  goal: Goal,
+) {
+  require are_all_goals(railway, ends, trains, goals, limit)
+  require least <= limit, starts_need(railway, ends, goals[0], least)
+  require rides.size <= trains.size, every at, ride in rides { ride.train == trains[at] }
+  require goals[rides.size].has(goal), lead_to(railway, ends, rides, goal.station, goal.deadline)
+  decreases rides.size
+  claim least <= walked(railway, ends.from, rides, goal.station) + goal.exit.on_foot
+
+  if rides.last() is some(last) {
+    at = rides.size - 1
+    (on, off) = walking.calls_of(railway.calls, last)
+    prove reaches(railway, off, goal)
+    prove are_goals(railway, last.train, goals[at], goals[at + 1], limit)
+    prove is_covered(railway, last.train, on, goals[at], goals[at + 1], limit)
+    left = left_from(railway, off, goal)
+    if goals[at].first_where(one => one.on == on and one.exit.on_foot <= left) is some(before) {
+      prove is_goal(railway, last.train, before, goals[at + 1])
+      goal_needs(railway, ends, trains, goals, limit, least, rides[..at], before)
+    } else {
+      prove limit <= left
+    }
+  }
+}
