@@ -442,22 +442,45 @@ fn Timetable.legs_with_walks(self, on_foot: Walking, trips: [Trip]) -> List<Leg>
   (first, last) = (trips[0], trips[trips.size - 1])
   ends = Ends { from: first.from, departs: first.departs, to: last.to, arrives: last.arrives }
   searched = trips.map(trip => on_foot.part_aboard(trip))
+  proof @source.parts_are_way(ends, trips, searched)
+  proof @source.trains_depart_in_order()
   @join_rides(on_foot, ends, sparing.least_walking(on_foot, ends, searched))
 }
 
 // Takes each ride, and goes on foot by the quickest way wherever that leaves a gap.
 fn Timetable.join_rides(self, on_foot: Walking, ends: Ends, taken: [Trip]) -> List<Leg> {
   from self
+  proved require identical(on_foot, @source.walking), sparing.is_way(on_foot, ends, taken)
+  claim terminates
+  claim @source.keep_to(ends, result) and trains_in(result) == taken.size
 
-  var legs = List<Leg>(), station = ends.from, time = ends.departs
+  proof @source.run_has_names(taken[0])
+  var legs = List<Leg>(), station = ends.from, time = on_foot.sets_out(ends.from, taken[0])
+  spec start = Ends { ..ends, departs: time }
   legs.reserve(taken.size)
-  for aboard in taken {
-    @add_walks(edit legs, on_foot.footpaths, station, aboard.from, time, proof_only(ends))
+  for done, aboard in taken {
+    invariant @source.lead_to(legs, start, station, time) and trains_in(legs) == done
+    invariant if done == 0 {
+      legs.is_empty() and station == start.from and time == start.departs
+    } else {
+      station == taken[done - 1].to and time == taken[done - 1].arrives
+    }
+
+    proof @source.run_has_names(aboard)
+    @add_walks(edit legs, on_foot.footpaths, station, aboard.from, time, proof_only(start))
+    spec walked = legs
     legs.push(@train_leg(aboard))
+    proof @source.train_is_added(
+      walked,
+      start,
+      time + on_foot.footpaths.distance(station, aboard.from),
+      aboard,
+      legs[walked.size],
+    )
     (station, time) = (aboard.to, aboard.arrives)
   }
 
-  @add_walks(edit legs, on_foot.footpaths, station, ends.to, time, proof_only(ends))
+  @add_walks(edit legs, on_foot.footpaths, station, ends.to, time, proof_only(start))
   legs
 }
 

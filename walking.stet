@@ -38,6 +38,15 @@ pub fn Walking.departure_from(self, call: Int, station: u32) -> Time? {
   Time.of(departs - @transfer_times[boarded_at] - try @footpaths.time(station, boarded_at))
 }
 
+// The same, for a ride that's known to be within reach of the station.
+pub fn Walking.sets_out(self, station: u32, ride: Trip) -> Time {
+  proved require ride.from < @transfer_times.size, ride.departs >= @lead(station, ride.from)
+  claim result == ride.departs - @lead(station, ride.from)
+
+  if station == ride.from { return ride.departs }
+  ride.departs - @transfer_times[ride.from] - @footpaths.known_time(station, ride.from)
+}
+
 // A call to search, and the train's own call that it stands for.
 data Stop { station: u32, times: Times, call: u32 }
 

@@ -84,7 +84,7 @@ proof fn Source.walk_is_footpath(self, from: u32, to: u32, time: Int) {
   }
 }
 
-// The journey can be made, though it may leave later than it says.
+// The journey can be made, though it may leave later or arrive sooner than it says.
 spec fn Source.is_listed<N: Width>(
   self,
   listing: Listing<N>,
@@ -105,7 +105,6 @@ spec fn Source.are_legs_for<N: Width>(
 ) -> Bool {
   @allows(listing.origin, station, legs)
     and is_as_good(outcome_of(legs), listing.outcome(label))
-    and outcome_of(legs).arrives == label.arrives
     and outcome_of(legs).changes == listing.outcome(label).changes
 }
 
@@ -132,8 +131,8 @@ spec fn Source.is_outwalked(self, origin: u32, destination: u32, journey: Outcom
   rules.is_outwalked(@walks, @name(origin), @name(destination), journey)
 }
 
-// A journey that left later than it says would be beaten by a listed one, so there's no such
-// journey.
+// A journey that left later or arrived sooner than it says would be beaten by a listed one, so
+// there's no such journey.
 proof fn Source.listed_are_best<N: Width>(
   self,
   listing: Listing<N>,

@@ -54,7 +54,7 @@ spec fn Source.has_names(self, trip: Trip) -> Bool {
 
 // They're trips that are searched, and each change allows the transfer time.
 spec fn Source.are_trips(self, trips: [Trip]) -> Bool {
-  trips.size > 0
+  0 < trips.size <= 1 << 32
     and (every trip in trips { @has_names(trip) and walking.runs(@searched, trip) })
     and every at in 1..trips.size {
       trips[at].from == trips[at - 1].to
@@ -120,13 +120,59 @@ spec fn Source.is_leg_of(self, trip: Trip, leg: Leg) -> Bool {
     and leg.arrives == trip.arrives
 }
 
-// The legs make the same journey as the trips.
+// The legs join the two stations, leaving no earlier and arriving no later.
+spec fn Source.keep_to(self, ends: Ends, legs: [Leg]) -> Bool {
+  @allows(ends.from, ends.to, legs)
+    and outcome_of(legs).departs >= ends.departs
+    and outcome_of(legs).arrives <= ends.arrives
+}
+
+spec fn ends_of(trips: [Trip]) -> Ends {
+  require trips.size > 0
+
+  (first, last) = (trips[0], trips[trips.size - 1])
+  Ends { from: first.from, departs: first.departs, to: last.to, arrives: last.arrives }
+}
+
+// The legs make as good a journey as the trips, with as many trains.
 spec fn Source.are_legs_of(self, trips: [Trip], legs: [Leg]) -> Bool {
-  trips.first() is some(first)
-    and trips.last() is some(last)
-    and @allows(first.from, last.to, legs)
-    and outcome_of(legs)
-      == Outcome { departs: first.departs, arrives: last.arrives, changes: trips.size - 1 }
+  trips.size > 0 and @keep_to(ends_of(trips), legs) and trains_in(legs) == trips.size
+}
+
+proof fn Source.parts_are_way(self, ends: Ends, trips: [Trip], parts: [Trip]) {
+  require @is_valid(), @are_trips(trips), ends == ends_of(trips), parts.size == trips.size
+  require every at, aboard in parts {
+    walking.runs(@walking.calls, aboard) and @walking.is_part_of(aboard, trips[at])
+  }
+
+  claim sparing.is_way(@walking, ends, parts)
+
+  // The search may have changed trains at a third station, but the direct way takes no longer.
+  prove every at in 1..parts.size {
+    parts[at - 1].arrives + @distance(parts[at - 1].to, parts[at].from)
+      <= sparing.deadline_of(@walking, parts[at])
+  } by {
+    @walking.footpaths.detour_is_no_shortcut(parts[at - 1].to, trips[at].from, parts[at].from)
+  }
+}
+
+proof fn Source.trains_depart_in_order(self) {
+  require @is_valid()
+  claim sparing.depart_in_order(@walking.calls)
+
+  all = @walking.calls
+  prove every j, second in all.times {
+    every i in 0..j {
+      if all.times[i].train == second.train and second.departs >= 0 {
+        all.times[i].departs <= second.departs
+      }
+    }
+  } by {
+    (train, first) = (@trains[second.train], all.train_starts[second.train])
+    prove timetable.runs_forward(train.calls)
+    prove calls.is_copy(all.times[i], train.calls, second.train, i - first)
+    prove calls.is_copy(second, train.calls, second.train, j - first)
+  }
 }
 
 proof fn Source.run_has_names(self, trip: Trip) {
