@@ -9,7 +9,7 @@ pub module
 must only panic explicitly
 must terminate
 
-part proofs/journeys, proofs/legs, proofs/reaching
+part proofs/journeys, proofs/legs, proofs/reaching, proofs/rivals
 
 import ./calls { Calls }
 import ./day
@@ -284,6 +284,11 @@ pub fn Poster.journeys_to(self, destination: Str) -> List<Journey> fails NoSuchS
     every journey in result { rules.walks_on_time(@stations(), journey.legs) }
   }
 
+  // It spends no longer on foot than its trains require.
+  claim if succeeds {
+    every journey in result { @walks_least(destination, journey.legs) }
+  }
+
   // Nobody is sent back to a train that they've left, at an earlier call or any other.
   claim if succeeds {
     every journey in result { rules.takes_no_train_twice(journey.legs) }
@@ -305,6 +310,12 @@ pub fn Poster.journeys_to(self, destination: Str) -> List<Journey> fails NoSuchS
 
   proof @timetable.source.quicker_are_best(@origin(), station, all, journeys)
   proof @timetable.source.best_take_no_train_twice(@origin(), station, journeys)
+
+  // The prover takes a long search to look inside this by itself.
+  prove every journey in journeys { @walks_least(destination, journey.legs) } by {
+    unfold @timetable.source.walks_least(@origin(), station, journey.legs)
+  }
+
   journeys
 }
 
@@ -444,7 +455,14 @@ fn Timetable.legs_with_walks(self, on_foot: Walking, trips: [Trip]) -> List<Leg>
   searched = trips.map(trip => on_foot.part_aboard(trip))
   proof @source.parts_are_way(ends, trips, searched)
   proof @source.trains_depart_in_order()
-  @join_rides(on_foot, ends, sparing.least_walking(on_foot, ends, searched))
+  taken = sparing.least_walking(on_foot, ends, searched)
+  prove numbers_of(taken) == numbers_of(trips) by {
+    prove every at, ride in taken { ride.train == sparing.trains_of(taken)[at] }
+  }
+
+  legs = @join_rides(on_foot, ends, taken)
+  proof @source.least_rides_walk_least(ends, taken, legs)
+  legs
 }
 
 // Takes each ride, and goes on foot by the quickest way wherever that leaves a gap.
@@ -453,6 +471,8 @@ fn Timetable.join_rides(self, on_foot: Walking, ends: Ends, taken: [Trip]) -> Li
   proved require identical(on_foot, @source.walking), sparing.is_way(on_foot, ends, taken)
   claim terminates
   claim @source.keep_to(ends, result) and trains_in(result) == taken.size
+  claim rules.trains_taken(result) == numbers_of(taken)
+  claim rules.time_on_foot(result) == sparing.walked(on_foot, ends.from, taken, ends.to)
 
   proof @source.run_has_names(taken[0])
   var legs = List<Leg>(), station = ends.from, time = on_foot.sets_out(ends.from, taken[0])
@@ -460,6 +480,8 @@ fn Timetable.join_rides(self, on_foot: Walking, ends: Ends, taken: [Trip]) -> Li
   legs.reserve(taken.size)
   for done, aboard in taken {
     invariant @source.lead_to(legs, start, station, time) and trains_in(legs) == done
+    invariant rules.trains_taken(legs) == numbers_of(taken[..done])
+    invariant rules.time_on_foot(legs) == sparing.walked(on_foot, ends.from, taken[..done], station)
     invariant if done == 0 {
       legs.is_empty() and station == start.from and time == start.departs
     } else {
@@ -499,6 +521,8 @@ fn Timetable.add_walks(
   proved require @source.lead_to(legs, ends, start, departs)
   claim terminates
   claim @source.lead_to(legs, ends, end, arrives) and trains_in(legs) == trains_in(old legs)
+  claim rules.trains_taken(legs) == rules.trains_taken(old legs)
+  claim rules.time_on_foot(legs) == rules.time_on_foot(old legs) + paths.distance(start, end)
   claim if start == end { legs.size == old legs.size } else { legs.size > 0 }
 
   var station = start, time = departs
@@ -506,6 +530,8 @@ fn Timetable.add_walks(
     // The legs so far can be made, and end where the next walk starts.
     invariant @source.lead_to(legs, ends, station, time) and trains_in(legs) == trains_in(old legs)
     invariant time + paths.distance(station, end) == arrives
+    invariant rules.trains_taken(legs) == rules.trains_taken(old legs)
+    invariant rules.time_on_foot(legs) == rules.time_on_foot(old legs) + time - departs
     decreases paths.distance(station, end)
 
     walk = paths.first_walk(station, end)
@@ -542,6 +568,11 @@ pub spec fn Poster.origin_name(self) -> Str { @timetable.source.name(@origin()) 
 // A passenger can get from the origin to the destination by these legs.
 pub spec fn Poster.allows(self, destination: Str, legs: [Leg]) -> Bool {
   can_be_made(@stations(), @trains(), @walks(), @origin_name(), destination, legs)
+}
+
+// No other way to make as good a journey by these legs' trains spends less time on foot.
+pub spec fn Poster.walks_least(self, destination: Str, legs: [Leg]) -> Bool {
+  rules.walks_least(@stations(), @trains(), @walks(), @origin_name(), destination, legs)
 }
 
 // Walking all the way to the destination takes no longer than this journey.

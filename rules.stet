@@ -112,6 +112,32 @@ pub spec fn walks_on_time(stations: [Station], legs: [Leg]) -> Bool {
   }
 }
 
+// No legs on the same trains, that leave no earlier and arrive no later, spend less time on foot.
+pub spec fn walks_least(
+  stations: [Station],
+  trains: [Train],
+  walks: [Walk],
+  origin: Str,
+  destination: Str,
+  legs: [Leg],
+) -> Bool {
+  every other: List<Leg> {
+    if can_be_made(stations, trains, walks, origin, destination, other)
+        and trains_taken(other) == trains_taken(legs)
+        and is_as_good(outcome_of(other), outcome_of(legs)) {
+      time_on_foot(legs) <= time_on_foot(other)
+    }
+  }
+}
+
+pub spec fn trains_taken(legs: [Leg]) -> [Int] {
+  legs.filter(leg => not leg.is_walk()).map(leg => Int(leg.train_index))
+}
+
+pub spec fn time_on_foot(legs: [Leg]) -> Int {
+  legs.sum(leg => if leg.is_walk() { leg.arrives - leg.departs } else { 0 })
+}
+
 // can_be_made goes by the clock, which can't order two calls at the same time. So by itself it
 // would let a passenger leave a train, and board it again at a call that it has already made.
 pub spec fn takes_no_train_twice(legs: [Leg]) -> Bool {

@@ -134,9 +134,13 @@ spec fn ends_of(trips: [Trip]) -> Ends {
   Ends { from: first.from, departs: first.departs, to: last.to, arrives: last.arrives }
 }
 
-// The legs make as good a journey as the trips, with as many trains.
+// The legs make as good a journey as the trips, on the same trains and with the least walking.
 spec fn Source.are_legs_of(self, trips: [Trip], legs: [Leg]) -> Bool {
-  trips.size > 0 and @keep_to(ends_of(trips), legs) and trains_in(legs) == trips.size
+  trips.size > 0
+    and @keep_to(ends_of(trips), legs)
+    and trains_in(legs) == trips.size
+    and rules.trains_taken(legs) == numbers_of(trips)
+    and @walks_least(ends_of(trips).from, ends_of(trips).to, legs)
 }
 
 proof fn Source.parts_are_way(self, ends: Ends, trips: [Trip], parts: [Trip]) {
@@ -196,6 +200,9 @@ proof fn Source.trips_are_legs(self, trips: [Trip], legs: [Leg]) {
   }
 
   prove every at in 1..legs.size { rules.can_change(@stations, legs[at - 1], legs[at]) }
+  prove legs.filter(leg => not leg.is_walk()) == legs
+
+  @no_walk_is_least(ends_of(trips).from, ends_of(trips).to, legs)
 }
 
 // The legs, if there are any yet, set out as the journey does, and end at this station and time.
