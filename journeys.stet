@@ -456,10 +456,6 @@ fn Timetable.legs_with_walks(self, on_foot: Walking, trips: [Trip]) -> List<Leg>
   proof @source.parts_are_way(ends, trips, searched)
   proof @source.trains_depart_in_order()
   taken = sparing.least_walking(on_foot, ends, searched)
-  prove numbers_of(taken) == numbers_of(trips) by {
-    prove every at, ride in taken { ride.train == sparing.trains_of(taken)[at] }
-  }
-
   legs = @join_rides(on_foot, ends, taken)
   proof @source.least_rides_walk_least(ends, taken, legs)
   legs
@@ -530,7 +526,6 @@ fn Timetable.add_walks(
     // The legs so far can be made, and end where the next walk starts.
     invariant @source.lead_to(legs, ends, station, time) and trains_in(legs) == trains_in(old legs)
     invariant time + paths.distance(station, end) == arrives
-    invariant rules.trains_taken(legs) == rules.trains_taken(old legs)
     invariant rules.time_on_foot(legs) == rules.time_on_foot(old legs) + time - departs
     decreases paths.distance(station, end)
 

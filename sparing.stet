@@ -42,8 +42,7 @@ pub fn least_walking(railway: Walking, ends: Ends, take rides: List<Trip>) -> Li
   arrived = Exit { off: 0, next: 0, on_foot: 0 }
   goals[rides.size] = [Goal { station: ends.to, deadline: ends.arrives, on: 0, exit: arrived }]
   for at in reverse 0..rides.size {
-    invariant goals.size == rides.size + 1 and is_destination(ends, goals[rides.size])
-    invariant are_in_order(goals[at])
+    // Each train so far has a goal, with its best exit, wherever it's of use to board it.
     invariant every done in at..rides.size {
       are_goals(railway, rides[done].train, goals[done], goals[done + 1], limit)
     }
@@ -52,10 +51,7 @@ pub fn least_walking(railway: Walking, ends: Ends, take rides: List<Trip>) -> Li
   }
 
   prove are_all_goals(railway, ends, trains_of(rides), goals, limit)
-  first = best_start(railway, ends, goals[0], limit) else {
-    proof best_start_is_least(railway, ends, rides, goals, limit)
-    return rides
-  }
+  first = best_start(railway, ends, goals[0], limit) else return rides
 
   spared = follow(railway, goals, first, proof_only((ends, trains_of(rides), limit)))
   proof best_start_is_least(railway, ends, spared, goals, limit)
@@ -70,7 +66,6 @@ fn time_on_foot(railway: Walking, ends: Ends, rides: [Trip]) -> OnFoot {
   for done, ride in rides {
     invariant station == if done == 0 { ends.from } else { rides[done - 1].to }
     invariant total == walked(railway, ends.from, rides[..done], station)
-    invariant 0 <= total <= done * too_far
 
     total += railway.footpaths.known_time(station, ride.from)
     station = ride.to
@@ -117,10 +112,7 @@ fn goals_of(railway: Walking, train: u32, later: [Goal], limit: OnFoot) -> List<
     }
   }
 
-  spec unsorted = goals
   goals.sort_by(goal => (goal.station, goal.on))
-  prove every goal in unsorted { goals.has(goal) }
-  prove every goal in goals { unsorted.has(goal) }
   proof sorted_are_in_order(railway, train, goals, later)
   goals
 }
@@ -135,16 +127,10 @@ fn try_call(railway: Walking, edit exit: Exit, off: Int, later: [Goal]) {
   station = railway.calls.stations[off]
   neighbors = railway.footpaths.neighbors_of(station)
   if later.size <= neighbors.size {
-    for next in 0..later.size {
-      invariant improves(railway, exit, old exit, off, later)
-      invariant every goal in later[..next] { needs_at_least(railway, exit.on_foot, off, goal) }
-
-      try_goal(railway, edit exit, off, later, next)
-    }
+    for next in 0..later.size { try_goal(railway, edit exit, off, later, next) }
   } else {
     try_station(railway, edit exit, off, later, station)
     for done, other in neighbors {
-      invariant improves(railway, exit, old exit, off, later)
       invariant every goal in later {
         if goal.station == station or neighbors[..done].has(goal.station) {
           needs_at_least(railway, exit.on_foot, off, goal)
@@ -195,7 +181,6 @@ fn best_start(railway: Walking, ends: Ends, goals: [Goal], limit: OnFoot) -> Int
 
   var best: Int? = none, least: Int = limit
   for at, goal in goals {
-    invariant starts_need(railway, ends, goals[..at], least)
     invariant if best is some(found) {
       0 <= found < at
         and can_start(railway, ends, goals[found].station, goals[found].deadline)
@@ -231,7 +216,6 @@ fn follow(
   var rides = List<Trip>(), goal = goals[0][first]
   for at in 0..goals.size - 1 {
     invariant goals[at].has(goal) and rides.size == at
-    invariant every done, ride in rides { ride.train == trains[done] }
     invariant lead_to(railway, ends, rides, goal.station, goal.deadline)
     invariant walked(railway, ends.from, rides, goal.station) + goal.exit.on_foot
       == in_all(railway, ends, goals[0][first])

@@ -173,9 +173,7 @@ proof fn Source.trains_depart_in_order(self) {
     }
   } by {
     (train, first) = (@trains[second.train], all.train_starts[second.train])
-    prove timetable.runs_forward(train.calls)
     prove calls.is_copy(all.times[i], train.calls, second.train, i - first)
-    prove calls.is_copy(second, train.calls, second.train, j - first)
   }
 }
 

@@ -32,11 +32,8 @@ proof fn Source.least_rides_walk_least(self, ends: Ends, taken: [Trip], legs: [L
       rules.time_on_foot(legs) <= rules.time_on_foot(other)
     }
   } by {
-    prove @number(@name(ends.to)) == ends.to
     @legs_are_rides(ends, other, ends.to, ends.arrives)
     rival = @rides_in(other)
-    prove numbers_of(rival) == numbers_of(taken)
-    prove every at, ride in rival { ride.train == numbers_of(taken)[at] }
     prove sparing.is_way(@walking, ends, rival)
     prove sparing.trains_of(rival) == sparing.trains_of(taken)
   }
@@ -80,9 +77,4 @@ proof fn Source.no_walk_is_least(self, origin: u32, destination: u32, legs: [Leg
   claim @walks_least(origin, destination, legs)
 
   prove rules.time_on_foot(legs) == 0
-  prove every other: List<Leg> {
-    if every leg in other { rules.is_offered(@trains, @walks, leg) } {
-      rules.time_on_foot(other) >= 0
-    }
-  }
 }

@@ -259,10 +259,7 @@ proof fn goal_needs(
     prove is_covered(railway, last.train, on, goals[at], goals[at + 1], limit)
     left = left_from(railway, off, goal)
     if goals[at].first_where(one => one.on == on and one.exit.on_foot <= left) is some(before) {
-      prove is_goal(railway, last.train, before, goals[at + 1])
       goal_needs(railway, ends, trains, goals, limit, least, rides[..at], before)
-    } else {
-      prove limit <= left
     }
   }
 }
