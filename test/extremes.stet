@@ -108,10 +108,25 @@ fn check_long_change(count: Size) {
   check(walked.map(leg => leg.from) == ["3"], "the shortest walk between long trains is found")
 }
 
+// Each train starts where the last one ended, and then calls at a station that's a walk from there.
+fn check_many_changes(count: Size) {
+  trains = List.filled_by(count, n => Train {
+    name: "short",
+    calls: [0, 1, 2].map(at => Call("{2 * n + at}", 10 * n + at, 10 * n + at)),
+  })
+
+  walks = List.filled_by(count, n => Walk { from: "{2 * n}", to: "{2 * n + 1}", time: 5 })
+  timetable = Timetable(numbered_stations(2 * count + 1), trains, walks)
+  poster = timetable.poster("0")
+  taken = poster.journeys_to("{2 * count}")[0].legs.map(leg => Int(leg.train_index))
+  check(taken == List.filled_by(count, n => n), "a long journey is spared every walk")
+}
+
 fn main() {
   for count in [65_535, 65_536, 65_537] { check_long_line(count) }
   for count in [32_767, 32_768, 32_769, 70_000] { check_busy_junction(count) }
   for count in [16_383, 16_384, 40_000] { check_busy_square(count) }
   for arrives in [0, 1] { check_long_train(1_000_000, arrives) }
   check_long_change(1_000_000)
+  check_many_changes(20_000)
 }

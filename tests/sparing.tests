@@ -164,6 +164,15 @@ test "a short walk at one change spares a long one at the next" {
   ]
 }
 
+test "a journey with no walk keeps its change, though its trains meet twice" {
+  var railway = city().with_up_to_market(clock(8, 33))
+  railway.walks = [walk("North", "Market", 40 * minute)]
+  railway.trains[1] =
+    train("link", [("Market", clock(8, 52)), ("North", clock(8, 55)), ("Seaton", clock(9, 30))])
+  expect railway.legs("Ashby", "Seaton")
+    == ["up Ashby 08:00 to North 08:30", "link North 08:55 to Seaton 09:30"]
+}
+
 test "a journey with no walk changes where it would if there were no walks" (seed: u64) {
   var railway = each(tangle(seed, 8, 20), disrupted(seed))
   railway.stations.extend(stations("XY"))
