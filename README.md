@@ -77,6 +77,11 @@ from a train. Its `train` is "walk" and its `train_index` is no train's, so ask 
 as an index. Walks aren't changes. After walking, a passenger needs the transfer time of the station
 where they board, even for their first train.
 
+Each journey gets on and off its trains wherever that leaves the least time on foot, with the same
+departure and arrival. So a passenger changes where their trains meet if they can, but a walk that
+gets them there sooner stays. **Other trains aren't looked for:** of two journeys with the same times
+and changes, the one that's listed may be the one whose trains need more walking.
+
 Walks are checked after the stations and trains. The first bad one is refused with `:bad_walk`, which
 holds a `BadWalk` with its `from`, `to`, `walk_index` and `fault`. That's the first of these that
 applies:
@@ -110,7 +115,8 @@ one, as demo/main.stet does for a day of engineering work. NOTES.md has the fine
 
 The search knows nothing of walks. footpaths.stet finds the quickest way on foot between stations,
 and walking.stet then gives each train a call wherever its passengers can walk to or from. When a
-journey is read, those calls are turned back into the train's own, with walks between.
+journey is read, those calls are turned back into the train's own. If that leaves any walking,
+sparing.stet works back through the journey's trains to find the calls that need the least.
 
 ## Speed
 The benchmarks make up a railway of 8,281 stations, 55,187 trains and 712,426 calls. A reprint
@@ -124,7 +130,7 @@ trains for one in ten. On four cores:
 | Listing all of their summaries | 1.5 ms |
 | Listing all of them with their trains | 20 to 50 ms |
 | A reprint | 0.9 to 1.2 s |
-| A reprint with 1,000 walks in groups of two to four stations, and one group of twenty | 1.7 s |
+| A reprint with 1,000 walks in groups of two to four stations, and one group of twenty | About three times as long |
 | The posters of all 8,281 stations, with 2.5 billion journeys | 26 to 29 s |
 
     stet build bench/reprint.stet -o tmp/reprint && tmp/reprint
@@ -140,14 +146,18 @@ more windows than cores is slower. For many posters, give each thread whole stat
 stations that walks join, directly or through others, so a chain of short walks is one group. Each
 call in a group adds up to two at every other station in it, so time and memory grow at least as the
 square of its size. These reprints have the 1,000 walks and one more group, with a walk each way
-between every two of its stations. With no walks, the same machine took 0.75 s.
+between every two of its stations. They're from a slower machine, which took 1.9 s with no walks.
 
 | Stations in the group | Reprint | Peak memory |
 |-|-|-|
-| 20 | 1.7 s | 150 MB |
-| 100 | 3 s | 240 MB |
-| 300 | 18 s | 1.2 GB |
-| 600 | 100 s | 4.2 GB |
+| 20 | 5.5 s | 150 MB |
+| 100 | 11 s | 240 MB |
+| 300 | 50 s | 1.2 GB |
+| 600 | 225 s | 4.2 GB |
+
+To spare a journey its walks, `journeys_to` looks through every call of its trains. That's about
+1.6 s of the 5.5 s, and one journey on two trains of a million calls takes 0.3 s. Summaries, and
+journeys with no walk to spare, skip that work.
 
 ## What's proved, and what's tested
 These are proved of the public calls, for every timetable, origin and division, at both 16 and 32
@@ -165,6 +175,8 @@ to read.
   full time. Boarding after a train or a walk allows the station's transfer time. The journey has a
   train, and its own times and number of changes are those of its legs. It never takes the same train
   twice, so nobody is sent back to a call that a train has already made.
+- **No listed journey spends longer on foot than its trains require.** Any other way to go by the
+  same trains in the same order, that leaves no earlier and arrives no later, walks at least as long.
 - A walk starts as the leg before it ends, and walking to the first train starts as late as it can.
 - `time_on_foot` is the least time of any series of walks. It's none exactly when there's no series
   within 1,000,000,000 seconds, or the destination is the origin.
@@ -183,9 +195,11 @@ to read.
   and every real slot is below `no_slot`.
 
 The steps on the way have claims of their own, such as the transfer time on `slots.number_slots` and
-the three on `stitch.stitch`. The lemmas are in proofs/, where pruning.stet says why trains can be
-left out, joining.stet why a window need only be compared with the next, and detours.stet why two
-stops in no time can be allowed.
+the three on `stitch.stitch`. Those on `sparing.least_walking` say that a journey keeps the trains
+that the search found, and gets on and off elsewhere only for strictly less walking, so one with no
+walk is left alone. The lemmas are in proofs/, where pruning.stet says why trains can be left out,
+joining.stet why a window need only be compared with the next, and detours.stet why two stops in no
+time can be allowed.
 
 The proofs take on trust the claims of Stet's own libraries, and that work on threads has a plain
 loop's result. They say nothing of time or memory. `stet add` still counts seven loops that may not
@@ -201,7 +215,8 @@ These are only tested:
 - **Which trains are listed when journeys tie,** and that they're identical however the day is
   divided. At both widths they equal those from the untuned search in bench/reference.stet, on random
   railways with ties, loops, overtaking, busy stations, closed calls and dozens of changes.
-  That search doesn't walk, so with walks, divisions are only compared with each other.
+  That search doesn't walk, so with walks, divisions are only compared with each other, and the
+  trains of 120 random railways with a checksum from before any walk was spared.
 - **Real threads.** On the national railway, a hub's times and changes equal a plain search's, five
   divisions of the day give identical journeys, and three stations' trains equal the untuned
   search's. With walks, five divisions agree for the hub, and a town's times and changes equal a
@@ -213,7 +228,8 @@ These are only tested:
 
 The tests also check the proved rules without using the claims' words. On small random railways,
 with walks and without, the lists equal those from trying every journey, the refusals equal a plain
-model's, and each listed journey is followed call by call through the original timetable.
-test/extremes.stet tries the sizes where one width gives way to the other, and a train of a million
-calls. slow/install.sh, which the gate doesn't run, adds the package to a new program and runs the
-example above.
+model's, and each listed journey is followed call by call through the original timetable. Its time
+on foot equals the least from trying every place to get on and off its trains. test/extremes.stet
+tries the sizes where one width gives way to the other, trains of a million calls, and sparing the
+walks of a journey with 20,000 trains. slow/install.sh, which the gate doesn't run, adds the package
+to a new program and runs the example above.
