@@ -166,8 +166,8 @@ in, in the words of rules.stet and timetable.stet, so those three files are all 
 to read.
 - **No worthwhile journey is missing.** For any trains and walks by which a passenger can get to
   another station, `journeys_to` lists a journey that leaves no earlier, arrives no later and needs
-  no more changes, unless walking all the way takes no longer. So the trains that the search leaves
-  out are never needed.
+  no more changes, unless walking all the way takes no longer. Only journeys between times 0 and
+  1,000,000,000 count, so a train at 00:05 is left out if the walk to it would start before 00:00.
 - **No listed journey is beaten by another, or listed twice.** Each is quicker than walking all the
   way. They're in order of departure and then of arrival, and the origin's own list is empty.
 - **Every listed journey can be made.** Its legs join up from the origin to the destination, each
@@ -177,29 +177,30 @@ to read.
   twice, so nobody is sent back to a call that a train has already made.
 - **No listed journey spends longer on foot than its trains require.** Any other way to go by the
   same trains in the same order, that leaves no earlier and arrives no later, walks at least as long.
+  This says nothing of where a journey changes, among ways that walk equally little. One that's been
+  spared a walk may have a tighter change than it needs, or ride past a junction and come back.
 - A walk starts as the leg before it ends, and walking to the first train starts as late as it can.
 - `time_on_foot` is the least time of any series of walks. It's none exactly when there's no series
   within 1,000,000,000 seconds, or the destination is the origin.
 - `summaries_to` gives the same times and changes as `journeys_to`.
-- **The times and changes are the same however the day is divided.** The trains and walks are only
-  tested.
+- **The times and numbers of changes are the same however the day is divided.** That the trains and
+  walks are the same too is only tested.
 - **A timetable is refused exactly when it has one of these faults:** two stations share a name; a
   train goes back in time, calls at an unknown station, or takes no time over three stops as
-  described above; or a walk has one of the four in the table. A repeated station is reported before
-  any train, then the first bad train, and then the first bad walk, each for the first of those
-  faults that it has. The reason is true of the repeated station, or of the train or walk at the
-  position that it gives. For a train that goes back in time or takes none, it names the station of
-  the first call where it does.
+  described above; or a walk has one of the four in the table.
+- **The reason for a refusal is true.** It names a repeated station if there is one, or else the
+  first bad train, or else the first bad walk. For a train or a walk, it gives the position in your
+  list and the first of those faults that applies. For a train that goes back in time or takes none,
+  it names the station of the first call where it does.
 - An origin or a destination is refused exactly when it isn't a station.
 - No index is out of range, no sum overflows and every loop ends. Each number that's narrowed fits,
   and every real slot is below `no_slot`.
 
 The steps on the way have claims of their own, such as the transfer time on `slots.number_slots` and
-the three on `stitch.stitch`. Those on `sparing.least_walking` say that a journey keeps the trains
-that the search found, and gets on and off elsewhere only for strictly less walking, so one with no
-walk is left alone. The lemmas are in proofs/, where pruning.stet says why trains can be left out,
-joining.stet why a window need only be compared with the next, and detours.stet why two stops in no
-time can be allowed.
+the three on `stitch.stitch`. The step that spares walks, `sparing.least_walking`, is proved to keep
+the trains that it's given, and to alter a journey only if the whole of it then needs less walking.
+The lemmas are in proofs/, where pruning.stet says why trains can be left out, joining.stet why a
+window need only be compared with the next, and detours.stet why two stops in no time can be allowed.
 
 The proofs take on trust the claims of Stet's own libraries, and that work on threads has a plain
 loop's result. They say nothing of time or memory. `stet add` still counts seven loops that may not
@@ -213,10 +214,12 @@ These limits are checked at run time, and going past one panics:
 
 These are only tested:
 - **Which trains are listed when journeys tie,** and that they're identical however the day is
-  divided. At both widths they equal those from the untuned search in bench/reference.stet, on random
-  railways with ties, loops, overtaking, busy stations, closed calls and dozens of changes.
-  That search doesn't walk, so with walks, divisions are only compared with each other, and the
-  trains of 120 random railways with a checksum from before any walk was spared.
+  divided. With no walks, they equal those from the untuned search in bench/reference.stet, at both
+  widths, on random railways with ties, loops, overtaking, busy stations, closed calls and dozens of
+  changes. With walks, divisions are only compared with each other.
+- **That sparing walks keeps the trains that `journeys_to` lists, and leaves a journey with no walk
+  alone.** The proof above covers just the one step. On 120 random railways, the trains match a
+  checksum from before any walk was spared.
 - **Real threads.** On the national railway, a hub's times and changes equal a plain search's, five
   divisions of the day give identical journeys, and three stations' trains equal the untuned
   search's. With walks, five divisions agree for the hub, and a town's times and changes equal a
