@@ -289,6 +289,13 @@ pub fn Poster.journeys_to(self, destination: Str) -> List<Journey> fails NoSuchS
     every journey in result { @walks_least(destination, journey.legs) }
   }
 
+  // Nobody is carried past a station where they could change, and then back through it.
+  claim if succeeds {
+    every journey in result {
+      rules.never_doubles_back(@stations(), @trains(), journey.legs)
+    }
+  }
+
   // Nobody is sent back to a train that they've left, at an earlier call or any other.
   claim if succeeds {
     every journey in result { rules.takes_no_train_twice(journey.legs) }

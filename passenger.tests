@@ -1,5 +1,5 @@
 // Checks a listed journey against the caller's own timetable.
-import ./journeys { Journey, Leg, Train }
+import ./journeys { Call, Journey, Leg, Train }
 import ./samples { Railway, walk }
 
 // Follows a journey as a passenger would. Once they've left a train, its earlier calls are over,
@@ -37,4 +37,34 @@ fn end_of_ride(train: Train, reached: Int, leg: Leg) -> Int? {
   passed =
     try ahead[on + 1..].find_where(call => call.station == leg.to and call.arrives == leg.arrives)
   reached + on + 1 + passed
+}
+
+// Returns whether the passenger stays aboard through a station on two trains in a row, though they
+// could have changed there.
+pub fn doubles_back(railway: Railway, journey: Journey) -> Bool {
+  passed = journey.legs
+    .filter(leg => not leg.is_walk())
+    .map(leg => { calls_passed(railway.trains[leg.train_index], leg) })
+
+  for at in 1..passed.size {
+    for left in passed[at - 1] {
+      arrives = left.arrives else continue
+      ready = arrives + railway.transfer_time(left.station)
+      for boarded in passed[at] {
+        departs = boarded.departs else continue
+        if boarded.station == left.station and departs >= ready { return true }
+      }
+    }
+  }
+
+  false
+}
+
+// Returns the calls after the last where a leg can start, and before the first where it can end.
+fn calls_passed(train: Train, leg: Leg) -> List<Call> {
+  off = end_of_ride(train, 0, leg) else panic("{leg.train} doesn't run that leg")
+  before = train.calls[..off]
+  on = before.find_last_where(call => call.station == leg.from and call.departs == leg.departs)
+    else panic("{leg.train} doesn't run that leg")
+  before[on + 1..].list()
 }

@@ -1,7 +1,7 @@
 // The rules for journeys, in the caller's own stations, trains and walks. The claims in
 // journeys.stet are written in these words, which use none of the package's code but Leg.is_walk.
 import ./journeys { Leg }
-import ./timetable { Station, Train, Walk }
+import ./timetable { Call, Station, Train, Walk }
 
 // When a journey leaves and arrives, and how many changes it needs.
 pub spec data Outcome { departs: Int, arrives: Int, changes: Int }
@@ -136,6 +136,49 @@ pub spec fn trains_taken(legs: [Leg]) -> [Int] {
 
 pub spec fn time_on_foot(legs: [Leg]) -> Int {
   legs.sum(leg => if leg.is_walk() { leg.arrives - leg.departs } else { 0 })
+}
+
+// Nobody stays aboard through a station on two trains in a row, if they could have changed there.
+pub spec fn never_doubles_back(stations: [Station], trains: [Train], legs: [Leg]) -> Bool {
+  rides = legs.filter(leg => not leg.is_walk())
+  every at in 1..rides.size { not doubles_back(stations, trains, rides[at - 1], rides[at]) }
+}
+
+pub spec fn doubles_back(stations: [Station], trains: [Train], first: Leg, second: Leg) -> Bool {
+  trains.get(first.train_index) is some(outward)
+    and trains.get(second.train_index) is some(back)
+    and any off, left in outward.calls {
+      any on, boarded in back.calls {
+        stays_aboard(outward, first, off)
+          and stays_aboard(back, second, on)
+          and can_connect(stations, left, boarded)
+      }
+    }
+}
+
+// The leg starts before this one of its train's calls, and ends after it. If the train is at one of
+// those stations twice at the time shown, that's so whichever of the two the passenger uses.
+pub spec fn stays_aboard(train: Train, leg: Leg, call: Int) -> Bool {
+  every off, last in train.calls {
+    every on in 0..off {
+      if train.calls[on].station == leg.from
+          and train.calls[on].departs == leg.departs
+          and last.station == leg.to
+          and last.arrives == leg.arrives {
+        on < call < off
+      }
+    }
+  }
+}
+
+// A passenger can get off at the first call and board at the second, allowing the transfer time.
+pub spec fn can_connect(stations: [Station], first: Call, second: Call) -> Bool {
+  first.station == second.station
+    and first.arrives is some(arrives)
+    and second.departs is some(departs)
+    and any station in stations {
+      station.name == first.station and departs - arrives >= station.transfer_time
+    }
 }
 
 // can_be_made goes by the clock, which can't order two calls at the same time. So by itself it

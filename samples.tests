@@ -183,6 +183,30 @@ pub fn crossings(seed: u64) -> Railway {
   Railway { stations, trains }
 }
 
+// Makes trains that run both ways along a line with branches, so that many of them go back through
+// the stations that another has just passed.
+pub fn branches(seed: u64) -> Railway {
+  var rng = random.new(seed), trains = List<Train>()
+  stations = List.filled_by(14, n => Station { name: "s{n}", transfer_time: rng.below(3) })
+  inward = List.filled_by(stations.size, n => max(n - rng.between(1, 3), 0))
+  for n in 0..14 {
+    var line: List<Int> = [rng.below(stations.size)]
+    for _ in 0..rng.between(1, 6) { line.push(inward[line[line.size - 1]]) }
+    line.dedup()
+    if rng.chance(0.5) { line.reverse() }
+
+    var time = 4 * n, calls = List<Call>()
+    for station in line {
+      time += rng.between(1, 2)
+      calls.push(Call("s{station}", usually(edit rng, time), usually(edit rng, time)))
+    }
+
+    trains.push(Train { name: "t{n}", calls })
+  }
+
+  Railway { stations, trains }
+}
+
 fn usually(edit rng: random.Rng, time: Time) -> Time? {
   if rng.chance(0.95) { time } else { none }
 }

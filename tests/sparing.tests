@@ -1,9 +1,10 @@
 // Where journeys get on and off their trains, so that they spend the least time on foot.
 import /journeys { Call, Journey, Station }
 import /model
-import /passenger { is_followed }
+import /passenger { doubles_back, is_followed }
 import /samples {
-  Railway, clock, crossings, disrupted, hours, ladder, rounded, stations, tangle, train, walk,
+  Railway, branches, clock, crossings, disrupted, hours, ladder, rounded, stations, tangle, train,
+  walk,
 }
 
 const minute = 60
@@ -272,8 +273,13 @@ test "a journey with no walk changes where it would if there were no walks" (see
 }
 
 test "the time on foot is the least from trying every place to get on and off" (seed: u64) {
-  railway =
-    each(tangle(seed, 7, 8), disrupted(seed), rounded(seed), crossings(seed)).with_walks(seed, 14)
+  railway = each(
+    tangle(seed, 7, 8),
+    disrupted(seed),
+    rounded(seed),
+    crossings(seed),
+    branches(seed),
+  ).with_walks(seed, 14)
   timetable = railway.timetable() catch :takes_no_time(_) { return }
   for origin in railway.stations.first_items(6) {
     poster = timetable.poster(origin.name)
@@ -284,6 +290,31 @@ test "the time on foot is the least from trying every place to get on and off" (
         expect is_followed(railway, origin.name, station.name, journey)
         expect model.least_on_foot(railway, origin.name, station.name, outcome, trains_of(journey))
           == legs.filter(leg => leg.is_walk()).sum(leg => leg.arrives - leg.departs)
+      }
+    }
+  }
+}
+
+test "nobody passes a station on two trains in a row, if they could have changed there" (
+  seed: u64,
+) {
+  // Few journeys come near to doing so, so each run tries several railways.
+  for n in 0..5 {
+    own_seed = seed +% u64(n)
+    for plain in [
+      branches(own_seed),
+      crossings(own_seed),
+      tangle(own_seed, 9, 9),
+      rounded(own_seed),
+    ] {
+      for railway in [plain, plain.with_walks(own_seed, 8)] {
+        timetable = railway.timetable() catch :takes_no_time(_) { continue }
+        for origin in railway.stations {
+          poster = timetable.poster(origin.name)
+          for station in railway.stations {
+            expect not poster.journeys_to(station.name).any(one => doubles_back(railway, one))
+          }
+        }
       }
     }
   }
