@@ -20,8 +20,10 @@ None.
    refusal. So `Leg`, `Journey` and `Summary` gain no field, as a pattern has to name them all.
 7. No listed journey spends longer on foot than its trains require: no other places to get on and
    off those trains, in the same order, give its departure and arrival with less walking.
-8. Sparing a passenger a walk never changes which journeys are listed, or their times, changes or
-   trains. Other trains that would need less walking aren't looked for.
+8. Choosing where to get on and off never changes which journeys are listed, or their times, changes
+   or trains. Other trains that would need less walking aren't looked for.
+9. No listed journey takes a passenger through a station on two trains in a row, if they could have
+   changed between those trains there. Avoiding that never changes a journey's time on foot.
 
 ## Other rules
 - The day is the timetable as given, and all of its departures compete. Nothing repeats on the next
@@ -32,8 +34,11 @@ None.
   The order of the caller's lists may decide which, and it may be the one whose trains need more
   walking.
 - A journey's time on foot is all of its walks added up. Waiting, riding and transfer times don't
-  count. A journey gets on and off where the search had it, unless other places need strictly less
-  time on foot. Of several that need equally little, any may be shown.
+  count. Of several places to get on and off that need equally little, any may be shown that doesn't
+  double back.
+- Only staying aboard counts as passing through a station, and trains are in a row even with a walk
+  between them. If a train is at one station twice at the very same time, a leg that starts or ends
+  there doesn't count as passing the calls between the two.
 - A change that takes exactly the transfer time is allowed. Staying aboard, leaving the last train
   and boarding the first one at the origin need no transfer time.
 - A listed journey has at least one train, and its changes are its trains less one. It may walk

@@ -450,7 +450,8 @@ inline fn Timetable.train_leg(self, trip: Trip) -> Leg {
   }
 }
 
-// Takes the trips' trains, getting on and off wherever that needs the least walking.
+// Takes the trips' trains, getting on and off wherever that needs the least walking without
+// doubling back.
 fn Timetable.legs_with_walks(self, on_foot: Walking, trips: [Trip]) -> List<Leg> {
   from self
   proved require identical(on_foot, @source.walking), @source.are_trips(trips)
@@ -459,10 +460,20 @@ fn Timetable.legs_with_walks(self, on_foot: Walking, trips: [Trip]) -> List<Leg>
 
   (first, last) = (trips[0], trips[trips.size - 1])
   ends = Ends { from: first.from, departs: first.departs, to: last.to, arrives: last.arrives }
-  searched = trips.map(trip => on_foot.part_aboard(trip))
+
+  // The search boards each train as late as it can, so only a longer ride than it took can double
+  // back.
+  var searched = List<Trip>(), may_double_back = false
+  searched.reserve(trips.size)
+  for at, trip in trips {
+    (aboard, had_choice) = on_foot.part_aboard(trip)
+    searched.push(aboard)
+    if had_choice and at > 0 { may_double_back = true }
+  }
+
   proof @source.parts_are_way(ends, trips, searched)
   proof @source.trains_depart_in_order()
-  taken = sparing.least_walking(on_foot, ends, searched)
+  taken = sparing.least_walking(on_foot, ends, searched, may_double_back)
   legs = @join_rides(on_foot, ends, taken)
   proof @source.least_rides_walk_least(ends, taken, legs)
   legs

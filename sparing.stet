@@ -1,4 +1,5 @@
-// Chooses where a journey gets on and off its trains, so that it spends the least time on foot.
+// Chooses where a journey gets on and off its trains, so that it spends the least time on foot, and
+// doesn't double back through a station where it could have changed.
 //
 // The changes can't be settled one at a time, as boarding a train later leaves fewer places to get
 // off it. So this works back from the destination, a train at a time, and finds the least walking
@@ -25,16 +26,23 @@ data Exit { off: Int, next: Int, on_foot: OnFoot }
 type OnFoot = Int where 0 <= it <= 1 << 62
 
 // Returns rides on the same trains, with the least time on foot. If none need less than those that
-// it's given, it returns those.
-pub fn least_walking(railway: Walking, ends: Ends, take rides: List<Trip>) -> List<Trip> {
+// it's given, it returns those, unless they may double back.
+pub fn least_walking(
+  railway: Walking,
+  ends: Ends,
+  take rides: List<Trip>,
+  may_double_back: Bool,
+) -> List<Trip> {
   proved require railway.is_valid(), depart_in_order(railway.calls)
   proved require is_way(railway, ends, rides), rides.size <= 1 << 32
   claim is_way(railway, ends, result) and trains_of(result) == trains_of(old rides)
   claim is_least(railway, ends, result)
   claim result == old rides
+    or may_double_back
     or walked(railway, ends.from, result, ends.to) < walked(railway, ends.from, old rides, ends.to)
 
-  limit = time_on_foot(railway, ends, rides)
+  // Other rides are only taken if they need less walking than this.
+  limit = time_on_foot(railway, ends, rides) + Int(may_double_back)
   if limit == 0 { return rides }
 
   // There's a list for each train, and then one for the destination.
@@ -221,9 +229,31 @@ fn follow(
       == in_all(railway, ends, goals[0][first])
 
     prove is_goal(railway, trains[at], goal, goals[at + 1])
-    rides.push(railway.ride(goal.on, goal.exit.off))
-    goal = goals[at + 1][goal.exit.next]
+    exit = first_junction(railway, goal, goals[at + 1]) else goal.exit
+    rides.push(railway.ride(goal.on, exit.off))
+    goal = goals[at + 1][exit.next]
   }
 
   rides
+}
+
+// Returns an exit at the first station on the way to the goal's own, where the passenger can board
+// the next train further along its run, and walk no more.
+fn first_junction(railway: Walking, goal: Goal, later: [Goal]) -> Exit? {
+  further = later[goal.exit.next].on + 1
+  for off in goal.on + 1..goal.exit.off {
+    station = railway.calls.stations[off]
+    arrives = railway.arrival_at(off, station) else continue
+    next = later.partition_point(one => {
+      (one.station, one.deadline) < (station, arrives) or (one.station, one.on) < (station, further)
+    })
+
+    if later.get(next) is some(found)
+        and found.station == station
+        and found.exit.on_foot <= goal.exit.on_foot {
+      return Exit { off, next, on_foot: found.exit.on_foot }
+    }
+  }
+
+  none
 }

@@ -111,15 +111,16 @@ fn Walking.add_stops(self, edit stops: List<Stop>, call: u32) {
   }
 }
 
-// Returns the part of a trip that's spent on the train. If there's a choice, it's the longest.
-pub fn Walking.part_aboard(self, trip: Trip) -> Trip {
+// Returns the part of a trip that's spent on the train, and whether there was a choice of parts. If
+// so it's the longest, which may not be the one that the search took.
+pub fn Walking.part_aboard(self, trip: Trip) -> (Trip, Bool) {
   proved require @is_valid(), @serves(trip)
   claim terminates
-  claim runs(@calls, result) and @is_part_of(result, trip)
+  claim runs(@calls, result.0) and @is_part_of(result.0, trip)
 
   spec ends = @ends_of(trip)
   if @footpaths.neighbors_of(trip.from).is_empty() and @footpaths.neighbors_of(trip.to).is_empty() {
-    return trip
+    return (trip, false)
   }
 
   var on = @calls.train_starts[trip.train], off = @calls.train_starts[Int(trip.train) + 1] - 1
@@ -137,7 +138,13 @@ pub fn Walking.part_aboard(self, trip: Trip) -> Trip {
     off -= 1
   }
 
-  @ride(on, off)
+  var had_choice = false
+  for call in on + 1..off {
+    if @departure_from(call, trip.from) == trip.departs { had_choice = true }
+    if @arrival_at(call, trip.to) == trip.arrives { had_choice = true }
+  }
+
+  (@ride(on, off), had_choice)
 }
 
 // Returns the trip from one of a train's calls to another.

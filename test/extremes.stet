@@ -108,6 +108,24 @@ fn check_long_change(count: Size) {
   check(walked.map(leg => leg.from) == ["3"], "the shortest walk between long trains is found")
 }
 
+// One train runs out along a line, and the other comes all the way back and goes on to a branch,
+// which spares a walk. They could change at any station, so trying every pair would take too long.
+fn check_long_way_back(count: Size) {
+  (branch, pier, quay) = (count, count + 1, count + 2)
+  out = List.filled_by(count, n => Call("{n}", n, n))
+  back = List.filled_by(count + 1, n => {
+    Call("{if n < count - 1 { count - 1 - n } else { n + 1 }}", count + n, count + n)
+  })
+
+  boat = shuttle(pier, 3 * count, 3 * count + 1)
+  trains = [Train { name: "out", calls: out }, Train { name: "back", calls: back }, boat]
+  walks = [Walk { from: "{branch}", to: "{pier}", time: 5 }]
+  timetable = Timetable(numbered_stations(quay + 1), trains, walks)
+  poster = timetable.poster("0")
+  ends = poster.journeys_to("{quay}")[0].legs.map(leg => leg.to)
+  check(ends == ["1", "{pier}", "{quay}"], "nobody rides a long line out and back")
+}
+
 // Each train starts where the last one ended, and then calls at a station that's a walk from there.
 fn check_many_changes(count: Size) {
   trains = List.filled_by(count, n => Train {
@@ -128,5 +146,6 @@ fn main() {
   for count in [16_383, 16_384, 40_000] { check_busy_square(count) }
   for arrives in [0, 1] { check_long_train(1_000_000, arrives) }
   check_long_change(1_000_000)
+  check_long_way_back(1_000_000)
   check_many_changes(20_000)
 }
