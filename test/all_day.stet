@@ -13,12 +13,15 @@ fn check(is_true: Bool, rule: Str) {
 data Reading { journeys: Int = 0, legs: Int = 0, time: Duration = 0s }
 
 // The best of a few tries counts, so that a busy machine doesn't fail a check.
-fn Reading.add(edit self, poster: Poster, destination: Str) {
+fn Reading.add(edit self, poster: Poster, destinations: [Text]) {
   times = List.filled_by(5, _ => {
     start = Clock.monotonic()
-    listed = poster.journeys_to(destination)
-    @journeys += listed.size
-    @legs += listed.sum(journey => journey.legs.size)
+    for destination in destinations {
+      listed = poster.journeys_to(destination)
+      @journeys += listed.size
+      @legs += listed.sum(journey => journey.legs.size)
+    }
+
     Clock.monotonic() - start
   })
 
@@ -51,9 +54,10 @@ fn check_ring() {
   (all_day, by_lap) = (with_ring(railway, 19), with_ring(railway, 1))
   (poster, expected) = (all_day.poster("ring 15"), by_lap.poster("ring 15"))
   var long = Reading {}, short = Reading {}
-  for station in railway.stations {
-    long.add(poster, station.name)
-    short.add(expected, station.name)
+  names = railway.stations.map(station => station.name)
+  for few in names.chunks(20) {
+    long.add(poster, few)
+    short.add(expected, few)
   }
 
   Console.print("the ring: {long.time} for whole days, and {short.time} for laps")
@@ -62,4 +66,71 @@ fn check_ring() {
   check(long.time < short.time * 3 / 2, "a whole day's train is about as quick to read as a lap")
 }
 
-fn main() { check_ring() }
+// Which times a train has at its calls before and after a journey.
+type Stopping = everywhere | to_set_down | to_pick_up | at_every_third
+
+fn idle_call(stopping: Stopping, time: Int) -> Call {
+  station = "siding {time % 2}"
+  match stopping {
+    :to_set_down => Call(station, time, none)
+    :to_pick_up => Call(station, none, time)
+    :at_every_third if time % 3 > 0 => Call(station, none, none)
+    else => Call(station, time, time)
+  }
+}
+
+const noon = 200_000
+
+// Makes a journey by three trains, which walks to each and from the last. Staying aboard makes each
+// walk between them shorter. One of the trains also makes this many calls before it, and after.
+fn with_idle_calls(long_train: Int, stopping: Stopping, count: Size) -> Timetable {
+  trains = List.filled_by(3, n => {
+    own = List.filled_by(
+      3,
+      at => Call("{n}/{at}", noon + 100 * n + 10 * at, noon + 100 * n + 10 * at),
+    )
+    idle = if n == long_train { count } else { 0 }
+    before = List.filled_by(idle, at => idle_call(stopping, at))
+    after = List.filled_by(idle, at => idle_call(stopping, noon + 1000 + at))
+    Train { name: "{n}", calls: before + own + after }
+  })
+
+  var walks: List<Walk> = [
+    Walk { from: "home", to: "0/0", time: 5 },
+    Walk { from: "2/2", to: "work", time: 5 },
+  ]
+
+  for n in 0..2 {
+    walks.push(Walk { from: "{n}/1", to: "{n + 1}/0", time: 9 })
+    walks.push(Walk { from: "{n}/2", to: "{n + 1}/0", time: 5 })
+  }
+
+  names = List.filled_by(9, n => "{n / 3}/{n % 3}") + ["home", "work", "siding 0", "siding 1"]
+  Timetable(names.map(name => Station { name, transfer_time: 1 }), trains, walks)
+}
+
+// Finding a journey's place among the idle calls may take a few times as long as the rest. Looking
+// through them would take hundreds of times as long.
+fn check_idle_calls(long_train: Int, stopping: Stopping) {
+  padded = with_idle_calls(long_train, stopping, 100_000)
+  plain = with_idle_calls(long_train, stopping, 0)
+  (poster, expected) = (padded.poster("home"), plain.poster("home"))
+  listed = poster.journeys_to("work")
+  check(listed.size == 1 and listed == expected.journeys_to("work"), "idle calls change nothing")
+
+  var long = Reading {}, short = Reading {}
+  again_and_again = List<Text>.filled(200, "work")
+  long.add(poster, again_and_again)
+  short.add(expected, again_and_again)
+
+  Console.print("train {long_train}, stopping {stopping}: {long.time}, against {short.time}")
+  check(long.time < short.time * 10, "what a train does outside a journey hardly slows reading it")
+}
+
+fn main() {
+  for long_train in 0..3 {
+    for stopping in Stopping.all { check_idle_calls(long_train, stopping) }
+  }
+
+  check_ring()
+}
