@@ -17,6 +17,9 @@ pub const end_of_line: CallTime = -2
 
 pub data Times { arrives: CallTime, departs: CallTime, train: u32 }
 
+// The later of a call's times. It's negative if the call has neither.
+pub fn Times.last(self) -> CallTime { max(@arrives, @departs) }
+
 // Train n makes the calls in train_starts[n]..train_starts[n + 1].
 pub data Calls { train_starts: List<Int>, stations: List<u32>, times: List<Times> }
 
@@ -64,6 +67,43 @@ pub fn Calls.new(trains: [Train], places: [Station], numbers: Directory) -> Call
   all = Calls { train_starts, stations, times }
   proof copies_are_in_trains(all, trains, numbers.names)
   all
+}
+
+// It's quicker to look through this many calls than to search them.
+pub const few_calls = 32
+
+// Returns the range of a train's calls, less those of a long one that are over before this time.
+pub fn Calls.since(self, train: u32, time: Int) -> (Int, Int) {
+  (start, end) = (@train_starts[train], @train_starts[Int(train) + 1])
+  if end - start <= few_calls { return (start, end) }
+  (@first_reaching(start, end, time), end)
+}
+
+// Returns the range of a train's calls, less those of a long one that are after this time.
+pub fn Calls.until(self, train: u32, time: Int) -> (Int, Int) {
+  (start, end) = (@train_starts[train], @train_starts[Int(train) + 1])
+  if end - start <= few_calls { return (start, end) }
+  (start, min(@first_reaching(start, end, time + 1) + 1, end))
+}
+
+// Returns the first of a train's calls that has this time or a later one, or else their end. Calls
+// with no times would mislead partition_point, so this search steps over them.
+fn Calls.first_reaching(self, start: Int, end: Int, time: Int) -> Int {
+  var low = start, high = end, found = end
+  while low < high {
+    middle = (low + high) / 2
+    var timed = middle
+    while timed < high and @times[timed].last() < 0 { timed += 1 }
+    if timed == high {
+      high = middle
+    } else if @times[timed].last() < time {
+      low = timed + 1
+    } else {
+      (high, found) = (middle, timed)
+    }
+  }
+
+  found
 }
 
 // Returns false for a bad train. It doesn't fail, as a proof can't follow a parallel pass that

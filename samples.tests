@@ -1,6 +1,6 @@
 // Timetables for the tests.
 import random
-import ./calls { Calls }
+import ./calls { Calls, few_calls }
 import ./journeys { Timetable }
 import ./model
 import ./network { Network }
@@ -199,6 +199,30 @@ pub fn branches(seed: u64) -> Railway {
     for station in line {
       time += rng.between(1, 2)
       calls.push(Call("s{station}", usually(edit rng, time), usually(edit rng, time)))
+    }
+
+    trains.push(Train { name: "t{n}", calls })
+  }
+
+  Railway { stations, trains }
+}
+
+// Makes trains that go round loops for most of the day, with enough calls that they're searched and
+// not looked through. Many calls share a time, and many have one time or none.
+pub fn loops(seed: u64) -> Railway {
+  var rng = random.new(seed), trains = List<Train>()
+  stations = List.filled_by(12, n => Station { name: "s{n}", transfer_time: rng.between(1, 2) })
+  for n in 0..3 {
+    line = List.filled_by(rng.between(3, 6), _ => "s{3 * n + rng.below(6)}")
+    var time = rng.below(20), calls = List<Call>()
+    for at in 0..few_calls + rng.below(12) {
+      arrives = time
+      departs = arrives + Int(rng.chance(0.2))
+      time = departs + rng.below(3)
+      var call = Call(line[at % line.size], arrives, departs)
+      if rng.chance(0.4) { call.arrives = none }
+      if rng.chance(0.4) { call.departs = none }
+      calls.push(call)
     }
 
     trains.push(Train { name: "t{n}", calls })

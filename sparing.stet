@@ -55,7 +55,8 @@ pub fn least_walking(
       are_goals(railway, rides[done].train, goals[done], goals[done + 1], limit)
     }
 
-    goals[at] = goals_of(railway, rides[at].train, goals[at + 1], limit)
+    earliest = earliest_boarding(railway, ends, rides, at)
+    goals[at] = goals_of(railway, rides[at].train, earliest, goals[at + 1], limit)
   }
 
   prove are_all_goals(railway, ends, trains_of(rides), goals, limit)
@@ -82,9 +83,23 @@ fn time_on_foot(railway: Walking, ends: Ends, rides: [Trip]) -> OnFoot {
   total + railway.footpaths.known_time(station, ends.to)
 }
 
-// Returns a goal for each of a train's calls from which less than `limit` is left to walk. They're
-// by station, and then in the train's order, so a station's first has the least walking left.
-fn goals_of(railway: Walking, train: u32, later: [Goal], limit: OnFoot) -> List<Goal> {
+// Nobody boards a ride's train before the journey starts, or before the previous train does.
+fn earliest_boarding(railway: Walking, ends: Ends, rides: [Trip], at: Int) -> Time {
+  if at == 0 { return ends.departs }
+  first_call = railway.calls.train_starts[rides[at - 1].train]
+  max(ends.departs, Int(railway.calls.times[first_call].departs))
+}
+
+// Returns a goal for each of a train's departures from `earliest` on, where less than `limit` is
+// left to walk. They're by station, and then in the train's order, so a station's first has the
+// least walking left.
+fn goals_of(
+  railway: Walking,
+  train: u32,
+  earliest: Time,
+  later: [Goal],
+  limit: OnFoot,
+) -> List<Goal> {
   proved require railway.is_valid(), depart_in_order(railway.calls), are_in_order(later)
   proved require train + 1 < railway.calls.train_starts.size
   claim are_in_order(result) and are_goals(railway, train, result, later, limit)
@@ -92,11 +107,11 @@ fn goals_of(railway: Walking, train: u32, later: [Goal], limit: OnFoot) -> List<
   least = later.min_by(goal => goal.exit.on_foot)?.exit.on_foot else return []
   latest = later.max_by(goal => goal.deadline)?.deadline else return []
   own = railway.calls
-  (start, end) = (own.train_starts[train], own.train_starts[Int(train) + 1])
+  (start, end) = own.until(train, latest)
   prove every call, times in own.times { (times.train == train) == (start <= call < end) }
 
   var goals = List<Goal>(), exit = Exit { off: 0, next: 0, on_foot: limit }
-  goals.reserve(end - start)
+  goals.reserve(min(end - start, calls.few_calls))
   for call in reverse start..end {
     // The exit is the best at any of the calls so far.
     invariant exit.on_foot == limit
@@ -110,7 +125,8 @@ fn goals_of(railway: Walking, train: u32, later: [Goal], limit: OnFoot) -> List<
     invariant every on in call..end { is_covered(railway, train, on, goals, later, limit) }
 
     (station, times) = (own.stations[call], own.times[call])
-    if times.departs >= 0 and exit.on_foot < limit {
+    if 0 <= times.last() < earliest { break }
+    if times.departs >= earliest and exit.on_foot < limit {
       deadline = Int(times.departs) - railway.transfer_times[station]
       goals.push(Goal { station, deadline, on: call, exit })
     }

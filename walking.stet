@@ -123,7 +123,8 @@ pub fn Walking.part_aboard(self, trip: Trip) -> (Trip, Bool) {
     return (trip, false)
   }
 
-  var on = @calls.train_starts[trip.train], off = @calls.train_starts[Int(trip.train) + 1] - 1
+  (start, end) = @calls.since(trip.train, trip.departs)
+  var on = start
   while @departure_from(on, trip.from) != trip.departs {
     invariant @calls.train_starts[trip.train] <= on <= ends.0
     decreases ends.0 - on
@@ -131,17 +132,15 @@ pub fn Walking.part_aboard(self, trip: Trip) -> (Trip, Bool) {
     on += 1
   }
 
-  while @arrival_at(off, trip.to) != trip.arrives {
-    invariant ends.1 <= off < @calls.train_starts[trip.train + 1]
-    decreases off
-
-    off -= 1
-  }
-
-  var had_choice = false
-  for call in on + 1..off {
+  var off = on, had_choice = false
+  for call in on + 1..end {
     if @departure_from(call, trip.from) == trip.departs { had_choice = true }
-    if @arrival_at(call, trip.to) == trip.arrives { had_choice = true }
+    if @arrival_at(call, trip.to) == trip.arrives {
+      if off > on { had_choice = true }
+      off = call
+    }
+
+    if @calls.times[call].last() > trip.arrives { break }
   }
 
   (@ride(on, off), had_choice)

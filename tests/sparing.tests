@@ -3,8 +3,8 @@ import /journeys { Call, Journey, Station }
 import /model
 import /passenger { doubles_back, is_followed }
 import /samples {
-  Railway, branches, clock, crossings, disrupted, hours, ladder, rounded, stations, tangle, train,
-  walk,
+  Railway, branches, clock, crossings, disrupted, hours, ladder, loops, rounded, stations, tangle,
+  train, walk,
 }
 
 const minute = 60
@@ -273,13 +273,15 @@ test "a journey with no walk changes where it would if there were no walks" (see
 }
 
 test "the time on foot is the least from trying every place to get on and off" (seed: u64) {
-  railway = each(
-    tangle(seed, 7, 8),
-    disrupted(seed),
-    rounded(seed),
-    crossings(seed),
-    branches(seed),
-  ).with_walks(seed, 14)
+  plain = each(tangle(seed, 7, 8), disrupted(seed), rounded(seed), crossings(seed), branches(seed))
+  expect_least_walking(plain.with_walks(seed, 14))
+}
+
+test "it is on trains that run all day, too" (seed: u64) {
+  expect_least_walking(loops(seed).with_walks(seed, 8))
+}
+
+fn expect_least_walking(railway: Railway) {
   timetable = railway.timetable() catch :takes_no_time(_) { return }
   for origin in railway.stations.first_items(6) {
     poster = timetable.poster(origin.name)
@@ -306,6 +308,7 @@ test "nobody passes a station on two trains in a row, if they could have changed
       crossings(own_seed),
       tangle(own_seed, 9, 9),
       rounded(own_seed),
+      loops(own_seed),
     ] {
       for railway in [plain, plain.with_walks(own_seed, 8)] {
         timetable = railway.timetable() catch :takes_no_time(_) { continue }
