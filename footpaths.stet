@@ -31,10 +31,14 @@ pub fn Footpaths.new(station_count: Size, links: [Link]) -> Footpaths {
 
 // Returns the least time on foot, which is 0 from a station to itself. It's none if there's no way,
 // or if every way takes longer than a Seconds can be.
-pub fn Footpaths.time(self, from: u32, to: u32) -> Seconds? {
+pub inline fn Footpaths.time(self, from: u32, to: u32) -> Seconds? {
   claim (result else too_far) == @distance(from, to)
 
-  if from == to { 0 } else { (try @ways_to.get(to)).get(from)?.time }
+  if from == to { return 0 }
+
+  // Most stations have no walks, and this is quicker than looking in the Map.
+  if @neighbors_of(from).is_empty() or @neighbors_of(to).is_empty() { return none }
+  (try @ways_to.get(to)).get(from)?.time
 }
 
 // Returns the least time on foot between stations that are known to have a way.

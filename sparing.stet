@@ -174,6 +174,8 @@ fn try_station(railway: Walking, edit exit: Exit, off: Int, later: [Goal], stati
     goal.station != station or needs_at_least(railway, exit.on_foot, off, goal)
   }
 
+  // Most stations have no goal, and are quickly ruled out.
+  if later.is_empty() or not later[0].station <= station <= later[later.size - 1].station { return }
   arrives = railway.arrival_at(off, station) else return
   next = later.partition_point(goal => (goal.station, goal.deadline) < (station, arrives))
   if later.get(next)?.station == station { try_goal(railway, edit exit, off, later, next) }
