@@ -4,7 +4,7 @@ part proofs/calls
 import parallel
 import ./directory { Directory }
 import ./groups
-import ./timetable { Call, Station, TimetableError, Train }
+import ./timetable { Call, Station, Time, TimetableError, Train }
 
 // A Time in 32 bits, or else one of the two marks below.
 pub type CallTime = i32 where -2 <= it <= 1_000_000_000
@@ -73,30 +73,52 @@ pub fn Calls.new(trains: [Train], places: [Station], numbers: Directory) -> Call
 pub const few_calls = 32
 
 // Returns the range of a train's calls, less those of a long one that are over before this time.
-pub fn Calls.since(self, train: u32, time: Int) -> (Int, Int) {
+pub fn Calls.since(self, train: u32, time: Time) -> (Int, Int) {
+  proved require @has_train(train), @run_forward()
+  claim terminates
+  claim @train_starts[train] <= result.0 <= result.1 and result.1 == @train_starts[train + 1]
+  claim every call in @train_starts[train]..result.0 { @times[call].last() < time }
+
   (start, end) = (@train_starts[train], @train_starts[Int(train) + 1])
   if end - start <= few_calls { return (start, end) }
-  (@first_reaching(start, end, time), end)
+  (@first_after(start, end, time - 1), end)
 }
 
 // Returns the range of a train's calls, less those of a long one that are after this time.
 pub fn Calls.until(self, train: u32, time: Int) -> (Int, Int) {
+  proved require @has_train(train), @run_forward()
+  claim terminates
+  claim result.0 == @train_starts[train] and result.0 <= result.1 <= @train_starts[train + 1]
+  claim every call in result.1..@train_starts[train + 1] { not 0 <= @times[call].arrives <= time }
+
   (start, end) = (@train_starts[train], @train_starts[Int(train) + 1])
   if end - start <= few_calls { return (start, end) }
-  (start, min(@first_reaching(start, end, time + 1) + 1, end))
+  (start, min(@first_after(start, end, time) + 1, end))
 }
 
-// Returns the first of a train's calls that has this time or a later one, or else their end. Calls
+// Returns the first of a train's calls that has a later time than this, or else their end. Calls
 // with no times would mislead partition_point, so this search steps over them.
-fn Calls.first_reaching(self, start: Int, end: Int, time: Int) -> Int {
+fn Calls.first_after(self, start: Int, end: Int, time: Int) -> Int {
+  proved require 0 <= start <= end <= @times.size, @run_forward()
+  proved require every call in start..end { @times[call].train == @times[start].train }
+  claim terminates
+  claim start <= result <= end and (result == end or @times[result].last() > max(time, -1))
+  claim every call in start..result { @times[call].last() <= max(time, -1) }
+
   var low = start, high = end, found = end
   while low < high {
+    invariant start <= low <= high <= found <= end
+    invariant found == end or @times[found].last() > max(time, -1)
+    invariant every call in start..low { @times[call].last() <= max(time, -1) }
+    invariant every call in high..found { @times[call].last() < 0 }
+    decreases high - low
+
     middle = (low + high) / 2
     var timed = middle
     while timed < high and @times[timed].last() < 0 { timed += 1 }
     if timed == high {
       high = middle
-    } else if @times[timed].last() < time {
+    } else if @times[timed].last() <= time {
       low = timed + 1
     } else {
       (high, found) = (middle, timed)

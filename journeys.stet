@@ -115,6 +115,7 @@ pub fn Timetable.new(stations: [Station], trains: [Train], walks: [Walk] = []) -
 
   directory = timetable.number_stations(stations)
   own = Calls(trains, stations, directory)
+  proof calls.copies_run_forward(own, trains, directory.names)
   on_foot = Walking {
     calls: own,
     transfer_times: stations.map(station => station.transfer_time),
@@ -466,13 +467,16 @@ fn Timetable.legs_with_walks(self, on_foot: Walking, trips: [Trip]) -> List<Leg>
   var searched = List<Trip>(), may_double_back = false
   searched.reserve(trips.size)
   for at, trip in trips {
+    invariant searched.size == at and every done, aboard in searched {
+      walking.runs(on_foot.calls, aboard) and on_foot.is_part_of(aboard, trips[done])
+    }
+
     (aboard, had_choice) = on_foot.part_aboard(trip)
     searched.push(aboard)
     if had_choice and at > 0 { may_double_back = true }
   }
 
   proof @source.parts_are_way(ends, trips, searched)
-  proof @source.trains_depart_in_order()
   taken = sparing.least_walking(on_foot, ends, searched, may_double_back)
   legs = @join_rides(on_foot, ends, taken)
   proof @source.least_rides_walk_least(ends, taken, legs)

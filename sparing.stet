@@ -33,7 +33,7 @@ pub fn least_walking(
   take rides: List<Trip>,
   may_double_back: Bool,
 ) -> List<Trip> {
-  proved require railway.is_valid(), depart_in_order(railway.calls)
+  proved require railway.is_valid()
   proved require is_way(railway, ends, rides), rides.size <= 1 << 32
   claim is_way(railway, ends, result) and trains_of(result) == trains_of(old rides)
   claim is_least(railway, ends, result)
@@ -52,7 +52,7 @@ pub fn least_walking(
   for at in reverse 0..rides.size {
     // Each train so far has a goal, with its best exit, wherever it's of use to board it.
     invariant every done in at..rides.size {
-      are_goals(railway, rides[done].train, goals[done], goals[done + 1], limit)
+      has_goals(railway, ends, trains_of(rides), goals, done, limit)
     }
 
     earliest = earliest_boarding(railway, ends, rides, at)
@@ -69,7 +69,7 @@ pub fn least_walking(
 
 fn time_on_foot(railway: Walking, ends: Ends, rides: [Trip]) -> OnFoot {
   proved require is_way(railway, ends, rides), rides.size <= 1 << 32
-  claim result == walked(railway, ends.from, rides, ends.to)
+  claim result == walked(railway, ends.from, rides, ends.to) and result < 1 << 62
 
   var total = 0, station = ends.from
   for done, ride in rides {
@@ -85,6 +85,9 @@ fn time_on_foot(railway: Walking, ends: Ends, rides: [Trip]) -> OnFoot {
 
 // Nobody boards a ride's train before the journey starts, or before the previous train does.
 fn earliest_boarding(railway: Walking, ends: Ends, rides: [Trip], at: Int) -> Time {
+  proved require railway.is_valid(), is_way(railway, ends, rides), 0 <= at < rides.size
+  claim result == earliest_for(railway, ends, trains_of(rides), at)
+
   if at == 0 { return ends.departs }
   first_call = railway.calls.train_starts[rides[at - 1].train]
   max(ends.departs, Int(railway.calls.times[first_call].departs))
@@ -100,15 +103,15 @@ fn goals_of(
   later: [Goal],
   limit: OnFoot,
 ) -> List<Goal> {
-  proved require railway.is_valid(), depart_in_order(railway.calls), are_in_order(later)
+  proved require railway.is_valid(), are_in_order(later)
   proved require train + 1 < railway.calls.train_starts.size
-  claim are_in_order(result) and are_goals(railway, train, result, later, limit)
+  claim are_in_order(result) and are_goals(railway, train, earliest, result, later, limit)
 
   least = later.min_by(goal => goal.exit.on_foot)?.exit.on_foot else return []
   latest = later.max_by(goal => goal.deadline)?.deadline else return []
   own = railway.calls
+  prove own.has_train(train)
   (start, end) = own.until(train, latest)
-  prove every call, times in own.times { (times.train == train) == (start <= call < end) }
 
   var goals = List<Goal>(), exit = Exit { off: 0, next: 0, on_foot: limit }
   goals.reserve(min(end - start, calls.few_calls))
@@ -116,13 +119,18 @@ fn goals_of(
     // The exit is the best at any of the calls so far.
     invariant exit.on_foot == limit
       or (exit.on_foot < limit and call <= exit.off < end and is_exit(railway, exit, later))
-    invariant every off in call..end { is_unbeaten(railway, exit.on_foot, off, later) }
+    invariant every off in call..own.train_starts[train + 1] {
+      is_unbeaten(railway, exit.on_foot, off, later)
+    }
+
     invariant every goal in goals {
       is_goal(railway, train, goal, later) and goal.on >= call and goal.exit.on_foot >= exit.on_foot
     }
 
     invariant earlier_walk_less(goals)
-    invariant every on in call..end { is_covered(railway, train, on, goals, later, limit) }
+    invariant every on in call..end {
+      own.times[on].departs < earliest or is_covered(railway, train, on, goals, later, limit)
+    }
 
     (station, times) = (own.stations[call], own.times[call])
     if 0 <= times.last() < earliest { break }
@@ -237,14 +245,14 @@ fn follow(
   proved require 0 <= first < goals[0].size,
     can_start(railway, ends, goals[0][first].station, goals[0][first].deadline)
   claim is_way(railway, ends, result) and trains_of(result) == trains
-  claim walked(railway, ends.from, result, ends.to) == in_all(railway, ends, goals[0][first])
+  claim walked(railway, ends.from, result, ends.to) <= in_all(railway, ends, goals[0][first])
 
   var rides = List<Trip>(), goal = goals[0][first]
   for at in 0..goals.size - 1 {
     invariant goals[at].has(goal) and rides.size == at
     invariant lead_to(railway, ends, rides, goal.station, goal.deadline)
     invariant walked(railway, ends.from, rides, goal.station) + goal.exit.on_foot
-      == in_all(railway, ends, goals[0][first])
+      <= in_all(railway, ends, goals[0][first])
 
     prove is_goal(railway, trains[at], goal, goals[at + 1])
     exit = first_junction(railway, goal, goals[at + 1]) else goal.exit
@@ -258,12 +266,22 @@ fn follow(
 // Returns an exit at the first station on the way to the goal's own, where the passenger can board
 // the next train further along its run, and walk no more.
 fn first_junction(railway: Walking, goal: Goal, later: [Goal]) -> Exit? {
-  further = later[goal.exit.next].on + 1
+  proved require railway.is_valid(),
+    is_goal(railway, railway.calls.times.get(goal.on)?.train else 0, goal, later)
+  proved require are_in_order(later)
+  claim if result is some(exit) {
+    goal.on < exit.off < goal.exit.off
+      and exit.on_foot <= goal.exit.on_foot
+      and is_exit(railway, exit, later)
+  }
+
+  onward = later[goal.exit.next]
   for off in goal.on + 1..goal.exit.off {
     station = railway.calls.stations[off]
     arrives = railway.arrival_at(off, station) else continue
     next = later.partition_point(one => {
-      (one.station, one.deadline) < (station, arrives) or (one.station, one.on) < (station, further)
+      (one.station, one.deadline) < (station, arrives)
+        or (one.station, one.on) <= (station, onward.on)
     })
 
     if later.get(next) is some(found)

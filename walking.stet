@@ -126,7 +126,7 @@ pub fn Walking.part_aboard(self, trip: Trip) -> (Trip, Bool) {
   (start, end) = @calls.since(trip.train, trip.departs)
   var on = start
   while @departure_from(on, trip.from) != trip.departs {
-    invariant @calls.train_starts[trip.train] <= on <= ends.0
+    invariant start <= on <= ends.0
     decreases ends.0 - on
 
     on += 1
@@ -134,6 +134,9 @@ pub fn Walking.part_aboard(self, trip: Trip) -> (Trip, Bool) {
 
   var off = on, had_choice = false
   for call in on + 1..end {
+    invariant on <= off < call and (off > on or ends.1 >= call)
+    invariant off == on or @arrives_at(off, trip.to) == trip.arrives
+
     if @departure_from(call, trip.from) == trip.departs { had_choice = true }
     if @arrival_at(call, trip.to) == trip.arrives {
       if off > on { had_choice = true }

@@ -53,3 +53,52 @@ proof fn copies_are_in_trains(all: Calls, trains: [Train], names: [Text]) {
     groups.bounds_cover(all.train_starts, all.times.size, call)
   }
 }
+
+// The train's calls are those between its start and the next train's.
+pub spec fn Calls.has_train(self, train: Int) -> Bool {
+  @train_starts.get(train) is some(start)
+    and @train_starts.get(train + 1) is some(end)
+    and 0 <= start <= end <= @times.size
+    and every call, own in @times { (own.train == train) == (start <= call < end) }
+}
+
+// No train's times go back.
+pub spec fn Calls.run_forward(self) -> Bool {
+  opaque
+
+  every j, second in @times {
+    (second.departs < 0 or second.arrives <= second.departs) and every i in 0..j {
+      @times[i].train != second.train or is_over_before(@times[i], second)
+    }
+  }
+}
+
+pub spec fn is_over_before(first: Times, second: Times) -> Bool {
+  (second.arrives < 0 or first.last() <= second.arrives)
+    and (second.departs < 0 or first.last() <= second.departs)
+}
+
+pub proof fn copies_run_forward(all: Calls, trains: [Train], names: [Text]) {
+  require all.are_copied_from(trains, names), all.are_in_trains(names.size)
+  require every train in trains { timetable.runs_forward(train.calls) }
+  claim all.run_forward()
+
+  prove every j, second in all.times { second.departs < 0 or second.arrives <= second.departs } by {
+    prove is_copy(
+      second,
+      trains[second.train].calls,
+      second.train,
+      j - all.train_starts[second.train],
+    )
+  }
+
+  prove every j, second in all.times {
+    every i in 0..j {
+      if all.times[i].train == second.train { is_over_before(all.times[i], second) }
+    }
+  } by {
+    (train, first) = (trains[second.train], all.train_starts[second.train])
+    prove is_copy(all.times[i], train.calls, second.train, i - first)
+    prove is_copy(second, train.calls, second.train, j - first)
+  }
+}

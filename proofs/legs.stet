@@ -160,23 +160,6 @@ proof fn Source.parts_are_way(self, ends: Ends, trips: [Trip], parts: [Trip]) {
   }
 }
 
-proof fn Source.trains_depart_in_order(self) {
-  require @is_valid()
-  claim sparing.depart_in_order(@walking.calls)
-
-  all = @walking.calls
-  prove every j, second in all.times {
-    every i in 0..j {
-      if all.times[i].train == second.train and second.departs >= 0 {
-        all.times[i].departs <= second.departs
-      }
-    }
-  } by {
-    (train, first) = (@trains[second.train], all.train_starts[second.train])
-    prove calls.is_copy(all.times[i], train.calls, second.train, i - first)
-  }
-}
-
 proof fn Source.run_has_names(self, trip: Trip) {
   require @is_valid(), walking.runs(@walking.calls, trip)
   claim @has_names(trip)

@@ -1,18 +1,6 @@
 // Why no other places to get on and off a journey's trains need less time on foot.
 part of sparing
 
-pub spec fn depart_in_order(all: Calls) -> Bool {
-  opaque
-
-  every j, second in all.times {
-    every i in 0..j {
-      all.times[i].train != second.train
-        or second.departs < 0
-        or all.times[i].departs <= second.departs
-    }
-  }
-}
-
 pub spec fn trains_of(rides: [Trip]) -> [u32] { rides.map(ride => ride.train) }
 
 // Someone who sets out no earlier than the journey does can board their first train at the station,
@@ -130,20 +118,79 @@ spec fn is_covered(
   later: [Goal],
   limit: Int,
 ) -> Bool {
-  (railway.calls.times.get(on) is some(times) and times.departs < 0)
-    or boarding_needs(railway, train, on, later, limit)
-    or any goal in goals {
-      goal.on == on and boarding_needs(railway, train, on, later, goal.exit.on_foot)
-    }
+  boarding_needs(railway, train, on, later, limit) or any goal in goals {
+    goal.on == on and boarding_needs(railway, train, on, later, goal.exit.on_foot)
+  }
 }
 
-spec fn are_goals(railway: Walking, train: u32, goals: [Goal], later: [Goal], limit: Int) -> Bool {
+spec fn are_goals(
+  railway: Walking,
+  train: u32,
+  earliest: Int,
+  goals: [Goal],
+  later: [Goal],
+  limit: Int,
+) -> Bool {
   opaque
 
   (every goal in goals { is_goal(railway, train, goal, later) })
     and every on, times in railway.calls.times {
-      times.train != train or is_covered(railway, train, on, goals, later, limit)
+      times.train != train
+        or times.departs < earliest
+        or is_covered(railway, train, on, goals, later, limit)
     }
+}
+
+spec fn earliest_for(railway: Walking, ends: Ends, trains: [u32], at: Int) -> Int {
+  previous = trains.get(at - 1) else return ends.departs
+  first_call = railway.calls.train_starts.get(previous) else 0
+  max(ends.departs, Int(railway.calls.times.get(first_call)?.departs else 0))
+}
+
+spec fn has_goals(
+  railway: Walking,
+  ends: Ends,
+  trains: [u32],
+  goals: [List<Goal>],
+  at: Int,
+  limit: Int,
+) -> Bool {
+  require 0 <= at < trains.size < goals.size
+
+  are_in_order(goals[at + 1])
+    and are_goals(
+      railway,
+      trains[at],
+      earliest_for(railway, ends, trains, at),
+      goals[at],
+      goals[at + 1],
+      limit,
+    )
+}
+
+// Each of the rides starts no earlier than its train's goals do.
+proof fn rides_are_late_enough(
+  railway: Walking,
+  ends: Ends,
+  trains: [u32],
+  rides: [Trip],
+  station: u32,
+  time: Int,
+  at: Int,
+) {
+  require railway.is_valid(), lead_to(railway, ends, rides, station, time), 0 <= at < rides.size
+  require rides.size <= trains.size, every done, ride in rides { ride.train == trains[done] }
+  decreases at
+  claim rides[at].departs >= earliest_for(railway, ends, trains, at)
+
+  if at > 0 {
+    rides_are_late_enough(railway, ends, trains, rides, station, time, at - 1)
+    (on, off) = walking.calls_of(railway.calls, rides[at - 1])
+    first_call = railway.calls.train_starts[trains[at - 1]]
+    prove calls.is_in_train(railway.calls.times, railway.calls.train_starts, first_call)
+    prove calls.is_over_before(railway.calls.times[first_call], railway.calls.times[off])
+    prove calls.is_over_before(railway.calls.times[on], railway.calls.times[off])
+  }
 }
 
 spec fn is_destination(ends: Ends, goals: [Goal]) -> Bool {
@@ -163,7 +210,7 @@ spec fn are_all_goals(
   trains.size > 0
     and goals.size == trains.size + 1
     and is_destination(ends, goals[trains.size])
-    and every at, train in trains { are_goals(railway, train, goals[at], goals[at + 1], limit) }
+    and every at in 0..trains.size { has_goals(railway, ends, trains, goals, at, limit) }
 }
 
 spec fn earlier_walk_less(goals: [Goal]) -> Bool {
@@ -172,12 +219,13 @@ spec fn earlier_walk_less(goals: [Goal]) -> Bool {
   }
 }
 
-// They're by station. At each, neither the deadline nor the time on foot ever goes down.
+// They're by station. At each, neither the call, the deadline nor the time on foot ever goes down.
 spec fn are_in_order(goals: [Goal]) -> Bool {
   every j, second in goals {
     every i in 0..j {
       goals[i].station < second.station
         or (goals[i].station == second.station
+          and goals[i].on <= second.on
           and goals[i].deadline <= second.deadline
           and goals[i].exit.on_foot <= second.exit.on_foot)
     }
@@ -185,7 +233,7 @@ spec fn are_in_order(goals: [Goal]) -> Bool {
 }
 
 proof fn sorted_are_in_order(railway: Walking, train: u32, goals: [Goal], later: [Goal]) {
-  require depart_in_order(railway.calls), earlier_walk_less(goals)
+  require railway.calls.run_forward(), earlier_walk_less(goals)
   require every goal in goals { is_goal(railway, train, goal, later) }
   require every j, second in goals {
     every i in 0..j {
@@ -218,7 +266,7 @@ proof fn best_start_is_least(
 ) {
   spec least = walked(railway, ends.from, rides, ends.to)
 
-  require are_all_goals(railway, ends, trains_of(rides), goals, limit)
+  require railway.is_valid(), are_all_goals(railway, ends, trains_of(rides), goals, limit)
   require least <= limit, starts_need(railway, ends, goals[0], least)
 
   claim is_least(railway, ends, rides)
@@ -244,7 +292,7 @@ proof fn goal_needs(
   rides: [Trip],
   goal: Goal,
 ) {
-  require are_all_goals(railway, ends, trains, goals, limit)
+  require railway.is_valid(), are_all_goals(railway, ends, trains, goals, limit)
   require least <= limit, starts_need(railway, ends, goals[0], least)
   require rides.size <= trains.size, every at, ride in rides { ride.train == trains[at] }
   require goals[rides.size].has(goal), lead_to(railway, ends, rides, goal.station, goal.deadline)
@@ -255,7 +303,8 @@ proof fn goal_needs(
     at = rides.size - 1
     (on, off) = walking.calls_of(railway.calls, last)
     prove reaches(railway, off, goal)
-    prove are_goals(railway, last.train, goals[at], goals[at + 1], limit)
+    prove has_goals(railway, ends, trains, goals, at, limit)
+    rides_are_late_enough(railway, ends, trains, rides, goal.station, goal.deadline, at)
     prove is_covered(railway, last.train, on, goals[at], goals[at + 1], limit)
     left = left_from(railway, off, goal)
     if goals[at].first_where(one => one.on == on and one.exit.on_foot <= left) is some(before) {

@@ -3,6 +3,7 @@ part of walking
 
 pub spec fn Walking.is_valid(self) -> Bool {
   @calls.are_in_trains(@transfer_times.size)
+    and @calls.run_forward()
     and @calls.times.size <= timetable.size_limit
     and @footpaths.station_count == @transfer_times.size
 }
