@@ -35,8 +35,9 @@ pub fn least_walking(
 ) -> List<Trip> {
   proved require railway.is_valid()
   proved require is_way(railway, ends, rides), rides.size <= 1 << 32
+  proved require may_double_back or railway.never_double_back(rides)
   claim is_way(railway, ends, result) and trains_of(result) == trains_of(old rides)
-  claim is_least(railway, ends, result)
+  claim is_least(railway, ends, result) and railway.never_double_back(result)
   claim result == old rides
     or may_double_back
     or walked(railway, ends.from, result, ends.to) < walked(railway, ends.from, old rides, ends.to)
@@ -60,7 +61,20 @@ pub fn least_walking(
   }
 
   prove are_all_goals(railway, ends, trains_of(rides), goals, limit)
-  first = best_start(railway, ends, goals[0], limit) else return rides
+  first = best_start(railway, ends, goals[0], limit) else {
+    // Nothing needs less than the limit, not even these rides. So it wasn't raised.
+    proof goal_needs(
+      railway,
+      ends,
+      trains_of(rides),
+      goals,
+      limit,
+      limit,
+      rides,
+      goals[rides.size][0],
+    )
+    return rides
+  }
 
   spared = follow(railway, goals, first, proof_only((ends, trains_of(rides), limit)))
   proof best_start_is_least(railway, ends, spared, goals, limit)
@@ -124,7 +138,10 @@ fn goals_of(
     }
 
     invariant every goal in goals {
-      is_goal(railway, train, goal, later) and goal.on >= call and goal.exit.on_foot >= exit.on_foot
+      is_goal(railway, train, goal, later)
+        and goal.on >= call
+        and exit.on_foot <= goal.exit.on_foot < limit
+        and own.times[goal.on].departs >= earliest
     }
 
     invariant earlier_walk_less(goals)
@@ -246,6 +263,7 @@ fn follow(
     can_start(railway, ends, goals[0][first].station, goals[0][first].deadline)
   claim is_way(railway, ends, result) and trains_of(result) == trains
   claim walked(railway, ends.from, result, ends.to) <= in_all(railway, ends, goals[0][first])
+  claim railway.never_double_back(result)
 
   var rides = List<Trip>(), goal = goals[0][first]
   for at in 0..goals.size - 1 {
@@ -253,10 +271,15 @@ fn follow(
     invariant lead_to(railway, ends, rides, goal.station, goal.deadline)
     invariant walked(railway, ends.from, rides, goal.station) + goal.exit.on_foot
       <= in_all(railway, ends, goals[0][first])
+    invariant railway.never_double_back(rides)
+    invariant if rides.last() is some(last) { cannot_meet(railway, last, goal) }
 
     prove is_goal(railway, trains[at], goal, goals[at + 1])
+    proof goals_are_onward(railway, ends, trains, goals, at + 1, given.2)
     exit = first_junction(railway, goal, goals[at + 1]) else goal.exit
-    rides.push(railway.ride(goal.on, exit.off))
+    ride = railway.ride(goal.on, exit.off)
+    proof ride_is_direct(railway, rides, goal, exit, ride, goals[at + 1])
+    rides.push(ride)
     goal = goals[at + 1][exit.next]
   }
 
@@ -275,8 +298,15 @@ fn first_junction(railway: Walking, goal: Goal, later: [Goal]) -> Exit? {
       and is_exit(railway, exit, later)
   }
 
+  claim if result is some(exit) { later[exit.next].on > later[goal.exit.next].on }
+  claim every off in goal.on + 1..(result else goal.exit).off {
+    has_no_junction(railway, goal, off, later)
+  }
+
   onward = later[goal.exit.next]
   for off in goal.on + 1..goal.exit.off {
+    invariant every passed in goal.on + 1..off { has_no_junction(railway, goal, passed, later) }
+
     station = railway.calls.stations[off]
     arrives = railway.arrival_at(off, station) else continue
     next = later.partition_point(one => {

@@ -133,7 +133,11 @@ spec fn are_goals(
 ) -> Bool {
   opaque
 
-  (every goal in goals { is_goal(railway, train, goal, later) })
+  (every goal in goals {
+    is_goal(railway, train, goal, later)
+      and goal.exit.on_foot < limit
+      and railway.calls.times[goal.on].departs >= earliest
+  })
     and every on, times in railway.calls.times {
       times.train != train
         or times.departs < earliest
@@ -198,6 +202,7 @@ spec fn is_destination(ends: Ends, goals: [Goal]) -> Bool {
     and goals[0].station == ends.to
     and goals[0].deadline == ends.arrives
     and goals[0].exit.on_foot == 0
+    and goals[0].exit.off <= goals[0].on
 }
 
 spec fn are_all_goals(
@@ -309,6 +314,113 @@ proof fn goal_needs(
     left = left_from(railway, off, goal)
     if goals[at].first_where(one => one.on == on and one.exit.on_foot <= left) is some(before) {
       goal_needs(railway, ends, trains, goals, limit, least, rides[..at], before)
+    }
+  }
+}
+
+// Wherever a goal's ride passes a call that can be boarded, that has a goal which is just as good.
+spec fn are_onward(railway: Walking, goals: [Goal]) -> Bool {
+  opaque
+
+  every goal in goals {
+    every call, times in railway.calls.times {
+      if goal.on < call < goal.exit.off and times.departs >= 0 {
+        any other in goals {
+          other.on == call
+            and is_at_call(railway, other)
+            and other.exit.on_foot <= goal.exit.on_foot
+        }
+      }
+    }
+  }
+}
+
+proof fn goals_are_onward(
+  railway: Walking,
+  ends: Ends,
+  trains: [u32],
+  goals: [List<Goal>],
+  at: Int,
+  limit: Int,
+) {
+  require railway.is_valid(),
+    are_all_goals(railway, ends, trains, goals, limit),
+    0 <= at <= trains.size
+  claim are_onward(railway, goals[at])
+
+  if at < trains.size {
+    (all, train, later) = (railway.calls, trains[at], goals[at + 1])
+    prove has_goals(railway, ends, trains, goals, at, limit)
+    prove all.has_train(train) or goals[at].is_empty()
+    prove every goal in goals[at] {
+      every call, times in all.times {
+        if goal.on < call < goal.exit.off and times.departs >= 0 {
+          any other in goals[at] {
+            other.on == call
+              and is_at_call(railway, other)
+              and other.exit.on_foot <= goal.exit.on_foot
+          }
+        }
+      }
+    } by {
+      prove is_goal(railway, train, goal, later) and times.train == train
+      prove calls.is_over_before(all.times[goal.on], times)
+      prove is_covered(railway, train, call, goals[at], later, limit)
+      prove walking.is_ride(all, train, call, goal.exit.off)
+    }
+  }
+}
+
+// Nobody who gets off at the call can board further along the next train, and walk no more.
+spec fn has_no_junction(railway: Walking, goal: Goal, off: Int, later: [Goal]) -> Bool {
+  later.get(goal.exit.next) is some(onward) and every other in later {
+    not (railway.calls.stations.get(off) == other.station
+      and reaches(railway, off, other)
+      and other.on > onward.on
+      and other.exit.on_foot <= goal.exit.on_foot)
+  }
+}
+
+// Nobody can change from the ride to the goal's, at a station that both of them pass.
+spec fn cannot_meet(railway: Walking, ride: Trip, goal: Goal) -> Bool {
+  opaque
+
+  every off in 0..railway.calls.times.size {
+    every on in goal.on + 1..goal.exit.off {
+      not (walking.passes(railway.calls, ride, off) and railway.can_connect(off, on))
+    }
+  }
+}
+
+// A ride that ends at its first junction doubles back on neither the one before nor the one after.
+proof fn ride_is_direct(
+  railway: Walking,
+  rides: [Trip],
+  goal: Goal,
+  exit: Exit,
+  ride: Trip,
+  later: [Goal],
+) {
+  require railway.is_valid(), are_onward(railway, later)
+  require walking.runs_between(railway.calls, ride, goal.on, exit.off), exit.off <= goal.exit.off
+  require is_exit(railway, exit, later), exit.on_foot <= goal.exit.on_foot
+  require 0 <= goal.exit.next < later.size, later[exit.next].on >= later[goal.exit.next].on
+  require every off in goal.on + 1..exit.off { has_no_junction(railway, goal, off, later) }
+  require if rides.last() is some(last) { cannot_meet(railway, last, goal) }
+  claim if rides.last() is some(last) { not railway.doubles_back(last, ride) }
+  claim cannot_meet(railway, ride, later[exit.next])
+
+  next = later[exit.next]
+  prove every off in 0..railway.calls.times.size {
+    every on in next.on + 1..next.exit.off {
+      not (walking.passes(railway.calls, ride, off) and railway.can_connect(off, on))
+    }
+  } by {
+    if walking.passes(railway.calls, ride, off) and railway.can_connect(off, on) {
+      prove has_no_junction(railway, goal, off, later)
+      prove any other in later {
+        other.on == on and is_at_call(railway, other) and other.exit.on_foot <= next.exit.on_foot
+      }
     }
   }
 }

@@ -62,6 +62,36 @@ pub spec fn calls_of(all: Calls, trip: Trip) -> (Int, Int) {
   (on, each_call.first_where(off => runs_between(all, trip, on, off)) else 0)
 }
 
+// Whichever calls the trip runs between, it starts before this one and ends after it.
+pub spec fn passes(all: Calls, trip: Trip, call: Int) -> Bool {
+  every on in 0..all.times.size {
+    every off in 0..all.times.size { not runs_between(all, trip, on, off) or on < call < off }
+  }
+}
+
+// A passenger can get off at one call, and board at another in the same station.
+pub spec fn Walking.can_connect(self, off: Int, on: Int) -> Bool {
+  @calls.stations.get(off) is some(station)
+    and @calls.stations.get(on) == station
+    and @calls.times.get(off) is some(first)
+    and @calls.times.get(on) is some(second)
+    and 0 <= first.arrives <= second.departs - @transfer_time(station)
+}
+
+pub spec fn Walking.doubles_back(self, first: Trip, second: Trip) -> Bool {
+  opaque
+
+  any off in 0..@calls.times.size {
+    any on in 0..@calls.times.size {
+      passes(@calls, first, off) and passes(@calls, second, on) and @can_connect(off, on)
+    }
+  }
+}
+
+pub spec fn Walking.never_double_back(self, rides: [Trip]) -> Bool {
+  every at in 1..rides.size { not @doubles_back(rides[at - 1], rides[at]) }
+}
+
 pub spec fn Walking.serves_between(self, trip: Trip, on: Int, off: Int) -> Bool {
   is_ride(@calls, trip.train, on, off)
     and @departs_from(on, trip.from) == trip.departs
