@@ -60,7 +60,7 @@ pub fn Riders.ride(
   claim terminates
   claim boardings.count == 0 and boardings.has_room() and @capacity() == (old self).capacity()
   claim rounds.is_in_order(result) and rounds.beats(result, earliest)
-  claim are_ridden_to(network, old boardings, result)
+  claim are_ridden_to(network, old boardings, caught, result)
   claim miss_nothing(network, old boardings, caught, earliest, result)
 
   spec boarded = boardings

@@ -217,6 +217,7 @@ fn search_departure<N: Width>(
         window.known.reach.row(changes + 1),
         boardings,
       )
+      rides_are_late(network, origin, reach, beaten, feeders, boarded, round)
       round_links(
         network,
         origin,

@@ -135,7 +135,7 @@ pub spec fn are_linked<N: Width>(network: Network<N>, origin: Int, rounds: [Roun
         or if round.changes == 0 {
           is_first_ride(network, origin, round.departs, one)
         } else {
-          extends(network, rounds[at - 1].found, one)
+          extends_late(network, origin, round, rounds[at - 1].found, one)
         }
     }
   }
@@ -157,6 +157,63 @@ pub spec fn extends<N: Width>(network: Network<N>, feeders: [Found<N>], one: Fou
   feeders.get(one.boarding.after.wide()) is some(feeder)
     and feeder.arrival <= one.boarding.slot < N.no_slot
     and runs(network.by_call, feeder.station, one.boarding.slot, one.station, one.arrival)
+}
+
+pub spec fn extends_late<N: Width>(
+  network: Network<N>,
+  origin: Int,
+  round: Round<N>,
+  feeders: [Found<N>],
+  one: Found<N>,
+) -> Bool {
+  extends(network, feeders, one)
+    and boards_late(
+      network,
+      origin,
+      round.departs,
+      round.changes,
+      feeders[one.boarding.after.wide()].station,
+      one,
+    )
+}
+
+// Nobody who leaves the origin at this time or later, and takes this many trains, can catch the
+// journey's last one at any call that it passes.
+pub spec fn boards_late<N: Width>(
+  network: Network<N>,
+  origin: Int,
+  departs: Int,
+  trains: Int,
+  from: N,
+  one: Found<N>,
+) -> Bool {
+  opaque
+
+  calls = network.by_call
+  any start in 0..calls.size {
+    any end in 0..calls.size {
+      is_ride(calls, start, end)
+        and calls[start].to == from
+        and calls[start].onward == one.boarding.slot
+        and calls[end].to == one.station
+        and calls[end].arrival == one.arrival
+        and every call in start + 1..end {
+          is_missed(network, origin, departs, trains, calls[call])
+        }
+    }
+  }
+}
+
+pub spec fn is_missed<N: Width>(
+  network: Network<N>,
+  origin: Int,
+  departs: Int,
+  trains: Int,
+  hop: Hop<N>,
+) -> Bool {
+  every time: Int {
+    time < departs or not can_reach(network, origin, time, trains, hop.to, hop.onward)
+  }
 }
 
 // A journey arrives sooner than all those before it that need no more changes.
@@ -197,18 +254,24 @@ pub spec fn is_known<N: Width>(origin: Int, rounds: [Round<N>], reach: Reach<N>)
     }
 }
 
-// What's closed, and starts early enough, matches every journey.
+// What's closed for this many trains, and starts early enough, matches every journey that takes
+// them.
 pub proof fn closed_is_complete<N: Width>(
   network: Network<N>,
   origin: Int,
+  earliest: Int,
   departs: Int,
   reach: Reach<N>,
   trains: Int,
   station: N,
   slot: N,
 ) {
-  require is_closed(network.by_call, reach), reach.station_count == network.station_count()
-  require is_first_slot(network, origin, departs, reach.best(0, origin).wide())
+  require every fewer in 0..trains {
+    closes(network.by_call, reach.row(fewer), reach.row(fewer + 1))
+  }
+
+  require reach.station_count == network.station_count(), earliest <= departs
+  require is_first_slot(network, origin, earliest, reach.best(0, origin).wide())
   require 0 <= trains <= 1 << 56, can_reach(network, origin, departs, trains, station, slot)
   decreases trains
   claim station.wide() < reach.station_count and reach.best(trains, station.wide()) <= slot
@@ -235,6 +298,7 @@ pub proof fn closed_is_complete<N: Width>(
       closed_is_complete(
         network,
         origin,
+        earliest,
         departs,
         reach,
         trains - 1,

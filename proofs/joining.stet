@@ -119,7 +119,7 @@ proof fn marking_keeps_links<N: Width>(
         if round.changes == 0 {
           findings.is_first_ride(network, origin, round.departs, one)
         } else {
-          findings.extends(network, marked[at - 1].found, one)
+          findings.extends_late(network, origin, round, marked[at - 1].found, one)
         }
       }
     }
@@ -170,6 +170,7 @@ proof fn marking_is_enough<N: Width>(
     findings.closed_is_complete(
       network,
       origin,
+      earliest_time(later),
       earliest_time(later),
       reach,
       changes + 1,

@@ -2,17 +2,19 @@
 // boarded, and all riders have passed the same number of calls.
 part of riding
 
-// Each journey ends a ride on one of the boarded trains.
+// Each journey ends a ride on one of the boarded trains, which isn't caught again on the way.
 pub spec fn are_ridden_to<N: Width>(
   network: Network<N>,
   boardings: Boardings<N>,
+  caught: [N],
   found: [Found<N>],
 ) -> Bool {
   boardings.has_room() and every one in found {
     any ticket in 0..boardings.count {
       one.boarding == boardings.get(ticket)
-        and arrives(
+        and stays_until(
           network.by_call,
+          caught,
           network.call_in(boardings.ids[ticket]),
           one.station.wide(),
           one.arrival.wide(),
@@ -24,6 +26,20 @@ pub spec fn are_ridden_to<N: Width>(
 pub spec fn arrives<N: Width>(calls: [Hop<N>], start: Int, station: Int, arrival: Int) -> Bool {
   any end in 0..calls.size {
     rides.is_ride(calls, start, end)
+      and calls[end].to.wide() == station
+      and calls[end].arrival.wide() == arrival
+  }
+}
+
+spec fn stays_until<N: Width>(
+  calls: [Hop<N>],
+  caught: [N],
+  start: Int,
+  station: Int,
+  arrival: Int,
+) -> Bool {
+  any end in 0..calls.size {
+    stays_aboard(calls, caught, start, end)
       and calls[end].to.wide() == station
       and calls[end].arrival.wide() == arrival
   }
@@ -185,7 +201,7 @@ spec fn are_best<N: Width>(
   best: [u64],
 ) -> Bool {
   (every station, offer in best {
-    offer == no_offer or is_real(calls, starts, earliest, station, offer)
+    offer == no_offer or is_real(calls, starts, caught, earliest, station, offer)
   })
     and every start in starts {
       every end, hop in calls {
@@ -201,6 +217,7 @@ spec fn are_best<N: Width>(
 spec fn is_real<N: Width>(
   calls: [Hop<N>],
   starts: [Int],
+  caught: [N],
   earliest: [N],
   station: Int,
   offer: u64,
@@ -208,7 +225,7 @@ spec fn is_real<N: Width>(
   0 <= station < earliest.size
     and arrival_of(offer) < earliest[station].wide()
     and ticket_of(offer) < starts.size
-    and arrives(calls, starts[ticket_of(offer)], station, arrival_of(offer))
+    and stays_until(calls, caught, starts[ticket_of(offer)], station, arrival_of(offer))
 }
 
 spec fn are_collected<N: Width>(best: [u64], boardings: Boardings<N>, found: [Found<N>]) -> Bool {

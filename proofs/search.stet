@@ -282,11 +282,55 @@ proof fn rides_are_real<N: Width>(
   spec calls = network.by_call
 
   require boardings.follow(network, feeders), are_caught(feeders, row)
-  require riding.are_ridden_to(network, boardings, found), rounds.beats(found, earliest)
+  require riding.are_ridden_to(network, boardings, row, found), rounds.beats(found, earliest)
 
   claim every one in found { network.has_slot(one.station, one.arrival) }
   claim every one in found { findings.extends(network, feeders, one) }
   claim are_reached(calls, row, found)
+
+  boardings_have_calls(network, feeders, boardings)
+}
+
+// What's known with fewer trains is closed, so nobody can catch a train where the round didn't.
+proof fn rides_are_late<N: Width>(
+  network: Network<N>,
+  origin: Int,
+  reach: Reach<N>,
+  beaten: [N],
+  feeders: [Found<N>],
+  boardings: Boardings<N>,
+  round: Round<N>,
+) {
+  spec calls = network.by_call
+  spec caught = reach.row(round.changes)
+
+  require is_closed_but(calls, reach, round.changes, beaten),
+    reach.station_count == network.station_count()
+  require findings.is_first_slot(network, origin, round.departs, reach.best(0, origin).wide())
+  require boardings.follow(network, feeders),
+    riding.are_ridden_to(network, boardings, caught, round.found)
+  require every one in round.found { findings.extends(network, feeders, one) }
+
+  claim every one in round.found { findings.extends_late(network, origin, round, feeders, one) }
+
+  prove every fewer in 0..round.changes {
+    pruning.closes(calls, reach.row(fewer), reach.row(fewer + 1))
+  } by {
+    prove closes_but(calls, reach, fewer, round.changes, beaten)
+  }
+
+  prove every hop in calls {
+    every time: Int {
+      if time >= round.departs
+          and findings.can_reach(network, origin, time, round.changes, hop.to, hop.onward) {
+        rides.slot_in(caught, hop.to) <= hop.onward
+      }
+    }
+  } by {
+    findings.closed_is_complete(
+      network, origin, round.departs, time, reach, round.changes, hop.to, hop.onward,
+    )
+  }
 
   boardings_have_calls(network, feeders, boardings)
 }
@@ -407,7 +451,9 @@ spec fn can_follow<N: Width>(
       before.last() is some(last)
         and last.changes + 1 == round.changes
         and last.departs == round.departs
-        and every one in round.found { findings.extends(network, last.found, one) }
+        and every one in round.found {
+          findings.extends_late(network, origin, round, last.found, one)
+        }
     }
 }
 
@@ -429,7 +475,10 @@ proof fn round_links<N: Width>(
   require adds_departure(later, departs, before), before.size == later.size + changes
   require feeders
     == if changes == 0 { [start_at<N>(origin, first)] } else { before[before.size - 1].found }
-  require every one in found { findings.extends(network, feeders, one) }
+  require every one in found {
+    findings.extends_late(network, origin, Round { departs, changes, found }, feeders, one)
+  }
+
   claim can_follow(network, origin, before, Round { departs, changes, found })
 }
 
@@ -535,7 +584,7 @@ proof fn known_is_complete<N: Width>(
       }
     }
   } by {
-    findings.closed_is_complete(network, origin, departs, reach, trains, station, arrival)
+    findings.closed_is_complete(network, origin, departs, departs, reach, trains, station, arrival)
   }
 }
 

@@ -104,7 +104,13 @@ pub proof fn real_step_before<N: Width>(listing: Listing<N>, step: Step<N>) {
     is_real(listing, before)
       and before.depth == step.depth + 1
       and listing.rounds[before.round].departs == listing.rounds[step.round].departs
-      and findings.extends(listing.network, listing.rounds[step.round - 1].found, step.found)
+      and findings.extends_late(
+        listing.network,
+        listing.origin,
+        listing.rounds[step.round],
+        listing.rounds[step.round - 1].found,
+        step.found,
+      )
   }
 }
 
