@@ -9,7 +9,7 @@ pub module
 must only panic explicitly
 must terminate
 
-part proofs/journeys, proofs/legs, proofs/reaching, proofs/rivals
+part proofs/journeys, proofs/junctions, proofs/legs, proofs/reaching, proofs/rivals
 
 import ./calls { Calls }
 import ./day
@@ -324,6 +324,12 @@ pub fn Poster.journeys_to(self, destination: Str) -> List<Journey> fails NoSuchS
     unfold @timetable.source.walks_least(@origin(), station, journey.legs)
   }
 
+  prove every journey in journeys {
+    rules.never_doubles_back(@stations(), @trains(), journey.legs)
+  } by {
+    unfold @timetable.source.never_doubles_back(journey.legs)
+  }
+
   journeys
 }
 
@@ -378,6 +384,7 @@ fn Timetable.list_journeys<N: Width>(self, listing: Listing<N>, station: u32) ->
 
     proof tracing.label_has_steps(listing, station, labels, done)
     proof @source.rides_are_trips(listing, station, label)
+    proof @source.trips_board_late(listing, station, label)
     round = listing.rounds[label.round]
     legs = @legs_of(listing, rides[first..=first + Int(round.changes)], label.arrives)
     prove @source.are_legs_for(listing, station, label, legs)
@@ -404,7 +411,7 @@ inline fn Timetable.legs_of<N: Width>(
   from self
   proved require every at in 0..rides.size { has_times(listing.network, rides, at) }
   spec trips = trips_for(listing, rides, arrives)
-  proved require @source.are_trips(trips)
+  proved require @source.are_trips(trips), @source.board_late(trips)
   claim @source.are_legs_of(trips, result)
 
   if @walking is some(on_foot) {
@@ -455,7 +462,9 @@ inline fn Timetable.train_leg(self, trip: Trip) -> Leg {
 // doubling back.
 fn Timetable.legs_with_walks(self, on_foot: Walking, trips: [Trip]) -> List<Leg> {
   from self
-  proved require identical(on_foot, @source.walking), @source.are_trips(trips)
+  proved require identical(on_foot, @source.walking),
+    @source.are_trips(trips),
+    @source.board_late(trips)
   claim terminates
   claim @source.are_legs_of(trips, result)
 
@@ -471,15 +480,23 @@ fn Timetable.legs_with_walks(self, on_foot: Walking, trips: [Trip]) -> List<Leg>
       walking.runs(on_foot.calls, aboard) and on_foot.is_part_of(aboard, trips[done])
     }
 
+    invariant may_double_back
+      or every done in 1..at { on_foot.is_only_part(searched[done], trips[done]) }
+
     (aboard, had_choice) = on_foot.part_aboard(trip)
     searched.push(aboard)
     if had_choice and at > 0 { may_double_back = true }
   }
 
   proof @source.parts_are_way(ends, trips, searched)
+  prove if not may_double_back { on_foot.never_double_back(searched) } by {
+    @source.late_parts_are_direct(trips, searched)
+  }
+
   taken = sparing.least_walking(on_foot, ends, searched, may_double_back)
   legs = @join_rides(on_foot, ends, taken)
   proof @source.least_rides_walk_least(ends, taken, legs)
+  proof @source.direct_rides_are_direct(taken, legs)
   legs
 }
 
@@ -489,7 +506,7 @@ fn Timetable.join_rides(self, on_foot: Walking, ends: Ends, taken: [Trip]) -> Li
   proved require identical(on_foot, @source.walking), sparing.is_way(on_foot, ends, taken)
   claim terminates
   claim @source.keep_to(ends, result) and trains_in(result) == taken.size
-  claim rules.trains_taken(result) == numbers_of(taken)
+  claim rules.trains_taken(result) == numbers_of(taken) and @source.are_rides_of(taken, result)
   claim rules.time_on_foot(result) == sparing.walked(on_foot, ends.from, taken, ends.to)
 
   proof @source.run_has_names(taken[0])
@@ -499,6 +516,7 @@ fn Timetable.join_rides(self, on_foot: Walking, ends: Ends, taken: [Trip]) -> Li
   for done, aboard in taken {
     invariant @source.lead_to(legs, start, station, time) and trains_in(legs) == done
     invariant rules.trains_taken(legs) == numbers_of(taken[..done])
+    invariant @source.are_rides_of(taken[..done], legs)
     invariant rules.time_on_foot(legs) == sparing.walked(on_foot, ends.from, taken[..done], station)
     invariant if done == 0 {
       legs.is_empty() and station == start.from and time == start.departs
@@ -539,7 +557,7 @@ fn Timetable.add_walks(
   proved require @source.lead_to(legs, ends, start, departs)
   claim terminates
   claim @source.lead_to(legs, ends, end, arrives) and trains_in(legs) == trains_in(old legs)
-  claim rules.trains_taken(legs) == rules.trains_taken(old legs)
+  claim rules.by_train(legs) == rules.by_train(old legs)
   claim rules.time_on_foot(legs) == rules.time_on_foot(old legs) + paths.distance(start, end)
   claim if start == end { legs.size == old legs.size } else { legs.size > 0 }
 

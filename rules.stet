@@ -130,9 +130,9 @@ pub spec fn walks_least(
   }
 }
 
-pub spec fn trains_taken(legs: [Leg]) -> [Int] {
-  legs.filter(leg => not leg.is_walk()).map(leg => Int(leg.train_index))
-}
+pub spec fn by_train(legs: [Leg]) -> [Leg] { legs.filter(leg => not leg.is_walk()) }
+
+pub spec fn trains_taken(legs: [Leg]) -> [Int] { by_train(legs).map(leg => Int(leg.train_index)) }
 
 pub spec fn time_on_foot(legs: [Leg]) -> Int {
   legs.sum(leg => if leg.is_walk() { leg.arrives - leg.departs } else { 0 })
@@ -140,7 +140,7 @@ pub spec fn time_on_foot(legs: [Leg]) -> Int {
 
 // Nobody stays aboard through a station on two trains in a row, if they could have changed there.
 pub spec fn never_doubles_back(stations: [Station], trains: [Train], legs: [Leg]) -> Bool {
-  rides = legs.filter(leg => not leg.is_walk())
+  rides = by_train(legs)
   every at in 1..rides.size { not doubles_back(stations, trains, rides[at - 1], rides[at]) }
 }
 

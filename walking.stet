@@ -117,6 +117,7 @@ pub fn Walking.part_aboard(self, trip: Trip) -> (Trip, Bool) {
   proved require @is_valid(), @serves(trip)
   claim terminates
   claim runs(@calls, result.0) and @is_part_of(result.0, trip)
+  claim result.1 or @is_only_part(result.0, trip)
 
   spec ends = @ends_of(trip)
   if @footpaths.neighbors_of(trip.from).is_empty() and @footpaths.neighbors_of(trip.to).is_empty() {
@@ -127,6 +128,7 @@ pub fn Walking.part_aboard(self, trip: Trip) -> (Trip, Bool) {
   var on = start
   while @departure_from(on, trip.from) != trip.departs {
     invariant start <= on <= ends.0
+    invariant every call in start..on { @departs_from(call, trip.from) != trip.departs }
     decreases ends.0 - on
 
     on += 1
@@ -136,6 +138,10 @@ pub fn Walking.part_aboard(self, trip: Trip) -> (Trip, Bool) {
   for call in on + 1..end {
     invariant on <= off < call and (off > on or ends.1 >= call)
     invariant off == on or @arrives_at(off, trip.to) == trip.arrives
+    invariant had_choice or every done in on + 1..call {
+      @departs_from(done, trip.from) != trip.departs
+        and (done == off or @arrives_at(done, trip.to) != trip.arrives)
+    }
 
     if @departure_from(call, trip.from) == trip.departs { had_choice = true }
     if @arrival_at(call, trip.to) == trip.arrives {

@@ -192,16 +192,25 @@ pub spec fn boards_late<N: Width>(
   calls = network.by_call
   any start in 0..calls.size {
     any end in 0..calls.size {
-      is_ride(calls, start, end)
-        and calls[start].to == from
-        and calls[start].onward == one.boarding.slot
-        and calls[end].to == one.station
-        and calls[end].arrival == one.arrival
-        and every call in start + 1..end {
-          is_missed(network, origin, departs, trains, calls[call])
-        }
+      is_ride_of(calls, from, one, start, end) and every call in start + 1..end {
+        is_missed(network, origin, departs, trains, calls[call])
+      }
     }
   }
+}
+
+pub spec fn is_ride_of<N: Width>(
+  calls: [Hop<N>],
+  from: N,
+  one: Found<N>,
+  start: Int,
+  end: Int,
+) -> Bool {
+  is_ride(calls, start, end)
+    and calls[start].to == from
+    and calls[start].onward == one.boarding.slot
+    and calls[end].to == one.station
+    and calls[end].arrival == one.arrival
 }
 
 pub spec fn is_missed<N: Width>(

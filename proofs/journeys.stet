@@ -105,18 +105,20 @@ spec fn Source.are_legs_for<N: Width>(
 ) -> Bool {
   @allows(listing.origin, station, legs)
     and @walks_least(listing.origin, station, legs)
+    and @never_doubles_back(legs)
     and is_as_good(outcome_of(legs), listing.outcome(label))
     and outcome_of(legs).changes == listing.outcome(label).changes
 }
 
-// Each can be made with the least walking, none beats another, and they match every journey that
-// walking all the way doesn't.
+// Each can be made with the least walking and no doubling back, none beats another, and they match
+// every journey that walking all the way doesn't.
 spec fn Source.has_best(self, origin: u32, destination: u32, listed: [Journey]) -> Bool {
   are_all_worthwhile(listed.map(journey => journey.outcome()))
     and (every journey in listed {
       @allows(origin, destination, journey.legs)
         and journey.outcome() == outcome_of(journey.legs)
         and @walks_least(origin, destination, journey.legs)
+        and @never_doubles_back(journey.legs)
     })
     and if destination == origin {
       listed.is_empty()

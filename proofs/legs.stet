@@ -134,13 +134,15 @@ spec fn ends_of(trips: [Trip]) -> Ends {
   Ends { from: first.from, departs: first.departs, to: last.to, arrives: last.arrives }
 }
 
-// The legs make as good a journey as the trips, on the same trains and with the least walking.
+// The legs make as good a journey as the trips, on the same trains, with the least walking and no
+// doubling back.
 spec fn Source.are_legs_of(self, trips: [Trip], legs: [Leg]) -> Bool {
   trips.size > 0
     and @keep_to(ends_of(trips), legs)
     and trains_in(legs) == trips.size
     and rules.trains_taken(legs) == numbers_of(trips)
     and @walks_least(ends_of(trips).from, ends_of(trips).to, legs)
+    and @never_doubles_back(legs)
 }
 
 proof fn Source.parts_are_way(self, ends: Ends, trips: [Trip], parts: [Trip]) {
@@ -172,8 +174,12 @@ proof fn Source.trip_is_run(self, trip: Trip, leg: Leg) {
 
 // With no walks, each trip is a leg.
 proof fn Source.trips_are_legs(self, trips: [Trip], legs: [Leg]) {
-  require @is_valid(), @searched == @walking.calls, @are_trips(trips), legs.size == trips.size
-  require every at, leg in legs { @is_leg_of(trips[at], leg) }
+  require @is_valid(),
+    @walks.is_empty(),
+    @searched == @walking.calls,
+    @are_trips(trips),
+    legs.size == trips.size
+  require @board_late(trips), every at, leg in legs { @is_leg_of(trips[at], leg) }
   claim @are_legs_of(trips, legs)
 
   prove every at, leg in legs { not leg.is_walk() and rules.is_run(@trains, leg) } by {
@@ -184,6 +190,8 @@ proof fn Source.trips_are_legs(self, trips: [Trip], legs: [Leg]) {
   prove legs.filter(leg => not leg.is_walk()) == legs
 
   @no_walk_is_least(ends_of(trips).from, ends_of(trips).to, legs)
+  @late_parts_are_direct(trips, trips)
+  @direct_rides_are_direct(trips, legs)
 }
 
 // The legs, if there are any yet, set out as the journey does, and end at this station and time.

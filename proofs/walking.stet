@@ -122,17 +122,58 @@ pub spec fn Walking.is_part_of(self, aboard: Trip, trip: Trip) -> Bool {
     and aboard.arrives + @footpaths.distance(aboard.to, trip.to) == trip.arrives
 }
 
+// Wherever a passenger boards and gets off to make the trip, they stay aboard through this call.
+pub spec fn Walking.must_pass(self, trip: Trip, call: Int) -> Bool {
+  every on in 0..@calls.times.size {
+    every off in 0..@calls.times.size { not @serves_between(trip, on, off) or on < call < off }
+  }
+}
+
+// No other ride is part of the trip.
+pub spec fn Walking.is_only_part(self, aboard: Trip, trip: Trip) -> Bool {
+  every on in 0..@calls.times.size {
+    every off in 0..@calls.times.size {
+      not @serves_between(trip, on, off) or runs_between(@calls, aboard, on, off)
+    }
+  }
+}
+
 pub spec fn Walking.is_searched_by(self, all: Calls) -> Bool {
   all.are_in_trains(@transfer_times.size)
     and all.times.size <= timetable.size_limit
     and all.train_starts.size == @calls.train_starts.size
     and @has_same_trips(all)
+    and @passes_same_calls(all)
 }
 
 pub spec fn Walking.has_same_trips(self, all: Calls) -> Bool {
   opaque
 
   every trip: Trip { runs(all, trip) == @serves(trip) }
+}
+
+// If a trip has to pass one of its train's departures, it does so among these calls too.
+pub spec fn Walking.passes_same_calls(self, all: Calls) -> Bool {
+  opaque
+
+  every trip: Trip {
+    every start in 0..all.times.size {
+      every end in 0..all.times.size {
+        not runs_between(all, trip, start, end) or @has_calls_passed(all, trip, start, end)
+      }
+    }
+  }
+}
+
+pub spec fn Walking.has_calls_passed(self, all: Calls, trip: Trip, start: Int, end: Int) -> Bool {
+  every call, own in @calls.times {
+    if own.departs >= 0 and @must_pass(trip, call) {
+      any at in start + 1..end {
+        all.stations.get(at) == @calls.stations.get(call)
+          and all.times.get(at)?.departs == own.departs
+      }
+    }
+  }
 }
 
 pub proof fn Walking.no_walks_add_nothing(self) {
@@ -230,6 +271,32 @@ proof fn Walking.stops_are_searched(self, stops: [Stop], all: Calls) {
   prove every trip: Trip { runs(all, trip) == @serves(trip) } by {
     @stops_serve_trip(stops, all, trip)
   }
+
+  prove every trip: Trip {
+    every start in 0..all.times.size {
+      every end in 0..all.times.size {
+        if runs_between(all, trip, start, end) { @has_calls_passed(all, trip, start, end) }
+      }
+    }
+  } by {
+    @stops_are_passed(stops, all, trip, start, end)
+  }
+}
+
+proof fn Walking.stops_are_passed(
+  self,
+  stops: [Stop],
+  all: Calls,
+  trip: Trip,
+  start: Int,
+  end: Int,
+) {
+  require @is_valid(), @are_stops(stops, @calls.times.size), @is_made_of(all, stops)
+  require runs_between(all, trip, start, end)
+  claim @has_calls_passed(all, trip, start, end)
+
+  prove @serves_between(trip, stops[start].call, stops[end].call)
+  prove every call in 0..@calls.times.size { @picks_up(stops, call, @calls.stations[call]) }
 }
 
 proof fn Walking.stops_are_in_trains(self, stops: [Stop], all: Calls) {
