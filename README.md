@@ -16,7 +16,7 @@ import rail/journeys { Call, Station, Timetable, Train, Walk }
 fn at(hour: Int, minute: Int) -> Int { (hour * 60 + minute) * 60 }
 
 fn main() {
-  names = ["Ashby", "Junction", "Capital", "Castle"]
+  names = ["Ashby", "Market", "Junction", "Capital", "Castle"]
   stations = names.map(name => Station { name, transfer_time: 5 * 60 })
 
   // A call is a station, an arrival and a departure. With none, nobody can get off, or on.
@@ -24,6 +24,7 @@ fn main() {
     name: "stopper",
     calls: [
       Call("Ashby", none, at(7, 0)),
+      Call("Market", at(7, 10), at(7, 10)),
       Call("Junction", at(7, 20), at(7, 21)),
       Call("Capital", at(8, 50), none),
     ],
@@ -35,20 +36,43 @@ fn main() {
   }
 
   // A walk goes one way. With no walks, leave out the list.
-  walks = [Walk { from: "Capital", to: "Castle", time: 10 * 60 }]
+  walks = [
+    Walk { from: "Ashby", to: "Market", time: 10 * 60 },
+    Walk { from: "Capital", to: "Castle", time: 10 * 60 },
+  ]
 
   timetable = Timetable(stations, [stopper, express], walks)
   poster = timetable.poster("Ashby")
-  for journey in poster.journeys_to("Castle") {
-    legs = journey.legs.map(leg => "{if leg.is_walk() { "on foot" } else { leg.train }} to {leg.to}")
-    Console.print("{(journey.arrives - journey.departs) / 60} minutes: {legs.join(", then ")}")
+  for station in stations[1..] {
+    Console.print("To {station.name}")
+
+    // A journey isn't listed if walking is as quick, so a station may have only this to show.
+    if poster.time_on_foot(station.name) is some(time) {
+      Console.print("  {time.ceil_div(60)} minutes on foot")
+    }
+
+    for journey in poster.journeys_to(station.name) {
+      legs = journey.legs.map(leg => "{if leg.is_walk() { "on foot" } else { leg.train }} to {leg.to}")
+      Console.print("  {(journey.arrives - journey.departs) / 60} minutes: {legs.join(", then ")}")
+    }
   }
 }
 ```
 ```text
-75 minutes: stopper to Junction, then express to Capital, then on foot to Castle
-120 minutes: stopper to Capital, then on foot to Castle
+To Market
+  10 minutes on foot
+To Junction
+  20 minutes: stopper to Junction
+To Capital
+  65 minutes: stopper to Junction, then express to Capital
+  110 minutes: stopper to Capital
+To Castle
+  75 minutes: stopper to Junction, then express to Capital, then on foot to Castle
+  120 minutes: stopper to Capital, then on foot to Castle
 ```
+
+The stopper calls at Market, but walking there is just as quick, so Market's list is empty. A station
+is only out of reach if it has neither a journey nor a time on foot.
 
 | Call | What it does |
 |-|-|
@@ -234,5 +258,5 @@ with walks and without, the lists equal those from trying every journey, the ref
 model's, and each listed journey is followed call by call through the original timetable. Its time
 on foot equals the least from trying every place to get on and off its trains. test/extremes.stet
 tries the sizes where one width gives way to the other, trains of a million calls, and sparing the
-walks of a journey with 20,000 trains. slow/install.sh, which the gate doesn't run, adds the package
-to a new program and runs the example above.
+walks of a journey with 20,000 trains. test/readme.sh runs the example above, and slow/install.sh,
+which the gate doesn't run, does so in a new program that adds the package.

@@ -135,6 +135,19 @@ test "walking all the way drops every journey that takes as long or longer" {
   expect railway.time_on_foot(origin, destination) is none
 }
 
+test "a station with trains all day has an empty list, if walking is as quick" {
+  trains =
+    List.filled_by(17, n => train("hourly", [("A", clock(6 + n, 0)), ("B", clock(6 + n, 10))]))
+  railway = Railway {
+    stations: stations("AB", 3 * minute),
+    trains,
+    walks: [walk("A", "B", 10 * minute)],
+  }
+
+  expect railway.listed("A", "B").is_empty()
+  expect railway.time_on_foot("A", "B") == 10 * minute
+}
+
 test "setting out on foot competes with a train from the origin" {
   division = each(Division.evenly(1), :at([clock(8, 30), clock(8, 31), clock(8, 43)]))
   var railway = termini()
