@@ -106,6 +106,21 @@ departure and arrival. So a passenger changes where their trains meet if they ca
 gets them there sooner stays. **Other trains aren't looked for:** of two journeys with the same times
 and changes, the one that's listed may be the one whose trains need more walking.
 
+Nobody is carried through a station on two trains in a row, if they could have changed between those
+trains there. Beyond that, **a change needn't be where there's most time in hand.** With walks or
+without, it may allow just the transfer time, though the same two trains meet elsewhere with longer.
+
+**Long walks can push a through train off the poster.** Journeys compete only on their departure,
+arrival and changes, so less time on foot never saves one from being dropped. Say that a through
+train runs from 08:00 to 09:30. A journey from 08:00 to 09:29 replaces it, even if that walks 20
+minutes to a faster train and 20 minutes from it. Walks also join up without limit, so giving only
+short ones doesn't keep a journey's walking short.
+
+For passengers who can't walk far, make their poster from a second Timetable with no walks, as in
+`Timetable(stations, trains)`. Or give it only walks that they can manage even when those join up,
+bearing in mind that a journey may walk before, between and after its trains. Don't filter the first
+poster's lists, as the journeys that they need have already been dropped from those.
+
 Walks are checked after the stations and trains. The first bad one is refused with `:bad_walk`, which
 holds a `BadWalk` with its `from`, `to`, `walk_index` and `fault`. That's the first of these that
 applies:

@@ -261,6 +261,18 @@ test "nor is one with no walk to spare, where a walk would be just as quick as t
   expect railway.legs("Ashby", "Quay") == changing_at_junction
 }
 
+test "a change needn't be where there's most time in hand" {
+  railway = Railway {
+    stations: stations("AJLZ", 3 * minute),
+    trains: [
+      train("up", [("A", clock(8, 0)), ("J", clock(8, 30)), ("L", clock(8, 50))]),
+      train("on", [("J", clock(8, 45)), ("L", clock(8, 53)), ("Z", clock(9, 30))]),
+    ],
+  }
+
+  expect railway.legs("A", "Z") == ["up A 08:00 to L 08:50", "on L 08:53 to Z 09:30"]
+}
+
 test "a journey with no walk changes where it would if there were no walks" (seed: u64) {
   var railway = each(tangle(seed, 8, 20), disrupted(seed))
   railway.stations.extend(stations("XY"))

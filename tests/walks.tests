@@ -1,5 +1,5 @@
 // Walking between stations, as a caller sees it.
-import /journeys { Division, Journey, Leg, NoSuchStation, Seconds, Time, Timetable }
+import /journeys { Division, Journey, Leg, NoSuchStation, Seconds, Station, Time, Timetable }
 import /model
 import /passenger { is_followed }
 import /samples {
@@ -146,6 +146,22 @@ test "a station with trains all day has an empty list, if walking is as quick" {
 
   expect railway.listed("A", "B").is_empty()
   expect railway.time_on_foot("A", "B") == 10 * minute
+}
+
+test "less time on foot doesn't save a through train, so that needs a poster with no walks" {
+  names = ["Ashby", "Market", "Pier", "Seaton"]
+  railway = Railway {
+    stations: names.map(name => Station { name, transfer_time: 3 * minute }),
+    trains: [
+      train("through", [("Ashby", clock(8, 0)), ("Seaton", clock(9, 30))]),
+      train("fast", [("Market", clock(8, 23)), ("Pier", clock(9, 9))]),
+    ],
+    walks: [walk("Ashby", "Market", 20 * minute), walk("Pier", "Seaton", 20 * minute)],
+  }
+
+  expect railway.listed("Ashby", "Seaton")
+    == ["08:00-09:29 (0) to Market 08:00-08:20, fast, to Seaton 09:09-09:29"]
+  expect Railway { ..railway, walks: [] }.listed("Ashby", "Seaton") == ["08:00-09:30 (0) through"]
 }
 
 test "setting out on foot competes with a train from the origin" {
