@@ -181,22 +181,49 @@ division suits four cores, so with more, try `:evenly(n)`. Each window starts kn
 more windows than cores is slower. For many posters, give each thread whole stations and pass
 `:evenly(1)`, as bench/main.stet does.
 
-**Keep groups of stations to about twenty, as much larger ones are slow.** A group is all the
-stations that walks join, directly or through others, so a chain of short walks is one group. Each
-call in a group adds up to two at every other station in it, so time and memory grow at least as the
-square of its size. These reprints have the 1,000 walks and one more group, with a walk each way
-between every two of its stations. They're from a slower machine, which took 1.9 s with no walks.
+**Walks are slow if there are many groups of stations, even small ones, or one large group.** A group
+is all the stations that walks join, directly or through others, so a chain of short walks is one
+group. Each call in a group adds up to two at every other station in it, and those have to be stored
+and searched.
+
+To tell the cost beforehand, count the other stations in each station's group, and average that over
+the whole railway. Then find the nearest row below. Busy stations count for more than quiet ones.
+Giving each platform as a station puts nearly every station in a group, so where you can, give one
+station with a transfer time instead. These reprints have a walk each way between every two stations
+of a group.
+
+| Groups | Others in a station's group, on average | Reprint | Times as long | Peak memory |
+|-|-|-|-|-|
+| None | 0 | 0.85 s | 1 | 115 MB |
+| 200 of four | 0.3 | 3.4 s | 4 | 155 MB |
+| 4,095 of two (nearly every station) | 1 | 7.8 s | 9 | 215 MB |
+| 1,000 of four | 1.4 | 8.3 s | 10 | 230 MB |
+| 2,025 of four (nearly every station) | 2.9 | 14 s | 16 | 300 MB |
+| 100 of twenty | 4.6 | 12 s | 14 | 440 MB |
+| 810 of ten (nearly every station) | 8.8 | 31 s | 36 | 620 MB |
+| 396 of twenty (nearly every station) | 18 | 50 s | 59 | 1.1 GB |
+
+    tmp/reprint 4 5 396    # with 396 groups, each a block of 4 by 5 stations
+
+A slower machine took 1.2 s with no walks, 22 s with nearly every station in a group of four, and
+93 s with 396 groups of twenty.
+
+One large group costs at least the square of its size, so keep each to about twenty stations too.
+These reprints have the 1,000 walks and one more group.
 
 | Stations in the group | Reprint | Peak memory |
 |-|-|-|
-| 20 | 5.5 s | 150 MB |
-| 100 | 11 s | 240 MB |
-| 300 | 50 s | 1.2 GB |
-| 600 | 225 s | 4.2 GB |
+| 20 | 2.6 s | 150 MB |
+| 100 | 4.7 s | 240 MB |
+| 300 | 23 s | 1.2 GB |
+| 600 | 130 s | 4.1 GB |
 
-To spare a journey its walks, `journeys_to` looks through every call of its trains. That's about
-1.6 s of the 5.5 s, and one journey on two trains of a million calls takes 0.3 s. Summaries, and
-journeys with no walk to spare, skip that work.
+To spare a journey its walks, `journeys_to` looks through the calls that its trains make while it's
+under way, but not through the rest of a long train's day. So a train that runs all day can be given
+as one list of calls. A ring line's poster of 300,000 journeys is read in 0.22 s that way, and in
+0.17 s with each lap as its own train. Journeys that end on the ring take about three times as long
+as they do by laps, as its trains make many calls while the passenger is on the way. Summaries skip
+all of this work.
 
 ## What's proved, and what's tested
 These are proved of the public calls, for every timetable, origin and division, at both 16 and 32

@@ -59,6 +59,22 @@ pub fn walks_for(side: Size, city_size: Size, seed: Int) -> List<Walk> {
   walks
 }
 
+// Divides the grid into blocks of stations, and makes a group of each of this many, taken at
+// random.
+pub fn block_walks(side: Size, height: Size, width: Size, count: Size, seed: Int) -> List<Walk> {
+  var rng = random.new(seed), walks = List<Walk>()
+  across = side / width
+  var corners =
+    List.filled_by(side / height * across, n => (n / across * height, n % across * width))
+  rng.shuffle(edit corners)
+  for (row, column) in corners[..count] {
+    block = List.filled_by(height * width, n => (row + n / width, column + n % width))
+    add_walks(edit walks, edit rng, block)
+  }
+
+  walks
+}
+
 // The times aren't whole minutes, so few journeys that begin on foot depart together.
 fn add_walks(edit walks: List<Walk>, edit rng: Rng, group: [(Int, Int)]) {
   names = group.map(((row, column)) => station_name(row, column))

@@ -1,7 +1,8 @@
 // Times a reprint after engineering work: one timetable, and then 100 posters, one after another.
-// Given a number, it adds 1,000 walks in small groups, and a group of that many stations.
+// Given a number, it adds 1,000 walks in small groups, and a group of that many stations. Given
+// three, as in `2 2 500`, it adds that many groups, which are blocks of that height and width.
 import journeys { Poster, Timetable, Walk }
-import ./country { Country, station_name, walks_for }
+import ./country { Country, block_walks, station_name, walks_for }
 
 const side = 91
 
@@ -31,9 +32,12 @@ fn Tally.read_journeys(edit self, poster: Poster, destination: Str) {
 
 fn main() {
   railway = Country(side, 1)
-  walks: List<Walk> = match Env.args() {
+  numbers = Env.args().map(word => word.to_int() else panic("{word} isn't a number"))
+  walks: List<Walk> = match numbers {
     [] => []
-    [size, ..] => walks_for(side, size.to_int() else panic("{size} isn't a number"), 1)
+    [size] => walks_for(side, size, 1)
+    [height, width, count] => block_walks(side, height, width, count, 1)
+    else => panic("give no numbers, one or three")
   }
 
   start = Clock.monotonic()
