@@ -155,7 +155,9 @@ one, as demo/main.stet does for a day of engineering work. NOTES.md has the fine
 The search knows nothing of walks. footpaths.stet finds the quickest way on foot between stations,
 and walking.stet then gives each train a call wherever its passengers can walk to or from. When a
 journey is read, those calls are turned back into the train's own. If that leaves any walking,
-sparing.stet works back through the journey's trains to find the calls that need the least.
+sparing.stet works back through the journey's trains to find the calls that need the least, and then
+moves any change that's past a junction back to it. It also does so if a walk ties with part of a
+ride, since the calls may then not be those that the search chose.
 
 ## Speed
 The benchmarks make up a railway of 8,281 stations, 55,187 trains and 712,426 calls. A reprint
@@ -243,8 +245,10 @@ to read.
   twice, so nobody is sent back to a call that a train has already made.
 - **No listed journey spends longer on foot than its trains require.** Any other way to go by the
   same trains in the same order, that leaves no earlier and arrives no later, walks at least as long.
-  This says nothing of where a journey changes, among ways that walk equally little. One that's been
-  spared a walk may have a tighter change than it needs, or ride past a junction and come back.
+- **Nobody is carried past their junction and back through it.** No listed journey stays aboard
+  through a station on two trains in a row, if the passenger could have got off the first there and
+  boarded the second, allowing its transfer time. If a train is at one station twice at the very same
+  time, a leg that starts or ends there doesn't count as passing the calls between the two.
 - A walk starts as the leg before it ends, and walking to the first train starts as late as it can.
 - `time_on_foot` is the least time of any series of walks. It's none exactly when there's no series
   within 1,000,000,000 seconds, or the destination is the origin.
@@ -264,9 +268,10 @@ to read.
 
 The steps on the way have claims of their own, such as the transfer time on `slots.number_slots` and
 the three on `stitch.stitch`. The step that spares walks, `sparing.least_walking`, is proved to keep
-the trains that it's given, and to alter a journey only if the whole of it then needs less walking.
-The lemmas are in proofs/, where pruning.stet says why trains can be left out, joining.stet why a
-window need only be compared with the next, and detours.stet why two stops in no time can be allowed.
+the trains that it's given, and to alter a journey only if the whole of it then needs less walking, or
+it's told that the journey may double back. The lemmas are in proofs/, where pruning.stet says why
+trains can be left out, joining.stet why a window need only be compared with the next, detours.stet
+why two stops in no time can be allowed, and junctions.stet why the search never doubles back.
 
 The proofs take on trust the claims of Stet's own libraries, and that work on threads has a plain
 loop's result. They say nothing of time or memory. `stet add` still counts seven loops that may not
@@ -283,9 +288,11 @@ These are only tested:
   divided. With no walks, they equal those from the untuned search in bench/reference.stet, at both
   widths, on random railways with ties, loops, overtaking, busy stations, closed calls and dozens of
   changes. With walks, divisions are only compared with each other.
-- **That sparing walks keeps the trains that `journeys_to` lists, and leaves a journey with no walk
-  alone.** The proof above covers just the one step. On 120 random railways, the trains match a
-  checksum from before any walk was spared.
+- **That sparing walks keeps the trains that `journeys_to` lists, and that walks elsewhere on the
+  railway don't move a journey's changes.** The proof above covers just the one step. On 120 random
+  railways, the trains match a checksum from before any walk was spared.
+- **That trains which run all day aren't slow to read.** test/all_day.stet times the ring line, and
+  journeys whose trains make 200,000 other calls.
 - **Real threads.** On the national railway, a hub's times and changes equal a plain search's, five
   divisions of the day give identical journeys, and three stations' trains equal the untuned
   search's. With walks, five divisions agree for the hub, and a town's times and changes equal a
@@ -298,7 +305,8 @@ These are only tested:
 The tests also check the proved rules without using the claims' words. On small random railways,
 with walks and without, the lists equal those from trying every journey, the refusals equal a plain
 model's, and each listed journey is followed call by call through the original timetable. Its time
-on foot equals the least from trying every place to get on and off its trains. test/extremes.stet
-tries the sizes where one width gives way to the other, trains of a million calls, and sparing the
-walks of a journey with 20,000 trains. test/readme.sh runs the example above, and slow/install.sh,
-which the gate doesn't run, does so in a new program that adds the package.
+on foot equals the least from trying every place to get on and off its trains, and no two calls that
+it passes on trains in a row would have made a change. test/extremes.stet tries the sizes where one
+width gives way to the other, trains of a million calls, and sparing the walks of a journey with
+20,000 trains. test/readme.sh runs the example above, and slow/install.sh, which the gate doesn't
+run, does so in a new program that adds the package.
