@@ -107,6 +107,7 @@ fn Calls.first_after(self, start: Int, end: Int, time: Int) -> Int {
 
   var low = start, high = end, found = end
   while low < high {
+    // The answer is among low..high, or else it's the one that's been found.
     invariant start <= low <= high <= found <= end
     invariant found == end or @times[found].last() > max(time, -1)
     invariant every call in start..low { @times[call].last() <= max(time, -1) }

@@ -326,8 +326,6 @@ pub fn Poster.journeys_to(self, destination: Str) -> List<Journey> fails NoSuchS
 
   prove every journey in journeys {
     rules.never_doubles_back(@stations(), @trains(), journey.legs)
-  } by {
-    unfold @timetable.source.never_doubles_back(journey.legs)
   }
 
   journeys

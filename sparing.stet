@@ -60,7 +60,6 @@ pub fn least_walking(
     goals[at] = goals_of(railway, rides[at].train, earliest, goals[at + 1], limit)
   }
 
-  prove are_all_goals(railway, ends, trains_of(rides), goals, limit)
   first = best_start(railway, ends, goals[0], limit) else {
     // Nothing needs less than the limit, not even these rides. So it wasn't raised.
     proof goal_needs(
@@ -124,7 +123,6 @@ fn goals_of(
   least = later.min_by(goal => goal.exit.on_foot)?.exit.on_foot else return []
   latest = later.max_by(goal => goal.deadline)?.deadline else return []
   own = railway.calls
-  prove own.has_train(train)
   (start, end) = own.until(train, latest)
 
   var goals = List<Goal>(), exit = Exit { off: 0, next: 0, on_foot: limit }
@@ -271,6 +269,8 @@ fn follow(
     invariant lead_to(railway, ends, rides, goal.station, goal.deadline)
     invariant walked(railway, ends.from, rides, goal.station) + goal.exit.on_foot
       <= in_all(railway, ends, goals[0][first])
+
+    // No ride so far doubles back, and nor will the goal's, wherever it's cut short.
     invariant railway.never_double_back(rides)
     invariant if rides.last() is some(last) { cannot_meet(railway, last, goal) }
 
@@ -303,10 +303,9 @@ fn first_junction(railway: Walking, goal: Goal, later: [Goal]) -> Exit? {
     has_no_junction(railway, goal, off, later)
   }
 
+  // A station's first goal that's in time and further along has the least walking left.
   onward = later[goal.exit.next]
   for off in goal.on + 1..goal.exit.off {
-    invariant every passed in goal.on + 1..off { has_no_junction(railway, goal, passed, later) }
-
     station = railway.calls.stations[off]
     arrives = railway.arrival_at(off, station) else continue
     next = later.partition_point(one => {

@@ -60,9 +60,7 @@ pub fn Walking.calls_to_search(self) -> Calls {
     // Each call so far has all of its stops, and there are no others.
     invariant @are_stops(stops, call) and stops.size <= timetable.size_limit
 
-    spec before = stops
     @add_stops(edit stops, u32(call))
-    proof @stops_are_added(before, call, stops)
     if stops.size > timetable.size_limit { panic("a timetable has room for two billion calls") }
   }
 

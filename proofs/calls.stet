@@ -82,23 +82,4 @@ pub proof fn copies_run_forward(all: Calls, trains: [Train], names: [Text]) {
   require all.are_copied_from(trains, names), all.are_in_trains(names.size)
   require every train in trains { timetable.runs_forward(train.calls) }
   claim all.run_forward()
-
-  prove every j, second in all.times { second.departs < 0 or second.arrives <= second.departs } by {
-    prove is_copy(
-      second,
-      trains[second.train].calls,
-      second.train,
-      j - all.train_starts[second.train],
-    )
-  }
-
-  prove every j, second in all.times {
-    every i in 0..j {
-      if all.times[i].train == second.train { is_over_before(all.times[i], second) }
-    }
-  } by {
-    (train, first) = (trains[second.train], all.train_starts[second.train])
-    prove is_copy(all.times[i], train.calls, second.train, i - first)
-    prove is_copy(second, train.calls, second.train, j - first)
-  }
 }

@@ -376,10 +376,6 @@ proof fn joining_keeps_cuts<N: Width>(
   require marked.size == window.rounds.size,
     every at, round in marked { comes_from(round, window.rounds[at]) }
   claim search.are_cut(day + marked, cuts + window.cuts, network.station_count())
-
-  prove every at, round in marked {
-    search.is_cut(round.found, window.cuts[at], network.station_count())
-  }
 }
 
 proof fn joining_keeps_matches<N: Width>(

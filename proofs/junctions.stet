@@ -98,18 +98,8 @@ proof fn Source.call_is_missed<N: Width>(
     }
   } by {
     network.knows_times(end, call)
-    hop = network.by_call[call]
-    prove not findings.can_reach(
-      network,
-      listing.origin,
-      network.time_at(listing.origin, slot),
-      at + 1,
-      hop.to,
-      hop.onward,
-    )
   }
 
-  prove not is_reached(listing, departs, at + 1, station, deadline)
   prove every other: Trip {
     if starts_alike(other, trips[at]) and walking.runs(@searched, other) and other.to == station {
       deadline < other.arrives
@@ -142,7 +132,6 @@ proof fn Source.trips_board_late<N: Width>(
     tracing.step_has_times(listing, steps[at])
     prove own[at] == tracing.ride_of(listing, steps[at])
       and own[at - 1].to == tracing.boarded_at(listing, steps[at])
-    prove is_trip_of(listing, steps[at], trips[at])
     @step_boards_late(listing, trips, steps[at])
   }
 }
@@ -186,8 +175,6 @@ proof fn Source.step_boards_late<N: Width>(
       }
     }
   } by {
-    network.knows_call(start)
-    network.knows_call(end)
     @rides_agree(network, start, end)
     prove walking.runs_between(@searched, trips[at], start, end)
     prove every call in start + 1..end { @misses(trips[at - 1], call) } by {
@@ -312,11 +299,5 @@ proof fn Source.call_is_passed(self, ride: Trip, leg: Leg, at: Int) {
         start <= on < start + at < off < own.train_starts[ride.train + 1]
       }
     }
-  } by {
-    listed = @trains[ride.train].calls
-    prove calls.is_copy(own.times[on], listed, ride.train, on - start)
-      and listed[on - start].station == leg.from
-    prove calls.is_copy(own.times[off], listed, ride.train, off - start)
-      and listed[off - start].station == leg.to
   }
 }

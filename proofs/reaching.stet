@@ -212,7 +212,6 @@ proof fn Source.train_is_followed<N: Width>(
       departs: aboard.departs - @walking.lead(listing.origin, aboard.from),
     }
 
-    @whole_trip_is_searched(aboard, trip)
     @first_trip_is_reached(listing, departs, trip, time)
   } else {
     // The ride, with the walk after it, is one trip to the search.

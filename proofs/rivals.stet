@@ -34,7 +34,6 @@ proof fn Source.least_rides_walk_least(self, ends: Ends, taken: [Trip], legs: [L
   } by {
     @legs_are_rides(ends, other, ends.to, ends.arrives)
     rival = @rides_in(other)
-    prove sparing.is_way(@walking, ends, rival)
     prove sparing.trains_of(rival) == sparing.trains_of(taken)
   }
 }

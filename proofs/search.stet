@@ -313,12 +313,6 @@ proof fn rides_are_late<N: Width>(
 
   claim every one in round.found { findings.extends_late(network, origin, round, feeders, one) }
 
-  prove every fewer in 0..round.changes {
-    pruning.closes(calls, reach.row(fewer), reach.row(fewer + 1))
-  } by {
-    prove closes_but(calls, reach, fewer, round.changes, beaten)
-  }
-
   prove every hop in calls {
     every time: Int {
       if time >= round.departs

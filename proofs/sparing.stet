@@ -189,11 +189,6 @@ proof fn rides_are_late_enough(
 
   if at > 0 {
     rides_are_late_enough(railway, ends, trains, rides, station, time, at - 1)
-    (on, off) = walking.calls_of(railway.calls, rides[at - 1])
-    first_call = railway.calls.train_starts[trains[at - 1]]
-    prove calls.is_in_train(railway.calls.times, railway.calls.train_starts, first_call)
-    prove calls.is_over_before(railway.calls.times[first_call], railway.calls.times[off])
-    prove calls.is_over_before(railway.calls.times[on], railway.calls.times[off])
   }
 }
 
@@ -350,8 +345,6 @@ proof fn goals_are_onward(
 
   if at < trains.size {
     (all, train, later) = (railway.calls, trains[at], goals[at + 1])
-    prove has_goals(railway, ends, trains, goals, at, limit)
-    prove all.has_train(train) or goals[at].is_empty()
     prove every goal in goals[at] {
       every call, times in all.times {
         if goal.on < call < goal.exit.off and times.departs >= 0 {
@@ -364,9 +357,7 @@ proof fn goals_are_onward(
       }
     } by {
       prove is_goal(railway, train, goal, later) and times.train == train
-      prove calls.is_over_before(all.times[goal.on], times)
       prove is_covered(railway, train, call, goals[at], later, limit)
-      prove walking.is_ride(all, train, call, goal.exit.off)
     }
   }
 }
@@ -409,18 +400,4 @@ proof fn ride_is_direct(
   require if rides.last() is some(last) { cannot_meet(railway, last, goal) }
   claim if rides.last() is some(last) { not railway.doubles_back(last, ride) }
   claim cannot_meet(railway, ride, later[exit.next])
-
-  next = later[exit.next]
-  prove every off in 0..railway.calls.times.size {
-    every on in next.on + 1..next.exit.off {
-      not (walking.passes(railway.calls, ride, off) and railway.can_connect(off, on))
-    }
-  } by {
-    if walking.passes(railway.calls, ride, off) and railway.can_connect(off, on) {
-      prove has_no_junction(railway, goal, off, later)
-      prove any other in later {
-        other.on == on and is_at_call(railway, other) and other.exit.on_foot <= next.exit.on_foot
-      }
-    }
-  }
 }

@@ -347,19 +347,8 @@ proof fn step_is_ride<N: Width>(listing: Listing<N>, step: Step<N>) {
   claim network.by_call[end].to == step.found.station
     and network.by_call[end].arrival == step.found.arrival
 
-  real_step_before(listing, step)
   calls = network.by_call
   one = step.found
-  prove every from: N {
-    if from.wide() == boarded_at(listing, step)
-        and rides.runs(calls, from, one.boarding.slot, one.station, one.arrival) {
-      any first in 0..calls.size {
-        calls[first].to == from
-          and calls[first].onward == one.boarding.slot
-          and riding.arrives(calls, first, one.station.wide(), one.arrival.wide())
-      }
-    }
-  }
 
   prove any first in 0..calls.size {
     calls[first].to.wide() == boarded_at(listing, step)
@@ -373,7 +362,6 @@ proof fn step_is_ride<N: Width>(listing: Listing<N>, step: Step<N>) {
       and riding.arrives(calls, n, one.station.wide(), one.arrival.wide())
   ) else 0
   network.knows_call(first)
-  unfold end_of_step(listing, step)
 }
 
 pub spec fn end_of_step<N: Width>(listing: Listing<N>, step: Step<N>) -> Int {
@@ -427,7 +415,6 @@ pub proof fn step_has_times<N: Width>(listing: Listing<N>, step: Step<N>) {
   first = network.call_in(network.first_slot(station) + step.found.boarding.slot.wide())
   network.knows_call(first)
   network.knows_call(end)
-  prove first == start
   real_step_before(listing, step)
   if step.changes > 0 {
     before = step_before(listing, step)

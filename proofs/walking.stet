@@ -240,14 +240,6 @@ spec fn Walking.are_stops(self, stops: [Stop], count: Int) -> Bool {
   }
 }
 
-proof fn Walking.stops_are_added(self, before: [Stop], call: Size, stops: [Stop]) {
-  require @are_stops(before, call),
-    before.size <= stops.size <= 1 << 48,
-    stops[..before.size] == before
-  require @stand_for(stops, before.size, call)
-  claim @are_stops(stops, call + 1)
-}
-
 // Each train has the stops of its own calls.
 spec fn Walking.is_made_of(self, all: Calls, stops: [Stop]) -> Bool {
   all.stations.size == stops.size
@@ -295,7 +287,6 @@ proof fn Walking.stops_are_passed(
   require runs_between(all, trip, start, end)
   claim @has_calls_passed(all, trip, start, end)
 
-  prove @serves_between(trip, stops[start].call, stops[end].call)
   prove every call in 0..@calls.times.size { @picks_up(stops, call, @calls.stations[call]) }
 }
 
@@ -329,12 +320,5 @@ proof fn Walking.stops_serve_trip(self, stops: [Stop], all: Calls, trip: Trip) {
     (on, off) = @ends_of(trip)
     prove @picks_up(stops, on, trip.from)
     prove @sets_down(stops, off, trip.to)
-    start = stops.find_where(
-      stop => stop.call == on and stop.station == trip.from and stop.times.departs == trip.departs
-    ) else 0
-    end = stops.find_where(
-      stop => stop.call == off and stop.station == trip.to and stop.times.arrives == trip.arrives
-    ) else 0
-    prove runs_between(all, trip, start, end)
   }
 }
