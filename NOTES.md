@@ -36,9 +36,8 @@ None.
 - A journey's time on foot is all of its walks added up. Waiting, riding and transfer times don't
   count. Of several places to get on and off that need equally little, any may be shown that doesn't
   double back.
-- Only staying aboard counts as passing through a station, and trains are in a row even with a walk
-  between them. If a train is at one station twice at the very same time, a leg that starts or ends
-  there doesn't count as passing the calls between the two.
+- Two trains are in a row even with a walk between them. A journey may still pass a station twice on
+  trains that aren't in a row, or on one train that loops.
 - A change that takes exactly the transfer time is allowed. Staying aboard, leaving the last train
   and boarding the first one at the origin need no transfer time.
 - A listed journey has at least one train, and its changes are its trains less one. It may walk

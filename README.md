@@ -71,8 +71,8 @@ To Castle
   120 minutes: stopper to Capital, then on foot to Castle
 ```
 
-The stopper calls at Market, but walking there is just as quick, so Market's list is empty. A station
-is only out of reach if it has neither a journey nor a time on foot.
+The stopper calls at Market, but walking there is just as quick, so Market's list is empty. A
+station is only out of reach if it has neither a journey nor a time on foot.
 
 | Call | What it does |
 |-|-|
@@ -156,7 +156,7 @@ The search knows nothing of walks. footpaths.stet finds the quickest way on foot
 and walking.stet then gives each train a call wherever its passengers can walk to or from. When a
 journey is read, those calls are turned back into the train's own. If that leaves any walking,
 sparing.stet works back through the journey's trains to find the calls that need the least, and then
-moves any change that's past a junction back to it. It also does so if a walk ties with part of a
+moves any change that's past a junction back to it. It also runs if a walk ties with part of a
 ride, since the calls may then not be those that the search chose.
 
 ## Speed
@@ -183,10 +183,10 @@ division suits four cores, so with more, try `:evenly(n)`. Each window starts kn
 more windows than cores is slower. For many posters, give each thread whole stations and pass
 `:evenly(1)`, as bench/main.stet does.
 
-**Walks are slow if there are many groups of stations, even small ones, or one large group.** A group
-is all the stations that walks join, directly or through others, so a chain of short walks is one
-group. Each call in a group adds up to two at every other station in it, and those have to be stored
-and searched.
+**Walks are slow if there are many groups of stations, even small ones, or one large group.** A
+group is all the stations that walks join, directly or through others, so a chain of short walks is
+one group. Each call in a group adds up to two at every other station in it, and those have to be
+stored and searched.
 
 To tell the cost beforehand, count the other stations in each station's group, and average that over
 the whole railway. Then find the nearest row below. Busy stations count for more than quiet ones.
@@ -247,8 +247,8 @@ to read.
   same trains in the same order, that leaves no earlier and arrives no later, walks at least as long.
 - **Nobody is carried past their junction and back through it.** No listed journey stays aboard
   through a station on two trains in a row, if the passenger could have got off the first there and
-  boarded the second, allowing its transfer time. If a train is at one station twice at the very same
-  time, a leg that starts or ends there doesn't count as passing the calls between the two.
+  boarded the second, allowing its transfer time. If a train is at one station twice at the very
+  same time, a leg that starts or ends there doesn't count as passing the calls between the two.
 - A walk starts as the leg before it ends, and walking to the first train starts as late as it can.
 - `time_on_foot` is the least time of any series of walks. It's none exactly when there's no series
   within 1,000,000,000 seconds, or the destination is the origin.
@@ -268,13 +268,14 @@ to read.
 
 The steps on the way have claims of their own, such as the transfer time on `slots.number_slots` and
 the three on `stitch.stitch`. The step that spares walks, `sparing.least_walking`, is proved to keep
-the trains that it's given, and to alter a journey only if the whole of it then needs less walking, or
-it's told that the journey may double back. The lemmas are in proofs/, where pruning.stet says why
-trains can be left out, joining.stet why a window need only be compared with the next, detours.stet
-why two stops in no time can be allowed, and junctions.stet why the search never doubles back.
+the trains that it's given, and to alter a journey only if the whole of it then needs less walking,
+or it's told that the journey may double back. The lemmas are in proofs/, where pruning.stet says
+why trains can be left out, joining.stet why a window need only be compared with the next,
+detours.stet why two stops in no time can be allowed, and junctions.stet why the search never
+doubles back.
 
 The proofs take on trust the claims of Stet's own libraries, and that work on threads has a plain
-loop's result. They say nothing of time or memory. `stet add` still counts seven loops that may not
+loop's result. They say nothing of time or memory. `stet add` still counts eight loops that may not
 terminate, since that count doesn't use the claims which show that they do.
 
 These limits are checked at run time, and going past one panics:
