@@ -286,7 +286,7 @@ These limits are checked at run time, and going past one panics:
 
 These are only tested:
 - **Which trains are listed when journeys tie,** and that they're identical however the day is
-  divided. With no walks, they equal those from the untuned search in bench/reference.stet, at both
+  divided. With no walks, they equal those from the untuned search in test/models/reference.stet, at both
   widths, on random railways with ties, loops, overtaking, busy stations, closed calls and dozens of
   changes. With walks, divisions are only compared with each other.
 - **That sparing walks keeps the trains that `journeys_to` lists, and that walks elsewhere on the

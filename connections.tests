@@ -1,4 +1,4 @@
-import ./samples { network_of, stations, train }
+import /test/support/samples { network_of, stations, train }
 import ./timetable { Call, Train }
 
 // Returns the trains that are worth changing to at C, from one that arrives there from A and B.

@@ -1,8 +1,8 @@
 import /bench/country { Country }
-import /bench/reference { Reference }
-import ./model
-import ./passenger { is_followed }
-import ./samples {
+import /test/models/reference { Reference }
+import /test/models/model
+import /test/models/passenger { is_followed }
+import /test/support/samples {
   Railway, clock, disrupted, ladder, mistyped, rounded, stations, tangle, termini, train, walk,
 }
 

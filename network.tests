@@ -1,4 +1,4 @@
-import ./samples { Railway, network_of, stations, tangle, train }
+import /test/support/samples { Railway, network_of, stations, tangle, train }
 
 test "a station's departures are latest first, and leave out trains that end there" {
   network = network_of(stations("AB"), [

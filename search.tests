@@ -1,5 +1,5 @@
-import ./model { Outcome }
-import ./samples { Railway, network_of, stations, tangle, train }
+import /test/models/model { Outcome }
+import /test/support/samples { Railway, network_of, stations, tangle, train }
 import ./timetable { Call, Train }
 
 // Searches the whole day from the first station as one window.

@@ -1,5 +1,5 @@
-import ./model
-import ./samples { Railway, network_of, stations, tangle, train }
+import /test/models/model
+import /test/support/samples { Railway, network_of, stations, tangle, train }
 
 // Searches from the first station, with a window for each departure time.
 fn windows_of(network: Network<u16>) -> List<Window<u16>> {

@@ -1,4 +1,4 @@
-import ./samples { stations }
+import /test/support/samples { stations }
 
 fn checked(train: Train) -> List<u32> {
   check_train(train, 7, stations("AB"), number_stations(stations("AB")))

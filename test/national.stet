@@ -2,8 +2,8 @@
 import journeys { Division, Poster, Timetable }
 import parallel
 import /bench/country { Country, station_name, walks_for }
-import /bench/plain
-import /bench/reference { Reference }
+import ./models/plain
+import ./models/reference { Reference }
 
 // A poster takes a small fraction of this, so only a real slowdown fails, and not a busy machine.
 const time_limit = 5s

@@ -1,6 +1,6 @@
 // Checks a listed journey against the caller's own timetable.
-import ./journeys { Call, Journey, Leg, Train }
-import ./samples { Railway, walk }
+import /journeys { Call, Journey, Leg, Train }
+import ../support/samples { Railway, walk }
 
 // Follows a journey as a passenger would. Once they've left a train, its earlier calls are over,
 // whatever the clock says.

@@ -1,8 +1,8 @@
 // SPEC.md's rule in its own words: try every journey, and drop those that another beats. It shares
 // no code with the search. The reasons for refusing a timetable follow, written just as
 // plainly.
-import ./samples { Railway }
-import ./timetable { BadCall, BadWalk, TimetableError, Train, Walk, WalkFault }
+import ../support/samples { Railway }
+import /timetable { BadCall, BadWalk, TimetableError, Train, Walk, WalkFault }
 
 const latest_time = 1_000_000_000
 

@@ -2,7 +2,7 @@
 // afresh for each departure time, rides every train in every round, and shares no code with the
 // package.
 import journeys { Summary, Walk }
-import ./country { Country }
+import /bench/country { Country }
 
 const never_reached = Int.max_value()
 

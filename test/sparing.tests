@@ -1,8 +1,8 @@
 // Where journeys get on and off their trains, so that they spend the least time on foot.
 import /journeys { Call, Journey, Station }
-import /model
-import /passenger { doubles_back, is_followed }
-import /samples {
+import ./models/model
+import ./models/passenger { doubles_back, is_followed }
+import ./support/samples {
   Railway, branches, clock, crossings, disrupted, hours, ladder, loops, rounded, stations, tangle,
   train, walk,
 }

@@ -1,8 +1,8 @@
 // Walking between stations, as a caller sees it.
 import /journeys { Division, Journey, Leg, NoSuchStation, Seconds, Station, Time, Timetable }
-import /model
-import /passenger { is_followed }
-import /samples {
+import ./models/model
+import ./models/passenger { is_followed }
+import ./support/samples {
   Railway, clock, disrupted, hours, ladder, rounded, stations, tangle, termini, train, walk,
 }
 

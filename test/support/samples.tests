@@ -1,10 +1,10 @@
 // Timetables for the tests.
 import random
-import ./calls { Calls, few_calls }
-import ./journeys { Timetable }
-import ./model
-import ./network { Network }
-import ./timetable { Call, Station, Time, Train, Walk }
+import /calls { Calls, few_calls }
+import /journeys { Timetable }
+import ../models/model
+import /network { Network }
+import /timetable { Call, Station, Time, Train, Walk }
 
 pub data Railway { stations: List<Station>, trains: List<Train>, walks: List<Walk> = [] }
 
