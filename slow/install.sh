@@ -3,14 +3,12 @@
 # other tests import it from inside its own project, where more is allowed. Run it from the
 # package's folder. It takes over a minute the first time, as `stet add` proves the guards.
 set -eu
+. test/support/readme_block.sh
 
 package=$PWD
 program=$(mktemp -d)
 trap 'rm -rf "$program"' EXIT
 cd "$program"
-
-# Prints the README's block of code in this language.
-block() { sed -n "/^\`\`\`$1\$/,/^\`\`\`\$/p" "$package/README.md" | sed '1d;$d'; }
 
 stet new . tool empty
 stet add "$package" rail/journeys

@@ -1,13 +1,10 @@
 // Checks that journeys with walks are no slower to read when their trains run all day.
 import journeys { Call, Poster, Station, Timetable, Train, Walk }
 import /bench/country { Country, station_name }
+import ./support/scripts { check }
 
 const minute = 60
 const hour = 60 * minute
-
-fn check(is_true: Bool, rule: Str) {
-  if not is_true { panic("this isn't so: {rule}") }
-}
 
 // What was read from a poster, and how long that took.
 data Reading { journeys: Int = 0, legs: Int = 0, time: Duration = 0s }

@@ -1,10 +1,7 @@
 // Checks railways on each side of the size where stations and slots stop fitting in 16 bits, and
 // some with very long trains.
 import journeys { Call, Station, Summary, Timetable, Train, Walk }
-
-fn check(is_true: Bool, rule: Str) {
-  if not is_true { panic("this isn't so: {rule}") }
-}
+import ./support/scripts { check }
 
 fn numbered_stations(count: Size) -> List<Station> {
   List.filled_by(count, n => Station { name: "{n}", transfer_time: 1 })

@@ -4,6 +4,7 @@ import parallel
 import /bench/country { Country, station_name, walks_for }
 import ./models/plain
 import ./models/reference { Reference }
+import ./support/scripts { check }
 
 // A poster takes a small fraction of this, so only a real slowdown fails, and not a busy machine.
 const time_limit = 5s
@@ -14,10 +15,6 @@ const divisions: List<Division> = [
   :evenly(1000),
   :at([17 * 3600, 8 * 3600, 12 * 3600 + 30]),
 ]
-
-fn check(is_true: Bool, rule: Str) {
-  if not is_true { panic("this isn't so: {rule}") }
-}
 
 fn are_identical(railway: Country, a: Poster, b: Poster) -> Bool {
   railway.stations.all(station => a.journeys_to(station.name) == b.journeys_to(station.name))

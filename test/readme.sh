@@ -1,13 +1,11 @@
 #!/bin/sh
 # Runs README.md's example, as it stands and then on another railway, since callers copy it.
 set -eu
+. test/support/readme_block.sh
 
 mkdir -p tmp
 folder=$(mktemp -d tmp/readme_XXXXXX)
 trap 'rm -rf "$folder"' EXIT
-
-# Prints the README's block of code in this language.
-block() { sed -n "/^\`\`\`$1\$/,/^\`\`\`\$/p" README.md | sed '1d;$d'; }
 
 block stet | sed 's|^import rail/journeys|import journeys|' > "$folder/example.stet"
 stet run "$folder/example.stet" > "$folder/printed.txt"
