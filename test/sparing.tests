@@ -3,11 +3,9 @@ import /journeys { Call, Journey, Station }
 import ./models/model
 import ./models/passenger { doubles_back, is_followed }
 import ./support/samples {
-  Railway, branches, clock, crossings, disrupted, hours, ladder, loops, rounded, stations, tangle,
+  Railway, branches, clock, crossings, disrupted, ladder, loops, minute, rounded, stations, tangle,
   train, walk,
 }
-
-const minute = 60
 
 // One train ends at North, and the other crosses the city from there.
 fn city() -> Railway {
@@ -42,25 +40,13 @@ fn Railway.with_link_from(take self, station: Str) -> Railway {
   self
 }
 
-// Describes each leg of the one journey that's listed.
-fn Railway.legs(self, origin: Str, destination: Str) -> List<Text> {
-  timetable = @timetable()
-  poster = timetable.poster(origin)
-  journeys = poster.journeys_to(destination)
-  expect journeys.size == 1
-  expect is_followed(self, origin, destination, journeys[0])
-  journeys[0].legs.map(leg => {
-    "{leg.train} {leg.from} {hours(leg.departs)} to {leg.to} {hours(leg.arrives)}"
-  })
-}
-
 test "a passenger changes where their two trains meet" {
-  expect city().legs("Ashby", "Seaton")
+  expect city().only_journey("Ashby", "Seaton")
     == ["up Ashby 08:00 to North 08:30", "link North 08:52 to Seaton 09:30"]
 }
 
 test "a passenger boards at the nearer station" {
-  expect city().with_link_from("Market").legs("Ashby", "Seaton") == [
+  expect city().with_link_from("Market").only_journey("Ashby", "Seaton") == [
     "up Ashby 08:00 to North 08:30",
     "walk North 08:30 to Market 08:38",
     "link Market 08:55 to Seaton 09:30",
@@ -68,20 +54,27 @@ test "a passenger boards at the nearer station" {
 }
 
 test "a passenger stays aboard for a shorter walk" {
-  expect city().with_up_to_market(clock(8, 40)).with_link_from("South").legs("Ashby", "Seaton") == [
-    "up Ashby 08:00 to Market 08:40",
-    "walk Market 08:40 to South 08:47",
-    "link South 08:58 to Seaton 09:30",
-  ]
+  expect city()
+      .with_up_to_market(clock(8, 40))
+      .with_link_from("South")
+      .only_journey("Ashby", "Seaton")
+    == [
+      "up Ashby 08:00 to Market 08:40",
+      "walk Market 08:40 to South 08:47",
+      "link South 08:58 to Seaton 09:30",
+    ]
 }
 
 test "a passenger stays aboard for no walk at all" {
-  expect city().with_up_to_market(clock(8, 40)).with_link_from("Market").legs("Ashby", "Seaton")
+  expect city()
+      .with_up_to_market(clock(8, 40))
+      .with_link_from("Market")
+      .only_journey("Ashby", "Seaton")
     == ["up Ashby 08:00 to Market 08:40", "link Market 08:55 to Seaton 09:30"]
 }
 
 test "the walks that the trains require stay" {
-  expect city().with_link_from("South").legs("Ashby", "Seaton") == [
+  expect city().with_link_from("South").only_journey("Ashby", "Seaton") == [
     "up Ashby 08:00 to North 08:30",
     "walk North 08:30 to Market 08:38",
     "walk Market 08:38 to South 08:45",
@@ -90,9 +83,9 @@ test "the walks that the trains require stay" {
 }
 
 test "a last walk stays only if it gets the passenger there sooner" {
-  expect city().with_up_to_market(clock(8, 38)).legs("Ashby", "Market")
+  expect city().with_up_to_market(clock(8, 38)).only_journey("Ashby", "Market")
     == ["up Ashby 08:00 to Market 08:38"]
-  expect city().with_up_to_market(clock(8, 39)).legs("Ashby", "Market")
+  expect city().with_up_to_market(clock(8, 39)).only_journey("Ashby", "Market")
     == ["up Ashby 08:00 to North 08:30", "walk North 08:30 to Market 08:38"]
 }
 
@@ -105,7 +98,7 @@ test "every change is spared its walk" {
   railway.walks.push(walk("Seaton", "Pier", 5 * minute))
   railway.trains[1].calls.push(Call("Pier", clock(9, 45), none))
   railway.trains.push(train("boat", [("Pier", clock(10, 0)), ("Quay", clock(10, 30))]))
-  expect railway.legs("Ashby", "Quay") == [
+  expect railway.only_journey("Ashby", "Quay") == [
     "up Ashby 08:00 to North 08:30",
     "link North 08:52 to Pier 09:45",
     "boat Pier 10:00 to Quay 10:30",
@@ -120,15 +113,15 @@ test "a first walk stays only if it lets the passenger set out later" {
   }
 
   railway.stations.push(Station { name: "D", transfer_time: 6 * minute })
-  expect railway.legs("A", "C") == ["walk A 08:00 to D 08:05", "down D 08:11 to C 09:00"]
+  expect railway.only_journey("A", "C") == ["walk A 08:00 to D 08:05", "down D 08:11 to C 09:00"]
   railway.stations[3].transfer_time += 1
-  expect railway.legs("A", "C") == ["walk A 08:00 to B 08:09", "down B 08:10 to C 09:00"]
+  expect railway.only_journey("A", "C") == ["walk A 08:00 to B 08:09", "down B 08:10 to C 09:00"]
 }
 
 test "a walk stays if the change that would spare it can't be made" {
   var railway = city()
   railway.stations[1].transfer_time = 22 * minute
-  expect railway.legs("Ashby", "Seaton").size == 2
+  expect railway.only_journey("Ashby", "Seaton").size == 2
 
   if each(true, false) {
     railway.stations[1].transfer_time += 1
@@ -136,7 +129,7 @@ test "a walk stays if the change that would spare it can't be made" {
     railway.trains[1].calls[0].departs = none
   }
 
-  expect railway.legs("Ashby", "Seaton")[1..]
+  expect railway.only_journey("Ashby", "Seaton")[1..]
     == ["walk North 08:30 to Market 08:38", "link Market 08:55 to Seaton 09:30"]
 }
 
@@ -157,7 +150,7 @@ test "a short walk at one change spares a long one at the next" {
     walks: [walk("B", "C", 2 * minute), walk("E", "F", 9 * minute)],
   }
 
-  expect railway.legs("A", "G") == [
+  expect railway.only_journey("A", "G") == [
     "first A 08:00 to B 08:10",
     "walk B 08:10 to C 08:12",
     "second C 08:20 to D 08:30",
@@ -170,7 +163,7 @@ test "a journey with no walk keeps its change, though its trains meet twice" {
   railway.walks = [walk("North", "Market", 40 * minute)]
   railway.trains[1] =
     train("link", [("Market", clock(8, 52)), ("North", clock(8, 55)), ("Seaton", clock(9, 30))])
-  expect railway.legs("Ashby", "Seaton")
+  expect railway.only_journey("Ashby", "Seaton")
     == ["up Ashby 08:00 to North 08:30", "link North 08:55 to Seaton 09:30"]
 }
 
@@ -206,15 +199,15 @@ const changing_at_far: List<Text> = [
 ]
 
 test "a passenger who's spared a walk isn't carried past their junction and back" {
-  expect junction().legs("Ashby", "Quay") == changing_at_junction
+  expect junction().only_journey("Ashby", "Quay") == changing_at_junction
 }
 
 test "they change at the junction only if that allows its transfer time" {
   var railway = junction()
   railway.stations[1].transfer_time = 43 * minute
-  expect railway.legs("Ashby", "Quay") == changing_at_junction
+  expect railway.only_journey("Ashby", "Quay") == changing_at_junction
   railway.stations[1].transfer_time += each(1, minute)
-  expect railway.legs("Ashby", "Quay") == changing_at_far
+  expect railway.only_journey("Ashby", "Quay") == changing_at_far
 }
 
 test "they're carried past a junction where nobody can get off, or nobody can board" {
@@ -225,21 +218,21 @@ test "they're carried past a junction where nobody can get off, or nobody can bo
     railway.trains[1].calls[1].departs = none
   }
 
-  expect railway.legs("Ashby", "Quay") == changing_at_far
+  expect railway.only_journey("Ashby", "Quay") == changing_at_far
 }
 
 test "they change at the junction, and not at a halt beyond it" {
   var railway = junction()
   railway.trains[0].calls.insert(2, Call("Halt", clock(8, 40), clock(8, 40)))
   railway.trains[1].calls.insert(1, Call("Halt", clock(9, 3), clock(9, 3)))
-  expect railway.legs("Ashby", "Quay") == changing_at_junction
+  expect railway.only_journey("Ashby", "Quay") == changing_at_junction
 }
 
 test "they change at the junction, though they still have to walk later" {
   var railway = junction()
   railway.walks.push(walk("Slip", "Pier", 2 * minute))
   railway.trains[1].calls[3].station = "Slip"
-  expect railway.legs("Ashby", "Quay") == [
+  expect railway.only_journey("Ashby", "Quay") == [
     "up Ashby 08:00 to Junction 08:30",
     "down Junction 09:13 to Slip 10:15",
     "walk Slip 10:15 to Pier 10:17",
@@ -250,7 +243,7 @@ test "they change at the junction, though they still have to walk later" {
 // Leaving Far at 08:53 catches the second train both there and, on foot, at Seaton.
 test "nor is one with no walk to spare, where a walk would only just catch their train" {
   railway = Railway { ..junction(), walks: [walk("Far", "Seaton", 64 * minute)] }
-  expect railway.legs("Ashby", "Quay") == changing_at_junction
+  expect railway.only_journey("Ashby", "Quay") == changing_at_junction
 }
 
 // Getting off the second train at Slip and walking reaches Pier just as the train does.
@@ -258,7 +251,7 @@ test "nor is one with no walk to spare, where a walk would be just as quick as t
   var railway = Railway { ..junction(), walks: [walk("Slip", "Pier", 75 * minute)] }
   railway.trains[1].calls.insert(1, Call("Slip", clock(9, 0), none))
   railway.stations.swap(1, each(1, 2))
-  expect railway.legs("Ashby", "Quay") == changing_at_junction
+  expect railway.only_journey("Ashby", "Quay") == changing_at_junction
 }
 
 test "a change needn't be where there's most time in hand" {
@@ -270,7 +263,7 @@ test "a change needn't be where there's most time in hand" {
     ],
   }
 
-  expect railway.legs("A", "Z") == ["up A 08:00 to L 08:50", "on L 08:53 to Z 09:30"]
+  expect railway.only_journey("A", "Z") == ["up A 08:00 to L 08:50", "on L 08:53 to Z 09:30"]
 }
 
 test "a journey with no walk changes where it would if there were no walks" (seed: u64) {

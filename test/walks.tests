@@ -3,10 +3,8 @@ import /journeys { Division, Journey, Leg, NoSuchStation, Seconds, Station, Time
 import ./models/model
 import ./models/passenger { is_followed }
 import ./support/samples {
-  Railway, clock, disrupted, hours, ladder, rounded, stations, tangle, termini, train, walk,
+  Railway, clock, disrupted, ladder, minute, rounded, stations, tangle, termini, train, walk,
 }
-
-const minute = 60
 
 // The most that a time can be.
 const limit = 1_000_000_000
@@ -14,25 +12,6 @@ const limit = 1_000_000_000
 fn Railway.time_on_foot(self, origin: Str, destination: Str) -> Seconds? {
   timetable = @timetable()
   timetable.poster(origin).time_on_foot(destination)
-}
-
-fn describe(journey: Journey) -> Text {
-  legs = journey.legs.map(leg => {
-    if leg.is_walk() { "to {leg.to} {hours(leg.departs)}-{hours(leg.arrives)}" } else { leg.train }
-  })
-
-  "{hours(journey.departs)}-{hours(journey.arrives)} ({journey.changes}) {legs.join(", ")}"
-}
-
-// Describes each journey by its times, its changes, its trains' names and where it walks to.
-fn Railway.listed(self, origin: Str, destination: Str, division: Division? = none) -> List<Text> {
-  timetable = @timetable()
-  poster = timetable.poster(origin, division)
-  journeys = poster.journeys_to(destination)
-  expect journeys.all(journey => is_followed(self, origin, destination, journey))
-  expect poster.summaries_to(destination).map(one => (one.departs, one.arrives, one.changes))
-    == journeys.map(one => (one.departs, one.arrives, one.changes))
-  journeys.map(describe)
 }
 
 // Going through Market is quicker than the direct walk.
@@ -75,10 +54,17 @@ test "the times on foot are those from trying every series of walks" (seed: u64)
 
 test "a walk between trains needs the transfer time where it ends, and not a second more" {
   var railway = termini()
-  expect railway.listed("Ashby", "Seaton") == ["08:00-09:30 (1) up, to South 08:30-08:40, coast"]
+  expect railway.only_journey("Ashby", "Seaton") == [
+    "up Ashby 08:00 to North 08:30",
+    "walk North 08:30 to South 08:40",
+    "coast South 08:43 to Seaton 09:30",
+  ]
   railway.walks[0].time += 1
-  expect railway.listed("Ashby", "Seaton")
-    == ["08:00-10:00 (1) up, to South 08:30-08:40, late coast"]
+  expect railway.only_journey("Ashby", "Seaton") == [
+    "up Ashby 08:00 to North 08:30",
+    "walk North 08:30 to South 08:40",
+    "late coast South 09:13 to Seaton 10:00",
+  ]
 }
 
 test "a walk goes one way" {
@@ -87,39 +73,59 @@ test "a walk goes one way" {
 }
 
 test "a journey that ends on foot arrives when the walking ends" {
-  expect termini().listed("Ashby", "South") == ["08:00-08:40 (0) up, to South 08:30-08:40"]
+  expect termini().only_journey("Ashby", "South")
+    == ["up Ashby 08:00 to North 08:30", "walk North 08:30 to South 08:40"]
 }
 
 test "walks follow one another with no wait" {
-  expect with_market().listed("Ashby", "Market") == ["08:00-08:34 (0) up, to Market 08:30-08:34"]
-  expect with_market().listed("Ashby", "Seaton")
-    == ["08:00-09:30 (1) up, to Market 08:30-08:34, to South 08:34-08:38, coast"]
+  expect with_market().only_journey("Ashby", "Market")
+    == ["up Ashby 08:00 to North 08:30", "walk North 08:30 to Market 08:34"]
+  expect with_market().only_journey("Ashby", "Seaton") == [
+    "up Ashby 08:00 to North 08:30",
+    "walk North 08:30 to Market 08:34",
+    "walk Market 08:34 to South 08:38",
+    "coast South 08:43 to Seaton 09:30",
+  ]
 }
 
 test "a walk isn't a change, but the train after it is" {
   var railway = termini()
   railway.trains.push(train("through", [("Ashby", clock(8, 0)), ("Seaton", clock(9, 45))]))
-  expect railway.listed("Ashby", "Seaton")
-    == ["08:00-09:30 (1) up, to South 08:30-08:40, coast", "08:00-09:45 (0) through"]
+  expect railway.listed("Ashby", "Seaton") == [
+    [
+      "up Ashby 08:00 to North 08:30",
+      "walk North 08:30 to South 08:40",
+      "coast South 08:43 to Seaton 09:30",
+    ],
+    ["through Ashby 08:00 to Seaton 09:45"],
+  ]
 }
 
-fn from_north() -> List<Text> {
+fn from_north() -> List<List<Text>> {
   [
-    "08:30-09:30 (0) to South 08:30-08:40, coast",
-    "09:00-10:00 (0) to South 09:00-09:10, late coast",
+    ["walk North 08:30 to South 08:40", "coast South 08:43 to Seaton 09:30"],
+    ["walk North 09:00 to South 09:10", "late coast South 09:13 to Seaton 10:00"],
   ]
 }
 
 test "a journey that begins on foot sets out as late as it can" {
   expect termini().listed("North", "Seaton") == from_north()
   expect with_market().listed("North", "Seaton") == [
-    "08:32-09:30 (0) to Market 08:32-08:36, to South 08:36-08:40, coast",
-    "09:02-10:00 (0) to Market 09:02-09:06, to South 09:06-09:10, late coast",
+    [
+      "walk North 08:32 to Market 08:36",
+      "walk Market 08:36 to South 08:40",
+      "coast South 08:43 to Seaton 09:30",
+    ],
+    [
+      "walk North 09:02 to Market 09:06",
+      "walk Market 09:06 to South 09:10",
+      "late coast South 09:13 to Seaton 10:00",
+    ],
   ]
 
   expect with_market().listed("Market", "Seaton") == [
-    "08:36-09:30 (0) to South 08:36-08:40, coast",
-    "09:06-10:00 (0) to South 09:06-09:10, late coast",
+    ["walk Market 08:36 to South 08:40", "coast South 08:43 to Seaton 09:30"],
+    ["walk Market 09:06 to South 09:10", "late coast South 09:13 to Seaton 10:00"],
   ]
 }
 
@@ -130,7 +136,7 @@ test "walking all the way drops every journey that takes as long or longer" {
   railway.trains.push(train("as long", [("North", clock(12, 0)), ("South", clock(12, 10))]))
   railway.trains.push(train("quicker", [("North", clock(13, 0)), ("South", clock(13, 9))]))
   expect railway.time_on_foot("North", "South") == 10 * minute
-  expect railway.listed("North", "South") == ["13:00-13:09 (0) quicker"]
+  expect railway.only_journey("North", "South") == ["quicker North 13:00 to South 13:09"]
   (origin, destination) = each(("South", "North"), ("North", "Seaton"), ("North", "North"))
   expect railway.time_on_foot(origin, destination) is none
 }
@@ -159,9 +165,13 @@ test "less time on foot doesn't save a through train, so that needs a poster wit
     walks: [walk("Ashby", "Market", 20 * minute), walk("Pier", "Seaton", 20 * minute)],
   }
 
-  expect railway.listed("Ashby", "Seaton")
-    == ["08:00-09:29 (0) to Market 08:00-08:20, fast, to Seaton 09:09-09:29"]
-  expect Railway { ..railway, walks: [] }.listed("Ashby", "Seaton") == ["08:00-09:30 (0) through"]
+  expect railway.only_journey("Ashby", "Seaton") == [
+    "walk Ashby 08:00 to Market 08:20",
+    "fast Market 08:23 to Pier 09:09",
+    "walk Pier 09:09 to Seaton 09:29",
+  ]
+  expect Railway { ..railway, walks: [] }.only_journey("Ashby", "Seaton")
+    == ["through Ashby 08:00 to Seaton 09:30"]
 }
 
 test "setting out on foot competes with a train from the origin" {
@@ -170,7 +180,8 @@ test "setting out on foot competes with a train from the origin" {
   railway.trains.push(train("slow", [("North", clock(8, 29)), ("Seaton", clock(9, 30))]))
   expect railway.listed("North", "Seaton", division) == from_north()
   railway.trains[3] = train("slow", [("North", clock(8, 31)), ("Seaton", clock(9, 30))])
-  expect railway.listed("North", "Seaton", division) == ["08:31-09:30 (0) slow", from_north()[1]]
+  expect railway.listed("North", "Seaton", division)
+    == [["slow North 08:31 to Seaton 09:30"], from_north()[1]]
 }
 
 test "a journey that would depart before time 0 doesn't count" {
@@ -179,7 +190,7 @@ test "a journey that would depart before time 0 doesn't count" {
   expect railway.listed("North", "Seaton") == from_north()
   railway.trains[3] = train("night", [("South", clock(0, 13)), ("Seaton", clock(1, 0))])
   expect railway.listed("North", "Seaton")
-    == ["00:00-01:00 (0) to South 00:00-00:10, night"] + from_north()
+    == [["walk North 00:00 to South 00:10", "night South 00:13 to Seaton 01:00"]] + from_north()
 }
 
 test "a train isn't listed for passing through, on a way that's all on foot" {

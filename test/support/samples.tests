@@ -1,8 +1,9 @@
-// Timetables for the tests.
+// Railways for the tests, and ways to read their posters.
 import random
 import /calls { Calls, few_calls }
-import /journeys { Timetable }
+import /journeys { Division, Leg, Timetable }
 import ../models/model
+import ../models/passenger { is_followed }
 import /network { Network }
 import /timetable { Call, Station, Time, Train, Walk }
 
@@ -13,6 +14,42 @@ pub fn Railway.transfer_time(self, name: Str) -> Int {
 }
 
 pub fn Railway.timetable(self) -> Timetable { Timetable(@stations, @trains, @walks) }
+
+// Describes each journey that's listed, leg by leg. It also expects that the legs can be followed
+// and give the journey's own times and changes, that the summaries agree, and that neither one
+// window nor a window for each departure changes the list.
+pub fn Railway.listed(
+  self,
+  origin: Str,
+  destination: Str,
+  division: Division? = none,
+) -> List<List<Text>> {
+  timetable = @timetable()
+  poster = timetable.poster(origin, division)
+  journeys = poster.journeys_to(destination)
+  expect journeys.all(journey => is_followed(self, origin, destination, journey))
+  expect poster.summaries_to(destination).map(one => (one.departs, one.arrives, one.changes))
+    == journeys.map(one => (one.departs, one.arrives, one.changes))
+  for windows in [1, 1000] {
+    divided = timetable.poster(origin, :evenly(windows))
+    expect divided.journeys_to(destination) == journeys
+  }
+
+  journeys.map(journey => journey.legs.map(describe))
+}
+
+// The same, where just one journey should be listed.
+pub fn Railway.only_journey(self, origin: Str, destination: Str) -> List<Text> {
+  journeys = @listed(origin, destination)
+  expect journeys.size == 1
+  journeys[0]
+}
+
+fn describe(leg: Leg) -> Text {
+  "{leg.train} {leg.from} {hours(leg.departs)} to {leg.to} {hours(leg.arrives)}"
+}
+
+fn hours(time: Time) -> Text { "{(time / 3600).zero_pad(2)}:{(time / 60 % 60).zero_pad(2)}" }
 
 pub fn network_of(places: [Station], trains: [Train]) -> Network<u16> {
   Network<u16>.new(places, Calls(trains, places, timetable.number_stations(places)))
@@ -30,21 +67,21 @@ pub fn train(name: Str, calls: [(Str, Time)]) -> Train {
 
 pub fn walk(from: Str, to: Str, time: Time) -> Walk { Walk { from, to, time } }
 
-pub fn clock(hour: Int, minute: Int) -> Time { (hour * 60 + minute) * 60 }
+pub const minute = 60
 
-pub fn hours(time: Time) -> Text { "{(time / 3600).zero_pad(2)}:{(time / 60 % 60).zero_pad(2)}" }
+pub fn clock(hour: Int, minutes: Int) -> Time { (hour * 60 + minutes) * minute }
 
 // Makes a railway whose two lines are joined only by a walk. No train calls at Market.
 pub fn termini() -> Railway {
   minutes = [("Ashby", 2), ("North", 5), ("Market", 30), ("South", 3), ("Seaton", 2)]
   Railway {
-    stations: minutes.map(((name, time)) => Station { name, transfer_time: time * 60 }),
+    stations: minutes.map(((name, time)) => Station { name, transfer_time: time * minute }),
     trains: [
       train("up", [("Ashby", clock(8, 0)), ("North", clock(8, 30))]),
       train("coast", [("South", clock(8, 43)), ("Seaton", clock(9, 30))]),
       train("late coast", [("South", clock(9, 13)), ("Seaton", clock(10, 0))]),
     ],
-    walks: [walk("North", "South", 10 * 60)],
+    walks: [walk("North", "South", 10 * minute)],
   }
 }
 
