@@ -1,18 +1,8 @@
 import /bench/country { Country }
 import /test/models/reference { Reference }
 import /test/models/model
-import /test/models/passenger { is_followed }
 import /test/support/samples {
   Railway, clock, disrupted, ladder, mistyped, rounded, stations, tangle, termini, train, walk,
-}
-
-// The times in a tangle are small, so these cuts often fall on a departure.
-type Cut = Int where 0 <= it <= 50
-
-fn Poster.times_to(self, destination: Str) -> List<model.Outcome> {
-  @summaries_to(destination).map(summary => {
-    model.Outcome { departs: summary.departs, arrives: summary.arrives, changes: summary.changes }
-  })
 }
 
 test "an express in a later window beats a slow train in an earlier one" {
@@ -142,35 +132,6 @@ test "the way back is a walk of its own" {
 test "a railway may have no stations at all" {
   railway = Timetable([], [train("ghost", [])])
   expect railway.poster("") fails NoSuchStation { name: "" }
-}
-
-test "it lists what trying every journey finds" (seed: u64, division: Division?) {
-  sample = tangle(seed, 7, 10)
-  railway = Timetable(sample.stations, sample.trains)
-  poster = railway.poster("s3", division)
-  expected = model.worthwhile(sample, "s3")
-  for station in sample.stations {
-    expect poster.times_to(station.name) == (expected.get(station.name) else [])
-  }
-}
-
-test "the lists are identical however the day is divided" (seed: u64, cuts: List<Cut>) {
-  sample = tangle(seed, 15, 40)
-  railway = Timetable(sample.stations, sample.trains)
-  whole = railway.poster("s0", :evenly(1))
-  divisions: List<Division> = [
-    :at(cuts.map(cut => Time(cut))),
-    :evenly(2),
-    :evenly(3),
-    :evenly(7),
-    :evenly(1000),
-  ]
-  for division in divisions {
-    divided = railway.poster("s0", division)
-    for station in sample.stations {
-      expect divided.journeys_to(station.name) == whole.journeys_to(station.name)
-    }
-  }
 }
 
 fn lists_what_reference_does(sample: Railway, origin: Int, division: Division?) -> Bool {
@@ -332,33 +293,4 @@ test "a journey can have hundreds of changes" {
   expect poster.summaries_to("300") == [Summary { departs: 0, arrives: 599, changes: 299 }]
   expect poster.journeys_to("300")[0].legs.map(leg => leg.train_index)
     == List.filled_by(count, n => n)
-}
-
-test "every listed journey can be made" (seed: u64, cuts: List<Cut>) {
-  sample = tangle(seed, 15, 40)
-  railway = Timetable(sample.stations, sample.trains)
-  poster = railway.poster("s0", :at(cuts.map(cut => Time(cut))))
-  for station in sample.stations {
-    journeys = poster.journeys_to(station.name)
-    expect journeys.all(journey => is_followed(sample, "s0", station.name, journey))
-    expect poster.summaries_to(station.name) == journeys.map(journey => {
-      Summary { departs: journey.departs, arrives: journey.arrives, changes: journey.changes }
-    })
-  }
-}
-
-test "so can every journey of a roughly rounded timetable, unless it's refused" (seed: u64) {
-  // Few of these have a way back along a train, so each run tries several.
-  for n in 0..20 {
-    sample = rounded(seed +% u64(n))
-    railway = Timetable(sample.stations, sample.trains) catch :takes_no_time(_) { continue }
-    for origin in sample.stations {
-      poster = railway.poster(origin.name)
-      for station in sample.stations {
-        for journey in poster.journeys_to(station.name) {
-          expect is_followed(sample, origin.name, station.name, journey)
-        }
-      }
-    }
-  }
 }

@@ -1,4 +1,4 @@
-import /test/models/model { Outcome }
+import /test/models/model { Outcome, outcome }
 import /test/support/samples { Railway, network_of, stations, tangle, train }
 import ./timetable { Call, Train }
 
@@ -11,10 +11,6 @@ fn outcomes(railway: Railway, destination: Int) -> List<Outcome> {
     arrives = network.arrival_times[network.first_slots[destination] + found.arrival]
     outcome(round.departs, arrives, round.changes)
   })
-}
-
-fn outcome(departs: Int, arrives: Int, changes: Int) -> Outcome {
-  Outcome { departs, arrives, changes }
 }
 
 test "a change needs the transfer time, and not a second more" {

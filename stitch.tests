@@ -1,4 +1,4 @@
-import /test/models/model
+import /test/models/model { outcome }
 import /test/support/samples { Railway, network_of, stations, tangle, train }
 
 // Searches from the first station, with a window for each departure time.
@@ -11,10 +11,6 @@ fn listed_at(listing: Listing<u16>, station: Size) -> List<model.Outcome> {
     round = listing.rounds[label.round]
     outcome(round.departs, label.arrives, round.changes)
   })
-}
-
-fn outcome(departs: Int, arrives: Int, changes: Int) -> model.Outcome {
-  model.Outcome { departs, arrives, changes }
 }
 
 // Makes a railway with just these journeys from A to Z, each on its own line, and stitches them.

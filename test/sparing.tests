@@ -1,6 +1,6 @@
 // Where journeys get on and off their trains, so that they spend the least time on foot.
 import /journeys { Call, Journey, Station }
-import ./models/model
+import ./models/model { outcome }
 import ./models/passenger { doubles_back, is_followed }
 import ./support/samples {
   Railway, branches, clock, crossings, disrupted, ladder, loops, minute, rounded, stations, tangle,
@@ -287,19 +287,12 @@ test "it is on trains that run all day, too" (seed: u64) {
 }
 
 fn expect_least_walking(railway: Railway) {
-  timetable = railway.timetable() catch :takes_no_time(_) { return }
-  for origin in railway.stations.first_items(6) {
-    poster = timetable.poster(origin.name)
-    for station in railway.stations {
-      for journey in poster.journeys_to(station.name) {
-        Journey { departs, arrives, changes, legs } = journey
-        outcome = model.Outcome { departs, arrives, changes }
-        expect is_followed(railway, origin.name, station.name, journey)
-        expect model.least_on_foot(railway, origin.name, station.name, outcome, trains_of(journey))
-          == legs.filter(leg => leg.is_walk()).sum(leg => leg.arrives - leg.departs)
-      }
-    }
-  }
+  railway.each_journey(railway.stations.first_items(6), (origin, destination, journey) => {
+    times = outcome(journey.departs, journey.arrives, journey.changes)
+    expect is_followed(railway, origin, destination, journey)
+    expect model.least_on_foot(railway, origin, destination, times, trains_of(journey))
+      == journey.legs.filter(leg => leg.is_walk()).sum(leg => leg.arrives - leg.departs)
+  })
 }
 
 test "nobody passes a station on two trains in a row, if they could have changed there" (
@@ -316,13 +309,9 @@ test "nobody passes a station on two trains in a row, if they could have changed
       loops(own_seed),
     ] {
       for railway in [plain, plain.with_walks(own_seed, 8)] {
-        timetable = railway.timetable() catch :takes_no_time(_) { continue }
-        for origin in railway.stations {
-          poster = timetable.poster(origin.name)
-          for station in railway.stations {
-            expect not poster.journeys_to(station.name).any(one => doubles_back(railway, one))
-          }
-        }
+        railway.each_journey(railway.stations, (_, _, journey) => {
+          expect not doubles_back(railway, journey)
+        })
       }
     }
   }

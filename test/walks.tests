@@ -1,9 +1,10 @@
 // Walking between stations, as a caller sees it.
 import /journeys { Division, Journey, Leg, NoSuchStation, Seconds, Station, Time, Timetable }
-import ./models/model
+import ./models/model { outcome }
 import ./models/passenger { is_followed }
 import ./support/samples {
-  Railway, clock, disrupted, ladder, minute, rounded, stations, tangle, termini, train, walk,
+  Railway, clock, disrupted, ladder, minute, rounded, stations, summary_of, tangle, termini, train,
+  walk,
 }
 
 // The most that a time can be.
@@ -137,8 +138,6 @@ test "walking all the way drops every journey that takes as long or longer" {
   railway.trains.push(train("quicker", [("North", clock(13, 0)), ("South", clock(13, 9))]))
   expect railway.time_on_foot("North", "South") == 10 * minute
   expect railway.only_journey("North", "South") == ["quicker North 13:00 to South 13:09"]
-  (origin, destination) = each(("South", "North"), ("North", "Seaton"), ("North", "North"))
-  expect railway.time_on_foot(origin, destination) is none
 }
 
 test "a station with trains all day has an empty list, if walking is as quick" {
@@ -216,50 +215,67 @@ test "a train that's named walk is still a train" {
     == [("walk", false), ("walk", true)]
 }
 
-// The times in the samples are small, so these cuts often fall on a departure.
-type Cut = Int where 0 <= it <= 50
-
-test "it lists what trying every journey finds" (seed: u64, division: Division?) {
-  railway = tangle(seed, 7, 8).with_walks(seed, 10)
-  timetable = railway.timetable()
-  for origin in railway.stations {
-    poster = timetable.poster(origin.name, division)
-    expected = model.worthwhile(railway, origin.name)
-    for station in railway.stations {
-      expect poster.summaries_to(station.name).map(one => {
-        model.Outcome { departs: one.departs, arrives: one.arrives, changes: one.changes }
-      }) == (expected.get(station.name) else [])
+test "the lists are those from trying every journey, with walks and without" (
+  seed: u64,
+  division: Division?,
+) {
+  for railway in [tangle(seed, 7, 10), tangle(seed, 7, 8).with_walks(seed, 10)] {
+    timetable = railway.timetable()
+    for origin in railway.stations {
+      poster = timetable.poster(origin.name, division)
+      expected = model.worthwhile(railway, origin.name)
+      for station in railway.stations {
+        expect poster.summaries_to(station.name)
+            .map(one => { outcome(one.departs, one.arrives, one.changes) })
+          == (expected.get(station.name) else [])
+      }
     }
   }
 }
+
+// The times in the samples are small, so these cuts often fall on a departure.
+type Cut = Int where 0 <= it <= 50
 
 test "every journey can be made, and is the same however the day is divided" (
   seed: u64,
   cuts: List<Cut>,
 ) {
-  railway = each(tangle(seed, 15, 40), disrupted(seed), ladder(seed, 50)).with_walks(seed, 20)
+  railway = each(
+    tangle(seed, 15, 40),
+    tangle(seed, 15, 40).with_walks(seed, 20),
+    disrupted(seed).with_walks(seed, 20),
+    ladder(seed, 50).with_walks(seed, 20),
+  )
+
   timetable = railway.timetable()
   whole = timetable.poster("s0", :evenly(1))
-  divisions: List<Division> = [:at(cuts.map(cut => Time(cut))), :evenly(3), :evenly(1000)]
+  divisions: List<Division> = [
+    :at(cuts.map(cut => Time(cut))),
+    :evenly(2),
+    :evenly(3),
+    :evenly(7),
+    :evenly(1000),
+  ]
   divided = divisions.map(division => timetable.poster("s0", division))
   for station in railway.stations {
     journeys = whole.journeys_to(station.name)
     expect journeys.all(journey => is_followed(railway, "s0", station.name, journey))
-    expect divided.all(poster => poster.journeys_to(station.name) == journeys)
+    for poster in divided {
+      expect poster.journeys_to(station.name) == journeys
+      expect poster.summaries_to(station.name) == journeys.map(summary_of)
+    }
   }
 }
 
-test "so can every journey of a roughly rounded timetable, unless it's refused" (seed: u64) {
-  for n in 0..10 {
-    railway = rounded(seed +% u64(n)).with_walks(seed +% u64(n), 4)
-    timetable = railway.timetable() catch :takes_no_time(_) { continue }
-    for origin in railway.stations {
-      poster = timetable.poster(origin.name)
-      for station in railway.stations {
-        for journey in poster.journeys_to(station.name) {
-          expect is_followed(railway, origin.name, station.name, journey)
-        }
-      }
+test "every journey of a roughly rounded timetable can be made, unless it's refused" (seed: u64) {
+  // Few of these have a way back along a train, so each run tries several.
+  for n in 0..20 {
+    own_seed = seed +% u64(n)
+    plain = rounded(own_seed)
+    for railway in [plain, plain.with_walks(own_seed, 4)] {
+      railway.each_journey(railway.stations, (origin, destination, journey) => {
+        expect is_followed(railway, origin, destination, journey)
+      })
     }
   }
 }

@@ -8,6 +8,10 @@ const latest_time = 1_000_000_000
 
 pub data Outcome { departs: Int, arrives: Int, changes: Int }
 
+pub fn outcome(departs: Int, arrives: Int, changes: Int) -> Outcome {
+  Outcome { departs, arrives, changes }
+}
+
 // A passenger who has just got off a train, and may have walked on from it.
 data Passenger { station: Text, departed: Int, arrived: Int }
 
@@ -29,8 +33,8 @@ pub fn worthwhile(railway: Railway, origin: Str) -> Map<Text, List<Outcome>> {
       if seen.has(passenger) { continue }
       seen.add(passenger)
 
-      outcome = Outcome { departs: passenger.departed, arrives: passenger.arrived, changes }
-      if passenger.station != origin { all.get_or_insert(passenger.station, []).push(outcome) }
+      so_far = outcome(passenger.departed, passenger.arrived, changes)
+      if passenger.station != origin { all.get_or_insert(passenger.station, []).push(so_far) }
       ready = passenger.arrived + railway.transfer_time(passenger.station)
       for ride in rides(railway, passenger.station, ready) {
         onward.push(Passenger { ..ride, departed: passenger.departed })
@@ -139,7 +143,7 @@ fn walking_on(railway: Railway, rider: Rider) -> List<Rider> {
 pub fn unbeaten(outcomes: [Outcome]) -> List<Outcome> {
   outcomes
     .filter(one => not outcomes.any(other => other != one and is_as_good(other, one)))
-    .sorted_by(outcome => (outcome.departs, outcome.arrives))
+    .sorted_by(one => (one.departs, one.arrives))
 }
 
 fn is_as_good(a: Outcome, b: Outcome) -> Bool {

@@ -1,7 +1,7 @@
 // Railways for the tests, and ways to read their posters.
 import random
 import /calls { Calls, few_calls }
-import /journeys { Division, Leg, Timetable }
+import /journeys { Division, Journey, Leg, Summary, Timetable }
 import ../models/model
 import ../models/passenger { is_followed }
 import /network { Network }
@@ -28,8 +28,7 @@ pub fn Railway.listed(
   poster = timetable.poster(origin, division)
   journeys = poster.journeys_to(destination)
   expect journeys.all(journey => is_followed(self, origin, destination, journey))
-  expect poster.summaries_to(destination).map(one => (one.departs, one.arrives, one.changes))
-    == journeys.map(one => (one.departs, one.arrives, one.changes))
+  expect poster.summaries_to(destination) == journeys.map(summary_of)
   for windows in [1, 1000] {
     divided = timetable.poster(origin, :evenly(windows))
     expect divided.journeys_to(destination) == journeys
@@ -43,6 +42,22 @@ pub fn Railway.only_journey(self, origin: Str, destination: Str) -> List<Text> {
   journeys = @listed(origin, destination)
   expect journeys.size == 1
   journeys[0]
+}
+
+// Passes each journey from these origins to `visit`, with the names of its origin and destination.
+// A railway that's refused for taking no time has none, as `rounded` makes some of those.
+pub fn Railway.each_journey(self, origins: [Station], visit: fn(Str, Str, Journey)) {
+  timetable = @timetable() catch :takes_no_time(_) { return }
+  for origin in origins {
+    poster = timetable.poster(origin.name)
+    for station in @stations {
+      for journey in poster.journeys_to(station.name) { visit(origin.name, station.name, journey) }
+    }
+  }
+}
+
+pub fn summary_of(journey: Journey) -> Summary {
+  Summary { departs: journey.departs, arrives: journey.arrives, changes: journey.changes }
 }
 
 fn describe(leg: Leg) -> Text {
