@@ -1,11 +1,8 @@
-// Walking between stations, as a caller sees it.
-import /journeys { Division, Journey, Leg, NoSuchStation, Seconds, Station, Time, Timetable }
-import ./models/model { outcome }
-import ./models/passenger { is_followed }
-import ./support/samples {
-  Railway, clock, disrupted, ladder, minute, rounded, stations, summary_of, tangle, termini, train,
-  walk,
-}
+// Walks between stations: which are refused, how long they take, and what they do to the lists.
+// least_walking.tests has the choice of where to walk.
+import /journeys { Division, Journey, Leg, NoSuchStation, Seconds, Station, Timetable }
+import ./models/model
+import ./support/samples { Railway, clock, minute, refusal, stations, tangle, termini, train, walk }
 
 // The most that a time can be.
 const limit = 1_000_000_000
@@ -20,6 +17,29 @@ fn with_market() -> Railway {
   var railway = termini()
   railway.walks.extend([walk("North", "Market", 4 * minute), walk("Market", "South", 4 * minute)])
   railway
+}
+
+test "a bad walk is refused for its first fault, and only after the trains" {
+  (second, words) = each(
+    (walk("North", "Z", 0), "walk from North to Z (index 1) uses Z, which isn't a station"),
+    (walk("Y", "Z", 0), "walk from Y to Z (index 1) uses Y, which isn't a station"),
+    (walk("North", "North", 0), "walk from North to North (index 1) goes nowhere"),
+    (walk("North", "South", 0), "walk from North to South (index 1) takes no time"),
+    (walk("North", "South", 5 * 60), "walk from North to South (index 1) is given twice"),
+  )
+
+  var sample = termini()
+  sample.walks.push(second)
+  expect refusal(sample.stations, sample.trains, sample.walks) == words
+  sample.trains[0] = train("up", [("Ashby", clock(8, 0)), ("North", clock(7, 50))])
+  expect refusal(sample.stations, sample.trains, sample.walks)
+    == "train up (index 0) goes back in time at North"
+}
+
+test "the way back is a walk of its own" {
+  sample = termini()
+  walks = sample.walks + [walk("South", "North", 5 * 60)]
+  expect refusal(sample.stations, sample.trains, walks) is none
 }
 
 test "the time on foot is that of the quickest series of walks" {
@@ -213,71 +233,6 @@ test "a train that's named walk is still a train" {
   poster = timetable.poster("A")
   expect poster.journeys_to("C")[0].legs.map(leg => (leg.train, leg.is_walk()))
     == [("walk", false), ("walk", true)]
-}
-
-test "the lists are those from trying every journey, with walks and without" (
-  seed: u64,
-  division: Division?,
-) {
-  for railway in [tangle(seed, 7, 10), tangle(seed, 7, 8).with_walks(seed, 10)] {
-    timetable = railway.timetable()
-    for origin in railway.stations {
-      poster = timetable.poster(origin.name, division)
-      expected = model.worthwhile(railway, origin.name)
-      for station in railway.stations {
-        expect poster.summaries_to(station.name)
-            .map(one => { outcome(one.departs, one.arrives, one.changes) })
-          == (expected.get(station.name) else [])
-      }
-    }
-  }
-}
-
-// The times in the samples are small, so these cuts often fall on a departure.
-type Cut = Int where 0 <= it <= 50
-
-test "every journey can be made, and is the same however the day is divided" (
-  seed: u64,
-  cuts: List<Cut>,
-) {
-  railway = each(
-    tangle(seed, 15, 40),
-    tangle(seed, 15, 40).with_walks(seed, 20),
-    disrupted(seed).with_walks(seed, 20),
-    ladder(seed, 50).with_walks(seed, 20),
-  )
-
-  timetable = railway.timetable()
-  whole = timetable.poster("s0", :evenly(1))
-  divisions: List<Division> = [
-    :at(cuts.map(cut => Time(cut))),
-    :evenly(2),
-    :evenly(3),
-    :evenly(7),
-    :evenly(1000),
-  ]
-  divided = divisions.map(division => timetable.poster("s0", division))
-  for station in railway.stations {
-    journeys = whole.journeys_to(station.name)
-    expect journeys.all(journey => is_followed(railway, "s0", station.name, journey))
-    for poster in divided {
-      expect poster.journeys_to(station.name) == journeys
-      expect poster.summaries_to(station.name) == journeys.map(summary_of)
-    }
-  }
-}
-
-test "every journey of a roughly rounded timetable can be made, unless it's refused" (seed: u64) {
-  // Few of these have a way back along a train, so each run tries several.
-  for n in 0..20 {
-    own_seed = seed +% u64(n)
-    plain = rounded(own_seed)
-    for railway in [plain, plain.with_walks(own_seed, 4)] {
-      railway.each_journey(railway.stations, (origin, destination, journey) => {
-        expect is_followed(railway, origin, destination, journey)
-      })
-    }
-  }
 }
 
 // This stops compiling if walks ever add a field to one of these types.

@@ -66,6 +66,12 @@ fn describe(leg: Leg) -> Text {
 
 fn hours(time: Time) -> Text { "{(time / 3600).zero_pad(2)}:{(time / 60 % 60).zero_pad(2)}" }
 
+// Returns the words in which a timetable is refused, or none if it's accepted.
+pub fn refusal(places: [Station], trains: [Train], walks: [Walk] = []) -> Text? {
+  _ = Timetable(places, trains, walks) catch problem { return "{problem}" }
+  none
+}
+
 pub fn network_of(places: [Station], trains: [Train]) -> Network<u16> {
   Network<u16>.new(places, Calls(trains, places, timetable.number_stations(places)))
 }
@@ -282,6 +288,15 @@ pub fn loops(seed: u64) -> Railway {
 
   Railway { stations, trains }
 }
+
+// Makes railways that are too busy for trying every journey, with walks and without.
+pub fn busy_railways(seed: u64) -> List<Railway> {
+  plain = tangle(seed, 15, 40)
+  [plain] + [plain, disrupted(seed), ladder(seed, 50)].map(one => one.with_walks(seed, 20))
+}
+
+// A time at which to divide the day. The samples' times are small, so it's often a departure's.
+pub type Cut = Int where 0 <= it <= 50
 
 fn usually(edit rng: random.Rng, time: Time) -> Time? {
   if rng.chance(0.95) { time } else { none }
