@@ -30,31 +30,43 @@ fn lists_what_reference_does(sample: Railway, origin: Int, division: Division?) 
   narrow = Timetable(sample.stations, sample.trains)
   all = Calls(sample.trains, sample.stations, narrow.directory)
   wide = Timetable { ..narrow, network: :wide(Network<u32>.new(sample.stations, all)) }
-  untuned = Reference(sample.stations, sample.trains)
-  expected = untuned.journeys_from(origin)
+  expected = Reference(sample.stations, sample.trains).journeys_from(origin)
   [narrow, wide].all(railway => {
     poster = railway.poster(sample.stations[origin].name, division)
     sample.stations.map(station => poster.journeys_to(station.name)) == expected
   })
 }
 
-test "it lists the same trains as the untuned search" (seed: u64, division: Division?) {
+test "ties go to the same trains as in the reference search" (seed: u64, division: Division?) {
   expect lists_what_reference_does(tangle(seed, 15, 40), 0, division)
 }
 
-test "it does so where a few stations have many trains" (seed: u64, division: Division?) {
+test "ties match the reference search where a few stations have many trains" (
+  seed: u64,
+  division: Division?,
+) {
   expect lists_what_reference_does(tangle(seed, 6, 80), 0, division)
 }
 
-test "it does so on lines with regular trains" (seed: u8, origin: u8, division: Division?) {
+test "ties match the reference search on lines with regular trains" (
+  seed: u8,
+  origin: u8,
+  division: Division?,
+) {
   Country { stations: places, trains } = Country(4, seed)
   expect lists_what_reference_does(Railway { stations: places, trains }, origin % 16, division)
 }
 
-test "it does so with trains cut short and calls closed" (seed: u64, division: Division?) {
+test "ties match the reference search with trains cut short and calls closed" (
+  seed: u64,
+  division: Division?,
+) {
   expect lists_what_reference_does(disrupted(seed), 0, division)
 }
 
-test "it does so for journeys with dozens of changes" (seed: u64, division: Division?) {
+test "ties match the reference search for journeys with dozens of changes" (
+  seed: u64,
+  division: Division?,
+) {
   expect lists_what_reference_does(ladder(seed, 50), 0, division)
 }

@@ -68,7 +68,7 @@ test "the largest times don't overflow" {
   expect outcomes(Railway { stations: stations("ABC", last), trains }, 2).is_empty()
 }
 
-test "it finds what trying every journey finds" (seed: u64) {
+test "a search of one window finds what trying every journey finds" (seed: u64) {
   railway = tangle(seed, 7, 10)
   expected = model.worthwhile(railway, "s0")
   for number, station in railway.stations {

@@ -47,7 +47,7 @@ test "a journey can be beaten from several windows away" {
     == [outcome(20, 40, 2), outcome(30, 90, 0)]
 }
 
-test "it keeps exactly the windows' journeys that no other beats, once each" (seed: u64) {
+test "stitching keeps exactly the windows' journeys that no other beats, once each" (seed: u64) {
   railway = tangle(seed, 7, 20)
   network = network_of(railway.stations, railway.trains)
   windows = windows_of(network)

@@ -24,7 +24,7 @@ const expected = """
 
   """
 
-test "it prints both posters" {
+test "the demo prints both posters" {
   var stdout = FakeStdout.new()
   code = with Console = edit stdout, Log = FakeLog.new() { main() }
   expect code == 0

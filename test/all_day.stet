@@ -58,8 +58,11 @@ fn check_ring() {
   }
 
   Console.print("the ring: {long.time} for whole days, and {short.time} for laps")
-  check(long.journeys > 0 and long.journeys == short.journeys, "there are as many journeys")
-  check(long.legs == short.legs, "they have as many legs")
+  check(
+    long.journeys > 0 and long.journeys == short.journeys,
+    "the ring has as many journeys by whole days as by laps",
+  )
+  check(long.legs == short.legs, "the ring has as many legs by whole days as by laps")
   check(long.time < short.time * 3 / 2, "a whole day's train is about as quick to read as a lap")
 }
 

@@ -45,7 +45,7 @@ fn check_busy_junction(count: Size) {
   var through =
     List.filled_by(count, n => Summary { departs: n, arrives: 3 * count + n, changes: 0 })
   through.insert(count - 1, Summary { departs: count - 1, arrives: 3 * count, changes: 1 })
-  check(poster.summaries_to("2") == through, "so is a change from the last train to the first")
+  check(poster.summaries_to("2") == through, "a change from the last train to the first is listed")
 }
 
 // The train leaves every call at time 0, so each could be the start of three stops in no time. Only
@@ -82,7 +82,7 @@ fn check_busy_square(count: Size) {
     (Int(one.departs), Int(one.legs[1].departs), Int(one.legs[1].train_index))
   })
 
-  check(taken == outward, "and every train can be caught from there")
+  check(taken == outward, "every train can be caught from a busy square")
 }
 
 // Each train shuttles between two stations before it goes on to a third. Any of the first's calls

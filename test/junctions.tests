@@ -51,7 +51,7 @@ test "a passenger who's spared a walk isn't carried past their junction and back
   expect junction().only_journey("Ashby", "Quay") == changing_at_junction
 }
 
-test "they change at the junction only if that allows its transfer time" {
+test "a passenger changes at the junction only if that allows its transfer time" {
   var railway = junction()
   railway.stations[1].transfer_time = 43 * minute
   expect railway.only_journey("Ashby", "Quay") == changing_at_junction
@@ -59,7 +59,7 @@ test "they change at the junction only if that allows its transfer time" {
   expect railway.only_journey("Ashby", "Quay") == changing_at_far
 }
 
-test "they're carried past a junction where nobody can get off, or nobody can board" {
+test "a passenger is carried past a junction where nobody can get off, or nobody can board" {
   var railway = junction()
   if each(true, false) {
     railway.trains[0].calls[1].arrives = none
@@ -70,14 +70,14 @@ test "they're carried past a junction where nobody can get off, or nobody can bo
   expect railway.only_journey("Ashby", "Quay") == changing_at_far
 }
 
-test "they change at the junction, and not at a halt beyond it" {
+test "a passenger changes at the junction, and not at a halt beyond it" {
   var railway = junction()
   railway.trains[0].calls.insert(2, Call("Halt", clock(8, 40), clock(8, 40)))
   railway.trains[1].calls.insert(1, Call("Halt", clock(9, 3), clock(9, 3)))
   expect railway.only_journey("Ashby", "Quay") == changing_at_junction
 }
 
-test "they change at the junction, though they still have to walk later" {
+test "a passenger changes at the junction, though they still have to walk later" {
   var railway = junction()
   railway.walks.push(walk("Slip", "Pier", 2 * minute))
   railway.trains[1].calls[3].station = "Slip"
@@ -90,13 +90,13 @@ test "they change at the junction, though they still have to walk later" {
 }
 
 // Leaving Far at 08:53 catches the second train both there and, on foot, at Seaton.
-test "nor is one with no walk to spare, where a walk would only just catch their train" {
+test "a passenger with no walk to spare doesn't double back, where a walk only just catches a train" {
   railway = Railway { ..junction(), walks: [walk("Far", "Seaton", 64 * minute)] }
   expect railway.only_journey("Ashby", "Quay") == changing_at_junction
 }
 
 // Getting off the second train at Slip and walking reaches Pier just as the train does.
-test "nor is one with no walk to spare, where a walk would be just as quick as their train" {
+test "a passenger with no walk to spare doesn't double back, where a walk is as quick as a train" {
   var railway = Railway { ..junction(), walks: [walk("Slip", "Pier", 75 * minute)] }
   railway.trains[1].calls.insert(1, Call("Slip", clock(9, 0), none))
   railway.stations.swap(1, each(1, 2))

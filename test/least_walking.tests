@@ -184,7 +184,7 @@ test "the time on foot is the least from trying every place to get on and off" (
   expect_least_walking(plain.with_walks(seed, 14))
 }
 
-test "it is on trains that run all day, too" (seed: u64) {
+test "the time on foot is the least on trains that run all day" (seed: u64) {
   expect_least_walking(loops(seed).with_walks(seed, 8))
 }
 
@@ -201,8 +201,8 @@ fn trains_of(journey: Journey) -> List<Int> {
   journey.legs.filter(leg => not leg.is_walk()).map(leg => Int(leg.train_index))
 }
 
-// The checksum was taken before any walk was spared.
-test "the lists keep their journeys, with the same times, changes and trains" {
+// The checksum is of the journeys as the search finds them, which is without sparing.stet.
+test "sparing walks changes no journey's times, changes or trains" {
   var checksum = 0
   for n in 0..40 {
     seed = u64(n)

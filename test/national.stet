@@ -41,14 +41,13 @@ fn main() {
   check(not agreed.has(false), "the lists are identical however the day is divided")
 
   // A hub, a village and a corner of the country.
-  untuned = Reference(railway.stations, railway.trains)
+  slow = Reference(railway.stations, railway.trains)
   unchanged = parallel.map([45 * 91 + 45, 20 * 91 + 70, 90], origin => {
-    tuned = timetable.poster(railway.stations[origin].name)
-    railway.stations.map(station => tuned.journeys_to(station.name))
-      == untuned.journeys_from(origin)
+    fast = timetable.poster(railway.stations[origin].name)
+    railway.stations.map(station => fast.journeys_to(station.name)) == slow.journeys_from(origin)
   })
 
-  check(not unchanged.has(false), "the untuned search lists the same trains")
+  check(not unchanged.has(false), "the reference search lists the same trains")
   check_walking(railway)
 }
 

@@ -122,7 +122,7 @@ test "taking no time is reported after a train's other faults, and before a late
   expect refusal(ring_stations(0), [ring(), backward]) == ring_refusal
 }
 
-test "it refuses just what the model does, and for the same reason" (seed: u64) {
+test "a timetable is refused just when the model refuses it, and for the same reason" (seed: u64) {
   for n in 0..20 {
     sample = mistyped(seed +% u64(n))
     if model.fault(sample) is some(fault) {

@@ -54,7 +54,7 @@ test "there's no time on foot against a walk's direction, past its end, or to th
   expect termini().time_on_foot(origin, "Z") fails NoSuchStation { name: "Z" }
 }
 
-test "there's none beyond the longest time" {
+test "there's no time on foot beyond the longest time" {
   walks = [walk("A", "B", limit - 1), walk("B", "C", 1), walk("C", "D", 1), walk("B", "A", limit)]
   railway = Railway { stations: stations("ABCD"), trains: [], walks }
   expect railway.time_on_foot("A", "C") == limit

@@ -1,4 +1,4 @@
-// The package's search as it was before it was tuned, in one window and with no regard for speed.
+// The package's way of searching, written simply: in one window, and with no regard for speed.
 // It's here to say which trains are listed when two journeys tie, and shares no code with the
 // package. The railway has to be a valid one.
 import journeys { Journey, Leg, Station, Train }
