@@ -103,6 +103,53 @@ test "a passenger with no walk to spare doesn't double back, where a walk is as 
   expect railway.only_journey("Ashby", "Quay") == changing_at_junction
 }
 
+// The first train runs out through J, and the last comes back through it 35 minutes later.
+fn triangle(transfer_time_at_j: Int) -> Railway {
+  Railway {
+    stations: stations("AXYZ", 3 * minute) + stations("J", transfer_time_at_j),
+    trains: [
+      train("out", [("A", clock(8, 0)), ("J", clock(8, 10)), ("X", clock(8, 20))]),
+      train("across", [("X", clock(8, 25)), ("Y", clock(8, 30))]),
+      train("back", [("Y", clock(8, 35)), ("J", clock(8, 45)), ("Z", clock(9, 0))]),
+    ],
+  }
+}
+
+fn Railway.with_walk_across(take self) -> Railway {
+  _ = @trains.remove(1)
+  @walks.push(walk("X", "Y", 10 * minute))
+  self
+}
+
+const changing_at_j: List<Text> = ["out A 08:00 to J 08:10", "back J 08:45 to Z 09:00"]
+
+test "a journey passes a station twice by three trains, only if it can't change there" {
+  expect triangle(35 * minute).only_journey("A", "Z") == changing_at_j
+  expect triangle(36 * minute).only_journey("A", "Z")
+    == ["out A 08:00 to X 08:20", "across X 08:25 to Y 08:30", "back Y 08:35 to Z 09:00"]
+}
+
+test "a journey passes a station twice with a walk between, only if it can't change there" {
+  expect triangle(35 * minute).with_walk_across().only_journey("A", "Z") == changing_at_j
+  expect triangle(36 * minute).with_walk_across().only_journey("A", "Z")
+    == ["out A 08:00 to X 08:20", "walk X 08:20 to Y 08:30", "back Y 08:35 to Z 09:00"]
+}
+
+test "a junction isn't passed if the next train is back from it in the very same second" {
+  instant = clock(8, 40)
+  var railway = Railway {
+    stations: stations("AJFZ", 3 * minute),
+    trains: [
+      train("up", [("A", clock(8, 0)), ("J", clock(8, 20)), ("F", clock(8, 30))]),
+      train("down", [("F", instant), ("J", instant), ("F", instant), ("Z", clock(9, 0))]),
+    ],
+  }
+
+  expect railway.only_journey("A", "Z") == ["up A 08:00 to F 08:30", "down F 08:40 to Z 09:00"]
+  _ = railway.trains[1].calls.remove(2)
+  expect railway.only_journey("A", "Z") == ["up A 08:00 to J 08:20", "down J 08:40 to Z 09:00"]
+}
+
 test "a change needn't be where there's most time in hand" {
   railway = Railway {
     stations: stations("AJLZ", 3 * minute),

@@ -193,6 +193,37 @@ test "less time on foot doesn't save a through train, so that needs a poster wit
     == ["through Ashby 08:00 to Seaton 09:30"]
 }
 
+test "walks join up to replace a connecting train, unless they arrive later" {
+  var railway = Railway {
+    stations: stations("ABCD", 3 * minute),
+    trains: [
+      train("main", [("A", clock(8, 0)), ("B", clock(9, 0))]),
+      train("branch", [("B", clock(9, 10)), ("D", clock(9, 40))]),
+    ],
+    walks: [walk("B", "C", 20 * minute), walk("C", "D", 20 * minute)],
+  }
+
+  expect railway.only_journey("A", "D")
+    == ["main A 08:00 to B 09:00", "walk B 09:00 to C 09:20", "walk C 09:20 to D 09:40"]
+  railway.walks[1].time = 21 * minute
+  expect railway.listed("A", "D") == [
+    ["main A 08:00 to B 09:00", "branch B 09:10 to D 09:40"],
+    ["main A 08:00 to B 09:00", "walk B 09:00 to C 09:20", "walk C 09:20 to D 09:41"],
+  ]
+}
+
+test "a passenger walks back up the line only for a train that they can't board at the origin" {
+  var railway = Railway {
+    stations: stations("ABC", 3 * minute),
+    trains: [train("express", [("B", clock(8, 10)), ("A", clock(8, 15)), ("C", clock(9, 0))])],
+    walks: [walk("A", "B", 5 * minute)],
+  }
+
+  expect railway.only_journey("A", "C") == ["express A 08:15 to C 09:00"]
+  railway.trains[0].calls[1].departs = none
+  expect railway.only_journey("A", "C") == ["walk A 08:02 to B 08:07", "express B 08:10 to C 09:00"]
+}
+
 test "setting out on foot competes with a train from the origin" {
   division = each(Division.evenly(1), :at([clock(8, 30), clock(8, 31), clock(8, 43)]))
   var railway = termini()
