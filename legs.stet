@@ -1,0 +1,228 @@
+// Turns what a search found into the legs that a caller reads, with their names and their walks.
+part of journeys
+
+// Lists the journeys that were found to a station, including any that walking all the way beats.
+fn Timetable.list_journeys<N: Width>(self, listing: Listing<N>, station: u32) -> List<Journey> {
+  from self, listing
+  proved require @source.has_day(listing), station < @source.stations.size
+  claim terminates
+  claim result.map(journey => journey.outcome()) == listing.outcomes_to(station)
+  claim @source.has_best(listing.origin, station, result)
+
+  labels = listing.labels(station)
+  rides = tracing.rides_to(listing, station)
+  train_names = @train_names[..]
+  departures = listing.network.departures[..]
+  for ride in rides { train_names.prefetch(departures[ride.departure].train) }
+
+  var journeys = List<Journey>(), first = 0
+  journeys.reserve(labels.size)
+  for done, label in labels {
+    invariant first == tracing.steps_to(listing, station, labels[..done]).size
+      and journeys.size == done
+    invariant every at, journey in journeys {
+      @source.is_listed(listing, station, labels[at], journey)
+    }
+
+    proof tracing.label_has_steps(listing, station, labels, done)
+    proof @source.rides_are_trips(listing, station, label)
+    proof @source.trips_board_late(listing, station, label)
+    round = listing.rounds[label.round]
+    legs = @legs_of(listing, rides[first..=first + Int(round.changes)], label.arrives)
+    prove @source.are_legs_for(listing, station, label, legs)
+    first += Int(round.changes) + 1
+    journeys.push(Journey {
+      departs: round.departs,
+      arrives: label.arrives,
+      changes: round.changes,
+      legs,
+    })
+  }
+
+  proof @source.listed_are_best(listing, station, journeys)
+  journeys
+}
+
+// Makes one journey's legs from its rides. The last one arrives at the given time.
+inline fn Timetable.legs_of<N: Width>(
+  self,
+  listing: Listing<N>,
+  rides: [Ride],
+  arrives: Time,
+) -> List<Leg> {
+  from self
+  proved require every at in 0..rides.size { has_times(listing.network, rides, at) }
+  spec trips = trips_for(listing, rides, arrives)
+  proved require @source.are_trips(trips), @source.board_late(trips)
+  claim @source.are_legs_of(trips, result)
+
+  if @walking is some(on_foot) {
+    own = List.filled_by(rides.size, at => trip_of(listing, rides, at, arrives))
+    return @legs_with_walks(on_foot, own)
+  }
+
+  legs = List.filled_by(rides.size, at => @train_leg(trip_of(listing, rides, at, arrives)))
+  proof @source.trips_are_legs(trips, legs)
+  legs
+}
+
+inline fn trip_of<N: Width>(listing: Listing<N>, rides: [Ride], at: Int, arrives: Time) -> Trip {
+  proved require 0 <= at < rides.size, has_times(listing.network, rides, at)
+  claim result == trip_for(listing, rides, at, arrives)
+
+  ride = rides[at]
+  departure = listing.network.departures[ride.departure]
+  Trip {
+    train: departure.train,
+    from: if at == 0 { listing.origin } else { rides[at - 1].to },
+    departs: departure.time,
+    to: ride.to,
+    arrives: if at == rides.size - 1 {
+      arrives
+    } else {
+      listing.network.arrival_times[ride.arrival]
+    },
+  }
+}
+
+inline fn Timetable.train_leg(self, trip: Trip) -> Leg {
+  from self
+  proved require @source.has_names(trip)
+  claim @source.is_leg_of(trip, result)
+
+  Leg {
+    train: @train_names[trip.train],
+    train_index: trip.train,
+    from: @directory.names[trip.from],
+    departs: trip.departs,
+    to: @directory.names[trip.to],
+    arrives: trip.arrives,
+  }
+}
+
+// Takes the trips' trains, getting on and off wherever that needs the least walking without
+// doubling back.
+fn Timetable.legs_with_walks(self, on_foot: Walking, trips: [Trip]) -> List<Leg> {
+  from self
+  proved require identical(on_foot, @source.walking),
+    @source.are_trips(trips),
+    @source.board_late(trips)
+  claim terminates
+  claim @source.are_legs_of(trips, result)
+
+  (first, last) = (trips[0], trips[trips.size - 1])
+  ends = Ends { from: first.from, departs: first.departs, to: last.to, arrives: last.arrives }
+
+  // The search boards each train as late as it can, so only a longer ride than it took can double
+  // back.
+  var searched = List<Trip>(), may_double_back = false
+  searched.reserve(trips.size)
+  for at, trip in trips {
+    invariant searched.size == at and every done, aboard in searched {
+      walking.runs(on_foot.calls, aboard) and on_foot.is_part_of(aboard, trips[done])
+    }
+
+    invariant may_double_back
+      or every done in 1..at { on_foot.is_only_part(searched[done], trips[done]) }
+
+    (aboard, had_choice) = on_foot.part_aboard(trip)
+    searched.push(aboard)
+    if had_choice and at > 0 { may_double_back = true }
+  }
+
+  proof @source.parts_are_way(ends, trips, searched)
+  prove if not may_double_back { on_foot.never_double_back(searched) } by {
+    @source.late_parts_are_direct(trips, searched)
+  }
+
+  taken = sparing.least_walking(on_foot, ends, searched, may_double_back)
+  legs = @join_rides(on_foot, ends, taken)
+  proof @source.least_rides_walk_least(ends, taken, legs)
+  proof @source.direct_rides_are_direct(taken, legs)
+  legs
+}
+
+// Takes each ride, and goes on foot by the quickest way wherever that leaves a gap.
+fn Timetable.join_rides(self, on_foot: Walking, ends: Ends, taken: [Trip]) -> List<Leg> {
+  from self
+  proved require identical(on_foot, @source.walking), sparing.is_way(on_foot, ends, taken)
+  claim terminates
+  claim @source.keep_to(ends, result) and trains_in(result) == taken.size
+  claim rules.trains_taken(result) == numbers_of(taken) and @source.are_rides_of(taken, result)
+  claim rules.time_on_foot(result) == sparing.walked(on_foot, ends.from, taken, ends.to)
+
+  proof @source.run_has_names(taken[0])
+  var legs = List<Leg>(), station = ends.from, time = on_foot.sets_out(ends.from, taken[0])
+  spec start = Ends { ..ends, departs: time }
+  legs.reserve(taken.size)
+  for done, aboard in taken {
+    invariant @source.lead_to(legs, start, station, time) and trains_in(legs) == done
+    invariant rules.trains_taken(legs) == numbers_of(taken[..done])
+    invariant @source.are_rides_of(taken[..done], legs)
+    invariant rules.time_on_foot(legs) == sparing.walked(on_foot, ends.from, taken[..done], station)
+    invariant if done == 0 {
+      legs.is_empty() and station == start.from and time == start.departs
+    } else {
+      station == taken[done - 1].to and time == taken[done - 1].arrives
+    }
+
+    proof @source.run_has_names(aboard)
+    @add_walks(edit legs, on_foot.footpaths, station, aboard.from, time, proof_only(start))
+    spec walked = legs
+    legs.push(@train_leg(aboard))
+    proof @source.train_is_added(
+      walked,
+      start,
+      time + on_foot.footpaths.distance(station, aboard.from),
+      aboard,
+      legs[walked.size],
+    )
+    (station, time) = (aboard.to, aboard.arrives)
+  }
+
+  @add_walks(edit legs, on_foot.footpaths, station, ends.to, time, proof_only(start))
+  legs
+}
+
+fn Timetable.add_walks(
+  self,
+  edit legs: List<Leg>,
+  paths: Footpaths,
+  start: u32,
+  end: u32,
+  departs: Time,
+  ends: ProofOnly<Ends>,
+) {
+  from self
+  spec arrives = departs + paths.distance(start, end)
+  proved require identical(paths, @source.walking.footpaths), arrives < too_far
+  proved require @source.lead_to(legs, ends, start, departs)
+  claim terminates
+  claim @source.lead_to(legs, ends, end, arrives) and trains_in(legs) == trains_in(old legs)
+  claim rules.by_train(legs) == rules.by_train(old legs)
+  claim rules.time_on_foot(legs) == rules.time_on_foot(old legs) + paths.distance(start, end)
+  claim if start == end { legs.size == old legs.size } else { legs.size > 0 }
+
+  var station = start, time = departs
+  while station != end {
+    // The legs so far can be made, and end where the next walk starts.
+    invariant @source.lead_to(legs, ends, station, time) and trains_in(legs) == trains_in(old legs)
+    invariant time + paths.distance(station, end) == arrives
+    invariant rules.time_on_foot(legs) == rules.time_on_foot(old legs) + time - departs
+    decreases paths.distance(station, end)
+
+    walk = paths.first_walk(station, end)
+    spec before = legs
+    legs.push(Leg {
+      train: "walk",
+      train_index: no_train,
+      from: @directory.names[station],
+      departs: time,
+      to: @directory.names[walk.to],
+      arrives: time + walk.time,
+    })
+
+    proof @source.walk_is_added(before, ends, time, walk, legs[before.size])
+    (station, time) = (walk.to, time + walk.time)
+  }
+}
