@@ -28,7 +28,7 @@ import ./sparing { Ends }
 import ./stitch { Label, Listing }
 import ./timetable { Link }
 import ./tracing { Ride, Step }
-import ./walking { Trip, Walking }
+import ./walking { Trip, Railway }
 import ./width { Width }
 import ./windows
 
@@ -52,15 +52,15 @@ pub type Timetable {
   network: AnyNetwork,
   directory: Directory,
   train_names: List<Text>,
-  // It's none if there are no walks.
-  walking: Walking?,
+  // This is only needed to make legs with walks, so it's none if there are no walks.
+  railway: Railway?,
   source: ProofOnly<Source>,
 }
   claim @source.is_valid()
-  claim if @walking is some(own) {
-    identical(own, @source.walking)
+  claim if @railway is some(railway) {
+    identical(railway, @source.railway)
   } else {
-    @source.walks.is_empty() and @source.searched == @source.walking.calls
+    @source.walks.is_empty() and @source.searched == @source.railway.calls
   }
   claim @directory.names == timetable.names_of(@source.stations)
   claim @train_names == @source.trains.map(train => train.name)
@@ -116,35 +116,36 @@ pub fn Timetable.new(stations: [Station], trains: [Train], walks: [Walk] = []) -
   }
 
   directory = timetable.number_stations(stations)
-  own = Calls(trains, stations, directory)
-  proof calls.copies_run_forward(own, trains, directory.names)
-  on_foot = Walking {
-    calls: own,
+  train_calls = Calls(trains, stations, directory)
+  proof calls.copies_run_forward(train_calls, trains, directory.names)
+  railway = Railway {
+    calls: train_calls,
     transfer_times: stations.map(station => station.transfer_time),
     footpaths: Footpaths(stations.size, timetable.check_walks(walks, directory)),
   }
 
-  spec given = on_foot
-  (all, kept): (Calls, Walking?) = if walks.is_empty() {
-    proof on_foot.no_walks_add_nothing()
-    (take on_foot.calls, none)
+  // With no walks, the search takes over the trains' calls, which saves copying them.
+  spec whole_railway = railway
+  (searched, railway_for_legs): (Calls, Railway?) = if walks.is_empty() {
+    proof railway.no_walks_add_nothing()
+    (take railway.calls, none)
   } else {
-    (on_foot.calls_to_search(), on_foot)
+    (railway.calls_to_search(), railway)
   }
 
-  spec source = Source { stations, trains, walks, walking: given, searched: all }
+  spec source = Source { stations, trains, walks, railway: whole_railway, searched }
   prove source.is_valid()
-  network: AnyNetwork = if width.fits_16_bits(stations.size, all.stations) {
-    :narrow(Network<u16>.new(stations, all))
+  network: AnyNetwork = if width.fits_16_bits(stations.size, searched.stations) {
+    :narrow(Network<u16>.new(stations, searched))
   } else {
-    :wide(Network<u32>.new(stations, all))
+    :wide(Network<u32>.new(stations, searched))
   }
 
   Timetable {
     network,
     directory,
     train_names: trains.map(train => train.name),
-    walking: kept,
+    railway: railway_for_legs,
     source: proof_only(source),
   }
 }
@@ -203,7 +204,7 @@ pub fn Poster.time_on_foot(self, destination: Str) -> Seconds? fails NoSuchStati
 fn Poster.time_on_foot_to(self, station: u32) -> Seconds? {
   claim (result else too_far) == @timetable.source.time_to_beat(@origin(), station)
 
-  if station == @origin() { none } else { @timetable.walking?.footpaths.time(@origin(), station) }
+  if station == @origin() { none } else { @timetable.railway?.footpaths.time(@origin(), station) }
 }
 
 fn Poster.origin(self) -> u32 {

@@ -2,7 +2,7 @@
 // which trains are listed on a tie, at both widths. The other rules have a file each in test/.
 import /bench/country { Country }
 import /test/models/reference { Reference }
-import /test/support/samples { Railway, disrupted, ladder, stations, tangle, train, walk }
+import /test/support/samples { Sample, disrupted, ladder, stations, tangle, train, walk }
 
 // No list shows how the day was divided, so the tests that compare divisions rely on this one.
 test "a poster is searched in the windows that were asked for" {
@@ -26,7 +26,7 @@ fn Poster.found_before_stitching(self) -> Int {
   listing.rounds.sum(round => round.found.size)
 }
 
-fn lists_what_reference_does(sample: Railway, origin: Int, division: Division?) -> Bool {
+fn lists_what_reference_does(sample: Sample, origin: Int, division: Division?) -> Bool {
   narrow = Timetable(sample.stations, sample.trains)
   all = Calls(sample.trains, sample.stations, narrow.directory)
   wide = Timetable { ..narrow, network: :wide(Network<u32>.new(sample.stations, all)) }
@@ -54,7 +54,7 @@ test "ties match the reference search on lines with regular trains" (
   division: Division?,
 ) {
   Country { stations: places, trains } = Country(4, seed)
-  expect lists_what_reference_does(Railway { stations: places, trains }, origin % 16, division)
+  expect lists_what_reference_does(Sample { stations: places, trains }, origin % 16, division)
 }
 
 test "ties match the reference search with trains cut short and calls closed" (

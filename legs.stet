@@ -56,9 +56,9 @@ inline fn Timetable.legs_of<N: Width>(
   proved require @source.are_trips(trips), @source.board_late(trips)
   claim @source.are_legs_of(trips, result)
 
-  if @walking is some(on_foot) {
+  if @railway is some(railway) {
     own = List.filled_by(rides.size, at => trip_of(listing, rides, at, arrives))
-    return @legs_with_walks(on_foot, own)
+    return @legs_with_walks(railway, own)
   }
 
   legs = List.filled_by(rides.size, at => @train_leg(trip_of(listing, rides, at, arrives)))
@@ -102,9 +102,9 @@ inline fn Timetable.train_leg(self, trip: Trip) -> Leg {
 
 // Takes the trips' trains, getting on and off wherever that needs the least walking without
 // doubling back.
-fn Timetable.legs_with_walks(self, on_foot: Walking, trips: [Trip]) -> List<Leg> {
+fn Timetable.legs_with_walks(self, railway: Railway, trips: [Trip]) -> List<Leg> {
   from self
-  proved require identical(on_foot, @source.walking),
+  proved require identical(railway, @source.railway),
     @source.are_trips(trips),
     @source.board_late(trips)
   claim terminates
@@ -119,47 +119,47 @@ fn Timetable.legs_with_walks(self, on_foot: Walking, trips: [Trip]) -> List<Leg>
   searched.reserve(trips.size)
   for at, trip in trips {
     invariant searched.size == at and every done, aboard in searched {
-      walking.runs(on_foot.calls, aboard) and on_foot.is_part_of(aboard, trips[done])
+      walking.runs(railway.calls, aboard) and railway.is_part_of(aboard, trips[done])
     }
 
     invariant may_double_back
-      or every done in 1..at { on_foot.is_only_part(searched[done], trips[done]) }
+      or every done in 1..at { railway.is_only_part(searched[done], trips[done]) }
 
-    (aboard, had_choice) = on_foot.part_aboard(trip)
+    (aboard, had_choice) = railway.part_aboard(trip)
     searched.push(aboard)
     if had_choice and at > 0 { may_double_back = true }
   }
 
   proof @source.parts_are_way(ends, trips, searched)
-  prove if not may_double_back { on_foot.never_double_back(searched) } by {
+  prove if not may_double_back { railway.never_double_back(searched) } by {
     @source.late_parts_are_direct(trips, searched)
   }
 
-  taken = sparing.least_walking(on_foot, ends, searched, may_double_back)
-  legs = @join_rides(on_foot, ends, taken)
+  taken = sparing.least_walking(railway, ends, searched, may_double_back)
+  legs = @join_rides(railway, ends, taken)
   proof @source.least_rides_walk_least(ends, taken, legs)
   proof @source.direct_rides_are_direct(taken, legs)
   legs
 }
 
 // Takes each ride, and goes on foot by the quickest way wherever that leaves a gap.
-fn Timetable.join_rides(self, on_foot: Walking, ends: Ends, taken: [Trip]) -> List<Leg> {
+fn Timetable.join_rides(self, railway: Railway, ends: Ends, taken: [Trip]) -> List<Leg> {
   from self
-  proved require identical(on_foot, @source.walking), sparing.is_way(on_foot, ends, taken)
+  proved require identical(railway, @source.railway), sparing.is_way(railway, ends, taken)
   claim terminates
   claim @source.keep_to(ends, result) and trains_in(result) == taken.size
   claim rules.trains_taken(result) == numbers_of(taken) and @source.are_rides_of(taken, result)
-  claim rules.time_on_foot(result) == sparing.walked(on_foot, ends.from, taken, ends.to)
+  claim rules.time_on_foot(result) == sparing.walked(railway, ends.from, taken, ends.to)
 
   proof @source.run_has_names(taken[0])
-  var legs = List<Leg>(), station = ends.from, time = on_foot.sets_out(ends.from, taken[0])
+  var legs = List<Leg>(), station = ends.from, time = railway.sets_out(ends.from, taken[0])
   spec start = Ends { ..ends, departs: time }
   legs.reserve(taken.size)
   for done, aboard in taken {
     invariant @source.lead_to(legs, start, station, time) and trains_in(legs) == done
     invariant rules.trains_taken(legs) == numbers_of(taken[..done])
     invariant @source.are_rides_of(taken[..done], legs)
-    invariant rules.time_on_foot(legs) == sparing.walked(on_foot, ends.from, taken[..done], station)
+    invariant rules.time_on_foot(legs) == sparing.walked(railway, ends.from, taken[..done], station)
     invariant if done == 0 {
       legs.is_empty() and station == start.from and time == start.departs
     } else {
@@ -167,20 +167,20 @@ fn Timetable.join_rides(self, on_foot: Walking, ends: Ends, taken: [Trip]) -> Li
     }
 
     proof @source.run_has_names(aboard)
-    @add_walks(edit legs, on_foot.footpaths, station, aboard.from, time, proof_only(start))
+    @add_walks(edit legs, railway.footpaths, station, aboard.from, time, proof_only(start))
     spec walked = legs
     legs.push(@train_leg(aboard))
     proof @source.train_is_added(
       walked,
       start,
-      time + on_foot.footpaths.distance(station, aboard.from),
+      time + railway.footpaths.distance(station, aboard.from),
       aboard,
       legs[walked.size],
     )
     (station, time) = (aboard.to, aboard.arrives)
   }
 
-  @add_walks(edit legs, on_foot.footpaths, station, ends.to, time, proof_only(start))
+  @add_walks(edit legs, railway.footpaths, station, ends.to, time, proof_only(start))
   legs
 }
 
@@ -195,7 +195,7 @@ fn Timetable.add_walks(
 ) {
   from self
   spec arrives = departs + paths.distance(start, end)
-  proved require identical(paths, @source.walking.footpaths), arrives < too_far
+  proved require identical(paths, @source.railway.footpaths), arrives < too_far
   proved require @source.lead_to(legs, ends, start, departs)
   claim terminates
   claim @source.lead_to(legs, ends, end, arrives) and trains_in(legs) == trains_in(old legs)

@@ -1,4 +1,4 @@
-import /test/support/samples { Railway, network_of, stations, tangle, train }
+import /test/support/samples { Sample, network_of, stations, tangle, train }
 
 test "a station's departures are latest first, and leave out trains that end there" {
   network = network_of(stations("AB"), [
@@ -36,7 +36,7 @@ test "every call has its own arrival, departure and connections" (seed: u64) {
 }
 
 // Compares the hops from a slot with the rest of a train's calls.
-fn follow(network: Network<u16>, railway: Railway, first: SlotId, number: Int, boarded: Int) {
+fn follow(network: Network<u16>, railway: Sample, first: SlotId, number: Int, boarded: Int) {
   called = railway.trains[number].calls
   var id = first
   for at in boarded + 1..called.size {

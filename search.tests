@@ -1,9 +1,9 @@
 import /test/models/model { Outcome, outcome }
-import /test/support/samples { Railway, network_of, stations, tangle, train }
+import /test/support/samples { Sample, network_of, stations, tangle, train }
 import ./timetable { Call, Train }
 
 // Searches the whole day from the first station as one window.
-fn outcomes(railway: Railway, destination: Int) -> List<Outcome> {
+fn outcomes(railway: Sample, destination: Int) -> List<Outcome> {
   network = network_of(railway.stations, railway.trains)
   window = search_window(network, 0, departures_from(network, 0))
   window.rounds.reversed().filter_map(round => {
@@ -21,12 +21,12 @@ test "a change needs the transfer time, and not a second more" {
     train("next", [("B", 161), ("C", 202)]),
   ]
 
-  expect outcomes(Railway { stations: stations("ABC", 60), trains }, 2) == [outcome(0, 201, 1)]
+  expect outcomes(Sample { stations: stations("ABC", 60), trains }, 2) == [outcome(0, 201, 1)]
 }
 
 test "staying aboard needs no transfer time" {
   trains = [train("through", [("A", 0), ("B", 10), ("C", 20)])]
-  expect outcomes(Railway { stations: stations("ABC", 60), trains }, 2) == [outcome(0, 20, 0)]
+  expect outcomes(Sample { stations: stations("ABC", 60), trains }, 2) == [outcome(0, 20, 0)]
 }
 
 test "a slow direct train is kept, though a later journey with a change arrives first" {
@@ -36,13 +36,13 @@ test "a slow direct train is kept, though a later journey with a change arrives 
     train("second", [("B", 30), ("C", 40)]),
   ]
 
-  expect outcomes(Railway { stations: stations("ABC"), trains }, 2)
+  expect outcomes(Sample { stations: stations("ABC"), trains }, 2)
     == [outcome(0, 100, 0), outcome(10, 40, 1)]
 }
 
 test "an overtaken train is dropped" {
   trains = [train("slow", [("A", 0), ("B", 50)]), train("fast", [("A", 10), ("B", 50)])]
-  expect outcomes(Railway { stations: stations("AB"), trains }, 1) == [outcome(10, 50, 0)]
+  expect outcomes(Sample { stations: stations("AB"), trains }, 1) == [outcome(10, 50, 0)]
 }
 
 test "an arrival is remembered for all earlier departures, even if it gains only a second" {
@@ -57,15 +57,15 @@ test "an arrival is remembered for all earlier departures, even if it gains only
     train("last onward", [("B", 30), ("C", 40)]),
   ]
 
-  expect outcomes(Railway { stations: stations("ABC"), trains }, 2)
+  expect outcomes(Sample { stations: stations("ABC"), trains }, 2)
     == [outcome(20, 40, 1), outcome(20, 41, 0)]
 }
 
 test "the largest times don't overflow" {
   last = 1_000_000_000
   trains = [train("in", [("A", 0), ("B", last)]), train("out", [("B", last), ("C", last)])]
-  expect outcomes(Railway { stations: stations("ABC", 0), trains }, 2) == [outcome(0, last, 1)]
-  expect outcomes(Railway { stations: stations("ABC", last), trains }, 2).is_empty()
+  expect outcomes(Sample { stations: stations("ABC", 0), trains }, 2) == [outcome(0, last, 1)]
+  expect outcomes(Sample { stations: stations("ABC", last), trains }, 2).is_empty()
 }
 
 test "a search of one window finds what trying every journey finds" (seed: u64) {

@@ -9,7 +9,7 @@ part proofs/sparing
 import ./calls { Calls }
 import ./footpaths { too_far }
 import ./timetable { Time }
-import ./walking { Trip, Walking }
+import ./walking { Trip, Railway }
 
 // Where and when a whole journey starts and ends.
 pub data Ends { from: u32, departs: Time, to: u32, arrives: Time }
@@ -28,7 +28,7 @@ type OnFoot = Int where 0 <= it <= 1 << 62
 // Returns rides on the same trains, with the least time on foot. If none need less than those that
 // it's given, it returns those, unless they may double back.
 pub fn least_walking(
-  railway: Walking,
+  railway: Railway,
   ends: Ends,
   take rides: List<Trip>,
   may_double_back: Bool,
@@ -80,7 +80,7 @@ pub fn least_walking(
   spared
 }
 
-fn time_on_foot(railway: Walking, ends: Ends, rides: [Trip]) -> OnFoot {
+fn time_on_foot(railway: Railway, ends: Ends, rides: [Trip]) -> OnFoot {
   proved require is_way(railway, ends, rides), rides.size <= 1 << 32
   claim result == walked(railway, ends.from, rides, ends.to) and result < 1 << 62
 
@@ -97,7 +97,7 @@ fn time_on_foot(railway: Walking, ends: Ends, rides: [Trip]) -> OnFoot {
 }
 
 // Nobody boards a ride's train before the journey starts, or before the previous train does.
-fn earliest_boarding(railway: Walking, ends: Ends, rides: [Trip], at: Int) -> Time {
+fn earliest_boarding(railway: Railway, ends: Ends, rides: [Trip], at: Int) -> Time {
   proved require railway.is_valid(), is_way(railway, ends, rides), 0 <= at < rides.size
   claim result == earliest_for(railway, ends, trains_of(rides), at)
 
@@ -110,7 +110,7 @@ fn earliest_boarding(railway: Walking, ends: Ends, rides: [Trip], at: Int) -> Ti
 // left to walk. They're by station, and then in the train's order, so a station's first has the
 // least walking left.
 fn goals_of(
-  railway: Walking,
+  railway: Railway,
   train: u32,
   earliest: Time,
   later: [Goal],
@@ -166,7 +166,7 @@ fn goals_of(
 
 // Replaces the exit, if getting off at this call leaves less walking. Trying every goal would be
 // slow between long trains, and trying every neighbor would be slow in a large group.
-fn try_call(railway: Walking, edit exit: Exit, off: Int, later: [Goal]) {
+fn try_call(railway: Railway, edit exit: Exit, off: Int, later: [Goal]) {
   proved require railway.is_valid(), 0 <= off < railway.calls.times.size, are_in_order(later)
   claim improves(railway, exit, old exit, off, later)
   claim is_unbeaten(railway, exit.on_foot, off, later)
@@ -190,7 +190,7 @@ fn try_call(railway: Walking, edit exit: Exit, off: Int, later: [Goal]) {
 }
 
 // Tries the first of a station's goals that can be reached in time.
-fn try_station(railway: Walking, edit exit: Exit, off: Int, later: [Goal], station: u32) {
+fn try_station(railway: Railway, edit exit: Exit, off: Int, later: [Goal], station: u32) {
   proved require railway.is_valid(), 0 <= off < railway.calls.times.size, are_in_order(later)
   claim improves(railway, exit, old exit, off, later)
   claim every goal in later {
@@ -204,7 +204,7 @@ fn try_station(railway: Walking, edit exit: Exit, off: Int, later: [Goal], stati
   if later.get(next)?.station == station { try_goal(railway, edit exit, off, later, next) }
 }
 
-fn try_goal(railway: Walking, edit exit: Exit, off: Int, later: [Goal], next: Int) {
+fn try_goal(railway: Railway, edit exit: Exit, off: Int, later: [Goal], next: Int) {
   proved require railway.is_valid(), 0 <= off < railway.calls.times.size, 0 <= next < later.size
   claim improves(railway, exit, old exit, off, later)
   claim needs_at_least(railway, exit.on_foot, off, later[next])
@@ -217,7 +217,7 @@ fn try_goal(railway: Walking, edit exit: Exit, off: Int, later: [Goal], next: In
 
 // Returns which of the first train's goals gives the least time on foot, if any gives less than
 // `limit`.
-fn best_start(railway: Walking, ends: Ends, goals: [Goal], limit: OnFoot) -> Int? {
+fn best_start(railway: Railway, ends: Ends, goals: [Goal], limit: OnFoot) -> Int? {
   proved require railway.is_valid(), every goal in goals { is_at_call(railway, goal) }
   claim if result is some(at) {
     goals.get(at) is some(goal)
@@ -249,7 +249,7 @@ fn best_start(railway: Walking, ends: Ends, goals: [Goal], limit: OnFoot) -> Int
 
 // Returns the rides from one of the first train's goals to the destination.
 fn follow(
-  railway: Walking,
+  railway: Railway,
   goals: [List<Goal>],
   first: Int,
   given: ProofOnly<(Ends, List<u32>, OnFoot)>,
@@ -288,7 +288,7 @@ fn follow(
 
 // Returns an exit at the first station on the way to the goal's own, where the passenger can board
 // the next train further along its run, and walk no more.
-fn first_junction(railway: Walking, goal: Goal, later: [Goal]) -> Exit? {
+fn first_junction(railway: Railway, goal: Goal, later: [Goal]) -> Exit? {
   proved require railway.is_valid(),
     is_goal(railway, railway.calls.times.get(goal.on)?.train else 0, goal, later)
   proved require are_in_order(later)

@@ -1,5 +1,5 @@
 import /test/models/model { outcome }
-import /test/support/samples { Railway, network_of, stations, tangle, train }
+import /test/support/samples { Sample, network_of, stations, tangle, train }
 
 // Searches from the first station, with a window for each departure time.
 fn windows_of(network: Network<u16>) -> List<Window<u16>> {
@@ -15,7 +15,7 @@ fn listed_at(listing: Listing<u16>, station: Size) -> List<model.Outcome> {
 
 // Makes a railway with just these journeys from A to Z, each on its own line, and stitches them.
 fn stitched(journeys: [model.Outcome]) -> List<model.Outcome> {
-  var railway = Railway { stations: stations("AZ"), trains: [] }
+  var railway = Sample { stations: stations("AZ"), trains: [] }
   for journey in journeys {
     var at = Text("A")
     for _ in 0..journey.changes {

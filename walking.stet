@@ -12,14 +12,14 @@ import ./footpaths { Footpaths }
 import ./groups
 import ./timetable { Seconds, Time }
 
-// The calls are the trains' own.
-pub data Walking { calls: Calls, transfer_times: List<Seconds>, footpaths: Footpaths }
+// The caller's timetable, by the numbers of its stations. The calls are just the trains' own.
+pub data Railway { calls: Calls, transfer_times: List<Seconds>, footpaths: Footpaths }
 
 // A passenger's way from one station to another by one train.
 pub data Trip { train: u32, from: u32, departs: Time, to: u32, arrives: Time }
 
 // Returns when someone who gets off at a call can be at a station.
-pub fn Walking.arrival_at(self, call: Int, station: u32) -> Time? {
+pub fn Railway.arrival_at(self, call: Int, station: u32) -> Time? {
   proved require @is_valid(), 0 <= call < @calls.times.size
   claim result == Time.of(@arrives_at(call, station))
 
@@ -28,7 +28,7 @@ pub fn Walking.arrival_at(self, call: Int, station: u32) -> Time? {
 }
 
 // Returns when someone has to leave a station, to board at a call.
-pub fn Walking.departure_from(self, call: Int, station: u32) -> Time? {
+pub fn Railway.departure_from(self, call: Int, station: u32) -> Time? {
   proved require @is_valid(), 0 <= call < @calls.times.size
   claim result == Time.of(@departs_from(call, station))
 
@@ -39,7 +39,7 @@ pub fn Walking.departure_from(self, call: Int, station: u32) -> Time? {
 }
 
 // The same, for a ride that's known to be within reach of the station.
-pub fn Walking.sets_out(self, station: u32, ride: Trip) -> Time {
+pub fn Railway.sets_out(self, station: u32, ride: Trip) -> Time {
   proved require ride.from < @transfer_times.size, ride.departs >= @lead(station, ride.from)
   claim result == ride.departs - @lead(station, ride.from)
 
@@ -51,7 +51,7 @@ pub fn Walking.sets_out(self, station: u32, ride: Trip) -> Time {
 data Stop { station: u32, times: Times, call: u32 }
 
 // Returns the trains' calls, with those that walking adds.
-pub fn Walking.calls_to_search(self) -> Calls {
+pub fn Railway.calls_to_search(self) -> Calls {
   proved require @is_valid()
   claim @is_searched_by(result)
 
@@ -78,7 +78,7 @@ pub fn Walking.calls_to_search(self) -> Calls {
 
 // Setting down comes before the train's own call, and picking up comes after it. So nobody can get
 // from one of these to another without riding the train.
-fn Walking.add_stops(self, edit stops: List<Stop>, call: u32) {
+fn Railway.add_stops(self, edit stops: List<Stop>, call: u32) {
   spec first = old stops.size
   proved require @is_valid(), call < @calls.times.size
   claim first <= stops.size and stops[..first] == old stops and @stand_for(stops, first, call)
@@ -111,7 +111,7 @@ fn Walking.add_stops(self, edit stops: List<Stop>, call: u32) {
 
 // Returns the part of a trip that's spent on the train, and whether there was a choice of parts. If
 // so it's the longest, which may not be the one that the search took.
-pub fn Walking.part_aboard(self, trip: Trip) -> (Trip, Bool) {
+pub fn Railway.part_aboard(self, trip: Trip) -> (Trip, Bool) {
   proved require @is_valid(), @serves(trip)
   claim terminates
   claim runs(@calls, result.0) and @is_part_of(result.0, trip)
@@ -154,7 +154,7 @@ pub fn Walking.part_aboard(self, trip: Trip) -> (Trip, Bool) {
 }
 
 // Returns the trip from one of a train's calls to another.
-pub fn Walking.ride(self, on: Int, off: Int) -> Trip {
+pub fn Railway.ride(self, on: Int, off: Int) -> Trip {
   proved require 0 <= on < @calls.times.size, is_ride(@calls, @calls.times[on].train, on, off)
   proved require @calls.times[on].departs >= 0, @calls.times[off].arrives >= 0
   claim runs_between(@calls, result, on, off) and runs(@calls, result)

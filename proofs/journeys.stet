@@ -1,12 +1,13 @@
 // Ties what's proved of slots and rounds to the caller's own stations, trains and walks.
 part of journeys
 
-// What a Timetable was built from, its trains' own calls, and the calls that are searched.
+// What a Timetable was built from, the same by its stations' numbers, and the calls that are
+// searched.
 spec data Source {
   stations: List<Station>,
   trains: List<Train>,
   walks: List<Walk>,
-  walking: Walking,
+  railway: Railway,
   searched: Calls,
 }
 
@@ -16,11 +17,11 @@ spec fn Source.is_valid(self) -> Bool {
   timetable.makes_sense(@stations, @trains)
     and @stations.size <= timetable.size_limit
     and @trains.size <= timetable.size_limit
-    and @walking.is_valid()
-    and @walking.transfer_times == @stations.map(station => station.transfer_time)
-    and @walking.calls.are_copied_from(@trains, timetable.names_of(@stations))
-    and timetable.are_links_of(@walking.footpaths.links, @walks, timetable.names_of(@stations))
-    and @walking.is_searched_by(@searched)
+    and @railway.is_valid()
+    and @railway.transfer_times == @stations.map(station => station.transfer_time)
+    and @railway.calls.are_copied_from(@trains, timetable.names_of(@stations))
+    and timetable.are_links_of(@railway.footpaths.links, @walks, timetable.names_of(@stations))
+    and @railway.is_searched_by(@searched)
 }
 
 spec fn Source.is_laid_out_in<N: Width>(self, network: Network<N>) -> Bool {
@@ -44,7 +45,7 @@ proof fn Source.rides_agree<N: Width>(self, network: Network<N>, start: Int, end
   prove network.by_call[after - 1].onward == N.no_slot
 }
 
-spec fn Source.distance(self, from: u32, to: u32) -> Int { @walking.footpaths.distance(from, to) }
+spec fn Source.distance(self, from: u32, to: u32) -> Int { @railway.footpaths.distance(from, to) }
 
 // A journey is only listed if it takes less than this.
 spec fn Source.time_to_beat(self, origin: u32, destination: u32) -> Int {
@@ -66,7 +67,7 @@ proof fn Source.walk_is_footpath(self, from: u32, to: u32, time: Int) {
   decreases max(time, 0)
   claim can_walk(@walks, @name(from), @name(to), time) == (@distance(from, to) <= time)
 
-  paths = @walking.footpaths
+  paths = @railway.footpaths
   prove every at, walk in @walks {
     if walk.from == @name(from)
         and 0 < walk.time <= time

@@ -35,7 +35,7 @@ spec fn Source.misses(self, trip: Trip, call: Int) -> Bool {
         and walking.runs(@searched, other)
         and @searched.stations.get(call) == other.to {
       (@searched.times.get(call)?.departs else calls.no_time)
-        < other.arrives + @walking.transfer_time(other.to)
+        < other.arrives + @railway.transfer_time(other.to)
     }
   }
 }
@@ -87,7 +87,7 @@ proof fn Source.call_is_missed<N: Width>(
   claim @misses(trips[at], call)
 
   station = @searched.stations[call]
-  deadline = network.times[call].departs - @walking.transfer_time(station)
+  deadline = network.times[call].departs - @railway.transfer_time(station)
   prove every slot in 0..network.slots_at(listing.origin) {
     every end in 0..network.by_call.size {
       if network.time_at(listing.origin, slot) >= departs
@@ -186,61 +186,61 @@ proof fn Source.step_boards_late<N: Width>(
 // If the second trip has just one ride, that passes no more than the search did.
 proof fn Source.late_part_is_direct(self, first: Trip, second: Trip, outward: Trip, back: Trip) {
   require @is_valid(), @boards_late(first, second)
-  require walking.runs(@walking.calls, outward), @walking.is_part_of(outward, first)
-  require @walking.is_only_part(back, second)
-  claim not @walking.doubles_back(outward, back)
+  require walking.runs(@railway.calls, outward), @railway.is_part_of(outward, first)
+  require @railway.is_only_part(back, second)
+  claim not @railway.doubles_back(outward, back)
 
-  own = @walking.calls
+  own = @railway.calls
   prove every off in 0..own.times.size {
     every on in 0..own.times.size {
       if walking.passes(own, outward, off) and walking.passes(own, back, on) {
-        not @walking.can_connect(off, on)
+        not @railway.can_connect(off, on)
       }
     }
   } by {
-    if @walking.can_connect(off, on) {
+    if @railway.can_connect(off, on) {
       (start, _) = walking.calls_of(own, outward)
       shorter = Trip { ..first, to: own.stations[off], arrives: own.times[off].arrives }
-      prove @walking.serves_between(shorter, start, off)
-      prove walking.runs(@searched, shorter) and @walking.must_pass(second, on)
+      prove @railway.serves_between(shorter, start, off)
+      prove walking.runs(@searched, shorter) and @railway.must_pass(second, on)
       @passed_call_is_missed(first, second, on, shorter)
     }
   }
 }
 
 proof fn Source.passed_call_is_missed(self, first: Trip, second: Trip, on: Int, other: Trip) {
-  spec own = @walking.calls
+  spec own = @railway.calls
 
   require @is_valid(),
     @boards_late(first, second),
     0 <= on < own.times.size,
-    @walking.must_pass(second, on)
+    @railway.must_pass(second, on)
   require starts_alike(other, first), walking.runs(@searched, other), other.to == own.stations[on]
 
-  claim own.times[on].departs < other.arrives + @walking.transfer_time(other.to)
+  claim own.times[on].departs < other.arrives + @railway.transfer_time(other.to)
 
   prove every start in 0..@searched.times.size {
     every end in 0..@searched.times.size {
       if walking.runs_between(@searched, second, start, end)
           and every call in start + 1..end { @misses(first, call) } {
-        own.times[on].departs < other.arrives + @walking.transfer_time(other.to)
+        own.times[on].departs < other.arrives + @railway.transfer_time(other.to)
       }
     }
   } by {
-    prove @walking.has_calls_passed(@searched, second, start, end)
+    prove @railway.has_calls_passed(@searched, second, start, end)
   }
 }
 
 proof fn Source.late_parts_are_direct(self, trips: [Trip], parts: [Trip]) {
   require @is_valid(), @board_late(trips), parts.size == trips.size
   require every at, aboard in parts {
-    walking.runs(@walking.calls, aboard) and @walking.is_part_of(aboard, trips[at])
+    walking.runs(@railway.calls, aboard) and @railway.is_part_of(aboard, trips[at])
   }
 
-  require every at in 1..parts.size { @walking.is_only_part(parts[at], trips[at]) }
-  claim @walking.never_double_back(parts)
+  require every at in 1..parts.size { @railway.is_only_part(parts[at], trips[at]) }
+  claim @railway.never_double_back(parts)
 
-  prove every at in 1..parts.size { not @walking.doubles_back(parts[at - 1], parts[at]) } by {
+  prove every at in 1..parts.size { not @railway.doubles_back(parts[at - 1], parts[at]) } by {
     @late_part_is_direct(trips[at - 1], trips[at], parts[at - 1], parts[at])
   }
 }
@@ -252,8 +252,8 @@ spec fn Source.are_rides_of(self, taken: [Trip], legs: [Leg]) -> Bool {
 }
 
 proof fn Source.direct_rides_are_direct(self, taken: [Trip], legs: [Leg]) {
-  require @is_valid(), @are_rides_of(taken, legs), @walking.never_double_back(taken)
-  require every ride in taken { walking.runs(@walking.calls, ride) }
+  require @is_valid(), @are_rides_of(taken, legs), @railway.never_double_back(taken)
+  require every ride in taken { walking.runs(@railway.calls, ride) }
   claim @never_doubles_back(legs)
 
   aboard = rules.by_train(legs)
@@ -265,12 +265,12 @@ proof fn Source.direct_rides_are_direct(self, taken: [Trip], legs: [Leg]) {
 }
 
 proof fn Source.change_is_direct(self, first: Trip, second: Trip, outward: Leg, back: Leg) {
-  require @is_valid(), not @walking.doubles_back(first, second)
-  require walking.runs(@walking.calls, first), @is_leg_of(first, outward)
-  require walking.runs(@walking.calls, second), @is_leg_of(second, back)
+  require @is_valid(), not @railway.doubles_back(first, second)
+  require walking.runs(@railway.calls, first), @is_leg_of(first, outward)
+  require walking.runs(@railway.calls, second), @is_leg_of(second, back)
   claim not rules.doubles_back(@stations, @trains, outward, back)
 
-  starts = @walking.calls.train_starts
+  starts = @railway.calls.train_starts
   prove every off, left in @trains[first.train].calls {
     every on, boarded in @trains[second.train].calls {
       if rules.stays_aboard(@trains[first.train], outward, off)
@@ -281,15 +281,15 @@ proof fn Source.change_is_direct(self, first: Trip, second: Trip, outward: Leg, 
   } by {
     @call_is_passed(first, outward, off)
     @call_is_passed(second, back, on)
-    prove not @walking.can_connect(starts[first.train] + off, starts[second.train] + on)
+    prove not @railway.can_connect(starts[first.train] + off, starts[second.train] + on)
   }
 }
 
 proof fn Source.call_is_passed(self, ride: Trip, leg: Leg, at: Int) {
-  require @is_valid(), walking.runs(@walking.calls, ride), @is_leg_of(ride, leg)
+  require @is_valid(), walking.runs(@railway.calls, ride), @is_leg_of(ride, leg)
   require rules.stays_aboard(@trains[ride.train], leg, at)
 
-  spec own = @walking.calls
+  spec own = @railway.calls
   spec start = own.train_starts[ride.train]
   claim 0 < at < @trains[ride.train].calls.size - 1 and walking.passes(own, ride, start + at)
 

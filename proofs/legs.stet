@@ -58,7 +58,7 @@ spec fn Source.are_trips(self, trips: [Trip]) -> Bool {
     and (every trip in trips { @has_names(trip) and walking.runs(@searched, trip) })
     and every at in 1..trips.size {
       trips[at].from == trips[at - 1].to
-        and trips[at].departs - trips[at - 1].arrives >= @walking.transfer_time(trips[at].from)
+        and trips[at].departs - trips[at - 1].arrives >= @railway.transfer_time(trips[at].from)
     }
 }
 
@@ -100,7 +100,7 @@ proof fn Source.rides_are_trips<N: Width>(
   }
 
   prove every at in 1..trips.size {
-    trips[at].departs - trips[at - 1].arrives >= @walking.transfer_time(trips[at].from)
+    trips[at].departs - trips[at - 1].arrives >= @railway.transfer_time(trips[at].from)
   } by {
     tracing.step_has_times(listing, steps[at])
     prove own[at] == tracing.ride_of(listing, steps[at])
@@ -148,27 +148,27 @@ spec fn Source.are_legs_of(self, trips: [Trip], legs: [Leg]) -> Bool {
 proof fn Source.parts_are_way(self, ends: Ends, trips: [Trip], parts: [Trip]) {
   require @is_valid(), @are_trips(trips), ends == ends_of(trips), parts.size == trips.size
   require every at, aboard in parts {
-    walking.runs(@walking.calls, aboard) and @walking.is_part_of(aboard, trips[at])
+    walking.runs(@railway.calls, aboard) and @railway.is_part_of(aboard, trips[at])
   }
 
-  claim sparing.is_way(@walking, ends, parts)
+  claim sparing.is_way(@railway, ends, parts)
 
   // The search may have changed trains at a third station, but the direct way takes no longer.
   prove every at in 1..parts.size {
     parts[at - 1].arrives + @distance(parts[at - 1].to, parts[at].from)
-      <= sparing.deadline_of(@walking, parts[at])
+      <= sparing.deadline_of(@railway, parts[at])
   } by {
-    @walking.footpaths.detour_is_no_shortcut(parts[at - 1].to, trips[at].from, parts[at].from)
+    @railway.footpaths.detour_is_no_shortcut(parts[at - 1].to, trips[at].from, parts[at].from)
   }
 }
 
 proof fn Source.run_has_names(self, trip: Trip) {
-  require @is_valid(), walking.runs(@walking.calls, trip)
+  require @is_valid(), walking.runs(@railway.calls, trip)
   claim @has_names(trip)
 }
 
 proof fn Source.trip_is_run(self, trip: Trip, leg: Leg) {
-  require @is_valid(), walking.runs(@walking.calls, trip), @is_leg_of(trip, leg)
+  require @is_valid(), walking.runs(@railway.calls, trip), @is_leg_of(trip, leg)
   claim rules.is_run(@trains, leg)
 }
 
@@ -176,7 +176,7 @@ proof fn Source.trip_is_run(self, trip: Trip, leg: Leg) {
 proof fn Source.trips_are_legs(self, trips: [Trip], legs: [Leg]) {
   require @is_valid(),
     @walks.is_empty(),
-    @searched == @walking.calls,
+    @searched == @railway.calls,
     @are_trips(trips),
     legs.size == trips.size
   require @board_late(trips), every at, leg in legs { @is_leg_of(trips[at], leg) }
@@ -201,17 +201,17 @@ spec fn Source.lead_to(self, legs: [Leg], ends: Ends, station: u32, time: Int) -
 }
 
 proof fn Source.walk_is_added(self, legs: [Leg], ends: Ends, time: Int, link: Link, leg: Leg) {
-  require @is_valid(), @lead_to(legs, ends, link.from, time), @walking.footpaths.links.has(link)
+  require @is_valid(), @lead_to(legs, ends, link.from, time), @railway.footpaths.links.has(link)
   require leg.is_walk(), leg.from == @name(link.from), leg.to == @name(link.to)
   require leg.departs == time, leg.arrives == time + link.time
   claim @lead_to(legs + [leg], ends, link.to, leg.arrives)
 }
 
 proof fn Source.train_is_added(self, legs: [Leg], ends: Ends, time: Int, aboard: Trip, leg: Leg) {
-  spec ready = time + @walking.transfer_time(aboard.from)
+  spec ready = time + @railway.transfer_time(aboard.from)
 
   require @is_valid(), @lead_to(legs, ends, aboard.from, time)
-  require walking.runs(@walking.calls, aboard), @is_leg_of(aboard, leg)
+  require walking.runs(@railway.calls, aboard), @is_leg_of(aboard, leg)
   require if legs.is_empty() {
     aboard.departs == time
   } else {

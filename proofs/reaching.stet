@@ -143,9 +143,9 @@ proof fn Source.run_is_trip(self, leg: Leg) {
   require @is_valid(), rules.is_run(@trains, leg)
 
   spec trip = @trip_of_leg(leg)
-  claim walking.runs(@walking.calls, trip) and @has_names(trip) and @is_leg_of(trip, leg)
+  claim walking.runs(@railway.calls, trip) and @has_names(trip) and @is_leg_of(trip, leg)
 
-  all = @walking.calls
+  all = @railway.calls
   own = @trains[leg.train_index].calls
   on = own.find_where(call => call.station == leg.from and call.departs == leg.departs) else 0
   off = own.find_last_where(call => call.station == leg.to and call.arrives == leg.arrives) else 0
@@ -157,11 +157,11 @@ proof fn Source.run_is_trip(self, leg: Leg) {
 
 // A ride is searched with any walk to it and from it.
 proof fn Source.whole_trip_is_searched(self, aboard: Trip, trip: Trip) {
-  require @is_valid(), walking.runs(@walking.calls, aboard), @walking.is_part_of(aboard, trip)
+  require @is_valid(), walking.runs(@railway.calls, aboard), @railway.is_part_of(aboard, trip)
   claim walking.runs(@searched, trip)
 
-  (on, off) = walking.calls_of(@walking.calls, aboard)
-  prove @walking.serves_between(trip, on, off)
+  (on, off) = walking.calls_of(@railway.calls, aboard)
+  prove @railway.serves_between(trip, on, off)
 }
 
 // The search's model can follow a passenger who takes this many trains, and is then at the station
@@ -191,7 +191,7 @@ proof fn Source.train_is_followed<N: Width>(
   station: u32,
   time: Int,
 ) {
-  require @is_valid(), @has_day(listing), walking.runs(@walking.calls, aboard), trains >= 0
+  require @is_valid(), @has_day(listing), walking.runs(@railway.calls, aboard), trains >= 0
   require aboard.from < @stations.size,
     aboard.arrives + @distance(aboard.to, station) <= time < too_far
   require (trains == 0 and aboard.from == listing.origin and departs == aboard.departs)
@@ -209,7 +209,7 @@ proof fn Source.train_is_followed<N: Width>(
     trip = Trip {
       ..onward,
       from: listing.origin,
-      departs: aboard.departs - @walking.lead(listing.origin, aboard.from),
+      departs: aboard.departs - @railway.lead(listing.origin, aboard.from),
     }
 
     @first_trip_is_reached(listing, departs, trip, time)

@@ -20,9 +20,9 @@ spec fn Source.rides_in(self, legs: [Leg]) -> [Trip] {
 
 proof fn Source.least_rides_walk_least(self, ends: Ends, taken: [Trip], legs: [Leg]) {
   require @is_valid(), ends.from < @stations.size, ends.to < @stations.size
-  require taken.size > 0, sparing.is_least(@walking, ends, taken), @keep_to(ends, legs)
+  require taken.size > 0, sparing.is_least(@railway, ends, taken), @keep_to(ends, legs)
   require rules.trains_taken(legs) == numbers_of(taken)
-  require rules.time_on_foot(legs) == sparing.walked(@walking, ends.from, taken, ends.to)
+  require rules.time_on_foot(legs) == sparing.walked(@railway, ends.from, taken, ends.to)
   claim @walks_least(ends.from, ends.to, legs)
 
   prove every other: List<Leg> {
@@ -52,9 +52,9 @@ proof fn Source.legs_are_rides(self, ends: Ends, legs: [Leg], station: u32, time
   require last.arrives + onward <= time
   decreases legs.size
 
-  claim sparing.lead_to(@walking, ends, taken, station, time)
+  claim sparing.lead_to(@railway, ends, taken, station, time)
   claim numbers_of(taken) == rules.trains_taken(legs)
-  claim sparing.walked(@walking, ends.from, taken, station) <= rules.time_on_foot(legs) + onward
+  claim sparing.walked(@railway, ends.from, taken, station) <= rules.time_on_foot(legs) + onward
 
   before = legs[..legs.size - 1]
   prove legs == before + [last]
@@ -65,9 +65,9 @@ proof fn Source.legs_are_rides(self, ends: Ends, legs: [Leg], station: u32, time
   } else {
     @run_is_trip(last)
     aboard = @trip_of_leg(last)
-    deadline = sparing.deadline_of(@walking, aboard)
+    deadline = sparing.deadline_of(@railway, aboard)
     if before.size > 0 { @legs_are_rides(ends, before, aboard.from, deadline) }
-    prove sparing.lead_to(@walking, ends, @rides_in(before), aboard.from, deadline)
+    prove sparing.lead_to(@railway, ends, @rides_in(before), aboard.from, deadline)
   }
 }
 

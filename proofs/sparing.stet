@@ -5,13 +5,13 @@ pub spec fn trains_of(rides: [Trip]) -> [u32] { rides.map(ride => ride.train) }
 
 // Someone who sets out no earlier than the journey does can board their first train at the station,
 // if it needs those who change to be there by this time.
-pub spec fn can_start(railway: Walking, ends: Ends, station: u32, time: Int) -> Bool {
+pub spec fn can_start(railway: Railway, ends: Ends, station: u32, time: Int) -> Bool {
   ends.departs + railway.lead(ends.from, station) <= time + railway.transfer_time(station)
 }
 
 // After this many of the rides, a passenger can be at the station by this time.
 pub spec fn is_in_time(
-  railway: Walking,
+  railway: Railway,
   ends: Ends,
   rides: [Trip],
   count: Int,
@@ -23,24 +23,24 @@ pub spec fn is_in_time(
 }
 
 // A passenger can catch each of the rides, and then be at the station by this time.
-pub spec fn lead_to(railway: Walking, ends: Ends, rides: [Trip], station: u32, time: Int) -> Bool {
+pub spec fn lead_to(railway: Railway, ends: Ends, rides: [Trip], station: u32, time: Int) -> Bool {
   is_in_time(railway, ends, rides, rides.size, station, time) and every at, ride in rides {
     walking.runs(railway.calls, ride)
       and is_in_time(railway, ends, rides, at, ride.from, deadline_of(railway, ride))
   }
 }
 
-pub spec fn deadline_of(railway: Walking, ride: Trip) -> Int {
+pub spec fn deadline_of(railway: Railway, ride: Trip) -> Int {
   ride.departs - railway.transfer_time(ride.from)
 }
 
 // The rides make the journey, leaving no earlier and arriving no later.
-pub spec fn is_way(railway: Walking, ends: Ends, rides: [Trip]) -> Bool {
+pub spec fn is_way(railway: Railway, ends: Ends, rides: [Trip]) -> Bool {
   rides.size > 0 and lead_to(railway, ends, rides, ends.to, ends.arrives)
 }
 
 // The time on foot from one station to another by these rides.
-pub spec fn walked(railway: Walking, from: u32, rides: [Trip], to: u32) -> Int {
+pub spec fn walked(railway: Railway, from: u32, rides: [Trip], to: u32) -> Int {
   claim result >= 0
 
   last = rides.last() else return railway.footpaths.distance(from, to)
@@ -48,7 +48,7 @@ pub spec fn walked(railway: Walking, from: u32, rides: [Trip], to: u32) -> Int {
     + railway.footpaths.distance(last.to, to)
 }
 
-pub spec fn is_least(railway: Walking, ends: Ends, rides: [Trip]) -> Bool {
+pub spec fn is_least(railway: Railway, ends: Ends, rides: [Trip]) -> Bool {
   opaque
 
   every other: List<Trip> {
@@ -59,51 +59,51 @@ pub spec fn is_least(railway: Walking, ends: Ends, rides: [Trip]) -> Bool {
 }
 
 // Someone who gets off at the call is in time for the goal.
-spec fn reaches(railway: Walking, off: Int, goal: Goal) -> Bool {
+spec fn reaches(railway: Railway, off: Int, goal: Goal) -> Bool {
   0 <= railway.arrives_at(off, goal.station) <= min(goal.deadline, too_far - 1)
 }
 
 // The time on foot that's left, for someone who gets off at the call and makes for the goal.
-spec fn left_from(railway: Walking, off: Int, goal: Goal) -> Int {
+spec fn left_from(railway: Railway, off: Int, goal: Goal) -> Int {
   railway.footpaths.distance(railway.calls.stations.get(off) else 0, goal.station)
     + goal.exit.on_foot
 }
 
-spec fn needs_at_least(railway: Walking, on_foot: Int, off: Int, goal: Goal) -> Bool {
+spec fn needs_at_least(railway: Railway, on_foot: Int, off: Int, goal: Goal) -> Bool {
   not reaches(railway, off, goal) or on_foot <= left_from(railway, off, goal)
 }
 
-spec fn is_unbeaten(railway: Walking, on_foot: Int, off: Int, later: [Goal]) -> Bool {
+spec fn is_unbeaten(railway: Railway, on_foot: Int, off: Int, later: [Goal]) -> Bool {
   every goal in later { needs_at_least(railway, on_foot, off, goal) }
 }
 
-spec fn is_exit(railway: Walking, exit: Exit, later: [Goal]) -> Bool {
+spec fn is_exit(railway: Railway, exit: Exit, later: [Goal]) -> Bool {
   later.get(exit.next) is some(goal)
     and reaches(railway, exit.off, goal)
     and exit.on_foot == left_from(railway, exit.off, goal)
 }
 
 // The exit is as it was, or is a better one at this call.
-spec fn improves(railway: Walking, exit: Exit, before: Exit, off: Int, later: [Goal]) -> Bool {
+spec fn improves(railway: Railway, exit: Exit, before: Exit, off: Int, later: [Goal]) -> Bool {
   exit == before
     or (exit.off == off and exit.on_foot < before.on_foot and is_exit(railway, exit, later))
 }
 
-spec fn is_at_call(railway: Walking, goal: Goal) -> Bool {
+spec fn is_at_call(railway: Railway, goal: Goal) -> Bool {
   railway.calls.times.get(goal.on) is some(times)
     and times.departs >= 0
     and railway.calls.stations.get(goal.on) == goal.station
     and goal.deadline == times.departs - railway.transfer_time(goal.station)
 }
 
-spec fn is_goal(railway: Walking, train: u32, goal: Goal, later: [Goal]) -> Bool {
+spec fn is_goal(railway: Railway, train: u32, goal: Goal, later: [Goal]) -> Bool {
   is_at_call(railway, goal)
     and walking.is_ride(railway.calls, train, goal.on, goal.exit.off)
     and is_exit(railway, goal.exit, later)
 }
 
 // Wherever someone who boards at the call gets off, they have at least this much left to walk.
-spec fn boarding_needs(railway: Walking, train: u32, on: Int, later: [Goal], on_foot: Int) -> Bool {
+spec fn boarding_needs(railway: Railway, train: u32, on: Int, later: [Goal], on_foot: Int) -> Bool {
   every off in 0..railway.calls.times.size {
     if walking.is_ride(railway.calls, train, on, off) { is_unbeaten(railway, on_foot, off, later) }
   }
@@ -111,7 +111,7 @@ spec fn boarding_needs(railway: Walking, train: u32, on: Int, later: [Goal], on_
 
 // The call has a goal with its best exit, unless boarding there is of no use.
 spec fn is_covered(
-  railway: Walking,
+  railway: Railway,
   train: u32,
   on: Int,
   goals: [Goal],
@@ -124,7 +124,7 @@ spec fn is_covered(
 }
 
 spec fn are_goals(
-  railway: Walking,
+  railway: Railway,
   train: u32,
   earliest: Int,
   goals: [Goal],
@@ -145,14 +145,14 @@ spec fn are_goals(
     }
 }
 
-spec fn earliest_for(railway: Walking, ends: Ends, trains: [u32], at: Int) -> Int {
+spec fn earliest_for(railway: Railway, ends: Ends, trains: [u32], at: Int) -> Int {
   previous = trains.get(at - 1) else return ends.departs
   first_call = railway.calls.train_starts.get(previous) else 0
   max(ends.departs, Int(railway.calls.times.get(first_call)?.departs else 0))
 }
 
 spec fn has_goals(
-  railway: Walking,
+  railway: Railway,
   ends: Ends,
   trains: [u32],
   goals: [List<Goal>],
@@ -174,7 +174,7 @@ spec fn has_goals(
 
 // Each of the rides starts no earlier than its train's goals do.
 proof fn rides_are_late_enough(
-  railway: Walking,
+  railway: Railway,
   ends: Ends,
   trains: [u32],
   rides: [Trip],
@@ -201,7 +201,7 @@ spec fn is_destination(ends: Ends, goals: [Goal]) -> Bool {
 }
 
 spec fn are_all_goals(
-  railway: Walking,
+  railway: Railway,
   ends: Ends,
   trains: [u32],
   goals: [List<Goal>],
@@ -232,7 +232,7 @@ spec fn are_in_order(goals: [Goal]) -> Bool {
   }
 }
 
-proof fn sorted_are_in_order(railway: Walking, train: u32, goals: [Goal], later: [Goal]) {
+proof fn sorted_are_in_order(railway: Railway, train: u32, goals: [Goal], later: [Goal]) {
   require railway.calls.run_forward(), earlier_walk_less(goals)
   require every goal in goals { is_goal(railway, train, goal, later) }
   require every j, second in goals {
@@ -245,11 +245,11 @@ proof fn sorted_are_in_order(railway: Walking, train: u32, goals: [Goal], later:
 }
 
 // The whole time on foot, for someone whose first goal is this one.
-spec fn in_all(railway: Walking, ends: Ends, goal: Goal) -> Int {
+spec fn in_all(railway: Railway, ends: Ends, goal: Goal) -> Int {
   railway.footpaths.distance(ends.from, goal.station) + goal.exit.on_foot
 }
 
-spec fn starts_need(railway: Walking, ends: Ends, goals: [Goal], on_foot: Int) -> Bool {
+spec fn starts_need(railway: Railway, ends: Ends, goals: [Goal], on_foot: Int) -> Bool {
   every goal in goals {
     if can_start(railway, ends, goal.station, goal.deadline) {
       on_foot <= in_all(railway, ends, goal)
@@ -258,7 +258,7 @@ spec fn starts_need(railway: Walking, ends: Ends, goals: [Goal], on_foot: Int) -
 }
 
 proof fn best_start_is_least(
-  railway: Walking,
+  railway: Railway,
   ends: Ends,
   rides: [Trip],
   goals: [List<Goal>],
@@ -283,7 +283,7 @@ proof fn best_start_is_least(
 // Any rides that lead to a goal have a last one, whose own goal leaves no more to walk. And so on,
 // back to the first train's.
 proof fn goal_needs(
-  railway: Walking,
+  railway: Railway,
   ends: Ends,
   trains: [u32],
   goals: [List<Goal>],
@@ -314,7 +314,7 @@ proof fn goal_needs(
 }
 
 // Wherever a goal's ride passes a call that can be boarded, that has a goal which is just as good.
-spec fn are_onward(railway: Walking, goals: [Goal]) -> Bool {
+spec fn are_onward(railway: Railway, goals: [Goal]) -> Bool {
   opaque
 
   every goal in goals {
@@ -331,7 +331,7 @@ spec fn are_onward(railway: Walking, goals: [Goal]) -> Bool {
 }
 
 proof fn goals_are_onward(
-  railway: Walking,
+  railway: Railway,
   ends: Ends,
   trains: [u32],
   goals: [List<Goal>],
@@ -363,7 +363,7 @@ proof fn goals_are_onward(
 }
 
 // Nobody who gets off at the call can board further along the next train, and walk no more.
-spec fn has_no_junction(railway: Walking, goal: Goal, off: Int, later: [Goal]) -> Bool {
+spec fn has_no_junction(railway: Railway, goal: Goal, off: Int, later: [Goal]) -> Bool {
   later.get(goal.exit.next) is some(onward) and every other in later {
     not (railway.calls.stations.get(off) == other.station
       and reaches(railway, off, other)
@@ -373,7 +373,7 @@ spec fn has_no_junction(railway: Walking, goal: Goal, off: Int, later: [Goal]) -
 }
 
 // Nobody can change from the ride to the goal's, at a station that both of them pass.
-spec fn cannot_meet(railway: Walking, ride: Trip, goal: Goal) -> Bool {
+spec fn cannot_meet(railway: Railway, ride: Trip, goal: Goal) -> Bool {
   opaque
 
   every off in 0..railway.calls.times.size {
@@ -385,7 +385,7 @@ spec fn cannot_meet(railway: Walking, ride: Trip, goal: Goal) -> Bool {
 
 // A ride that ends at its first junction doubles back on neither the one before nor the one after.
 proof fn ride_is_direct(
-  railway: Walking,
+  railway: Railway,
   rides: [Trip],
   goal: Goal,
   exit: Exit,

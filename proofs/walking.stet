@@ -1,28 +1,28 @@
 // Why the calls that are searched offer just the trips that riding and walking do.
 part of walking
 
-pub spec fn Walking.is_valid(self) -> Bool {
+pub spec fn Railway.is_valid(self) -> Bool {
   @calls.are_in_trains(@transfer_times.size)
     and @calls.run_forward()
     and @calls.times.size <= timetable.size_limit
     and @footpaths.station_count == @transfer_times.size
 }
 
-pub spec fn Walking.transfer_time(self, station: u32) -> Int { @transfer_times.get(station) else 0 }
+pub spec fn Railway.transfer_time(self, station: u32) -> Int { @transfer_times.get(station) else 0 }
 
 // How long it takes from setting out to boarding a first train.
-pub spec fn Walking.lead(self, from: u32, to: u32) -> Int {
+pub spec fn Railway.lead(self, from: u32, to: u32) -> Int {
   if from == to { 0 } else { @footpaths.distance(from, to) + @transfer_time(to) }
 }
 
 // These two are outside the range of times if there's no such way.
-pub spec fn Walking.arrives_at(self, call: Int, station: u32) -> Int {
+pub spec fn Railway.arrives_at(self, call: Int, station: u32) -> Int {
   own = @calls.times.get(call) else return no_time
   if own.arrives < 0 { return no_time }
   own.arrives + @footpaths.distance(@calls.stations.get(call) else 0, station)
 }
 
-pub spec fn Walking.departs_from(self, call: Int, station: u32) -> Int {
+pub spec fn Railway.departs_from(self, call: Int, station: u32) -> Int {
   own = @calls.times.get(call) else return no_time
   own.departs - @lead(station, @calls.stations.get(call) else 0)
 }
@@ -70,7 +70,7 @@ pub spec fn passes(all: Calls, trip: Trip, call: Int) -> Bool {
 }
 
 // A passenger can get off at one call, and board at another in the same station.
-pub spec fn Walking.can_connect(self, off: Int, on: Int) -> Bool {
+pub spec fn Railway.can_connect(self, off: Int, on: Int) -> Bool {
   @calls.stations.get(off) is some(station)
     and @calls.stations.get(on) == station
     and @calls.times.get(off) is some(first)
@@ -78,7 +78,7 @@ pub spec fn Walking.can_connect(self, off: Int, on: Int) -> Bool {
     and 0 <= first.arrives <= second.departs - @transfer_time(station)
 }
 
-pub spec fn Walking.doubles_back(self, first: Trip, second: Trip) -> Bool {
+pub spec fn Railway.doubles_back(self, first: Trip, second: Trip) -> Bool {
   opaque
 
   any off in 0..@calls.times.size {
@@ -88,25 +88,25 @@ pub spec fn Walking.doubles_back(self, first: Trip, second: Trip) -> Bool {
   }
 }
 
-pub spec fn Walking.never_double_back(self, rides: [Trip]) -> Bool {
+pub spec fn Railway.never_double_back(self, rides: [Trip]) -> Bool {
   every at in 1..rides.size { not @doubles_back(rides[at - 1], rides[at]) }
 }
 
-pub spec fn Walking.serves_between(self, trip: Trip, on: Int, off: Int) -> Bool {
+pub spec fn Railway.serves_between(self, trip: Trip, on: Int, off: Int) -> Bool {
   is_ride(@calls, trip.train, on, off)
     and @departs_from(on, trip.from) == trip.departs
     and @arrives_at(off, trip.to) == trip.arrives
 }
 
 // The trip is a ride, with the quickest way on foot to its start and from its end.
-pub spec fn Walking.serves(self, trip: Trip) -> Bool {
+pub spec fn Railway.serves(self, trip: Trip) -> Bool {
   any on in 0..@calls.times.size {
     any off in 0..@calls.times.size { @serves_between(trip, on, off) }
   }
 }
 
 // Where a passenger can board and get off, to make the trip.
-pub spec fn Walking.ends_of(self, trip: Trip) -> (Int, Int) {
+pub spec fn Railway.ends_of(self, trip: Trip) -> (Int, Int) {
   opaque
 
   claim @serves(trip) == @serves_between(trip, result.0, result.1)
@@ -116,21 +116,21 @@ pub spec fn Walking.ends_of(self, trip: Trip) -> (Int, Int) {
   (on, all.first_where(off => @serves_between(trip, on, off)) else 0)
 }
 
-pub spec fn Walking.is_part_of(self, aboard: Trip, trip: Trip) -> Bool {
+pub spec fn Railway.is_part_of(self, aboard: Trip, trip: Trip) -> Bool {
   aboard.train == trip.train
     and aboard.departs == trip.departs + @lead(trip.from, aboard.from)
     and aboard.arrives + @footpaths.distance(aboard.to, trip.to) == trip.arrives
 }
 
 // Wherever a passenger boards and gets off to make the trip, they stay aboard through this call.
-pub spec fn Walking.must_pass(self, trip: Trip, call: Int) -> Bool {
+pub spec fn Railway.must_pass(self, trip: Trip, call: Int) -> Bool {
   every on in 0..@calls.times.size {
     every off in 0..@calls.times.size { not @serves_between(trip, on, off) or on < call < off }
   }
 }
 
 // No other ride is part of the trip.
-pub spec fn Walking.is_only_part(self, aboard: Trip, trip: Trip) -> Bool {
+pub spec fn Railway.is_only_part(self, aboard: Trip, trip: Trip) -> Bool {
   every on in 0..@calls.times.size {
     every off in 0..@calls.times.size {
       not @serves_between(trip, on, off) or runs_between(@calls, aboard, on, off)
@@ -138,7 +138,7 @@ pub spec fn Walking.is_only_part(self, aboard: Trip, trip: Trip) -> Bool {
   }
 }
 
-pub spec fn Walking.is_searched_by(self, all: Calls) -> Bool {
+pub spec fn Railway.is_searched_by(self, all: Calls) -> Bool {
   all.are_in_trains(@transfer_times.size)
     and all.times.size <= timetable.size_limit
     and all.train_starts.size == @calls.train_starts.size
@@ -146,14 +146,14 @@ pub spec fn Walking.is_searched_by(self, all: Calls) -> Bool {
     and @passes_same_calls(all)
 }
 
-pub spec fn Walking.has_same_trips(self, all: Calls) -> Bool {
+pub spec fn Railway.has_same_trips(self, all: Calls) -> Bool {
   opaque
 
   every trip: Trip { runs(all, trip) == @serves(trip) }
 }
 
 // If a trip has to pass one of its train's departures, it does so among these calls too.
-pub spec fn Walking.passes_same_calls(self, all: Calls) -> Bool {
+pub spec fn Railway.passes_same_calls(self, all: Calls) -> Bool {
   opaque
 
   every trip: Trip {
@@ -165,7 +165,7 @@ pub spec fn Walking.passes_same_calls(self, all: Calls) -> Bool {
   }
 }
 
-pub spec fn Walking.has_calls_passed(self, all: Calls, trip: Trip, start: Int, end: Int) -> Bool {
+pub spec fn Railway.has_calls_passed(self, all: Calls, trip: Trip, start: Int, end: Int) -> Bool {
   every call, own in @calls.times {
     if own.departs >= 0 and @must_pass(trip, call) {
       any at in start + 1..end {
@@ -176,13 +176,13 @@ pub spec fn Walking.has_calls_passed(self, all: Calls, trip: Trip, start: Int, e
   }
 }
 
-pub proof fn Walking.no_walks_add_nothing(self) {
+pub proof fn Railway.no_walks_add_nothing(self) {
   require @is_valid(), @footpaths.links.is_empty()
   claim @is_searched_by(@calls)
 }
 
 // Each time that the stop has is one that its call gives at that station.
-spec fn Walking.is_stop(self, stop: Stop) -> Bool {
+spec fn Railway.is_stop(self, stop: Stop) -> Bool {
   @calls.times.get(stop.call) is some(own)
     and stop.station < @transfer_times.size
     and stop.times.train == own.train
@@ -192,14 +192,14 @@ spec fn Walking.is_stop(self, stop: Stop) -> Bool {
     and (stop.times.departs < 0 or stop.times.departs == @departs_from(stop.call, stop.station))
 }
 
-spec fn Walking.sets_down(self, stops: [Stop], call: Int, station: u32) -> Bool {
+spec fn Railway.sets_down(self, stops: [Stop], call: Int, station: u32) -> Bool {
   time = @arrives_at(call, station)
   Time.of(time) is none or any stop in stops {
     stop.call == call and stop.station == station and stop.times.arrives == time
   }
 }
 
-spec fn Walking.picks_up(self, stops: [Stop], call: Int, station: u32) -> Bool {
+spec fn Railway.picks_up(self, stops: [Stop], call: Int, station: u32) -> Bool {
   time = @departs_from(call, station)
   time < 0 or any stop in stops {
     stop.call == call and stop.station == station and stop.times.departs == time
@@ -207,7 +207,7 @@ spec fn Walking.picks_up(self, stops: [Stop], call: Int, station: u32) -> Bool {
 }
 
 // A call's own stop is there, and so is each that walking adds.
-spec fn Walking.covers(self, stops: [Stop], call: Int) -> Bool {
+spec fn Railway.covers(self, stops: [Stop], call: Int) -> Bool {
   opaque
 
   (any stop in stops { stop.call == call and @calls.times.get(call) == stop.times })
@@ -225,7 +225,7 @@ spec fn is_before(first: Stop, second: Stop) -> Bool {
 }
 
 // The stops from `first` on are those of this call.
-spec fn Walking.stand_for(self, stops: [Stop], first: Size, call: Int) -> Bool {
+spec fn Railway.stand_for(self, stops: [Stop], first: Size, call: Int) -> Bool {
   @covers(stops, call) and every j in first..stops.size {
     stops[j].call == call
       and @is_stop(stops[j])
@@ -234,14 +234,14 @@ spec fn Walking.stand_for(self, stops: [Stop], first: Size, call: Int) -> Bool {
 }
 
 // They're the stops of the first `count` calls.
-spec fn Walking.are_stops(self, stops: [Stop], count: Int) -> Bool {
+spec fn Railway.are_stops(self, stops: [Stop], count: Int) -> Bool {
   (every call in 0..count { @covers(stops, call) }) and every j, stop in stops {
     stop.call < count and @is_stop(stop) and every i in 0..j { is_before(stops[i], stop) }
   }
 }
 
 // Each train has the stops of its own calls.
-spec fn Walking.is_made_of(self, all: Calls, stops: [Stop]) -> Bool {
+spec fn Railway.is_made_of(self, all: Calls, stops: [Stop]) -> Bool {
   all.stations.size == stops.size
     and all.times.size == stops.size
     and all.train_starts.size == @calls.train_starts.size
@@ -254,7 +254,7 @@ spec fn Walking.is_made_of(self, all: Calls, stops: [Stop]) -> Bool {
     }
 }
 
-proof fn Walking.stops_are_searched(self, stops: [Stop], all: Calls) {
+proof fn Railway.stops_are_searched(self, stops: [Stop], all: Calls) {
   require @is_valid(), @are_stops(stops, @calls.times.size), stops.size <= timetable.size_limit
   require @is_made_of(all, stops)
   claim @is_searched_by(all)
@@ -275,7 +275,7 @@ proof fn Walking.stops_are_searched(self, stops: [Stop], all: Calls) {
   }
 }
 
-proof fn Walking.stops_are_passed(
+proof fn Railway.stops_are_passed(
   self,
   stops: [Stop],
   all: Calls,
@@ -290,7 +290,7 @@ proof fn Walking.stops_are_passed(
   prove every call in 0..@calls.times.size { @picks_up(stops, call, @calls.stations[call]) }
 }
 
-proof fn Walking.stops_are_in_trains(self, stops: [Stop], all: Calls) {
+proof fn Railway.stops_are_in_trains(self, stops: [Stop], all: Calls) {
   require @is_valid(), @are_stops(stops, @calls.times.size), @is_made_of(all, stops)
   claim all.are_in_trains(@transfer_times.size)
 
@@ -312,7 +312,7 @@ proof fn Walking.stops_are_in_trains(self, stops: [Stop], all: Calls) {
   }
 }
 
-proof fn Walking.stops_serve_trip(self, stops: [Stop], all: Calls, trip: Trip) {
+proof fn Railway.stops_serve_trip(self, stops: [Stop], all: Calls, trip: Trip) {
   require @is_valid(), @are_stops(stops, @calls.times.size), @is_made_of(all, stops)
   claim runs(all, trip) == @serves(trip)
 

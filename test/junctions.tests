@@ -3,7 +3,7 @@
 import /journeys { Call, Station, Timetable }
 import ./models/passenger { doubles_back }
 import ./support/samples {
-  Railway, branches, clock, crossings, loops, minute, rounded, stations, tangle, train, walk,
+  Sample, branches, clock, crossings, loops, minute, rounded, stations, tangle, train, walk,
 }
 
 test "nobody is sent past a junction to come back through it" {
@@ -17,9 +17,9 @@ test "nobody is sent past a junction to come back through it" {
 }
 
 // One train runs out through Junction to Far, and the next comes back through it.
-fn junction() -> Railway {
+fn junction() -> Sample {
   names = ["Ashby", "Junction", "Far", "Seaton", "Pier", "Quay", "Halt", "Slip"]
-  Railway {
+  Sample {
     stations: names.map(name => Station { name, transfer_time: 3 * minute }),
     trains: [
       train("up", [("Ashby", clock(8, 0)), ("Junction", clock(8, 30)), ("Far", clock(8, 50))]),
@@ -91,21 +91,21 @@ test "a passenger changes at the junction, though they still have to walk later"
 
 // Leaving Far at 08:53 catches the second train both there and, on foot, at Seaton.
 test "a passenger with no walk to spare doesn't double back, where a walk only just catches a train" {
-  railway = Railway { ..junction(), walks: [walk("Far", "Seaton", 64 * minute)] }
+  railway = Sample { ..junction(), walks: [walk("Far", "Seaton", 64 * minute)] }
   expect railway.only_journey("Ashby", "Quay") == changing_at_junction
 }
 
 // Getting off the second train at Slip and walking reaches Pier just as the train does.
 test "a passenger with no walk to spare doesn't double back, where a walk is as quick as a train" {
-  var railway = Railway { ..junction(), walks: [walk("Slip", "Pier", 75 * minute)] }
+  var railway = Sample { ..junction(), walks: [walk("Slip", "Pier", 75 * minute)] }
   railway.trains[1].calls.insert(1, Call("Slip", clock(9, 0), none))
   railway.stations.swap(1, each(1, 2))
   expect railway.only_journey("Ashby", "Quay") == changing_at_junction
 }
 
 // The first train runs out through J, and the last comes back through it 35 minutes later.
-fn triangle(transfer_time_at_j: Int) -> Railway {
-  Railway {
+fn triangle(transfer_time_at_j: Int) -> Sample {
+  Sample {
     stations: stations("AXYZ", 3 * minute) + stations("J", transfer_time_at_j),
     trains: [
       train("out", [("A", clock(8, 0)), ("J", clock(8, 10)), ("X", clock(8, 20))]),
@@ -115,7 +115,7 @@ fn triangle(transfer_time_at_j: Int) -> Railway {
   }
 }
 
-fn Railway.with_walk_across(take self) -> Railway {
+fn Sample.with_walk_across(take self) -> Sample {
   _ = @trains.remove(1)
   @walks.push(walk("X", "Y", 10 * minute))
   self
@@ -137,7 +137,7 @@ test "a journey passes a station twice with a walk between, only if it can't cha
 
 test "a junction isn't passed if the next train is back from it in the very same second" {
   instant = clock(8, 40)
-  var railway = Railway {
+  var railway = Sample {
     stations: stations("AJFZ", 3 * minute),
     trains: [
       train("up", [("A", clock(8, 0)), ("J", clock(8, 20)), ("F", clock(8, 30))]),
@@ -151,7 +151,7 @@ test "a junction isn't passed if the next train is back from it in the very same
 }
 
 test "a change needn't be where there's most time in hand" {
-  railway = Railway {
+  railway = Sample {
     stations: stations("AJLZ", 3 * minute),
     trains: [
       train("up", [("A", clock(8, 0)), ("J", clock(8, 30)), ("L", clock(8, 50))]),

@@ -4,14 +4,14 @@ import /journeys { Call, Journey, Station }
 import ./models/model { outcome }
 import ./models/passenger { is_followed }
 import ./support/samples {
-  Railway, branches, clock, crossings, disrupted, ladder, loops, minute, rounded, stations, tangle,
+  Sample, branches, clock, crossings, disrupted, ladder, loops, minute, rounded, stations, tangle,
   train, walk,
 }
 
 // One train ends at North, and the other crosses the city from there.
-fn city() -> Railway {
+fn city() -> Sample {
   names = ["Ashby", "North", "Market", "South", "Seaton"]
-  Railway {
+  Sample {
     stations: names.map(name => Station { name, transfer_time: 3 * minute }),
     trains: [
       train("up", [("Ashby", clock(8, 0)), ("North", clock(8, 30))]),
@@ -31,12 +31,12 @@ fn city() -> Railway {
   }
 }
 
-fn Railway.with_up_to_market(take self, time: Int) -> Railway {
+fn Sample.with_up_to_market(take self, time: Int) -> Sample {
   @trains[0].calls.push(Call("Market", time, none))
   self
 }
 
-fn Railway.with_link_from(take self, station: Str) -> Railway {
+fn Sample.with_link_from(take self, station: Str) -> Sample {
   while @trains[1].calls[0].station != station { _ = @trains[1].calls.remove(0) }
   self
 }
@@ -107,7 +107,7 @@ test "every change is spared its walk" {
 }
 
 test "a first walk stays only if it lets the passenger set out later" {
-  var railway = Railway {
+  var railway = Sample {
     stations: stations("ABC", minute),
     trains: [train("down", [("B", clock(8, 10)), ("D", clock(8, 11)), ("C", clock(9, 0))])],
     walks: [walk("A", "B", 9 * minute), walk("A", "D", 5 * minute)],
@@ -136,7 +136,7 @@ test "a walk stays if the change that would spare it can't be made" {
 
 // The first two trains meet at B, but the second has then passed D, where it meets the third.
 test "a short walk at one change spares a long one at the next" {
-  railway = Railway {
+  railway = Sample {
     stations: stations("ABCDEFG"),
     trains: [
       train("first", [("A", clock(8, 0)), ("B", clock(8, 10))]),
@@ -172,7 +172,7 @@ test "a journey with no walk changes where it would if there were no walks" (see
   var railway = each(tangle(seed, 8, 20), disrupted(seed))
   railway.stations.extend(stations("XY"))
   plain = railway.timetable()
-  walkable = Railway { ..railway, walks: [walk("X", "Y", 1)] }.timetable()
+  walkable = Sample { ..railway, walks: [walk("X", "Y", 1)] }.timetable()
   (expected, poster) = (plain.poster("s0"), walkable.poster("s0"))
   for station in railway.stations {
     expect poster.journeys_to(station.name) == expected.journeys_to(station.name)
@@ -188,7 +188,7 @@ test "the time on foot is the least on trains that run all day" (seed: u64) {
   expect_least_walking(loops(seed).with_walks(seed, 8))
 }
 
-fn expect_least_walking(railway: Railway) {
+fn expect_least_walking(railway: Sample) {
   railway.each_journey(railway.stations.first_items(6), (origin, destination, journey) => {
     times = outcome(journey.departs, journey.arrives, journey.changes)
     expect is_followed(railway, origin, destination, journey)

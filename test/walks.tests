@@ -2,18 +2,18 @@
 // least_walking.tests has the choice of where to walk.
 import /journeys { Division, Journey, Leg, NoSuchStation, Seconds, Station, Timetable }
 import ./models/model
-import ./support/samples { Railway, clock, minute, refusal, stations, tangle, termini, train, walk }
+import ./support/samples { Sample, clock, minute, refusal, stations, tangle, termini, train, walk }
 
 // The most that a time can be.
 const limit = 1_000_000_000
 
-fn Railway.time_on_foot(self, origin: Str, destination: Str) -> Seconds? {
+fn Sample.time_on_foot(self, origin: Str, destination: Str) -> Seconds? {
   timetable = @timetable()
   timetable.poster(origin).time_on_foot(destination)
 }
 
 // Going through Market is quicker than the direct walk.
-fn with_market() -> Railway {
+fn with_market() -> Sample {
   var railway = termini()
   railway.walks.extend([walk("North", "Market", 4 * minute), walk("Market", "South", 4 * minute)])
   railway
@@ -50,13 +50,13 @@ test "the time on foot is that of the quickest series of walks" {
 test "there's no time on foot against a walk's direction, past its end, or to the origin" {
   (origin, destination) = each(("South", "North"), ("North", "Seaton"), ("North", "North"))
   expect termini().time_on_foot(origin, destination) is none
-  expect Railway { ..termini(), walks: [] }.time_on_foot(origin, destination) is none
+  expect Sample { ..termini(), walks: [] }.time_on_foot(origin, destination) is none
   expect termini().time_on_foot(origin, "Z") fails NoSuchStation { name: "Z" }
 }
 
 test "there's no time on foot beyond the longest time" {
   walks = [walk("A", "B", limit - 1), walk("B", "C", 1), walk("C", "D", 1), walk("B", "A", limit)]
-  railway = Railway { stations: stations("ABCD"), trains: [], walks }
+  railway = Sample { stations: stations("ABCD"), trains: [], walks }
   expect railway.time_on_foot("A", "C") == limit
   expect railway.time_on_foot("A", "D") is none
 }
@@ -89,7 +89,7 @@ test "a walk between trains needs the transfer time where it ends, and not a sec
 }
 
 test "a walk goes one way" {
-  railway = Railway { ..termini(), walks: [walk("South", "North", 10 * minute)] }
+  railway = Sample { ..termini(), walks: [walk("South", "North", 10 * minute)] }
   expect railway.listed("Ashby", "Seaton").is_empty()
 }
 
@@ -163,7 +163,7 @@ test "walking all the way drops every journey that takes as long or longer" {
 test "a station with trains all day has an empty list, if walking is as quick" {
   trains =
     List.filled_by(17, n => train("hourly", [("A", clock(6 + n, 0)), ("B", clock(6 + n, 10))]))
-  railway = Railway {
+  railway = Sample {
     stations: stations("AB", 3 * minute),
     trains,
     walks: [walk("A", "B", 10 * minute)],
@@ -175,7 +175,7 @@ test "a station with trains all day has an empty list, if walking is as quick" {
 
 test "less time on foot doesn't save a through train, so that needs a poster with no walks" {
   names = ["Ashby", "Market", "Pier", "Seaton"]
-  railway = Railway {
+  railway = Sample {
     stations: names.map(name => Station { name, transfer_time: 3 * minute }),
     trains: [
       train("through", [("Ashby", clock(8, 0)), ("Seaton", clock(9, 30))]),
@@ -189,12 +189,12 @@ test "less time on foot doesn't save a through train, so that needs a poster wit
     "fast Market 08:23 to Pier 09:09",
     "walk Pier 09:09 to Seaton 09:29",
   ]
-  expect Railway { ..railway, walks: [] }.only_journey("Ashby", "Seaton")
+  expect Sample { ..railway, walks: [] }.only_journey("Ashby", "Seaton")
     == ["through Ashby 08:00 to Seaton 09:30"]
 }
 
 test "walks join up to replace a connecting train, unless they arrive later" {
-  var railway = Railway {
+  var railway = Sample {
     stations: stations("ABCD", 3 * minute),
     trains: [
       train("main", [("A", clock(8, 0)), ("B", clock(9, 0))]),
@@ -213,7 +213,7 @@ test "walks join up to replace a connecting train, unless they arrive later" {
 }
 
 test "a passenger walks back up the line only for a train that they can't board at the origin" {
-  var railway = Railway {
+  var railway = Sample {
     stations: stations("ABC", 3 * minute),
     trains: [train("express", [("B", clock(8, 10)), ("A", clock(8, 15)), ("C", clock(9, 0))])],
     walks: [walk("A", "B", 5 * minute)],
@@ -246,21 +246,21 @@ test "a journey that would depart before time 0 doesn't count" {
 test "a train isn't listed for passing through, on a way that's all on foot" {
   trains = [train("passing", [("X", 0), ("B", 100), ("Y", 200)])]
   walks = [walk("A", "B", 10), walk("B", "C", 10)]
-  railway = Railway { stations: stations("ABCXY"), trains, walks }
+  railway = Sample { stations: stations("ABCXY"), trains, walks }
   expect railway.listed("A", each("B", "C")).is_empty()
 }
 
 test "a journey that would arrive after the latest time doesn't count" {
   trains = [train("last", [("A", 0), ("B", limit - 1)])]
   walks = [walk("B", "C", 1), walk("C", "D", 1), walk("B", "E", limit)]
-  railway = Railway { stations: stations("ABCDE", limit), trains, walks }
+  railway = Sample { stations: stations("ABCDE", limit), trains, walks }
   expect railway.listed("A", "C").size == 1
   expect railway.listed("A", each("D", "E")).is_empty()
 }
 
 test "a train that's named walk is still a train" {
   trains = [train("walk", [("A", 0), ("B", 10)])]
-  timetable = Railway { stations: stations("ABC"), trains, walks: [walk("B", "C", 5)] }.timetable()
+  timetable = Sample { stations: stations("ABC"), trains, walks: [walk("B", "C", 5)] }.timetable()
   poster = timetable.poster("A")
   expect poster.journeys_to("C")[0].legs.map(leg => (leg.train, leg.is_walk()))
     == [("walk", false), ("walk", true)]

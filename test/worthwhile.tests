@@ -1,7 +1,7 @@
 // A list has exactly the worthwhile journeys. Those that walking drops are in walks.tests.
 import /journeys { Division, Station, Summary, Timetable }
 import ./models/model { outcome }
-import ./support/samples { Railway, clock, minute, stations, tangle, train }
+import ./support/samples { Sample, clock, minute, stations, tangle, train }
 
 test "a train that passes the origin twice is listed at its second departure" {
   railway = Timetable(stations("ABC"), [train("loop", [("A", 0), ("B", 5), ("A", 10), ("C", 15)])])
@@ -31,7 +31,7 @@ test "a journey can have hundreds of changes" {
 test "a train after midnight connects only if its times run on past 24:00" {
   late = train("late", [("A", clock(23, 0)), ("B", clock(23, 55))])
   last = train("last", [("B", clock(24, 10)), ("C", clock(24, 40))])
-  var railway = Railway { stations: stations("ABC", 3 * minute), trains: [late, last] }
+  var railway = Sample { stations: stations("ABC", 3 * minute), trains: [late, last] }
   expect railway.only_journey("A", "C") == ["late A 23:00 to B 23:55", "last B 24:10 to C 24:40"]
   railway.trains[1] = train("last", [("B", clock(0, 10)), ("C", clock(0, 40))])
   expect railway.listed("A", "C").is_empty()
@@ -40,7 +40,7 @@ test "a train after midnight connects only if its times run on past 24:00" {
 test "a sleeper is dropped for a train the next morning that arrives no later" {
   sleeper = train("sleeper", [("A", clock(23, 0)), ("B", clock(33, 0))])
   express = train("express", [("A", clock(29, 0)), ("B", clock(33, 0))])
-  var railway = Railway { stations: stations("AB", 3 * minute), trains: [sleeper, express] }
+  var railway = Sample { stations: stations("AB", 3 * minute), trains: [sleeper, express] }
   expect railway.only_journey("A", "B") == ["express A 29:00 to B 33:00"]
   railway.trains[1] = train("express", [("A", clock(29, 0)), ("B", clock(33, 1))])
   expect railway.listed("A", "B")

@@ -1,7 +1,7 @@
 // SPEC.md's rule in its own words: try every journey, and drop those that another beats. It shares
 // no code with the search. The reasons for refusing a timetable follow, written just as
 // plainly.
-import ../support/samples { Railway }
+import ../support/samples { Sample }
 import /timetable { BadCall, BadWalk, TimetableError, Train, Walk, WalkFault }
 
 const latest_time = 1_000_000_000
@@ -16,7 +16,7 @@ pub fn outcome(departs: Int, arrives: Int, changes: Int) -> Outcome {
 data Passenger { station: Text, departed: Int, arrived: Int }
 
 // Returns the worthwhile journeys to each station that has any, by departure and then by arrival.
-pub fn worthwhile(railway: Railway, origin: Str) -> Map<Text, List<Outcome>> {
+pub fn worthwhile(railway: Sample, origin: Str) -> Map<Text, List<Outcome>> {
   var all = Map<Text, List<Outcome>>(), seen = Set<Passenger>(), changes = 0
   var passengers = rides(railway, origin, 0)
   for (station, time) in strolls(railway, origin) {
@@ -53,7 +53,7 @@ pub fn worthwhile(railway: Railway, origin: Str) -> Map<Text, List<Outcome>> {
 
 // Returns where every series of one or more walks from a station ends, and how long it takes. None
 // comes back to a station that it has passed.
-fn strolls(railway: Railway, station: Str, passed: [Text] = []) -> List<(Text, Int)> {
+fn strolls(railway: Sample, station: Str, passed: [Text] = []) -> List<(Text, Int)> {
   var found = List<(Text, Int)>()
   for walk in railway.walks {
     if walk.from != station or passed.has(walk.to) { continue }
@@ -66,7 +66,7 @@ fn strolls(railway: Railway, station: Str, passed: [Text] = []) -> List<(Text, I
   found
 }
 
-pub fn time_on_foot(railway: Railway, origin: Str, destination: Str) -> Int? {
+pub fn time_on_foot(railway: Sample, origin: Str, destination: Str) -> Int? {
   strolls(railway, origin)
     .filter(((end, time)) => end == destination and time <= latest_time)
     .map(((_, time)) => time)
@@ -74,7 +74,7 @@ pub fn time_on_foot(railway: Railway, origin: Str, destination: Str) -> Int? {
 }
 
 // Returns every way to take one train from a station, at a given time or later, and walk on or not.
-fn rides(railway: Railway, station: Str, ready: Int) -> List<Passenger> {
+fn rides(railway: Sample, station: Str, ready: Int) -> List<Passenger> {
   var found = List<Passenger>()
   for train in railway.trains {
     for at, call in train.calls {
@@ -100,7 +100,7 @@ data Rider { station: Text, time: Int, on_foot: Int }
 // Tries every place to get on and off these trains. Returns the least time on foot of the ways that
 // have the journey's departure and arrival.
 pub fn least_on_foot(
-  railway: Railway,
+  railway: Sample,
   origin: Str,
   destination: Str,
   journey: Outcome,
@@ -134,7 +134,7 @@ pub fn least_on_foot(
 }
 
 // The rider may stay where they are, or take any series of walks.
-fn walking_on(railway: Railway, rider: Rider) -> List<Rider> {
+fn walking_on(railway: Sample, rider: Rider) -> List<Rider> {
   [rider] + strolls(railway, rider.station).map(((station, time)) => {
     Rider { station, time: rider.time + time, on_foot: rider.on_foot + time }
   })
@@ -151,7 +151,7 @@ fn is_as_good(a: Outcome, b: Outcome) -> Bool {
 }
 
 // Returns the first fault of the first bad train, or else of the first bad walk.
-pub fn fault(railway: Railway) -> TimetableError? {
+pub fn fault(railway: Sample) -> TimetableError? {
   for train_index, train in railway.trains {
     named =
       train.calls.map(call => BadCall { train: train.name, train_index, station: call.station })
@@ -171,7 +171,7 @@ pub fn fault(railway: Railway) -> TimetableError? {
   none
 }
 
-fn walk_fault(railway: Railway, walk: Walk, earlier: [Walk]) -> WalkFault? {
+fn walk_fault(railway: Sample, walk: Walk, earlier: [Walk]) -> WalkFault? {
   if not railway.stations.any(one => one.name == walk.from) { return :unknown_station(walk.from) }
   if not railway.stations.any(one => one.name == walk.to) { return :unknown_station(walk.to) }
   if walk.from == walk.to { return :goes_nowhere }
@@ -191,7 +191,7 @@ fn goes_back_at(train: Train) -> Int? {
   none
 }
 
-pub fn takes_no_time_after(railway: Railway, train: Train) -> Int? {
+pub fn takes_no_time_after(railway: Sample, train: Train) -> Int? {
   for at, call in train.calls {
     departs = call.departs else continue
     for further in at + 3..train.calls.size {

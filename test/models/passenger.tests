@@ -1,10 +1,10 @@
 // Checks a listed journey against the caller's own timetable.
 import /journeys { Call, Journey, Leg, Train }
-import ../support/samples { Railway, walk }
+import ../support/samples { Sample, walk }
 
 // Follows a journey as a passenger would. Once they've left a train, its earlier calls are over,
 // whatever the clock says.
-pub fn is_followed(railway: Railway, origin: Str, destination: Str, journey: Journey) -> Bool {
+pub fn is_followed(railway: Sample, origin: Str, destination: Str, journey: Journey) -> Bool {
   var at = origin, now = Int(journey.departs), left_at = List.filled(railway.trains.size, 0)
   for done, leg in journey.legs {
     if leg.from != at { return false }
@@ -41,7 +41,7 @@ fn end_of_ride(train: Train, reached: Int, leg: Leg) -> Int? {
 
 // Returns whether the passenger stays aboard through a station on two trains in a row, though they
 // could have changed there.
-pub fn doubles_back(railway: Railway, journey: Journey) -> Bool {
+pub fn doubles_back(railway: Sample, journey: Journey) -> Bool {
   passed = journey.legs
     .filter(leg => not leg.is_walk())
     .map(leg => { calls_passed(railway.trains[leg.train_index], leg) })

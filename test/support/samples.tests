@@ -7,18 +7,18 @@ import ../models/passenger { is_followed }
 import /network { Network }
 import /timetable { Call, Station, Time, Train, Walk }
 
-pub data Railway { stations: List<Station>, trains: List<Train>, walks: List<Walk> = [] }
+pub data Sample { stations: List<Station>, trains: List<Train>, walks: List<Walk> = [] }
 
-pub fn Railway.transfer_time(self, name: Str) -> Int {
+pub fn Sample.transfer_time(self, name: Str) -> Int {
   @stations.first_where(station => station.name == name)?.transfer_time else panic("no {name}")
 }
 
-pub fn Railway.timetable(self) -> Timetable { Timetable(@stations, @trains, @walks) }
+pub fn Sample.timetable(self) -> Timetable { Timetable(@stations, @trains, @walks) }
 
 // Describes each journey that's listed, leg by leg. It also expects that the legs can be followed
 // and give the journey's own times and changes, that the summaries agree, and that neither one
 // window nor a window for each departure changes the list.
-pub fn Railway.listed(
+pub fn Sample.listed(
   self,
   origin: Str,
   destination: Str,
@@ -38,7 +38,7 @@ pub fn Railway.listed(
 }
 
 // The same, where just one journey should be listed.
-pub fn Railway.only_journey(self, origin: Str, destination: Str) -> List<Text> {
+pub fn Sample.only_journey(self, origin: Str, destination: Str) -> List<Text> {
   journeys = @listed(origin, destination)
   expect journeys.size == 1
   journeys[0]
@@ -46,7 +46,7 @@ pub fn Railway.only_journey(self, origin: Str, destination: Str) -> List<Text> {
 
 // Passes each journey from these origins to `visit`, with the names of its origin and destination.
 // A railway that's refused for taking no time has none, as `rounded` makes some of those.
-pub fn Railway.each_journey(self, origins: [Station], visit: fn(Str, Str, Journey)) {
+pub fn Sample.each_journey(self, origins: [Station], visit: fn(Str, Str, Journey)) {
   timetable = @timetable() catch :takes_no_time(_) { return }
   for origin in origins {
     poster = timetable.poster(origin.name)
@@ -93,9 +93,9 @@ pub const minute = 60
 pub fn clock(hour: Int, minutes: Int) -> Time { (hour * 60 + minutes) * minute }
 
 // Makes a railway whose two lines are joined only by a walk. No train calls at Market.
-pub fn termini() -> Railway {
+pub fn termini() -> Sample {
   minutes = [("Ashby", 2), ("North", 5), ("Market", 30), ("South", 3), ("Seaton", 2)]
-  Railway {
+  Sample {
     stations: minutes.map(((name, time)) => Station { name, transfer_time: time * minute }),
     trains: [
       train("up", [("Ashby", clock(8, 0)), ("North", clock(8, 30))]),
@@ -108,7 +108,7 @@ pub fn termini() -> Railway {
 
 // Makes a railway that's full of awkward cases. Times are small, so many of them tie. Lines double
 // back on themselves, trains overtake, and some calls have no arrival or no departure.
-pub fn tangle(seed: u64, station_count: Int, line_count: Int) -> Railway {
+pub fn tangle(seed: u64, station_count: Int, line_count: Int) -> Sample {
   var rng = random.new(seed), trains = List<Train>()
   stations =
     List.filled_by(station_count, n => Station { name: "s{n}", transfer_time: rng.below(4) })
@@ -132,13 +132,13 @@ pub fn tangle(seed: u64, station_count: Int, line_count: Int) -> Railway {
   rng.shuffle(edit trains)
 
   // One train that takes no time over three stops would have the whole railway refused.
-  drawn = Railway { stations, trains }
-  Railway { stations, trains: trains.filter(one => model.takes_no_time_after(drawn, one) is none) }
+  drawn = Sample { stations, trains }
+  Sample { stations, trains: trains.filter(one => model.takes_no_time_after(drawn, one) is none) }
 }
 
 // Adds up to this many walks, which form chains and loops. They're short, so they compete with the
 // trains and often tie with them.
-pub fn Railway.with_walks(self, seed: u64, most: Int) -> Railway {
+pub fn Sample.with_walks(self, seed: u64, most: Int) -> Sample {
   var rng = random.new(~seed), walks = List<Walk>()
   longest = rng.between(1, 12)
   for _ in 0..rng.between(1, most) {
@@ -149,12 +149,12 @@ pub fn Railway.with_walks(self, seed: u64, most: Int) -> Railway {
     }
   }
 
-  Railway { ..self, walks }
+  Sample { ..self, walks }
 }
 
 // Makes a tangle after heavy engineering work. Trains are cut short, even to one call or none, and
 // many calls have lost their arrival or their departure.
-pub fn disrupted(seed: u64) -> Railway {
+pub fn disrupted(seed: u64) -> Sample {
   var railway = tangle(seed, 8, 30), rng = random.new(seed)
   for edit running in railway.trains {
     running.calls.truncate(rng.below(12))
@@ -168,7 +168,7 @@ pub fn disrupted(seed: u64) -> Railway {
 }
 
 // Makes a few trains whose times are so roughly rounded that most rides and changes take no time.
-pub fn rounded(seed: u64) -> Railway {
+pub fn rounded(seed: u64) -> Sample {
   var rng = random.new(seed), trains = List<Train>()
   stations = List.filled_by(6, n => Station { name: "s{n}", transfer_time: Int(rng.chance(0.4)) })
   for _ in 0..rng.between(1, 5) {
@@ -183,12 +183,12 @@ pub fn rounded(seed: u64) -> Railway {
     trains.push(Train { name: "rough", calls })
   }
 
-  Railway { stations, trains }
+  Sample { stations, trains }
 }
 
 // Makes a rounded railway in which a few calls have an unknown station, or a time that's too early.
 // Its walks have every kind of fault.
-pub fn mistyped(seed: u64) -> Railway {
+pub fn mistyped(seed: u64) -> Sample {
   var railway = rounded(seed), rng = random.new(~seed)
   for edit running in railway.trains {
     for edit call in running.calls {
@@ -206,7 +206,7 @@ pub fn mistyped(seed: u64) -> Railway {
 }
 
 // Makes a long line of short trains, so that journeys need dozens of changes.
-pub fn ladder(seed: u64, station_count: Int) -> Railway {
+pub fn ladder(seed: u64, station_count: Int) -> Sample {
   var rng = random.new(seed), trains = List<Train>()
   for first in 0..station_count - 2 {
     for _ in 0..6 {
@@ -216,7 +216,7 @@ pub fn ladder(seed: u64, station_count: Int) -> Railway {
     }
   }
 
-  Railway {
+  Sample {
     stations: List.filled_by(station_count, n => Station { name: "s{n}", transfer_time: 1 }),
     trains,
   }
@@ -224,7 +224,7 @@ pub fn ladder(seed: u64, station_count: Int) -> Railway {
 
 // Makes a few long trains that wander over the same stations at different times of day, so most
 // changes can be made in several places.
-pub fn crossings(seed: u64) -> Railway {
+pub fn crossings(seed: u64) -> Sample {
   var rng = random.new(seed), trains = List<Train>()
   stations = List.filled_by(16, n => Station { name: "s{n}", transfer_time: rng.below(4) })
   for n in 0..5 {
@@ -238,12 +238,12 @@ pub fn crossings(seed: u64) -> Railway {
     trains.push(Train { name: "t{n}", calls })
   }
 
-  Railway { stations, trains }
+  Sample { stations, trains }
 }
 
 // Makes trains that run both ways along a line with branches, so that many of them go back through
 // the stations that another has just passed.
-pub fn branches(seed: u64) -> Railway {
+pub fn branches(seed: u64) -> Sample {
   var rng = random.new(seed), trains = List<Train>()
   stations = List.filled_by(14, n => Station { name: "s{n}", transfer_time: rng.below(3) })
   inward = List.filled_by(stations.size, n => max(n - rng.between(1, 3), 0))
@@ -262,12 +262,12 @@ pub fn branches(seed: u64) -> Railway {
     trains.push(Train { name: "t{n}", calls })
   }
 
-  Railway { stations, trains }
+  Sample { stations, trains }
 }
 
 // Makes trains that go round loops for most of the day, with enough calls that they're searched and
 // not looked through. Many calls share a time, and many have one time or none.
-pub fn loops(seed: u64) -> Railway {
+pub fn loops(seed: u64) -> Sample {
   var rng = random.new(seed), trains = List<Train>()
   stations = List.filled_by(12, n => Station { name: "s{n}", transfer_time: rng.between(1, 2) })
   for n in 0..3 {
@@ -286,11 +286,11 @@ pub fn loops(seed: u64) -> Railway {
     trains.push(Train { name: "t{n}", calls })
   }
 
-  Railway { stations, trains }
+  Sample { stations, trains }
 }
 
 // Makes railways that are too busy for trying every journey, with walks and without.
-pub fn busy_railways(seed: u64) -> List<Railway> {
+pub fn busy_railways(seed: u64) -> List<Sample> {
   plain = tangle(seed, 15, 40)
   [plain] + [plain, disrupted(seed), ladder(seed, 50)].map(one => one.with_walks(seed, 20))
 }
