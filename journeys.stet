@@ -24,10 +24,10 @@ import ./proofs/rides
 import ./rules {
   are_all_worthwhile, can_be_made, can_walk, has_station, is_as_good, outcome_of, trains_in,
 }
-import ./sparing { Ends }
+import ./sparing { Ends, trains_of }
 import ./stitch { Label, Listing }
 import ./timetable { Link }
-import ./tracing { Ride, Step }
+import ./tracing { TracedTrip, Step }
 import ./walking { Trip, Railway }
 import ./width { Width }
 import ./windows

@@ -10,10 +10,10 @@ fn Timetable.list_journeys<N: Width>(self, listing: Listing<N>, station: u32) ->
   claim @source.has_best(listing.origin, station, result)
 
   labels = listing.labels(station)
-  rides = tracing.rides_to(listing, station)
+  traced = tracing.trips_to(listing, station)
   train_names = @train_names[..]
   departures = listing.network.departures[..]
-  for ride in rides { train_names.prefetch(departures[ride.departure].train) }
+  for one in traced { train_names.prefetch(departures[one.departure].train) }
 
   var journeys = List<Journey>(), first = 0
   journeys.reserve(labels.size)
@@ -25,10 +25,10 @@ fn Timetable.list_journeys<N: Width>(self, listing: Listing<N>, station: u32) ->
     }
 
     proof tracing.label_has_steps(listing, station, labels, done)
-    proof @source.rides_are_trips(listing, station, label)
+    proof @source.traced_are_trips(listing, station, label)
     proof @source.trips_board_late(listing, station, label)
     round = listing.rounds[label.round]
-    legs = @legs_of(listing, rides[first..=first + Int(round.changes)], label.arrives)
+    legs = @legs_of(listing, traced[first..=first + Int(round.changes)], label.arrives)
     prove @source.are_legs_for(listing, station, label, legs)
     first += Int(round.changes) + 1
     journeys.push(Journey {
@@ -43,44 +43,49 @@ fn Timetable.list_journeys<N: Width>(self, listing: Listing<N>, station: u32) ->
   journeys
 }
 
-// Makes one journey's legs from its rides. The last one arrives at the given time.
+// Makes one journey's legs from its traced trips. The last one arrives at the given time.
 inline fn Timetable.legs_of<N: Width>(
   self,
   listing: Listing<N>,
-  rides: [Ride],
+  traced: [TracedTrip],
   arrives: Time,
 ) -> List<Leg> {
   from self
-  proved require every at in 0..rides.size { has_times(listing.network, rides, at) }
-  spec trips = trips_for(listing, rides, arrives)
+  proved require every at in 0..traced.size { has_times(listing.network, traced, at) }
+  spec trips = trips_for(listing, traced, arrives)
   proved require @source.are_trips(trips), @source.board_late(trips)
   claim @source.are_legs_of(trips, result)
 
   if @railway is some(railway) {
-    own = List.filled_by(rides.size, at => trip_of(listing, rides, at, arrives))
-    return @legs_with_walks(railway, own)
+    found = List.filled_by(traced.size, at => trip_of(listing, traced, at, arrives))
+    return @legs_with_walks(railway, found)
   }
 
-  legs = List.filled_by(rides.size, at => @train_leg(trip_of(listing, rides, at, arrives)))
+  legs = List.filled_by(traced.size, at => @train_leg(trip_of(listing, traced, at, arrives)))
   proof @source.trips_are_legs(trips, legs)
   legs
 }
 
-inline fn trip_of<N: Width>(listing: Listing<N>, rides: [Ride], at: Int, arrives: Time) -> Trip {
-  proved require 0 <= at < rides.size, has_times(listing.network, rides, at)
-  claim result == trip_for(listing, rides, at, arrives)
+inline fn trip_of<N: Width>(
+  listing: Listing<N>,
+  traced: [TracedTrip],
+  at: Int,
+  arrives: Time,
+) -> Trip {
+  proved require 0 <= at < traced.size, has_times(listing.network, traced, at)
+  claim result == trip_for(listing, traced, at, arrives)
 
-  ride = rides[at]
-  departure = listing.network.departures[ride.departure]
+  one = traced[at]
+  departure = listing.network.departures[one.departure]
   Trip {
     train: departure.train,
-    from: if at == 0 { listing.origin } else { rides[at - 1].to },
+    from: if at == 0 { listing.origin } else { traced[at - 1].to },
     departs: departure.time,
-    to: ride.to,
-    arrives: if at == rides.size - 1 {
+    to: one.to,
+    arrives: if at == traced.size - 1 {
       arrives
     } else {
-      listing.network.arrival_times[ride.arrival]
+      listing.network.arrival_times[one.arrival]
     },
   }
 }
@@ -131,14 +136,14 @@ fn Timetable.legs_with_walks(self, railway: Railway, trips: [Trip]) -> List<Leg>
   }
 
   proof @source.parts_are_way(ends, trips, searched)
-  prove if not may_double_back { railway.never_double_back(searched) } by {
+  prove if not may_double_back { railway.are_direct(searched) } by {
     @source.late_parts_are_direct(trips, searched)
   }
 
   taken = sparing.least_walking(railway, ends, searched, may_double_back)
   legs = @join_rides(railway, ends, taken)
   proof @source.least_rides_walk_least(ends, taken, legs)
-  proof @source.direct_rides_are_direct(taken, legs)
+  proof @source.direct_rides_make_direct_legs(taken, legs)
   legs
 }
 
@@ -148,7 +153,7 @@ fn Timetable.join_rides(self, railway: Railway, ends: Ends, taken: [Trip]) -> Li
   proved require identical(railway, @source.railway), sparing.is_way(railway, ends, taken)
   claim terminates
   claim @source.keep_to(ends, result) and trains_in(result) == taken.size
-  claim rules.trains_taken(result) == numbers_of(taken) and @source.are_rides_of(taken, result)
+  claim rules.trains_taken(result) == trains_of(taken) and @source.are_rides_of(taken, result)
   claim rules.time_on_foot(result) == sparing.walked(railway, ends.from, taken, ends.to)
 
   proof @source.run_has_names(taken[0])
@@ -157,7 +162,7 @@ fn Timetable.join_rides(self, railway: Railway, ends: Ends, taken: [Trip]) -> Li
   legs.reserve(taken.size)
   for done, aboard in taken {
     invariant @source.lead_to(legs, start, station, time) and trains_in(legs) == done
-    invariant rules.trains_taken(legs) == numbers_of(taken[..done])
+    invariant rules.trains_taken(legs) == trains_of(taken[..done])
     invariant @source.are_rides_of(taken[..done], legs)
     invariant rules.time_on_foot(legs) == sparing.walked(railway, ends.from, taken[..done], station)
     invariant if done == 0 {

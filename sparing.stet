@@ -35,9 +35,9 @@ pub fn least_walking(
 ) -> List<Trip> {
   proved require railway.is_valid()
   proved require is_way(railway, ends, rides), rides.size <= 1 << 32
-  proved require may_double_back or railway.never_double_back(rides)
+  proved require may_double_back or railway.are_direct(rides)
   claim is_way(railway, ends, result) and trains_of(result) == trains_of(old rides)
-  claim is_least(railway, ends, result) and railway.never_double_back(result)
+  claim is_least(railway, ends, result) and railway.are_direct(result)
   claim result == old rides
     or may_double_back
     or walked(railway, ends.from, result, ends.to) < walked(railway, ends.from, old rides, ends.to)
@@ -252,7 +252,7 @@ fn follow(
   railway: Railway,
   goals: [List<Goal>],
   first: Int,
-  given: ProofOnly<(Ends, List<u32>, OnFoot)>,
+  given: ProofOnly<(Ends, List<Int>, OnFoot)>,
 ) -> List<Trip> {
   spec ends = given.0
   spec trains = given.1
@@ -261,7 +261,7 @@ fn follow(
     can_start(railway, ends, goals[0][first].station, goals[0][first].deadline)
   claim is_way(railway, ends, result) and trains_of(result) == trains
   claim walked(railway, ends.from, result, ends.to) <= in_all(railway, ends, goals[0][first])
-  claim railway.never_double_back(result)
+  claim railway.are_direct(result)
 
   var rides = List<Trip>(), goal = goals[0][first]
   for at in 0..goals.size - 1 {
@@ -271,7 +271,7 @@ fn follow(
       <= in_all(railway, ends, goals[0][first])
 
     // No ride so far doubles back, and nor will the goal's, wherever it's cut short.
-    invariant railway.never_double_back(rides)
+    invariant railway.are_direct(rides)
     invariant if rides.last() is some(last) { cannot_meet(railway, last, goal) }
 
     prove is_goal(railway, trains[at], goal, goals[at + 1])

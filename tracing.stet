@@ -12,57 +12,58 @@ import ./rounds { Boarding, Found }
 import ./stitch { Label, Listing }
 import ./width { Width }
 
-// A journey's last ride has no arrival slot, as its Label has the time.
-pub data Ride { departure: SlotId, arrival: SlotId, to: u32 }
+// A Trip as the search has it, in slots. It starts where the one before it ends. A journey's last
+// has no arrival slot, as its Label has the time.
+pub data TracedTrip { departure: SlotId, arrival: SlotId, to: u32 }
 
-// A journey that's been followed back to the ride at this position, which isn't its first.
+// A journey that's been followed back to the trip at this position, which isn't its first.
 data Cursor<N: Width> { position: Int, round: u32, boarding: Boarding<N> }
 
-// Returns every ride, in order, of one journey to the destination after another.
-pub fn rides_to<N: Width>(listing: Listing<N>, destination: u32) -> List<Ride> {
+// Returns every trip, in order, of one journey to the destination after another.
+pub fn trips_to<N: Width>(listing: Listing<N>, destination: u32) -> List<TracedTrip> {
   require destination < listing.network.station_count()
   spec steps = steps_to(listing, destination, listing.labels_to(destination))
   claim terminates
   claim result.size == steps.size
-    and every at, step in steps { result[at] == ride_of(listing, step) }
+    and every at, step in steps { result[at] == traced_of(listing, step) }
 
-  claim every ride in result { ride.departure < listing.network.departures.size }
+  claim every trip in result { trip.departure < listing.network.departures.size }
 
   labels = listing.labels(destination)
   rounds = listing.rounds[..]
   start = listing.network.first_slots[listing.origin]
   proof steps_are_chained(listing, destination, labels.size)
 
-  var cursors = List<Cursor<N>>(), ride_count = 0
+  var cursors = List<Cursor<N>>(), trip_count = 0
   cursors.reserve(labels.size)
   for done, label in labels {
-    invariant ride_count == steps_to(listing, destination, labels[..done]).size
+    invariant trip_count == steps_to(listing, destination, labels[..done]).size
 
     rounds[max(label.round, 1) - 1].found.prefetch(label.boarding.after.wide())
-    ride_count = ride_count.checked_add(Int(rounds[label.round].changes) + 1)
-      else panic("no list has room for so many rides")
-    cursor = Cursor { position: ride_count - 1, round: label.round, boarding: label.boarding }
+    trip_count = trip_count.checked_add(Int(rounds[label.round].changes) + 1)
+      else panic("no list has room for so many trips")
+    cursor = Cursor { position: trip_count - 1, round: label.round, boarding: label.boarding }
     proof one_more_end(listing, destination, done, cursors, cursor)
     cursors.push(cursor)
   }
 
-  // Each ride is taken to leave from the origin, until one is found before it. Only a guess that's
+  // Each trip is taken to leave from the origin, until one is found before it. Only a guess that's
   // wrong can wrap.
   spec ends = cursors
   prove are_ends(steps, ends)
-  var rides = List.filled(ride_count, Ride { departure: 0, arrival: 0, to: 0 }), left = 0
+  var trips = List.filled(trip_count, TracedTrip { departure: 0, arrival: 0, to: 0 }), left = 0
   for at in 0..cursors.size {
-    invariant 0 <= left <= at and cursors.size == ends.size and rides.size == steps.size
+    invariant 0 <= left <= at and cursors.size == ends.size and trips.size == steps.size
     invariant every later in at..ends.size { cursors[later] == ends[later] }
     invariant every done in ends[..at] {
-      rides[done.position] == guess_of(listing, steps[done.position])
+      trips[done.position] == guess_of(listing, steps[done.position])
     }
 
     invariant are_cursors(steps, 0, position_of(ends, at, steps.size), cursors[..left])
 
     cursor = cursors[at]
 
-    rides[cursor.position] = Ride {
+    trips[cursor.position] = TracedTrip {
       departure: start +% cursor.boarding.slot.wide(),
       arrival: 0,
       to: destination,
@@ -75,7 +76,7 @@ pub fn rides_to<N: Width>(listing: Listing<N>, destination: u32) -> List<Ride> {
   spec var depth = 0
   while left > 0 {
     invariant are_cursors(steps, depth, steps.size, cursors[..left])
-      and are_traced(listing, steps, depth, 0, rides)
+      and are_traced(listing, steps, depth, 0, trips)
     decreases if left > 0 { steps.size - depth } else { 0 }
 
     prove depth < steps.size by {
@@ -85,7 +86,7 @@ pub fn rides_to<N: Width>(listing: Listing<N>, destination: u32) -> List<Ride> {
     left = go_back(
       listing,
       edit cursors[..left],
-      edit rides,
+      edit trips,
       proof_only(Progress { destination, steps, depth }),
     )
     spec depth += 1
@@ -95,28 +96,28 @@ pub fn rides_to<N: Width>(listing: Listing<N>, destination: u32) -> List<Ride> {
     if step.depth > depth { step_has_later(listing, destination, steps, at, depth) }
   }
 
-  prove every at, ride in rides { ride.departure < listing.network.departures.size } by {
+  prove every at, trip in trips { trip.departure < listing.network.departures.size } by {
     step_has_times(listing, steps[at])
   }
 
-  rides
+  trips
 }
 
-// Takes each cursor back by one ride. Those with further to go move to the front, and it returns
+// Takes each cursor back by one trip. Those with further to go move to the front, and it returns
 // how many do.
 inline fn go_back<N: Width>(
   listing: Listing<N>,
   edit active: [Cursor<N>],
-  edit rides: [Ride],
+  edit trips: [TracedTrip],
   progress: ProofOnly<Progress<N>>,
 ) -> Int {
   spec steps = progress.steps
   spec depth = progress.depth
   proved require depth >= 0, are_chained(listing, progress.destination, steps)
   proved require are_cursors(steps, depth, steps.size, active),
-    are_traced(listing, steps, depth, 0, rides)
+    are_traced(listing, steps, depth, 0, trips)
   claim 0 <= result <= active.size and are_cursors(steps, depth + 1, steps.size, active[..result])
-  claim are_traced(listing, steps, depth + 1, 0, rides)
+  claim are_traced(listing, steps, depth + 1, 0, trips)
 
   rounds = listing.rounds[..]
   first_slots = listing.network.first_slots[..]
@@ -130,7 +131,7 @@ inline fn go_back<N: Width>(
     invariant 0 <= left <= at
       and every later in at..active.size { active[later] == (old active)[later] }
     invariant are_cursors(steps, depth + 1, next - 1, active[..left])
-      and are_traced(listing, steps, depth, next, rides)
+      and are_traced(listing, steps, depth, next, trips)
 
     Cursor { position, round: later, boarding } = active[at]
     proof {
@@ -150,12 +151,17 @@ inline fn go_back<N: Width>(
     arrival_times.prefetch(arrival)
     departures.prefetch(departure)
 
-    spec traced = rides
+    spec traced = trips
     spec moved = active[..left]
-    rides[position].departure = departure
-    rides[position - 1] = Ride { departure: start +% before.boarding.slot.wide(), arrival, to }
+    trips[position].departure = departure
+    trips[position - 1] = TracedTrip {
+      departure: start +% before.boarding.slot.wide(),
+      arrival,
+      to,
+    }
+
     active[left] = Cursor { position: position - 1, round, boarding: before.boarding }
-    proof cursor_goes_back(listing, progress, old active, at, traced, rides, moved, active[left])
+    proof cursor_goes_back(listing, progress, old active, at, traced, trips, moved, active[left])
     left += goes_on
   }
 

@@ -119,25 +119,25 @@ proof fn Source.trips_board_late<N: Width>(
 ) {
   require @is_valid(), @has_day(listing), listing.labels_to(station).has(label)
 
-  spec own = rides_for(listing, station, label)
-  spec trips = trips_for(listing, own, label.arrives)
+  spec traced = traced_for(listing, station, label)
+  spec trips = trips_for(listing, traced, label.arrives)
   claim @board_late(trips)
 
   last = tracing.last_step(listing, station, label)
   steps = tracing.steps_of(listing, last)
-  @rides_are_trips(listing, station, label)
+  @traced_are_trips(listing, station, label)
   tracing.last_step_is_real(listing, station, label)
   tracing.steps_lead_up(listing, last)
   prove every at in 1..trips.size { @boards_late(trips[at - 1], trips[at]) } by {
     tracing.step_has_times(listing, steps[at])
-    prove own[at] == tracing.ride_of(listing, steps[at])
-      and own[at - 1].to == tracing.boarded_at(listing, steps[at])
+    prove traced[at] == tracing.traced_of(listing, steps[at])
+      and traced[at - 1].to == tracing.boarded_at(listing, steps[at])
     @step_boards_late(listing, trips, steps[at])
   }
 }
 
 spec fn is_trip_of<N: Width>(listing: Listing<N>, step: Step<N>, trip: Trip) -> Bool {
-  listing.network.departures.get(tracing.ride_of(listing, step).departure) is some(departure)
+  listing.network.departures.get(tracing.traced_of(listing, step).departure) is some(departure)
     and trip.train == departure.train
     and trip.from == tracing.boarded_at(listing, step)
     and trip.departs == departure.time
@@ -238,7 +238,7 @@ proof fn Source.late_parts_are_direct(self, trips: [Trip], parts: [Trip]) {
   }
 
   require every at in 1..parts.size { @railway.is_only_part(parts[at], trips[at]) }
-  claim @railway.never_double_back(parts)
+  claim @railway.are_direct(parts)
 
   prove every at in 1..parts.size { not @railway.doubles_back(parts[at - 1], parts[at]) } by {
     @late_part_is_direct(trips[at - 1], trips[at], parts[at - 1], parts[at])
@@ -251,8 +251,8 @@ spec fn Source.are_rides_of(self, taken: [Trip], legs: [Leg]) -> Bool {
   aboard.size == taken.size and every at, leg in aboard { @is_leg_of(taken[at], leg) }
 }
 
-proof fn Source.direct_rides_are_direct(self, taken: [Trip], legs: [Leg]) {
-  require @is_valid(), @are_rides_of(taken, legs), @railway.never_double_back(taken)
+proof fn Source.direct_rides_make_direct_legs(self, taken: [Trip], legs: [Leg]) {
+  require @is_valid(), @are_rides_of(taken, legs), @railway.are_direct(taken)
   require every ride in taken { walking.runs(@railway.calls, ride) }
   claim @never_doubles_back(legs)
 

@@ -9,43 +9,48 @@ spec fn Source.allows(self, origin: u32, destination: u32, legs: [Leg]) -> Bool 
     and rules.walks_on_time(@stations, legs)
 }
 
-spec fn rides_for<N: Width>(listing: Listing<N>, station: Int, label: Label<N>) -> [Ride] {
+spec fn traced_for<N: Width>(listing: Listing<N>, station: Int, label: Label<N>) -> [TracedTrip] {
   tracing.steps_of(listing, tracing.last_step(listing, station, label))
-    .map(step => tracing.ride_of(listing, step))
+    .map(step => tracing.traced_of(listing, step))
 }
 
-spec fn trip_for<N: Width>(listing: Listing<N>, own: [Ride], at: Int, arrives: Time) -> Trip {
-  require 0 <= at < own.size
+spec fn trip_for<N: Width>(
+  listing: Listing<N>,
+  traced: [TracedTrip],
+  at: Int,
+  arrives: Time,
+) -> Trip {
+  require 0 <= at < traced.size
 
-  departure = listing.network.departures.get(own[at].departure)
+  departure = listing.network.departures.get(traced[at].departure)
   Trip {
     train: departure?.train else 0,
-    from: if at == 0 { listing.origin } else { own[at - 1].to },
+    from: if at == 0 { listing.origin } else { traced[at - 1].to },
     departs: max(Int(departure?.time else 0), 0),
-    to: own[at].to,
-    arrives: if at == own.size - 1 {
+    to: traced[at].to,
+    arrives: if at == traced.size - 1 {
       arrives
     } else {
-      Int(listing.network.arrival_times.get(own[at].arrival) else 0)
+      Int(listing.network.arrival_times.get(traced[at].arrival) else 0)
     },
   }
 }
 
-spec fn trips_for<N: Width>(listing: Listing<N>, own: [Ride], arrives: Time) -> [Trip] {
+spec fn trips_for<N: Width>(listing: Listing<N>, traced: [TracedTrip], arrives: Time) -> [Trip] {
   opaque
 
-  claim result.size == own.size
-    and every at, trip in result { trip == trip_for(listing, own, at, arrives) }
+  claim result.size == traced.size
+    and every at, trip in result { trip == trip_for(listing, traced, at, arrives) }
 
-  range_list(0, own.size).map(at => trip_for(listing, own, at, arrives))
+  range_list(0, traced.size).map(at => trip_for(listing, traced, at, arrives))
 }
 
-// The ride has a real departure, and unless it's the last, a real arrival.
-spec fn has_times<N: Width>(network: Network<N>, own: [Ride], at: Int) -> Bool {
-  own.get(at) is some(ride)
-    and network.departures.get(ride.departure) is some(departure)
+// The trip has a real departure, and unless it's the last, a real arrival.
+spec fn has_times<N: Width>(network: Network<N>, traced: [TracedTrip], at: Int) -> Bool {
+  traced.get(at) is some(one)
+    and network.departures.get(one.departure) is some(departure)
     and departure.time >= 0
-    and (at == own.size - 1 or ride.arrival < network.arrival_times.size)
+    and (at == traced.size - 1 or one.arrival < network.arrival_times.size)
 }
 
 spec fn Source.has_names(self, trip: Trip) -> Bool {
@@ -62,7 +67,7 @@ spec fn Source.are_trips(self, trips: [Trip]) -> Bool {
     }
 }
 
-proof fn Source.rides_are_trips<N: Width>(
+proof fn Source.traced_are_trips<N: Width>(
   self,
   listing: Listing<N>,
   station: u32,
@@ -70,9 +75,9 @@ proof fn Source.rides_are_trips<N: Width>(
 ) {
   require @is_valid(), @is_laid_out_in(listing.network), listing.labels_to(station).has(label)
 
-  spec own = rides_for(listing, station, label)
-  spec trips = trips_for(listing, own, label.arrives)
-  claim every at in 0..own.size { has_times(listing.network, own, at) }
+  spec traced = traced_for(listing, station, label)
+  spec trips = trips_for(listing, traced, label.arrives)
+  claim every at in 0..traced.size { has_times(listing.network, traced, at) }
   claim @are_trips(trips) and trips.size == listing.outcome(label).changes + 1
   claim trips[0].departs >= listing.outcome(label).departs and trips[trips.size - 1].to == station
 
@@ -81,7 +86,7 @@ proof fn Source.rides_are_trips<N: Width>(
   steps = tracing.steps_of(listing, last)
   tracing.last_step_is_real(listing, station, label)
   tracing.steps_lead_up(listing, last)
-  prove every at in 0..own.size { has_times(network, own, at) } by {
+  prove every at in 0..traced.size { has_times(network, traced, at) } by {
     tracing.step_has_times(listing, steps[at])
   }
 
@@ -91,9 +96,9 @@ proof fn Source.rides_are_trips<N: Width>(
       and trip.arrives == network.arrival_time(steps[at].found.station, steps[at].found.arrival)
   } by {
     tracing.step_has_times(listing, steps[at])
-    prove own[at] == tracing.ride_of(listing, steps[at])
-      and (at == 0 or own[at - 1].to == tracing.boarded_at(listing, steps[at]))
-    (start, end) = (network.call_in(own[at].departure), tracing.end_of_step(listing, steps[at]))
+    prove traced[at] == tracing.traced_of(listing, steps[at])
+      and (at == 0 or traced[at - 1].to == tracing.boarded_at(listing, steps[at]))
+    (start, end) = (network.call_in(traced[at].departure), tracing.end_of_step(listing, steps[at]))
     @rides_agree(network, start, end)
     prove calls.is_in_train(@searched.times, @searched.train_starts, start)
     prove walking.runs_between(@searched, trip, start, end)
@@ -103,8 +108,8 @@ proof fn Source.rides_are_trips<N: Width>(
     trips[at].departs - trips[at - 1].arrives >= @railway.transfer_time(trips[at].from)
   } by {
     tracing.step_has_times(listing, steps[at])
-    prove own[at] == tracing.ride_of(listing, steps[at])
-      and own[at - 1].to == tracing.boarded_at(listing, steps[at])
+    prove traced[at] == tracing.traced_of(listing, steps[at])
+      and traced[at - 1].to == tracing.boarded_at(listing, steps[at])
   }
 
   tracing.step_has_times(listing, steps[0])
@@ -140,7 +145,7 @@ spec fn Source.are_legs_of(self, trips: [Trip], legs: [Leg]) -> Bool {
   trips.size > 0
     and @keep_to(ends_of(trips), legs)
     and trains_in(legs) == trips.size
-    and rules.trains_taken(legs) == numbers_of(trips)
+    and rules.trains_taken(legs) == trains_of(trips)
     and @walks_least(ends_of(trips).from, ends_of(trips).to, legs)
     and @never_doubles_back(legs)
 }
@@ -191,7 +196,7 @@ proof fn Source.trips_are_legs(self, trips: [Trip], legs: [Leg]) {
 
   @no_walk_is_least(ends_of(trips).from, ends_of(trips).to, legs)
   @late_parts_are_direct(trips, trips)
-  @direct_rides_are_direct(trips, legs)
+  @direct_rides_make_direct_legs(trips, legs)
 }
 
 // The legs, if there are any yet, set out as the journey does, and end at this station and time.

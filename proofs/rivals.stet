@@ -8,8 +8,6 @@ spec fn Source.walks_least(self, origin: u32, destination: u32, legs: [Leg]) -> 
   rules.walks_least(@stations, @trains, @walks, @name(origin), @name(destination), legs)
 }
 
-spec fn numbers_of(taken: [Trip]) -> [Int] { taken.map(trip => Int(trip.train)) }
-
 spec fn Source.rides_in(self, legs: [Leg]) -> [Trip] {
   claim result.size <= legs.size
 
@@ -21,7 +19,7 @@ spec fn Source.rides_in(self, legs: [Leg]) -> [Trip] {
 proof fn Source.least_rides_walk_least(self, ends: Ends, taken: [Trip], legs: [Leg]) {
   require @is_valid(), ends.from < @stations.size, ends.to < @stations.size
   require taken.size > 0, sparing.is_least(@railway, ends, taken), @keep_to(ends, legs)
-  require rules.trains_taken(legs) == numbers_of(taken)
+  require rules.trains_taken(legs) == trains_of(taken)
   require rules.time_on_foot(legs) == sparing.walked(@railway, ends.from, taken, ends.to)
   claim @walks_least(ends.from, ends.to, legs)
 
@@ -34,7 +32,7 @@ proof fn Source.least_rides_walk_least(self, ends: Ends, taken: [Trip], legs: [L
   } by {
     @legs_are_rides(ends, other, ends.to, ends.arrives)
     rival = @rides_in(other)
-    prove sparing.trains_of(rival) == sparing.trains_of(taken)
+    prove trains_of(rival) == trains_of(taken)
   }
 }
 
@@ -53,7 +51,7 @@ proof fn Source.legs_are_rides(self, ends: Ends, legs: [Leg], station: u32, time
   decreases legs.size
 
   claim sparing.lead_to(@railway, ends, taken, station, time)
-  claim numbers_of(taken) == rules.trains_taken(legs)
+  claim trains_of(taken) == rules.trains_taken(legs)
   claim sparing.walked(@railway, ends.from, taken, station) <= rules.time_on_foot(legs) + onward
 
   before = legs[..legs.size - 1]

@@ -1,7 +1,7 @@
 // Why no other places to get on and off a journey's trains need less time on foot.
 part of sparing
 
-pub spec fn trains_of(rides: [Trip]) -> [u32] { rides.map(ride => ride.train) }
+pub spec fn trains_of(rides: [Trip]) -> [Int] { rides.map(ride => Int(ride.train)) }
 
 // Someone who sets out no earlier than the journey does can board their first train at the station,
 // if it needs those who change to be there by this time.
@@ -96,14 +96,14 @@ spec fn is_at_call(railway: Railway, goal: Goal) -> Bool {
     and goal.deadline == times.departs - railway.transfer_time(goal.station)
 }
 
-spec fn is_goal(railway: Railway, train: u32, goal: Goal, later: [Goal]) -> Bool {
+spec fn is_goal(railway: Railway, train: Int, goal: Goal, later: [Goal]) -> Bool {
   is_at_call(railway, goal)
     and walking.is_ride(railway.calls, train, goal.on, goal.exit.off)
     and is_exit(railway, goal.exit, later)
 }
 
 // Wherever someone who boards at the call gets off, they have at least this much left to walk.
-spec fn boarding_needs(railway: Railway, train: u32, on: Int, later: [Goal], on_foot: Int) -> Bool {
+spec fn boarding_needs(railway: Railway, train: Int, on: Int, later: [Goal], on_foot: Int) -> Bool {
   every off in 0..railway.calls.times.size {
     if walking.is_ride(railway.calls, train, on, off) { is_unbeaten(railway, on_foot, off, later) }
   }
@@ -112,7 +112,7 @@ spec fn boarding_needs(railway: Railway, train: u32, on: Int, later: [Goal], on_
 // The call has a goal with its best exit, unless boarding there is of no use.
 spec fn is_covered(
   railway: Railway,
-  train: u32,
+  train: Int,
   on: Int,
   goals: [Goal],
   later: [Goal],
@@ -125,7 +125,7 @@ spec fn is_covered(
 
 spec fn are_goals(
   railway: Railway,
-  train: u32,
+  train: Int,
   earliest: Int,
   goals: [Goal],
   later: [Goal],
@@ -145,7 +145,7 @@ spec fn are_goals(
     }
 }
 
-spec fn earliest_for(railway: Railway, ends: Ends, trains: [u32], at: Int) -> Int {
+spec fn earliest_for(railway: Railway, ends: Ends, trains: [Int], at: Int) -> Int {
   previous = trains.get(at - 1) else return ends.departs
   first_call = railway.calls.train_starts.get(previous) else 0
   max(ends.departs, Int(railway.calls.times.get(first_call)?.departs else 0))
@@ -154,7 +154,7 @@ spec fn earliest_for(railway: Railway, ends: Ends, trains: [u32], at: Int) -> In
 spec fn has_goals(
   railway: Railway,
   ends: Ends,
-  trains: [u32],
+  trains: [Int],
   goals: [List<Goal>],
   at: Int,
   limit: Int,
@@ -176,7 +176,7 @@ spec fn has_goals(
 proof fn rides_are_late_enough(
   railway: Railway,
   ends: Ends,
-  trains: [u32],
+  trains: [Int],
   rides: [Trip],
   station: u32,
   time: Int,
@@ -203,7 +203,7 @@ spec fn is_destination(ends: Ends, goals: [Goal]) -> Bool {
 spec fn are_all_goals(
   railway: Railway,
   ends: Ends,
-  trains: [u32],
+  trains: [Int],
   goals: [List<Goal>],
   limit: Int,
 ) -> Bool {
@@ -232,7 +232,7 @@ spec fn are_in_order(goals: [Goal]) -> Bool {
   }
 }
 
-proof fn sorted_are_in_order(railway: Railway, train: u32, goals: [Goal], later: [Goal]) {
+proof fn sorted_are_in_order(railway: Railway, train: Int, goals: [Goal], later: [Goal]) {
   require railway.calls.run_forward(), earlier_walk_less(goals)
   require every goal in goals { is_goal(railway, train, goal, later) }
   require every j, second in goals {
@@ -285,7 +285,7 @@ proof fn best_start_is_least(
 proof fn goal_needs(
   railway: Railway,
   ends: Ends,
-  trains: [u32],
+  trains: [Int],
   goals: [List<Goal>],
   limit: Int,
   least: Int,
@@ -333,7 +333,7 @@ spec fn are_onward(railway: Railway, goals: [Goal]) -> Bool {
 proof fn goals_are_onward(
   railway: Railway,
   ends: Ends,
-  trains: [u32],
+  trains: [Int],
   goals: [List<Goal>],
   at: Int,
   limit: Int,

@@ -1,7 +1,7 @@
-// Why following the journeys back side by side gives each its own rides.
+// Why following the journeys back side by side gives each its own trips.
 part of tracing
 
-// A journey that a listed one extends by `depth` more rides.
+// A journey that a listed one extends by `depth` more trips.
 pub spec data Step<N: Width> { round: Int, changes: Int, depth: Int, found: Found<N> }
 
 spec data Progress<N: Width> { destination: Int, steps: List<Step<N>>, depth: Int }
@@ -40,17 +40,17 @@ pub spec fn boarded_at<N: Width>(listing: Listing<N>, step: Step<N>) -> Int {
   if step.changes > 0 { step_before(listing, step).found.station.wide() } else { listing.origin }
 }
 
-pub spec fn ride_of<N: Width>(listing: Listing<N>, step: Step<N>) -> Ride {
-  ride_from(listing, boarded_at(listing, step), step)
+pub spec fn traced_of<N: Width>(listing: Listing<N>, step: Step<N>) -> TracedTrip {
+  traced_from(listing, boarded_at(listing, step), step)
 }
 
-spec fn guess_of<N: Width>(listing: Listing<N>, step: Step<N>) -> Ride {
-  ride_from(listing, listing.origin, step)
+spec fn guess_of<N: Width>(listing: Listing<N>, step: Step<N>) -> TracedTrip {
+  traced_from(listing, listing.origin, step)
 }
 
-spec fn ride_from<N: Width>(listing: Listing<N>, station: Int, step: Step<N>) -> Ride {
+spec fn traced_from<N: Width>(listing: Listing<N>, station: Int, step: Step<N>) -> TracedTrip {
   Found { station: to, arrival, boarding } = step.found
-  Ride {
+  TracedTrip {
     departure: u32.wrap(listing.network.first_slot(station) + boarding.slot.wide()),
     arrival: if step.depth == 0 { 0 } else { u32.wrap(listing.network.id_of(to, arrival)) },
     to: to.wide(),
@@ -227,19 +227,19 @@ spec fn position_of<N: Width>(cursors: [Cursor<N>], at: Int, end: Int) -> Int {
   cursors.get(at)?.position else end + 1
 }
 
-// The rides are right down to this depth, where they're guesses. Before `next`, that's one deeper.
+// The trips are right down to this depth, where they're guesses. Before `next`, that's one deeper.
 spec fn are_traced<N: Width>(
   listing: Listing<N>,
   steps: [Step<N>],
   depth: Int,
   next: Int,
-  rides: [Ride],
+  trips: [TracedTrip],
 ) -> Bool {
-  rides.size == steps.size and every at, step in steps {
+  trips.size == steps.size and every at, step in steps {
     if step.depth < depth or (step.depth == depth and at < next) {
-      rides[at] == ride_of(listing, step)
+      trips[at] == traced_of(listing, step)
     } else if step.depth == depth or (step.depth == depth + 1 and at + 1 < next) {
-      rides[at] == guess_of(listing, step)
+      trips[at] == guess_of(listing, step)
     }
   }
 }
@@ -275,8 +275,8 @@ proof fn cursor_goes_back<N: Width>(
   progress: Progress<N>,
   active: [Cursor<N>],
   at: Int,
-  before: [Ride],
-  rides: [Ride],
+  before: [TracedTrip],
+  trips: [TracedTrip],
   moved: [Cursor<N>],
   cursor: Cursor<N>,
 ) {
@@ -294,12 +294,12 @@ proof fn cursor_goes_back<N: Width>(
   require position > 0,
     are_traced(listing, steps, depth, position, before),
     are_cursors(steps, depth + 1, position - 1, moved)
-  require rides == before
-    .with_item_at(position, ride_of(listing, steps[position]))
+  require trips == before
+    .with_item_at(position, traced_of(listing, steps[position]))
     .with_item_at(position - 1, guess_of(listing, steps[position - 1]))
   require cursor.position == position - 1, is_cursor(steps, depth + 1, cursor)
 
-  claim are_traced(listing, steps, depth, next, rides)
+  claim are_traced(listing, steps, depth, next, trips)
   claim are_cursors(
     steps,
     depth + 1,
@@ -378,31 +378,31 @@ pub spec fn end_of_step<N: Width>(listing: Listing<N>, step: Step<N>) -> Int {
   ) else 0
 }
 
-// Its ride has real slots and times. It leaves no earlier than its round says, or else after the
+// Its trip has real slots and times. It leaves no earlier than its round says, or else after the
 // transfer time.
 pub proof fn step_has_times<N: Width>(listing: Listing<N>, step: Step<N>) {
   require is_real(listing, step)
 
   spec network = listing.network
-  spec ride = ride_of(listing, step)
-  spec start = network.call_in(ride.departure)
+  spec trip = traced_of(listing, step)
+  spec start = network.call_in(trip.departure)
   spec end = end_of_step(listing, step)
   spec station = boarded_at(listing, step)
   claim rides.is_ride(network.by_call, start, end)
     and network.by_call[start].to.wide() == station
-    and network.by_call[end].to.wide() == ride.to
-  claim ride.departure < network.departures.size
-    and ride.to < network.station_count()
+    and network.by_call[end].to.wide() == trip.to
+  claim trip.departure < network.departures.size
+    and trip.to < network.station_count()
     and station < network.station_count()
-  claim network.departures[ride.departure].time == network.times[start].departs
-    and network.departures[ride.departure].train == network.times[start].train
+  claim network.departures[trip.departure].time == network.times[start].departs
+    and network.departures[trip.departure].train == network.times[start].train
   claim network.times[end].arrives == network.arrival_time(step.found.station, step.found.arrival)
-  claim network.first_slot(station) + step.found.boarding.slot.wide() == ride.departure
+  claim network.first_slot(station) + step.found.boarding.slot.wide() == trip.departure
   claim network.id_of(step.found.station, step.found.arrival) < network.arrival_times.size
   claim network.times[start].departs >= 0
   claim step.depth == 0
-    or (ride.arrival < network.arrival_times.size
-      and network.arrival_times[ride.arrival] == network.times[end].arrives)
+    or (trip.arrival < network.arrival_times.size
+      and network.arrival_times[trip.arrival] == network.times[end].arrives)
   claim if step.changes == 0 {
     network.times[start].departs >= listing.rounds[step.round].departs
   } else {

@@ -88,7 +88,8 @@ pub spec fn Railway.doubles_back(self, first: Trip, second: Trip) -> Bool {
   }
 }
 
-pub spec fn Railway.never_double_back(self, rides: [Trip]) -> Bool {
+// No ride doubles back on the one before it.
+pub spec fn Railway.are_direct(self, rides: [Trip]) -> Bool {
   every at in 1..rides.size { not @doubles_back(rides[at - 1], rides[at]) }
 }
 
