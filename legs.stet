@@ -61,7 +61,8 @@ inline fn Timetable.legs_of<N: Width>(
     return @legs_with_walks(railway, found)
   }
 
-  legs = List.filled_by(traced.size, at => @train_leg(trip_of(listing, traced, at, arrives)))
+  legs =
+    List.filled_by(traced.size, at => @train_leg(trip_of(listing, traced, at, arrives).as_ride()))
   proof @source.trips_are_legs(trips, legs)
   legs
 }
@@ -90,18 +91,18 @@ inline fn trip_of<N: Width>(
   }
 }
 
-inline fn Timetable.train_leg(self, trip: Trip) -> Leg {
+inline fn Timetable.train_leg(self, ride: Ride) -> Leg {
   from self
-  proved require @source.has_names(trip)
-  claim @source.is_leg_of(trip, result)
+  proved require @source.has_names(ride)
+  claim @source.is_leg_of(ride, result)
 
   Leg {
-    train: @train_names[trip.train],
-    train_index: trip.train,
-    from: @directory.names[trip.from],
-    departs: trip.departs,
-    to: @directory.names[trip.to],
-    arrives: trip.arrives,
+    train: @train_names[ride.train],
+    train_index: ride.train,
+    from: @directory.names[ride.from],
+    departs: ride.departs,
+    to: @directory.names[ride.to],
+    arrives: ride.arrives,
   }
 }
 
@@ -120,7 +121,7 @@ fn Timetable.legs_with_walks(self, railway: Railway, trips: [Trip]) -> List<Leg>
 
   // The search boards each train as late as it can, so only a longer ride than it took can double
   // back.
-  var searched = List<Trip>(), may_double_back = false
+  var searched = List<Ride>(), may_double_back = false
   searched.reserve(trips.size)
   for at, trip in trips {
     invariant searched.size == at and every done, aboard in searched {
@@ -148,7 +149,7 @@ fn Timetable.legs_with_walks(self, railway: Railway, trips: [Trip]) -> List<Leg>
 }
 
 // Takes each ride, and goes on foot by the quickest way wherever that leaves a gap.
-fn Timetable.join_rides(self, railway: Railway, ends: Ends, taken: [Trip]) -> List<Leg> {
+fn Timetable.join_rides(self, railway: Railway, ends: Ends, taken: [Ride]) -> List<Leg> {
   from self
   proved require identical(railway, @source.railway), sparing.is_way(railway, ends, taken)
   claim terminates

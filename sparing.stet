@@ -9,7 +9,7 @@ part proofs/sparing
 import ./calls { Calls }
 import ./footpaths { too_far }
 import ./timetable { Time }
-import ./walking { Trip, Railway }
+import ./walking { Ride, Railway }
 
 // Where and when a whole journey starts and ends.
 pub data Ends { from: u32, departs: Time, to: u32, arrives: Time }
@@ -30,9 +30,9 @@ type OnFoot = Int where 0 <= it <= 1 << 62
 pub fn least_walking(
   railway: Railway,
   ends: Ends,
-  take rides: List<Trip>,
+  take rides: List<Ride>,
   may_double_back: Bool,
-) -> List<Trip> {
+) -> List<Ride> {
   proved require railway.is_valid()
   proved require is_way(railway, ends, rides), rides.size <= 1 << 32
   proved require may_double_back or railway.are_direct(rides)
@@ -80,7 +80,7 @@ pub fn least_walking(
   spared
 }
 
-fn time_on_foot(railway: Railway, ends: Ends, rides: [Trip]) -> OnFoot {
+fn time_on_foot(railway: Railway, ends: Ends, rides: [Ride]) -> OnFoot {
   proved require is_way(railway, ends, rides), rides.size <= 1 << 32
   claim result == walked(railway, ends.from, rides, ends.to) and result < 1 << 62
 
@@ -97,7 +97,7 @@ fn time_on_foot(railway: Railway, ends: Ends, rides: [Trip]) -> OnFoot {
 }
 
 // Nobody boards a ride's train before the journey starts, or before the previous train does.
-fn earliest_boarding(railway: Railway, ends: Ends, rides: [Trip], at: Int) -> Time {
+fn earliest_boarding(railway: Railway, ends: Ends, rides: [Ride], at: Int) -> Time {
   proved require railway.is_valid(), is_way(railway, ends, rides), 0 <= at < rides.size
   claim result == earliest_for(railway, ends, trains_of(rides), at)
 
@@ -253,7 +253,7 @@ fn follow(
   goals: [List<Goal>],
   first: Int,
   given: ProofOnly<(Ends, List<Int>, OnFoot)>,
-) -> List<Trip> {
+) -> List<Ride> {
   spec ends = given.0
   spec trains = given.1
   proved require railway.is_valid(), are_all_goals(railway, ends, trains, goals, given.2)
@@ -263,7 +263,7 @@ fn follow(
   claim walked(railway, ends.from, result, ends.to) <= in_all(railway, ends, goals[0][first])
   claim railway.are_direct(result)
 
-  var rides = List<Trip>(), goal = goals[0][first]
+  var rides = List<Ride>(), goal = goals[0][first]
   for at in 0..goals.size - 1 {
     invariant goals[at].has(goal) and rides.size == at
     invariant lead_to(railway, ends, rides, goal.station, goal.deadline)

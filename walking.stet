@@ -15,8 +15,17 @@ import ./timetable { Seconds, Time }
 // The caller's timetable, by the numbers of its stations. The calls are just the trains' own.
 pub data Railway { calls: Calls, transfer_times: List<Seconds>, footpaths: Footpaths }
 
-// A passenger's way from one station to another by one train.
+// A passenger's time aboard one train, from one of its calls to another.
+pub data Ride { train: u32, from: u32, departs: Time, to: u32, arrives: Time }
+
+// What the search finds: a ride, together with any walking to it and from it. Its stations and
+// times are those where that walking starts and ends.
 pub data Trip { train: u32, from: u32, departs: Time, to: u32, arrives: Time }
+
+// A trip with no walking is just a ride. So is any trip, among the calls that are searched.
+pub inline fn Trip.as_ride(self) -> Ride {
+  Ride { train: @train, from: @from, departs: @departs, to: @to, arrives: @arrives }
+}
 
 // Returns when someone who gets off at a call can be at a station.
 pub fn Railway.arrival_at(self, call: Int, station: u32) -> Time? {
@@ -39,7 +48,7 @@ pub fn Railway.departure_from(self, call: Int, station: u32) -> Time? {
 }
 
 // The same, for a ride that's known to be within reach of the station.
-pub fn Railway.sets_out(self, station: u32, ride: Trip) -> Time {
+pub fn Railway.sets_out(self, station: u32, ride: Ride) -> Time {
   proved require ride.from < @transfer_times.size, ride.departs >= @lead(station, ride.from)
   claim result == ride.departs - @lead(station, ride.from)
 
@@ -111,7 +120,7 @@ fn Railway.add_stops(self, edit stops: List<Stop>, call: u32) {
 
 // Returns the part of a trip that's spent on the train, and whether there was a choice of parts. If
 // so it's the longest, which may not be the one that the search took.
-pub fn Railway.part_aboard(self, trip: Trip) -> (Trip, Bool) {
+pub fn Railway.part_aboard(self, trip: Trip) -> (Ride, Bool) {
   proved require @is_valid(), @serves(trip)
   claim terminates
   claim runs(@calls, result.0) and @is_part_of(result.0, trip)
@@ -119,7 +128,7 @@ pub fn Railway.part_aboard(self, trip: Trip) -> (Trip, Bool) {
 
   spec ends = @ends_of(trip)
   if @footpaths.neighbors_of(trip.from).is_empty() and @footpaths.neighbors_of(trip.to).is_empty() {
-    return (trip, false)
+    return (trip.as_ride(), false)
   }
 
   (start, end) = @calls.since(trip.train, trip.departs)
@@ -153,13 +162,13 @@ pub fn Railway.part_aboard(self, trip: Trip) -> (Trip, Bool) {
   (@ride(on, off), had_choice)
 }
 
-// Returns the trip from one of a train's calls to another.
-pub fn Railway.ride(self, on: Int, off: Int) -> Trip {
+// Returns the ride from one of a train's calls to another.
+pub fn Railway.ride(self, on: Int, off: Int) -> Ride {
   proved require 0 <= on < @calls.times.size, is_ride(@calls, @calls.times[on].train, on, off)
   proved require @calls.times[on].departs >= 0, @calls.times[off].arrives >= 0
   claim runs_between(@calls, result, on, off) and runs(@calls, result)
 
-  Trip {
+  Ride {
     train: @calls.times[on].train,
     from: @calls.stations[on],
     departs: @calls.times[on].departs,

@@ -20,7 +20,7 @@ spec fn Source.boards_late(self, first: Trip, second: Trip) -> Bool {
 
   any start in 0..@searched.times.size {
     any end in 0..@searched.times.size {
-      walking.runs_between(@searched, second, start, end)
+      walking.runs_between(@searched, second.as_ride(), start, end)
         and every call in start + 1..end { @misses(first, call) }
     }
   }
@@ -32,7 +32,7 @@ spec fn Source.misses(self, trip: Trip, call: Int) -> Bool {
 
   every other: Trip {
     if starts_alike(other, trip)
-        and walking.runs(@searched, other)
+        and walking.runs(@searched, other.as_ride())
         and @searched.stations.get(call) == other.to {
       (@searched.times.get(call)?.departs else calls.no_time)
         < other.arrives + @railway.transfer_time(other.to)
@@ -54,7 +54,9 @@ proof fn Source.other_trip_is_reached<N: Width>(
 ) {
   require @is_valid(), @has_day(listing), @are_trips(trips), 0 <= at < trips.size
   require trips[0].from == listing.origin, departs <= trips[0].departs
-  require starts_alike(other, trips[at]), walking.runs(@searched, other), other.arrives <= time
+  require starts_alike(other, trips[at]),
+    walking.runs(@searched, other.as_ride()),
+    other.arrives <= time
   decreases at
   claim is_reached(listing, departs, at + 1, other.to, time)
 
@@ -101,7 +103,9 @@ proof fn Source.call_is_missed<N: Width>(
   }
 
   prove every other: Trip {
-    if starts_alike(other, trips[at]) and walking.runs(@searched, other) and other.to == station {
+    if starts_alike(other, trips[at])
+        and walking.runs(@searched, other.as_ride())
+        and other.to == station {
       deadline < other.arrives
     }
   } by {
@@ -176,7 +180,7 @@ proof fn Source.step_boards_late<N: Width>(
     }
   } by {
     @rides_agree(network, start, end)
-    prove walking.runs_between(@searched, trips[at], start, end)
+    prove walking.runs_between(@searched, trips[at].as_ride(), start, end)
     prove every call in start + 1..end { @misses(trips[at - 1], call) } by {
       @call_is_missed(listing, departs, trips, at - 1, call)
     }
@@ -184,7 +188,7 @@ proof fn Source.step_boards_late<N: Width>(
 }
 
 // If the second trip has just one ride, that passes no more than the search did.
-proof fn Source.late_part_is_direct(self, first: Trip, second: Trip, outward: Trip, back: Trip) {
+proof fn Source.late_part_is_direct(self, first: Trip, second: Trip, outward: Ride, back: Ride) {
   require @is_valid(), @boards_late(first, second)
   require walking.runs(@railway.calls, outward), @railway.is_part_of(outward, first)
   require @railway.is_only_part(back, second)
@@ -202,7 +206,7 @@ proof fn Source.late_part_is_direct(self, first: Trip, second: Trip, outward: Tr
       (start, _) = walking.calls_of(own, outward)
       shorter = Trip { ..first, to: own.stations[off], arrives: own.times[off].arrives }
       prove @railway.serves_between(shorter, start, off)
-      prove walking.runs(@searched, shorter) and @railway.must_pass(second, on)
+      prove walking.runs(@searched, shorter.as_ride()) and @railway.must_pass(second, on)
       @passed_call_is_missed(first, second, on, shorter)
     }
   }
@@ -215,13 +219,15 @@ proof fn Source.passed_call_is_missed(self, first: Trip, second: Trip, on: Int, 
     @boards_late(first, second),
     0 <= on < own.times.size,
     @railway.must_pass(second, on)
-  require starts_alike(other, first), walking.runs(@searched, other), other.to == own.stations[on]
+  require starts_alike(other, first),
+    walking.runs(@searched, other.as_ride()),
+    other.to == own.stations[on]
 
   claim own.times[on].departs < other.arrives + @railway.transfer_time(other.to)
 
   prove every start in 0..@searched.times.size {
     every end in 0..@searched.times.size {
-      if walking.runs_between(@searched, second, start, end)
+      if walking.runs_between(@searched, second.as_ride(), start, end)
           and every call in start + 1..end { @misses(first, call) } {
         own.times[on].departs < other.arrives + @railway.transfer_time(other.to)
       }
@@ -231,7 +237,7 @@ proof fn Source.passed_call_is_missed(self, first: Trip, second: Trip, on: Int, 
   }
 }
 
-proof fn Source.late_parts_are_direct(self, trips: [Trip], parts: [Trip]) {
+proof fn Source.late_parts_are_direct(self, trips: [Trip], parts: [Ride]) {
   require @is_valid(), @board_late(trips), parts.size == trips.size
   require every at, aboard in parts {
     walking.runs(@railway.calls, aboard) and @railway.is_part_of(aboard, trips[at])
@@ -246,12 +252,12 @@ proof fn Source.late_parts_are_direct(self, trips: [Trip], parts: [Trip]) {
 }
 
 // Apart from their walks, the legs are just these rides.
-spec fn Source.are_rides_of(self, taken: [Trip], legs: [Leg]) -> Bool {
+spec fn Source.are_rides_of(self, taken: [Ride], legs: [Leg]) -> Bool {
   aboard = rules.by_train(legs)
   aboard.size == taken.size and every at, leg in aboard { @is_leg_of(taken[at], leg) }
 }
 
-proof fn Source.direct_rides_make_direct_legs(self, taken: [Trip], legs: [Leg]) {
+proof fn Source.direct_rides_make_direct_legs(self, taken: [Ride], legs: [Leg]) {
   require @is_valid(), @are_rides_of(taken, legs), @railway.are_direct(taken)
   require every ride in taken { walking.runs(@railway.calls, ride) }
   claim @never_doubles_back(legs)
@@ -264,7 +270,7 @@ proof fn Source.direct_rides_make_direct_legs(self, taken: [Trip], legs: [Leg]) 
   }
 }
 
-proof fn Source.change_is_direct(self, first: Trip, second: Trip, outward: Leg, back: Leg) {
+proof fn Source.change_is_direct(self, first: Ride, second: Ride, outward: Leg, back: Leg) {
   require @is_valid(), not @railway.doubles_back(first, second)
   require walking.runs(@railway.calls, first), @is_leg_of(first, outward)
   require walking.runs(@railway.calls, second), @is_leg_of(second, back)
@@ -285,7 +291,7 @@ proof fn Source.change_is_direct(self, first: Trip, second: Trip, outward: Leg, 
   }
 }
 
-proof fn Source.call_is_passed(self, ride: Trip, leg: Leg, at: Int) {
+proof fn Source.call_is_passed(self, ride: Ride, leg: Leg, at: Int) {
   require @is_valid(), walking.runs(@railway.calls, ride), @is_leg_of(ride, leg)
   require rules.stays_aboard(@trains[ride.train], leg, at)
 

@@ -53,14 +53,16 @@ spec fn has_times<N: Width>(network: Network<N>, traced: [TracedTrip], at: Int) 
     and (at == traced.size - 1 or one.arrival < network.arrival_times.size)
 }
 
-spec fn Source.has_names(self, trip: Trip) -> Bool {
-  trip.train < @trains.size and trip.from < @stations.size and trip.to < @stations.size
+spec fn Source.has_names(self, ride: Ride) -> Bool {
+  ride.train < @trains.size and ride.from < @stations.size and ride.to < @stations.size
 }
 
 // They're trips that are searched, and each change allows the transfer time.
 spec fn Source.are_trips(self, trips: [Trip]) -> Bool {
   0 < trips.size <= 1 << 32
-    and (every trip in trips { @has_names(trip) and walking.runs(@searched, trip) })
+    and (every trip in trips {
+      @has_names(trip.as_ride()) and walking.runs(@searched, trip.as_ride())
+    })
     and every at in 1..trips.size {
       trips[at].from == trips[at - 1].to
         and trips[at].departs - trips[at - 1].arrives >= @railway.transfer_time(trips[at].from)
@@ -91,8 +93,8 @@ proof fn Source.traced_are_trips<N: Width>(
   }
 
   prove every at, trip in trips {
-    @has_names(trip)
-      and walking.runs(@searched, trip)
+    @has_names(trip.as_ride())
+      and walking.runs(@searched, trip.as_ride())
       and trip.arrives == network.arrival_time(steps[at].found.station, steps[at].found.arrival)
   } by {
     tracing.step_has_times(listing, steps[at])
@@ -101,7 +103,7 @@ proof fn Source.traced_are_trips<N: Width>(
     (start, end) = (network.call_in(traced[at].departure), tracing.end_of_step(listing, steps[at]))
     @rides_agree(network, start, end)
     prove calls.is_in_train(@searched.times, @searched.train_starts, start)
-    prove walking.runs_between(@searched, trip, start, end)
+    prove walking.runs_between(@searched, trip.as_ride(), start, end)
   }
 
   prove every at in 1..trips.size {
@@ -115,14 +117,14 @@ proof fn Source.traced_are_trips<N: Width>(
   tracing.step_has_times(listing, steps[0])
 }
 
-// The leg names the trip's train and stations, and has its times.
-spec fn Source.is_leg_of(self, trip: Trip, leg: Leg) -> Bool {
-  @trains.get(trip.train)?.name == leg.train
-    and leg.train_index == trip.train
-    and leg.from == @name(trip.from)
-    and leg.departs == trip.departs
-    and leg.to == @name(trip.to)
-    and leg.arrives == trip.arrives
+// The leg names the ride's train and stations, and has its times.
+spec fn Source.is_leg_of(self, ride: Ride, leg: Leg) -> Bool {
+  @trains.get(ride.train)?.name == leg.train
+    and leg.train_index == ride.train
+    and leg.from == @name(ride.from)
+    and leg.departs == ride.departs
+    and leg.to == @name(ride.to)
+    and leg.arrives == ride.arrives
 }
 
 // The legs join the two stations, leaving no earlier and arriving no later.
@@ -131,6 +133,8 @@ spec fn Source.keep_to(self, ends: Ends, legs: [Leg]) -> Bool {
     and outcome_of(legs).departs >= ends.departs
     and outcome_of(legs).arrives <= ends.arrives
 }
+
+spec fn as_rides(trips: [Trip]) -> [Ride] { trips.map(trip => trip.as_ride()) }
 
 spec fn ends_of(trips: [Trip]) -> Ends {
   require trips.size > 0
@@ -145,12 +149,12 @@ spec fn Source.are_legs_of(self, trips: [Trip], legs: [Leg]) -> Bool {
   trips.size > 0
     and @keep_to(ends_of(trips), legs)
     and trains_in(legs) == trips.size
-    and rules.trains_taken(legs) == trains_of(trips)
+    and rules.trains_taken(legs) == trains_of(as_rides(trips))
     and @walks_least(ends_of(trips).from, ends_of(trips).to, legs)
     and @never_doubles_back(legs)
 }
 
-proof fn Source.parts_are_way(self, ends: Ends, trips: [Trip], parts: [Trip]) {
+proof fn Source.parts_are_way(self, ends: Ends, trips: [Trip], parts: [Ride]) {
   require @is_valid(), @are_trips(trips), ends == ends_of(trips), parts.size == trips.size
   require every at, aboard in parts {
     walking.runs(@railway.calls, aboard) and @railway.is_part_of(aboard, trips[at])
@@ -167,13 +171,13 @@ proof fn Source.parts_are_way(self, ends: Ends, trips: [Trip], parts: [Trip]) {
   }
 }
 
-proof fn Source.run_has_names(self, trip: Trip) {
-  require @is_valid(), walking.runs(@railway.calls, trip)
-  claim @has_names(trip)
+proof fn Source.run_has_names(self, ride: Ride) {
+  require @is_valid(), walking.runs(@railway.calls, ride)
+  claim @has_names(ride)
 }
 
-proof fn Source.trip_is_run(self, trip: Trip, leg: Leg) {
-  require @is_valid(), walking.runs(@railway.calls, trip), @is_leg_of(trip, leg)
+proof fn Source.ride_is_run(self, ride: Ride, leg: Leg) {
+  require @is_valid(), walking.runs(@railway.calls, ride), @is_leg_of(ride, leg)
   claim rules.is_run(@trains, leg)
 }
 
@@ -184,19 +188,19 @@ proof fn Source.trips_are_legs(self, trips: [Trip], legs: [Leg]) {
     @searched == @railway.calls,
     @are_trips(trips),
     legs.size == trips.size
-  require @board_late(trips), every at, leg in legs { @is_leg_of(trips[at], leg) }
+  require @board_late(trips), every at, leg in legs { @is_leg_of(trips[at].as_ride(), leg) }
   claim @are_legs_of(trips, legs)
 
   prove every at, leg in legs { not leg.is_walk() and rules.is_run(@trains, leg) } by {
-    @trip_is_run(trips[at], leg)
+    @ride_is_run(trips[at].as_ride(), leg)
   }
 
   prove every at in 1..legs.size { rules.can_change(@stations, legs[at - 1], legs[at]) }
   prove legs.filter(leg => not leg.is_walk()) == legs
 
   @no_walk_is_least(ends_of(trips).from, ends_of(trips).to, legs)
-  @late_parts_are_direct(trips, trips)
-  @direct_rides_make_direct_legs(trips, legs)
+  @late_parts_are_direct(trips, as_rides(trips))
+  @direct_rides_make_direct_legs(as_rides(trips), legs)
 }
 
 // The legs, if there are any yet, set out as the journey does, and end at this station and time.
@@ -212,7 +216,7 @@ proof fn Source.walk_is_added(self, legs: [Leg], ends: Ends, time: Int, link: Li
   claim @lead_to(legs + [leg], ends, link.to, leg.arrives)
 }
 
-proof fn Source.train_is_added(self, legs: [Leg], ends: Ends, time: Int, aboard: Trip, leg: Leg) {
+proof fn Source.train_is_added(self, legs: [Leg], ends: Ends, time: Int, aboard: Ride, leg: Leg) {
   spec ready = time + @railway.transfer_time(aboard.from)
 
   require @is_valid(), @lead_to(legs, ends, aboard.from, time)

@@ -41,12 +41,12 @@ proof fn Source.first_trip_is_reached<N: Width>(
   trip: Trip,
   time: Int,
 ) {
-  require @has_day(listing), walking.runs(@searched, trip)
+  require @has_day(listing), walking.runs(@searched, trip.as_ride())
   require trip.from == listing.origin, departs <= trip.departs, trip.arrives <= time
   claim is_reached(listing, departs, 1, trip.to, time)
 
   network = listing.network
-  (start, end) = walking.calls_of(@searched, trip)
+  (start, end) = walking.calls_of(@searched, trip.as_ride())
   network.knows_call(start)
   hop = network.by_call[start]
   prove findings.can_reach(network, listing.origin, trip.departs, 0, hop.to, hop.onward)
@@ -61,7 +61,10 @@ proof fn Source.next_trip_is_reached<N: Width>(
   trip: Trip,
   time: Int,
 ) {
-  require @has_day(listing), walking.runs(@searched, trip), trains > 0, trip.arrives <= time
+  require @has_day(listing),
+    walking.runs(@searched, trip.as_ride()),
+    trains > 0,
+    trip.arrives <= time
   require trip.from < @stations.size
   require is_reached(
     listing,
@@ -73,7 +76,7 @@ proof fn Source.next_trip_is_reached<N: Width>(
   claim is_reached(listing, departs, trains + 1, trip.to, time)
 
   network = listing.network
-  (start, end) = walking.calls_of(@searched, trip)
+  (start, end) = walking.calls_of(@searched, trip.as_ride())
   @rides_agree(network, start, end)
   prove every slot in 0..network.slots_at(listing.origin) {
     every before in 0..network.by_call.size {
@@ -129,8 +132,8 @@ spec fn Source.number(self, name: Str) -> u32 {
   u32.wrap(@stations.find_where(station => station.name == name) else 0)
 }
 
-spec fn Source.trip_of_leg(self, leg: Leg) -> Trip {
-  Trip {
+spec fn Source.ride_of_leg(self, leg: Leg) -> Ride {
+  Ride {
     train: u32.wrap(leg.train_index),
     from: @number(leg.from),
     departs: leg.departs,
@@ -139,11 +142,11 @@ spec fn Source.trip_of_leg(self, leg: Leg) -> Trip {
   }
 }
 
-proof fn Source.run_is_trip(self, leg: Leg) {
+proof fn Source.run_is_ride(self, leg: Leg) {
   require @is_valid(), rules.is_run(@trains, leg)
 
-  spec trip = @trip_of_leg(leg)
-  claim walking.runs(@railway.calls, trip) and @has_names(trip) and @is_leg_of(trip, leg)
+  spec ride = @ride_of_leg(leg)
+  claim walking.runs(@railway.calls, ride) and @has_names(ride) and @is_leg_of(ride, leg)
 
   all = @railway.calls
   own = @trains[leg.train_index].calls
@@ -156,9 +159,9 @@ proof fn Source.run_is_trip(self, leg: Leg) {
 }
 
 // A ride is searched with any walk to it and from it.
-proof fn Source.whole_trip_is_searched(self, aboard: Trip, trip: Trip) {
+proof fn Source.whole_trip_is_searched(self, aboard: Ride, trip: Trip) {
   require @is_valid(), walking.runs(@railway.calls, aboard), @railway.is_part_of(aboard, trip)
-  claim walking.runs(@searched, trip)
+  claim walking.runs(@searched, trip.as_ride())
 
   (on, off) = walking.calls_of(@railway.calls, aboard)
   prove @railway.serves_between(trip, on, off)
@@ -187,7 +190,7 @@ proof fn Source.train_is_followed<N: Width>(
   listing: Listing<N>,
   departs: Time,
   trains: Int,
-  aboard: Trip,
+  aboard: Ride,
   station: u32,
   time: Int,
 ) {
@@ -204,7 +207,14 @@ proof fn Source.train_is_followed<N: Width>(
     )
   claim is_reached(listing, departs, trains + 1, station, time)
 
-  onward = Trip { ..aboard, to: station, arrives: aboard.arrives + @distance(aboard.to, station) }
+  onward = Trip {
+    train: aboard.train,
+    from: aboard.from,
+    departs: aboard.departs,
+    to: station,
+    arrives: aboard.arrives + @distance(aboard.to, station),
+  }
+
   if trains == 0 {
     trip = Trip {
       ..onward,
@@ -249,8 +259,8 @@ proof fn Source.legs_are_followed<N: Width>(
     @walk_is_link(leg, station)
     if at > 0 { @legs_are_followed(listing, legs, at - 1, station, time) }
   } else {
-    @run_is_trip(leg)
-    aboard = @trip_of_leg(leg)
+    @run_is_ride(leg)
+    aboard = @ride_of_leg(leg)
     if at > 0 {
       @legs_are_followed(
         listing,

@@ -8,15 +8,15 @@ spec fn Source.walks_least(self, origin: u32, destination: u32, legs: [Leg]) -> 
   rules.walks_least(@stations, @trains, @walks, @name(origin), @name(destination), legs)
 }
 
-spec fn Source.rides_in(self, legs: [Leg]) -> [Trip] {
+spec fn Source.rides_in(self, legs: [Leg]) -> [Ride] {
   claim result.size <= legs.size
 
   last = legs.last() else return []
   before = @rides_in(legs[..legs.size - 1])
-  if last.is_walk() { before } else { before + [@trip_of_leg(last)] }
+  if last.is_walk() { before } else { before + [@ride_of_leg(last)] }
 }
 
-proof fn Source.least_rides_walk_least(self, ends: Ends, taken: [Trip], legs: [Leg]) {
+proof fn Source.least_rides_walk_least(self, ends: Ends, taken: [Ride], legs: [Leg]) {
   require @is_valid(), ends.from < @stations.size, ends.to < @stations.size
   require taken.size > 0, sparing.is_least(@railway, ends, taken), @keep_to(ends, legs)
   require rules.trains_taken(legs) == trains_of(taken)
@@ -61,8 +61,8 @@ proof fn Source.legs_are_rides(self, ends: Ends, legs: [Leg], station: u32, time
     @walk_is_link(last, station)
     if before.size > 0 { @legs_are_rides(ends, before, station, time) }
   } else {
-    @run_is_trip(last)
-    aboard = @trip_of_leg(last)
+    @run_is_ride(last)
+    aboard = @ride_of_leg(last)
     deadline = sparing.deadline_of(@railway, aboard)
     if before.size > 0 { @legs_are_rides(ends, before, aboard.from, deadline) }
     prove sparing.lead_to(@railway, ends, @rides_in(before), aboard.from, deadline)

@@ -1,7 +1,7 @@
 // Why no other places to get on and off a journey's trains need less time on foot.
 part of sparing
 
-pub spec fn trains_of(rides: [Trip]) -> [Int] { rides.map(ride => Int(ride.train)) }
+pub spec fn trains_of(rides: [Ride]) -> [Int] { rides.map(ride => Int(ride.train)) }
 
 // Someone who sets out no earlier than the journey does can board their first train at the station,
 // if it needs those who change to be there by this time.
@@ -13,7 +13,7 @@ pub spec fn can_start(railway: Railway, ends: Ends, station: u32, time: Int) -> 
 pub spec fn is_in_time(
   railway: Railway,
   ends: Ends,
-  rides: [Trip],
+  rides: [Ride],
   count: Int,
   station: u32,
   time: Int,
@@ -23,24 +23,24 @@ pub spec fn is_in_time(
 }
 
 // A passenger can catch each of the rides, and then be at the station by this time.
-pub spec fn lead_to(railway: Railway, ends: Ends, rides: [Trip], station: u32, time: Int) -> Bool {
+pub spec fn lead_to(railway: Railway, ends: Ends, rides: [Ride], station: u32, time: Int) -> Bool {
   is_in_time(railway, ends, rides, rides.size, station, time) and every at, ride in rides {
     walking.runs(railway.calls, ride)
       and is_in_time(railway, ends, rides, at, ride.from, deadline_of(railway, ride))
   }
 }
 
-pub spec fn deadline_of(railway: Railway, ride: Trip) -> Int {
+pub spec fn deadline_of(railway: Railway, ride: Ride) -> Int {
   ride.departs - railway.transfer_time(ride.from)
 }
 
 // The rides make the journey, leaving no earlier and arriving no later.
-pub spec fn is_way(railway: Railway, ends: Ends, rides: [Trip]) -> Bool {
+pub spec fn is_way(railway: Railway, ends: Ends, rides: [Ride]) -> Bool {
   rides.size > 0 and lead_to(railway, ends, rides, ends.to, ends.arrives)
 }
 
 // The time on foot from one station to another by these rides.
-pub spec fn walked(railway: Railway, from: u32, rides: [Trip], to: u32) -> Int {
+pub spec fn walked(railway: Railway, from: u32, rides: [Ride], to: u32) -> Int {
   claim result >= 0
 
   last = rides.last() else return railway.footpaths.distance(from, to)
@@ -48,10 +48,10 @@ pub spec fn walked(railway: Railway, from: u32, rides: [Trip], to: u32) -> Int {
     + railway.footpaths.distance(last.to, to)
 }
 
-pub spec fn is_least(railway: Railway, ends: Ends, rides: [Trip]) -> Bool {
+pub spec fn is_least(railway: Railway, ends: Ends, rides: [Ride]) -> Bool {
   opaque
 
-  every other: List<Trip> {
+  every other: List<Ride> {
     if is_way(railway, ends, other) and trains_of(other) == trains_of(rides) {
       walked(railway, ends.from, rides, ends.to) <= walked(railway, ends.from, other, ends.to)
     }
@@ -177,7 +177,7 @@ proof fn rides_are_late_enough(
   railway: Railway,
   ends: Ends,
   trains: [Int],
-  rides: [Trip],
+  rides: [Ride],
   station: u32,
   time: Int,
   at: Int,
@@ -260,7 +260,7 @@ spec fn starts_need(railway: Railway, ends: Ends, goals: [Goal], on_foot: Int) -
 proof fn best_start_is_least(
   railway: Railway,
   ends: Ends,
-  rides: [Trip],
+  rides: [Ride],
   goals: [List<Goal>],
   limit: Int,
 ) {
@@ -271,7 +271,7 @@ proof fn best_start_is_least(
 
   claim is_least(railway, ends, rides)
 
-  prove every other: List<Trip> {
+  prove every other: List<Ride> {
     if is_way(railway, ends, other) and trains_of(other) == trains_of(rides) {
       least <= walked(railway, ends.from, other, ends.to)
     }
@@ -289,7 +289,7 @@ proof fn goal_needs(
   goals: [List<Goal>],
   limit: Int,
   least: Int,
-  rides: [Trip],
+  rides: [Ride],
   goal: Goal,
 ) {
   require railway.is_valid(), are_all_goals(railway, ends, trains, goals, limit)
@@ -373,7 +373,7 @@ spec fn has_no_junction(railway: Railway, goal: Goal, off: Int, later: [Goal]) -
 }
 
 // Nobody can change from the ride to the goal's, at a station that both of them pass.
-spec fn cannot_meet(railway: Railway, ride: Trip, goal: Goal) -> Bool {
+spec fn cannot_meet(railway: Railway, ride: Ride, goal: Goal) -> Bool {
   opaque
 
   every off in 0..railway.calls.times.size {
@@ -386,10 +386,10 @@ spec fn cannot_meet(railway: Railway, ride: Trip, goal: Goal) -> Bool {
 // A ride that ends at its first junction doubles back on neither the one before nor the one after.
 proof fn ride_is_direct(
   railway: Railway,
-  rides: [Trip],
+  rides: [Ride],
   goal: Goal,
   exit: Exit,
-  ride: Trip,
+  ride: Ride,
   later: [Goal],
 ) {
   require railway.is_valid(), are_onward(railway, later)

@@ -34,38 +34,38 @@ pub spec fn is_ride(all: Calls, train: Int, on: Int, off: Int) -> Bool {
     and all.times[off].train == train
 }
 
-pub spec fn runs_between(all: Calls, trip: Trip, on: Int, off: Int) -> Bool {
-  is_ride(all, trip.train, on, off)
-    and all.stations[on] == trip.from
-    and all.times[on].departs == trip.departs
-    and all.stations[off] == trip.to
-    and all.times[off].arrives == trip.arrives
+pub spec fn runs_between(all: Calls, ride: Ride, on: Int, off: Int) -> Bool {
+  is_ride(all, ride.train, on, off)
+    and all.stations[on] == ride.from
+    and all.times[on].departs == ride.departs
+    and all.stations[off] == ride.to
+    and all.times[off].arrives == ride.arrives
 }
 
-// The trip is from one of these calls to another, with no walking.
-pub spec fn runs(all: Calls, trip: Trip) -> Bool {
+// The ride is from one of these calls to another.
+pub spec fn runs(all: Calls, ride: Ride) -> Bool {
   any on in 0..all.times.size {
-    any off in 0..all.times.size { runs_between(all, trip, on, off) }
+    any off in 0..all.times.size { runs_between(all, ride, on, off) }
   }
 }
 
-// The calls between which a trip runs.
-pub spec fn calls_of(all: Calls, trip: Trip) -> (Int, Int) {
+// The calls between which a ride runs.
+pub spec fn calls_of(all: Calls, ride: Ride) -> (Int, Int) {
   opaque
 
-  claim runs(all, trip) == runs_between(all, trip, result.0, result.1)
+  claim runs(all, ride) == runs_between(all, ride, result.0, result.1)
 
   each_call = range_list(0, all.times.size)
-  on = each_call.first_where(call => any off in each_call { runs_between(all, trip, call, off) })
+  on = each_call.first_where(call => any off in each_call { runs_between(all, ride, call, off) })
     else 0
 
-  (on, each_call.first_where(off => runs_between(all, trip, on, off)) else 0)
+  (on, each_call.first_where(off => runs_between(all, ride, on, off)) else 0)
 }
 
-// Whichever calls the trip runs between, it starts before this one and ends after it.
-pub spec fn passes(all: Calls, trip: Trip, call: Int) -> Bool {
+// Whichever calls the ride runs between, it starts before this one and ends after it.
+pub spec fn passes(all: Calls, ride: Ride, call: Int) -> Bool {
   every on in 0..all.times.size {
-    every off in 0..all.times.size { not runs_between(all, trip, on, off) or on < call < off }
+    every off in 0..all.times.size { not runs_between(all, ride, on, off) or on < call < off }
   }
 }
 
@@ -78,7 +78,7 @@ pub spec fn Railway.can_connect(self, off: Int, on: Int) -> Bool {
     and 0 <= first.arrives <= second.departs - @transfer_time(station)
 }
 
-pub spec fn Railway.doubles_back(self, first: Trip, second: Trip) -> Bool {
+pub spec fn Railway.doubles_back(self, first: Ride, second: Ride) -> Bool {
   opaque
 
   any off in 0..@calls.times.size {
@@ -89,7 +89,7 @@ pub spec fn Railway.doubles_back(self, first: Trip, second: Trip) -> Bool {
 }
 
 // No ride doubles back on the one before it.
-pub spec fn Railway.are_direct(self, rides: [Trip]) -> Bool {
+pub spec fn Railway.are_direct(self, rides: [Ride]) -> Bool {
   every at in 1..rides.size { not @doubles_back(rides[at - 1], rides[at]) }
 }
 
@@ -117,7 +117,7 @@ pub spec fn Railway.ends_of(self, trip: Trip) -> (Int, Int) {
   (on, all.first_where(off => @serves_between(trip, on, off)) else 0)
 }
 
-pub spec fn Railway.is_part_of(self, aboard: Trip, trip: Trip) -> Bool {
+pub spec fn Railway.is_part_of(self, aboard: Ride, trip: Trip) -> Bool {
   aboard.train == trip.train
     and aboard.departs == trip.departs + @lead(trip.from, aboard.from)
     and aboard.arrives + @footpaths.distance(aboard.to, trip.to) == trip.arrives
@@ -131,7 +131,7 @@ pub spec fn Railway.must_pass(self, trip: Trip, call: Int) -> Bool {
 }
 
 // No other ride is part of the trip.
-pub spec fn Railway.is_only_part(self, aboard: Trip, trip: Trip) -> Bool {
+pub spec fn Railway.is_only_part(self, aboard: Ride, trip: Trip) -> Bool {
   every on in 0..@calls.times.size {
     every off in 0..@calls.times.size {
       not @serves_between(trip, on, off) or runs_between(@calls, aboard, on, off)
@@ -150,7 +150,7 @@ pub spec fn Railway.is_searched_by(self, all: Calls) -> Bool {
 pub spec fn Railway.has_same_trips(self, all: Calls) -> Bool {
   opaque
 
-  every trip: Trip { runs(all, trip) == @serves(trip) }
+  every trip: Trip { runs(all, trip.as_ride()) == @serves(trip) }
 }
 
 // If a trip has to pass one of its train's departures, it does so among these calls too.
@@ -160,7 +160,8 @@ pub spec fn Railway.passes_same_calls(self, all: Calls) -> Bool {
   every trip: Trip {
     every start in 0..all.times.size {
       every end in 0..all.times.size {
-        not runs_between(all, trip, start, end) or @has_calls_passed(all, trip, start, end)
+        not runs_between(all, trip.as_ride(), start, end)
+          or @has_calls_passed(all, trip, start, end)
       }
     }
   }
@@ -261,14 +262,16 @@ proof fn Railway.stops_are_searched(self, stops: [Stop], all: Calls) {
   claim @is_searched_by(all)
 
   @stops_are_in_trains(stops, all)
-  prove every trip: Trip { runs(all, trip) == @serves(trip) } by {
+  prove every trip: Trip { runs(all, trip.as_ride()) == @serves(trip) } by {
     @stops_serve_trip(stops, all, trip)
   }
 
   prove every trip: Trip {
     every start in 0..all.times.size {
       every end in 0..all.times.size {
-        if runs_between(all, trip, start, end) { @has_calls_passed(all, trip, start, end) }
+        if runs_between(all, trip.as_ride(), start, end) {
+          @has_calls_passed(all, trip, start, end)
+        }
       }
     }
   } by {
@@ -285,7 +288,7 @@ proof fn Railway.stops_are_passed(
   end: Int,
 ) {
   require @is_valid(), @are_stops(stops, @calls.times.size), @is_made_of(all, stops)
-  require runs_between(all, trip, start, end)
+  require runs_between(all, trip.as_ride(), start, end)
   claim @has_calls_passed(all, trip, start, end)
 
   prove every call in 0..@calls.times.size { @picks_up(stops, call, @calls.stations[call]) }
@@ -315,7 +318,7 @@ proof fn Railway.stops_are_in_trains(self, stops: [Stop], all: Calls) {
 
 proof fn Railway.stops_serve_trip(self, stops: [Stop], all: Calls, trip: Trip) {
   require @is_valid(), @are_stops(stops, @calls.times.size), @is_made_of(all, stops)
-  claim runs(all, trip) == @serves(trip)
+  claim runs(all, trip.as_ride()) == @serves(trip)
 
   if @serves(trip) {
     (on, off) = @ends_of(trip)
