@@ -28,7 +28,7 @@ import ./sparing { Ends, trains_of }
 import ./stitch { Label, Listing }
 import ./timetable { Link }
 import ./tracing { TracedTrip, Step }
-import ./walking { Railway, Ride, Trip }
+import ./walking { Aboard, Railway, Ride, Trip }
 import ./width { Width }
 import ./windows
 

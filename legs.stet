@@ -118,34 +118,55 @@ fn Timetable.legs_with_walks(self, railway: Railway, trips: [Trip]) -> List<Leg>
 
   (first, last) = (trips[0], trips[trips.size - 1])
   ends = Ends { from: first.from, departs: first.departs, to: last.to, arrives: last.arrives }
-
-  // The search boards each train as late as it can, so only a longer ride than it took can double
-  // back.
-  var searched = List<Ride>(), may_double_back = false
-  searched.reserve(trips.size)
-  for at, trip in trips {
-    invariant searched.size == at and every done, aboard in searched {
-      walking.runs(railway.calls, aboard) and railway.is_part_of(aboard, trips[done])
-    }
-
-    invariant may_double_back
-      or every done in 1..at { railway.is_only_part(searched[done], trips[done]) }
-
-    (aboard, had_choice) = railway.part_aboard(trip)
-    searched.push(aboard)
-    if had_choice and at > 0 { may_double_back = true }
+  taken = match @rides_aboard(railway, trips) {
+    :direct(found) => sparing.spare_walks(railway, ends, found)
+    :may_double_back(found) => sparing.choose_again(railway, ends, found)
   }
 
-  proof @source.parts_are_way(ends, trips, searched)
-  prove if not may_double_back { railway.are_direct(searched) } by {
-    @source.late_parts_are_direct(trips, searched)
-  }
-
-  taken = sparing.least_walking(railway, ends, searched, may_double_back)
   legs = @join_rides(railway, ends, taken)
   proof @source.least_rides_walk_least(ends, taken, legs)
   proof @source.direct_rides_make_direct_legs(taken, legs)
   legs
+}
+
+// A journey's rides, before any of its walks are spared.
+type FoundRides = direct(List<Ride>) | may_double_back(List<Ride>)
+
+// Returns the part of each trip that's spent on its train.
+//
+// The search boards each train as late as anyone on the one before can, wherever they get on and
+// off that one. So a change only doubles back if the ride after it is longer than the search's. The
+// first ride comes after no change, so its length doesn't matter.
+inline fn Timetable.rides_aboard(self, railway: Railway, trips: [Trip]) -> FoundRides {
+  proved require identical(railway, @source.railway),
+    @source.are_trips(trips),
+    @source.board_late(trips)
+  claim terminates
+  claim match result {
+    :direct(found) => @source.are_way_of(trips, found) and railway.are_direct(found)
+    :may_double_back(found) => @source.are_way_of(trips, found)
+  }
+
+  var found = List<Ride>(), may_double_back = false
+  found.reserve(trips.size)
+  for at, trip in trips {
+    invariant found.size == at and every done, ride in found {
+      walking.runs(railway.calls, ride) and railway.is_part_of(ride, trips[done])
+    }
+
+    invariant may_double_back
+      or every done in 1..at { railway.is_only_part(found[done], trips[done]) }
+
+    Aboard { ride, may_be_longer } = railway.part_aboard(trip)
+    found.push(ride)
+    is_after_change = at > 0
+    if is_after_change and may_be_longer { may_double_back = true }
+  }
+
+  proof @source.parts_are_way(trips, found)
+  if may_double_back { return :may_double_back(found) }
+  proof @source.late_parts_are_direct(trips, found)
+  :direct(found)
 }
 
 // Takes each ride, and goes on foot by the quickest way wherever that leaves a gap.

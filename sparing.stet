@@ -3,7 +3,8 @@
 //
 // The changes can't be settled one at a time, as boarding a train later leaves fewer places to get
 // off it. So this works back from the destination, a train at a time, and finds the least walking
-// that's left from each call where that train can be boarded.
+// that's left from each call where that train can be boarded. It then goes forward, and cuts each
+// ride short at the first junction with the next, so that it doesn't double back.
 part proofs/sparing
 
 import ./calls { Calls }
@@ -25,26 +26,40 @@ data Exit { off: Int, next: Int, on_foot: OnFoot }
 // There's room for the longest walk at each of the most changes that a round can count.
 type OnFoot = Int where 0 <= it <= 1 << 62
 
-// Returns rides on the same trains, with the least time on foot. If none need less than those that
-// it's given, it returns those, unless they may double back.
-pub fn least_walking(
-  railway: Railway,
-  ends: Ends,
-  take rides: List<Ride>,
-  may_double_back: Bool,
-) -> List<Ride> {
-  proved require railway.is_valid()
-  proved require is_way(railway, ends, rides), rides.size <= 1 << 32
-  proved require may_double_back or railway.are_direct(rides)
-  claim is_way(railway, ends, result) and trains_of(result) == trains_of(old rides)
-  claim is_least(railway, ends, result) and railway.are_direct(result)
+// Takes rides that don't double back, and keeps them unless others on the same trains need less
+// walking. Most journeys have no walking to spare, and need no search.
+pub fn spare_walks(railway: Railway, ends: Ends, take rides: List<Ride>) -> List<Ride> {
+  proved require railway.is_valid(), is_way(railway, ends, rides), rides.size <= 1 << 32
+  proved require railway.are_direct(rides)
+  claim are_best(railway, ends, trains_of(old rides), result)
   claim result == old rides
-    or may_double_back
     or walked(railway, ends.from, result, ends.to) < walked(railway, ends.from, old rides, ends.to)
 
-  // Other rides are only taken if they need less walking than this.
-  limit = time_on_foot(railway, ends, rides) + Int(may_double_back)
-  if limit == 0 { return rides }
+  on_foot = time_on_foot(railway, ends, rides)
+  if on_foot == 0 { return rides }
+  best_rides(railway, ends, rides, on_foot) else rides
+}
+
+// Takes rides that may double back, and so replaces them even if no others need less walking.
+pub fn choose_again(railway: Railway, ends: Ends, rides: [Ride]) -> List<Ride> {
+  proved require railway.is_valid(), is_way(railway, ends, rides), rides.size <= 1 << 32
+  claim are_best(railway, ends, trains_of(rides), result)
+
+  // The limit allows as much walking as these rides need, so there's always an answer.
+  limit = time_on_foot(railway, ends, rides) + 1
+  best_rides(railway, ends, rides, limit) else never
+}
+
+// Returns the rides on the same trains that need the least walking and don't double back, or none
+// if that walking isn't less than `limit`.
+fn best_rides(railway: Railway, ends: Ends, rides: [Ride], limit: OnFoot) -> List<Ride>? {
+  spec trains = trains_of(rides)
+  proved require railway.is_valid(), is_way(railway, ends, rides)
+  claim if result is some(best) {
+    are_best(railway, ends, trains, best) and walked(railway, ends.from, best, ends.to) < limit
+  } else {
+    all_need(railway, ends, trains, limit)
+  }
 
   // There's a list for each train, and then one for the destination.
   var goals = List.filled(rides.size + 1, List<Goal>())
@@ -52,32 +67,27 @@ pub fn least_walking(
   goals[rides.size] = [Goal { station: ends.to, deadline: ends.arrives, on: 0, exit: arrived }]
   for at in reverse 0..rides.size {
     // Each train so far has a goal, with its best exit, wherever it's of use to board it.
-    invariant every done in at..rides.size {
-      has_goals(railway, ends, trains_of(rides), goals, done, limit)
-    }
+    invariant every done in at..rides.size { has_goals(railway, ends, trains, goals, done, limit) }
 
     earliest = earliest_boarding(railway, ends, rides, at)
     goals[at] = goals_of(railway, rides[at].train, earliest, goals[at + 1], limit)
   }
 
   first = best_start(railway, ends, goals[0], limit) else {
-    // Nothing needs less than the limit, not even these rides. So it wasn't raised.
-    proof goal_needs(
-      railway,
-      ends,
-      trains_of(rides),
-      goals,
-      limit,
-      limit,
-      rides,
-      goals[rides.size][0],
-    )
-    return rides
+    proof all_need_what_starts_do(railway, ends, trains, goals, limit, limit)
+    return none
   }
 
-  spared = follow(railway, goals, first, proof_only((ends, trains_of(rides), limit)))
-  proof best_start_is_least(railway, ends, spared, goals, limit)
-  spared
+  best = follow(railway, goals, first, proof_only((ends, trains, limit)))
+  proof all_need_what_starts_do(
+    railway,
+    ends,
+    trains,
+    goals,
+    limit,
+    walked(railway, ends.from, best, ends.to),
+  )
+  best
 }
 
 fn time_on_foot(railway: Railway, ends: Ends, rides: [Ride]) -> OnFoot {
@@ -247,7 +257,8 @@ fn best_start(railway: Railway, ends: Ends, goals: [Goal], limit: OnFoot) -> Int
   best
 }
 
-// Returns the rides from one of the first train's goals to the destination.
+// Returns the rides from one of the first train's goals to the destination. Each ends at its first
+// junction with the next, if it has one.
 fn follow(
   railway: Railway,
   goals: [List<Goal>],

@@ -118,17 +118,20 @@ fn Railway.add_stops(self, edit stops: List<Stop>, call: u32) {
   }
 }
 
-// Returns the part of a trip that's spent on the train, and whether there was a choice of parts. If
-// so it's the longest, which may not be the one that the search took.
-pub fn Railway.part_aboard(self, trip: Trip) -> (Ride, Bool) {
+// The part of a trip that's spent on the train. Where a walk ties with part of a ride, several
+// rides make the same trip, and the search doesn't record which it took. This is then the longest
+// of them, and so may be longer than the search's.
+pub data Aboard { ride: Ride, may_be_longer: Bool }
+
+pub fn Railway.part_aboard(self, trip: Trip) -> Aboard {
   proved require @is_valid(), @serves(trip)
   claim terminates
-  claim runs(@calls, result.0) and @is_part_of(result.0, trip)
-  claim result.1 or @is_only_part(result.0, trip)
+  claim runs(@calls, result.ride) and @is_part_of(result.ride, trip)
+  claim result.may_be_longer or @is_only_part(result.ride, trip)
 
   spec ends = @ends_of(trip)
   if @footpaths.neighbors_of(trip.from).is_empty() and @footpaths.neighbors_of(trip.to).is_empty() {
-    return (trip.as_ride(), false)
+    return Aboard { ride: trip.as_ride(), may_be_longer: false }
   }
 
   (start, end) = @calls.since(trip.train, trip.departs)
@@ -141,25 +144,25 @@ pub fn Railway.part_aboard(self, trip: Trip) -> (Ride, Bool) {
     on += 1
   }
 
-  var off = on, had_choice = false
+  var off = on, may_be_longer = false
   for call in on + 1..end {
     invariant on <= off < call and (off > on or ends.1 >= call)
     invariant off == on or @arrives_at(off, trip.to) == trip.arrives
-    invariant had_choice or every done in on + 1..call {
+    invariant may_be_longer or every done in on + 1..call {
       @departs_from(done, trip.from) != trip.departs
         and (done == off or @arrives_at(done, trip.to) != trip.arrives)
     }
 
-    if @departure_from(call, trip.from) == trip.departs { had_choice = true }
+    if @departure_from(call, trip.from) == trip.departs { may_be_longer = true }
     if @arrival_at(call, trip.to) == trip.arrives {
-      if off > on { had_choice = true }
+      if off > on { may_be_longer = true }
       off = call
     }
 
     if @calls.times[call].last() > trip.arrives { break }
   }
 
-  (@ride(on, off), had_choice)
+  Aboard { ride: @ride(on, off), may_be_longer }
 }
 
 // Returns the ride from one of a train's calls to another.

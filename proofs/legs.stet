@@ -154,13 +154,20 @@ spec fn Source.are_legs_of(self, trips: [Trip], legs: [Leg]) -> Bool {
     and @never_doubles_back(legs)
 }
 
-proof fn Source.parts_are_way(self, ends: Ends, trips: [Trip], parts: [Ride]) {
-  require @is_valid(), @are_trips(trips), ends == ends_of(trips), parts.size == trips.size
+// The rides make as good a journey as the trips, on the same trains.
+spec fn Source.are_way_of(self, trips: [Trip], parts: [Ride]) -> Bool {
+  trips.size > 0
+    and sparing.is_way(@railway, ends_of(trips), parts)
+    and trains_of(parts) == trains_of(as_rides(trips))
+}
+
+proof fn Source.parts_are_way(self, trips: [Trip], parts: [Ride]) {
+  require @is_valid(), @are_trips(trips), parts.size == trips.size
   require every at, aboard in parts {
     walking.runs(@railway.calls, aboard) and @railway.is_part_of(aboard, trips[at])
   }
 
-  claim sparing.is_way(@railway, ends, parts)
+  claim @are_way_of(trips, parts)
 
   // The search may have changed trains at a third station, but the direct way takes no longer.
   prove every at in 1..parts.size {

@@ -1,4 +1,5 @@
-// Why no other places to get on and off a journey's trains need less time on foot.
+// Why the rides that are chosen keep two rules. No other places to get on and off a journey's
+// trains need less time on foot, and from are_onward on, no ride doubles back on the one before it.
 part of sparing
 
 pub spec fn trains_of(rides: [Ride]) -> [Int] { rides.map(ride => Int(ride.train)) }
@@ -48,14 +49,27 @@ pub spec fn walked(railway: Railway, from: u32, rides: [Ride], to: u32) -> Int {
     + railway.footpaths.distance(last.to, to)
 }
 
-pub spec fn is_least(railway: Railway, ends: Ends, rides: [Ride]) -> Bool {
+// Every way to make the journey by these trains spends at least this long on foot.
+pub spec fn all_need(railway: Railway, ends: Ends, trains: [Int], on_foot: Int) -> Bool {
   opaque
 
   every other: List<Ride> {
-    if is_way(railway, ends, other) and trains_of(other) == trains_of(rides) {
-      walked(railway, ends.from, rides, ends.to) <= walked(railway, ends.from, other, ends.to)
+    if is_way(railway, ends, other) and trains_of(other) == trains {
+      on_foot <= walked(railway, ends.from, other, ends.to)
     }
   }
+}
+
+pub spec fn is_least(railway: Railway, ends: Ends, rides: [Ride]) -> Bool {
+  all_need(railway, ends, trains_of(rides), walked(railway, ends.from, rides, ends.to))
+}
+
+// The rides make the journey by these trains, with the least walking and no doubling back.
+pub spec fn are_best(railway: Railway, ends: Ends, trains: [Int], rides: [Ride]) -> Bool {
+  is_way(railway, ends, rides)
+    and trains_of(rides) == trains
+    and is_least(railway, ends, rides)
+    and railway.are_direct(rides)
 }
 
 // Someone who gets off at the call is in time for the goal.
@@ -257,26 +271,25 @@ spec fn starts_need(railway: Railway, ends: Ends, goals: [Goal], on_foot: Int) -
   }
 }
 
-proof fn best_start_is_least(
+// No way by these trains needs less walking than the first train's goals do.
+proof fn all_need_what_starts_do(
   railway: Railway,
   ends: Ends,
-  rides: [Ride],
+  trains: [Int],
   goals: [List<Goal>],
   limit: Int,
+  least: Int,
 ) {
-  spec least = walked(railway, ends.from, rides, ends.to)
-
-  require railway.is_valid(), are_all_goals(railway, ends, trains_of(rides), goals, limit)
+  require railway.is_valid(), are_all_goals(railway, ends, trains, goals, limit)
   require least <= limit, starts_need(railway, ends, goals[0], least)
-
-  claim is_least(railway, ends, rides)
+  claim all_need(railway, ends, trains, least)
 
   prove every other: List<Ride> {
-    if is_way(railway, ends, other) and trains_of(other) == trains_of(rides) {
+    if is_way(railway, ends, other) and trains_of(other) == trains {
       least <= walked(railway, ends.from, other, ends.to)
     }
   } by {
-    goal_needs(railway, ends, trains_of(rides), goals, limit, least, other, goals[rides.size][0])
+    goal_needs(railway, ends, trains, goals, limit, least, other, goals[trains.size][0])
   }
 }
 
