@@ -72,28 +72,22 @@ pub fn Calls.new(trains: [Train], places: [Station], numbers: Directory) -> Call
 // It's quicker to look through this many calls than to search them.
 pub const few_calls = 32
 
-// Returns the range of a train's calls, less those of a long one that are over before this time.
-pub fn Calls.since(self, train: u32, time: Time) -> (Int, Int) {
+// Returns a range of a train's calls that divides its day at this time. Those before the range are
+// over by then, and those after it arrive later. It's all of a short train's calls, and at most one
+// of a long train's.
+pub fn Calls.around(self, train: u32, time: Int) -> (Int, Int) {
   proved require @has_train(train), @run_forward()
   claim terminates
-  claim @train_starts[train] <= result.0 <= result.1 and result.1 == @train_starts[train + 1]
-  claim every call in @train_starts[train]..result.0 { @times[call].last() < time }
-
-  (start, end) = (@train_starts[train], @train_starts[Int(train) + 1])
-  if end - start <= few_calls { return (start, end) }
-  (@first_after(start, end, time - 1), end)
-}
-
-// Returns the range of a train's calls, less those of a long one that are after this time.
-pub fn Calls.until(self, train: u32, time: Int) -> (Int, Int) {
-  proved require @has_train(train), @run_forward()
-  claim terminates
-  claim result.0 == @train_starts[train] and result.0 <= result.1 <= @train_starts[train + 1]
+  claim @train_starts[train] <= result.0 <= result.1 <= @train_starts[train + 1]
+  claim every call in @train_starts[train]..result.0 { @times[call].last() <= max(time, -1) }
   claim every call in result.1..@train_starts[train + 1] { not 0 <= @times[call].arrives <= time }
 
   (start, end) = (@train_starts[train], @train_starts[Int(train) + 1])
   if end - start <= few_calls { return (start, end) }
-  (start, min(@first_after(start, end, time) + 1, end))
+
+  // The first call that isn't over may already have begun, so it's on neither side.
+  next = @first_after(start, end, time)
+  (next, min(next + 1, end))
 }
 
 // Returns the first of a train's calls that has a later time than this, or else their end. Calls

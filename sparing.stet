@@ -133,7 +133,8 @@ fn goals_of(
   least = later.min_by(goal => goal.exit.on_foot)?.exit.on_foot else return []
   latest = later.max_by(goal => goal.deadline)?.deadline else return []
   own = railway.calls
-  (start, end) = own.until(train, latest)
+  start = own.train_starts[train]
+  (_, end) = own.around(train, latest)
 
   var goals = List<Goal>(), exit = Exit { off: 0, next: 0, on_foot: limit }
   goals.reserve(min(end - start, calls.few_calls))

@@ -134,7 +134,11 @@ pub fn Railway.part_aboard(self, trip: Trip) -> Aboard {
     return Aboard { ride: trip.as_ride(), may_be_longer: false }
   }
 
-  (start, end) = @calls.since(trip.train, trip.departs)
+  // A trip can start at a call in the very second that it departs, so only earlier ones are
+  // skipped.
+  second_before = trip.departs - 1
+  (start, _) = @calls.around(trip.train, second_before)
+  end = @calls.train_starts[Int(trip.train) + 1]
   var on = start
   while @departure_from(on, trip.from) != trip.departs {
     invariant start <= on <= ends.0
