@@ -7,7 +7,7 @@ import ./rounds { Boarding, Found }
 import ./width { Width, narrow }
 
 // The first `count` items of each list describe the trains, in the order that breaks ties. The rest
-// are spare, so that a whole vector can be written at the end.
+// are room to write a whole vector of connections at the end, and to read `lookahead` past it.
 pub data Boardings<N: Width> {
   count: Size = 0,
   ids: List<SlotId> = [],
@@ -18,7 +18,7 @@ pub data Boardings<N: Width> {
 pub spec fn Boardings.has_room(self) -> Bool {
   @after.size == @ids.size
     and @slots.size == @ids.size
-    and (@count == 0 or @count + spare <= @ids.size)
+    and (@count == 0 or @count + lookahead <= @ids.size)
 }
 
 // Each train can be caught from the end of the journey that it's after.
@@ -38,8 +38,9 @@ pub spec fn Boardings.has_connections(
   has_connections(network, found, beaten, @ids, @count)
 }
 
-// There are always this many spare items after a train has been added.
-pub const spare = 64
+// How many trains ahead riding.advance prefetches. Once a train has been added, the lists always
+// have this many items after the last, so it can read that far without testing for the end.
+pub const lookahead = 64
 
 pub inline fn Boardings.get(self, ticket: Size) -> Boarding<N> {
   require ticket < @after.size, ticket < @slots.size
@@ -60,9 +61,9 @@ pub inline fn Boardings.add(edit self, id: SlotId, boarding: Boarding<N>) {
 fn Boardings.make_room(edit self) {
   proved require @has_room()
   claim @has_room() and @count == old @count and @starts_with(old self)
-  claim @count + connection_bits + spare <= @ids.size
+  claim @count + connection_bits + lookahead <= @ids.size
 
-  needed = @count + connection_bits + spare
+  needed = @count + connection_bits + lookahead
   if needed <= @ids.size { return }
   @ids.grow_to(2 * needed, 0)
   @after.grow_to(2 * needed, narrow<N>(0))
@@ -154,10 +155,10 @@ simd fn add_near<N: Width>(
 ) -> (Size, Size) {
   require earliest.size < network.first_slots.size, after.size == ids.size, slots.size == ids.size
   require start <= found.size
-  proved require listed + spare <= ids.size, are_new(network, found, earliest)
+  proved require listed + lookahead <= ids.size, are_new(network, found, earliest)
   proved require follow(network, found, ids, after, slots, listed)
   claim start <= result.0 <= found.size
-  claim listed <= result.1 <= ids.size - spare
+  claim listed <= result.1 <= ids.size - lookahead
   claim follow(network, found, ids, after, slots, result.1)
   claim every ticket in 0..listed { ids[ticket] == (old ids)[ticket] }
   claim every at in start..result.0 {
@@ -171,7 +172,7 @@ simd fn add_near<N: Width>(
     newly_caught = min(earliest[station].wide() - arrival, connection_bits)
     id = first_slots[station] + arrival
     caught = first_bits(hops[id].connections, newly_caught)
-    if caught >= far_connections or count + connection_bits + spare > ids.size {
+    if caught >= far_connections or count + connection_bits + lookahead > ids.size {
       return (at, count)
     }
 

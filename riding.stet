@@ -5,7 +5,7 @@
 part proofs/riding
 
 import masks
-import ./boarding { Boardings, spare }
+import ./boarding { Boardings, lookahead }
 import ./connections
 import ./known { Known }
 import ./network { Hop, Network, SlotId }
@@ -156,7 +156,7 @@ fn advance<N: Width>(
   edit offers: [Offer<N>],
 ) -> (Size, Size) {
   require earliest.size == first_caught.size, earliest.size < first_slots.size
-  require tickets.size + spare <= ids.size, tickets.size <= offers.size
+  require tickets.size + lookahead <= ids.size, tickets.size <= offers.size
   proved require every id in ids[..tickets.size] {
     id < hops.size and hops[id].to.wide() < earliest.size
   }
@@ -174,11 +174,13 @@ fn advance<N: Width>(
   )
   claim are_offered(hops, earliest, boarded, old tickets, offers[..result.1])
 
-  for at in 0..min(spare, tickets.size) { hops.prefetch(ids[at]) }
+  // Each hop is fetched well before it's needed. Past the last rider the ids are left over, but any
+  // id is safe to prefetch.
+  for at in 0..min(lookahead, tickets.size) { hops.prefetch(ids[at]) }
 
   var staying = 0, offered = 0
   for at in 0..tickets.size {
-    hops.prefetch(ids[at + spare])
+    hops.prefetch(ids[at + lookahead])
     hop = hops[ids[at]]
     ticket = tickets[at]
     offers[offered] = Offer { ticket, station: hop.to, arrival: hop.arrival }

@@ -78,10 +78,10 @@ pub fn stitch<N: Width>(
 
   spec searched = windows
   cuts = windows.flat_map(window => window.cuts)
-  rounds = join_rounds(network, origin, windows)
+  rounds = join_rounds(windows, proof_only(network), proof_only(origin))
   if rounds.size > u32.max_value() { panic("a poster has room for four billion rounds") }
   proof joined_is_day(network, origin, searched, rounds)
-  blocks = list_blocks(network, rounds, cuts)
+  blocks = list_all_blocks(network, rounds, cuts)
   listing = Listing {
     network,
     origin,
@@ -96,12 +96,12 @@ pub fn stitch<N: Width>(
 
 // Returns the whole day's rounds, with the beaten journeys marked.
 fn join_rounds<N: Width>(
-  _network: Network<N>,
-  _origin: u32,
   take windows: List<Window<N>>,
+  network: ProofOnly<Network<N>>,
+  origin: ProofOnly<u32>,
 ) -> List<Round<N>> {
-  proved require are_searches(_network, _origin, windows)
-  claim is_joined(_network, _origin, windows, result)
+  proved require are_searches(network, origin, windows)
+  claim is_joined(network, origin, windows, result)
 
   spec searched = windows
   var by_window = List<List<Round<N>>>(), known = List<Known<N>>()
@@ -113,10 +113,10 @@ fn join_rounds<N: Width>(
   }
 
   prove every window in searched {
-    window.known.reach.station_count == _network.station_count()
-      and are_at_stations(_network, window.rounds)
+    window.known.reach.station_count == network.station_count()
+      and are_at_stations(network, window.rounds)
   } by {
-    window_has_journeys(_network, _origin, window)
+    window_has_journeys(network, origin, window)
   }
 
   edit earlier = by_window.last_items(max(by_window.size - 1, 0))
@@ -136,9 +136,9 @@ fn join_rounds<N: Width>(
   var rounds = List<Round<N>>()
   for at, own in take by_window {
     // The rounds so far are the best of the windows so far.
-    invariant is_joined(_network, _origin, searched[..at], rounds)
+    invariant is_joined(network, origin, searched[..at], rounds)
 
-    proof window_joins(_network, _origin, searched, at, rounds, own)
+    proof window_joins(network, origin, searched, at, rounds, own)
     rounds.append(own)
   }
 
@@ -183,7 +183,16 @@ fn mark_beaten<N: Width>(edit rounds: [Round<N>], edit later: Known<N>) {
   }
 }
 
-fn list_blocks<N: Width>(
+// A cache line of 64 bytes holds this many arrival times, or this many of a round's journeys at 16
+// bits. At 32 bits it holds half as many journeys, and only every other line is prefetched.
+const times_per_line = 16
+const journeys_per_line = 8
+
+// A piece is prefetched this many rounds before it's read, which gives it time to arrive.
+const pieces_ahead = 8
+
+// Lists the journeys to every station, sharing the blocks of stations among threads.
+fn list_all_blocks<N: Width>(
   network: Network<N>,
   rounds: [Round<N>],
   cuts: [Cuts<N>],
@@ -196,12 +205,13 @@ fn list_blocks<N: Width>(
   size = block_size(network.station_count())
   blocks = parallel.filled_by(
     network.station_count().ceil_div(size),
-    block => cut_block(network, rounds, cuts, block),
+    block => cut_and_list_block(network, rounds, cuts, block),
   )
   blocks
 }
 
-fn cut_block<N: Width>(
+// Cuts one block's piece out of each round, and lists the journeys in those pieces.
+fn cut_and_list_block<N: Width>(
   network: Network<N>,
   rounds: [Round<N>],
   cuts: [Cuts<N>],
@@ -228,11 +238,12 @@ fn cut_block<N: Width>(
     pieces_have_labels(network, rounds, pieces, station)
   }
 
-  list_block(network, pieces, first, stations)
+  list_pieces(network, pieces, first, stations)
 }
 
-// Lists the journeys to `count` stations from `first` on, given each round's journeys to them.
-fn list_block<N: Width>(
+// Sorts journeys into a list for each of `count` stations from `first` on. A piece is one round's
+// journeys to those stations.
+fn list_pieces<N: Width>(
   network: Network<N>,
   pieces: [[Found<N>]],
   first: Size,
@@ -256,11 +267,11 @@ fn list_block<N: Width>(
   first_slots = network.first_slots[first..=first + count]
   times = network.arrival_times[..]
 
-  // The steps of these prefetches are a cache line of times, and one of journeys.
-  for id in Int(first_slots[0])..Int(first_slots[count]) by 16 { times.prefetch(id) }
+  // These stations' times are about to be read in no order, so fetch them all first.
+  for id in Int(first_slots[0])..Int(first_slots[count]) by times_per_line { times.prefetch(id) }
 
   // Each number is where a list ends. The rounds are latest first, so they fill it from the back.
-  var starts = ends_of_lists(network, pieces, first, count)
+  var starts = ends_of_lists(pieces, first, count, proof_only(network))
   spec ends = starts
   nowhere = Boarding { after: narrow<N>(0), slot: narrow<N>(0) }
   var labels = List.filled(starts[count], Label { arrives: 0, round: 0, boarding: nowhere })
@@ -309,16 +320,16 @@ fn list_block<N: Width>(
 
 // Returns where each station's journeys will end, and then their total.
 inline fn ends_of_lists<N: Width>(
-  _network: Network<N>,
   pieces: [[Found<N>]],
   first: Size,
   count: Size,
+  network: ProofOnly<Network<N>>,
 ) -> List<Int> {
-  proved require are_within(pieces, first, count), can_count(_network, pieces, first, count)
+  proved require are_within(pieces, first, count), can_count(network, pieces, first, count)
   claim result.size == count + 1 and result[count] == if count == 0 { 0 } else { result[count - 1] }
   claim every at in 0..count {
     result[at]
-      == (if at == 0 { 0 } else { result[at - 1] }) + labels_in(_network, pieces, first + at).size
+      == (if at == 0 { 0 } else { result[at - 1] }) + labels_in(network, pieces, first + at).size
   }
 
   claim every j in 0..count + 1 {
@@ -328,19 +339,21 @@ inline fn ends_of_lists<N: Width>(
   var ends = List.filled(count + 1, 0)
   for round, piece in pieces {
     invariant ends[count] == 0 and every at in 0..count {
-      ends[at] == labels_in(_network, pieces[..round], first + at).size
+      ends[at] == labels_in(network, pieces[..round], first + at).size
     }
 
-    if pieces.get(round + 8) is some(later) {
-      for at in 0..later.size + 7 by 8 { later.prefetch(at) }
+    // The pieces are short and far apart, so the processor can't guess where the next ones are. One
+    // may start partway through a cache line, so it takes an extra step to be sure of its last.
+    if pieces.get(round + pieces_ahead) is some(later) {
+      for at in 0..later.size + journeys_per_line - 1 by journeys_per_line { later.prefetch(at) }
     }
 
     for done, found in piece {
       invariant ends[count] == 0 and every at in 0..count {
-        ends[at] == labels_so_far(_network, pieces, round, done, first + at).size
+        ends[at] == labels_so_far(network, pieces, round, done, first + at).size
       }
 
-      proof one_more_label(_network, pieces, round, done, first, count)
+      proof one_more_label(network, pieces, round, done, first, count)
       ends[found.station.wide() - first] += Int(found.arrival != N.no_slot)
     }
   }
