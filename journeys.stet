@@ -27,7 +27,7 @@ import ./rules {
 import ./sparing { Ends, trains_of }
 import ./stitch { Label, Listing }
 import ./timetable { Link }
-import ./tracing { TracedTrip, Step }
+import ./tracing { Step, TracedTrip }
 import ./walking { Aboard, Railway, Ride, Trip }
 import ./width { Width }
 import ./windows

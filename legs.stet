@@ -170,7 +170,7 @@ inline fn Timetable.rides_aboard(self, railway: Railway, trips: [Trip]) -> Found
 }
 
 // Takes each ride, and goes on foot by the quickest way wherever that leaves a gap.
-fn Timetable.join_rides(self, railway: Railway, ends: Ends, taken: [Ride]) -> List<Leg> {
+inline fn Timetable.join_rides(self, railway: Railway, ends: Ends, taken: [Ride]) -> List<Leg> {
   from self
   proved require identical(railway, @source.railway), sparing.is_way(railway, ends, taken)
   claim terminates

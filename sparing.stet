@@ -90,7 +90,7 @@ fn best_rides(railway: Railway, ends: Ends, rides: [Ride], limit: OnFoot) -> Lis
   best
 }
 
-fn time_on_foot(railway: Railway, ends: Ends, rides: [Ride]) -> OnFoot {
+inline fn time_on_foot(railway: Railway, ends: Ends, rides: [Ride]) -> OnFoot {
   proved require is_way(railway, ends, rides), rides.size <= 1 << 32
   claim result == walked(railway, ends.from, rides, ends.to) and result < 1 << 62
 
