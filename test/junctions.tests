@@ -90,13 +90,13 @@ test "a passenger changes at the junction, though they still have to walk later"
 }
 
 // Leaving Far at 08:53 catches the second train both there and, on foot, at Seaton.
-test "a passenger with no walk to spare doesn't double back, where a walk only just catches a train" {
+test "nobody with no walk to spare doubles back, where a walk would only just catch their train" {
   railway = Sample { ..junction(), walks: [walk("Far", "Seaton", 64 * minute)] }
   expect railway.only_journey("Ashby", "Quay") == changing_at_junction
 }
 
 // Getting off the second train at Slip and walking reaches Pier just as the train does.
-test "a passenger with no walk to spare doesn't double back, where a walk is as quick as a train" {
+test "nobody with no walk to spare doubles back, where a walk would be as quick as their train" {
   var railway = Sample { ..junction(), walks: [walk("Slip", "Pier", 75 * minute)] }
   railway.trains[1].calls.insert(1, Call("Slip", clock(9, 0), none))
   railway.stations.swap(1, each(1, 2))
