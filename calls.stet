@@ -103,6 +103,8 @@ fn Calls.first_after(self, start: Int, end: Int, time: Int) -> Int {
   while low < high {
     // The answer is among low..high, or else it's the one that's been found.
     invariant start <= low <= high <= found <= end
+
+    // That one has a later time, unless it's still the end.
     invariant found == end or @times[found].last() > max(time, -1)
     invariant every call in start..low { @times[call].last() <= max(time, -1) }
     invariant every call in high..found { @times[call].last() < 0 }

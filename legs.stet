@@ -150,6 +150,7 @@ inline fn Timetable.rides_aboard(self, railway: Railway, trips: [Trip]) -> Found
   var found = List<Ride>(), may_double_back = false
   found.reserve(trips.size)
   for at, trip in trips {
+    // Each ride so far is part of its trip.
     invariant found.size == at and every done, ride in found {
       walking.runs(railway.calls, ride) and railway.is_part_of(ride, trips[done])
     }

@@ -282,8 +282,10 @@ fn follow(
     invariant walked(railway, ends.from, rides, goal.station) + goal.exit.on_foot
       <= in_all(railway, ends, goals[0][first])
 
-    // No ride so far doubles back, and nor will the goal's, wherever it's cut short.
+    // No ride so far doubles back.
     invariant railway.are_direct(rides)
+
+    // Nor will the goal's, wherever it's cut short.
     invariant if rides.last() is some(last) { cannot_meet(railway, last, goal) }
 
     prove is_goal(railway, trains[at], goal, goals[at + 1])

@@ -115,11 +115,12 @@ proof fn going_back_is_a_loop(
   prove legs[second].departs == legs[first].arrives
   leg_makes_sense(stations, trains, legs[first])
   leg_makes_sense(stations, trains, legs[second])
-  prove not legs[first + 1].is_walk()
 
-  // The next train after the first ride left at once, and so did the second ride.
+  // The next train after the first ride left at once.
   prove can_change(stations, legs[first], legs[first + 1])
     and legs[first + 1].departs == legs[first].arrives
+
+  // So did the second ride.
   prove can_change(stations, legs[second - 1], legs[second])
     and legs[second - 1].arrives == legs[second].departs
 

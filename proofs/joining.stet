@@ -190,8 +190,6 @@ proof fn marking_is_enough<N: Width>(
   }
 
   prove findings.are_in_turn(own) and findings.keep_improving(origin, own)
-
-  openings_come_first(own)
 }
 
 // Rounds that are marked, or left as they are, follow the day so far.
